@@ -1,0 +1,98 @@
+// Keeps overlapping requests in order, with first-come, first-served locks on ranges of sectors.
+// Reads share a range, and a write has it alone.
+//
+// The sectors that are in use are cut into pieces, so that each request covers whole pieces, and
+// each piece has its own line. A request joins all of its lines at once, so the oldest request is
+// always at the front of all of its own, and there can't be a deadlock. A thousand writes to one
+// block make one line, and not half a million pairs.
+import ./request { Access, Operation, Slot }
+import ./tree { Node, Tree }
+
+type Waiter { slot: Slot, operation: Operation }
+
+// A piece's key in the tree is its first sector. It's removed as soon as nobody holds it.
+type Piece { end: Int, held_for: Operation, holders: Size, line: Deque<Waiter> }
+
+pub type Locks {
+  pieces: Tree<Piece>,
+  missing: List<Size>,  // For each slot, how many lines its request is still in.
+}
+
+pub fn Locks.new() -> Locks { Locks { pieces: Tree.new(), missing: [] } }
+
+// Returns true if the request may run now. Otherwise a later `release` will report it.
+pub fn Locks.acquire(edit self, slot: Slot, access: Access) -> Bool {
+  (below, above) = @pieces.around(access.start)
+  var next = above, at = access.start, missing = 0
+  if below is some(node) and @pieces.value(node).end > at { next = @split(node, at) }
+
+  while at < access.end {
+    if next is some(node) and @pieces.key(node) == at {
+      if @pieces.value(node).end > access.end { _ = @split(node, access.end) }
+      if not @pieces.value(node).join(Waiter { slot, operation: access.operation }) { missing += 1 }
+      at = @pieces.value(node).end
+      next = @pieces.next(node)
+    } else {
+      end = if next is some(node) { min(@pieces.key(node), access.end) } else { access.end }
+      _ = @pieces.insert(at, Piece { end, held_for: access.operation, holders: 1, line: Deque() })
+      at = end
+    }
+  }
+
+  if missing == 0 { return true }
+  @missing.grow_to(Int(slot) + 1, 0)
+  @missing[slot] = missing
+  false
+}
+
+// Gives up a finished request's locks, and adds each request that may now run to `freed`.
+pub fn Locks.release(edit self, access: Access, edit freed: List<Slot>) {
+  var next = @pieces.around(access.start).1
+  loop {
+    node = next else panic("a request's pieces stay until it's released")
+    edit piece = @pieces.value(node)
+    piece.holders -= 1
+    while piece.admit_next() is some(slot) {
+      @missing[slot] -= 1
+      if @missing[slot] == 0 { freed.push(slot) }
+    }
+
+    is_last = piece.end == access.end
+    is_unused = piece.holders == 0
+    if not is_last { next = @pieces.next(node) }
+    if is_unused { @pieces.remove(node) }
+    if is_last { return }
+  }
+}
+
+// Cuts a piece in two at a sector, and returns the upper half. Everyone in its line is now in both.
+fn Locks.split(edit self, node: Node, sector: Int) -> Node {
+  upper = copy @pieces.value(node)
+  @pieces.value(node).end = sector
+  for waiter in upper.line { @missing[waiter.slot] += 1 }
+  @pieces.insert(sector, upper)
+}
+
+fn Piece.has_room_for(self, operation: Operation) -> Bool {
+  @holders == 0 or (@held_for is :read and operation is :read)
+}
+
+// Returns true if the request now holds the piece, and false if it's in line.
+fn Piece.join(edit self, waiter: Waiter) -> Bool {
+  if @line.is_empty() and @has_room_for(waiter.operation) {
+    @holders += 1
+    return true
+  }
+
+  @line.push_back(waiter)
+  false
+}
+
+fn Piece.admit_next(edit self) -> Slot? {
+  waiter = copy try @line.first()
+  if not @has_room_for(waiter.operation) { return none }
+  @line.pop_front()
+  @held_for = waiter.operation
+  @holders += 1
+  waiter.slot
+}
