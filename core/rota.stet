@@ -1,0 +1,31 @@
+// Chooses whose turn is next, by start-time fair queueing. Each task has a mark, which moves
+// forward by what it's charged, and the task with the lowest mark goes next. Ties go to whoever
+// joined first.
+
+// A mark counts sectors. It only grows, so it has room for any number of the largest requests.
+pub type Mark = i128
+
+type Place { mark: Mark, arrival: Int, task: Size }
+
+pub type Rota {
+  places: Heap<Place>,
+  arrivals: Int,
+  pub readonly current: Mark,  // The mark of the task that had the latest turn.
+}
+
+pub fn Rota.new() -> Rota { Rota { places: Heap(), arrivals: 0, current: 0 } }
+
+// A task that has been quiet starts from the current mark, so it can't save up turns.
+pub fn Rota.join(edit self, task: Size, mark: Mark) {
+  @places.push(Place { mark: max(mark, @current), arrival: @arrivals, task }, is_ahead)
+  @arrivals += 1
+}
+
+// Takes the next task off the rota.
+pub fn Rota.advance(edit self) -> Size? {
+  place = try @places.pop(is_ahead)
+  @current = place.mark
+  place.task
+}
+
+fn is_ahead(a: Place, b: Place) -> Bool { (a.mark, a.arrival) < (b.mark, b.arrival) }
