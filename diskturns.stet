@@ -65,7 +65,7 @@ Refusal is Shown {
 type Task {
   queue: Queue,
   mark: Mark,
-  position: Int = 0,  // Where its last command ended.
+  position: Int? = none,  // Where its last command ended.
 }
 
 data Pending { request: Request, submitted: Duration }
@@ -85,6 +85,7 @@ pub type Scheduler {
   rota: Rota = Rota.new(),
   turn: Turn? = none,
   running: Running? = none,
+  head: Int = 0,  // Where the last command ended.
   commands: Int = 0,
   now: Duration = 0s,
 }
@@ -186,7 +187,7 @@ fn Scheduler.enqueue(edit self, slot: Slot) {
 fn Scheduler.continue_turn(edit self) -> Decision? {
   turn = try @turn
   task = @tasks[turn.task]
-  node = try task.queue.batch_from(task.position)
+  node = try task.queue.batch_from(@head)
   if not turn.allows(task.queue.batch(node).access, @now, @settings) { return none }
   :run(@start_command(turn, node))
 }
@@ -194,7 +195,7 @@ fn Scheduler.continue_turn(edit self) -> Decision? {
 fn Scheduler.end_turn(edit self) {
   turn = @turn.take() else return
   edit task = @tasks[turn.task]
-  task.mark = @rota.current + turn.sectors
+  task.mark = @rota.current + turn.charge(@now, @drive, @settings)
   if not task.queue.is_empty() { @rota.join(turn.task, task.mark) }
 }
 
@@ -210,8 +211,15 @@ fn Scheduler.start_command(edit self, turn: Turn, node: Node) -> Command {
   batch = task.queue.batch(node)
   access = batch.access
   task.queue.remove(node)
+
+  // Going back to where a task left off isn't its own seek, since another task moved the head.
+  is_own_seek = task.position is some(position)
+    and not @settings.is_sequential(position, access.start)
+    and not @settings.is_sequential(@head, access.start)
+  sectors = turn.sectors + access.sectors()
+  @turn = Turn { ..turn, sectors, seeks: turn.seeks + Int(is_own_seek) }
   task.position = access.end
-  @turn = Turn { ..turn, sectors: turn.sectors + access.sectors() }
+  @head = access.end
 
   command = Command {
     number: @commands,

@@ -1,12 +1,24 @@
 pub type Sectors = Int where it >= 1
 pub type Period = Duration where it > 0s
 
-// What the scheduler has to know about its disk.
-pub data Drive { sectors: Sectors }
+// What the scheduler has to know about its disk. The defaults are for a 7,200 rpm drive.
+pub data Drive {
+  sectors: Sectors,
+  seek_time: Period = 12ms,  // A typical seek, with the wait for the platter to come around.
+  sectors_per_second: Sectors = 300_000,
+}
 
 // The defaults suit a spinning disk with 512-byte sectors.
 pub data Settings {
   budget: Sectors = 16_384,    // The most that a task may move in one turn.
   turn_limit: Period = 125ms,  // A turn starts no command once it has lasted this long.
   max_merge: Sectors = 2_048,  // Merging stops at this size, or at the budget if that's smaller.
+  max_gap: Size = 128,         // Skipping forward this many sectors still counts as sequential.
+}
+
+// Whether a transfer that starts at one sector carries on from one that ended at another.
+pub fn Settings.is_sequential(self, end: Int, start: Int) -> Bool {
+  claim result == (0 <= start - end <= @max_gap)
+
+  0 <= i128(start) - end <= @max_gap
 }

@@ -1,8 +1,13 @@
 // One task's turn at the disk: what it may still do, and what it costs.
 import ./request { Access }
-import ./settings { Settings }
+import ./settings { Drive, Settings }
 
-pub data Turn { task: Size, started: Duration, sectors: Int = 0 }
+pub data Turn {
+  task: Size,
+  started: Duration,
+  sectors: Int = 0,
+  seeks: Size = 0,  // Only those that the task itself caused.
+}
 
 pub fn Turn.deadline(self, settings: Settings) -> Duration { @started + settings.turn_limit }
 
@@ -10,4 +15,44 @@ pub fn Turn.deadline(self, settings: Settings) -> Duration { @started + settings
 // larger than the budget could never run.
 pub fn Turn.allows(self, access: Access, now: Duration, settings: Settings) -> Bool {
   now < @deadline(settings) and access.sectors() <= settings.budget - @sectors
+}
+
+const micros_per_second = 1_000_000
+
+// A turn is wasted if its seeks took longer than moving its data.
+pub fn Turn.is_wasted(self, drive: Drive) -> Bool {
+  require @sectors >= 0
+  claim result
+    == (@seeks * drive.seek_time.micros() * drive.sectors_per_second > @sectors * micros_per_second)
+
+  // This divides by the seeks, since the product of all three could overflow.
+  seek_cost = i128(drive.seek_time.micros()) * drive.sectors_per_second
+  @seeks > 0 and i128(@sectors) * micros_per_second / @seeks < seek_cost
+}
+
+// What a turn that ends now costs its task, in sectors.
+pub fn Turn.charge(self, now: Duration, drive: Drive, settings: Settings) -> Int {
+  require @sectors >= 0, 0s <= @started <= now
+  spec limit = settings.turn_limit.micros()
+  spec held = min(now.micros() - @started.micros(), limit)
+
+  claim if @is_wasted(drive) { result == max(@sectors, settings.budget) }
+
+  // Nobody is charged for less than they moved, or for more than they could have.
+  claim @sectors <= result <= max(@sectors, settings.budget)
+
+  // A task can't hold the disk cheaply by being slow.
+  claim result * limit >= settings.budget * held
+
+  // A turn that wasn't wasted pays for its sectors or its time, and no more.
+  claim if not @is_wasted(drive) {
+    result == @sectors or (result - 1) * limit < settings.budget * held
+  }
+
+  if @is_wasted(drive) or now - @started >= settings.turn_limit {
+    return max(@sectors, settings.budget)
+  }
+
+  lasted = (now - @started).micros()
+  max(@sectors, settings.budget.mul_div(lasted, settings.turn_limit.micros(), :ceiling) else never)
 }

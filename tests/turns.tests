@@ -1,4 +1,4 @@
-import diskturns { Settings }
+import diskturns { Command, Settings }
 import ./rig { Rig }
 
 test "tasks alternate, a budget at a time" {
@@ -62,4 +62,33 @@ test "a stream of new tasks can't starve an old one" {
   }
 
   expect served == 2
+}
+
+// Three tasks write 8 sectors at a time, this far apart, so that one of them is always ready.
+// Returns how many of 40 commands go to a fourth task, which uses its whole budget in each.
+fn commands_for_a_steady_task(stride: Int, taking: Duration) -> Int {
+  var rig = Rig.new(Settings { budget: 1000, turn_limit: 100ms })
+  steady = rig.add_task()
+  for n in 0..40 { rig.write(steady, 1000 * n, 1000) }
+  for n in 1..=3 { rig.write(rig.add_task(), n * 100_000_000) }
+
+  var commands = 0, previous: Command? = none
+  for _ in 0..40 {
+    command = rig.start()
+    if previous is some(done) and done.task != steady { rig.write(done.task, done.sector + stride) }
+    _ = rig.finish(command, taking)
+    commands += Int(command.task == steady)
+    previous = command
+  }
+
+  commands
+}
+
+test "tasks that seek pay a whole budget for each turn, and sequential ones don't" {
+  expect commands_for_a_steady_task(stride: 1_000_000, taking: 0s) == 10
+  expect commands_for_a_steady_task(stride: 8, taking: 0s) == 1
+}
+
+test "tasks that are sequential but slow pay for their time" {
+  expect commands_for_a_steady_task(stride: 8, taking: 50ms) == 6
 }
