@@ -1,5 +1,6 @@
 pub type Sectors = Int where it >= 1
 pub type Period = Duration where it > 0s
+pub type Pause = Duration where it >= 0s
 
 // What the scheduler has to know about its disk. The defaults are for a 7,200 rpm drive.
 pub data Drive {
