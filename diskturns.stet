@@ -1,4 +1,5 @@
-// A disk scheduler that gives tasks turns measured in sectors.
+// A disk scheduler that gives tasks turns measured in sectors, and waits briefly for a sequential
+// reader's next request before it seeks away.
 //
 // It does no input or output, and reads no clock. A driver calls `submit` for each request, and
 // `complete` when the disk finishes a command. After either, it calls `dispatch` and does what that
@@ -6,18 +7,18 @@
 
 pub module
 
+import ./core/history { History }
 import ./core/locks { Locks }
 import ./core/queue { Batch, Chains, Queue }
 import ./core/request { Access, Slot }
 import ./core/rota { Mark, Rota }
 import ./core/settings
 import ./core/tree { Node }
-import ./core/turn { Turn }
+import ./core/turn { Finished, Turn }
 
+pub type Pause = settings.Pause
 pub type Period = settings.Period
-
 pub type Sectors = settings.Sectors
-
 pub type Drive = settings.Drive
 pub type Settings = settings.Settings
 pub type Operation = request.Operation
@@ -40,9 +41,10 @@ pub data Request {
 pub data Command { number: Int, task: TaskId, operation: Operation, sector: Int, sectors: Int }
 
 pub type Decision =
-  | run(Command)  // Start this on the disk, and pass it to `complete` when it's done.
-  | busy          // The last command hasn't completed yet.
-  | idle          // There's nothing to do.
+  | run(Command)    // Start this on the disk, and pass it to `complete` when it's done.
+  | wait(Duration)  // Leave the disk idle, and ask again at this time or after the next `submit`.
+  | busy            // The last command hasn't completed yet.
+  | idle            // There's nothing to do.
 
 // The delay is from the request's `submit` to its `complete`.
 pub data Completion { request: Request, delay: Duration }
@@ -65,6 +67,8 @@ Refusal is Shown {
 type Task {
   queue: Queue,
   mark: Mark,
+  history: History = History.new(),
+  unfinished: Size = 0,
   position: Int? = none,  // Where its last command ended.
 }
 
@@ -107,12 +111,18 @@ pub fn Scheduler.submit(edit self, now: Duration, request: Request) fails Refusa
   if not 0 <= request.sector <= @drive.sectors - request.sectors { fail :outside_disk }
   @advance_to(now)
 
+  edit task = @tasks[request.task.index]
+  task.unfinished += 1
+  if request.operation is :read { task.history.note_read(now, request.access(), @settings) }
   slot = @store(Pending { request, submitted: now })
   if @locks.acquire(slot, request.access()) { @enqueue(slot) }
 }
 
 // Decides what the disk should do now.
 pub fn Scheduler.dispatch(edit self, now: Duration) -> Decision fails Refusal {
+  // The disk waits only for a sequential reader, and only within the limit from its last command.
+  claim if succeeds and result is :wait(until) { @may_wait(now, until) }
+
   @advance_to(now)
   if @running is not none { return :busy }
   if @continue_turn() is some(decision) { return decision }
@@ -139,11 +149,16 @@ pub fn Scheduler.complete(edit self, now: Duration, command: Command) -> List<Co
   if running.command != command { fail :not_running }
   @advance_to(now)
   @running = none
+  edit turn = @turn else panic("a command runs within a turn")
+  turn.finished = Finished { access: running.batch.access, at: now }
+  edit task = @tasks[turn.task]
 
   var completions = List<Completion>()
   @chains.each(running.batch, slot => {
     pending = @pending[slot]
     completions.push(Completion { request: pending.request, delay: now - pending.submitted })
+    task.unfinished -= 1
+    if command.operation is :read { task.history.note_finished_read(now) }
     @locks.release(pending.request.access(), edit @freed)
     @vacant_slots.push(slot)
   })
@@ -187,6 +202,11 @@ fn Scheduler.enqueue(edit self, slot: Slot) {
 fn Scheduler.continue_turn(edit self) -> Decision? {
   turn = try @turn
   task = @tasks[turn.task]
+  if task.unfinished == 0 {
+    return :wait(try turn.wait_until(@now, task.history, @drive, @settings))
+  }
+
+  // If its requests are all held behind other tasks', waiting would only hold those up.
   node = try task.queue.batch_from(@head)
   if not turn.allows(task.queue.batch(node).access, @now, @settings) { return none }
   :run(@start_command(turn, node))
@@ -232,4 +252,12 @@ fn Scheduler.start_command(edit self, turn: Turn, node: Node) -> Command {
   @commands += 1
   @running = Running { command, batch }
   command
+}
+
+spec fn Scheduler.may_wait(self, now: Duration, until: Duration) -> Bool {
+  @turn is some(turn)
+    and turn.task < @tasks.size
+    and @tasks[turn.task].history.is_sequential()
+    and turn.finished is some(last)
+    and now < until <= last.at + @settings.max_wait
 }

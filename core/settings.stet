@@ -11,10 +11,11 @@ pub data Drive {
 
 // The defaults suit a spinning disk with 512-byte sectors.
 pub data Settings {
-  budget: Sectors = 16_384,    // The most that a task may move in one turn.
+  budget: Sectors = 16_384,  // The most that a task may move in one turn.
   turn_limit: Period = 125ms,  // A turn starts no command once it has lasted this long.
+  max_wait: Pause = 8ms,  // The longest that the disk is kept idle for a reader. 0s means never.
   max_merge: Sectors = 2_048,  // Merging stops at this size, or at the budget if that's smaller.
-  max_gap: Size = 128,         // Skipping forward this many sectors still counts as sequential.
+  max_gap: Size = 128,  // Skipping forward this many sectors still counts as sequential.
 }
 
 // Whether a transfer that starts at one sector carries on from one that ended at another.

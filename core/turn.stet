@@ -1,4 +1,5 @@
 // One task's turn at the disk: what it may still do, and what it costs.
+import ./history { History }
 import ./request { Access }
 import ./settings { Drive, Settings }
 
@@ -6,8 +7,11 @@ pub data Turn {
   task: Size,
   started: Duration,
   sectors: Int = 0,
-  seeks: Size = 0,  // Only those that the task itself caused.
+  seeks: Size = 0,             // Only those that the task itself caused.
+  finished: Finished? = none,  // Its latest command to complete.
 }
+
+pub data Finished { access: Access, at: Duration }
 
 pub fn Turn.deadline(self, settings: Settings) -> Duration { @started + settings.turn_limit }
 
@@ -15,6 +19,39 @@ pub fn Turn.deadline(self, settings: Settings) -> Duration { @started + settings
 // larger than the budget could never run.
 pub fn Turn.allows(self, access: Access, now: Duration, settings: Settings) -> Bool {
   now < @deadline(settings) and access.sectors() <= settings.budget - @sectors
+}
+
+// For a turn whose task has no unfinished request, returns how long to keep the disk idle in the
+// hope of another, or none to move on.
+pub fn Turn.wait_until(
+  self,
+  now: Duration,
+  history: History,
+  drive: Drive,
+  settings: Settings,
+) -> Duration? {
+  claim if result is some(until) {
+    history.is_sequential()
+      and @finished is some(last)
+      and now < until <= last.at + settings.max_wait
+  }
+
+  // Waiting never takes longer than the seek that it's meant to save, or outlasts the turn.
+  claim if result is some(until) {
+    @finished is some(last) and until <= last.at + drive.seek_time and until <= @deadline(settings)
+  }
+
+  last = try @finished
+  window = min(settings.max_wait, drive.seek_time)
+  if last.access.operation is :write or not history.is_sequential() { return none }
+  if not history.waiting_pays(window, drive.seek_time) { return none }
+
+  // There's no point in waiting for a read like the last if the turn would have no room for it.
+  if not @allows(last.access, now, settings) { return none }
+
+  // The window starts at the completion, so asking again can't make it longer.
+  until = min(last.at + window, @deadline(settings))
+  if now < until { until } else { none }
 }
 
 const micros_per_second = 1_000_000
