@@ -11,6 +11,7 @@ import ./core/history { History }
 import ./core/locks { Locks }
 import ./core/queue { Batch, Chains, Queue }
 import ./core/request { Access, Slot }
+import ./core/results { DiskTotals }
 import ./core/rota { Mark, Rota }
 import ./core/settings
 import ./core/tree { Node }
@@ -22,6 +23,8 @@ pub type Sectors = settings.Sectors
 pub type Drive = settings.Drive
 pub type Settings = settings.Settings
 pub type Operation = request.Operation
+pub type Results = results.Results
+pub type Totals = results.Totals
 
 // Refers to a task. Use it only with the scheduler that it came from.
 pub type TaskId { index: Size }
@@ -68,12 +71,14 @@ type Task {
   queue: Queue,
   mark: Mark,
   history: History = History.new(),
+  totals: Totals = Totals {},
   unfinished: Size = 0,
   position: Int? = none,  // Where its last command ended.
 }
 
 data Pending { request: Request, submitted: Duration }
-data Running { command: Command, batch: Batch }
+data Running { command: Command, batch: Batch, started: Duration }
+data Waiting { task: Size, since: Duration, until: Duration }
 
 // A request first waits in `locks` for any earlier ones that it clashes with. Then it goes to its
 // task's queue. A task is on the rota whenever its queue has something and it isn't its turn.
@@ -89,6 +94,8 @@ pub type Scheduler {
   rota: Rota = Rota.new(),
   turn: Turn? = none,
   running: Running? = none,
+  waiting: Waiting? = none,
+  totals: DiskTotals = DiskTotals {},
   head: Int = 0,  // Where the last command ended.
   commands: Int = 0,
   now: Duration = 0s,
@@ -106,12 +113,12 @@ pub fn Scheduler.add_task(edit self) -> TaskId {
 
 // Accepts a request, which a later `complete` will return.
 pub fn Scheduler.submit(edit self, now: Duration, request: Request) fails Refusal {
-  if request.task.index >= @tasks.size { fail :unknown_task }
+  index = @index_of(request.task)
   if request.sectors < 1 { fail :no_sectors }
   if not 0 <= request.sector <= @drive.sectors - request.sectors { fail :outside_disk }
   @advance_to(now)
 
-  edit task = @tasks[request.task.index]
+  edit task = @tasks[index]
   task.unfinished += 1
   if request.operation is :read { task.history.note_read(now, request.access(), @settings) }
   slot = @store(Pending { request, submitted: now })
@@ -125,7 +132,8 @@ pub fn Scheduler.dispatch(edit self, now: Duration) -> Decision fails Refusal {
 
   @advance_to(now)
   if @running is not none { return :busy }
-  if @continue_turn() is some(decision) { return decision }
+  was_waiting = @stop_waiting()
+  if @continue_turn(was_waiting) is some(decision) { return decision }
   @end_turn()
   @start_turn() else :idle
 }
@@ -152,11 +160,14 @@ pub fn Scheduler.complete(edit self, now: Duration, command: Command) -> List<Co
   edit turn = @turn else panic("a command runs within a turn")
   turn.finished = Finished { access: running.batch.access, at: now }
   edit task = @tasks[turn.task]
+  results.add_command(edit task.totals, command.sectors, now - running.started, edit @totals)
 
   var completions = List<Completion>()
   @chains.each(running.batch, slot => {
     pending = @pending[slot]
-    completions.push(Completion { request: pending.request, delay: now - pending.submitted })
+    delay = now - pending.submitted
+    completions.push(Completion { request: pending.request, delay })
+    results.add_request(edit task.totals, delay)
     task.unfinished -= 1
     if command.operation is :read { task.history.note_finished_read(now) }
     @locks.release(pending.request.access(), edit @freed)
@@ -166,6 +177,17 @@ pub fn Scheduler.complete(edit self, now: Duration, command: Command) -> List<Co
   for at in 0..@freed.size { @enqueue(@freed[at]) }
   @freed.clear()
   completions
+}
+
+// A task's share of the disk and its delays so far, and what has been learned of its reads.
+pub fn Scheduler.results(self, task: TaskId) -> Results fails Refusal {
+  found = @tasks[@index_of(task)]
+  results.summarize(found.totals, found.history, @totals)
+}
+
+fn Scheduler.index_of(self, task: TaskId) -> Size fails Refusal {
+  if task.index >= @tasks.size { fail :unknown_task }
+  task.index
 }
 
 fn Request.access(self) -> Access {
@@ -198,12 +220,24 @@ fn Scheduler.enqueue(edit self, slot: Slot) {
   task.queue.add(slot, request.access(), max_sectors, edit @chains)
 }
 
+// Adds any wait to its task's totals, and returns whether there was one. Time after its end isn't
+// the task's doing, since the driver should have asked again by then.
+fn Scheduler.stop_waiting(edit self) -> Bool {
+  waiting = @waiting.take() else return false
+  time = min(@now, waiting.until) - waiting.since
+  results.add_time_waited(edit @tasks[waiting.task].totals, time, edit @totals)
+  true
+}
+
 // Returns none if there's no turn, or it's over.
-fn Scheduler.continue_turn(edit self) -> Decision? {
+fn Scheduler.continue_turn(edit self, was_waiting: Bool) -> Decision? {
   turn = try @turn
-  task = @tasks[turn.task]
+  edit task = @tasks[turn.task]
   if task.unfinished == 0 {
-    return :wait(try turn.wait_until(@now, task.history, @drive, @settings))
+    until = try turn.wait_until(@now, task.history, @drive, @settings)
+    if not was_waiting { task.totals.waits += 1 }
+    @waiting = Waiting { task: turn.task, since: @now, until }
+    return :wait(until)
   }
 
   // If its requests are all held behind other tasks', waiting would only hold those up.
@@ -215,7 +249,9 @@ fn Scheduler.continue_turn(edit self) -> Decision? {
 fn Scheduler.end_turn(edit self) {
   turn = @turn.take() else return
   edit task = @tasks[turn.task]
-  task.mark = @rota.current + turn.charge(@now, @drive, @settings)
+  charge = turn.charge(@now, @drive, @settings)
+  task.mark = @rota.current + charge
+  results.add_turn(edit task.totals, charge, turn.is_wasted(@drive))
   if not task.queue.is_empty() { @rota.join(turn.task, task.mark) }
 }
 
@@ -250,7 +286,7 @@ fn Scheduler.start_command(edit self, turn: Turn, node: Node) -> Command {
   }
 
   @commands += 1
-  @running = Running { command, batch }
+  @running = Running { command, batch, started: @now }
   command
 }
 

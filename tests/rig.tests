@@ -11,6 +11,8 @@ pub fn Rig.new(settings: Settings = Settings {}) -> Rig {
 
 pub fn Rig.add_task(edit self) -> TaskId { @scheduler.add_task() }
 
+pub fn Rig.results(self, task: TaskId) -> diskturns.Results { @scheduler.results(task) }
+
 pub fn Rig.read(edit self, task: TaskId, sector: Int, sectors: Int = 8, tag: Int = 0) {
   @scheduler.submit(@now, Request { task, operation: :read, sector, sectors, tag })
 }

@@ -26,18 +26,24 @@ test "the disk waits for a sequential reader, and its turn goes on" {
   rig.now += 2ms
   rig.read(reader, 80)
   expect rig.run().sector == 80
+  expect rig.results(reader).is_sequential and rig.results(reader).pause == 1_125us
 }
 
 test "a wait ends at the limit, however often the driver asks" {
   var rig = Rig.new(Settings { max_wait: 3ms })
-  _ = rig.train_reader()
+  reader = rig.train_reader()
+  before = rig.results(reader).totals
   until = rig.now + 3ms
   while rig.now < until {
     expect rig.dispatch() == :wait(until)
     rig.now += 500us
   }
 
+  rig.now += each(0s, 1s)  // The driver may be late.
   expect rig.run().sector == far
+  after = rig.results(reader).totals
+  expect after.waits == before.waits + 1 and after.time_waited == before.time_waited + 3ms
+  expect after.disk_time == before.disk_time + 3ms
 }
 
 test "the disk doesn't wait for a reader that jumps about" {
