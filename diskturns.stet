@@ -26,8 +26,9 @@ pub type Operation = request.Operation
 pub type Results = results.Results
 pub type Totals = results.Totals
 
-// Refers to a task. Use it only with the scheduler that it came from.
-pub type TaskId { index: Size }
+// Refers to a task. Use it only with the scheduler that it came from. A removed task's place is
+// reused, but its id never refers to another.
+pub type TaskId { index: Size, generation: Int }
 
 pub TaskId is Equal
 
@@ -53,7 +54,13 @@ pub type Decision =
 pub data Completion { request: Request, delay: Duration }
 
 // A call that's refused changes nothing.
-pub type Refusal = unknown_task | no_sectors | outside_disk | time_went_back | not_running
+pub type Refusal =
+  | unknown_task
+  | no_sectors
+  | outside_disk
+  | time_went_back
+  | not_running
+  | unfinished_requests
 
 Refusal is Shown {
   fn text(self) -> Text {
@@ -63,13 +70,15 @@ Refusal is Shown {
       :outside_disk => "the request isn't within the disk"
       :time_went_back => "the time is negative, or earlier than in a previous call"
       :not_running => "that command isn't the one that's running"
+      :unfinished_requests => "the task still has unfinished requests"
     }
   }
 }
 
 type Task {
-  queue: Queue,
-  mark: Mark,
+  generation: Int,  // How many tasks have been removed from this place.
+  queue: Queue = Queue.new(),
+  mark: Mark = 0,
   history: History = History.new(),
   totals: Totals = Totals {},
   unfinished: Size = 0,
@@ -86,6 +95,7 @@ pub type Scheduler {
   pub readonly drive: Drive,
   pub readonly settings: Settings,
   tasks: List<Task> = [],
+  vacant_tasks: List<Size> = [],
   pending: List<Pending> = [],
   vacant_slots: List<Slot> = [],
   freed: List<Slot> = [],  // Scratch space for `complete`.
@@ -107,8 +117,32 @@ pub fn Scheduler.new(drive: Drive, settings: Settings = Settings {}) -> Schedule
 
 pub fn Scheduler.add_task(edit self) -> TaskId {
   // It starts as if it had just had a turn, or a stream of new tasks could starve the old ones.
-  @tasks.push(Task { queue: Queue.new(), mark: @rota.current + @settings.budget })
-  TaskId { index: @tasks.size - 1 }
+  mark = @rota.current + @settings.budget
+  index = @vacant_tasks.pop() else {
+    @tasks.push(Task { generation: 0 })
+    @tasks.size - 1
+  }
+
+  @tasks[index].mark = mark
+  TaskId { index, generation: @tasks[index].generation }
+}
+
+// Forgets a task whose requests have all completed, and returns its final results. This ends any
+// wait for it, so call `dispatch` afterward.
+pub fn Scheduler.remove_task(edit self, now: Duration, task: TaskId) -> ignorable Results
+    fails Refusal {
+  index = @index_of(task)
+  if @tasks[index].unfinished > 0 { fail :unfinished_requests }
+  @advance_to(now)
+  if @turn?.task == index {
+    _ = @stop_waiting()
+    @end_turn()
+  }
+
+  final = @results(task)
+  @tasks[index] = Task { generation: task.generation + 1 }
+  @vacant_tasks.push(index)
+  final
 }
 
 // Accepts a request, which a later `complete` will return.
@@ -186,7 +220,7 @@ pub fn Scheduler.results(self, task: TaskId) -> Results fails Refusal {
 }
 
 fn Scheduler.index_of(self, task: TaskId) -> Size fails Refusal {
-  if task.index >= @tasks.size { fail :unknown_task }
+  if @tasks.get(task.index)?.generation != task.generation { fail :unknown_task }
   task.index
 }
 
@@ -279,7 +313,7 @@ fn Scheduler.start_command(edit self, turn: Turn, node: Node) -> Command {
 
   command = Command {
     number: @commands,
-    task: TaskId { index: turn.task },
+    task: TaskId { index: turn.task, generation: task.generation },
     operation: access.operation,
     sector: access.start,
     sectors: access.sectors(),

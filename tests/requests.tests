@@ -80,3 +80,29 @@ test "the largest disk can be read whole, again and again" {
 
   expect rig.run_many(3) == [0, 0, 0] and rig.dispatch() == :idle
 }
+
+test "a task can't be removed until its requests have completed" {
+  var rig = Rig.new()
+  task = rig.add_task()
+  rig.read(task, 0)
+  expect rig.scheduler.remove_task(rig.now, task) fails :unfinished_requests
+  command = rig.start()
+  expect rig.scheduler.remove_task(rig.now, task) fails :unfinished_requests
+  _ = rig.finish(command)
+  expect rig.scheduler.remove_task(rig.now, task).totals.turns == 1
+}
+
+test "a removed task isn't mistaken for the one that takes its place" {
+  var rig = Rig.new()
+  gone = rig.add_task()
+  rig.read(gone, 0)
+  _ = rig.run()
+  rig.scheduler.remove_task(rig.now, gone)
+
+  successor = rig.add_task()
+  expect rig.read(gone, 0) fails :unknown_task
+  expect rig.scheduler.remove_task(rig.now, gone) fails :unknown_task
+  rig.read(successor, 0)
+  expect rig.run().task == successor
+  expect rig.results(successor).totals.requests == 1 and rig.results(successor).sector_share == 0.5
+}

@@ -105,3 +105,13 @@ test "a wait doesn't outlast the turn" {
   _ = rig.run(taking: 95ms)
   expect rig.dispatch() == :wait(started + 100ms)
 }
+
+test "a wait ends when its task is removed" {
+  var rig = Rig.new()
+  reader = rig.train_reader()
+  waited = rig.results(reader).totals.time_waited
+  expect rig.dispatch() is :wait(_)
+  rig.now += 2ms
+  expect rig.scheduler.remove_task(rig.now, reader).totals.time_waited == waited + 2ms
+  expect rig.run().sector == far
+}
