@@ -1,0 +1,131 @@
+// Drives a scheduler with random traffic, and records all that happens. The disk is small, so that
+// requests often touch and overlap, and times are whole milliseconds, so that they often tie.
+import diskturns {
+  Command, Completion, Decision, Drive, Request, Scheduler, Settings, TaskId, Totals,
+}
+import random { Rng }
+
+pub type Action =
+  | added(TaskId)
+  | removed(TaskId)
+  | submitted(Request)  // Each has a higher tag than the one before.
+  | decided(Decision)
+  | completed(Command, List<Completion>)
+
+// The totals are those of every task that's left after the action.
+pub data Event { now: Duration, action: Action, totals: Map<TaskId, Totals> }
+pub data Trace { drive: Drive, settings: Settings, events: List<Event> }
+
+data Client {
+  task: TaskId,
+  jumps: F64,   // The chance that a request doesn't follow on from the one before.
+  writes: F64,  // The chance that it's a write.
+  depth: Int,   // How many requests it keeps unfinished.
+  haste: F64,   // The chance that it submits in a given millisecond, if it has room to.
+  next: Int = 0,
+  unfinished: Int = 0,
+}
+
+type Run {
+  rng: Rng,
+  scheduler: Scheduler,
+  clients: List<Client> = [],
+  events: List<Event> = [],
+  running: Command? = none,
+  now: Duration = 0s,
+}
+
+// Tasks submit requests for 300 ms, and the run goes on until the scheduler is idle.
+pub fn random_trace(seed: Int) -> Trace {
+  var rng = random.new(seed)
+  drive = Drive {
+    sectors: [40, 200, 5000][rng.below(3)],
+    seek_time: (1 + rng.below(9)) * 1ms,
+    sectors_per_second: 1000,
+  }
+
+  settings = Settings {
+    budget: 1 + rng.below(80),
+    turn_limit: (1 + rng.below(40)) * 1ms,
+    max_wait: rng.below(7) * 1ms,
+    max_merge: 1 + rng.below(40),
+    max_gap: rng.below(3),
+  }
+
+  var run = Run { rng, scheduler: Scheduler.new(drive, settings) }
+  for _ in 0..=run.rng.below(4) { run.add_client() }
+  while run.now < 300ms {
+    run.submit_some()
+    _ = run.drive_disk()
+  }
+
+  while run.drive_disk() is not :idle {}
+  Trace { drive, settings, events: run.events }
+}
+
+fn Run.record(edit self, take action: Action) {
+  totals = Map.of(@clients, client => (client.task, @scheduler.results(client.task).totals))
+  @events.push(Event { now: @now, action, totals })
+}
+
+fn Run.add_client(edit self) {
+  task = @scheduler.add_task()
+  @clients.push(Client {
+    task,
+    jumps: [0.0, 0.0, 0.2, 1.0][@rng.below(4)],
+    writes: [0.0, 0.0, 0.3, 1.0][@rng.below(4)],
+    depth: [1, 1, 3, 10][@rng.below(4)],
+    haste: [0.2, 0.5, 0.9][@rng.below(3)],
+  })
+
+  @record(:added(task))
+}
+
+fn Run.submit_some(edit self) {
+  for at in 0..@clients.size {
+    while @clients[at].unfinished < @clients[at].depth and @rng.chance(@clients[at].haste) {
+      @submit(at)
+    }
+  }
+
+  at = @rng.below(@clients.size)
+  if @clients[at].unfinished == 0 and @rng.chance(0.03) {
+    task = @clients.remove(at).task
+    @scheduler.remove_task(@now, task)
+    @record(:removed(task))
+    @add_client()
+  }
+}
+
+fn Run.submit(edit self, at: Int) {
+  edit client = @clients[at]
+  sectors = 1 + @rng.below(8)
+  last_start = @scheduler.drive.sectors - sectors
+  is_jump = @rng.chance(client.jumps) or client.next > last_start
+  sector = if is_jump { @rng.below(last_start + 1) } else { client.next }
+  client.next = sector + sectors + Int(@rng.chance(0.1))
+  client.unfinished += 1
+  operation: diskturns.Operation = if @rng.chance(client.writes) { :write } else { :read }
+  request = Request { task: client.task, operation, sector, sectors, tag: @events.size }
+  @scheduler.submit(@now, request)
+  @record(:submitted(request))
+}
+
+// Lets a millisecond pass, in which the disk may finish its command.
+fn Run.drive_disk(edit self) -> Decision {
+  if @running is some(command) and @rng.chance(0.6) {
+    completions = @scheduler.complete(@now, command)
+    for edit client in @clients {
+      if client.task == command.task { client.unfinished -= completions.size }
+    }
+
+    @running = none
+    @record(:completed(command, completions))
+  }
+
+  decision = @scheduler.dispatch(@now)
+  if decision is :run(command) { @running = command }
+  @record(:decided(decision))
+  @now += 1ms
+  decision
+}
