@@ -85,7 +85,7 @@ type Task {
   position: Int? = none,  // Where its last command ended.
 }
 
-data Pending { request: Request, submitted: Duration }
+data Pending { request: Request, number: Int, submitted: Duration }
 data Running { command: Command, batch: Batch, started: Duration }
 data Waiting { task: Size, since: Duration, until: Duration }
 
@@ -107,6 +107,7 @@ pub type Scheduler {
   waiting: Waiting? = none,
   totals: DiskTotals = DiskTotals {},
   head: Int = 0,  // Where the last command ended.
+  requests: Int = 0,
   commands: Int = 0,
   now: Duration = 0s,
 }
@@ -155,7 +156,8 @@ pub fn Scheduler.submit(edit self, now: Duration, request: Request) fails Refusa
   edit task = @tasks[index]
   task.unfinished += 1
   if request.operation is :read { task.history.note_read(now, request.access(), @settings) }
-  slot = @store(Pending { request, submitted: now })
+  slot = @store(Pending { request, number: @requests, submitted: now })
+  @requests += 1
   if @locks.acquire(slot, request.access()) { @enqueue(slot) }
 }
 
@@ -208,6 +210,8 @@ pub fn Scheduler.complete(edit self, now: Duration, command: Command) -> List<Co
     @vacant_slots.push(slot)
   })
 
+  // Requests that were freed together join their queues in the order that they were submitted.
+  @freed.sort_by(slot => @pending[slot].number)
   for at in 0..@freed.size { @enqueue(@freed[at]) }
   @freed.clear()
   completions

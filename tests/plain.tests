@@ -1,0 +1,203 @@
+// A plain version of the scheduler, which keeps everything in lists and searches them from the
+// start. The real one has to make the same decisions, and charge the same amounts.
+import diskturns { Command, Decision, Drive, Request, Settings, TaskId }
+import ./traffic { random_trace }
+
+data Batch { requests: List<Request>, arrival: Int }
+
+fn Batch.start(self) -> Int { @requests[0].sector }
+fn Batch.sectors(self) -> Int { @requests.sum(request => request.sectors) }
+fn Batch.end(self) -> Int { @start() + @sectors() }
+
+data Task {
+  mark: Int,
+  batches: List<Batch> = [],  // These are sorted by their first sectors.
+  reads: List<Request> = [],
+  pauses: List<Duration> = [],
+  last_read_finished: Duration? = none,
+  position: Int? = none,
+  charged: Int = 0,
+}
+
+data Turn { task: TaskId, started: Duration, batches: List<Batch> = [], seeks: Int = 0 }
+
+type Plain {
+  drive: Drive,
+  settings: Settings,
+  tasks: Map<TaskId, Task> = Map(),
+  unfinished: List<Request> = [],
+  held: List<Request> = [],
+  rota: List<TaskId> = [],
+  current_mark: Int = 0,
+  turn: Turn? = none,
+  is_running: Bool = false,
+  last_finished: Duration = 0s,
+  head: Int = 0,
+  commands: Int = 0,
+  arrivals: Int = 0,
+}
+
+fn Plain.task(self, id: TaskId) -> edit Task { @tasks.get(id) else panic("the task was added") }
+
+fn Plain.follows(self, end: Int, start: Int) -> Bool { end <= start <= end + @settings.max_gap }
+
+fn clash(a: Request, b: Request) -> Bool {
+  overlap = a.sector < b.sector + b.sectors and b.sector < a.sector + a.sectors
+  overlap and (a.operation is :write or b.operation is :write)
+}
+
+fn Plain.submit(edit self, now: Duration, request: Request) {
+  if request.operation is :read {
+    is_reading = @unfinished.any(each => each.task == request.task and each.operation is :read)
+    edit task = @task(request.task)
+    task.reads.push(request)
+    if not is_reading and task.last_read_finished is some(then) { task.pauses.push(now - then) }
+  }
+
+  @unfinished.push(request)
+  @held.push(request)
+  @free_held_requests()
+}
+
+fn Plain.free_held_requests(edit self) {
+  for request in copy @held {
+    if @unfinished.any(other => other.tag < request.tag and clash(other, request)) { continue }
+    @held.retain(other => other != request)
+    @enqueue(request)
+  }
+}
+
+fn Plain.enqueue(edit self, request: Request) {
+  var batches = copy @task(request.task).batches
+  batch = Batch { requests: [request], arrival: @arrivals }
+  @arrivals += 1
+
+  var at = batches.count(each => each.start() < request.sector) - 1
+  if at >= 0 and @merged(batches[at], batch) is some(both) {
+    batches[at] = both
+  } else {
+    at = batches.count(each => each.start() <= request.sector)
+    batches.insert(at, batch)
+  }
+
+  if batches.find_where(each => each.start() >= batch.end()) is some(upper) {
+    if @merged(batches[at], batches[upper]) is some(both) {
+      batches[at] = both
+      batches.remove(upper)
+    }
+  }
+
+  @task(request.task).batches = batches
+  if @turn?.task != request.task and not @rota.has(request.task) {
+    @task(request.task).mark = max(@task(request.task).mark, @current_mark)
+    @rota.push(request.task)
+  }
+}
+
+fn Plain.merged(self, lower: Batch, upper: Batch) -> Batch? {
+  both = Batch {
+    requests: lower.requests + upper.requests,
+    arrival: min(lower.arrival, upper.arrival),
+  }
+
+  fits = both.sectors() <= @settings.max_merge and both.sectors() <= @settings.budget
+  is_alike = lower.requests[0].operation == upper.requests[0].operation
+  if fits and is_alike and lower.end() == upper.start() { both } else { none }
+}
+
+fn Plain.dispatch(edit self, now: Duration) -> Decision {
+  if @is_running { return :busy }
+  if @turn is some(turn) and now < turn.started + @settings.turn_limit {
+    room = @settings.budget - turn.batches.sum(batch => batch.sectors())
+    batches = @task(turn.task).batches
+    next = batches.find_where(batch => batch.start() >= @head) else 0
+    if next < batches.size and batches[next].sectors() <= room { return @run(next) }
+    if @wait_until(turn, room) is some(until) and now < until { return :wait(until) }
+  }
+
+  @end_turn(now)
+  task = @rota.remove(@rota.find_min_by(id => @task(id).mark) else return :idle)
+  @current_mark = @task(task).mark
+  @turn = Turn { task, started: now }
+  @run(@task(task).batches.find_min_by(batch => batch.arrival) else panic("it has a batch"))
+}
+
+fn Plain.wait_until(self, turn: Turn, room: Int) -> Duration? {
+  last = turn.batches[turn.batches.size - 1]
+  if last.requests[0].operation is :write or last.sectors() > room { return none }
+  if @unfinished.any(request => request.task == turn.task) { return none }
+
+  reads = @task(turn.task).reads.last_items(9)
+  var in_sequence = 0
+  for at in 1..reads.size {
+    in_sequence += Int(@follows(reads[at - 1].sector + reads[at - 1].sectors, reads[at].sector))
+  }
+
+  window = min(@settings.max_wait, @drive.seek_time)
+  pauses = @task(turn.task).pauses.last_items(8)
+  time_idle = pauses.sum(pause => min(pause, window).micros())
+  time_saved = pauses.count(pause => pause <= window) * @drive.seek_time.micros()
+  if in_sequence < 6 or time_saved <= time_idle { return none }
+  min(@last_finished + window, turn.started + @settings.turn_limit)
+}
+
+fn Plain.run(edit self, at: Int) -> Decision {
+  var turn = @turn.take() else panic("there's a turn")
+  batch = @task(turn.task).batches.remove(at)
+  if @task(turn.task).position is some(position) {
+    turn.seeks += Int(not (@follows(position, batch.start()) or @follows(@head, batch.start())))
+  }
+
+  @task(turn.task).position = batch.end()
+  @head = batch.end()
+  turn.batches.push(batch)
+  @turn = turn
+  @is_running = true
+  @commands += 1
+  :run(Command {
+    number: @commands - 1,
+    task: turn.task,
+    operation: batch.requests[0].operation,
+    sector: batch.start(),
+    sectors: batch.sectors(),
+  })
+}
+
+fn Plain.end_turn(edit self, now: Duration) {
+  turn = @turn.take() else return
+  moved = turn.batches.sum(batch => batch.sectors())
+  is_wasted = @drive.seek_time * turn.seeks > 1s * moved / @drive.sectors_per_second
+  for_time =
+    (@settings.budget * (now - turn.started).micros()).ceil_div(@settings.turn_limit.micros())
+  charge = max(moved, if is_wasted { @settings.budget } else { min(for_time, @settings.budget) })
+  @task(turn.task).charged += charge
+  @task(turn.task).mark += charge
+  if not @task(turn.task).batches.is_empty() { @rota.push(turn.task) }
+}
+
+fn Plain.complete(edit self, now: Duration) -> List<Request> {
+  turn = @turn else panic("there's a turn")
+  requests = copy turn.batches[turn.batches.size - 1].requests
+  if requests[0].operation is :read { @task(turn.task).last_read_finished = now }
+  @is_running = false
+  @last_finished = now
+  @unfinished.retain(request => not requests.has(request))
+  @free_held_requests()
+  requests
+}
+
+test "the scheduler agrees with the plain version" (seed: u32) {
+  trace = random_trace(seed)
+  var plain = Plain { drive: trace.drive, settings: trace.settings }
+  for event in trace.events {
+    match event.action {
+      :added(task) => plain.tasks[task] = Task { mark: plain.current_mark + plain.settings.budget }
+      :removed(task) => if plain.turn?.task == task { plain.end_turn(event.now) }
+      :submitted(request) => plain.submit(event.now, request)
+      :decided(decision) => expect decision == plain.dispatch(event.now)
+      :completed(_, done) => expect done.map(each => each.request) == plain.complete(event.now)
+    }
+
+    for task, totals in event.totals { expect totals.charged == plain.task(task).charged }
+  }
+}
