@@ -206,7 +206,7 @@ pub fn Scheduler.complete(edit self, now: Duration, command: Command) -> List<Co
     results.add_request(edit task.totals, delay)
     task.unfinished -= 1
     if command.operation is :read { task.history.note_finished_read(now) }
-    @locks.release(pending.request.access(), edit @freed)
+    @locks.release(slot, edit @freed)
     @vacant_slots.push(slot)
   })
 

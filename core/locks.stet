@@ -13,51 +13,58 @@ type Waiter { slot: Slot, operation: Operation }
 // A piece's key in the tree is its first sector. It's removed as soon as nobody holds it.
 type Piece { end: Int, held_for: Operation, holders: Size, line: Deque<Waiter> }
 
-pub type Locks {
-  pieces: Tree<Piece>,
-  missing: List<Size>,  // For each slot, how many lines its request is still in.
-}
+// What a request has asked for. A split leaves the lower half in place, so its first piece stays
+// the same.
+type Ticket { first_piece: Node, end: Int, missing: Size }
 
-pub fn Locks.new() -> Locks { Locks { pieces: Tree.new(), missing: [] } }
+// There's a ticket for each slot. Its `missing` is how many lines the request is still in.
+pub type Locks { pieces: Tree<Piece>, tickets: List<Ticket> }
+
+pub fn Locks.new() -> Locks { Locks { pieces: Tree.new(), tickets: [] } }
 
 // Returns true if the request may run now. Otherwise a later `release` will report it.
 pub fn Locks.acquire(edit self, slot: Slot, access: Access) -> Bool {
   (below, above) = @pieces.around(access.start)
-  var next = above, at = access.start, missing = 0
+  var previous = below, next = above, at = access.start
   if below is some(node) and @pieces.value(node).end > at { next = @split(node, at) }
 
+  var ticket = Ticket { first_piece: 0, end: access.end, missing: 0 }
   while at < access.end {
-    if next is some(node) and @pieces.key(node) == at {
+    piece = if next is some(node) and @pieces.key(node) == at {
       if @pieces.value(node).end > access.end { _ = @split(node, access.end) }
-      if not @pieces.value(node).join(Waiter { slot, operation: access.operation }) { missing += 1 }
-      at = @pieces.value(node).end
+      if not @pieces.value(node).join(slot, access.operation) { ticket.missing += 1 }
       next = @pieces.next(node)
+      node
     } else {
       end = if next is some(node) { min(@pieces.key(node), access.end) } else { access.end }
-      _ = @pieces.insert(at, Piece { end, held_for: access.operation, holders: 1, line: Deque() })
-      at = end
+      held = Piece { end, held_for: access.operation, holders: 1, line: Deque() }
+      @pieces.insert_after(previous, at, held)
     }
+
+    if at == access.start { ticket.first_piece = piece }
+    previous = piece
+    at = @pieces.value(piece).end
   }
 
-  if missing == 0 { return true }
-  @missing.grow_to(Int(slot) + 1, 0)
-  @missing[slot] = missing
-  false
+  @tickets.grow_to(Int(slot) + 1, ticket)
+  @tickets[slot] = ticket
+  ticket.missing == 0
 }
 
 // Gives up a finished request's locks, and adds each request that may now run to `freed`.
-pub fn Locks.release(edit self, access: Access, edit freed: List<Slot>) {
-  var next = @pieces.around(access.start).1
+pub fn Locks.release(edit self, slot: Slot, edit freed: List<Slot>) {
+  end = @tickets[slot].end
+  var next: Node? = @tickets[slot].first_piece
   loop {
     node = next else panic("a request's pieces stay until it's released")
     edit piece = @pieces.value(node)
     piece.holders -= 1
-    while piece.admit_next() is some(slot) {
-      @missing[slot] -= 1
-      if @missing[slot] == 0 { freed.push(slot) }
+    while piece.admit_next() is some(admitted) {
+      @tickets[admitted].missing -= 1
+      if @tickets[admitted].missing == 0 { freed.push(admitted) }
     }
 
-    is_last = piece.end == access.end
+    is_last = piece.end == end
     is_unused = piece.holders == 0
     if not is_last { next = @pieces.next(node) }
     if is_unused { @pieces.remove(node) }
@@ -69,8 +76,8 @@ pub fn Locks.release(edit self, access: Access, edit freed: List<Slot>) {
 fn Locks.split(edit self, node: Node, sector: Int) -> Node {
   upper = copy @pieces.value(node)
   @pieces.value(node).end = sector
-  for waiter in upper.line { @missing[waiter.slot] += 1 }
-  @pieces.insert(sector, upper)
+  for waiter in upper.line { @tickets[waiter.slot].missing += 1 }
+  @pieces.insert_after(node, sector, upper)
 }
 
 fn Piece.has_room_for(self, operation: Operation) -> Bool {
@@ -78,13 +85,13 @@ fn Piece.has_room_for(self, operation: Operation) -> Bool {
 }
 
 // Returns true if the request now holds the piece, and false if it's in line.
-fn Piece.join(edit self, waiter: Waiter) -> Bool {
-  if @line.is_empty() and @has_room_for(waiter.operation) {
+fn Piece.join(edit self, slot: Slot, operation: Operation) -> Bool {
+  if @line.is_empty() and @has_room_for(operation) {
     @holders += 1
     return true
   }
 
-  @line.push_back(waiter)
+  @line.push_back(Waiter { slot, operation })
   false
 }
 

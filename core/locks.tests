@@ -19,7 +19,7 @@ test "a request may run exactly when no earlier one clashes with it" (seed: u32)
       model.push(Unfinished { slot, access, may_run: locks.acquire(slot, access) })
     } else if rng.choice(model.filter(each => each.may_run)) is some(done) {
       var freed = List<Slot>()
-      locks.release(done.access, edit freed)
+      locks.release(done.slot, edit freed)
       model.retain(each => each.slot != done.slot)
       vacant.push(done.slot)
       for slot in freed {
@@ -44,8 +44,8 @@ test "a read can't pass a write that's waiting for another read" {
   expect locks.acquire(0, reading)
   expect not locks.acquire(1, writing) and not locks.acquire(2, reading)
 
-  locks.release(reading, edit freed)
+  locks.release(0, edit freed)
   expect freed == [1]
-  locks.release(writing, edit freed)
+  locks.release(1, edit freed)
   expect freed == [1, 2]
 }

@@ -63,7 +63,9 @@ pub fn Queue.add(edit self, slot: Slot, access: Access, max_sectors: Int, edit c
     @entries.value(lower).batch = chains.join(@batch(lower), batch)
     lower
   } else {
-    @push(batch)
+    // A batch goes after any that start at the same sector, so that a sweep meets the oldest first.
+    is_tied = above is some(upper) and @entries.key(upper) == access.start
+    @insert(if is_tied { @entries.around(access.start + 1).0 } else { below }, batch)
   }
 
   // Reads may overlap, and then the batch just above can start inside this request.
@@ -80,9 +82,9 @@ fn can_merge(lower: Access, upper: Access, max_sectors: Int) -> Bool {
     and upper.end - lower.start <= max_sectors
 }
 
-fn Queue.push(edit self, batch: Batch) -> Node {
+fn Queue.insert(edit self, previous: Node?, batch: Batch) -> Node {
   entry = Entry { batch, arrival: @arrivals, older: none, newer: none }
-  node = @entries.insert(batch.access.start, entry)
+  node = @entries.insert_after(previous, batch.access.start, entry)
   @arrivals += 1
   @link(@newest, node)
   @link(node, none)

@@ -61,17 +61,15 @@ pub fn Tree.next(self, node: Node) -> Node? {
   }
 }
 
-// Adds an entry, after any that have the same key.
-pub fn Tree.insert(edit self, key: Int, take value: V) -> Node {
-  var parent = no_node, side: Side = left, below = @root
-  while below != no_node {
-    parent = below
-    side = Int(@links[parent].key <= key)
-    below = @links[parent].children[side]
-  }
+// Adds an entry just after `previous`, or at the front. Callers have always just searched for the
+// place, so this doesn't search again, and it's up to them to keep the keys in order.
+pub fn Tree.insert_after(edit self, previous: Node?, key: Int, take value: V) -> Node {
+  var parent = previous else no_node, side: Side = right
+  subtree = if parent == no_node { @root } else { @links[parent].children[right] }
+  if subtree != no_node { (parent, side) = (@leftmost(subtree), left) }
 
   node = @allocate(Links { key, children: [no_node; 2], parent, balance: 0 }, value)
-  if parent == no_node { @root = node } else { @links[parent].children[side] = node }
+  @attach(parent, side, node)
   @rebalance_after_growth(node)
   node
 }

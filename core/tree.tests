@@ -12,6 +12,10 @@ fn checked_height(tree: Tree<Int>, node: Node, parent: Node) -> Int {
   1 + max(left_height, right_height)
 }
 
+fn Tree.insert(edit self, key: Int, take value: V) -> Node {
+  @insert_after(@around(key + 1).0, key, value)
+}
+
 data Entry { key: Int, value: Int, node: Node }
 
 fn entries(tree: Tree<Int>) -> List<Entry> {
