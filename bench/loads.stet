@@ -1,0 +1,59 @@
+// Heavy loads for the scheduler, which the benchmark and test/million.stet share.
+import diskturns { Drive, Operation, Request, Scheduler, TaskId }
+import random { Rng }
+
+const drive = Drive { sectors: 2_000_000_000 }
+
+pub table Load | title: Str {
+  scattered    | "scattered, 4 tasks"
+  sequential   | "sequential, 4 tasks"
+  many_tasks   | "a task for each request"
+  one_block    | "reads and writes of one block"
+  overlaps     | "overlapping at random"
+}
+
+fn make_request(load: Load, tasks: [TaskId], tag: Int, edit rng: Rng) -> Request {
+  which = tag % tasks.size
+  operation: Operation = if load is not :sequential and rng.below(4) == 0 { :write } else { :read }
+  (sector, sectors) = match load {
+    :scattered | :many_tasks => (8 * rng.below(drive.sectors / 8), 8)
+    :sequential => (which * 100_000_000 + 8 * (tag / tasks.size), 8)
+    :one_block => (0, 8)
+    :overlaps => (8 * rng.below(10_000), 8 + 8 * rng.below(16))
+  }
+
+  Request { task: tasks[which], operation, sector, sectors, tag }
+}
+
+// Submits `depth` requests and drains them, until there have been `count`. It panics unless each
+// one completes exactly once.
+pub fn time(load: Load, depth: Int, count: Int) -> Duration {
+  var scheduler = Scheduler.new(drive), rng = random.new(1), now = 0s
+  var is_done = List.filled(count, false)
+  tasks = List.filled_by(if load is :many_tasks { depth } else { 4 }, _ => scheduler.add_task())
+
+  start = Clock.monotonic()
+  for first in 0..count by depth {
+    for tag in first..first + depth {
+      scheduler.submit(now, make_request(load, tasks, tag, edit rng))
+    }
+
+    loop {
+      match scheduler.dispatch(now) {
+        :run(command) => {
+          now += 5ms
+          for done in scheduler.complete(now, command) {
+            if replace(edit is_done[done.request.tag], true) { panic("a request completed twice") }
+          }
+        }
+        :wait(until) => now = until
+        :busy => panic("every command has completed")
+        :idle => break
+      }
+    }
+  }
+
+  elapsed = Clock.monotonic() - start
+  if is_done.has(false) { panic("a request never completed") }
+  elapsed
+}
