@@ -11,5 +11,16 @@
 3. The disk is kept idle only for a task whose reads have been sequential, and never for longer than the limit that I set.
 4. A task that wastes its turn seeking is charged its whole budget.
 5. A turn never moves more than its budget, unless it's a single request that's larger.
-6. No task can keep mine off the disk. Tasks that stay busy are charged equally, to within two budgets.
+6. No task can keep mine off the disk. Tasks that stay busy are charged equally, to within two budgets, or two requests if those are larger.
 7. Dispatch takes logarithmic time, however many tasks and requests are waiting.
+
+## Other rules
+- Only requests of the same task and the same operation are merged, and never past the budget. A request is never split. A read may miss a merge if another read of that task overlaps its neighbor.
+- A request that's larger than the budget gets a turn of its own, and is charged its full size.
+- A new task starts as if it had just had a full turn. A quiet task saves up nothing.
+- A wait is also no longer than the drive's seek time, and never outlasts the turn. The disk doesn't wait if the budget has no room for another command like the last, or if the task has a request that's held behind another task's.
+- A pause runs from when all of a task's reads have completed until it submits another read. Writes play no part in a task's history.
+- A turn lasts until the `dispatch` that ends it, so a driver that asks late adds to that task's charge.
+- A task's shares are of all the work since the scheduler was made, including that of removed tasks. Its disk time includes the waits for it.
+- Time starts at 0s and can't go back. A call with an earlier time is refused.
+- The scheduler doesn't know whether a command succeeded. The driver completes it either way, and tells its own callers.
