@@ -7,14 +7,14 @@
 
 pub module
 
+import ./core/batch { BatchId, Part }
 import ./core/history { History }
 import ./core/locks { Locks }
-import ./core/queue { Batch, Chains, Queue }
-import ./core/request { Access, Slot }
+import ./core/queue { Queue, Stock }
+import ./core/request { Access }
 import ./core/results { DiskTotals }
 import ./core/rota { Mark, Rota }
 import ./core/settings
-import ./core/tree { Node }
 import ./core/turn { Finished, Turn }
 
 pub type Pause = settings.Pause
@@ -85,8 +85,7 @@ type Task {
   position: Int? = none,  // Where its last command ended.
 }
 
-data Pending { request: Request, number: Int, submitted: Duration }
-data Running { command: Command, batch: Batch, started: Duration }
+data Running { command: Command, batch: BatchId, started: Duration }
 data Waiting { task: Size, since: Duration, until: Duration }
 
 // A request first waits in `locks` for any earlier ones that it clashes with. Then it goes to its
@@ -96,10 +95,8 @@ pub type Scheduler {
   pub readonly settings: Settings,
   tasks: List<Task> = [],
   vacant_tasks: List<Size> = [],
-  pending: List<Pending> = [],
-  vacant_slots: List<Slot> = [],
-  freed: List<Slot> = [],  // Scratch space for `complete`.
-  chains: Chains = Chains.new(),
+  stock: Stock,
+  freed: List<BatchId> = [],  // Scratch space for `complete`.
   locks: Locks = Locks.new(),
   rota: Rota = Rota.new(),
   turn: Turn? = none,
@@ -107,13 +104,12 @@ pub type Scheduler {
   waiting: Waiting? = none,
   totals: DiskTotals = DiskTotals {},
   head: Int = 0,  // Where the last command ended.
-  requests: Int = 0,
   commands: Int = 0,
   now: Duration = 0s,
 }
 
 pub fn Scheduler.new(drive: Drive, settings: Settings = Settings {}) -> Scheduler {
-  Scheduler { drive, settings }
+  Scheduler { drive, settings, stock: Stock.new(min(settings.max_merge, settings.budget)) }
 }
 
 pub fn Scheduler.add_task(edit self) -> TaskId {
@@ -156,9 +152,9 @@ pub fn Scheduler.submit(edit self, now: Duration, request: Request) fails Refusa
   edit task = @tasks[index]
   task.unfinished += 1
   if request.operation is :read { task.history.note_read(now, request.access(), @settings) }
-  slot = @store(Pending { request, number: @requests, submitted: now })
-  @requests += 1
-  if @locks.acquire(slot, request.access()) { @enqueue(slot) }
+  part = Part { tag: request.tag, sectors: request.sectors, submitted: now }
+  id = @stock.batches.add(u32(index), request.access(), part)
+  if @locks.acquire(id, request.access()) { @enqueue(id) }
 }
 
 // Decides what the disk should do now.
@@ -177,12 +173,8 @@ pub fn Scheduler.dispatch(edit self, now: Duration) -> Decision fails Refusal {
 // Returns the requests that make up the running command, in the order of their sectors, so that a
 // driver can find their buffers.
 pub fn Scheduler.running_requests(self) -> List<Request> {
-  var requests = List<Request>()
-  if @running is some(running) {
-    @chains.each(running.batch, slot => requests.push(@pending[slot].request))
-  }
-
-  requests
+  running = @running else return []
+  @stock.batches.map(running.batch, (sector, part) => request_in(running.command, sector, part))
 }
 
 // Records that the disk has finished a command, and returns its requests in the order of their
@@ -194,26 +186,21 @@ pub fn Scheduler.complete(edit self, now: Duration, command: Command) -> List<Co
   @advance_to(now)
   @running = none
   edit turn = @turn else panic("a command runs within a turn")
-  turn.finished = Finished { access: running.batch.access, at: now }
+  turn.finished = Finished { access: @stock.batches.all[running.batch].access(), at: now }
   edit task = @tasks[turn.task]
   results.add_command(edit task.totals, command.sectors, now - running.started, edit @totals)
 
-  var completions = List<Completion>()
-  @chains.each(running.batch, slot => {
-    pending = @pending[slot]
-    delay = now - pending.submitted
-    completions.push(Completion { request: pending.request, delay })
+  completions = @stock.batches.map(running.batch, (sector, part) => {
+    delay = now - part.submitted
     results.add_request(edit task.totals, delay)
-    task.unfinished -= 1
-    if command.operation is :read { task.history.note_finished_read(now) }
-    @locks.release(slot, edit @freed)
-    @vacant_slots.push(slot)
+    Completion { request: request_in(command, sector, part), delay }
   })
 
-  // Requests that were freed together join their queues in the order that they were submitted.
-  @freed.sort_by(slot => @pending[slot].number)
-  for at in 0..@freed.size { @enqueue(@freed[at]) }
-  @freed.clear()
+  task.unfinished -= completions.size
+  if command.operation is :read { task.history.note_finished_reads(completions.size, now) }
+  @locks.release(running.batch, edit @freed)
+  @stock.batches.remove(running.batch)
+  if not @freed.is_empty() { @enqueue_freed() }
   completions
 }
 
@@ -237,25 +224,33 @@ fn Scheduler.advance_to(edit self, now: Duration) fails Refusal {
   @now = now
 }
 
-fn Scheduler.store(edit self, pending: Pending) -> Slot {
-  if @vacant_slots.pop() is some(slot) {
-    @pending[slot] = pending
-    return slot
+fn request_in(command: Command, sector: Int, part: Part) -> Request {
+  Request {
+    task: command.task,
+    operation: command.operation,
+    sector,
+    sectors: part.sectors,
+    tag: part.tag,
+  }
+}
+
+// Requests that were freed together join their queues in the order that they were submitted.
+fn Scheduler.enqueue_freed(edit self) {
+  @freed.sort_with((a, b) => @stock.batches.all[a].age < @stock.batches.all[b].age)
+  for at in 0..@freed.size {
+    @stock.batches.all[@freed[at]].age = @stock.batches.next_age()
+    @enqueue(@freed[at])
   }
 
-  slot = u32.of(@pending.size) else panic("fewer than 2^32 requests are unfinished")
-  @pending.push(pending)
-  slot
+  @freed.clear()
 }
 
 // Passes a request that holds its locks to its task's queue.
-fn Scheduler.enqueue(edit self, slot: Slot) {
-  request = @pending[slot].request
-  index = request.task.index
+fn Scheduler.enqueue(edit self, id: BatchId) {
+  index = Int(@stock.batches.all[id].task)
   edit task = @tasks[index]
   if task.queue.is_empty() and @turn?.task != index { @rota.join(index, task.mark) }
-  max_sectors = min(@settings.max_merge, @settings.budget)
-  task.queue.add(slot, request.access(), max_sectors, edit @chains)
+  task.queue.add(id, edit @stock, (lower, upper) => @locks.join(lower, upper))
 }
 
 // Adds any wait to its task's totals, and returns whether there was one. Time after its end isn't
@@ -279,9 +274,8 @@ fn Scheduler.continue_turn(edit self, was_waiting: Bool) -> Decision? {
   }
 
   // If its requests are all held behind other tasks', waiting would only hold those up.
-  node = try task.queue.batch_from(@head)
-  if not turn.allows(task.queue.batch(node).access, @now, @settings) { return none }
-  :run(@start_command(turn, node))
+  id = try task.queue.take_from(@head, turn.room(@now, @settings), edit @stock)
+  :run(@start_command(turn, id))
 }
 
 fn Scheduler.end_turn(edit self) {
@@ -296,15 +290,13 @@ fn Scheduler.end_turn(edit self) {
 // A turn starts with the task's oldest batch, so that a sweep can't leave one behind for ever.
 fn Scheduler.start_turn(edit self) -> Decision? {
   index = try @rota.advance()
-  node = @tasks[index].queue.oldest_batch() else panic("a task on the rota has a request")
-  :run(@start_command(Turn { task: index, started: @now }, node))
+  id = @tasks[index].queue.take_oldest(edit @stock)
+  :run(@start_command(Turn { task: index, started: @now }, id))
 }
 
-fn Scheduler.start_command(edit self, turn: Turn, node: Node) -> Command {
+fn Scheduler.start_command(edit self, turn: Turn, batch: BatchId) -> Command {
   edit task = @tasks[turn.task]
-  batch = task.queue.batch(node)
-  access = batch.access
-  task.queue.remove(node)
+  access = @stock.batches.all[batch].access()
 
   // Going back to where a task left off isn't its own seek, since another task moved the head.
   is_own_seek = task.position is some(position)

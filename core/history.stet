@@ -31,8 +31,8 @@ pub fn History.note_read(edit self, now: Duration, access: Access, settings: Set
   }
 }
 
-pub fn History.note_finished_read(edit self, now: Duration) {
-  @unfinished -= 1
+pub fn History.note_finished_reads(edit self, count: Size, now: Duration) {
+  @unfinished -= count
   if @unfinished == 0 { @paused_at = now }
 }
 

@@ -30,7 +30,7 @@ fn after_pauses(pauses: [Duration]) -> History {
   history.read_at(now, 0)
   for pause in pauses {
     now += 5ms
-    history.note_finished_read(now)
+    history.note_finished_reads(1, now)
     now += pause
     history.read_at(now, 0)
   }
@@ -62,7 +62,7 @@ test "a task isn't pausing while one of its reads is unfinished" {
   var history = History.new()
   history.read_at(0s, 0)
   history.read_at(0s, 8)
-  history.note_finished_read(1ms)
+  history.note_finished_reads(1, 1ms)
   history.read_at(5ms, 16)
   expect history.pause() is none
 }

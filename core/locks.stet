@@ -5,10 +5,11 @@
 // each piece has its own line. A request joins all of its lines at once, so the oldest request is
 // always at the front of all of its own, and there can't be a deadlock. A thousand writes to one
 // block make one line, and not half a million pairs.
-import ./request { Access, Operation, Slot }
+import ./batch { BatchId }
+import ./request { Access, Operation }
 import ./tree { Node, Tree }
 
-type Waiter { slot: Slot, operation: Operation }
+type Waiter { id: BatchId, operation: Operation }
 
 // A piece's key in the tree is its first sector. It's removed as soon as nobody holds it.
 type Piece { end: Int, held_for: Operation, holders: Size, line: Deque<Waiter> }
@@ -17,13 +18,13 @@ type Piece { end: Int, held_for: Operation, holders: Size, line: Deque<Waiter> }
 // the same.
 type Ticket { first_piece: Node, end: Int, missing: Size }
 
-// There's a ticket for each slot. Its `missing` is how many lines the request is still in.
+// There's a ticket for each batch. Its `missing` is how many lines the request is still in.
 pub type Locks { pieces: Tree<Piece>, tickets: List<Ticket> }
 
 pub fn Locks.new() -> Locks { Locks { pieces: Tree.new(), tickets: [] } }
 
 // Returns true if the request may run now. Otherwise a later `release` will report it.
-pub fn Locks.acquire(edit self, slot: Slot, access: Access) -> Bool {
+pub fn Locks.acquire(edit self, id: BatchId, access: Access) -> Bool {
   (below, above) = @pieces.around(access.start)
   var previous = below, next = above, at = access.start
   if below is some(node) and @pieces.value(node).end > at { next = @split(node, at) }
@@ -32,7 +33,7 @@ pub fn Locks.acquire(edit self, slot: Slot, access: Access) -> Bool {
   while at < access.end {
     piece = if next is some(node) and @pieces.key(node) == at {
       if @pieces.value(node).end > access.end { _ = @split(node, access.end) }
-      if not @pieces.value(node).join(slot, access.operation) { ticket.missing += 1 }
+      if not @pieces.value(node).join(id, access.operation) { ticket.missing += 1 }
       next = @pieces.next(node)
       node
     } else {
@@ -46,15 +47,20 @@ pub fn Locks.acquire(edit self, slot: Slot, access: Access) -> Bool {
     at = @pieces.value(piece).end
   }
 
-  @tickets.grow_to(Int(slot) + 1, ticket)
-  @tickets[slot] = ticket
+  @tickets.grow_to(Int(id) + 1, ticket)
+  @tickets[id] = ticket
   ticket.missing == 0
 }
 
+// Passes a batch's locks to the one just below it, when the two are merged.
+pub fn Locks.join(edit self, lower: BatchId, upper: BatchId) {
+  @tickets[lower].end = @tickets[upper].end
+}
+
 // Gives up a finished request's locks, and adds each request that may now run to `freed`.
-pub fn Locks.release(edit self, slot: Slot, edit freed: List<Slot>) {
-  end = @tickets[slot].end
-  var next: Node? = @tickets[slot].first_piece
+pub fn Locks.release(edit self, id: BatchId, edit freed: List<BatchId>) {
+  end = @tickets[id].end
+  var next: Node? = @tickets[id].first_piece
   loop {
     node = next else panic("a request's pieces stay until it's released")
     edit piece = @pieces.value(node)
@@ -76,7 +82,7 @@ pub fn Locks.release(edit self, slot: Slot, edit freed: List<Slot>) {
 fn Locks.split(edit self, node: Node, sector: Int) -> Node {
   upper = copy @pieces.value(node)
   @pieces.value(node).end = sector
-  for waiter in upper.line { @tickets[waiter.slot].missing += 1 }
+  for waiter in upper.line { @tickets[waiter.id].missing += 1 }
   @pieces.insert_after(node, sector, upper)
 }
 
@@ -85,21 +91,21 @@ fn Piece.has_room_for(self, operation: Operation) -> Bool {
 }
 
 // Returns true if the request now holds the piece, and false if it's in line.
-fn Piece.join(edit self, slot: Slot, operation: Operation) -> Bool {
+fn Piece.join(edit self, id: BatchId, operation: Operation) -> Bool {
   if @line.is_empty() and @has_room_for(operation) {
     @holders += 1
     return true
   }
 
-  @line.push_back(Waiter { slot, operation })
+  @line.push_back(Waiter { id, operation })
   false
 }
 
-fn Piece.admit_next(edit self) -> Slot? {
+fn Piece.admit_next(edit self) -> BatchId? {
   waiter = copy try @line.first()
   if not @has_room_for(waiter.operation) { return none }
   @line.pop_front()
   @held_for = waiter.operation
   @holders += 1
-  waiter.slot
+  waiter.id
 }

@@ -4,7 +4,7 @@ fn clash(a: Access, b: Access) -> Bool {
   a.start < b.end and b.start < a.end and (a.operation is :write or b.operation is :write)
 }
 
-data Unfinished { slot: Slot, access: Access, may_run: Bool }
+data Unfinished { id: BatchId, access: Access, may_run: Bool }
 
 test "a request may run exactly when no earlier one clashes with it" (seed: u32) {
   var rng = random.new(seed), locks = Locks.new(), model = List<Unfinished>()
@@ -12,18 +12,18 @@ test "a request may run exactly when no earlier one clashes with it" (seed: u32)
   span = 1 + rng.below(60)
   writes = rng.float()
   for step in 0..160 {
-    if step < 100 and rng.chance(0.6) and vacant.pop() is some(slot) {
+    if step < 100 and rng.chance(0.6) and vacant.pop() is some(id) {
       start = rng.below(span)
       operation: Operation = if rng.chance(writes) { :write } else { :read }
       access = Access { operation, start, end: start + 1 + rng.below(12) }
-      model.push(Unfinished { slot, access, may_run: locks.acquire(slot, access) })
+      model.push(Unfinished { id, access, may_run: locks.acquire(id, access) })
     } else if rng.choice(model.filter(each => each.may_run)) is some(done) {
-      var freed = List<Slot>()
-      locks.release(done.slot, edit freed)
-      model.retain(each => each.slot != done.slot)
-      vacant.push(done.slot)
-      for slot in freed {
-        edit waiter = model.first_where(each => each.slot == slot) else panic("it's unfinished")
+      var freed = List<BatchId>()
+      locks.release(done.id, edit freed)
+      model.retain(each => each.id != done.id)
+      vacant.push(done.id)
+      for id in freed {
+        edit waiter = model.first_where(each => each.id == id) else panic("it's unfinished")
         expect not waiter.may_run
         waiter.may_run = true
       }
@@ -38,7 +38,7 @@ test "a request may run exactly when no earlier one clashes with it" (seed: u32)
 }
 
 test "a read can't pass a write that's waiting for another read" {
-  var locks = Locks.new(), freed = List<Slot>()
+  var locks = Locks.new(), freed = List<BatchId>()
   reading = Access { operation: :read, start: 0, end: 8 }
   writing = Access { operation: :write, start: 7, end: 9 }
   expect locks.acquire(0, reading)

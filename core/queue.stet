@@ -1,111 +1,132 @@
-// One task's requests that are free to run, merged into batches. The batches are kept both by
-// sector, for merging and sweeping, and by age, so that none is passed over for ever.
+// One task's batches that are free to run. They're kept both by sector, for merging and sweeping,
+// and by age, so that none is passed over for ever.
 //
-// Only requests that hold their locks come here, so any order of them is safe.
-import ./request { Access, Slot }
-import ./tree { Node, Tree }
+// Only requests that no earlier one holds back come here, so any order of them is safe.
+import ./batch { Batch, BatchId, Batches, no_batch }
+import ./forest { Cursor, Forest, Tree }
 
-// Adjacent requests that can run as one command. `Chains` leads from the first to the last.
-pub data Batch { access: Access, first: Slot, last: Slot }
+// A batch that joins an empty queue stays out of the tree until a second one comes, so a task that
+// makes one request at a time never needs a tree.
+pub type Queue { tree: Tree, oldest: BatchId, newest: BatchId }
 
-// Says which request comes next in each batch. All of a scheduler's queues share one.
-pub type Chains { next: List<Slot> }
+// What all of a scheduler's queues share. No merge makes a batch of over `max_sectors`.
+pub data Stock { batches: Batches, forest: Forest, max_sectors: Int }
 
-pub fn Chains.new() -> Chains { Chains { next: [] } }
-
-// Visits a batch's requests in the order of their sectors.
-pub fn Chains.each(self, batch: Batch, visit: fn(Slot)) {
-  var slot = batch.first
-  loop {
-    visit(slot)
-    if slot == batch.last { return }
-    slot = @next[slot]
-  }
+pub fn Stock.new(max_sectors: Int) -> Stock {
+  Stock { batches: Batches.new(), forest: Forest.new(), max_sectors }
 }
-
-fn Chains.join(edit self, lower: Batch, upper: Batch) -> Batch {
-  @next.grow_to(Int(lower.last) + 1, 0)
-  @next[lower.last] = upper.first
-  access = Access { ..lower.access, end: upper.access.end }
-  Batch { access, first: lower.first, last: upper.last }
-}
-
-// A batch is as old as its oldest request.
-type Entry { batch: Batch, arrival: Int, older: Node?, newer: Node? }
-
-pub type Queue { entries: Tree<Entry>, oldest: Node?, newest: Node?, arrivals: Int }
 
 pub fn Queue.new() -> Queue {
-  Queue { entries: Tree.new(), oldest: none, newest: none, arrivals: 0 }
+  Queue { tree: Tree.new(), oldest: no_batch, newest: no_batch }
 }
 
-pub fn Queue.is_empty(self) -> Bool { @entries.is_empty() }
+pub fn Queue.is_empty(self) -> Bool { @oldest == no_batch }
 
-pub fn Queue.oldest_batch(self) -> Node? { @oldest }
+pub fn Queue.take_oldest(edit self, edit stock: Stock) -> BatchId {
+  require not @is_empty()
 
-// Returns the next batch of an upward sweep that has reached this sector, and wraps around.
-pub fn Queue.batch_from(self, sector: Int) -> Node? {
-  @entries.around(sector).1 else @entries.first()
+  id = @oldest
+  if not @tree.is_empty() { stock.forest.remove(edit @tree, stock.forest.find(id)) }
+  @unlink(id, edit stock.batches)
+  id
 }
 
-pub fn Queue.batch(self, node: Node) -> Batch { @entries.value(node).batch }
+// Takes the next batch of an upward sweep that has reached this sector, and wraps around. Returns
+// none if there isn't one, or it has more sectors than there's room for.
+pub inline fn Queue.take_from(edit self, sector: Int, room: Int, edit stock: Stock) -> BatchId? {
+  var id = @oldest
+  if @tree.is_empty() {
+    if id == no_batch or stock.batches.all[id].access().sectors() > room { return none }
+  } else {
+    var at = stock.forest.seek(@tree, sector)
+    if stock.forest.after(at) is none { at = stock.forest.seek(@tree, 0) }
+    id = stock.forest.after(at)?.item else panic("the tree isn't empty")
+    if stock.batches.all[id].access().sectors() > room { return none }
+    stock.forest.remove(edit @tree, at)
+  }
 
-pub fn Queue.remove(edit self, node: Node) {
-  @link(@entries.value(node).older, @entries.value(node).newer)
-  @entries.remove(node)
+  @unlink(id, edit stock.batches)
+  id
 }
 
-// Adds a request, and merges it with the batches on each side if they stay within `max_sectors`.
-pub fn Queue.add(edit self, slot: Slot, access: Access, max_sectors: Int, edit chains: Chains) {
-  batch = Batch { access, first: slot, last: slot }
-  (below, above) = @entries.around(access.start)
-  node = if below is some(lower) and can_merge(@batch(lower).access, access, max_sectors) {
-    @entries.value(lower).batch = chains.join(@batch(lower), batch)
-    lower
+// Adds a batch of one request, and merges it with those on each side. `merging` is called with the
+// lower and the upper batch before each merge, after which only the lower is left.
+pub inline fn Queue.add(edit self, id: BatchId, edit stock: Stock, merging: fn(BatchId, BatchId)) {
+  if @is_empty() {
+    @link_newest(id, edit stock.batches)
+    return
+  }
+
+  if @tree.is_empty() {
+    stock.forest.insert(
+      edit @tree,
+      stock.forest.seek(@tree, 0),
+      stock.batches.all[@oldest].start,
+      @oldest,
+    )
+  }
+
+  Batch { start, end, .. } = stock.batches.all[id]
+  var at = stock.forest.seek(@tree, start), lower = id
+  var above = stock.forest.after(at)
+  if stock.forest.before(at) is some(below) and stock.can_merge(below.item, id) {
+    lower = below.item
+    merging(lower, id)
+    stock.batches.join(lower, id)
   } else {
     // A batch goes after any that start at the same sector, so that a sweep meets the oldest first.
-    is_tied = above is some(upper) and @entries.key(upper) == access.start
-    @insert(if is_tied { @entries.around(access.start + 1).0 } else { below }, batch)
+    if above?.key == start { at = stock.forest.seek(@tree, start + 1) }
+    stock.forest.insert(edit @tree, at, start, id)
+    @link_newest(id, edit stock.batches)
   }
 
   // Reads may overlap, and then the batch just above can start inside this request.
-  nearest = above else return
-  next = if @entries.key(nearest) < access.end { @entries.around(access.end).1 } else { nearest }
-  if next is some(upper) and can_merge(@batch(node).access, @batch(upper).access, max_sectors) {
-    @absorb(node, upper, edit chains)
+  if above is some(nearest) and nearest.key < end {
+    above = stock.forest.after(stock.forest.seek(@tree, end))
+  }
+
+  if above is some(upper) and upper.key == end and stock.can_merge(lower, upper.item) {
+    merging(lower, upper.item)
+    @absorb(lower, upper.item, edit stock)
   }
 }
 
-fn can_merge(lower: Access, upper: Access, max_sectors: Int) -> Bool {
+inline fn Stock.can_merge(self, lower_id: BatchId, upper_id: BatchId) -> Bool {
+  lower = @batches.all[lower_id]
+  upper = @batches.all[upper_id]
   lower.end == upper.start
     and lower.operation == upper.operation
-    and upper.end - lower.start <= max_sectors
-}
-
-fn Queue.insert(edit self, previous: Node?, batch: Batch) -> Node {
-  entry = Entry { batch, arrival: @arrivals, older: none, newer: none }
-  node = @entries.insert_after(previous, batch.access.start, entry)
-  @arrivals += 1
-  @link(@newest, node)
-  @link(node, none)
-  node
+    and upper.end - lower.start <= @max_sectors
 }
 
 // Merges the upper batch into the lower, which takes its place in line if that's further forward.
-fn Queue.absorb(edit self, lower: Node, upper: Node, edit chains: Chains) {
-  @entries.value(lower).batch = chains.join(@batch(lower), @batch(upper))
-  if @entries.value(upper).arrival < @entries.value(lower).arrival {
-    @entries.value(lower).arrival = @entries.value(upper).arrival
-    @link(@entries.value(lower).older, @entries.value(lower).newer)
-    @link(@entries.value(upper).older, lower)
-    @link(lower, upper)
+fn Queue.absorb(edit self, lower: BatchId, upper: BatchId, edit stock: Stock) {
+  edit batches = stock.batches
+  if batches.all[upper].age < batches.all[lower].age {
+    batches.all[lower].age = batches.all[upper].age
+    @unlink(lower, edit batches)
+    @link(batches.all[upper].older, lower, edit batches)
+    @link(lower, upper, edit batches)
   }
 
-  @remove(upper)
+  @unlink(upper, edit batches)
+  stock.forest.remove(edit @tree, stock.forest.find(upper))
+  batches.join(lower, upper)
 }
 
-// Makes two entries neighbors by age. None stands for that end of the line.
-fn Queue.link(edit self, older: Node?, newer: Node?) {
-  if older is some(node) { @entries.value(node).newer = newer } else { @oldest = newer }
-  if newer is some(node) { @entries.value(node).older = older } else { @newest = older }
+inline fn Queue.link_newest(edit self, id: BatchId, edit batches: Batches) {
+  @link(@newest, id, edit batches)
+  @link(id, no_batch, edit batches)
+}
+
+inline fn Queue.unlink(edit self, id: BatchId, edit batches: Batches) {
+  @link(batches.all[id].older, batches.all[id].newer, edit batches)
+}
+
+// Makes two batches neighbors by age. `no_batch` stands for that end of the line.
+inline fn Queue.link(edit self, older: BatchId, newer: BatchId, edit batches: Batches) {
+  batches.all[older].newer = newer
+  batches.all[newer].older = older
+  @oldest = if older == no_batch { newer } else { @oldest }
+  @newest = if newer == no_batch { older } else { @newest }
 }

@@ -1,19 +1,27 @@
 import random
+import ./batch { Part }
+import ./request { Access }
 
 fn reading(start: Int, end: Int) -> Access { Access { operation: :read, start, end } }
 
-// Adds the requests, and then returns the slots of each batch, from the oldest to the newest.
+// Each request's tag is its place in the list.
+fn Queue.add_all(edit self, requests: [Access], edit stock: Stock) {
+  for tag, access in requests {
+    id = stock.batches.add(0, access, Part { tag, sectors: access.sectors(), submitted: 0s })
+    @add(id, edit stock, (_, _) => {})
+  }
+}
+
+// Adds the requests, and then returns the tags of each batch, from the oldest to the newest.
 fn batches(requests: [Access], max_sectors: Int = 100) -> List<List<Int>> {
-  var queue = Queue.new(), chains = Chains.new(), found = List<List<Int>>()
-  for slot, access in requests { queue.add(u32(slot), access, max_sectors, edit chains) }
-  while queue.oldest_batch() is some(node) {
-    var slots = List<Int>()
-    chains.each(queue.batch(node), slot => slots.push(Int(slot)))
-    found.push(slots)
-    queue.remove(node)
+  var queue = Queue.new(), stock = Stock.new(max_sectors), found = List<List<Int>>()
+  queue.add_all(requests, edit stock)
+  while not queue.is_empty() {
+    id = queue.take_oldest(edit stock)
+    found.push(stock.batches.map(id, (_, part) => part.tag))
   }
 
-  expect queue.is_empty()
+  expect queue.tree.is_empty()
   found
 }
 
@@ -37,13 +45,11 @@ test "a merged batch is as old as its oldest request" {
 }
 
 test "a sweep goes upward, and wraps around" {
-  var queue = Queue.new(), chains = Chains.new()
-  for slot, start in [50, 10, 30] {
-    queue.add(u32(slot), reading(start, start + 1), 8, edit chains)
-  }
-
   starts = [0, 10, 11, 50, 51].map(sector => {
-    queue.batch(queue.batch_from(sector) else panic("it has batches")).access.start
+    var queue = Queue.new(), stock = Stock.new(8)
+    queue.add_all([50, 10, 30].map(start => reading(start, start + 1)), edit stock)
+    id = queue.take_from(sector, room: 1, edit stock) else panic("it has batches")
+    stock.batches.all[id].start
   })
 
   expect starts == [10, 10, 30, 50, 10]
@@ -54,5 +60,5 @@ test "a run of blocks becomes one batch, whatever order they come in" (seed: u32
   rng.shuffle(edit blocks)
   merged = batches(blocks)
   expect merged.size == 1
-  expect merged[0].map(slot => blocks[slot].start) == List.filled_by(12, n => 8 * n)
+  expect merged[0].map(tag => blocks[tag].start) == List.filled_by(12, n => 8 * n)
 }

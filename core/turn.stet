@@ -15,10 +15,10 @@ pub data Finished { access: Access, at: Duration }
 
 pub fn Turn.deadline(self, settings: Settings) -> Duration { @started + settings.turn_limit }
 
-// Whether a turn may go on to another command. Its first is always allowed, or a request that's
-// larger than the budget could never run.
-pub fn Turn.allows(self, access: Access, now: Duration, settings: Settings) -> Bool {
-  now < @deadline(settings) and access.sectors() <= settings.budget - @sectors
+// The most sectors that a turn's next command may have. Its first is always allowed, or a request
+// that's larger than the budget could never run.
+pub fn Turn.room(self, now: Duration, settings: Settings) -> Int {
+  if now < @deadline(settings) { settings.budget - @sectors } else { 0 }
 }
 
 // For a turn whose task has no unfinished request, returns how long to keep the disk idle in the
@@ -47,7 +47,7 @@ pub fn Turn.wait_until(
   if not history.waiting_pays(window, drive.seek_time) { return none }
 
   // There's no point in waiting for a read like the last if the turn would have no room for it.
-  if not @allows(last.access, now, settings) { return none }
+  if last.access.sectors() > @room(now, settings) { return none }
 
   // The window starts at the completion, so asking again can't make it longer.
   until = min(last.at + window, @deadline(settings))

@@ -1,0 +1,127 @@
+// Stores the unfinished requests, in batches. A batch is one request, or several adjacent ones of
+// one task that will run as one command.
+import ./request { Access, Operation }
+
+// Both kinds of number are reused once their requests have completed.
+pub type BatchId = u32
+type PartId = u32
+
+// The first batch and the first part are never used, so 0 can stand for none.
+pub const no_batch: BatchId = 0
+const no_part: PartId = 0
+
+pub data Batch {
+  start: Int,
+  end: Int,
+  age: Int,  // A lower number is older. It counts from when it was submitted, and then queued.
+  task: u32,
+  first: PartId,
+  last: PartId,
+  count: u32,
+  older: BatchId = no_batch,  // These are its neighbors in its task's queue.
+  newer: BatchId = no_batch,
+  operation: Operation,
+}
+
+// What a batch has to remember of each request.
+pub data Part { tag: Int, sectors: Int, submitted: Duration }
+
+pub type Batches {
+  pub all: List<Batch>,
+  vacant: BatchId = no_batch,  // Vacant batches are linked by `newer`.
+  ages: Int = 0,
+  parts: List<Part> = [Part { tag: 0, sectors: 0, submitted: 0s }],
+
+  // These links are apart from the parts, so that following them seldom waits for memory.
+  next_parts: List<PartId> = [no_part],
+  vacant_part: PartId = no_part,
+}
+
+pub fn Batch.access(self) -> Access { Access { operation: @operation, start: @start, end: @end } }
+
+pub fn Batches.new() -> Batches {
+  unused = Batch {
+    start: -1,
+    end: -1,
+    age: 0,
+    task: 0,
+    first: 0,
+    last: 0,
+    count: 0,
+    operation: :read,
+  }
+
+  Batches { all: [unused] }
+}
+
+// Makes a batch of one request.
+pub inline fn Batches.add(edit self, task: u32, access: Access, part: Part) -> BatchId {
+  first = @add_part(part)
+  Access { operation, start, end } = access
+  batch = Batch { start, end, age: @next_age(), task, first, last: first, count: 1, operation }
+  id = @vacant
+  if id == no_batch { return @push(batch) }
+  @vacant = @all[id].newer
+  @all[id] = batch
+  id
+}
+
+pub fn Batches.next_age(edit self) -> Int {
+  @ages += 1
+  @ages
+}
+
+// Moves the upper batch's requests to the end of the lower, and forgets the upper.
+pub fn Batches.join(edit self, lower: BatchId, upper: BatchId) {
+  Batch { end, first, last, count, .. } = @all[upper]
+  edit batch = @all[lower]
+  @next_parts[batch.last] = first
+  batch.end = end
+  batch.last = last
+  batch.count += count
+  @vacate(upper)
+}
+
+// Returns something for each request, in the order of their sectors. `make` is given its first.
+pub inline fn Batches.map<T>(self, id: BatchId, make: fn(Int, Part) -> T) -> List<T> {
+  var part = @all[id].first, sector = @all[id].start
+  List.filled_by(@all[id].count, _ => {
+    made = make(sector, @parts[part])
+    sector += @parts[part].sectors
+    part = @next_parts[part]
+    made
+  })
+}
+
+// Forgets a batch and its requests.
+pub inline fn Batches.remove(edit self, id: BatchId) {
+  @next_parts[@all[id].last] = @vacant_part
+  @vacant_part = @all[id].first
+  @vacate(id)
+}
+
+inline fn Batches.vacate(edit self, id: BatchId) {
+  @all[id].count = 0
+  @all[id].newer = @vacant
+  @vacant = id
+}
+
+fn Batches.push(edit self, batch: Batch) -> BatchId {
+  @all.push(batch)
+  u32(@all.size - 1)  // There are no more batches than parts.
+}
+
+inline fn Batches.add_part(edit self, part: Part) -> PartId {
+  id = @vacant_part
+  if id == no_part { return @push_part(part) }
+  @vacant_part = @next_parts[id]
+  @parts[id] = part
+  id
+}
+
+fn Batches.push_part(edit self, part: Part) -> PartId {
+  id = u32.of(@parts.size) else panic("fewer than 2^32 requests are unfinished")
+  @parts.push(part)
+  @next_parts.push(no_part)
+  id
+}
