@@ -9,7 +9,7 @@ pub module
 
 import ./core/batch { BatchId, Part }
 import ./core/history { History }
-import ./core/locks { Locks }
+import ./core/order { Order }
 import ./core/queue { Queue, Stock }
 import ./core/request { Access }
 import ./core/results { DiskTotals }
@@ -88,7 +88,7 @@ type Task {
 data Running { command: Command, batch: BatchId, started: Duration }
 data Waiting { task: Size, since: Duration, until: Duration }
 
-// A request first waits in `locks` for any earlier ones that it clashes with. Then it goes to its
+// A request first waits in `order` for any earlier ones that it clashes with. Then it goes to its
 // task's queue. A task is on the rota whenever its queue has something and it isn't its turn.
 pub type Scheduler {
   pub readonly drive: Drive,
@@ -97,7 +97,7 @@ pub type Scheduler {
   vacant_tasks: List<Size> = [],
   stock: Stock,
   freed: List<BatchId> = [],  // Scratch space for `complete`.
-  locks: Locks = Locks.new(),
+  order: Order,
   rota: Rota = Rota.new(),
   turn: Turn? = none,
   running: Running? = none,
@@ -109,7 +109,9 @@ pub type Scheduler {
 }
 
 pub fn Scheduler.new(drive: Drive, settings: Settings = Settings {}) -> Scheduler {
-  Scheduler { drive, settings, stock: Stock.new(min(settings.max_merge, settings.budget)) }
+  var stock = Stock.new(min(settings.max_merge, settings.budget))
+  order = Order.new(stock.max_sectors, edit stock.batches)
+  Scheduler { drive, settings, stock, order }
 }
 
 pub fn Scheduler.add_task(edit self) -> TaskId {
@@ -153,8 +155,9 @@ pub fn Scheduler.submit(edit self, now: Duration, request: Request) fails Refusa
   task.unfinished += 1
   if request.operation is :read { task.history.note_read(now, request.access(), @settings) }
   part = Part { tag: request.tag, sectors: request.sectors, submitted: now }
+  verdict = @order.admit(request.access(), @stock.batches)
   id = @stock.batches.add(u32(index), request.access(), part)
-  if @locks.acquire(id, request.access()) { @enqueue(id) }
+  if @order.add(id, verdict, edit @stock.batches) { @enqueue(id) }
 }
 
 // Decides what the disk should do now.
@@ -198,8 +201,7 @@ pub fn Scheduler.complete(edit self, now: Duration, command: Command) -> List<Co
 
   task.unfinished -= completions.size
   if command.operation is :read { task.history.note_finished_reads(completions.size, now) }
-  @locks.release(running.batch, edit @freed)
-  @stock.batches.remove(running.batch)
+  @order.release(running.batch, edit @freed, edit @stock.batches)
   if not @freed.is_empty() { @enqueue_freed() }
   completions
 }
@@ -239,18 +241,23 @@ fn Scheduler.enqueue_freed(edit self) {
   @freed.sort_with((a, b) => @stock.batches.all[a].age < @stock.batches.all[b].age)
   for at in 0..@freed.size {
     @stock.batches.all[@freed[at]].age = @stock.batches.next_age()
+    @stock.batches.all[@freed[at]].is_held = false
     @enqueue(@freed[at])
   }
 
   @freed.clear()
 }
 
-// Passes a request that holds its locks to its task's queue.
+// Passes a request that nothing holds back to its task's queue.
 fn Scheduler.enqueue(edit self, id: BatchId) {
   index = Int(@stock.batches.all[id].task)
   edit task = @tasks[index]
   if task.queue.is_empty() and @turn?.task != index { @rota.join(index, task.mark) }
-  task.queue.add(id, edit @stock, (lower, upper) => @locks.join(lower, upper))
+  task.queue.add(
+    id,
+    edit @stock,
+    (lower, upper, edit batches) => @order.join(lower, upper, edit batches),
+  )
 }
 
 // Adds any wait to its task's totals, and returns whether there was one. Time after its end isn't

@@ -17,10 +17,14 @@ pub data Batch {
   task: u32,
   first: PartId,
   last: PartId,
-  count: u32,
+  count: u32,                 // This is 0 in a vacant batch.
   older: BatchId = no_batch,  // These are its neighbors in its task's queue.
-  newer: BatchId = no_batch,
+  newer: BatchId = no_batch,  // While it's held, this is the next in the line that it waits in.
+  previous_in_cell: BatchId = no_batch,
+  next_in_cell: BatchId = no_batch,
+  line: BatchId = no_batch,  // The last of the requests that wait for it.
   operation: Operation,
+  is_held: Bool = false,
 }
 
 // What a batch has to remember of each request.
@@ -38,6 +42,8 @@ pub type Batches {
 }
 
 pub fn Batch.access(self) -> Access { Access { operation: @operation, start: @start, end: @end } }
+
+pub fn Batch.sectors(self) -> Int { @end - @start }
 
 pub fn Batches.new() -> Batches {
   unused = Batch {

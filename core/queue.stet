@@ -36,12 +36,12 @@ pub fn Queue.take_oldest(edit self, edit stock: Stock) -> BatchId {
 pub inline fn Queue.take_from(edit self, sector: Int, room: Int, edit stock: Stock) -> BatchId? {
   var id = @oldest
   if @tree.is_empty() {
-    if id == no_batch or stock.batches.all[id].access().sectors() > room { return none }
+    if id == no_batch or stock.batches.all[id].sectors() > room { return none }
   } else {
     var at = stock.forest.seek(@tree, sector)
     if stock.forest.after(at) is none { at = stock.forest.seek(@tree, 0) }
     id = stock.forest.after(at)?.item else panic("the tree isn't empty")
-    if stock.batches.all[id].access().sectors() > room { return none }
+    if stock.batches.all[id].sectors() > room { return none }
     stock.forest.remove(edit @tree, at)
   }
 
@@ -51,7 +51,12 @@ pub inline fn Queue.take_from(edit self, sector: Int, room: Int, edit stock: Sto
 
 // Adds a batch of one request, and merges it with those on each side. `merging` is called with the
 // lower and the upper batch before each merge, after which only the lower is left.
-pub inline fn Queue.add(edit self, id: BatchId, edit stock: Stock, merging: fn(BatchId, BatchId)) {
+pub inline fn Queue.add(
+  edit self,
+  id: BatchId,
+  edit stock: Stock,
+  merging: fn(BatchId, BatchId, edit Batches),
+) {
   if @is_empty() {
     @link_newest(id, edit stock.batches)
     return
@@ -71,7 +76,7 @@ pub inline fn Queue.add(edit self, id: BatchId, edit stock: Stock, merging: fn(B
   var above = stock.forest.after(at)
   if stock.forest.before(at) is some(below) and stock.can_merge(below.item, id) {
     lower = below.item
-    merging(lower, id)
+    merging(lower, id, edit stock.batches)
     stock.batches.join(lower, id)
   } else {
     // A batch goes after any that start at the same sector, so that a sweep meets the oldest first.
@@ -86,7 +91,7 @@ pub inline fn Queue.add(edit self, id: BatchId, edit stock: Stock, merging: fn(B
   }
 
   if above is some(upper) and upper.key == end and stock.can_merge(lower, upper.item) {
-    merging(lower, upper.item)
+    merging(lower, upper.item, edit stock.batches)
     @absorb(lower, upper.item, edit stock)
   }
 }

@@ -1,0 +1,178 @@
+// Finds the unfinished batches that clash with a request, by hashing where they start.
+//
+// The disk is cut into cells, and each cell has a list of the reads that start there, and another
+// of the writes. No batch is larger than a cell, so a search only has to look one cell back. Small
+// batches have finer cells of their own, since many of them can crowd into one large cell.
+//
+// Cells may share a list, and nothing keeps a list short, so each search says how long it took.
+import ./batch { BatchId, Batches, no_batch }
+import ./request { Access, Operation }
+
+const max_small = 32
+const fine_bits = 8
+
+// The fine cells are hashed in rows, so that a search can see at once that a row is empty.
+const row_cells = 8
+const row_bits = 11
+const min_rows = 4
+const batches_per_row = 8
+
+type Bits = Int where 0 <= it <= 63
+
+// Each table has a place for the reads at each hash, and then one for the writes.
+pub type Grid {
+  small: List<[BatchId; row_cells]>,
+  large: List<BatchId>,
+  hash_shift: Bits,
+  large_bits: Bits,
+}
+
+// A search that finds no blocker has shown that nothing clashes up to `last`, inclusive.
+pub data Search { blocker: BatchId = no_batch, last: Int, steps: Int = 0 }
+
+// Makes a grid of all the batches that there are, with room for any to grow to `max_sectors`.
+pub fn Grid.new(max_sectors: Int, edit batches: Batches) -> Grid {
+  largest = max(
+    max_sectors,
+    batches.all.map(batch => if batch.count > 0 { batch.sectors() } else { 0 }).max() else 0,
+  )
+  hash_bits = max(min_rows - 1, (batches.all.size - 1) / batches_per_row).bit_width()
+  var grid = Grid {
+    small: List.filled(2 << hash_bits, [no_batch; row_cells]),
+    large: List.filled(2 << hash_bits, no_batch),
+    hash_shift: 64 - hash_bits,
+    large_bits: max(row_bits, (largest - 1).bit_width()),
+  }
+
+  for id in 1..batches.all.size {
+    if batches.all[id].count > 0 { grid.add(u32(id), edit batches) }
+  }
+
+  grid
+}
+
+// Whether a new batch fits in a cell, and leaves the tables sparse. If not, make a new grid.
+pub inline fn Grid.has_room_for(self, id: BatchId, sectors: Int) -> Bool {
+  (sectors - 1) >> @large_bits == 0 and id < @small.size / 2 * batches_per_row
+}
+
+pub inline fn Grid.add(edit self, id: BatchId, edit batches: Batches) {
+  @link(id, batches.all[id].access(), edit batches)
+}
+
+pub inline fn Grid.remove(edit self, id: BatchId, edit batches: Batches) {
+  previous = batches.all[id].previous_in_cell
+  next = batches.all[id].next_in_cell
+  batches.all[next].previous_in_cell = previous
+  if previous == no_batch {
+    @head(batches.all[id].access()) = next
+  } else {
+    batches.all[previous].next_in_cell = next
+  }
+}
+
+// Call this just before a batch grows to a new end.
+pub inline fn Grid.grow(edit self, id: BatchId, end: Int, edit batches: Batches) {
+  access = batches.all[id].access()
+  if access.sectors() <= max_small and end - access.start > max_small {
+    @remove(id, edit batches)
+    @link(id, Access { ..access, end }, edit batches)
+  }
+}
+
+// How many rows a search for a request has to look at, even if they're empty.
+pub fn rows_under(access: Access) -> Int { access.sectors() >> row_bits }
+
+// The last sector that a search can cover without looking at another row.
+pub fn row_end(access: Access) -> Int { (access.end - 1) | ((1 << row_bits) - 1) }
+
+// Looks for a batch that a request of this age has to wait for, which is one that clashes with it
+// and is either free or older. A free one must have come first, or it would be waiting itself.
+pub inline fn Grid.search(self, access: Access, age: Int, last: Int, batches: Batches) -> Search {
+  var search = Search { last, steps: rows_under(access) }
+  @search_among(:write, access, age, edit search, batches)
+  if access.operation is :write and search.blocker == no_batch {
+    @search_among(:read, access, age, edit search, batches)
+  }
+
+  search
+}
+
+inline fn Grid.search_among(
+  self,
+  operation: Operation,
+  access: Access,
+  age: Int,
+  edit search: Search,
+  batches: Batches,
+) {
+  for cell in (access.start >> @large_bits) - 1..=search.last >> @large_bits {
+    if search.walk(@large[@place(cell, operation)], access, age, batches) { return }
+  }
+
+  first = (access.start - max_small + 1) >> fine_bits
+  last = search.last >> fine_bits
+  var wanted = u32(255) <<% (first & 7)
+  for row in first >> 3..=last >> 3 {
+    heads = @small[@place(row, operation)]
+    var used = u32(0)
+    for at in 0..row_cells {
+      used |= if heads[at] != no_batch { u32(1) << at } else { 0 }
+    }
+
+    used &= wanted
+    if row == last >> 3 { used &= u32(255) >> (7 - (last & 7)) }
+    while used != 0 {
+      if search.walk(heads[used.trailing_zeros()], access, age, batches) { return }
+      used &= used - 1
+    }
+
+    wanted = 255
+  }
+}
+
+// Goes through one list, and returns whether it has a blocker.
+inline fn Search.walk(
+  edit self,
+  head: BatchId,
+  access: Access,
+  age: Int,
+  batches: Batches,
+) -> Bool {
+  var id = head
+  while id != no_batch {
+    other = batches.all[id]
+    start = if other.end > access.start { other.start } else { Int.max_value() }
+    if start >= access.end {
+      @last = min(@last, start - 1)
+    } else if not other.is_held or other.age < age {
+      @blocker = id
+      return true
+    }
+
+    @steps += 1
+    id = other.next_in_cell
+  }
+
+  false
+}
+
+inline fn Grid.link(edit self, id: BatchId, access: Access, edit batches: Batches) {
+  next = replace(edit @head(access), id)
+  batches.all[next].previous_in_cell = id
+  batches.all[id].previous_in_cell = no_batch
+  batches.all[id].next_in_cell = next
+}
+
+inline fn Grid.head(self, access: Access) -> edit BatchId {
+  if access.sectors() > max_small {
+    @large[@place(access.start >> @large_bits, access.operation)]
+  } else {
+    @small[@place(access.start >> row_bits, access.operation)][(access.start >> fine_bits) & 7]
+  }
+}
+
+// Multiplying by 2^64 over the golden ratio spreads out both neighboring cells and regular strides.
+inline fn Grid.place(self, cell: Int, operation: Operation) -> Int {
+  2 * Int((u64.wrap(cell) *% 0x9e37_79b9_7f4a_7c15) >> @hash_shift) + Int(operation)
+}

@@ -1,0 +1,242 @@
+// Holds each request back until every earlier one that clashes with it has completed.
+//
+// Usually a search of the grid finds one such batch, and the request waits in line behind it and
+// then searches again. That's quick unless many requests crowd into one place, so each request
+// earns a few steps of searching. If those run out, range locks take over for a while. They're
+// slower, but their time stays logarithmic.
+import ./batch { BatchId, Batches, no_batch }
+import ./grid { Grid }
+import ./locks { Locks }
+import ./request { Access }
+
+const steps_per_request = 32
+
+// Saved steps are limited, so that one call can't search for long: this many, and 4 for each batch.
+const base_savings = 4096
+
+// The grid is tried again after this many commands for each batch, which pays for changing over.
+const commands_before_retry = 32
+
+pub type Verdict = free | behind(BatchId) | ask_locks
+
+// The sectors from `start` to `last`, inclusive.
+data Span { start: Int, last: Int }
+
+const nowhere = Span { start: 0, last: -1 }
+
+pub type Order {
+  max_sectors: Int,
+  grid: Grid,
+  locks: Locks? = none,  // While there are locks, the grid and the lines aren't kept up.
+  steps: Int = base_savings,
+  commands_with_locks: Int = 0,
+
+  // For reads and for writes, a span in which nothing would clash with one. A search for a
+  // sequential request looks ahead to find this, so that the next few need no search.
+  clear: [Span; 2] = [nowhere; 2],
+  searched_to: [Int; 2] = [0; 2],
+}
+
+// No merge may make a batch of over `max_sectors`.
+pub fn Order.new(max_sectors: Int, edit batches: Batches) -> Order {
+  Order { max_sectors, grid: Grid.new(max_sectors, edit batches) }
+}
+
+// Says whether a new request has to wait. Follow this with `add`, or with `grow` if it's free.
+pub inline fn Order.admit(edit self, access: Access, batches: Batches) -> Verdict {
+  is_clear = @clear[Int(access.operation)].covers(access)
+  verdict: Verdict = if is_clear { :free } else { @search_for_new(access, batches) }
+  if access.operation is :write {
+    if @clear[0].touches(access) { @clear[0] = nowhere }
+    if @clear[1].touches(access) { @clear[1].start = access.end }
+  } else if @clear[1].touches(access) {
+    @clear[1] = nowhere
+  }
+
+  verdict
+}
+
+// Takes in a new request's batch. Returns true if it may run now, or else `release` will report it.
+pub inline fn Order.add(edit self, id: BatchId, verdict: Verdict, edit batches: Batches) -> Bool {
+  if verdict is :ask_locks { return @acquire(id, edit batches) }
+  if @grid.has_room_for(id, batches.all[id].sectors()) {
+    @grid.add(id, edit batches)
+  } else {
+    @grid = Grid.new(@max_sectors, edit batches)
+  }
+
+  :behind(blocker) = verdict else return true
+  wait_behind(blocker, id, edit batches)
+  false
+}
+
+// Call this just before two free batches are merged into the lower.
+pub inline fn Order.join(edit self, lower: BatchId, upper: BatchId, edit batches: Batches) {
+  if edit @locks is some(locks) {
+    locks.join(lower, upper)
+    return
+  }
+
+  @grid.remove(upper, edit batches)
+  @grid.grow(lower, batches.all[upper].end, edit batches)
+  if batches.all[upper].line != no_batch {
+    extend_line(lower, batches.all[upper].line, edit batches)
+  }
+}
+
+// Removes a batch that has completed, and adds each request that may now run to `freed`.
+pub inline fn Order.release(
+  edit self,
+  id: BatchId,
+  edit freed: List<BatchId>,
+  edit batches: Batches,
+) {
+  if @locks is not none {
+    @release_locks(id, edit freed, edit batches)
+    return
+  }
+
+  line = batches.all[id].line
+  @steps += steps_per_request * batches.all[id].count
+  @grid.remove(id, edit batches)
+  batches.remove(id)
+  if line != no_batch { @search_for_line(line, edit freed, edit batches) }
+}
+
+inline fn Span.covers(self, access: Access) -> Bool {
+  @start <= access.start and access.end - 1 <= @last
+}
+
+inline fn Span.touches(self, access: Access) -> Bool {
+  (@start < access.end) & (access.start <= @last)
+}
+
+fn Order.search_for_new(edit self, access: Access, batches: Batches) -> Verdict {
+  if @locks is not none { return :ask_locks }
+  @steps = min(@steps + steps_per_request, base_savings + 4 * batches.all.size)
+  if @steps < grid.rows_under(access) {
+    @clear = [nowhere; 2]
+    return :ask_locks
+  }
+
+  kind = Int(access.operation)
+  looks_ahead = access.sectors() > 32
+    or access.start == @searched_to[kind]
+    or access.start == @clear[kind].start
+  @searched_to[kind] = access.end
+  last = if looks_ahead { grid.row_end(access) } else { access.end - 1 }
+  search = @grid.search(access, Int.max_value(), last, batches)
+  @steps -= search.steps
+  if search.blocker != no_batch { return :behind(search.blocker) }
+  if looks_ahead {
+    @clear[kind] = Span { start: access.start, last: search.last }
+  }
+
+  :free
+}
+
+// Each request in a line is now either free, or behind something else.
+fn Order.search_for_line(
+  edit self,
+  line: BatchId,
+  edit freed: List<BatchId>,
+  edit batches: Batches,
+) {
+  var next = batches.all[line].newer
+  loop {
+    id = next
+    next = batches.all[id].newer
+    if not @search_again(id, edit freed, edit batches) or id == line { return }
+  }
+}
+
+// Returns false if the steps had run out, and the locks have now dealt with every request.
+inline fn Order.search_again(
+  edit self,
+  id: BatchId,
+  edit freed: List<BatchId>,
+  edit batches: Batches,
+) -> Bool {
+  access = batches.all[id].access()
+  if @steps < grid.rows_under(access) {
+    freed.clear()
+    @change_to_locks(edit freed, batches)
+    return false
+  }
+
+  search = @grid.search(access, batches.all[id].age, access.end - 1, batches)
+  @steps -= search.steps + 1
+  if search.blocker == no_batch {
+    freed.push(id)
+  } else {
+    wait_behind(search.blocker, id, edit batches)
+  }
+
+  true
+}
+
+inline fn wait_behind(blocker: BatchId, id: BatchId, edit batches: Batches) {
+  batches.all[id].is_held = true
+  batches.all[id].newer = id
+  extend_line(blocker, id, edit batches)
+}
+
+// A line is a ring, and is known by its last request, so joining two is one swap.
+inline fn extend_line(blocker: BatchId, line: BatchId, edit batches: Batches) {
+  last = replace(edit batches.all[blocker].line, line)
+  if last == no_batch { return }
+  first = batches.all[last].newer
+  batches.all[last].newer = replace(edit batches.all[line].newer, first)
+}
+
+fn Order.acquire(edit self, id: BatchId, edit batches: Batches) -> Bool {
+  // This gives the new request the last place in any change to locks.
+  batches.all[id].is_held = true
+  var freed = List<BatchId>()
+  if edit @locks is some(locks) {
+    batches.all[id].is_held = not locks.acquire(id, batches.all[id].access())
+  } else {
+    @change_to_locks(edit freed, batches)
+    batches.all[id].is_held = freed.is_empty()
+  }
+
+  not batches.all[id].is_held
+}
+
+// The free batches take their locks first, and then the held requests from the oldest on.
+fn Order.change_to_locks(edit self, edit freed: List<BatchId>, batches: Batches) {
+  var locks = Locks.new(), held = List<BatchId>()
+  for id, batch in batches.all {
+    if batch.count == 0 { continue }
+    if batch.is_held { held.push(u32(id)) } else { _ = locks.acquire(u32(id), batch.access()) }
+  }
+
+  held.sort_by_int(id => batches.all[id].age)
+  for id in held {
+    if locks.acquire(id, batches.all[id].access()) { freed.push(id) }
+  }
+
+  @locks = locks
+  @clear = [nowhere; 2]
+  @commands_with_locks = 0
+}
+
+fn Order.release_locks(edit self, id: BatchId, edit freed: List<BatchId>, edit batches: Batches) {
+  batches.remove(id)
+  @commands_with_locks += 1
+  if @commands_with_locks > base_savings + commands_before_retry * batches.all.size {
+    @change_to_grid(edit freed, edit batches)
+  } else if edit @locks is some(locks) {
+    locks.release(id, edit freed)
+  }
+}
+
+fn Order.change_to_grid(edit self, edit freed: List<BatchId>, edit batches: Batches) {
+  self = Order.new(@max_sectors, edit batches)
+  @steps += steps_per_request * batches.all.size
+  for edit batch in batches.all { batch.line = no_batch }
+  for id in 1..batches.all.size {
+    is_held = batches.all[id].count > 0 and batches.all[id].is_held
+    if is_held and not @search_again(u32(id), edit freed, edit batches) { return }
+  }
+}

@@ -1,0 +1,115 @@
+import random { Rng }
+import ./batch { Part }
+import ./request { Operation }
+
+fn clash(a: Access, b: Access) -> Bool {
+  a.start < b.end and b.start < a.end and (a.operation is :write or b.operation is :write)
+}
+
+data Unfinished { id: BatchId, access: Access, may_run: Bool }
+
+// An order, and a list of its requests from the oldest on. Merged requests have the same id.
+type Rig { order: Order, batches: Batches, model: List<Unfinished> = [] }
+
+fn Rig.new(max_sectors: Int = 2_048) -> Rig {
+  var batches = Batches.new()
+  order = Order.new(max_sectors, edit batches)
+  Rig { order, batches }
+}
+
+fn Rig.submit(edit self, operation: Operation, start: Int, sectors: Int) -> ignorable BatchId {
+  access = Access { operation, start, end: start + sectors }
+  verdict = @order.admit(access, @batches)
+  id = @batches.add(0, access, Part { tag: 0, sectors, submitted: 0s })
+  @model.push(Unfinished { id, access, may_run: @order.add(id, verdict, edit @batches) })
+  id
+}
+
+fn Rig.complete(edit self, id: BatchId) {
+  var freed = List<BatchId>()
+  @order.release(id, edit freed, edit @batches)
+  @model.retain(each => each.id != id)
+  for ready in freed {
+    edit waiter = @model.first_where(each => each.id == ready) else panic("it's unfinished")
+    expect not waiter.may_run
+    waiter.may_run = true
+    @batches.all[ready].is_held = false
+  }
+}
+
+fn Rig.merge_upward(edit self, lower: BatchId) {
+  batch = @batches.all[lower]
+  upper = @model.first_where(each => {
+    other = @batches.all[each.id]
+    is_adjacent = other.start == batch.end and other.operation == batch.operation
+    each.may_run and is_adjacent and other.end - batch.start <= @order.max_sectors
+  })?.id else return
+
+  @order.join(lower, upper, edit @batches)
+  @batches.join(lower, upper)
+  for edit each in @model {
+    if each.id == upper { each.id = lower }
+  }
+}
+
+fn Rig.any_free(self, edit rng: Rng) -> BatchId? {
+  rng.choice(@model.filter(each => each.may_run))?.id
+}
+
+fn Rig.check(self) {
+  for at, later in @model {
+    expect later.may_run != @model[..at].any(earlier => clash(earlier.access, later.access))
+  }
+}
+
+test "a request may run exactly when no earlier one clashes with it" (seed: u32) {
+  var rng = random.new(seed)
+  unit = [1, 5, 64, 333, 1 << 55][rng.below(5)]
+  var rig = Rig.new(max_sectors: unit * (1 + rng.below(40))), next = 0
+  (span, writes) = (1 + rng.below(200), rng.float())
+  base = [0, 2_040, Int.max_value() - 212 * unit][rng.below(3)]
+  for step in 0..200 {
+    if step < 120 and rng.chance(0.6) {
+      start = if next < span and rng.chance(0.6) { next } else { rng.below(span) }
+      next = start + 1 + rng.below(12)
+      operation: Operation = if rng.chance(writes) { :write } else { :read }
+      rig.submit(operation, base + start * unit, (next - start) * unit)
+    } else if rig.any_free(edit rng) is some(id) {
+      rig.complete(id)
+    }
+
+    if rig.any_free(edit rng) is some(id) { rig.merge_upward(id) }
+
+    // These bring on the change to locks, and the change back.
+    if rng.chance(0.02) { rig.order.steps = -steps_per_request - 1 }
+    if rng.chance(0.1) { rig.order.commands_with_locks = 1_000_000 }
+    rig.check()
+  }
+
+  while rig.any_free(edit rng) is some(id) { rig.complete(id) }
+  expect rig.model.is_empty()
+}
+
+test "a request that reaches one sector into another cell still clashes" {
+  (sectors, edge) = (each(2, 32, 33, 2_048, 2_049), each(4_096, 4_352))
+  var rig = Rig.new()
+  first = rig.submit(each(Operation.all), edge + 1 - sectors, sectors)
+  rig.submit(:write, edge, 1)
+  rig.submit(:write, edge + 1, 1)
+  expect rig.model.map(each => each.may_run) == [true, false, true]
+  rig.complete(first)
+  rig.check()
+}
+
+test "locks take over from a crowded grid, and give way when it's quiet again" {
+  var rig = Rig.new()
+  for _ in 0..150 { rig.submit(:write, 0, 8) }
+  while rig.model.first() is some(oldest) { rig.complete(oldest.id) }
+  for _ in 0..300 { rig.submit(:read, 0, 8) }
+  for _ in 0..100 { rig.complete(rig.submit(:write, 8, 8)) }
+  expect rig.order.locks is not none
+
+  while rig.model.first() is some(oldest) { rig.complete(oldest.id) }
+  for _ in 0..15_000 { rig.complete(rig.submit(:write, 8, 8)) }
+  expect rig.order.locks is none
+}
