@@ -156,6 +156,12 @@ pub fn Scheduler.submit(edit self, now: Duration, request: Request) fails Refusa
   if request.operation is :read { task.history.note_read(now, request.access(), @settings) }
   part = Part { tag: request.tag, sectors: request.sectors, submitted: now }
   verdict = @order.admit(request.access(), @stock.batches)
+  if verdict is :free and task.queue.tail_for(request.access(), @stock) is some(tail) {
+    @order.grow(tail, request.access().end, edit @stock.batches)
+    @stock.batches.append(tail, part)
+    return
+  }
+
   id = @stock.batches.add(u32(index), request.access(), part)
   if @order.add(id, verdict, edit @stock.batches) { @enqueue(id) }
 }

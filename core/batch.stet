@@ -77,6 +77,16 @@ pub fn Batches.next_age(edit self) -> Int {
   @ages
 }
 
+// Adds a request at the end of a batch.
+pub inline fn Batches.append(edit self, id: BatchId, part: Part) {
+  last = @add_part(part)
+  edit batch = @all[id]
+  @next_parts[batch.last] = last
+  batch.end += part.sectors
+  batch.last = last
+  batch.count += 1
+}
+
 // Moves the upper batch's requests to the end of the lower, and forgets the upper.
 pub fn Batches.join(edit self, lower: BatchId, upper: BatchId) {
   Batch { end, first, last, count, .. } = @all[upper]

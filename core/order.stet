@@ -70,6 +70,11 @@ pub inline fn Order.add(edit self, id: BatchId, verdict: Verdict, edit batches: 
   false
 }
 
+// Call this just before a free request is appended to a batch.
+pub inline fn Order.grow(edit self, id: BatchId, end: Int, edit batches: Batches) {
+  @grid.grow(id, end, edit batches)
+}
+
 // Call this just before two free batches are merged into the lower.
 pub inline fn Order.join(edit self, lower: BatchId, upper: BatchId, edit batches: Batches) {
   if edit @locks is some(locks) {

@@ -3,11 +3,16 @@
 //
 // Only requests that no earlier one holds back come here, so any order of them is safe.
 import ./batch { Batch, BatchId, Batches, no_batch }
-import ./forest { Cursor, Forest, Tree }
+import ./forest { Forest, Tree }
+import ./request { Access }
 
 // A batch that joins an empty queue stays out of the tree until a second one comes, so a task that
 // makes one request at a time never needs a tree.
-pub type Queue { tree: Tree, oldest: BatchId, newest: BatchId }
+pub type Queue { tree: Tree, oldest: BatchId, newest: BatchId, tails: [Tail; 2] }
+
+// The batch that the latest read, or the latest write, went into. No other batch starts between it
+// and `limit`, inclusive, so it can grow that far without a search.
+data Tail { batch: BatchId = no_batch, limit: Int = 0 }
 
 // What all of a scheduler's queues share. No merge makes a batch of over `max_sectors`.
 pub data Stock { batches: Batches, forest: Forest, max_sectors: Int }
@@ -17,7 +22,7 @@ pub fn Stock.new(max_sectors: Int) -> Stock {
 }
 
 pub fn Queue.new() -> Queue {
-  Queue { tree: Tree.new(), oldest: no_batch, newest: no_batch }
+  Queue { tree: Tree.new(), oldest: no_batch, newest: no_batch, tails: [Tail {}; 2] }
 }
 
 pub fn Queue.is_empty(self) -> Bool { @oldest == no_batch }
@@ -27,7 +32,7 @@ pub fn Queue.take_oldest(edit self, edit stock: Stock) -> BatchId {
 
   id = @oldest
   if not @tree.is_empty() { stock.forest.remove(edit @tree, stock.forest.find(id)) }
-  @unlink(id, edit stock.batches)
+  @leave(id, edit stock.batches)
   id
 }
 
@@ -45,8 +50,17 @@ pub inline fn Queue.take_from(edit self, sector: Int, room: Int, edit stock: Sto
     stock.forest.remove(edit @tree, at)
   }
 
-  @unlink(id, edit stock.batches)
+  @leave(id, edit stock.batches)
   id
+}
+
+// Returns the batch that `add` would merge a request into, if that's quick to find and there would
+// be no other merge. The caller may then append the request to it instead.
+pub inline fn Queue.tail_for(self, access: Access, stock: Stock) -> BatchId? {
+  tail = @tails[Int(access.operation)]
+  batch = stock.batches.all[tail.batch]
+  fits = batch.end == access.start and access.end - batch.start <= stock.max_sectors
+  if fits and access.end <= tail.limit { tail.batch } else { none }
 }
 
 // Adds a batch of one request, and merges it with those on each side. `merging` is called with the
@@ -57,8 +71,10 @@ pub inline fn Queue.add(
   edit stock: Stock,
   merging: fn(BatchId, BatchId, edit Batches),
 ) {
+  Batch { start, end, operation, .. } = stock.batches.all[id]
   if @is_empty() {
     @link_newest(id, edit stock.batches)
+    @tails[Int(operation)] = Tail { batch: id, limit: Int.max_value() }
     return
   }
 
@@ -71,7 +87,6 @@ pub inline fn Queue.add(
     )
   }
 
-  Batch { start, end, .. } = stock.batches.all[id]
   var at = stock.forest.seek(@tree, start), lower = id
   var above = stock.forest.after(at)
   if stock.forest.before(at) is some(below) and stock.can_merge(below.item, id) {
@@ -83,7 +98,11 @@ pub inline fn Queue.add(
     if above?.key == start { at = stock.forest.seek(@tree, start + 1) }
     stock.forest.insert(edit @tree, at, start, id)
     @link_newest(id, edit stock.batches)
+    edit other = @tails[1 - Int(operation)]
+    if start >= stock.batches.all[other.batch].start { other.limit = min(other.limit, start - 1) }
   }
+
+  @tails[Int(operation)] = Tail { batch: lower, limit: (above?.key else Int.max_value()) - 1 }
 
   // Reads may overlap, and then the batch just above can start inside this request.
   if above is some(nearest) and nearest.key < end {
@@ -114,7 +133,7 @@ fn Queue.absorb(edit self, lower: BatchId, upper: BatchId, edit stock: Stock) {
     @link(lower, upper, edit batches)
   }
 
-  @unlink(upper, edit batches)
+  @leave(upper, edit batches)
   stock.forest.remove(edit @tree, stock.forest.find(upper))
   batches.join(lower, upper)
 }
@@ -122,6 +141,12 @@ fn Queue.absorb(edit self, lower: BatchId, upper: BatchId, edit stock: Stock) {
 inline fn Queue.link_newest(edit self, id: BatchId, edit batches: Batches) {
   @link(@newest, id, edit batches)
   @link(id, no_batch, edit batches)
+}
+
+inline fn Queue.leave(edit self, id: BatchId, edit batches: Batches) {
+  @unlink(id, edit batches)
+  edit tail = @tails[Int(batches.all[id].operation)]
+  tail.batch = if tail.batch == id { no_batch } else { tail.batch }
 }
 
 inline fn Queue.unlink(edit self, id: BatchId, edit batches: Batches) {
