@@ -153,7 +153,10 @@ pub fn Scheduler.submit(edit self, now: Duration, request: Request) fails Refusa
 
   edit task = @tasks[index]
   task.unfinished += 1
-  if request.operation is :read { task.history.note_read(now, request.access(), @settings) }
+  if request.operation is :read {
+    task.history.note_read(now, request.access(), @drive, @settings)
+  }
+
   part = Part { tag: request.tag, sectors: request.sectors, submitted: now }
   verdict = @order.admit(request.access(), @stock.batches)
   if verdict is :free and task.queue.tail_for(request.access(), @stock) is some(tail) {

@@ -1,5 +1,10 @@
 fn History.read_at(edit self, now: Duration, start: Int) {
-  @note_read(now, Access { operation: :read, start, end: start + 8 }, Settings {})
+  @note_read(
+    now,
+    Access { operation: :read, start, end: start + 8 },
+    Drive { sectors: 1 },
+    Settings {},
+  )
 }
 
 // Each read starts this far after the end of the one before.
@@ -38,9 +43,8 @@ fn after_pauses(pauses: [Duration]) -> History {
   history
 }
 
-fn pays_after(pauses: [Duration]) -> Bool {
-  after_pauses(pauses).waiting_pays(window: 8ms, seek_time: 12ms)
-}
+// By default, a wait lasts up to 8 ms and a seek takes 12.
+fn pays_after(pauses: [Duration]) -> Bool { after_pauses(pauses).waiting_pays() }
 
 test pays_after {
   []            => false

@@ -44,7 +44,7 @@ pub fn Turn.wait_until(
   last = try @finished
   window = min(settings.max_wait, drive.seek_time)
   if last.access.operation is :write or not history.is_sequential() { return none }
-  if not history.waiting_pays(window, drive.seek_time) { return none }
+  if not history.waiting_pays() { return none }
 
   // There's no point in waiting for a read like the last if the turn would have no room for it.
   if last.access.sectors() > @room(now, settings) { return none }
