@@ -7,12 +7,13 @@
 
 pub module
 
+import hint
 import ./core/batch { BatchId, Part }
 import ./core/history { History }
-import ./core/order { Order }
+import ./core/order { Order, Verdict }
 import ./core/queue { Queue, Stock }
-import ./core/request { Access }
-import ./core/results { DiskTotals }
+import ./core/request { Access, Sector, Time }
+import ./core/results { DiskTotals, Tally }
 import ./core/rota { Mark, Rota }
 import ./core/settings
 import ./core/turn { Finished, Turn }
@@ -81,12 +82,12 @@ type Task {
   mark: Mark = 0,
   history: History = History.new(),
   totals: Totals = Totals {},
-  unfinished: Size = 0,
-  position: Int? = none,  // Where its last command ended.
+  unfinished: Int = 0,
+  position: Sector? = none,  // Where its last command ended.
 }
 
-data Running { command: Command, batch: BatchId, started: Duration }
-data Waiting { task: Size, since: Duration, until: Duration }
+data Running { command: Command, batch: BatchId, started: Time }
+data Waiting { since: Time, until: Time }
 
 // A request first waits in `order` for any earlier ones that it clashes with. Then it goes to its
 // task's queue. A task is on the rota whenever its queue has something and it isn't its turn.
@@ -103,9 +104,10 @@ pub type Scheduler {
   running: Running? = none,
   waiting: Waiting? = none,
   totals: DiskTotals = DiskTotals {},
-  head: Int = 0,  // Where the last command ended.
+  tally: Tally = Tally {},
+  head: Sector = 0,  // Where the last command ended.
   commands: Int = 0,
-  now: Duration = 0s,
+  now: Time = 0s,
 }
 
 pub fn Scheduler.new(drive: Drive, settings: Settings = Settings {}) -> Scheduler {
@@ -151,22 +153,12 @@ pub fn Scheduler.submit(edit self, now: Duration, request: Request) fails Refusa
   if not 0 <= request.sector <= @drive.sectors - request.sectors { fail :outside_disk }
   @advance_to(now)
 
-  edit task = @tasks[index]
-  task.unfinished += 1
-  if request.operation is :read {
-    task.history.note_read(now, request.access(), @drive, @settings)
+  // Each operation gets its own copy of the code, with fewer tests in it.
+  (start, end) = (request.sector, request.sector + request.sectors)
+  match request.operation {
+    :read => @accept(index, Access { operation: :read, start, end }, request.tag)
+    :write => @accept(index, Access { operation: :write, start, end }, request.tag)
   }
-
-  part = Part { tag: request.tag, sectors: request.sectors, submitted: now }
-  verdict = @order.admit(request.access(), @stock.batches)
-  if verdict is :free and task.queue.tail_for(request.access(), @stock) is some(tail) {
-    @order.grow(tail, request.access().end, edit @stock.batches)
-    @stock.batches.append(tail, part)
-    return
-  }
-
-  id = @stock.batches.add(u32(index), request.access(), part)
-  if @order.add(id, verdict, edit @stock.batches) { @enqueue(id) }
 }
 
 // Decides what the disk should do now.
@@ -177,9 +169,17 @@ pub fn Scheduler.dispatch(edit self, now: Duration) -> Decision fails Refusal {
   @advance_to(now)
   if @running is not none { return :busy }
   was_waiting = @stop_waiting()
-  if @continue_turn(was_waiting) is some(decision) { return decision }
-  @end_turn()
-  @start_turn() else :idle
+  if edit @turn is some(turn) {
+    task = @tasks[turn.task]
+    if task.unfinished > 0 { return @continue_turn() }
+    if turn.wait_until(@now, task.history, @drive, @settings) is some(until) {
+      @tally.waits += Int(not was_waiting)
+      @waiting = Waiting { since: @now, until }
+      return :wait(until)
+    }
+  }
+
+  @change_turn()
 }
 
 // Returns the requests that make up the running command, in the order of their sectors, so that a
@@ -196,21 +196,21 @@ pub fn Scheduler.complete(edit self, now: Duration, command: Command) -> List<Co
   running = @running else fail :not_running
   if running.command != command { fail :not_running }
   @advance_to(now)
+  (batch, started) = (running.batch, running.started)
   @running = none
-  edit turn = @turn else panic("a command runs within a turn")
-  turn.finished = Finished { access: @stock.batches.all[running.batch].access(), at: now }
-  edit task = @tasks[turn.task]
-  results.add_command(edit task.totals, command.sectors, now - running.started, edit @totals)
-
-  completions = @stock.batches.map(running.batch, (sector, part) => {
-    delay = now - part.submitted
-    results.add_request(edit task.totals, delay)
+  completions = @stock.batches.map(batch, (sector, part) => {
+    delay = @now - part.submitted
+    @tally.add_request(delay)
     Completion { request: request_in(command, sector, part), delay }
   })
 
+  edit turn = @turn else panic("a command runs within a turn")
+  turn.finished = Finished { access: @stock.batches.all[batch].access(), at: @now }
+  @tally.add_command(completions.size, command.sectors, @now.micros() - started.micros())
+  edit task = @tasks[turn.task]
   task.unfinished -= completions.size
-  if command.operation is :read { task.history.note_finished_reads(completions.size, now) }
-  @order.release(running.batch, edit @freed, edit @stock.batches)
+  if command.operation is :read { task.history.note_finished_reads(completions.size, @now) }
+  @order.release(batch, edit @freed, edit @stock.batches)
   if not @freed.is_empty() { @enqueue_freed() }
   completions
 }
@@ -218,7 +218,9 @@ pub fn Scheduler.complete(edit self, now: Duration, command: Command) -> List<Co
 // A task's share of the disk and its delays so far, and what has been learned of its reads.
 pub fn Scheduler.results(self, task: TaskId) -> Results fails Refusal {
   found = @tasks[@index_of(task)]
-  results.summarize(found.totals, found.history, @totals)
+  var totals = found.totals
+  if @turn?.task == task.index { results.add_tally(edit totals, @tally) }
+  results.summarize(totals, found.history, @totals.plus(@tally))
 }
 
 fn Scheduler.index_of(self, task: TaskId) -> Size fails Refusal {
@@ -226,13 +228,29 @@ fn Scheduler.index_of(self, task: TaskId) -> Size fails Refusal {
   task.index
 }
 
-fn Request.access(self) -> Access {
-  Access { operation: @operation, start: @sector, end: @sector + @sectors }
-}
-
 fn Scheduler.advance_to(edit self, now: Duration) fails Refusal {
   if now < @now { fail :time_went_back }
   @now = now
+}
+
+inline fn Scheduler.accept(edit self, index: Size, access: Access, tag: Int) {
+  edit task = @tasks[index]
+  task.unfinished += 1
+  if access.operation is :read { task.history.note_read(@now, access, @drive, @settings) }
+  part = Part { tag, sectors: access.sectors(), submitted: @now }
+  verdict = @order.admit(access, @stock.batches)
+  if verdict is :free and task.queue.tail_for(access, @stock) is some(tail) {
+    @order.grow(tail, access.end, edit @stock.batches)
+    @stock.batches.append(tail, part)
+  } else {
+    @add_batch(index, access, part, verdict)
+  }
+}
+
+fn Scheduler.add_batch(edit self, index: Size, access: Access, part: Part, verdict: Verdict) {
+  hint.no_inline()
+  id = @stock.batches.add(u32(index), access, part)
+  if @order.add(id, verdict, edit @stock.batches) { @enqueue(id) }
 }
 
 fn request_in(command: Command, sector: Int, part: Part) -> Request {
@@ -258,7 +276,7 @@ fn Scheduler.enqueue_freed(edit self) {
 }
 
 // Passes a request that nothing holds back to its task's queue.
-fn Scheduler.enqueue(edit self, id: BatchId) {
+simd fn Scheduler.enqueue(edit self, id: BatchId) {
   index = Int(@stock.batches.all[id].task)
   edit task = @tasks[index]
   if task.queue.is_empty() and @turn?.task != index { @rota.join(index, task.mark) }
@@ -271,27 +289,30 @@ fn Scheduler.enqueue(edit self, id: BatchId) {
 
 // Adds any wait to its task's totals, and returns whether there was one. Time after its end isn't
 // the task's doing, since the driver should have asked again by then.
-fn Scheduler.stop_waiting(edit self) -> Bool {
-  waiting = @waiting.take() else return false
-  time = min(@now, waiting.until) - waiting.since
-  results.add_time_waited(edit @tasks[waiting.task].totals, time, edit @totals)
+inline fn Scheduler.stop_waiting(edit self) -> Bool {
+  waiting = @waiting else return false
+  @tally.waited_micros += min(@now, waiting.until).micros() - waiting.since.micros()
+  @waiting = none
   true
 }
 
-// Returns none if there's no turn, or it's over.
-fn Scheduler.continue_turn(edit self, was_waiting: Bool) -> Decision? {
-  turn = try @turn
-  edit task = @tasks[turn.task]
-  if task.unfinished == 0 {
-    until = try turn.wait_until(@now, task.history, @drive, @settings)
-    if not was_waiting { task.totals.waits += 1 }
-    @waiting = Waiting { task: turn.task, since: @now, until }
-    return :wait(until)
-  }
+// The turn's task has unfinished requests. If they're all held behind other tasks', waiting would
+// only hold those up.
+simd fn Scheduler.continue_turn(edit self) -> Decision {
+  turn = @turn else panic("there's a turn to continue")
+  room = turn.room(@now, @settings)
+  id = @tasks[turn.task].queue.take_from(@head, room, edit @stock) else return @change_turn()
+  :run(@start_command(id, @stock.batches.all[id].access()))
+}
 
-  // If its requests are all held behind other tasks', waiting would only hold those up.
-  id = try task.queue.take_from(@head, turn.room(@now, @settings), edit @stock)
-  :run(@start_command(turn, id))
+// A turn starts with the task's oldest batch, so that a sweep can't leave one behind for ever.
+fn Scheduler.change_turn(edit self) -> Decision {
+  hint.no_inline()
+  @end_turn()
+  index = @rota.advance() else return :idle
+  @turn = Turn { task: index, started: @now }
+  id = @tasks[index].queue.take_oldest(edit @stock)
+  :run(@start_command(id, @stock.batches.all[id].access()))
 }
 
 fn Scheduler.end_turn(edit self) {
@@ -300,26 +321,22 @@ fn Scheduler.end_turn(edit self) {
   charge = turn.charge(@now, @drive, @settings)
   task.mark = @rota.current + charge
   results.add_turn(edit task.totals, charge, turn.is_wasted(@drive))
+  results.add_tally(edit task.totals, @tally)
+  @totals = @totals.plus(@tally)
+  @tally = Tally {}
   if not task.queue.is_empty() { @rota.join(turn.task, task.mark) }
 }
 
-// A turn starts with the task's oldest batch, so that a sweep can't leave one behind for ever.
-fn Scheduler.start_turn(edit self) -> Decision? {
-  index = try @rota.advance()
-  id = @tasks[index].queue.take_oldest(edit @stock)
-  :run(@start_command(Turn { task: index, started: @now }, id))
-}
-
-fn Scheduler.start_command(edit self, turn: Turn, batch: BatchId) -> Command {
+inline fn Scheduler.start_command(edit self, batch: BatchId, access: Access) -> Command {
+  edit turn = @turn else panic("a command runs within a turn")
   edit task = @tasks[turn.task]
-  access = @stock.batches.all[batch].access()
 
   // Going back to where a task left off isn't its own seek, since another task moved the head.
-  is_own_seek = task.position is some(position)
+  is_own_seek = not @settings.is_sequential(@head, access.start)
+    and task.position is some(position)
     and not @settings.is_sequential(position, access.start)
-    and not @settings.is_sequential(@head, access.start)
-  sectors = turn.sectors + access.sectors()
-  @turn = Turn { ..turn, sectors, seeks: turn.seeks + Int(is_own_seek) }
+  if is_own_seek { turn.seeks += 1 }
+  turn.sectors += access.sectors()
   task.position = access.end
   @head = access.end
 

@@ -1,6 +1,6 @@
 // Stores the unfinished requests, in batches. A batch is one request, or several adjacent ones of
 // one task that will run as one command.
-import ./request { Access, Operation }
+import ./request { Access, Operation, Sector, Time }
 
 // Both kinds of number are reused once their requests have completed.
 pub type BatchId = u32
@@ -11,8 +11,8 @@ pub const no_batch: BatchId = 0
 const no_part: PartId = 0
 
 pub data Batch {
-  start: Int,
-  end: Int,
+  start: Sector,
+  end: Sector,
   age: Int,  // A lower number is older. It counts from when it was submitted, and then queued.
   task: u32,
   first: PartId,
@@ -28,7 +28,7 @@ pub data Batch {
 }
 
 // What a batch has to remember of each request.
-pub data Part { tag: Int, sectors: Int, submitted: Duration }
+pub data Part { tag: Int, sectors: Int, submitted: Time }
 
 pub type Batches {
   pub all: List<Batch>,
@@ -47,8 +47,8 @@ pub fn Batch.sectors(self) -> Int { @end - @start }
 
 pub fn Batches.new() -> Batches {
   unused = Batch {
-    start: -1,
-    end: -1,
+    start: 0,
+    end: 0,
     age: 0,
     task: 0,
     first: 0,

@@ -52,7 +52,11 @@ pub fn Forest.new() -> Forest { Forest { nodes: [Node {}], leaves: [], vacant: n
 // Returns the place after all the keys that are less than this one.
 pub inline fn Forest.seek(self, tree: Tree, key: Bound) -> Cursor {
   var id = tree.root
-  for _ in 0..tree.height { id = @nodes[id].item(@nodes[id].count_below(key) - 1) }
+  for _ in 0..tree.height {
+    branch = @nodes[id]
+    id = branch.item(branch.count_below(key) - 1)
+  }
+
   Cursor { leaf: id, rank: @nodes[id].count_below(key) }
 }
 
@@ -100,7 +104,10 @@ pub inline fn Forest.remove(edit self, edit tree: Tree, at: Cursor) -> ignorable
 
 inline fn Node.count_below(self, key: Bound) -> Rank {
   var count = 0
-  for slot in 0..width { count += Int(@keys[slot] < key) }
+  for slot in 0..width {
+    count += if @keys[slot] < key { 1 } else { 0 }
+  }
+
   count
 }
 

@@ -6,7 +6,7 @@
 //
 // Cells may share a list, and nothing keeps a list short, so each search says how long it took.
 import ./batch { BatchId, Batches, no_batch }
-import ./request { Access, Operation }
+import ./request { Access, Operation, Sector }
 
 const max_small = 32
 const fine_bits = 8
@@ -17,18 +17,19 @@ const row_bits = 11
 const min_rows = 4
 const batches_per_row = 8
 
+type HashShift = Int where 32 <= it <= 63
 type Bits = Int where 0 <= it <= 63
 
 // Each table has a place for the reads at each hash, and then one for the writes.
 pub type Grid {
   small: List<[BatchId; row_cells]>,
   large: List<BatchId>,
-  hash_shift: Bits,
+  hash_shift: HashShift,
   large_bits: Bits,
 }
 
-// A search that finds no blocker has shown that nothing clashes up to `last`, inclusive.
-pub data Search { blocker: BatchId = no_batch, last: Int, steps: Int = 0 }
+// A search that finds no blocker has shown that nothing clashes before `end`.
+pub data Search { blocker: BatchId = no_batch, end: Sector, steps: Int = 0 }
 
 // Makes a grid of all the batches that there are, with room for any to grow to `max_sectors`.
 pub fn Grid.new(max_sectors: Int, edit batches: Batches) -> Grid {
@@ -72,7 +73,7 @@ pub inline fn Grid.remove(edit self, id: BatchId, edit batches: Batches) {
 }
 
 // Call this just before a batch grows to a new end.
-pub inline fn Grid.grow(edit self, id: BatchId, end: Int, edit batches: Batches) {
+pub inline fn Grid.grow(edit self, id: BatchId, end: Sector, edit batches: Batches) {
   access = batches.all[id].access()
   if access.sectors() <= max_small and end - access.start > max_small {
     @remove(id, edit batches)
@@ -83,13 +84,17 @@ pub inline fn Grid.grow(edit self, id: BatchId, end: Int, edit batches: Batches)
 // How many rows a search for a request has to look at, even if they're empty.
 pub fn rows_under(access: Access) -> Int { access.sectors() >> row_bits }
 
-// The last sector that a search can cover without looking at another row.
-pub fn row_end(access: Access) -> Int { (access.end - 1) | ((1 << row_bits) - 1) }
+// How far a search can go without looking at another row.
+pub inline fn row_end(access: Access) -> Sector {
+  min((access.end - 1) | ((1 << row_bits) - 1), Int.max_value() - 1) + 1
+}
+
+pub fn is_small(access: Access) -> Bool { access.sectors() <= max_small }
 
 // Looks for a batch that a request of this age has to wait for, which is one that clashes with it
 // and is either free or older. A free one must have come first, or it would be waiting itself.
-pub inline fn Grid.search(self, access: Access, age: Int, last: Int, batches: Batches) -> Search {
-  var search = Search { last, steps: rows_under(access) }
+pub inline fn Grid.search(self, access: Access, age: Int, end: Sector, batches: Batches) -> Search {
+  var search = Search { end, steps: rows_under(access) }
   @search_among(:write, access, age, edit search, batches)
   if access.operation is :write and search.blocker == no_batch {
     @search_among(:read, access, age, edit search, batches)
@@ -106,12 +111,12 @@ inline fn Grid.search_among(
   edit search: Search,
   batches: Batches,
 ) {
-  for cell in (access.start >> @large_bits) - 1..=search.last >> @large_bits {
+  for cell in (access.start >> @large_bits) - 1..=(search.end - 1) >> @large_bits {
     if search.walk(@large[@place(cell, operation)], access, age, batches) { return }
   }
 
   first = (access.start - max_small + 1) >> fine_bits
-  last = search.last >> fine_bits
+  last = (search.end - 1) >> fine_bits
   var wanted = u32(255) <<% (first & 7)
   for row in first >> 3..=last >> 3 {
     heads = @small[@place(row, operation)]
@@ -144,7 +149,7 @@ inline fn Search.walk(
     other = batches.all[id]
     start = if other.end > access.start { other.start } else { Int.max_value() }
     if start >= access.end {
-      @last = min(@last, start - 1)
+      @end = min(@end, start)
     } else if not other.is_held or other.age < age {
       @blocker = id
       return true

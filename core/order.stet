@@ -7,7 +7,7 @@
 import ./batch { BatchId, Batches, no_batch }
 import ./grid { Grid }
 import ./locks { Locks }
-import ./request { Access }
+import ./request { Access, Sector }
 
 const steps_per_request = 32
 
@@ -19,10 +19,9 @@ const commands_before_retry = 32
 
 pub type Verdict = free | behind(BatchId) | ask_locks
 
-// The sectors from `start` to `last`, inclusive.
-data Span { start: Int, last: Int }
+data Span { start: Int, end: Int }
 
-const nowhere = Span { start: 0, last: -1 }
+const nowhere = Span { start: 0, end: 0 }
 
 pub type Order {
   max_sectors: Int,
@@ -32,7 +31,8 @@ pub type Order {
   commands_with_locks: Int = 0,
 
   // For reads and for writes, a span in which nothing would clash with one. A search for a
-  // sequential request looks ahead to find this, so that the next few need no search.
+  // sequential request looks ahead to find this, so that the next few need no search. The two
+  // never overlap, so a request in one can't spoil the other.
   clear: [Span; 2] = [nowhere; 2],
   searched_to: [Int; 2] = [0; 2],
 }
@@ -44,16 +44,10 @@ pub fn Order.new(max_sectors: Int, edit batches: Batches) -> Order {
 
 // Says whether a new request has to wait. Follow this with `add`, or with `grow` if it's free.
 pub inline fn Order.admit(edit self, access: Access, batches: Batches) -> Verdict {
-  is_clear = @clear[Int(access.operation)].covers(access)
-  verdict: Verdict = if is_clear { :free } else { @search_for_new(access, batches) }
-  if access.operation is :write {
-    if @clear[0].touches(access) { @clear[0] = nowhere }
-    if @clear[1].touches(access) { @clear[1].start = access.end }
-  } else if @clear[1].touches(access) {
-    @clear[1] = nowhere
-  }
-
-  verdict
+  edit clear = @clear[Int(access.operation)]
+  if access.start < clear.start or access.end > clear.end { return @admit_slowly(access, batches) }
+  if access.operation is :write { clear.start = access.end }
+  :free
 }
 
 // Takes in a new request's batch. Returns true if it may run now, or else `release` will report it.
@@ -71,7 +65,7 @@ pub inline fn Order.add(edit self, id: BatchId, verdict: Verdict, edit batches: 
 }
 
 // Call this just before a free request is appended to a batch.
-pub inline fn Order.grow(edit self, id: BatchId, end: Int, edit batches: Batches) {
+pub inline fn Order.grow(edit self, id: BatchId, end: Sector, edit batches: Batches) {
   @grid.grow(id, end, edit batches)
 }
 
@@ -108,36 +102,29 @@ pub inline fn Order.release(
   if line != no_batch { @search_for_line(line, edit freed, edit batches) }
 }
 
-inline fn Span.covers(self, access: Access) -> Bool {
-  @start <= access.start and access.end - 1 <= @last
-}
+inline fn Span.overlaps(self, other: Span) -> Bool { (@start < other.end) & (other.start < @end) }
 
-inline fn Span.touches(self, access: Access) -> Bool {
-  (@start < access.end) & (access.start <= @last)
-}
-
-fn Order.search_for_new(edit self, access: Access, batches: Batches) -> Verdict {
+simd fn Order.admit_slowly(edit self, access: Access, batches: Batches) -> Verdict {
   if @locks is not none { return :ask_locks }
   @steps = min(@steps + steps_per_request, base_savings + 4 * batches.all.size)
-  if @steps < grid.rows_under(access) {
-    @clear = [nowhere; 2]
-    return :ask_locks
-  }
+  if @steps < grid.rows_under(access) { return :ask_locks }
 
   kind = Int(access.operation)
-  looks_ahead = access.sectors() > 32
-    or access.start == @searched_to[kind]
-    or access.start == @clear[kind].start
+  is_sequential = access.start == @searched_to[kind] or access.start == @clear[kind].start
+  looks_ahead = is_sequential or not grid.is_small(access)
   @searched_to[kind] = access.end
-  last = if looks_ahead { grid.row_end(access) } else { access.end - 1 }
-  search = @grid.search(access, Int.max_value(), last, batches)
+  end = if looks_ahead { grid.row_end(access) } else { access.end }
+  search = @grid.search(access, Int.max_value(), end, batches)
   @steps -= search.steps
-  if search.blocker != no_batch { return :behind(search.blocker) }
-  if looks_ahead {
-    @clear[kind] = Span { start: access.start, last: search.last }
+
+  span = Span { start: access.start, end: search.end }
+  if @clear[1 - kind].overlaps(span) { @clear[1 - kind] = nowhere }
+  if looks_ahead and search.blocker == no_batch { @clear[kind] = span }
+  if access.operation is :write and access.start < @clear[kind].end {
+    @clear[kind].start = max(@clear[kind].start, access.end)
   }
 
-  :free
+  if search.blocker == no_batch { :free } else { :behind(search.blocker) }
 }
 
 // Each request in a line is now either free, or behind something else.
@@ -169,7 +156,7 @@ inline fn Order.search_again(
     return false
   }
 
-  search = @grid.search(access, batches.all[id].age, access.end - 1, batches)
+  search = @grid.search(access, batches.all[id].age, access.end, batches)
   @steps -= search.steps + 1
   if search.blocker == no_batch {
     freed.push(id)

@@ -11,7 +11,8 @@ import ./request { Access }
 pub type Queue { tree: Tree, oldest: BatchId, newest: BatchId, tails: [Tail; 2] }
 
 // The batch that the latest read, or the latest write, went into. No other batch starts between it
-// and `limit`, inclusive, so it can grow that far without a search.
+// and `limit`, inclusive, so it can grow that far without a search. The limit is 0 once it has
+// left.
 data Tail { batch: BatchId = no_batch, limit: Int = 0 }
 
 // What all of a scheduler's queues share. No merge makes a batch of over `max_sectors`.
@@ -59,8 +60,9 @@ pub inline fn Queue.take_from(edit self, sector: Int, room: Int, edit stock: Sto
 pub inline fn Queue.tail_for(self, access: Access, stock: Stock) -> BatchId? {
   tail = @tails[Int(access.operation)]
   batch = stock.batches.all[tail.batch]
-  fits = batch.end == access.start and access.end - batch.start <= stock.max_sectors
-  if fits and access.end <= tail.limit { tail.batch } else { none }
+  if access.end > tail.limit or batch.end != access.start { return none }
+  if access.end - batch.start > stock.max_sectors { return none }
+  tail.batch
 }
 
 // Adds a batch of one request, and merges it with those on each side. `merging` is called with the
@@ -146,7 +148,7 @@ inline fn Queue.link_newest(edit self, id: BatchId, edit batches: Batches) {
 inline fn Queue.leave(edit self, id: BatchId, edit batches: Batches) {
   @unlink(id, edit batches)
   edit tail = @tails[Int(batches.all[id].operation)]
-  tail.batch = if tail.batch == id { no_batch } else { tail.batch }
+  tail.limit = if tail.batch == id { 0 } else { tail.limit }
 }
 
 inline fn Queue.unlink(edit self, id: BatchId, edit batches: Batches) {

@@ -1,6 +1,10 @@
 pub type Operation = read | write
 
+// With these ranges, a difference of two sectors or two times needs no test for overflow.
+pub type Sector = Int where it >= 0
+pub type Time = Duration where it >= 0s
+
 // The sectors from `start` up to, but not including, `end`, and what's done to them.
-pub data Access { operation: Operation, start: Int, end: Int }
+pub data Access { operation: Operation, start: Sector, end: Sector }
 
 pub fn Access.sectors(self) -> Int { @end - @start }

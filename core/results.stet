@@ -28,26 +28,48 @@ pub data Results {
   pause: Duration?,  // The mean of its recent pauses between reads.
 }
 
+// What the current turn has done so far. It has small numbers that are quick to add to, and goes
+// into the totals when the turn ends.
+pub data Tally {
+  requests: Int = 0,
+  commands: Int = 0,
+  sectors: Int = 0,
+  waits: Int = 0,
+  waited_micros: Int = 0,
+  running_micros: Int = 0,
+  delay_micros: i128 = 0,
+  max_delay: Duration = 0s,
+}
+
+pub inline fn Tally.add_request(edit self, delay: Duration) {
+  @delay_micros += delay.micros()
+  @max_delay = max(@max_delay, delay)
+}
+
+pub inline fn Tally.add_command(edit self, requests: Int, sectors: Int, micros: Int) {
+  @requests += requests
+  @commands += 1
+  @sectors += sectors
+  @running_micros += micros
+}
+
+fn Tally.disk_time(self) -> Duration { (@waited_micros + @running_micros) * 1us }
+
+pub fn DiskTotals.plus(self, tally: Tally) -> DiskTotals {
+  DiskTotals { sectors: @sectors + tally.sectors, time: @time + tally.disk_time() }
+}
+
 // These aren't methods, since the package's users can call those of a type that they're given.
 
-pub fn add_request(edit totals: Totals, delay: Duration) {
-  totals.requests += 1
-  totals.delay_micros += delay.micros()
-  totals.max_delay = max(totals.max_delay, delay)
-}
-
-pub fn add_command(edit totals: Totals, sectors: Int, time: Duration, edit disk: DiskTotals) {
-  totals.commands += 1
-  totals.sectors += sectors
-  totals.disk_time += time
-  disk.sectors += sectors
-  disk.time += time
-}
-
-pub fn add_time_waited(edit totals: Totals, time: Duration, edit disk: DiskTotals) {
-  totals.time_waited += time
-  totals.disk_time += time
-  disk.time += time
+pub fn add_tally(edit totals: Totals, tally: Tally) {
+  totals.requests += tally.requests
+  totals.commands += tally.commands
+  totals.sectors += tally.sectors
+  totals.waits += tally.waits
+  totals.time_waited += tally.waited_micros * 1us
+  totals.disk_time += tally.disk_time()
+  totals.delay_micros += tally.delay_micros
+  totals.max_delay = max(totals.max_delay, tally.max_delay)
 }
 
 pub fn add_turn(edit totals: Totals, charge: Int, is_wasted: Bool) {

@@ -1,17 +1,17 @@
 // One task's turn at the disk: what it may still do, and what it costs.
 import ./history { History }
-import ./request { Access }
+import ./request { Access, Time }
 import ./settings { Drive, Settings }
 
 pub data Turn {
   task: Size,
-  started: Duration,
+  started: Time,
   sectors: Int = 0,
   seeks: Size = 0,             // Only those that the task itself caused.
   finished: Finished? = none,  // Its latest command to complete.
 }
 
-pub data Finished { access: Access, at: Duration }
+pub data Finished { access: Access, at: Time }
 
 pub fn Turn.deadline(self, settings: Settings) -> Duration { @started + settings.turn_limit }
 
@@ -23,7 +23,7 @@ pub fn Turn.room(self, now: Duration, settings: Settings) -> Int {
 
 // For a turn whose task has no unfinished request, returns how long to keep the disk idle in the
 // hope of another, or none to move on.
-pub fn Turn.wait_until(
+pub inline fn Turn.wait_until(
   self,
   now: Duration,
   history: History,
