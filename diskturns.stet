@@ -8,7 +8,7 @@
 pub module
 
 import hint
-import ./core/batch { BatchId, Part }
+import ./core/batch { BatchId, Part, no_batch }
 import ./core/history { History }
 import ./core/order { Order, Verdict }
 import ./core/queue { Queue, Stock }
@@ -86,8 +86,13 @@ type Task {
   position: Sector? = none,  // Where its last command ended.
 }
 
+// The read that the disk was waiting for. It has usually completed before any other request comes,
+// so it's kept here, and only becomes a batch if another does come or its turn is over.
+data Awaited { access: Access, part: Part }
+
+// The batch is `no_batch` if the command is the awaited read.
 data Running { command: Command, batch: BatchId, started: Time }
-data Waiting { since: Time, until: Time }
+data Waiting { task: Size, since: Time, until: Time }
 
 // A request first waits in `order` for any earlier ones that it clashes with. Then it goes to its
 // task's queue. A task is on the rota whenever its queue has something and it isn't its turn.
@@ -103,6 +108,7 @@ pub type Scheduler {
   turn: Turn? = none,
   running: Running? = none,
   waiting: Waiting? = none,
+  awaited: Awaited? = none,
   totals: DiskTotals = DiskTotals {},
   tally: Tally = Tally {},
   head: Sector = 0,  // Where the last command ended.
@@ -152,6 +158,7 @@ pub fn Scheduler.submit(edit self, now: Duration, request: Request) fails Refusa
   if request.sectors < 1 { fail :no_sectors }
   if not 0 <= request.sector <= @drive.sectors - request.sectors { fail :outside_disk }
   @advance_to(now)
+  if @awaited is not none { @store_awaited() }
 
   // Each operation gets its own copy of the code, with fewer tests in it.
   (start, end) = (request.sector, request.sector + request.sectors)
@@ -171,10 +178,19 @@ pub fn Scheduler.dispatch(edit self, now: Duration) -> Decision fails Refusal {
   was_waiting = @stop_waiting()
   if edit @turn is some(turn) {
     task = @tasks[turn.task]
+    if @awaited is some(awaited) {
+      if awaited.part.sectors <= turn.room(@now, @settings) {
+        return :run(@start_command(no_batch, awaited.access))
+      }
+
+      @store_awaited()
+      return @change_turn()
+    }
+
     if task.unfinished > 0 { return @continue_turn() }
     if turn.wait_until(@now, task.history, @drive, @settings) is some(until) {
       @tally.waits += Int(not was_waiting)
-      @waiting = Waiting { since: @now, until }
+      @waiting = Waiting { task: turn.task, since: @now, until }
       return :wait(until)
     }
   }
@@ -186,6 +202,10 @@ pub fn Scheduler.dispatch(edit self, now: Duration) -> Decision fails Refusal {
 // driver can find their buffers.
 pub fn Scheduler.running_requests(self) -> List<Request> {
   running = @running else return []
+  if @awaited is some(awaited) {
+    return [request_in(running.command, awaited.access.start, awaited.part)]
+  }
+
   @stock.batches.map(running.batch, (sector, part) => request_in(running.command, sector, part))
 }
 
@@ -198,21 +218,9 @@ pub fn Scheduler.complete(edit self, now: Duration, command: Command) -> List<Co
   @advance_to(now)
   (batch, started) = (running.batch, running.started)
   @running = none
-  completions = @stock.batches.map(batch, (sector, part) => {
-    delay = @now - part.submitted
-    @tally.add_request(delay)
-    Completion { request: request_in(command, sector, part), delay }
-  })
-
-  edit turn = @turn else panic("a command runs within a turn")
-  turn.finished = Finished { access: @stock.batches.all[batch].access(), at: @now }
-  @tally.add_command(completions.size, command.sectors, @now.micros() - started.micros())
-  edit task = @tasks[turn.task]
-  task.unfinished -= completions.size
-  if command.operation is :read { task.history.note_finished_reads(completions.size, @now) }
-  @order.release(batch, edit @freed, edit @stock.batches)
-  if not @freed.is_empty() { @enqueue_freed() }
-  completions
+  awaited = @awaited.take() else return @complete_batch(batch, command, started)
+  @note_finished(awaited.access, 1, started)
+  [completion(command, awaited.access.start, awaited.part, @now, edit @tally)]
 }
 
 // A task's share of the disk and its delays so far, and what has been learned of its reads.
@@ -239,7 +247,10 @@ inline fn Scheduler.accept(edit self, index: Size, access: Access, tag: Int) {
   if access.operation is :read { task.history.note_read(@now, access, @drive, @settings) }
   part = Part { tag, sectors: access.sectors(), submitted: @now }
   verdict = @order.admit(access, @stock.batches)
-  if verdict is :free and task.queue.tail_for(access, @stock) is some(tail) {
+  is_awaited = access.operation is :read and @waiting?.task == index and task.unfinished == 1
+  if verdict is :free and is_awaited {
+    @awaited = Awaited { access, part }
+  } else if verdict is :free and task.queue.tail_for(access, @stock) is some(tail) {
     @order.grow(tail, access.end, edit @stock.batches)
     @stock.batches.append(tail, part)
   } else {
@@ -251,6 +262,51 @@ fn Scheduler.add_batch(edit self, index: Size, access: Access, part: Part, verdi
   hint.no_inline()
   id = @stock.batches.add(u32(index), access, part)
   if @order.add(id, verdict, edit @stock.batches) { @enqueue(id) }
+}
+
+fn Scheduler.store_awaited(edit self) {
+  hint.no_inline()
+  awaited = @awaited.take() else return
+  turn = @turn else panic("a read is awaited within a turn")
+  id = @stock.batches.add(u32(turn.task), awaited.access, awaited.part)
+  _ = @order.add(id, :free, edit @stock.batches)
+  if edit @running is some(running) { running.batch = id } else { @enqueue(id) }
+}
+
+fn Scheduler.complete_batch(
+  edit self,
+  id: BatchId,
+  command: Command,
+  started: Time,
+) -> List<Completion> {
+  hint.no_inline()
+  @note_finished(@stock.batches.all[id].access(), @stock.batches.all[id].count, started)
+  completions =
+    @stock.batches.map(id, (sector, part) => completion(command, sector, part, @now, edit @tally))
+  @order.release(id, edit @freed, edit @stock.batches)
+  if not @freed.is_empty() { @enqueue_freed() }
+  completions
+}
+
+inline fn Scheduler.note_finished(edit self, access: Access, requests: Int, started: Time) {
+  edit turn = @turn else panic("a command runs within a turn")
+  turn.finished = Finished { access, at: @now }
+  @tally.add_command(requests, access.sectors(), @now.micros() - started.micros())
+  edit task = @tasks[turn.task]
+  task.unfinished -= requests
+  if access.operation is :read { task.history.note_finished_reads(requests, @now) }
+}
+
+inline fn completion(
+  command: Command,
+  sector: Int,
+  part: Part,
+  now: Time,
+  edit tally: Tally,
+) -> Completion {
+  delay = now - part.submitted
+  tally.add_request(delay)
+  Completion { request: request_in(command, sector, part), delay }
 }
 
 fn request_in(command: Command, sector: Int, part: Part) -> Request {

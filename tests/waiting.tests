@@ -115,3 +115,35 @@ test "a wait ends when its task is removed" {
   expect rig.scheduler.remove_task(rig.now, reader).totals.time_waited == waited + 2ms
   expect rig.run().sector == far
 }
+
+test "a write waits for the read that the disk was waiting for, whether or not that has started" {
+  var rig = Rig.new()
+  reader = rig.train_reader()
+  expect rig.dispatch() is :wait(_)
+  rig.read(reader, 80, tag: 1)
+  started = if each(false, true) { rig.start() } else { none }
+  if started is not none {
+    expect rig.scheduler.running_requests().map(each => each.tag) == [1]
+  }
+
+  rig.write(reader, 79, 2, tag: 2)
+  command = started else rig.start()
+  expect rig.scheduler.running_requests().map(each => each.tag) == [1]
+  expect rig.finish(command).map(done => done.request.tag) == [1]
+  expect rig.run_many(2) == [79, far]
+}
+
+test "a read that the disk was waiting for still merges, and still keeps to the budget" {
+  var rig = Rig.new(Settings { budget: 48 })
+  reader = rig.train_reader()
+  expect rig.dispatch() is :wait(_)
+  var other = copy rig
+  rig.read(reader, 80)
+  rig.read(reader, 88)
+  expect rig.run().sectors == 16
+
+  // The turn has room for 16 more sectors, so this read has to start another.
+  turns = other.results(reader).totals.turns
+  other.read(reader, 80, 17)
+  expect other.run().sector == 80 and other.results(reader).totals.turns == turns + 1
+}
