@@ -15,6 +15,10 @@ const fine_bits = 8
 const row_cells = 8
 const row_bits = 11
 const min_rows = 4
+
+// Writes are also counted by region, so that a read that's far from any needs no search.
+const region_bits = 17
+
 const batches_per_row = 8
 
 type HashShift = Int where 32 <= it <= 63
@@ -24,6 +28,7 @@ type Bits = Int where 0 <= it <= 63
 pub type Grid {
   small: List<[BatchId; row_cells]>,
   large: List<BatchId>,
+  region_writes: List<u32>,  // This has just one place at each hash.
   hash_shift: HashShift,
   large_bits: Bits,
 }
@@ -41,6 +46,7 @@ pub fn Grid.new(max_sectors: Int, edit batches: Batches) -> Grid {
   var grid = Grid {
     small: List.filled(2 << hash_bits, [no_batch; row_cells]),
     large: List.filled(2 << hash_bits, no_batch),
+    region_writes: List.filled(1 << hash_bits, u32(0)),
     hash_shift: 64 - hash_bits,
     large_bits: max(row_bits, (largest - 1).bit_width()),
   }
@@ -58,10 +64,27 @@ pub inline fn Grid.has_room_for(self, id: BatchId, sectors: Int) -> Bool {
 }
 
 pub inline fn Grid.add(edit self, id: BatchId, edit batches: Batches) {
-  @link(id, batches.all[id].access(), edit batches)
+  access = batches.all[id].access()
+  @link(id, access, edit batches)
+  if access.operation is :write { @region_writes[@hash(access.start >> region_bits)] += 1 }
 }
 
 pub inline fn Grid.remove(edit self, id: BatchId, edit batches: Batches) {
+  access = batches.all[id].access()
+  @unlink(id, edit batches)
+  if access.operation is :write { @region_writes[@hash(access.start >> region_bits)] -= 1 }
+}
+
+// If it's plain that no write starts in a read's region or reaches the read from below, returns the
+// region's end.
+pub inline fn Grid.end_of_quiet_region(self, access: Access) -> Sector? {
+  region = (access.end - 1) >> region_bits
+  lowest_start = ((access.start >> @large_bits) - 1) << @large_bits
+  if lowest_start >> region_bits != region or @region_writes[@hash(region)] > 0 { return none }
+  end_of_cell(access, region_bits)
+}
+
+inline fn Grid.unlink(edit self, id: BatchId, edit batches: Batches) {
   previous = batches.all[id].previous_in_cell
   next = batches.all[id].next_in_cell
   batches.all[next].previous_in_cell = previous
@@ -76,7 +99,7 @@ pub inline fn Grid.remove(edit self, id: BatchId, edit batches: Batches) {
 pub inline fn Grid.grow(edit self, id: BatchId, end: Sector, edit batches: Batches) {
   access = batches.all[id].access()
   if access.sectors() <= max_small and end - access.start > max_small {
-    @remove(id, edit batches)
+    @unlink(id, edit batches)
     @link(id, Access { ..access, end }, edit batches)
   }
 }
@@ -85,8 +108,10 @@ pub inline fn Grid.grow(edit self, id: BatchId, end: Sector, edit batches: Batch
 pub fn rows_under(access: Access) -> Int { access.sectors() >> row_bits }
 
 // How far a search can go without looking at another row.
-pub inline fn row_end(access: Access) -> Sector {
-  min((access.end - 1) | ((1 << row_bits) - 1), Int.max_value() - 1) + 1
+pub inline fn row_end(access: Access) -> Sector { end_of_cell(access, row_bits) }
+
+inline fn end_of_cell(access: Access, bits: Int) -> Sector {
+  min((access.end - 1) | ((1 << bits) - 1), Int.max_value() - 1) + 1
 }
 
 pub fn is_small(access: Access) -> Bool { access.sectors() <= max_small }
@@ -177,7 +202,11 @@ inline fn Grid.head(self, access: Access) -> edit BatchId {
   }
 }
 
-// Multiplying by 2^64 over the golden ratio spreads out both neighboring cells and regular strides.
 inline fn Grid.place(self, cell: Int, operation: Operation) -> Int {
-  2 * Int((u64.wrap(cell) *% 0x9e37_79b9_7f4a_7c15) >> @hash_shift) + Int(operation)
+  2 * @hash(cell) + Int(operation)
+}
+
+// Multiplying by 2^64 over the golden ratio spreads out both neighboring cells and regular strides.
+inline fn Grid.hash(self, cell: Int) -> Int {
+  Int((u64.wrap(cell) *% 0x9e37_79b9_7f4a_7c15) >> @hash_shift)
 }

@@ -7,7 +7,7 @@
 import ./batch { BatchId, Batches, no_batch }
 import ./grid { Grid }
 import ./locks { Locks }
-import ./request { Access, Sector }
+import ./request { Access, Operation, Sector }
 
 const steps_per_request = 32
 
@@ -22,6 +22,8 @@ pub type Verdict = free | behind(BatchId) | ask_locks
 data Span { start: Int, end: Int }
 
 const nowhere = Span { start: 0, end: 0 }
+const reads = Int(Operation.read)
+const writes = Int(Operation.write)
 
 pub type Order {
   max_sectors: Int,
@@ -104,8 +106,18 @@ pub inline fn Order.release(
 
 inline fn Span.overlaps(self, other: Span) -> Bool { (@start < other.end) & (other.start < @end) }
 
-simd fn Order.admit_slowly(edit self, access: Access, batches: Batches) -> Verdict {
+inline fn Order.admit_slowly(edit self, access: Access, batches: Batches) -> Verdict {
   if @locks is not none { return :ask_locks }
+  if access.operation is :read and @grid.end_of_quiet_region(access) is some(end) {
+    @clear[reads] = Span { start: access.start, end }
+    if @clear[writes].overlaps(@clear[reads]) { @clear[writes] = nowhere }
+    return :free
+  }
+
+  @search_for_new(access, batches)
+}
+
+simd fn Order.search_for_new(edit self, access: Access, batches: Batches) -> Verdict {
   @steps = min(@steps + steps_per_request, base_savings + 4 * batches.all.size)
   if @steps < grid.rows_under(access) { return :ask_locks }
 

@@ -66,13 +66,13 @@ test "a request may run exactly when no earlier one clashes with it" (seed: u32)
   var rng = random.new(seed)
   unit = [1, 5, 64, 333, 1 << 55][rng.below(5)]
   var rig = Rig.new(max_sectors: unit * (1 + rng.below(40))), next = 0
-  (span, writes) = (1 + rng.below(200), rng.float())
+  (span, write_share) = (1 + rng.below(200), rng.float())
   base = [0, 2_040, Int.max_value() - 212 * unit][rng.below(3)]
   for step in 0..200 {
     if step < 120 and rng.chance(0.6) {
       start = if next < span and rng.chance(0.6) { next } else { rng.below(span) }
       next = start + 1 + rng.below(12)
-      operation: Operation = if rng.chance(writes) { :write } else { :read }
+      operation: Operation = if rng.chance(write_share) { :write } else { :read }
       rig.submit(operation, base + start * unit, (next - start) * unit)
     } else if rig.any_free(edit rng) is some(id) {
       rig.complete(id)
