@@ -153,12 +153,15 @@ pub fn Scheduler.remove_task(edit self, now: Duration, task: TaskId) -> ignorabl
 }
 
 // Accepts a request, which a later `complete` will return.
-pub fn Scheduler.submit(edit self, now: Duration, request: Request) fails Refusal {
+pub inline fn Scheduler.submit(edit self, now: Duration, request: Request) fails Refusal {
   index = @index_of(request.task)
   if request.sectors < 1 { fail :no_sectors }
   if not 0 <= request.sector <= @drive.sectors - request.sectors { fail :outside_disk }
   @advance_to(now)
-  if @awaited is not none { @store_awaited() }
+  if @awaited is not none {
+    hint.cold_path()
+    @store_awaited()
+  }
 
   // Each operation gets its own copy of the code, with fewer tests in it.
   (start, end) = (request.sector, request.sector + request.sectors)
@@ -247,19 +250,23 @@ inline fn Scheduler.accept(edit self, index: Size, access: Access, tag: Int) {
   if access.operation is :read { task.history.note_read(@now, access, @drive, @settings) }
   part = Part { tag, sectors: access.sectors(), submitted: @now }
   verdict = @order.admit(access, @stock.batches)
-  is_awaited = access.operation is :read and @waiting?.task == index and task.unfinished == 1
-  if verdict is :free and is_awaited {
-    @awaited = Awaited { access, part }
-  } else if verdict is :free and task.queue.tail_for(access, @stock) is some(tail) {
-    @order.grow(tail, access.end, edit @stock.batches)
-    @stock.batches.append(tail, part)
-  } else {
-    @add_batch(index, access, part, verdict)
+  if verdict is :free {
+    if access.operation is :read and task.unfinished == 1 and @waiting?.task == index {
+      @awaited = Awaited { access, part }
+      return
+    }
+
+    if task.queue.tail_for(access, @stock) is some(tail) {
+      @order.grow(tail, access.end, edit @stock.batches)
+      @stock.batches.append(tail, part)
+      return
+    }
   }
+
+  @add_batch(index, access, part, verdict)
 }
 
-fn Scheduler.add_batch(edit self, index: Size, access: Access, part: Part, verdict: Verdict) {
-  hint.no_inline()
+simd fn Scheduler.add_batch(edit self, index: Size, access: Access, part: Part, verdict: Verdict) {
   id = @stock.batches.add(u32(index), access, part)
   if @order.add(id, verdict, edit @stock.batches) { @enqueue(id) }
 }
@@ -320,7 +327,7 @@ fn request_in(command: Command, sector: Int, part: Part) -> Request {
 }
 
 // Requests that were freed together join their queues in the order that they were submitted.
-fn Scheduler.enqueue_freed(edit self) {
+simd fn Scheduler.enqueue_freed(edit self) {
   @freed.sort_with((a, b) => @stock.batches.all[a].age < @stock.batches.all[b].age)
   for at in 0..@freed.size {
     @stock.batches.all[@freed[at]].age = @stock.batches.next_age()
@@ -332,7 +339,7 @@ fn Scheduler.enqueue_freed(edit self) {
 }
 
 // Passes a request that nothing holds back to its task's queue.
-simd fn Scheduler.enqueue(edit self, id: BatchId) {
+inline fn Scheduler.enqueue(edit self, id: BatchId) {
   index = Int(@stock.batches.all[id].task)
   edit task = @tasks[index]
   if task.queue.is_empty() and @turn?.task != index { @rota.join(index, task.mark) }

@@ -1,5 +1,6 @@
 // Stores the unfinished requests, in batches. A batch is one request, or several adjacent ones of
 // one task that will run as one command.
+import hint
 import ./request { Access, Operation, Sector, Time }
 
 // Both kinds of number are reused once their requests have completed.
@@ -30,11 +31,24 @@ pub data Batch {
 // What a batch has to remember of each request.
 pub data Part { tag: Int, sectors: Int, submitted: Time }
 
+const blank_part = Part { tag: 0, sectors: 0, submitted: 0s }
+
+const blank_batch = Batch {
+  start: 0,
+  end: 0,
+  age: 0,
+  task: 0,
+  first: 0,
+  last: 0,
+  count: 0,
+  operation: :read,
+}
+
 pub type Batches {
-  pub all: List<Batch>,
+  pub all: List<Batch> = [blank_batch],
   vacant: BatchId = no_batch,  // Vacant batches are linked by `newer`.
   ages: Int = 0,
-  parts: List<Part> = [Part { tag: 0, sectors: 0, submitted: 0s }],
+  parts: List<Part> = [blank_part],
 
   // These links are apart from the parts, so that following them seldom waits for memory.
   next_parts: List<PartId> = [no_part],
@@ -45,30 +59,16 @@ pub fn Batch.access(self) -> Access { Access { operation: @operation, start: @st
 
 pub fn Batch.sectors(self) -> Int { @end - @start }
 
-pub fn Batches.new() -> Batches {
-  unused = Batch {
-    start: 0,
-    end: 0,
-    age: 0,
-    task: 0,
-    first: 0,
-    last: 0,
-    count: 0,
-    operation: :read,
-  }
-
-  Batches { all: [unused] }
-}
+pub fn Batches.new() -> Batches { Batches {} }
 
 // Makes a batch of one request.
 pub inline fn Batches.add(edit self, task: u32, access: Access, part: Part) -> BatchId {
   first = @add_part(part)
   Access { operation, start, end } = access
-  batch = Batch { start, end, age: @next_age(), task, first, last: first, count: 1, operation }
+  if @vacant == no_batch { @make_vacant_batch() }
   id = @vacant
-  if id == no_batch { return @push(batch) }
   @vacant = @all[id].newer
-  @all[id] = batch
+  @all[id] = Batch { start, end, age: @next_age(), task, first, last: first, count: 1, operation }
   id
 }
 
@@ -122,22 +122,23 @@ inline fn Batches.vacate(edit self, id: BatchId) {
   @vacant = id
 }
 
-fn Batches.push(edit self, batch: Batch) -> BatchId {
-  @all.push(batch)
-  u32(@all.size - 1)  // There are no more batches than parts.
-}
-
 inline fn Batches.add_part(edit self, part: Part) -> PartId {
+  if @vacant_part == no_part { @make_vacant_part() }
   id = @vacant_part
-  if id == no_part { return @push_part(part) }
   @vacant_part = @next_parts[id]
   @parts[id] = part
   id
 }
 
-fn Batches.push_part(edit self, part: Part) -> PartId {
-  id = u32.of(@parts.size) else panic("fewer than 2^32 requests are unfinished")
-  @parts.push(part)
+fn Batches.make_vacant_batch(edit self) {
+  hint.no_inline()
+  @vacant = u32(@all.size)  // There are no more batches than parts.
+  @all.push(blank_batch)
+}
+
+fn Batches.make_vacant_part(edit self) {
+  hint.no_inline()
+  @vacant_part = u32.of(@parts.size) else panic("fewer than 2^32 requests are unfinished")
+  @parts.push(blank_part)
   @next_parts.push(no_part)
-  id
 }

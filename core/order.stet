@@ -106,7 +106,7 @@ pub inline fn Order.release(
 
 inline fn Span.overlaps(self, other: Span) -> Bool { (@start < other.end) & (other.start < @end) }
 
-inline fn Order.admit_slowly(edit self, access: Access, batches: Batches) -> Verdict {
+simd fn Order.admit_slowly(edit self, access: Access, batches: Batches) -> Verdict {
   if @locks is not none { return :ask_locks }
   if access.operation is :read and @grid.end_of_quiet_region(access) is some(end) {
     @clear[reads] = Span { start: access.start, end }
@@ -117,7 +117,7 @@ inline fn Order.admit_slowly(edit self, access: Access, batches: Batches) -> Ver
   @search_for_new(access, batches)
 }
 
-simd fn Order.search_for_new(edit self, access: Access, batches: Batches) -> Verdict {
+inline fn Order.search_for_new(edit self, access: Access, batches: Batches) -> Verdict {
   @steps = min(@steps + steps_per_request, base_savings + 4 * batches.all.size)
   if @steps < grid.rows_under(access) { return :ask_locks }
 
@@ -140,7 +140,7 @@ simd fn Order.search_for_new(edit self, access: Access, batches: Batches) -> Ver
 }
 
 // Each request in a line is now either free, or behind something else.
-fn Order.search_for_line(
+simd fn Order.search_for_line(
   edit self,
   line: BatchId,
   edit freed: List<BatchId>,

@@ -91,7 +91,9 @@ pub inline fn Queue.add(
 
   var at = stock.forest.seek(@tree, start), lower = id
   var above = stock.forest.after(at)
-  if stock.forest.before(at) is some(below) and stock.can_merge(below.item, id) {
+  if stock.forest.before(at) is some(below)
+      and end - below.key <= stock.max_sectors
+      and stock.can_merge(below.item, id) {
     lower = below.item
     merging(lower, id, edit stock.batches)
     stock.batches.join(lower, id)
