@@ -78,6 +78,16 @@ pub inline fn Forest.after(self, at: Cursor) -> Entry? {
   if next == no_node { none } else { @nodes[next].entry(0) }
 }
 
+// Moves past the next entry, which has to exist.
+pub inline fn Forest.step(self, at: Cursor) -> Cursor {
+  leaf = @nodes[at.leaf]
+  if at.rank < leaf.size {
+    Cursor { ..at, rank: at.rank + 1 }
+  } else {
+    Cursor { leaf: leaf.next, rank: 1 }
+  }
+}
+
 // Adds an item at the place that `seek` gave for its key, or for the next key up.
 pub inline fn Forest.insert(edit self, edit tree: Tree, at: Cursor, key: Key, item: Item) {
   var leaf = at.leaf, rank = at.rank

@@ -49,6 +49,7 @@ test "two trees stay balanced, and agree with sorted lists" (seed: u32) {
     rank = model.partition_point(entry => entry.key < key)
     at = forest.seek(tree, key)
     expect forest.before(at) == model.get(rank - 1) and forest.after(at) == model.get(rank)
+    if rank < model.size { expect forest.after(forest.step(at)) == model.get(rank + 1) }
 
     // The trees grow for the first half, and shrink for the second.
     if model.is_empty() or rng.chance(if step < 600 { 0.9 } else { 0.1 }) {

@@ -6,84 +6,91 @@
 // always at the front of all of its own, and there can't be a deadlock. A thousand writes to one
 // block make one line, and not half a million pairs.
 import ./batch { BatchId }
-import ./request { Access, Operation }
-import ./tree { Node, Tree }
+import ./forest { Forest, Item, Tree }
+import ./request { Access, Operation, Sector }
 
 type Waiter { id: BatchId, operation: Operation }
 
 // A piece's key in the tree is its first sector. It's removed as soon as nobody holds it.
-type Piece { end: Int, held_for: Operation, holders: Size, line: Deque<Waiter> }
+type Piece { end: Sector, held_for: Operation, holders: u32, line: Deque<Waiter> }
 
-// What a request has asked for. A split leaves the lower half in place, so its first piece stays
-// the same.
-type Ticket { first_piece: Node, end: Int, missing: Size }
+pub type Locks {
+  forest: Forest,
+  tree: Tree,
+  pieces: List<Piece> = [],
+  vacant_pieces: List<Item> = [],
+  missing: List<u32> = [],  // How many lines each request is still in.
+}
 
-// There's a ticket for each batch. Its `missing` is how many lines the request is still in.
-pub type Locks { pieces: Tree<Piece>, tickets: List<Ticket> }
-
-pub fn Locks.new() -> Locks { Locks { pieces: Tree.new(), tickets: [] } }
+pub fn Locks.new() -> Locks { Locks { forest: Forest.new(), tree: Tree.new() } }
 
 // Returns true if the request may run now. Otherwise a later `release` will report it.
-pub fn Locks.acquire(edit self, id: BatchId, access: Access) -> Bool {
-  (below, above) = @pieces.around(access.start)
-  var previous = below, next = above, at = access.start
-  if below is some(node) and @pieces.value(node).end > at { next = @split(node, at) }
-
-  var ticket = Ticket { first_piece: 0, end: access.end, missing: 0 }
-  while at < access.end {
-    piece = if next is some(node) and @pieces.key(node) == at {
-      if @pieces.value(node).end > access.end { _ = @split(node, access.end) }
-      if not @pieces.value(node).join(id, access.operation) { ticket.missing += 1 }
-      next = @pieces.next(node)
-      node
-    } else {
-      end = if next is some(node) { min(@pieces.key(node), access.end) } else { access.end }
-      held = Piece { end, held_for: access.operation, holders: 1, line: Deque() }
-      @pieces.insert_after(previous, at, held)
-    }
-
-    if at == access.start { ticket.first_piece = piece }
-    previous = piece
-    at = @pieces.value(piece).end
+pub simd fn Locks.acquire(edit self, id: BatchId, access: Access) -> Bool {
+  var at = access.start, cursor = @forest.seek(@tree, at), missing = u32(0)
+  if @forest.before(cursor) is some(below) and @pieces[below.item].end > at {
+    @split(below.item, at)
+    cursor = @forest.seek(@tree, at)
   }
 
-  @tickets.grow_to(Int(id) + 1, ticket)
-  @tickets[id] = ticket
-  ticket.missing == 0
-}
-
-// Passes a batch's locks to the one just below it, when the two are merged.
-pub fn Locks.join(edit self, lower: BatchId, upper: BatchId) {
-  @tickets[lower].end = @tickets[upper].end
-}
-
-// Gives up a finished request's locks, and adds each request that may now run to `freed`.
-pub fn Locks.release(edit self, id: BatchId, edit freed: List<BatchId>) {
-  end = @tickets[id].end
-  var next: Node? = @tickets[id].first_piece
   loop {
-    node = next else panic("a request's pieces stay until it's released")
-    edit piece = @pieces.value(node)
+    next = @forest.after(cursor)
+    if next is some(entry) and entry.key == at {
+      if @pieces[entry.item].end > access.end { @split(entry.item, access.end) }
+      if not @pieces[entry.item].join(id, access.operation) { missing += 1 }
+      at = @pieces[entry.item].end
+      if at == access.end { break }
+      cursor = @forest.step(cursor)
+    } else {
+      end = min(next?.key else access.end, access.end)
+      @insert(at, Piece { end, held_for: access.operation, holders: 1, line: Deque() })
+      at = end
+      if at == access.end { break }
+      cursor = @forest.seek(@tree, at)
+    }
+  }
+
+  if id >= @missing.size { @missing.grow_to(Int(id) + 1, 0) }
+  @missing[id] = missing
+  missing == 0
+}
+
+// Gives up a finished batch's locks, and adds each request that may now run to `freed`. The batch
+// may have been merged from several that took their locks separately.
+pub simd fn Locks.release(edit self, access: Access, edit freed: List<BatchId>) {
+  var cursor = @forest.seek(@tree, access.start)
+  loop {
+    item = @forest.after(cursor)?.item else panic("a request's pieces stay until it's released")
+    edit piece = @pieces[item]
     piece.holders -= 1
     while piece.admit_next() is some(admitted) {
-      @tickets[admitted].missing -= 1
-      if @tickets[admitted].missing == 0 { freed.push(admitted) }
+      @missing[admitted] -= 1
+      if @missing[admitted] == 0 { freed.push(admitted) }
     }
 
-    is_last = piece.end == end
-    is_unused = piece.holders == 0
-    if not is_last { next = @pieces.next(node) }
-    if is_unused { @pieces.remove(node) }
-    if is_last { return }
+    if piece.holders == 0 { @vacant_pieces.push(@forest.remove(edit @tree, cursor)) }
+    if piece.end == access.end { return }
+    cursor = if piece.holders == 0 { @forest.seek(@tree, piece.end) } else { @forest.step(cursor) }
   }
 }
 
-// Cuts a piece in two at a sector, and returns the upper half. Everyone in its line is now in both.
-fn Locks.split(edit self, node: Node, sector: Int) -> Node {
-  upper = copy @pieces.value(node)
-  @pieces.value(node).end = sector
-  for waiter in upper.line { @tickets[waiter.id].missing += 1 }
-  @pieces.insert_after(node, sector, upper)
+// Cuts a piece in two at a sector. Everyone in its line is now in both.
+fn Locks.split(edit self, item: Item, sector: Sector) {
+  upper = copy @pieces[item]
+  @pieces[item].end = sector
+  for waiter in upper.line { @missing[waiter.id] += 1 }
+  @insert(sector, upper)
+}
+
+simd fn Locks.insert(edit self, start: Sector, take piece: Piece) {
+  var item = u32.of(@pieces.size) else panic("there are fewer than 2^32 pieces")
+  if @vacant_pieces.pop() is some(vacant) {
+    item = vacant
+    @pieces[item] = piece
+  } else {
+    @pieces.push(piece)
+  }
+
+  @forest.insert(edit @tree, @forest.seek(@tree, start), start, item)
 }
 
 fn Piece.has_room_for(self, operation: Operation) -> Bool {

@@ -19,7 +19,7 @@ test "a request may run exactly when no earlier one clashes with it" (seed: u32)
       model.push(Unfinished { id, access, may_run: locks.acquire(id, access) })
     } else if rng.choice(model.filter(each => each.may_run)) is some(done) {
       var freed = List<BatchId>()
-      locks.release(done.id, edit freed)
+      locks.release(done.access, edit freed)
       model.retain(each => each.id != done.id)
       vacant.push(done.id)
       for id in freed {
@@ -34,7 +34,7 @@ test "a request may run exactly when no earlier one clashes with it" (seed: u32)
     }
   }
 
-  expect model.is_empty() and locks.pieces.is_empty()
+  expect model.is_empty() and locks.tree.is_empty()
 }
 
 test "a read can't pass a write that's waiting for another read" {
@@ -44,8 +44,8 @@ test "a read can't pass a write that's waiting for another read" {
   expect locks.acquire(0, reading)
   expect not locks.acquire(1, writing) and not locks.acquire(2, reading)
 
-  locks.release(0, edit freed)
+  locks.release(reading, edit freed)
   expect freed == [1]
-  locks.release(1, edit freed)
+  locks.release(writing, edit freed)
   expect freed == [1, 2]
 }

@@ -9,9 +9,9 @@ import ./grid { Grid }
 import ./locks { Locks }
 import ./request { Access, Operation, Sector }
 
-const steps_per_request = 32
+const steps_per_request = 12
 
-// Saved steps are limited, so that one call can't search for long: this many, and 4 for each batch.
+// Saved steps are limited, so that a crowd is noticed soon: this many, and one for every 4 batches.
 const base_savings = 4096
 
 // The grid is tried again after this many commands for each batch, which pays for changing over.
@@ -73,11 +73,7 @@ pub inline fn Order.grow(edit self, id: BatchId, end: Sector, edit batches: Batc
 
 // Call this just before two free batches are merged into the lower.
 pub inline fn Order.join(edit self, lower: BatchId, upper: BatchId, edit batches: Batches) {
-  if edit @locks is some(locks) {
-    locks.join(lower, upper)
-    return
-  }
-
+  if @locks is not none { return }
   @grid.remove(upper, edit batches)
   @grid.grow(lower, batches.all[upper].end, edit batches)
   if batches.all[upper].line != no_batch {
@@ -118,7 +114,7 @@ simd fn Order.admit_slowly(edit self, access: Access, batches: Batches) -> Verdi
 }
 
 inline fn Order.search_for_new(edit self, access: Access, batches: Batches) -> Verdict {
-  @steps = min(@steps + steps_per_request, base_savings + 4 * batches.all.size)
+  @steps = min(@steps + steps_per_request, base_savings + batches.all.size / 4)
   if @steps < grid.rows_under(access) { return :ask_locks }
 
   kind = Int(access.operation)
@@ -226,12 +222,13 @@ fn Order.change_to_locks(edit self, edit freed: List<BatchId>, batches: Batches)
 }
 
 fn Order.release_locks(edit self, id: BatchId, edit freed: List<BatchId>, edit batches: Batches) {
+  access = batches.all[id].access()
   batches.remove(id)
   @commands_with_locks += 1
   if @commands_with_locks > base_savings + commands_before_retry * batches.all.size {
     @change_to_grid(edit freed, edit batches)
   } else if edit @locks is some(locks) {
-    locks.release(id, edit freed)
+    locks.release(access, edit freed)
   }
 }
 
