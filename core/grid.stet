@@ -39,10 +39,11 @@ pub data Search { blocker: BatchId = no_batch, end: Sector, steps: Int = 0 }
 
 // Makes a grid of all the batches that there are, with room for any to grow to `max_sectors`.
 pub fn Grid.new(max_sectors: Int, edit batches: Batches) -> Grid {
-  largest = max(
-    max_sectors,
-    batches.all.map(batch => if batch.count > 0 { batch.sectors() } else { 0 }).max() else 0,
-  )
+  var largest = max_sectors
+  for batch in batches.all {
+    if batch.count > 0 { largest = max(largest, batch.sectors()) }
+  }
+
   hash_bits = max(min_rows - 1, (batches.all.size - 1) / batches_per_row).bit_width()
   var grid = Grid {
     small: List.filled(2 << hash_bits, [no_batch; row_cells]),

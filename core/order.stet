@@ -9,10 +9,10 @@ import ./grid { Grid }
 import ./locks { Locks }
 import ./request { Access, Operation, Sector }
 
-const steps_per_request = 12
+const steps_per_request = 24
 
 // Saved steps are limited, so that a crowd is noticed soon: this many, and one for every 4 batches.
-const base_savings = 4096
+const base_savings = 1 << 17
 
 // The grid is tried again after this many commands for each batch, which pays for changing over.
 const commands_before_retry = 32
@@ -225,7 +225,7 @@ fn Order.release_locks(edit self, id: BatchId, edit freed: List<BatchId>, edit b
   access = batches.all[id].access()
   batches.remove(id)
   @commands_with_locks += 1
-  if @commands_with_locks > base_savings + commands_before_retry * batches.all.size {
+  if @commands_with_locks > commands_before_retry * max(batches.all.size, 128) {
     @change_to_grid(edit freed, edit batches)
   } else if edit @locks is some(locks) {
     locks.release(access, edit freed)
@@ -234,7 +234,7 @@ fn Order.release_locks(edit self, id: BatchId, edit freed: List<BatchId>, edit b
 
 fn Order.change_to_grid(edit self, edit freed: List<BatchId>, edit batches: Batches) {
   self = Order.new(@max_sectors, edit batches)
-  @steps += steps_per_request * batches.all.size
+  @steps = steps_per_request * batches.all.size
   for edit batch in batches.all { batch.line = no_batch }
   for id in 1..batches.all.size {
     is_held = batches.all[id].count > 0 and batches.all[id].is_held

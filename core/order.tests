@@ -103,10 +103,8 @@ test "a request that reaches one sector into another cell still clashes" {
 
 test "locks take over from a crowded grid, and give way when it's quiet again" {
   var rig = Rig.new()
-  for _ in 0..150 { rig.submit(:write, 0, 8) }
-  while rig.model.first() is some(oldest) { rig.complete(oldest.id) }
   for _ in 0..300 { rig.submit(:read, 0, 8) }
-  for _ in 0..100 { rig.complete(rig.submit(:write, 8, 8)) }
+  for _ in 0..600 { rig.complete(rig.submit(:write, 8, 8)) }
   expect rig.order.locks is not none
 
   while rig.model.first() is some(oldest) { rig.complete(oldest.id) }
