@@ -109,7 +109,7 @@ pub type Scheduler {
   running: Running? = none,
   waiting: Waiting? = none,
   awaited: Awaited? = none,
-  totals: DiskTotals = DiskTotals {},
+  totals: DiskTotals = DiskTotals {},  // These and the tasks' totals leave out the tally.
   tally: Tally = Tally {},
   head: Sector = 0,  // Where the last command ended.
   commands: Int = 0,
@@ -251,7 +251,8 @@ inline fn Scheduler.accept(edit self, index: Size, access: Access, tag: Int) {
   part = Part { tag, sectors: access.sectors(), submitted: @now }
   verdict = @order.admit(access, @stock.batches)
   if verdict is :free {
-    if access.operation is :read and task.unfinished == 1 and @waiting?.task == index {
+    is_awaited = access.operation is :read and task.unfinished == 1 and @waiting?.task == index
+    if is_awaited and can_store_quickly(access, @stock) {
       @awaited = Awaited { access, part }
       return
     }
@@ -269,6 +270,11 @@ inline fn Scheduler.accept(edit self, index: Size, access: Access, tag: Int) {
 simd fn Scheduler.add_batch(edit self, index: Size, access: Access, part: Part, verdict: Verdict) {
   id = @stock.batches.add(u32(index), access, part)
   if @order.add(id, verdict, edit @stock.batches) { @enqueue(id) }
+}
+
+// `dispatch` may have to store an awaited read, and has no time to grow a list or remake the grid.
+inline fn can_store_quickly(access: Access, stock: Stock) -> Bool {
+  stock.batches.has_spare() and access.sectors() <= stock.max_sectors
 }
 
 fn Scheduler.store_awaited(edit self) {

@@ -72,6 +72,9 @@ pub inline fn Batches.add(edit self, task: u32, access: Access, part: Part) -> B
   id
 }
 
+// Whether `add` can reuse a batch and a part, so that no list has to grow.
+pub fn Batches.has_spare(self) -> Bool { @vacant != no_batch and @vacant_part != no_part }
+
 pub fn Batches.next_age(edit self) -> Int {
   @ages += 1
   @ages

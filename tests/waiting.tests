@@ -116,10 +116,20 @@ test "a wait ends when its task is removed" {
   expect rig.run().sector == far
 }
 
+// Leaves the disk waiting for a trained reader. The first two writes give the scheduler the spare
+// room that it needs for its shortcut.
+fn Rig.await_reader(edit self) -> TaskId {
+  writer = @add_task()
+  for n in 1..=2 { @write(writer, far + 1000 * n) }
+  _ = @run_many(2)
+  reader = @train_reader()
+  expect @dispatch() is :wait(_)
+  reader
+}
+
 test "a write waits for the read that the disk was waiting for, whether or not that has started" {
   var rig = Rig.new()
-  reader = rig.train_reader()
-  expect rig.dispatch() is :wait(_)
+  reader = rig.await_reader()
   rig.read(reader, 80, tag: 1)
   started = if each(false, true) { rig.start() } else { none }
   if started is not none {
@@ -135,8 +145,7 @@ test "a write waits for the read that the disk was waiting for, whether or not t
 
 test "a read that the disk was waiting for still merges, and still keeps to the budget" {
   var rig = Rig.new(Settings { budget: 48 })
-  reader = rig.train_reader()
-  expect rig.dispatch() is :wait(_)
+  reader = rig.await_reader()
   var other = copy rig
   rig.read(reader, 80)
   rig.read(reader, 88)
