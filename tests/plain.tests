@@ -1,7 +1,7 @@
 // A plain version of the scheduler, which keeps everything in lists and searches them from the
 // start. The real one has to make the same decisions, and charge the same amounts.
 import diskturns { Command, Decision, Drive, Request, Settings, TaskId }
-import ./traffic { random_trace }
+import ./traffic { Scale, Trace, random_trace }
 
 data Batch { requests: List<Request>, arrival: Int }
 
@@ -186,8 +186,16 @@ fn Plain.complete(edit self, now: Duration) -> List<Request> {
   requests
 }
 
-test "the scheduler agrees with the plain version" (seed: u32) {
-  trace = random_trace(seed)
+test "the scheduler agrees with the plain version" (seed: u32) { compare(random_trace(seed)) }
+
+// These fill several nodes of a queue's tree, and span the grid's cells and regions.
+test "it agrees on deep queues and large requests too" (seed: u32) {
+  set_time_limit(120s)
+  unit = [7, 64, 700, 1 << 30][Int(seed % 4)]
+  compare(random_trace(seed, Scale { unit, depth: 5, length: 80ms }))
+}
+
+fn compare(trace: Trace) {
   var plain = Plain { drive: trace.drive, settings: trace.settings }
   for event in trace.events {
     match event.action {

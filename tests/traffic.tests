@@ -26,8 +26,12 @@ data Client {
   unfinished: Int = 0,
 }
 
+// Makes the traffic heavier: sizes are multiplied by `unit`, and deep queues by `depth`.
+pub data Scale { unit: Int = 1, depth: Int = 1, length: Duration = 300ms }
+
 type Run {
   rng: Rng,
+  scale: Scale,
   scheduler: Scheduler,
   clients: List<Client> = [],
   events: List<Event> = [],
@@ -35,26 +39,26 @@ type Run {
   now: Duration = 0s,
 }
 
-// Tasks submit requests for 300 ms, and the run goes on until the scheduler is idle.
-pub fn random_trace(seed: Int) -> Trace {
+// Tasks submit requests for a while, and the run goes on until the scheduler is idle.
+pub fn random_trace(seed: Int, scale: Scale = Scale {}) -> Trace {
   var rng = random.new(seed)
   drive = Drive {
-    sectors: [40, 200, 5000][rng.below(3)],
+    sectors: [40, 200, 5000][rng.below(3)] * scale.unit,
     seek_time: (1 + rng.below(9)) * 1ms,
-    sectors_per_second: 1000,
+    sectors_per_second: 1000 * scale.unit,
   }
 
   settings = Settings {
-    budget: 1 + rng.below(80),
+    budget: 1 + rng.below(80 * scale.unit),
     turn_limit: (1 + rng.below(40)) * 1ms,
     max_wait: rng.below(7) * 1ms,
-    max_merge: 1 + rng.below(40),
-    max_gap: rng.below(3),
+    max_merge: 1 + rng.below(40 * scale.unit),
+    max_gap: rng.below(3) * scale.unit,
   }
 
-  var run = Run { rng, scheduler: Scheduler.new(drive, settings) }
+  var run = Run { rng, scale, scheduler: Scheduler.new(drive, settings) }
   for _ in 0..=run.rng.below(4) { run.add_client() }
-  while run.now < 300ms {
+  while run.now < scale.length {
     run.submit_some()
     _ = run.drive_disk()
   }
@@ -74,7 +78,7 @@ fn Run.add_client(edit self) {
     task,
     jumps: [0.0, 0.0, 0.2, 1.0][@rng.below(4)],
     writes: [0.0, 0.0, 0.3, 1.0][@rng.below(4)],
-    depth: [1, 1, 3, 10][@rng.below(4)],
+    depth: [1, 1, 3 * @scale.depth, 10 * @scale.depth][@rng.below(4)],
     haste: [0.2, 0.5, 0.9][@rng.below(3)],
   })
 
@@ -99,11 +103,16 @@ fn Run.submit_some(edit self) {
 
 fn Run.submit(edit self, at: Int) {
   edit client = @clients[at]
-  sectors = 1 + @rng.below(8)
+  sectors = (1 + @rng.below(8)) * @scale.unit
   last_start = @scheduler.drive.sectors - sectors
   is_jump = @rng.chance(client.jumps) or client.next > last_start
-  sector = if is_jump { @rng.below(last_start + 1) } else { client.next }
-  client.next = sector + sectors + Int(@rng.chance(0.1))
+  sector = if is_jump {
+    @rng.below(last_start / @scale.unit + 1) * @scale.unit
+  } else {
+    client.next
+  }
+
+  client.next = sector + sectors + Int(@rng.chance(0.1)) * @scale.unit
   client.unfinished += 1
   operation: diskturns.Operation = if @rng.chance(client.writes) { :write } else { :read }
   request = Request { task: client.task, operation, sector, sectors, tag: @events.size }
