@@ -20,7 +20,7 @@ pub data Settings {
 
 // Whether a transfer that starts at one sector carries on from one that ended at another.
 pub fn Settings.is_sequential(self, end: Int, start: Int) -> Bool {
-  tested claim result == (0 <= start - end <= @max_gap)
+  claim result == (0 <= start - end <= @max_gap)
 
   // The gap between any two Ints fits a u64.
   end <= start and u64.wrap(start) -% u64.wrap(end) <= u64(@max_gap)
