@@ -9,7 +9,7 @@ import ./grid { Grid }
 import ./locks { Locks }
 import ./request { Access, Operation, Sector }
 
-const steps_per_request = 24
+const steps_per_request = 12
 
 // Saved steps are limited, so that a crowd is noticed soon: this many, and one for every 4 batches.
 const base_savings = 1 << 17
