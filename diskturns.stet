@@ -7,7 +7,6 @@
 
 pub module
 
-import hint
 import ./core/batch { BatchId, Part, no_batch }
 import ./core/history { History }
 import ./core/order { Order, Verdict }
@@ -158,10 +157,7 @@ pub inline fn Scheduler.submit(edit self, now: Duration, request: Request) fails
   if request.sectors < 1 { fail :no_sectors }
   if not 0 <= request.sector <= @drive.sectors - request.sectors { fail :outside_disk }
   @advance_to(now)
-  if @awaited is not none {
-    hint.cold_path()
-    @store_awaited()
-  }
+  if @awaited is not none { @store_awaited() }
 
   // Each operation gets its own copy of the code, with fewer tests in it.
   (start, end) = (request.sector, request.sector + request.sectors)
@@ -278,7 +274,6 @@ inline fn can_store_quickly(access: Access, stock: Stock) -> Bool {
 }
 
 fn Scheduler.store_awaited(edit self) {
-  hint.no_inline()
   awaited = @awaited.take() else return
   turn = @turn else panic("a read is awaited within a turn")
   id = @stock.batches.add(u32(turn.task), awaited.access, awaited.part)
@@ -292,7 +287,6 @@ fn Scheduler.complete_batch(
   command: Command,
   started: Time,
 ) -> List<Completion> {
-  hint.no_inline()
   @note_finished(@stock.batches.all[id].access(), @stock.batches.all[id].count, started)
   completions =
     @stock.batches.map(id, (sector, part) => completion(command, sector, part, @now, edit @tally))
@@ -376,7 +370,6 @@ simd fn Scheduler.continue_turn(edit self) -> Decision {
 
 // A turn starts with the task's oldest batch, so that a sweep can't leave one behind for ever.
 fn Scheduler.change_turn(edit self) -> Decision {
-  hint.no_inline()
   @end_turn()
   index = @rota.advance() else return :idle
   @turn = Turn { task: index, started: @now }

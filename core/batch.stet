@@ -1,6 +1,5 @@
 // Stores the unfinished requests, in batches. A batch is one request, or several adjacent ones of
 // one task that will run as one command.
-import hint
 import ./request { Access, Operation, Sector, Time }
 
 // Both kinds of number are reused once their requests have completed.
@@ -134,13 +133,11 @@ inline fn Batches.add_part(edit self, part: Part) -> PartId {
 }
 
 fn Batches.make_vacant_batch(edit self) {
-  hint.no_inline()
   @vacant = u32(@all.size)  // There are no more batches than parts.
   @all.push(blank_batch)
 }
 
 fn Batches.make_vacant_part(edit self) {
-  hint.no_inline()
   @vacant_part = u32.of(@parts.size) else panic("fewer than 2^32 requests are unfinished")
   @parts.push(blank_part)
   @next_parts.push(no_part)

@@ -5,7 +5,6 @@
 // batches have finer cells of their own, since many of them can crowd into one large cell.
 //
 // Cells may share a list, and nothing keeps a list short, so each search says how long it took.
-import hint
 import ./batch { BatchId, Batches, no_batch }
 import ./request { Access, Operation, Sector }
 
@@ -101,13 +100,11 @@ inline fn Grid.unlink(edit self, id: BatchId, edit batches: Batches) {
 pub inline fn Grid.grow(edit self, id: BatchId, end: Sector, edit batches: Batches) {
   access = batches.all[id].access()
   if access.sectors() <= max_small and end - access.start > max_small {
-    hint.cold_path()
     @move_to_large(id, end, edit batches)
   }
 }
 
 fn Grid.move_to_large(edit self, id: BatchId, end: Sector, edit batches: Batches) {
-  hint.no_inline()
   @unlink(id, edit batches)
   @link(id, Access { ..batches.all[id].access(), end }, edit batches)
 }
