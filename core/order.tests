@@ -67,7 +67,7 @@ test "a request may run exactly when no earlier one clashes with it" (seed: u32)
   unit = [1, 5, 64, 333, 1 << 55][rng.below(5)]
   var rig = Rig.new(max_sectors: unit * (1 + rng.below(40))), next = 0
   (span, write_share) = (1 + rng.below(200), rng.float())
-  base = [0, 2_040, Int.max_value() - 212 * unit][rng.below(3)]
+  base = [0, 2_040, (1 << 17) - 50, Int.max_value() - 212 * unit][rng.below(4)]
   for step in 0..200 {
     if step < 120 and rng.chance(0.6) {
       start = if next < span and rng.chance(0.6) { next } else { rng.below(span) }
@@ -98,6 +98,37 @@ test "a request that reaches one sector into another cell still clashes" {
   rig.submit(:write, edge + 1, 1)
   expect rig.model.map(each => each.may_run) == [true, false, true]
   rig.complete(first)
+  rig.check()
+}
+
+// A batch has to be found from its last sector, even if it starts on the last sector of a fine
+// cell, a row, a large cell or a region. A request that only touches it has to be let through.
+test "a batch is found from either end, wherever it lies on a seam of the grid" {
+  (seam, sectors) = (each(256, 2_048, 8_192, 1 << 17), each(1, 2, 31, 32, 33, 2_048, 8_192))
+  for start in [seam - sectors, seam + 1 - sectors, seam - 2, seam - 1, seam] {
+    if start < 1 { continue }
+    for first in Operation.all {
+      for second in Operation.all {
+        for sector in [start - 1, start, start + sectors - 1, start + sectors] {
+          var rig = Rig.new()
+          rig.submit(first, start, sectors)
+          rig.submit(second, sector, 1)
+          rig.check()
+        }
+      }
+    }
+  }
+}
+
+test "a stream that looked ahead still waits for what has come into its path" {
+  (seam, sectors) = (each(4_352, 6_144, 1 << 17), each(8, 64))
+  (streaming, other, comes_after) = (each(Operation.all), each(Operation.all), each(0, 1, 3))
+  var rig = Rig.new()
+  for n in 0..8 {
+    if n == comes_after { rig.submit(other, seam + each(-1, 0), 1) }
+    rig.submit(streaming, seam + (n - 4) * sectors, sectors)
+  }
+
   rig.check()
 }
 

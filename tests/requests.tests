@@ -32,6 +32,16 @@ test "a read waits for another task's earlier write, and can't get ahead by merg
   expect rig.run_many(3) == [0, 15, 8]
 }
 
+test "a read can't overtake a write that starts at the end of the cell before" {
+  var rig = Rig.new()
+  reader = rig.add_task()
+  writer = rig.add_task()
+  rig.read(reader, 10_000)
+  rig.write(writer, 255, 32)
+  rig.read(reader, 286, 1)
+  expect rig.run_many(3) == [10_000, 255, 286]
+}
+
 test "a command can't complete twice" {
   var rig = Rig.new()
   task = rig.add_task()
