@@ -21,15 +21,20 @@ fn Forest.check(self, id: NodeId, height: Int, low: Int, high: Int, edit leaves:
   }
 }
 
-fn Forest.checked_entries(self, tree: Tree) -> List<Entry> {
+// Returns a tree's entries in order, after checking that it's balanced and its links are right.
+pub fn checked_entries(forest: Forest, tree: Tree) -> List<Entry> {
   var leaves = List<NodeId>(), entries = List<Entry>()
-  if not tree.is_empty() { @check(tree.root, tree.height, 0, vacant_key, edit leaves) }
-  for at, leaf in leaves {
-    expect @nodes[leaf].previous == (leaves.get(at - 1) else no_node)
-    expect @nodes[leaf].next == (leaves.get(at + 1) else no_node)
-    for rank in 0..Int(@nodes[leaf].size) { entries.push(@nodes[leaf].entry(rank)) }
+  if not tree.is_empty() {
+    forest.check(tree.root, tree.height, 0, vacant_key, edit leaves)
   }
 
+  for at, leaf in leaves {
+    expect forest.nodes[leaf].previous == (leaves.get(at - 1) else no_node)
+    expect forest.nodes[leaf].next == (leaves.get(at + 1) else no_node)
+    for rank in 0..Int(forest.nodes[leaf].size) { entries.push(forest.nodes[leaf].entry(rank)) }
+  }
+
+  expect entries.all(entry => leaves.has(forest.leaves[entry.item]))
   entries
 }
 
@@ -62,7 +67,7 @@ test "two trees stay balanced, and agree with sorted lists" (seed: u32) {
       expect forest.remove(edit tree, forest.find(item)) == item
     }
 
-    if step % 20 == 0 { expect forest.checked_entries(tree) == model }
+    if step % 20 == 0 { expect checked_entries(forest, tree) == model }
   }
 }
 
@@ -77,11 +82,11 @@ test "a deep tree gets shallow again, whichever entries are left" {
   for at, item in items {
     if item % spacing != 0 { forest.remove(edit tree, forest.find(u32(item))) }
     if at % 300 == 0 {
-      expect forest.checked_entries(tree).map(entry => entry.key).is_sorted()
+      expect checked_entries(forest, tree).map(entry => entry.key).is_sorted()
     }
   }
 
-  expect tree.height == 1 and forest.checked_entries(tree).size == 3_000.ceil_div(spacing)
+  expect tree.height == 1 and checked_entries(forest, tree).size == 3_000.ceil_div(spacing)
 }
 
 test "a steady turnover needs no more memory" {

@@ -1,4 +1,26 @@
 import random
+import ./batch { Batches }
+import ./forest { checked_entries }
+
+// Returns the requests that are in line, after checking that each piece is held by just the free
+// batches that cover it, and that each request is counted as missing from all of its lines.
+pub fn checked_lock_waiters(locks: Locks, batches: Batches) -> List<BatchId> {
+  var lines = Map<BatchId, Int>(), end = 0
+  for entry in checked_entries(locks.forest, locks.tree) {
+    piece = locks.pieces[entry.item]
+    expect end <= entry.key < piece.end
+    end = piece.end
+
+    covering =
+      batches.all.filter(each => each.count > 0 and each.start < end and entry.key < each.end)
+    holding = covering.size - piece.line.size
+    expect holding > 0 and piece.holders == holding
+    for waiter in piece.line { lines.increment(waiter.id) }
+  }
+
+  expect lines.all((id, count) => locks.missing[id] == count)
+  lines.keys()
+}
 
 fn clash(a: Access, b: Access) -> Bool {
   a.start < b.end and b.start < a.end and (a.operation is :write or b.operation is :write)

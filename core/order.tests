@@ -1,10 +1,38 @@
 import random { Rng }
 import ./batch { Part }
+import ./grid { check_grid }
+import ./locks { checked_lock_waiters }
 import ./request { Operation }
 
 fn clash(a: Access, b: Access) -> Bool {
   a.start < b.end and b.start < a.end and (a.operation is :write or b.operation is :write)
 }
+
+// Returns the requests that wait in a line or for a lock, once for each place that they wait in.
+pub fn checked_waiters(order: Order, batches: Batches) -> List<BatchId> {
+  if order.locks is some(held) { return checked_lock_waiters(held, batches) }
+  check_grid(order.grid, batches)
+  var waiters = List<BatchId>()
+  for blocker in batches.all {
+    if blocker.count == 0 or blocker.line == no_batch { continue }
+    var id = blocker.line
+    loop {
+      id = batches.all[id].newer
+      expect clash(blocker.access(), batches.all[id].access()) and waiters.size < batches.all.size
+      expect not blocker.is_held or blocker.age < batches.all[id].age
+      waiters.push(id)
+      if id == blocker.line { break }
+    }
+  }
+
+  waiters
+}
+
+pub fn has_locks(order: Order) -> Bool { order.locks is not none }
+
+// These bring on the change to locks at the next search, and the change back at the next release.
+pub fn use_up_steps(edit order: Order) { order.steps = -steps_per_request - 1 }
+pub fn outlast_locks(edit order: Order) { order.commands_with_locks = 1 << 40 }
 
 data Unfinished { id: BatchId, access: Access, may_run: Bool }
 
@@ -80,9 +108,8 @@ test "a request may run exactly when no earlier one clashes with it" (seed: u32)
 
     if rig.any_free(edit rng) is some(id) { rig.merge_upward(id) }
 
-    // These bring on the change to locks, and the change back.
-    if rng.chance(0.02) { rig.order.steps = -steps_per_request - 1 }
-    if rng.chance(0.1) { rig.order.commands_with_locks = 1_000_000 }
+    if rng.chance(0.02) { use_up_steps(edit rig.order) }
+    if rng.chance(0.1) { outlast_locks(edit rig.order) }
     rig.check()
   }
 

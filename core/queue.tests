@@ -1,6 +1,32 @@
 import random
 import ./batch { Part }
+import ./forest { checked_entries }
 import ./request { Access }
+
+// Returns the batches from the oldest on, after checking that the tree has just the same ones.
+pub fn checked_queue(queue: Queue, stock: Stock) -> List<BatchId> {
+  var ids = List<BatchId>(), id = queue.oldest
+  while id != no_batch {
+    batch = stock.batches.all[id]
+    expect batch.older == (ids.last() else no_batch) and not batch.is_held
+    expect batch.count == 1 or batch.sectors() <= stock.max_sectors
+    ids.push(id)
+    id = batch.newer
+  }
+
+  expect queue.newest == (ids.last() else no_batch)
+  expect ids.map(each => stock.batches.all[each].age).is_sorted()
+  expect queue.tails.all(tail => tail.limit <= 0 or ids.has(tail.batch))
+
+  entries = checked_entries(stock.forest, queue.tree)
+  expect entries.all(entry => entry.key == stock.batches.all[entry.item].start)
+  expect entries.map(entry => entry.key).is_sorted()
+  if ids.size != 1 or not queue.tree.is_empty() {
+    expect entries.map(entry => entry.item).sorted() == ids.sorted()
+  }
+
+  ids
+}
 
 fn reading(start: Int, end: Int) -> Access { Access { operation: :read, start, end } }
 

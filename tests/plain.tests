@@ -41,7 +41,7 @@ fn Plain.task(self, id: TaskId) -> edit Task { @tasks.get(id) else panic("the ta
 
 fn Plain.follows(self, end: Int, start: Int) -> Bool { end <= start <= end + @settings.max_gap }
 
-fn clash(a: Request, b: Request) -> Bool {
+pub fn clash(a: Request, b: Request) -> Bool {
   overlap = a.sector < b.sector + b.sectors and b.sector < a.sector + a.sectors
   overlap and (a.operation is :write or b.operation is :write)
 }

@@ -1,0 +1,3 @@
+pub fn tasks_on(rota: Rota) -> List<Size> {
+  rota.places.unordered().map(place => place.task).sorted()
+}
