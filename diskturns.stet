@@ -126,6 +126,7 @@ pub fn Scheduler.add_task(edit self) -> TaskId {
   mark = @rota.current + @settings.budget
   index = @vacant_tasks.pop() else {
     @tasks.push(Task { generation: 0 })
+    @rota.make_room_for(@tasks.size)
     @tasks.size - 1
   }
 

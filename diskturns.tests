@@ -7,6 +7,8 @@ import ./core/rota { tasks_on }
 import ./tests/plain { clash }
 import ./tests/traffic { Event, Scale, Trace, random_trace }
 
+pub fn uses_locks(scheduler: Scheduler) -> Bool { has_locks(scheduler.order) }
+
 // Checks that each of these requests is in exactly one place, and that there are no others. The
 // places are a queue, a line, the locks, the awaited slot and the disk.
 fn Scheduler.check(self, unfinished: [Request]) {
@@ -76,10 +78,10 @@ fn repeat_with_changes(trace: Trace, seed: Int) -> ignorable Int {
   for event in trace.events {
     if rng.chance(to_locks) { use_up_steps(edit scheduler.order) }
     if rng.chance(to_grid) { outlast_locks(edit scheduler.order) }
-    had_locks = has_locks(scheduler.order)
+    had_locks = uses_locks(scheduler)
     scheduler.repeat(event, edit unfinished)
     scheduler.check(unfinished)
-    returns += Int(had_locks and not has_locks(scheduler.order) and not unfinished.is_empty())
+    returns += Int(had_locks and not uses_locks(scheduler) and not unfinished.is_empty())
   }
 
   returns
@@ -110,7 +112,7 @@ test "a crowd brings on the locks, and the grid comes back with requests still w
   var unfinished = List<Request>(), changes = 0
   tasks = List.filled_by(4, _ => scheduler.add_task())
   for tag in 0..100_000 {
-    had_locks = has_locks(scheduler.order)
+    had_locks = uses_locks(scheduler)
     operation: Operation = if rng.chance(0.3) { :write } else { :read }
     (task, sector) = (tasks[rng.below(4)], 4 * rng.below(if changes == 0 { 4 } else { 30 }))
     unfinished.push(Request { task, operation, sector, sectors: 8, tag })
@@ -119,7 +121,7 @@ test "a crowd brings on the locks, and the grid comes back with requests still w
       scheduler.run_one(edit unfinished)
     }
 
-    has_changed = has_locks(scheduler.order) != had_locks
+    has_changed = uses_locks(scheduler) != had_locks
     if has_changed or tag % 500 == 0 { scheduler.check(unfinished) }
     changes += Int(has_changed)
     if changes == 2 { break }

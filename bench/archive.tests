@@ -1,4 +1,17 @@
+import diskturns { uses_locks }
+
 // The scheduler gave this digest before it was tuned.
 test "the busy archive gets the same answers as it always has" {
   expect run(30_000) == 9128176024696952225
+}
+
+// They'd give the same answers, but more than double its time.
+test "the busy archive doesn't fall back on the locks" {
+  set_time_limit(120s)
+  var archive = Archive { scheduler: Scheduler.new(drive), limit: 200_000 }
+  archive.add_clients()
+  while archive.completed < archive.limit {
+    archive.drive_disk()
+    expect not uses_locks(archive.scheduler)
+  }
 }

@@ -15,6 +15,9 @@ pub type Rota {
 
 pub fn Rota.new() -> Rota { Rota { places: Heap(), arrivals: 0, current: 0 } }
 
+// Call this as tasks are added, so that `join` never has to grow the heap during a dispatch.
+pub fn Rota.make_room_for(edit self, tasks: Size) { @places.reserve(tasks - @places.size) }
+
 // A task that has been quiet starts from the current mark, so it can't save up turns.
 pub fn Rota.join(edit self, task: Size, mark: Mark) {
   @places.push(Place { mark: max(mark, @current), arrival: @arrivals, task }, is_ahead)

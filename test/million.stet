@@ -1,13 +1,15 @@
 // Queues a million requests at once under each load, and drains them. That takes seconds, and
-// would take hours if dispatch took linear time.
+// would take hours if dispatch took linear time. A million cost up to 8 times as much each as a
+// hundred do, mostly in cache misses, and the limit leaves room for a busy machine.
 import ../bench/loads { Load }
 
 const million = 1_000_000
 
 fn main() {
   for load in Load.all {
+    shallow = loads.time(load, depth: 100, count: million)
     elapsed = loads.time(load, depth: million, count: million)
-    Console.print("{load.title}: {elapsed}")
-    if elapsed > 3m { panic("the scheduler is far too slow") }
+    Console.print("{load.title}: {elapsed}, and {shallow} a hundred at a time")
+    if elapsed > min(shallow * 50, 3m) { panic("the scheduler is far too slow") }
   }
 }

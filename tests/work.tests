@@ -1,0 +1,69 @@
+// Leaves a scheduler with many requests waiting, just before a `dispatch` that has much to do.
+// test/work.sh counts the work of that one call, and these tests check that it's the intended one.
+import diskturns { Settings, TaskId }
+import ./rig { Rig }
+
+const far = 500_000_000
+
+type Scene =
+  | many_tasks    // A task's turn is over, and it goes back on a long rota.
+  | deep_sweep    // A turn goes on through a deep queue.
+  | deep_start    // A turn starts at the oldest request of a deep queue.
+  | awaited_full  // An awaited read doesn't fit its turn, and no batch is spare.
+  | awaited_huge  // An awaited read doesn't fit its turn, or any cell of the grid.
+
+fn rig_before(scene: Scene, waiting: Size) -> (Rig, TaskId) {
+  var rig = Rig.new(Settings { budget: if scene is :many_tasks | :deep_start { 8 } else { 48 } })
+  task = rig.add_task()
+  match scene {
+    :many_tasks => {
+      for n in 0..2 { rig.read(task, 16 * n) }
+      _ = rig.run()
+      for n in 0..waiting { rig.write(rig.add_task(), far + 16 * n) }
+    }
+    :deep_sweep | :deep_start => {
+      for n in 0..waiting { rig.read(task, 16 * n) }
+      _ = rig.run()
+    }
+    :awaited_full | :awaited_huge => {
+      other = rig.add_task()
+      if scene is :awaited_huge {
+        for n in 0..=waiting { rig.write(other, far + 16 * n) }
+        _ = rig.run_many(waiting + 1)
+      }
+
+      for n in 0..10 {
+        _ = rig.dispatch()
+        rig.read(task, 8 * n)
+        _ = rig.run()
+      }
+
+      for n in 0..waiting { rig.write(other, far + 16 * n) }
+      expect rig.dispatch() is :wait(_)
+      rig.read(task, 80, if scene is :awaited_huge { 100_000 } else { 24 })
+    }
+  }
+
+  (rig, task)
+}
+
+fn dispatch_at(scene: Scene, waiting: Size, calls: Size) {
+  var rig = rig_before(scene, waiting).0
+  for _ in 0..calls { _ = rig.dispatch() }
+}
+
+// Returns the sector that runs next, and whether that takes a new turn.
+fn outcome(scene: Scene) -> (Int, Bool) {
+  var (rig, task) = rig_before(scene, 64)
+  turns = rig.results(task).totals.turns
+  command = rig.start()
+  (command.sector, rig.results(task).totals.turns > turns)
+}
+
+test outcome {
+  :many_tasks   => (far, true)
+  :deep_sweep   => (16, false)
+  :deep_start   => (16, true)
+  :awaited_full => (far, true)
+  :awaited_huge => (far, true)
+}
