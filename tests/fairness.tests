@@ -1,0 +1,134 @@
+// Checks the charges and their effect on random traffic, with writes, held requests, waits, and
+// tasks that come and go. It works out each turn's price from the commands that the driver saw, and
+// takes only the moment that a turn ends from the scheduler.
+import diskturns { Command, Request, TaskId }
+import ./plain { clash }
+import ./traffic { Event, Scale, Trace, random_trace }
+
+data Turn { task: TaskId, started: Duration, sectors: Int = 0, seeks: Int = 0 }
+data Bill { task: TaskId, price: Int, is_wasted: Bool }
+
+// What a driver can tell from its own calls.
+type Watcher {
+  trace: Trace,
+  turn: Turn? = none,
+  turns: Map<TaskId, Int> = Map(),
+  positions: Map<TaskId, Int> = Map(),
+  head: Int = 0,
+  unfinished: List<Request> = [],
+}
+
+// Returns the bill for any turn that this event ended.
+fn Watcher.see(edit self, event: Event) -> Bill? {
+  bill = @end_turn(event)
+  match event.action {
+    :submitted(request) => @unfinished.push(request)
+    :decided(:run(command)) => @start(command, event.now)
+    :completed(_, done) => @unfinished.retain(each => not done.any(one => one.request == each))
+    else => {}
+  }
+
+  bill
+}
+
+fn Watcher.start(edit self, command: Command, now: Duration) {
+  var turn = @turn else Turn { task: command.task, started: now }
+  expect turn.task == command.task
+  turn.sectors += command.sectors
+  if @positions.get(command.task) is some(position) {
+    gaps = [command.sector - @head, command.sector - position]
+    turn.seeks += Int(not gaps.any(gap => 0 <= gap <= @trace.settings.max_gap))
+  }
+
+  @turn = turn
+  @head = command.sector + command.sectors
+  @positions[command.task] = @head
+}
+
+fn Watcher.end_turn(edit self, event: Event) -> Bill? {
+  Turn { task, started, sectors, seeks } = try @turn
+  if event.totals.get(task)?.turns == (@turns.get(task) else 0) { return none }
+  @turns.increment(task)
+  @turn = none
+
+  (drive, budget, limit) = (@trace.drive, @trace.settings.budget, @trace.settings.turn_limit)
+  is_wasted = drive.seek_time * seeks > 1s * sectors / drive.sectors_per_second
+  held = if is_wasted { limit } else { min(event.now - started, limit) }
+  Bill { task, price: max(sectors, (budget * held.micros()).ceil_div(limit.micros())), is_wasted }
+}
+
+// A task is busy if it has the turn, or a request that no earlier one holds back.
+fn Watcher.is_busy(self, task: TaskId) -> Bool {
+  @turn?.task == task or any at, request in @unfinished {
+    request.task == task and not @unfinished[..at].any(earlier => clash(earlier, request))
+  }
+}
+
+test "a turn that's seen to be wasted is counted, and charged the whole budget" (seed: u32) {
+  trace = random_trace(seed)
+  var watcher = Watcher { trace }
+  for at, event in trace.events {
+    bill = watcher.see(event) else continue
+    after = event.totals.get(bill.task) else continue  // The task was removed.
+    before = trace.events[at - 1].totals.get(bill.task) else panic("it had the turn")
+    expect after.wasted_turns - before.wasted_turns == Int(bill.is_wasted)
+    expect after.charged - before.charged == bill.price
+    if bill.is_wasted {
+      expect after.charged - before.charged >= trace.settings.budget
+    }
+  }
+}
+
+test "while a task is busy, no other gets two budgets ahead of it" (seed: u32) {
+  set_time_limit(120s)
+  check_leads(random_trace(seed, Scale { depth: 1 + Int(seed % 2) }))
+}
+
+fn check_leads(trace: Trace) {
+  var watcher = Watcher { trace }, largest = trace.settings.budget
+
+  // For each busy task, the most that each other has gained on it over any time that ends now.
+  var leads = Map<TaskId, Map<TaskId, Int>>()
+  for event in trace.events {
+    if event.action is :submitted(request) { largest = max(largest, request.sectors) }
+    if watcher.see(event) is some(bill) {
+      for task, edit others in leads {
+        if task != bill.task {
+          others.get_or_insert(bill.task, 0) += bill.price
+        } else {
+          for _, edit lead in others { lead = max(0, lead - bill.price) }
+        }
+
+        expect others.all((_, lead) => lead <= 2 * largest)
+      }
+    }
+
+    leads.retain((task, _) => watcher.is_busy(task))
+    for task, _ in event.totals {
+      if not leads.has(task) and watcher.is_busy(task) { leads[task] = Map() }
+    }
+  }
+}
+
+// Each new task could otherwise take its two budgets, and so keep an old one waiting for ever.
+test "a task that's added while another waits doesn't go before it" (seed: u32) {
+  set_time_limit(120s)
+  trace = random_trace(seed)
+  var watcher = Watcher { trace }, prices = Map<TaskId, Int>()
+  var ahead_of = Map<TaskId, List<TaskId>>()
+  for event in trace.events {
+    if watcher.see(event) is some(bill) { prices[bill.task] = bill.price }
+    if event.action is :added(newcomer) {
+      // One that has just moved more than a budget in a single request has that to pay off.
+      ahead_of[newcomer] = event.totals.keys().filter(task => {
+        is_waiting = watcher.is_busy(task) and watcher.turn?.task != task
+        is_waiting and (prices.get(task) else 0) <= trace.settings.budget
+      })
+    }
+
+    if event.action is :decided(:run(command)) {
+      expect ahead_of.get(command.task)?.size == 0
+      for _, edit elders in ahead_of { elders.retain(task => task != command.task) }
+    }
+  }
+}
