@@ -79,7 +79,7 @@ type Task {
   generation: Int,  // How many tasks have been removed from this place.
   queue: Queue = Queue.new(),
   mark: Mark = 0,
-  history: History = History.new(),
+  history: History,
   totals: Totals = Totals {},
   unfinished: Int = 0,
   position: Sector? = none,  // Where its last command ended.
@@ -114,6 +114,9 @@ pub type Scheduler {
   commands: Int = 0,
   now: Time = 0s,
 }
+  claim every task in @tasks {
+    task.history.past.drive == @drive and task.history.past.settings == @settings
+  }
 
 pub fn Scheduler.new(drive: Drive, settings: Settings = Settings {}) -> Scheduler {
   var stock = Stock.new(min(settings.max_merge, settings.budget))
@@ -125,7 +128,7 @@ pub fn Scheduler.add_task(edit self) -> TaskId {
   // It starts as if it had just had a turn, or a stream of new tasks could starve the old ones.
   mark = @rota.current + @settings.budget
   index = @vacant_tasks.pop() else {
-    @tasks.push(Task { generation: 0 })
+    @tasks.push(Task { generation: 0, history: History.new(@drive, @settings) })
     @rota.make_room_for(@tasks.size)
     @tasks.size - 1
   }
@@ -147,7 +150,7 @@ pub fn Scheduler.remove_task(edit self, now: Duration, task: TaskId) -> ignorabl
   }
 
   final = @results(task)
-  @tasks[index] = Task { generation: task.generation + 1 }
+  @tasks[index] = Task { generation: task.generation + 1, history: History.new(@drive, @settings) }
   @vacant_tasks.push(index)
   final
 }
@@ -419,7 +422,7 @@ inline fn Scheduler.start_command(edit self, batch: BatchId, access: Access) -> 
 spec fn Scheduler.may_wait(self, now: Duration, until: Duration) -> Bool {
   @turn is some(turn)
     and turn.task < @tasks.size
-    and @tasks[turn.task].history.is_sequential()
+    and @tasks[turn.task].history.past.is_sequential()
     and turn.finished is some(last)
     and now < until <= last.at + @settings.max_wait
 }

@@ -18,14 +18,49 @@ pub type History {
   paused_at: Time? = none,  // This is set while the task has all that it asked to read.
   pauses: [Pause; remembered] = [0s; remembered],  // Each takes the place of the oldest.
   pause_count: u64 = 0,
+  lost_micros: Int = 0,  // What waiting at those pauses would have cost, less what it would save.
+  sequential: u8 = 0,    // A bit for each read that followed on from the one before.
+  pub readonly past: ProofOnly<Past>,
+}
+  claim @read_end == @past.reads.last()?.end
+  claim every ago in 0..8 { (@sequential >> ago) & 1 == @past.followed(ago) }
+  claim @pause_count == @past.pauses.size
+  claim every n in max(0, @past.pauses.size - 8)..@past.pauses.size {
+    @pauses[n % 8] == @past.pauses[n]
+  }
+  claim @lost_micros == @past.micros_lost()
 
-  // What waiting at those pauses would have cost, less what it would have saved. Pauses add up to
-  // one Duration at most, and eight seeks to 2^63 microseconds, so this just fits.
-  lost_micros: Int = 0,
-  sequential: u8 = 0,  // A bit for each read that followed on from the one before.
+// All that a history has been told. Only proofs keep this.
+pub spec data Past {
+  drive: Drive,
+  settings: Settings,
+  reads: List<Access> = [],
+  pauses: List<Pause> = [],
 }
 
-pub fn History.new() -> History { History {} }
+// 1 if the read that's this many before the latest followed on from the one before it, or else 0.
+pub spec fn Past.followed(self, ago: Int) -> Int {
+  at = @reads.size - 1 - ago
+  follows = 0 < at < @reads.size and 0 <= @reads[at].start - @reads[at - 1].end <= @settings.max_gap
+  if follows { 1 } else { 0 }
+}
+
+pub spec fn Past.is_sequential(self) -> Bool { range_list(0, 8).sum(ago => @followed(ago)) >= 6 }
+
+// The time that waiting at the last eight pauses would have taken, less the seeks that it saves.
+pub spec fn Past.micros_lost(self) -> Int { range_list(0, 8).sum(ago => @lost_at(ago)) }
+
+pub spec fn Past.lost_at(self, ago: Int) -> Int {
+  pause = @pauses.get(@pauses.size - 1 - ago) else return 0
+  window = min(@settings.max_wait, @drive.seek_time)
+  min(pause, window).micros() - if pause <= window { @drive.seek_time.micros() } else { 0 }
+}
+
+pub fn History.new(_drive: Drive, _settings: Settings) -> History {
+  claim result.past == Past { drive: _drive, settings: _settings }
+
+  History { past: proof_only(Past { drive: _drive, settings: _settings }) }
+}
 
 pub inline fn History.note_read(
   edit self,
@@ -34,26 +69,55 @@ pub inline fn History.note_read(
   drive: Drive,
   settings: Settings,
 ) {
+  proved require @past.drive == drive and @past.settings == settings
+  claim @past == Past { ..old @past, reads: old @past.reads + [access], pauses: @past.pauses }
+  claim @past.pauses
+    == old @past.pauses + if old @paused_at is some(start) { [now - start] } else { [] }
+  claim @paused_at is none and @unfinished == old @unfinished + 1
+
   follows_on = @read_end is some(end) and settings.is_sequential(end, access.start)
   @sequential = (@sequential <<% 1) | u8(Int(follows_on))
   @read_end = access.end
+  @past = proof_only(Past { ..@past, reads: @past.reads + [access] })
   @unfinished += 1
   start = @paused_at.take() else return
 
   pause: Pause = now - start
-  oldest = replace(edit @pauses[Int(@pause_count % remembered)], pause)
-  window = min(settings.max_wait, drive.seek_time)
-  if @pause_count >= remembered { @lost_micros -= micros_lost(oldest, window, drive) }
-  @lost_micros += micros_lost(pause, window, drive)
+  @lost_micros = @micros_lost_after(pause, drive, settings)
+  @pauses[Int(@pause_count % remembered)] = pause
   @pause_count += 1
+  @past = proof_only(Past { ..@past, pauses: @past.pauses + [pause] })
+}
+
+// The running total once this pause has taken the place of the oldest.
+inline fn History.micros_lost_after(self, pause: Pause, drive: Drive, settings: Settings) -> Int {
+  proved require @past.drive == drive and @past.settings == settings
+  claim result == Past { ..@past, pauses: @past.pauses + [pause] }.micros_lost()
+
+  // It only just fits, since eight of the longest seeks take 2^63 microseconds.
+  claim never panics
+
+  oldest = @pauses[Int(@pause_count % remembered)]
+  window = min(settings.max_wait, drive.seek_time)
+  var total = @lost_micros
+  if @pause_count >= remembered { total -= micros_lost(oldest, window, drive) }
+  total + micros_lost(pause, window, drive)
 }
 
 pub inline fn History.note_finished_reads(edit self, count: Int, now: Time) {
+  claim @past == old @past and @unfinished == old @unfinished - count
+  claim @paused_at == if @unfinished == 0 { now } else { old @paused_at }
+
   @unfinished -= count
   if @unfinished == 0 { @paused_at = now }
 }
 
-pub fn History.is_sequential(self) -> Bool { is_enough[@sequential] }
+// Whether six of the last eight reads followed on from the one before.
+pub fn History.is_sequential(self) -> Bool {
+  claim result == @past.is_sequential()
+
+  is_enough[@sequential]
+}
 
 // The mean of the recent pauses.
 pub fn History.pause(self) -> Duration? {
@@ -64,7 +128,11 @@ pub fn History.pause(self) -> Duration? {
 
 // Whether waiting at each recent pause would have saved time overall. Unlike a mean, this isn't
 // thrown by one very long pause.
-pub fn History.waiting_pays(self) -> Bool { @lost_micros < 0 }
+pub fn History.waiting_pays(self) -> Bool {
+  claim result == (@past.micros_lost() < 0)
+
+  @lost_micros < 0
+}
 
 // A pause that ends in time saves a seek but costs its length, and a longer one costs the whole
 // window.

@@ -1,15 +1,12 @@
+const drive = Drive { sectors: 1 }
+
 fn History.read_at(edit self, now: Duration, start: Int) {
-  @note_read(
-    now,
-    Access { operation: :read, start, end: start + 8 },
-    Drive { sectors: 1 },
-    Settings {},
-  )
+  @note_read(now, Access { operation: :read, start, end: start + 8 }, drive, Settings {})
 }
 
 // Each read starts this far after the end of the one before.
 fn is_sequential_with(gaps: [Int]) -> Bool {
-  var history = History.new(), start = 1_000_000
+  var history = History.new(drive, Settings {}), start = 1_000_000
   history.read_at(0s, start)
   for gap in gaps {
     start += 8 + gap
@@ -31,7 +28,7 @@ test is_sequential_with {
 }
 
 fn after_pauses(pauses: [Duration]) -> History {
-  var history = History.new(), now = 0s
+  var history = History.new(drive, Settings {}), now = 0s
   history.read_at(now, 0)
   for pause in pauses {
     now += 5ms
@@ -63,7 +60,7 @@ test "the pause is the mean of the last eight" {
 }
 
 test "a task isn't pausing while one of its reads is unfinished" {
-  var history = History.new()
+  var history = History.new(drive, Settings {})
   history.read_at(0s, 0)
   history.read_at(0s, 8)
   history.note_finished_reads(1, 1ms)

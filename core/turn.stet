@@ -31,14 +31,28 @@ pub inline fn Turn.wait_until(
   settings: Settings,
 ) -> Duration? {
   claim if result is some(until) {
-    history.is_sequential()
+    history.past.is_sequential()
       and @finished is some(last)
       and now < until <= last.at + settings.max_wait
   }
 
   // Waiting never takes longer than the seek that it's meant to save, or outlasts the turn.
   claim if result is some(until) {
-    @finished is some(last) and until <= last.at + drive.seek_time and until <= @deadline(settings)
+    @finished is some(last)
+      and until <= last.at + drive.seek_time
+      and until <= @started + settings.turn_limit
+  }
+
+  // The disk does wait after a sequential read, whenever that pays and there's room for another.
+  claim if @finished is some(last)
+      and last.access.operation is :read
+      and last.access.sectors() > 0 {
+    (result is not none)
+      == (history.past.is_sequential()
+        and history.past.micros_lost() < 0
+        and @sectors + last.access.sectors() <= settings.budget
+        and now < last.at + min(settings.max_wait, drive.seek_time)
+        and now < @started + settings.turn_limit)
   }
 
   last = try @finished
