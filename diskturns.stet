@@ -117,6 +117,22 @@ pub type Scheduler {
   claim every task in @tasks {
     task.history.past.drive == @drive and task.history.past.settings == @settings
   }
+  claim if @turn is some(turn) { turn.task < @tasks.size }
+  claim if @turn is some(turn) and @running is some(running) {
+    running.command.task.index == turn.task
+  }
+  claim if @awaited is some(awaited) { awaited.part.sectors == awaited.access.sectors() }
+
+  // Only starting a command or ending a turn changes what a turn or a task has to pay.
+  claim every pub method except [add_task, remove_task, dispatch] { @keeps_accounts(old self) }
+
+  // Only a task's own reads are learned from, and only `complete` says when a command finished.
+  claim every pub method except [submit, remove_task] { @keeps_pasts(old self) }
+  claim every pub method except [complete] {
+    if @turn?.finished is some(last) {
+      @turn?.task == old @turn?.task and last == old @turn?.finished
+    }
+  }
 
 pub fn Scheduler.new(drive: Drive, settings: Settings = Settings {}) -> Scheduler {
   var stock = Stock.new(min(settings.max_merge, settings.budget))
@@ -125,6 +141,10 @@ pub fn Scheduler.new(drive: Drive, settings: Settings = Settings {}) -> Schedule
 }
 
 pub fn Scheduler.add_task(edit self) -> TaskId {
+  claim @turn == old @turn and @head == old @head and @rota.current == old @rota.current
+  claim result.index < @tasks.size and @tasks[result.index].mark == @rota.current + @settings.budget
+  claim every index, task in old @tasks { index == result.index or identical(@tasks[index], task) }
+
   // It starts as if it had just had a turn, or a stream of new tasks could starve the old ones.
   mark = @rota.current + @settings.budget
   index = @vacant_tasks.pop() else {
@@ -141,6 +161,16 @@ pub fn Scheduler.add_task(edit self) -> TaskId {
 // wait for it, so call `dispatch` afterward.
 pub fn Scheduler.remove_task(edit self, now: Duration, task: TaskId) -> ignorable Results
     fails Refusal {
+  claim if fails { identical(self, old self) }
+  claim if succeeds {
+    task.index < @tasks.size and @tasks[task.index].history.past.reads.is_empty()
+  }
+
+  // Any other task's turn and records are left alone.
+  claim @tasks.size == old @tasks.size and @head == old @head and @rota.current == old @rota.current
+  claim if old @turn?.task != task.index { @turn == old @turn }
+  claim every index, other in old @tasks { index == task.index or identical(@tasks[index], other) }
+
   index = @index_of(task)
   if @tasks[index].unfinished > 0 { fail :unfinished_requests }
   @advance_to(now)
@@ -157,6 +187,21 @@ pub fn Scheduler.remove_task(edit self, now: Duration, task: TaskId) -> ignorabl
 
 // Accepts a request, which a later `complete` will return.
 pub inline fn Scheduler.submit(edit self, now: Duration, request: Request) fails Refusal {
+  claim if fails { identical(self, old self) }
+
+  // A read goes into its own task's history, and nothing else goes into any.
+  claim every index, task in old @tasks {
+    reads = @tasks[index].history.past.reads
+    if succeeds and request.operation is :read and index == request.task.index {
+      reads.size == task.history.past.reads.size + 1
+        and task.history.past.reads.is_prefix_of(reads)
+        and reads[reads.size - 1].start == request.sector
+        and reads[reads.size - 1].sectors() == request.sectors
+    } else {
+      @tasks[index].history.past == task.history.past
+    }
+  }
+
   index = @index_of(request.task)
   if request.sectors < 1 { fail :no_sectors }
   if not 0 <= request.sector <= @drive.sectors - request.sectors { fail :outside_disk }
@@ -175,6 +220,16 @@ pub inline fn Scheduler.submit(edit self, now: Duration, request: Request) fails
 pub fn Scheduler.dispatch(edit self, now: Duration) -> Decision fails Refusal {
   // The disk waits only for a sequential reader, and only within the limit from its last command.
   claim if succeeds and result is :wait(until) { @may_wait(now, until) }
+
+  // A command is counted in the turn that's open if that has room, and otherwise starts another.
+  claim if succeeds and result is :run(command) {
+    @running?.command == command
+      and (@has_continued(old self, command, now) or @has_changed_turn(old self, command, now))
+  }
+
+  claim if succeeds and result is :idle { @turn is none and @has_billed(old self, now) }
+  claim if succeeds and result is :wait(_) | :busy { @keeps_accounts(old self) }
+  claim if fails { identical(self, old self) }
 
   @advance_to(now)
   if @running is not none { return :busy }
@@ -216,6 +271,12 @@ pub fn Scheduler.running_requests(self) -> List<Request> {
 // sectors.
 pub fn Scheduler.complete(edit self, now: Duration, command: Command) -> List<Completion>
     fails Refusal {
+  // Only the running command can complete, and then it's no longer running.
+  claim succeeds == (old @running?.command == command and now >= old @now)
+  claim if succeeds { @running is none and @turn?.task == command.task.index }
+  claim if succeeds { @turn?.finished?.at == now }
+  claim if fails { identical(self, old self) }
+
   running = @running else fail :not_running
   if running.command != command { fail :not_running }
   @advance_to(now)
@@ -366,6 +427,8 @@ inline fn Scheduler.stop_waiting(edit self) -> Bool {
 // The turn's task has unfinished requests. If they're all held behind other tasks', waiting would
 // only hold those up.
 simd fn Scheduler.continue_turn(edit self) -> Decision {
+  proved require @running is none
+
   turn = @turn else panic("there's a turn to continue")
   room = turn.room(@now, @settings)
   id = @tasks[turn.task].queue.take_from(@head, room, edit @stock) else return @change_turn()
@@ -374,6 +437,8 @@ simd fn Scheduler.continue_turn(edit self) -> Decision {
 
 // A turn starts with the task's oldest batch, so that a sweep can't leave one behind for ever.
 fn Scheduler.change_turn(edit self) -> Decision {
+  proved require @running is none
+
   @end_turn()
   index = @rota.advance() else return :idle
   @turn = Turn { task: index, started: @now }
@@ -382,6 +447,13 @@ fn Scheduler.change_turn(edit self) -> Decision {
 }
 
 fn Scheduler.end_turn(edit self) {
+  claim @turn is none and @has_billed(old self, @now)
+
+  // A task that has more to do goes back on the rota at its new mark.
+  claim if old @turn is some(turn) and not @tasks[turn.task].queue.is_empty() {
+    @rota.has_added(old @rota, turn.task, @tasks[turn.task].mark)
+  }
+
   turn = @turn.take() else return
   edit task = @tasks[turn.task]
   charge = turn.charge(@now, @drive, @settings)
@@ -425,4 +497,81 @@ spec fn Scheduler.may_wait(self, now: Duration, until: Duration) -> Bool {
     and @tasks[turn.task].history.past.is_sequential()
     and turn.finished is some(last)
     and now < until <= last.at + @settings.max_wait
+}
+
+spec fn Scheduler.keeps_pasts(self, before: Scheduler) -> Bool {
+  every index, task in before.tasks { @tasks.get(index)?.history.past == task.history.past }
+}
+
+spec fn Scheduler.keeps_accounts(self, before: Scheduler) -> Bool {
+  @turn?.task == before.turn?.task
+    and @turn?.started == before.turn?.started
+    and @turn?.sectors == before.turn?.sectors
+    and @turn?.seeks == before.turn?.seeks
+    and @head == before.head
+    and @keeps_marks(before)
+    and every index, task in before.tasks { @tasks[index].position == task.position }
+}
+
+spec fn Scheduler.keeps_marks(self, before: Scheduler) -> Bool {
+  @tasks.size == before.tasks.size
+    and @rota.current == before.rota.current
+    and every index, task in before.tasks {
+      @tasks[index].mark == task.mark and @tasks[index].totals.charged == task.totals.charged
+    }
+}
+
+// The turn's task is charged its price, which also puts its mark that far ahead of the rota's.
+// Nobody else is charged.
+spec fn Scheduler.has_billed(self, before: Scheduler, now: Duration) -> Bool {
+  @tasks.size == before.tasks.size and every index, task in before.tasks {
+    after = @tasks[index]
+    if before.turn is some(turn) and turn.task == index {
+      price = turn.price(now, @drive, @settings)
+      after.totals.charged == task.totals.charged + price
+        and after.mark == before.rota.current + price
+    } else {
+      after.totals.charged == task.totals.charged and after.mark == task.mark
+    }
+  }
+}
+
+spec fn Scheduler.has_continued(self, before: Scheduler, command: Command, now: Duration) -> Bool {
+  before.turn is some(turn)
+    and (if command.sectors > 0 {
+      turn.sectors + command.sectors <= @settings.budget
+        and now < turn.started + @settings.turn_limit
+    })
+    and @keeps_marks(before)
+    and @has_counted(before, turn, command)
+}
+
+spec fn Scheduler.has_changed_turn(
+  self,
+  before: Scheduler,
+  command: Command,
+  now: Duration,
+) -> Bool {
+  now >= 0s
+    and @has_billed(before, now)
+    and @has_counted(before, Turn { task: command.task.index, started: now }, command)
+}
+
+// The command's sectors are added to this turn, and so is a seek unless the command follows on from
+// the head or from its task's last command, or is its task's first.
+spec fn Scheduler.has_counted(self, before: Scheduler, turn: Turn, command: Command) -> Bool {
+  after = @turn else return false
+  position = before.tasks.get(turn.task)?.position else command.sector
+  follows_on = 0 <= command.sector - before.head <= @settings.max_gap
+    or 0 <= command.sector - position <= @settings.max_gap
+
+  command.task.index == turn.task
+    and after.task == turn.task
+    and after.started == turn.started
+    and after.sectors == turn.sectors + command.sectors
+    and after.seeks == turn.seeks + (if follows_on { 0 } else { 1 })
+    and @head == command.sector + command.sectors
+    and every index, task in before.tasks {
+      @tasks.get(index)?.position == if index == turn.task { @head } else { task.position }
+    }
 }

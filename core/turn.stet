@@ -73,12 +73,28 @@ const micros_per_second = 1_000_000
 // A turn is wasted if its seeks took longer than moving its data.
 pub fn Turn.is_wasted(self, drive: Drive) -> Bool {
   require @sectors >= 0
-  claim result
-    == (@seeks * drive.seek_time.micros() * drive.sectors_per_second > @sectors * micros_per_second)
+  claim result == @has_wasted(drive)
 
   // This divides by the seeks, since the product of all three could overflow.
   seek_cost = i128(drive.seek_time.micros()) * drive.sectors_per_second
   @seeks > 0 and i128(@sectors) * micros_per_second / @seeks < seek_cost
+}
+
+pub spec fn Turn.has_wasted(self, drive: Drive) -> Bool {
+  @seeks * drive.seek_time.micros() * drive.sectors_per_second > @sectors * 1_000_000
+}
+
+// A turn costs its sectors, or its part of the time limit if that's more. A wasted one counts as
+// having had all of its time.
+pub spec fn Turn.price(self, now: Duration, drive: Drive, settings: Settings) -> Int {
+  opaque
+
+  claim result >= @sectors
+  claim if @has_wasted(drive) { result == max(@sectors, settings.budget) }
+
+  limit = settings.turn_limit.micros()
+  held = if @has_wasted(drive) { limit } else { min(now.micros() - @started.micros(), limit) }
+  max(@sectors, (settings.budget * held + limit - 1) / limit)
 }
 
 // What a turn that ends now costs its task, in sectors.
@@ -87,6 +103,7 @@ pub fn Turn.charge(self, now: Duration, drive: Drive, settings: Settings) -> Int
   spec limit = settings.turn_limit.micros()
   spec held = min(now.micros() - @started.micros(), limit)
 
+  claim result == @price(now, drive, settings)
   claim if @is_wasted(drive) { result == max(@sectors, settings.budget) }
 
   // Nobody is charged for less than they moved, or for more than they could have.
