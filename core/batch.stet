@@ -54,6 +54,35 @@ pub type Batches {
   vacant_part: PartId = no_part,
 }
 
+// A batch's place in the grid, and what it holds. Proofs look at these apart from the other fields,
+// so that a change to a queue or a line plainly leaves them alone.
+pub spec data Links { previous: BatchId, next: BatchId }
+pub spec data Content { access: Access, count: Int }
+
+pub spec fn Batches.links(self) -> [Links] {
+  @all.map(batch => Links { previous: batch.previous_in_cell, next: batch.next_in_cell })
+}
+
+pub spec fn Batches.contents(self) -> [Content] {
+  @all.map(batch => Content {
+    access: Access { operation: batch.operation, start: batch.start, end: batch.end },
+    count: batch.count,
+  })
+}
+
+// What a batch covers, or none if it's vacant.
+pub spec fn Batches.access_of(self, id: BatchId) -> Access? {
+  content = try @contents().get(id)
+  if content.count > 0 { content.access } else { none }
+}
+
+// The first batch is never used, and no batch in use is empty.
+pub spec fn Batches.are_whole(self) -> Bool {
+  @contents().first()?.count == 0 and every content in @contents() {
+    content.count == 0 or content.access.start < content.access.end
+  }
+}
+
 pub fn Batch.access(self) -> Access { Access { operation: @operation, start: @start, end: @end } }
 
 pub fn Batch.sectors(self) -> Int { @end - @start }

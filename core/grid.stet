@@ -5,7 +5,9 @@
 // batches have finer cells of their own, since many of them can crowd into one large cell.
 //
 // Cells may share a list, and nothing keeps a list short, so each search says how long it took.
-import ./batch { BatchId, Batches, no_batch }
+part proofs/grid
+
+import ./batch { BatchId, Batches, Links, no_batch }
 import ./request { Access, Operation, Sector }
 
 const max_small = 32
@@ -31,6 +33,7 @@ pub type Grid {
   region_writes: List<u32>,  // This has just one place at each hash.
   hash_shift: HashShift,
   large_bits: Bits,
+  register: ProofOnly<Register> = proof_only(empty_register()),
 }
 
 // A search that finds no blocker has shown that nothing clashes before `end`.
@@ -38,8 +41,17 @@ pub data Search { blocker: BatchId = no_batch, end: Sector, steps: Int = 0 }
 
 // Makes a grid of all the batches that there are, with room for any to grow to `max_sectors`.
 pub fn Grid.new(max_sectors: Int, edit batches: Batches) -> Grid {
+  proved require batches.are_whole()
+  claim result.indexes(batches) and batches.contents() == (old batches).contents()
+  claim max_sectors <= result.cell_sectors()
+
   var largest = max_sectors
-  for batch in batches.all {
+  for at, batch in batches.all {
+    invariant largest >= max_sectors
+    invariant every id in 0..at {
+      batches.all[id].count == 0 or batches.all[id].sectors() <= largest
+    }
+
     if batch.count > 0 { largest = max(largest, batch.sectors()) }
   }
 
@@ -52,7 +64,14 @@ pub fn Grid.new(max_sectors: Int, edit batches: Batches) -> Grid {
     large_bits: max(row_bits, (largest - 1).bit_width()),
   }
 
+  proof empty_grid_is_intact(grid, batches.links())
   for id in 1..batches.all.size {
+    invariant grid.is_intact(batches.links()) and batches.contents() == (old batches).contents()
+    invariant largest <= grid.cell_sectors()
+    invariant every other: BatchId {
+      grid.entry(other) == if other < id { batches.access_of(other) } else { none }
+    }
+
     if batches.all[id].count > 0 { grid.add(u32(id), edit batches) }
   }
 
@@ -61,16 +80,29 @@ pub fn Grid.new(max_sectors: Int, edit batches: Batches) -> Grid {
 
 // Whether a new batch fits in a cell, and leaves the tables sparse. If not, make a new grid.
 pub inline fn Grid.has_room_for(self, id: BatchId, sectors: Int) -> Bool {
+  claim if result { sectors <= @cell_sectors() }
+
   (sectors - 1) >> @large_bits == 0 and id < @small.size / 2 * batches_per_row
 }
 
 pub inline fn Grid.add(edit self, id: BatchId, edit batches: Batches) {
+  proved require @is_intact(batches.links()) and id != no_batch and @entry(id) is none
+  proved require batches.access_of(id) is some(added)
+    and 0 < added.end - added.start <= @cell_sectors()
+  claim @is_intact(batches.links()) and batches.contents() == (old batches).contents()
+  claim @has_changed(old self, id, batches.access_of(id))
+
   access = batches.all[id].access()
   @link(id, access, edit batches)
   if access.operation is :write { @region_writes[@hash(access.start >> region_bits)] += 1 }
 }
 
 pub inline fn Grid.remove(edit self, id: BatchId, edit batches: Batches) {
+  proved require @is_intact(batches.links())
+  proved require @entry(id) is not none and @entry(id) == batches.access_of(id)
+  claim @is_intact(batches.links()) and batches.contents() == (old batches).contents()
+  claim @has_changed(old self, id, none)
+
   access = batches.all[id].access()
   @unlink(id, edit batches)
   if access.operation is :write { @region_writes[@hash(access.start >> region_bits)] -= 1 }
@@ -86,6 +118,11 @@ pub inline fn Grid.end_of_quiet_region(self, access: Access) -> Sector? {
 }
 
 inline fn Grid.unlink(edit self, id: BatchId, edit batches: Batches) {
+  proved require @is_linked(batches.links())
+  proved require batches.access_of(id) is some(access) and @filing(id)?.list == @list_for(access)
+  claim @is_linked(batches.links()) and batches.contents() == (old batches).contents()
+  claim @register == (old @register).with_filing(id, none)
+
   previous = batches.all[id].previous_in_cell
   next = batches.all[id].next_in_cell
   batches.all[next].previous_in_cell = previous
@@ -94,17 +131,33 @@ inline fn Grid.unlink(edit self, id: BatchId, edit batches: Batches) {
   } else {
     batches.all[previous].next_in_cell = next
   }
+
+  @register = proof_only(@register.with_filing(id, none))
 }
 
 // Call this just before a batch grows to a new end.
 pub inline fn Grid.grow(edit self, id: BatchId, end: Sector, edit batches: Batches) {
+  proved require @is_intact(batches.links()) and @entry(id) == batches.access_of(id)
+  proved require @entry(id) is some(entry) and entry.end <= end <= entry.start + @cell_sectors()
+  claim @is_intact(batches.links()) and batches.contents() == (old batches).contents()
+  claim batches.access_of(id) is some(entry) and @has_changed(old self, id, Access { ..entry, end })
+
   access = batches.all[id].access()
   if access.sectors() <= max_small and end - access.start > max_small {
     @move_to_large(id, end, edit batches)
+  } else {
+    spec filing = @filing(id) else never
+    @register =
+      proof_only(@register.with_filing(id, Filing { ..filing, access: Access { ..access, end } }))
   }
 }
 
 fn Grid.move_to_large(edit self, id: BatchId, end: Sector, edit batches: Batches) {
+  proved require @is_intact(batches.links()) and @entry(id) == batches.access_of(id)
+  proved require @entry(id) is some(entry) and entry.end <= end <= entry.start + @cell_sectors()
+  claim @is_intact(batches.links()) and batches.contents() == (old batches).contents()
+  claim batches.access_of(id) is some(entry) and @has_changed(old self, id, Access { ..entry, end })
+
   @unlink(id, edit batches)
   @link(id, Access { ..batches.all[id].access(), end }, edit batches)
 }
@@ -193,10 +246,15 @@ inline fn Search.walk(
 }
 
 inline fn Grid.link(edit self, id: BatchId, access: Access, edit batches: Batches) {
+  proved require @is_linked(batches.links()) and id != no_batch and @filing(id) is none
+  claim @is_linked(batches.links()) and batches.contents() == (old batches).contents()
+  claim @register == (old @register).with_filing(id, @filing_for(access, old @register.stamps))
+
   next = replace(edit @head(access), id)
   batches.all[next].previous_in_cell = id
   batches.all[id].previous_in_cell = no_batch
   batches.all[id].next_in_cell = next
+  @register = proof_only(@register.with_filing(id, @filing_for(access, @register.stamps)))
 }
 
 inline fn Grid.head(self, access: Access) -> edit BatchId {
@@ -213,5 +271,7 @@ inline fn Grid.place(self, cell: Int, operation: Operation) -> Int {
 
 // Multiplying by 2^64 over the golden ratio spreads out both neighboring cells and regular strides.
 inline fn Grid.hash(self, cell: Int) -> Int {
+  claim result == hash_of(cell, @hash_shift)
+
   Int((u64.wrap(cell) *% 0x9e37_79b9_7f4a_7c15) >> @hash_shift)
 }
