@@ -10,10 +10,13 @@ type PartId = u32
 pub const no_batch: BatchId = 0
 const no_part: PartId = 0
 
+// A lower number is older. The largest Int is left for a request that's newer than any batch.
+type Age = Int where it < Int.max_value()
+
 pub data Batch {
   start: Sector,
   end: Sector,
-  age: Int,  // A lower number is older. It counts from when it was submitted, and then queued.
+  age: Age,  // It counts from when the batch was submitted, and then from when it was queued.
   task: u32,
   first: PartId,
   last: PartId,
@@ -46,7 +49,7 @@ const blank_batch = Batch {
 pub type Batches {
   pub all: List<Batch> = [blank_batch],
   vacant: BatchId = no_batch,  // Vacant batches are linked by `newer`.
-  ages: Int = 0,
+  ages: Age = 0,
   parts: List<Part> = [blank_part],
 
   // These links are apart from the parts, so that following them seldom waits for memory.
@@ -76,6 +79,21 @@ pub spec fn Batches.access_of(self, id: BatchId) -> Access? {
   if content.count > 0 { content.access } else { none }
 }
 
+// Whether no batch would clash with a request for these sectors.
+pub spec fn Batches.are_clear(self, operation: Operation, start: Int, end: Int) -> Bool {
+  every id: BatchId {
+    if @access_of(id) is some(other) { not other.clashes_with(operation, start, end) }
+  }
+}
+
+// Whether a request of this age has to wait for this batch. A free batch must have come first, or
+// it would be waiting itself.
+pub spec fn Batches.holds_back(self, id: BatchId, access: Access, age: Int) -> Bool {
+  @access_of(id) is some(other)
+    and other.clashes_with(access.operation, access.start, access.end)
+    and (not @all[id].is_held or @all[id].age < age)
+}
+
 // The first batch is never used, and no batch in use is empty.
 pub spec fn Batches.are_whole(self) -> Bool {
   @contents().first()?.count == 0 and every content in @contents() {
@@ -103,7 +121,7 @@ pub inline fn Batches.add(edit self, task: u32, access: Access, part: Part) -> B
 // Whether `add` can reuse a batch and a part, so that no list has to grow.
 pub fn Batches.has_spare(self) -> Bool { @vacant != no_batch and @vacant_part != no_part }
 
-pub fn Batches.next_age(edit self) -> Int {
+pub fn Batches.next_age(edit self) -> Age {
   @ages += 1
   @ages
 }

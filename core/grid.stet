@@ -111,9 +111,17 @@ pub inline fn Grid.remove(edit self, id: BatchId, edit batches: Batches) {
 // If it's plain that no write starts in a read's region or reaches the read from below, returns the
 // region's end.
 pub inline fn Grid.end_of_quiet_region(self, access: Access) -> Sector? {
+  proved require @is_counted() and @is_placed() and access.start < access.end
+  claim if result is some(end) {
+    end >= access.end and every id: BatchId {
+      if @entry(id) is some(other) { not other.clashes_with(:read, access.start, end) }
+    }
+  }
+
   region = (access.end - 1) >> region_bits
   lowest_start = ((access.start >> @large_bits) - 1) << @large_bits
   if lowest_start >> region_bits != region or @region_writes[@hash(region)] > 0 { return none }
+  proof region_is_quiet(self, access.start, region)
   end_of_cell(access, region_bits)
 }
 
@@ -168,15 +176,34 @@ pub fn rows_under(access: Access) -> Int { access.sectors() >> row_bits }
 // How far a search can go without looking at another row.
 pub inline fn row_end(access: Access) -> Sector { end_of_cell(access, row_bits) }
 
-inline fn end_of_cell(access: Access, bits: Int) -> Sector {
+inline fn end_of_cell(access: Access, bits: Bits) -> Sector {
+  proved require access.end > 0 and bits < 32
+  claim access.end <= result <= (((access.end - 1) >> bits) + 1) << bits
+
   min((access.end - 1) | ((1 << bits) - 1), Int.max_value() - 1) + 1
 }
 
 pub fn is_small(access: Access) -> Bool { access.sectors() <= max_small }
 
-// Looks for a batch that a request of this age has to wait for, which is one that clashes with it
-// and is either free or older. A free one must have come first, or it would be waiting itself.
+// Looks for a batch that a request of this age has to wait for.
 pub inline fn Grid.search(self, access: Access, age: Int, end: Sector, batches: Batches) -> Search {
+  proved require @indexes(batches) and access.start < access.end <= end
+  claim access.end <= result.end <= end
+
+  // It finds one if there is one, and never holds a request back for nothing.
+  claim if result.blocker == no_batch {
+    every id: BatchId { not batches.holds_back(id, access, age) }
+  } else {
+    batches.holds_back(result.blocker, access, age)
+  }
+
+  // If no batch clashes with the request, then none clashes with the sectors that it looked ahead
+  // to.
+  claim if result.blocker == no_batch
+      and batches.are_clear(access.operation, access.start, access.end) {
+    batches.are_clear(access.operation, access.start, result.end)
+  }
+
   var search = Search { end, steps: rows_under(access) }
   @search_among(:write, access, age, edit search, batches)
   if access.operation is :write and search.blocker == no_batch {
@@ -194,24 +221,43 @@ inline fn Grid.search_among(
   edit search: Search,
   batches: Batches,
 ) {
+  spec query = Query { access, age, batches }
+  proved require @indexes(batches)
+  proved require search.blocker == no_batch and access.start < access.end <= search.end
+  claim access.end <= search.end <= old search.end and @has_searched(operation, query, search)
+
+  spec end = search.end
+  proof large_batches_in_reach(self, access.start, end)
   for cell in (access.start >> @large_bits) - 1..=(search.end - 1) >> @large_bits {
-    if search.walk(@large[@place(cell, operation)], access, age, batches) { return }
+    invariant access.end <= search.end <= end and search.blocker == no_batch
+    invariant @has_passed_large(operation, cell, query, search.end)
+
+    proof list_is_whole(self, :large(@place_of(cell, operation)), batches.links())
+    if @walk(@large[@place(cell, operation)], access, age, edit search, batches) { return }
   }
 
+  prove @has_passed_large(operation, Int.max_value() + 1, query, search.end)
+  spec end_after_large = search.end
   first = (access.start - max_small + 1) >> fine_bits
   last = (search.end - 1) >> fine_bits
   var wanted = u32(255) <<% (first & 7)
   for row in first >> 3..=last >> 3 {
-    heads = @small[@place(row, operation)]
-    var used = u32(0)
-    for at in 0..row_cells {
-      used |= if heads[at] != no_batch { u32(1) << at } else { 0 }
-    }
+    invariant access.end <= search.end <= end_after_large and search.blocker == no_batch
+    invariant @has_passed_small(operation, row, wanted, query, search.end)
 
-    used &= wanted
+    heads = @small[@place(row, operation)]
+    var used = cells_in_use(heads) & wanted
     if row == last >> 3 { used &= u32(255) >> (7 - (last & 7)) }
     while used != 0 {
-      if search.walk(heads[used.trailing_zeros()], access, age, batches) { return }
+      invariant access.end <= search.end <= end_after_large and search.blocker == no_batch
+      invariant @has_passed_small(operation, row, used, query, search.end)
+
+      proof list_is_whole(
+        self,
+        :small(@place_of(row, operation), used.trailing_zeros()),
+        batches.links(),
+      )
+      if @walk(heads[used.trailing_zeros()], access, age, edit search, batches) { return }
       used &= used - 1
     }
 
@@ -219,26 +265,59 @@ inline fn Grid.search_among(
   }
 }
 
+// Returns a bit for each of a row's lists that isn't empty.
+inline fn cells_in_use(heads: [BatchId; row_cells]) -> u32 {
+  claim result < 256 and every at in 0..row_cells { has_bit(result, at) == (heads[at] != no_batch) }
+
+  var used = u32(0)
+  for at in 0..row_cells {
+    used |= if heads[at] != no_batch { u32(1) << at } else { 0 }
+  }
+
+  used
+}
+
 // Goes through one list, and returns whether it has a blocker.
-inline fn Search.walk(
-  edit self,
+inline fn Grid.walk(
+  self,
   head: BatchId,
   access: Access,
   age: Int,
+  edit search: Search,
   batches: Batches,
 ) -> Bool {
+  spec query = Query { access, age, batches }
+  proved require @indexes(batches) and (head == no_batch or @is_under(head, head))
+  proved require search.blocker == no_batch and access.start < access.end <= search.end
+  claim access.end <= search.end <= old search.end and result == (search.blocker != no_batch)
+  claim if result {
+    @is_under(search.blocker, head) and query.stops_at(search.blocker)
+  } else {
+    every id: BatchId {
+      if @is_under(id, head) { query.can_pass(id, search.end) }
+    }
+  }
+
   var id = head
   while id != no_batch {
+    invariant access.end <= search.end <= old search.end and search.blocker == no_batch
+    invariant id == no_batch or @is_under(id, head)
+    invariant every passed: BatchId {
+      if @is_under(passed, head) and (id == no_batch or @stamp(passed) > @stamp(id)) {
+        query.can_pass(passed, search.end)
+      }
+    }
+
     other = batches.all[id]
     start = if other.end > access.start { other.start } else { Int.max_value() }
     if start >= access.end {
-      @end = min(@end, start)
+      search.end = min(search.end, start)
     } else if not other.is_held or other.age < age {
-      @blocker = id
+      search.blocker = id
       return true
     }
 
-    @steps += 1
+    search.steps += 1
     id = other.next_in_cell
   }
 

@@ -8,3 +8,11 @@ pub type Time = Duration where it >= 0s
 pub data Access { operation: Operation, start: Sector, end: Sector }
 
 pub fn Access.sectors(self) -> Int { @end - @start }
+
+// Whether it has any of the sectors from `start` up to `end`.
+pub spec fn Access.meets(self, start: Int, end: Int) -> Bool { max(@start, start) < min(@end, end) }
+
+// Two requests clash if they overlap and either one writes.
+pub spec fn Access.clashes_with(self, operation: Operation, start: Int, end: Int) -> Bool {
+  @meets(start, end) and (@operation is :write or operation is :write)
+}

@@ -23,6 +23,8 @@ spec fn Register.with_filing(self, id: BatchId, filing: Filing?) -> Register {
 
 spec fn Grid.filing(self, id: BatchId) -> Filing? { @register.filings[id] }
 
+spec fn Grid.stamp(self, id: BatchId) -> Int { @filing(id)?.stamp else 0 }
+
 // What the grid takes a batch to be, or none if it doesn't have that one.
 pub spec fn Grid.entry(self, id: BatchId) -> Access? { @filing(id)?.access }
 
@@ -30,6 +32,8 @@ pub spec fn Grid.cell_sectors(self) -> Int { 1 << @large_bits }
 
 pub spec fn Grid.is_intact(self, links: [Links]) -> Bool {
   opaque
+
+  claim if result { @is_placed() and @is_counted() }
 
   @is_linked(links) and @is_placed() and @is_counted()
 }
@@ -78,6 +82,8 @@ spec fn Grid.first_in(self, list: ListId) -> BatchId {
 
 // Each batch is in the list for where it starts, and is no larger than a cell.
 spec fn Grid.is_placed(self) -> Bool {
+  opaque
+
   every id: BatchId {
     if @filing(id) is some(filing) {
       filing.list == @list_for(filing.access)
@@ -88,6 +94,8 @@ spec fn Grid.is_placed(self) -> Bool {
 }
 
 spec fn Grid.is_counted(self) -> Bool {
+  opaque
+
   every region, writes in @region_writes {
     writes == @register.filings.count(filing => filing?.region == region)
   }
@@ -163,4 +171,137 @@ proof fn empty_grid_is_intact(grid: Grid, links: [Links]) {
   require every list: ListId { grid.first_in(list) == no_batch }
   require every writes in grid.region_writes { writes == 0 }
   claim grid.is_intact(links)
+}
+
+spec data Query { access: Access, age: Int, batches: Batches }
+
+// A search can pass over a batch that's outside the span that it reports as clear, or is a later
+// request that overlaps its own.
+spec fn Query.can_pass(self, id: BatchId, end: Int) -> Bool {
+  @batches.all.get(id) is some(other)
+    and (other.end <= @access.start
+      or other.start >= end
+      or (other.start < @access.end and other.is_held and other.age >= @age))
+}
+
+spec fn Query.stops_at(self, id: BatchId) -> Bool {
+  @batches.access_of(id) is some(other)
+    and other.meets(@access.start, @access.end)
+    and (not @batches.all[id].is_held or @batches.all[id].age < @age)
+}
+
+// Whether a batch is in the list that has this head.
+spec fn Grid.is_under(self, id: BatchId, head: BatchId) -> Bool {
+  @filing(id) is some(filing) and @first_in(filing.list) == head
+}
+
+// Whether a search has passed each large batch that starts before this cell.
+spec fn Grid.has_passed_large(
+  self,
+  operation: Operation,
+  cell: Int,
+  query: Query,
+  end: Int,
+) -> Bool {
+  every id: BatchId {
+    if @entry(id) is some(other)
+        and other.operation == operation
+        and other.end - other.start > max_small {
+      other.start >> @large_bits >= cell or query.can_pass(id, end)
+    }
+  }
+}
+
+// Whether it has passed each small batch that starts before this row, or in it but not in one of
+// the cells that are left.
+spec fn Grid.has_passed_small(
+  self,
+  operation: Operation,
+  row: Int,
+  left: u32,
+  query: Query,
+  end: Int,
+) -> Bool {
+  every id: BatchId {
+    if @entry(id) is some(other)
+        and other.operation == operation
+        and other.end - other.start <= max_small {
+      other.start >> row_bits > row
+        or (other.start >> row_bits == row and has_bit(left, (other.start >> fine_bits) & 7))
+        or query.can_pass(id, end)
+    }
+  }
+}
+
+spec fn Grid.has_searched(self, operation: Operation, query: Query, search: Search) -> Bool {
+  if search.blocker == no_batch {
+    every id: BatchId {
+      if @entry(id)?.operation == operation { query.can_pass(id, search.end) }
+    }
+  } else {
+    @entry(search.blocker)?.operation == operation and query.stops_at(search.blocker)
+  }
+}
+
+// A search has to look one cell back, and no further.
+proof fn cells_in_reach(other: Access, start: Sector, end: Sector, bits: Bits) {
+  require other.end - other.start <= 1 << bits
+  claim if other.end > start { other.start >> bits >= (start >> bits) - 1 }
+  claim if other.start < end { other.start >> bits <= (end - 1) >> bits }
+}
+
+proof fn large_batches_in_reach(grid: Grid, start: Sector, end: Sector) {
+  spec bits = grid.large_bits
+
+  require grid.is_placed()
+
+  claim every id: BatchId {
+    if grid.entry(id) is some(other) {
+      (other.end <= start or other.start >> bits >= (start >> bits) - 1)
+        and (other.start >= end or other.start >> bits <= (end - 1) >> bits)
+    }
+  } by {
+    if grid.entry(id) is some(other) { cells_in_reach(other, start, end, bits) }
+  }
+}
+
+// The batches under a list's head are just those that belong in that list.
+proof fn list_is_whole(grid: Grid, list: ListId, links: [Links]) {
+  spec head = grid.first_in(list)
+
+  require grid.is_intact(links)
+
+  claim head == no_batch or grid.is_under(head, head)
+  claim every id: BatchId {
+    grid.is_under(id, head) == (grid.entry(id) is some(access) and grid.list_for(access) == list)
+  }
+
+  prove grid.is_linked(links) and grid.starts_well(list, links)
+  prove every id: BatchId {
+    if grid.is_under(id, head) { grid.filing(id)?.list == list }
+  } by {
+    if grid.filing(id) is some(filing) {
+      prove grid.has_neighbors(id, links) and grid.starts_well(filing.list, links)
+    }
+  }
+}
+
+// No write that could reach a read starts in a region whose count is 0.
+proof fn region_is_quiet(grid: Grid, start: Sector, region: Int) {
+  spec counter = hash_of(region, grid.hash_shift)
+
+  require grid.is_placed() and grid.is_counted() and 0 <= region < 1 << 46
+  require (((start >> grid.large_bits) - 1) << grid.large_bits) >> region_bits == region
+  require grid.region_writes.get(counter) == 0
+
+  claim every id: BatchId {
+    if grid.entry(id) is some(other) {
+      not other.clashes_with(:read, start, (region + 1) << region_bits)
+    }
+  } by {
+    if grid.entry(id) is some(other) {
+      prove grid.filing(id)?.region != counter
+      cells_in_reach(other, start, start, grid.large_bits)
+    }
+  }
 }
