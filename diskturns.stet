@@ -319,8 +319,7 @@ inline fn Scheduler.accept(edit self, index: Size, access: Access, tag: Int) {
     }
 
     if task.queue.tail_for(access, @stock) is some(tail) {
-      @order.grow(tail, access.end, edit @stock.batches)
-      @stock.batches.append(tail, part)
+      @order.append(tail, access, part, edit @stock.batches)
       return
     }
   }
@@ -329,8 +328,8 @@ inline fn Scheduler.accept(edit self, index: Size, access: Access, tag: Int) {
 }
 
 simd fn Scheduler.add_batch(edit self, index: Size, access: Access, part: Part, verdict: Verdict) {
-  id = @stock.batches.add(u32(index), access, part)
-  if @order.add(id, verdict, edit @stock.batches) { @enqueue(id) }
+  id = @order.add(u32(index), access, part, verdict, edit @stock.batches)
+  if not @stock.batches.all[id].is_held { @enqueue(id) }
 }
 
 // `dispatch` may have to store an awaited read, and has no time to grow a list or remake the grid.
@@ -341,8 +340,7 @@ inline fn can_store_quickly(access: Access, stock: Stock) -> Bool {
 fn Scheduler.store_awaited(edit self) {
   awaited = @awaited.take() else return
   turn = @turn else panic("a read is awaited within a turn")
-  id = @stock.batches.add(u32(turn.task), awaited.access, awaited.part)
-  _ = @order.add(id, :free, edit @stock.batches)
+  id = @order.add(u32(turn.task), awaited.access, awaited.part, :free, edit @stock.batches)
   if edit @running is some(running) { running.batch = id } else { @enqueue(id) }
 }
 
@@ -432,7 +430,7 @@ simd fn Scheduler.continue_turn(edit self) -> Decision {
   turn = @turn else panic("there's a turn to continue")
   room = turn.room(@now, @settings)
   id = @tasks[turn.task].queue.take_from(@head, room, edit @stock) else return @change_turn()
-  :run(@start_command(id, @stock.batches.all[id].access()))
+  :run(@start_batch(id))
 }
 
 // A turn starts with the task's oldest batch, so that a sweep can't leave one behind for ever.
@@ -443,7 +441,7 @@ fn Scheduler.change_turn(edit self) -> Decision {
   index = @rota.advance() else return :idle
   @turn = Turn { task: index, started: @now }
   id = @tasks[index].queue.take_oldest(edit @stock)
-  :run(@start_command(id, @stock.batches.all[id].access()))
+  :run(@start_batch(id))
 }
 
 fn Scheduler.end_turn(edit self) {
@@ -463,6 +461,12 @@ fn Scheduler.end_turn(edit self) {
   @totals = @totals.plus(@tally)
   @tally = Tally {}
   if not task.queue.is_empty() { @rota.join(turn.task, task.mark) }
+}
+
+inline fn Scheduler.start_batch(edit self, id: BatchId) -> Command {
+  require @stock.batches.all[id].is_free()
+
+  @start_command(id, @stock.batches.all[id].access())
 }
 
 inline fn Scheduler.start_command(edit self, batch: BatchId, access: Access) -> Command {

@@ -105,6 +105,17 @@ pub fn Batch.access(self) -> Access { Access { operation: @operation, start: @st
 
 pub fn Batch.sectors(self) -> Int { @end - @start }
 
+// Whether it's in use, and nothing holds it back.
+pub inline fn Batch.is_free(self) -> Bool { @count > 0 and not @is_held }
+
+// Whether these sectors can be merged onto its end.
+pub inline fn Batch.can_take(self, access: Access, max_sectors: Int) -> Bool {
+  @is_free()
+    and @operation == access.operation
+    and @end == access.start
+    and access.end - @start <= max_sectors
+}
+
 pub fn Batches.new() -> Batches { Batches {} }
 
 // Makes a batch of one request.
@@ -113,6 +124,7 @@ pub inline fn Batches.add(edit self, task: u32, access: Access, part: Part) -> B
   Access { operation, start, end } = access
   if @vacant == no_batch { @make_vacant_batch() }
   id = @vacant
+  if @all[id].count > 0 { panic("a vacant batch has no requests") }
   @vacant = @all[id].newer
   @all[id] = Batch { start, end, age: @next_age(), task, first, last: first, count: 1, operation }
   id

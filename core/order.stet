@@ -4,7 +4,7 @@
 // then searches again. That's quick unless many requests crowd into one place, so each request
 // earns a few steps of searching. If those run out, range locks take over for a while. They're
 // slower, but their time stays logarithmic.
-import ./batch { BatchId, Batches, no_batch }
+import ./batch { BatchId, Batches, Part, no_batch }
 import ./grid { Grid }
 import ./locks { Locks }
 import ./request { Access, Operation, Sector }
@@ -44,7 +44,7 @@ pub fn Order.new(max_sectors: Int, edit batches: Batches) -> Order {
   Order { max_sectors, grid: Grid.new(max_sectors, edit batches) }
 }
 
-// Says whether a new request has to wait. Follow this with `add`, or with `grow` if it's free.
+// Says whether a new request has to wait. Follow this with `add`, or with `append` if it's free.
 pub inline fn Order.admit(edit self, access: Access, batches: Batches) -> Verdict {
   edit clear = @clear[Int(access.operation)]
   if access.start < clear.start or access.end > clear.end { return @admit_slowly(access, batches) }
@@ -52,33 +52,59 @@ pub inline fn Order.admit(edit self, access: Access, batches: Batches) -> Verdic
   :free
 }
 
-// Takes in a new request's batch. Returns true if it may run now, or else `release` will report it.
-pub inline fn Order.add(edit self, id: BatchId, verdict: Verdict, edit batches: Batches) -> Bool {
-  if verdict is :ask_locks { return @acquire(id, edit batches) }
-  if @grid.has_room_for(id, batches.all[id].sectors()) {
+// Makes a batch of a new request. If it's held, `release` will report it once it may run.
+pub inline fn Order.add(
+  edit self,
+  task: u32,
+  access: Access,
+  part: Part,
+  verdict: Verdict,
+  edit batches: Batches,
+) -> BatchId {
+  id = batches.add(task, access, part)
+  if verdict is :ask_locks {
+    @acquire(id, edit batches)
+    return id
+  }
+
+  if @grid.has_room_for(id, access.sectors()) {
     @grid.add(id, edit batches)
   } else {
     @grid = Grid.new(@max_sectors, edit batches)
   }
 
-  :behind(blocker) = verdict else return true
-  wait_behind(blocker, id, edit batches)
-  false
+  if verdict is :behind(blocker) { wait_behind(blocker, id, edit batches) }
+  id
 }
 
-// Call this just before a free request is appended to a batch.
-pub inline fn Order.grow(edit self, id: BatchId, end: Sector, edit batches: Batches) {
-  @grid.grow(id, end, edit batches)
+// Adds a free request at the end of a batch.
+pub inline fn Order.append(
+  edit self,
+  id: BatchId,
+  access: Access,
+  part: Part,
+  edit batches: Batches,
+) {
+  require batches.all[id].can_take(access, @max_sectors)
+
+  @grid.grow(id, access.end, edit batches)
+  batches.append(id, part)
 }
 
-// Call this just before two free batches are merged into the lower.
+// Merges two free batches into the lower.
 pub inline fn Order.join(edit self, lower: BatchId, upper: BatchId, edit batches: Batches) {
-  if @locks is not none { return }
-  @grid.remove(upper, edit batches)
-  @grid.grow(lower, batches.all[upper].end, edit batches)
-  if batches.all[upper].line != no_batch {
-    extend_line(lower, batches.all[upper].line, edit batches)
+  require batches.all[upper].is_free()
+  require batches.all[lower].can_take(batches.all[upper].access(), @max_sectors)
+
+  if @locks is none {
+    @grid.remove(upper, edit batches)
+    @grid.grow(lower, batches.all[upper].end, edit batches)
+    if batches.all[upper].line != no_batch {
+      extend_line(lower, batches.all[upper].line, edit batches)
+    }
   }
+
+  batches.join(lower, upper)
 }
 
 // Removes a batch that has completed, and adds each request that may now run to `freed`.
@@ -88,6 +114,8 @@ pub inline fn Order.release(
   edit freed: List<BatchId>,
   edit batches: Batches,
 ) {
+  require batches.all[id].is_free() and freed.is_empty()
+
   if @locks is not none {
     @release_locks(id, edit freed, edit batches)
     return
@@ -157,6 +185,8 @@ inline fn Order.search_again(
   edit freed: List<BatchId>,
   edit batches: Batches,
 ) -> Bool {
+  require batches.all[id].count > 0 and batches.all[id].is_held
+
   access = batches.all[id].access()
   if @steps < grid.rows_under(access) {
     freed.clear()
@@ -189,7 +219,7 @@ inline fn extend_line(blocker: BatchId, line: BatchId, edit batches: Batches) {
   batches.all[last].newer = replace(edit batches.all[line].newer, first)
 }
 
-fn Order.acquire(edit self, id: BatchId, edit batches: Batches) -> Bool {
+fn Order.acquire(edit self, id: BatchId, edit batches: Batches) {
   // This gives the new request the last place in any change to locks.
   batches.all[id].is_held = true
   var freed = List<BatchId>()
@@ -199,8 +229,6 @@ fn Order.acquire(edit self, id: BatchId, edit batches: Batches) -> Bool {
     @change_to_locks(edit freed, batches)
     batches.all[id].is_held = freed.is_empty()
   }
-
-  not batches.all[id].is_held
 }
 
 // The free batches take their locks first, and then the held requests from the oldest on.

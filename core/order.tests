@@ -48,8 +48,8 @@ fn Rig.new(max_sectors: Int = 2_048) -> Rig {
 fn Rig.submit(edit self, operation: Operation, start: Int, sectors: Int) -> ignorable BatchId {
   access = Access { operation, start, end: start + sectors }
   verdict = @order.admit(access, @batches)
-  id = @batches.add(0, access, Part { tag: 0, sectors, submitted: 0s })
-  @model.push(Unfinished { id, access, may_run: @order.add(id, verdict, edit @batches) })
+  id = @order.add(0, access, Part { tag: 0, sectors, submitted: 0s }, verdict, edit @batches)
+  @model.push(Unfinished { id, access, may_run: @batches.all[id].is_free() })
   id
 }
 
@@ -74,7 +74,6 @@ fn Rig.merge_upward(edit self, lower: BatchId) {
   })?.id else return
 
   @order.join(lower, upper, edit @batches)
-  @batches.join(lower, upper)
   for edit each in @model {
     if each.id == upper { each.id = lower }
   }

@@ -65,13 +65,13 @@ pub inline fn Queue.tail_for(self, access: Access, stock: Stock) -> BatchId? {
   tail.batch
 }
 
-// Adds a batch of one request, and merges it with those on each side. `merging` is called with the
-// lower and the upper batch before each merge, after which only the lower is left.
+// Adds a batch of one request, and merges it with those on each side. `merge` is given the lower
+// and the upper batch, and has to leave all of their requests in the lower.
 pub inline fn Queue.add(
   edit self,
   id: BatchId,
   edit stock: Stock,
-  merging: fn(BatchId, BatchId, edit Batches),
+  merge: fn(BatchId, BatchId, edit Batches),
 ) {
   Batch { start, end, operation, .. } = stock.batches.all[id]
   if @is_empty() {
@@ -95,8 +95,7 @@ pub inline fn Queue.add(
       and end - below.key <= stock.max_sectors
       and stock.can_merge(below.item, id) {
     lower = below.item
-    merging(lower, id, edit stock.batches)
-    stock.batches.join(lower, id)
+    merge(lower, id, edit stock.batches)
   } else {
     // A batch goes after any that start at the same sector, so that a sweep meets the oldest first.
     if above?.key == start { at = stock.forest.seek(@tree, start + 1) }
@@ -114,8 +113,8 @@ pub inline fn Queue.add(
   }
 
   if above is some(upper) and upper.key == end and stock.can_merge(lower, upper.item) {
-    merging(lower, upper.item, edit stock.batches)
-    @absorb(lower, upper.item, edit stock)
+    @make_way(lower, upper.item, edit stock)
+    merge(lower, upper.item, edit stock.batches)
   }
 }
 
@@ -127,8 +126,9 @@ inline fn Stock.can_merge(self, lower_id: BatchId, upper_id: BatchId) -> Bool {
     and upper.end - lower.start <= @max_sectors
 }
 
-// Merges the upper batch into the lower, which takes its place in line if that's further forward.
-fn Queue.absorb(edit self, lower: BatchId, upper: BatchId, edit stock: Stock) {
+// Takes out the upper batch of a merge. The lower takes its place in line if that's further
+// forward.
+fn Queue.make_way(edit self, lower: BatchId, upper: BatchId, edit stock: Stock) {
   edit batches = stock.batches
   if batches.all[upper].age < batches.all[lower].age {
     batches.all[lower].age = batches.all[upper].age
@@ -139,7 +139,6 @@ fn Queue.absorb(edit self, lower: BatchId, upper: BatchId, edit stock: Stock) {
 
   @leave(upper, edit batches)
   stock.forest.remove(edit @tree, stock.forest.find(upper))
-  batches.join(lower, upper)
 }
 
 inline fn Queue.link_newest(edit self, id: BatchId, edit batches: Batches) {

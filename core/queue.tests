@@ -34,7 +34,7 @@ fn reading(start: Int, end: Int) -> Access { Access { operation: :read, start, e
 fn Queue.add_all(edit self, requests: [Access], edit stock: Stock) {
   for tag, access in requests {
     id = stock.batches.add(0, access, Part { tag, sectors: access.sectors(), submitted: 0s })
-    @add(id, edit stock, (_, _, edit _) => {})
+    @add(id, edit stock, (lower, upper, edit all) => all.join(lower, upper))
   }
 }
 
