@@ -1,13 +1,13 @@
 // Looks inside the scheduler, for what a driver would only notice later or not at all.
 import random
 import ./core/batch { Batch, checked_batches }
-import ./core/order { checked_waiters, has_locks, outlast_locks, use_up_steps }
+import ./core/order { checked_waiters, is_locking, outlast_locks, use_up_steps }
 import ./core/queue { checked_queue }
 import ./core/rota { tasks_on }
 import ./tests/plain { clash }
 import ./tests/traffic { Event, Scale, Trace, random_trace }
 
-pub fn uses_locks(scheduler: Scheduler) -> Bool { has_locks(scheduler.order) }
+pub fn uses_locks(scheduler: Scheduler) -> Bool { is_locking(scheduler.order) }
 
 // Checks that each of these requests is in exactly one place, and that there are no others. The
 // places are a queue, a line, the locks, the awaited slot and the disk.

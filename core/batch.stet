@@ -57,50 +57,6 @@ pub type Batches {
   vacant_part: PartId = no_part,
 }
 
-// A batch's place in the grid, and what it holds. Proofs look at these apart from the other fields,
-// so that a change to a queue or a line plainly leaves them alone.
-pub spec data Links { previous: BatchId, next: BatchId }
-pub spec data Content { access: Access, count: Int }
-
-pub spec fn Batches.links(self) -> [Links] {
-  @all.map(batch => Links { previous: batch.previous_in_cell, next: batch.next_in_cell })
-}
-
-pub spec fn Batches.contents(self) -> [Content] {
-  @all.map(batch => Content {
-    access: Access { operation: batch.operation, start: batch.start, end: batch.end },
-    count: batch.count,
-  })
-}
-
-// What a batch covers, or none if it's vacant.
-pub spec fn Batches.access_of(self, id: BatchId) -> Access? {
-  content = try @contents().get(id)
-  if content.count > 0 { content.access } else { none }
-}
-
-// Whether no batch would clash with a request for these sectors.
-pub spec fn Batches.are_clear(self, operation: Operation, start: Int, end: Int) -> Bool {
-  every id: BatchId {
-    if @access_of(id) is some(other) { not other.clashes_with(operation, start, end) }
-  }
-}
-
-// Whether a request of this age has to wait for this batch. A free batch must have come first, or
-// it would be waiting itself.
-pub spec fn Batches.holds_back(self, id: BatchId, access: Access, age: Int) -> Bool {
-  @access_of(id) is some(other)
-    and other.clashes_with(access.operation, access.start, access.end)
-    and (not @all[id].is_held or @all[id].age < age)
-}
-
-// The first batch is never used, and no batch in use is empty.
-pub spec fn Batches.are_whole(self) -> Bool {
-  @contents().first()?.count == 0 and every content in @contents() {
-    content.count == 0 or content.access.start < content.access.end
-  }
-}
-
 pub fn Batch.access(self) -> Access { Access { operation: @operation, start: @start, end: @end } }
 
 pub fn Batch.sectors(self) -> Int { @end - @start }
@@ -200,4 +156,93 @@ fn Batches.make_vacant_part(edit self) {
   @vacant_part = u32.of(@parts.size) else panic("fewer than 2^32 requests are unfinished")
   @parts.push(blank_part)
   @next_parts.push(no_part)
+}
+
+// A batch's place in the grid, and what it holds. Proofs look at these apart from the other fields,
+// so that a change to a queue or a line plainly leaves them alone.
+pub spec data Links { previous: BatchId, next: BatchId }
+pub spec data Content { access: Access, count: Int, held_since: Int? }
+
+pub spec fn Batches.links(self) -> [Links] {
+  @all.map(batch => Links { previous: batch.previous_in_cell, next: batch.next_in_cell })
+}
+
+pub spec fn Batches.contents(self) -> [Content?] { @all.map(batch => content_of(batch)) }
+
+pub spec fn content_of(batch: Batch) -> Content? {
+  if batch.count == 0 { return none }
+  Content {
+    access: Access { operation: batch.operation, start: batch.start, end: batch.end },
+    count: batch.count,
+    held_since: if batch.is_held { batch.age } else { none },
+  }
+}
+
+// What a batch holds, or none if it's vacant.
+pub spec fn Batches.content(self, id: BatchId) -> Content? {
+  if id < @contents().size { @contents()[id] } else { none }
+}
+
+pub spec fn Batches.access_of(self, id: BatchId) -> Access? { @content(id)?.access }
+
+pub spec fn Batches.is_held(self, id: BatchId) -> Bool {
+  @content(id) is some(content) and content.held_since is not none
+}
+
+pub spec fn Batches.newest_age(self) -> Int { @ages }
+
+// Whether these differ from the earlier batches only in their queues and lines.
+pub spec fn Batches.are_as(self, before: Batches) -> Bool {
+  @links() == before.links() and @contents() == before.contents() and @ages == before.ages
+}
+
+// The first batch is never used, no batch is empty, and a merged one keeps to the limit.
+pub spec fn Batches.are_whole(self, max_sectors: Int) -> Bool {
+  @contents().size > 0 and @content(no_batch) is none and every id: BatchId {
+    if @content(id) is some(Content { access, count, held_since }) {
+      access.start < access.end
+        and (count == 1 or access.end - access.start <= max_sectors)
+        and (held_since else @ages) <= @ages
+    }
+  }
+}
+
+// Whether no batch would clash with a request for these sectors.
+pub spec fn Batches.are_clear(self, operation: Operation, start: Int, end: Int) -> Bool {
+  every id: BatchId {
+    if @access_of(id) is some(other) { not other.clashes_with(operation, start, end) }
+  }
+}
+
+// Whether a request of this age has to wait for this batch. A free batch must have come first, or
+// it would be waiting itself.
+pub spec fn Batches.holds_back(self, id: BatchId, access: Access, age: Int) -> Bool {
+  @content(id) is some(other)
+    and other.access.clashes_with(access.operation, access.start, access.end)
+    and if other.held_since is some(since) { since < age }
+}
+
+// Whether this is a held request that nothing holds back any more.
+pub spec fn Batches.may_free(self, id: BatchId) -> Bool {
+  @content(id) is some(content)
+    and content.held_since is some(age)
+    and every other: BatchId { not @holds_back(other, content.access, age) }
+}
+
+// Whether these differ from the earlier batches only under one id.
+pub spec fn Batches.has_changed(self, before: Batches, id: BatchId) -> Bool {
+  every other: BatchId { other == id or @content(other) == before.content(other) }
+}
+
+// Whether these are the earlier batches but for merges: the same requests are held, and the same
+// sectors are read and written.
+pub spec fn Batches.are_merged_from(self, before: Batches) -> Bool {
+  @ages == before.ages
+    and (every id: BatchId {
+      if @is_held(id) or before.is_held(id) { @content(id) == before.content(id) }
+    })
+    and every other: Access {
+      @are_clear(other.operation, other.start, other.end)
+        == before.are_clear(other.operation, other.start, other.end)
+    }
 }

@@ -41,7 +41,7 @@ pub data Search { blocker: BatchId = no_batch, end: Sector, steps: Int = 0 }
 
 // Makes a grid of all the batches that there are, with room for any to grow to `max_sectors`.
 pub fn Grid.new(max_sectors: Int, edit batches: Batches) -> Grid {
-  proved require batches.are_whole()
+  proved require batches.are_whole(max_sectors)
   claim result.indexes(batches) and batches.contents() == (old batches).contents()
   claim max_sectors <= result.cell_sectors()
 
@@ -177,8 +177,9 @@ pub fn rows_under(access: Access) -> Int { access.sectors() >> row_bits }
 pub inline fn row_end(access: Access) -> Sector { end_of_cell(access, row_bits) }
 
 inline fn end_of_cell(access: Access, bits: Bits) -> Sector {
-  proved require access.end > 0 and bits < 32
-  claim access.end <= result <= (((access.end - 1) >> bits) + 1) << bits
+  claim if access.end > 0 and bits < 32 {
+    access.end <= result <= (((access.end - 1) >> bits) + 1) << bits
+  }
 
   min((access.end - 1) | ((1 << bits) - 1), Int.max_value() - 1) + 1
 }

@@ -26,7 +26,7 @@ const reads = Int(Operation.read)
 const writes = Int(Operation.write)
 
 pub type Order {
-  max_sectors: Int,
+  pub readonly max_sectors: Int,
   grid: Grid,
   locks: Locks? = none,  // While there are locks, the grid and the lines aren't kept up.
   steps: Int = base_savings,
@@ -41,11 +41,18 @@ pub type Order {
 
 // No merge may make a batch of over `max_sectors`.
 pub fn Order.new(max_sectors: Int, edit batches: Batches) -> Order {
+  proved require batches.are_whole(max_sectors)
+  claim result.is_sound(batches) and not result.has_locks() and result.max_sectors == max_sectors
+  claim batches.contents() == (old batches).contents()
+
   Order { max_sectors, grid: Grid.new(max_sectors, edit batches) }
 }
 
 // Says whether a new request has to wait. Follow this with `add`, or with `append` if it's free.
 pub inline fn Order.admit(edit self, access: Access, batches: Batches) -> Verdict {
+  proved require @is_sound(batches) and access.start < access.end
+  claim @is_sound(batches) and @has_admitted(access, result, batches)
+
   edit clear = @clear[Int(access.operation)]
   if access.start < clear.start or access.end > clear.end { return @admit_slowly(access, batches) }
   if access.operation is :write { clear.start = access.end }
@@ -61,19 +68,31 @@ pub inline fn Order.add(
   verdict: Verdict,
   edit batches: Batches,
 ) -> BatchId {
+  proved require @is_sound(batches) and @has_admitted(access, verdict, batches)
+  claim @is_sound(batches) and batches.has_changed(old batches, result)
+  claim (old batches).content(result) is none and batches.access_of(result) == access
+  claim batches.content(result)?.count == 1
+  claim @has_locks() == (verdict is :ask_locks)
+
+  // It's held just if it has to be, and then as the newest.
+  claim if not @has_locks() { batches.is_held(result) == (verdict is :behind(_)) }
+  claim if batches.content(result)?.held_since is some(age) { age > (old batches).newest_age() }
+
+  spec before = batches.links()
   id = batches.add(task, access, part)
   if verdict is :ask_locks {
     @acquire(id, edit batches)
     return id
   }
 
+  if verdict is :behind(blocker) { wait_behind(blocker, id, edit batches) }
+  proof grid.only_entries_matter(@grid, before, batches.links())
   if @grid.has_room_for(id, access.sectors()) {
     @grid.add(id, edit batches)
   } else {
     @grid = Grid.new(@max_sectors, edit batches)
   }
 
-  if verdict is :behind(blocker) { wait_behind(blocker, id, edit batches) }
   id
 }
 
@@ -86,6 +105,10 @@ pub inline fn Order.append(
   edit batches: Batches,
 ) {
   require batches.all[id].can_take(access, @max_sectors)
+  proved require @is_sound(batches) and @has_admitted(access, :free, batches)
+  proved require part.sectors == access.sectors()
+  claim @is_sound(batches) and batches.has_changed(old batches, id) and not @has_locks()
+  claim not (old batches).is_held(id) and not batches.is_held(id)
 
   @grid.grow(id, access.end, edit batches)
   batches.append(id, part)
@@ -95,6 +118,9 @@ pub inline fn Order.append(
 pub inline fn Order.join(edit self, lower: BatchId, upper: BatchId, edit batches: Batches) {
   require batches.all[upper].is_free()
   require batches.all[lower].can_take(batches.all[upper].access(), @max_sectors)
+  proved require @is_sound(batches)
+  claim @is_sound(batches) and batches.are_merged_from(old batches)
+  claim @has_locks() == (old self).has_locks()
 
   if @locks is none {
     @grid.remove(upper, edit batches)
@@ -115,6 +141,9 @@ pub inline fn Order.release(
   edit batches: Batches,
 ) {
   require batches.all[id].is_free() and freed.is_empty()
+  proved require @is_sound(batches)
+  claim @is_sound(batches) and batches.has_changed(old batches, id) and batches.content(id) is none
+  claim @has_freed(freed, batches) and @max_sectors == old @max_sectors
 
   if @locks is not none {
     @release_locks(id, edit freed, edit batches)
@@ -131,6 +160,9 @@ pub inline fn Order.release(
 inline fn Span.overlaps(self, other: Span) -> Bool { (@start < other.end) & (other.start < @end) }
 
 simd fn Order.admit_slowly(edit self, access: Access, batches: Batches) -> Verdict {
+  proved require @is_sound(batches) and access.start < access.end
+  claim @is_sound(batches) and @has_admitted(access, result, batches)
+
   if @locks is not none { return :ask_locks }
   if access.operation is :read and @grid.end_of_quiet_region(access) is some(end) {
     @clear[reads] = Span { start: access.start, end }
@@ -142,6 +174,9 @@ simd fn Order.admit_slowly(edit self, access: Access, batches: Batches) -> Verdi
 }
 
 inline fn Order.search_for_new(edit self, access: Access, batches: Batches) -> Verdict {
+  proved require @is_sound(batches) and not @has_locks() and access.start < access.end
+  claim @is_sound(batches) and @has_admitted(access, result, batches)
+
   @steps = min(@steps + steps_per_request, base_savings + batches.all.size / 4)
   if @steps < grid.rows_under(access) { return :ask_locks }
 
@@ -170,8 +205,14 @@ simd fn Order.search_for_line(
   edit freed: List<BatchId>,
   edit batches: Batches,
 ) {
+  proved require @is_sound(batches) and not @has_locks() and @has_freed(freed, batches)
+  claim @is_sound(batches) and batches.are_as(old batches) and @has_freed(freed, batches)
+
   var next = batches.all[line].newer
   loop {
+    invariant @is_sound(batches) and not @has_locks() and @has_freed(freed, batches)
+    invariant batches.are_as(old batches)
+
     id = next
     next = batches.all[id].newer
     if not @search_again(id, edit freed, edit batches) or id == line { return }
@@ -186,6 +227,9 @@ inline fn Order.search_again(
   edit batches: Batches,
 ) -> Bool {
   require batches.all[id].count > 0 and batches.all[id].is_held
+  proved require @is_sound(batches) and not @has_locks() and @has_freed(freed, batches)
+  claim @is_sound(batches) and batches.are_as(old batches) and @has_freed(freed, batches)
+  claim result != @has_locks()
 
   access = batches.all[id].access()
   if @steps < grid.rows_under(access) {
@@ -213,6 +257,8 @@ inline fn wait_behind(blocker: BatchId, id: BatchId, edit batches: Batches) {
 
 // A line is a ring, and is known by its last request, so joining two is one swap.
 inline fn extend_line(blocker: BatchId, line: BatchId, edit batches: Batches) {
+  claim batches.are_as(old batches)
+
   last = replace(edit batches.all[blocker].line, line)
   if last == no_batch { return }
   first = batches.all[last].newer
@@ -233,6 +279,8 @@ fn Order.acquire(edit self, id: BatchId, edit batches: Batches) {
 
 // The free batches take their locks first, and then the held requests from the oldest on.
 fn Order.change_to_locks(edit self, edit freed: List<BatchId>, batches: Batches) {
+  claim @has_locks() and @clear == [nowhere; 2]
+
   var locks = Locks.new(), held = List<BatchId>()
   for id, batch in batches.all {
     if batch.count == 0 { continue }
@@ -250,6 +298,10 @@ fn Order.change_to_locks(edit self, edit freed: List<BatchId>, batches: Batches)
 }
 
 fn Order.release_locks(edit self, id: BatchId, edit freed: List<BatchId>, edit batches: Batches) {
+  proved require @is_sound(batches) and @has_locks() and freed.is_empty()
+  claim @is_sound(batches) and batches.has_changed(old batches, id) and batches.content(id) is none
+  claim @has_freed(freed, batches) and @max_sectors == old @max_sectors
+
   access = batches.all[id].access()
   batches.remove(id)
   @commands_with_locks += 1
@@ -261,11 +313,53 @@ fn Order.release_locks(edit self, id: BatchId, edit freed: List<BatchId>, edit b
 }
 
 fn Order.change_to_grid(edit self, edit freed: List<BatchId>, edit batches: Batches) {
+  proved require batches.are_whole(@max_sectors) and freed.is_empty()
+  claim @is_sound(batches) and batches.contents() == (old batches).contents()
+  claim @has_freed(freed, batches) and @max_sectors == old @max_sectors
+
+  for edit batch in batches.all { batch.line = no_batch }
+  prove batches.are_as(old batches)
   self = Order.new(@max_sectors, edit batches)
   @steps = steps_per_request * batches.all.size
-  for edit batch in batches.all { batch.line = no_batch }
   for id in 1..batches.all.size {
+    invariant @is_sound(batches) and not @has_locks() and @has_freed(freed, batches)
+    invariant batches.contents() == (old batches).contents()
+
     is_held = batches.all[id].count > 0 and batches.all[id].is_held
     if is_held and not @search_again(u32(id), edit freed, edit batches) { return }
   }
+}
+
+pub spec fn Order.has_locks(self) -> Bool { @locks is not none }
+
+// Unless there are locks, the grid has just the batches that there are, and the clear spans are
+// clear.
+pub spec fn Order.is_sound(self, batches: Batches) -> Bool {
+  batches.are_whole(@max_sectors)
+    and if @has_locks() {
+      @clear == [nowhere; 2]
+    } else {
+      @grid.indexes(batches)
+        and @max_sectors <= @grid.cell_sectors()
+        and batches.are_clear(:read, @clear[reads].start, @clear[reads].end)
+        and batches.are_clear(:write, @clear[writes].start, @clear[writes].end)
+        and max(@clear[reads].start, @clear[writes].start)
+          >= min(@clear[reads].end, @clear[writes].end)
+    }
+}
+
+// A request is free just if nothing clashes with it, and taking it in won't spoil a clear span.
+pub spec fn Order.has_admitted(self, access: Access, verdict: Verdict, batches: Batches) -> Bool {
+  access.start < access.end
+    and if verdict is not :ask_locks {
+      not @has_locks()
+        and (verdict is :free) == batches.are_clear(access.operation, access.start, access.end)
+        and not access.clashes_with(:read, @clear[reads].start, @clear[reads].end)
+        and not access.clashes_with(:write, @clear[writes].start, @clear[writes].end)
+    }
+}
+
+// Unless there are locks, no request is freed while anything holds it back.
+pub spec fn Order.has_freed(self, freed: [BatchId], batches: Batches) -> Bool {
+  @has_locks() or every id in freed { batches.may_free(id) }
 }

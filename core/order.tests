@@ -28,7 +28,7 @@ pub fn checked_waiters(order: Order, batches: Batches) -> List<BatchId> {
   waiters
 }
 
-pub fn has_locks(order: Order) -> Bool { order.locks is not none }
+pub fn is_locking(order: Order) -> Bool { order.locks is not none }
 
 // These bring on the change to locks at the next search, and the change back at the next release.
 pub fn use_up_steps(edit order: Order) { order.steps = -steps_per_request - 1 }
