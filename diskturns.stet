@@ -7,7 +7,9 @@
 
 pub module
 
-import ./core/batch { BatchId, Part, no_batch }
+part proofs/scheduler
+
+import ./core/batch { BatchId, Content, Part, no_batch }
 import ./core/history { History }
 import ./core/order { Order, Verdict }
 import ./core/queue { Queue, Stock }
@@ -121,7 +123,19 @@ pub type Scheduler {
   claim if @turn is some(turn) and @running is some(running) {
     running.command.task.index == turn.task
   }
-  claim if @awaited is some(awaited) { awaited.part.sectors == awaited.access.sectors() }
+  claim if @waiting is some(waiting) { @turn?.task == waiting.task and @running is none }
+  claim if @awaited is not none { @turn is some(turn) and @tasks[turn.task].unfinished > 0 }
+  claim if @awaited is not none and @running is some(running) { @runs_whole(running.command) }
+  claim @order.is_sound(@stock.batches)
+  claim @order.max_sectors == @stock.max_sectors <= @settings.budget
+  claim if @awaited is some(awaited) {
+    @order.has_admitted(awaited.access, :free, @stock.batches)
+      and awaited.part.sectors == awaited.access.sectors()
+  }
+
+  // Only `complete` lets a held request go, and only it and `submit` change what's unfinished.
+  claim every pub method except [complete] { @stock.batches.keeps_held(old @stock.batches) }
+  claim every pub method except [submit, complete] { @covers_as(old self) }
 
   // Only starting a command or ending a turn changes what a turn or a task has to pay.
   claim every pub method except [add_task, remove_task, dispatch] { @keeps_accounts(old self) }
@@ -189,6 +203,11 @@ pub fn Scheduler.remove_task(edit self, now: Duration, task: TaskId) -> ignorabl
 pub inline fn Scheduler.submit(edit self, now: Duration, request: Request) fails Refusal {
   claim if fails { identical(self, old self) }
 
+  // Unless the locks decide, a request is held just if it clashes with one that's unfinished.
+  claim if succeeds {
+    @has_accepted(old self, request.operation, request.sector, request.sector + request.sectors)
+  }
+
   // A read goes into its own task's history, and nothing else goes into any.
   claim every index, task in old @tasks {
     reads = @tasks[index].history.past.reads
@@ -226,6 +245,9 @@ pub fn Scheduler.dispatch(edit self, now: Duration) -> Decision fails Refusal {
     @running?.command == command
       and (@has_continued(old self, command, now) or @has_changed_turn(old self, command, now))
   }
+
+  // What runs isn't held, and if it's larger than the budget, then it's a single request.
+  claim if succeeds and result is :run(command) { @runs_whole(command) }
 
   claim if succeeds and result is :idle { @turn is none and @has_billed(old self, now) }
   claim if succeeds and result is :wait(_) | :busy { @keeps_accounts(old self) }
@@ -275,6 +297,9 @@ pub fn Scheduler.complete(edit self, now: Duration, command: Command) -> List<Co
   claim succeeds == (old @running?.command == command and now >= old @now)
   claim if succeeds { @running is none and @turn?.task == command.task.index }
   claim if succeeds { @turn?.finished?.at == now }
+
+  // Unless the locks decide, a request is only let go once nothing earlier clashes with it.
+  claim if succeeds { @has_released(old self, command) }
   claim if fails { identical(self, old self) }
 
   running = @running else fail :not_running
@@ -306,6 +331,18 @@ fn Scheduler.advance_to(edit self, now: Duration) fails Refusal {
 }
 
 inline fn Scheduler.accept(edit self, index: Size, access: Access, tag: Int) {
+  proved require @awaited is none and access.start < access.end
+  claim @has_accepted(old self, access.operation, access.start, access.end)
+  claim @stock.batches.keeps_held(old @stock.batches) and @keeps_accounts(old self)
+  claim every other, task in old @tasks {
+    past = @tasks[other].history.past
+    if other == index and access.operation is :read {
+      past.reads == task.history.past.reads + [access]
+    } else {
+      past == task.history.past
+    }
+  }
+
   edit task = @tasks[index]
   task.unfinished += 1
   if access.operation is :read { task.history.note_read(@now, access, @drive, @settings) }
@@ -328,6 +365,10 @@ inline fn Scheduler.accept(edit self, index: Size, access: Access, tag: Int) {
 }
 
 simd fn Scheduler.add_batch(edit self, index: Size, access: Access, part: Part, verdict: Verdict) {
+  proved require @awaited is none and @order.has_admitted(access, verdict, @stock.batches)
+  claim @has_accepted(old self, access.operation, access.start, access.end)
+    and @stock.batches.keeps_held(old @stock.batches)
+
   id = @order.add(u32(index), access, part, verdict, edit @stock.batches)
   if not @stock.batches.all[id].is_held { @enqueue(id) }
 }
@@ -338,6 +379,9 @@ inline fn can_store_quickly(access: Access, stock: Stock) -> Bool {
 }
 
 fn Scheduler.store_awaited(edit self) {
+  claim @keeps_accounts(old self) and @keeps_pasts(old self)
+  claim @awaited is none and @covers_as(old self) and @holds_as(old self)
+
   awaited = @awaited.take() else return
   turn = @turn else panic("a read is awaited within a turn")
   id = @order.add(u32(turn.task), awaited.access, awaited.part, :free, edit @stock.batches)
@@ -350,6 +394,9 @@ fn Scheduler.complete_batch(
   command: Command,
   started: Time,
 ) -> List<Completion> {
+  require @stock.batches.all[id].access() == access_for_command(command)
+  proved require @awaited is none
+
   @note_finished(@stock.batches.all[id].access(), @stock.batches.all[id].count, started)
   completions =
     @stock.batches.map(id, (sector, part) => completion(command, sector, part, @now, edit @tally))
@@ -359,6 +406,8 @@ fn Scheduler.complete_batch(
 }
 
 inline fn Scheduler.note_finished(edit self, access: Access, requests: Int, started: Time) {
+  proved require @awaited is none
+
   edit turn = @turn else panic("a command runs within a turn")
   turn.finished = Finished { access, at: @now }
   @tally.add_command(requests, access.sectors(), @now.micros() - started.micros())
@@ -379,6 +428,14 @@ inline fn completion(
   Completion { request: request_in(command, sector, part), delay }
 }
 
+inline fn access_for_command(command: Command) -> Access {
+  Access {
+    operation: command.operation,
+    start: command.sector,
+    end: command.sector + command.sectors,
+  }
+}
+
 fn request_in(command: Command, sector: Int, part: Part) -> Request {
   Request {
     task: command.task,
@@ -391,8 +448,13 @@ fn request_in(command: Command, sector: Int, part: Part) -> Request {
 
 // Requests that were freed together join their queues in the order that they were submitted.
 simd fn Scheduler.enqueue_freed(edit self) {
+  proved require @awaited is none
+  claim @covers_as(old self) and @has_freed_only(old self, old @freed)
+
   @freed.sort_with((a, b) => @stock.batches.all[a].age < @stock.batches.all[b].age)
   for at in 0..@freed.size {
+    invariant @covers_as(old self) and @has_freed_only(old self, old @freed)
+
     @stock.batches.all[@freed[at]].age = @stock.batches.next_age()
     @stock.batches.all[@freed[at]].is_held = false
     @enqueue(@freed[at])
@@ -403,6 +465,19 @@ simd fn Scheduler.enqueue_freed(edit self) {
 
 // Passes a request that nothing holds back to its task's queue.
 inline fn Scheduler.enqueue(edit self, id: BatchId) {
+  proved require @awaited is none
+  claim @stock.batches.are_merged_from(old @stock.batches)
+  claim @order.has_locks() == (old @order).has_locks()
+
+  // A task that had nothing queued joins the rota at its mark, unless it's having its turn.
+  claim old @stock.batches.all.get(id)?.task is some(index)
+    and old @tasks.get(index) is some(task)
+    and if task.queue.is_empty() and @turn?.task != index {
+      @rota.has_added(old @rota, index, task.mark)
+    } else {
+      identical(@rota, old @rota)
+    }
+
   index = Int(@stock.batches.all[id].task)
   edit task = @tasks[index]
   if task.queue.is_empty() and @turn?.task != index { @rota.join(index, task.mark) }
@@ -425,7 +500,7 @@ inline fn Scheduler.stop_waiting(edit self) -> Bool {
 // The turn's task has unfinished requests. If they're all held behind other tasks', waiting would
 // only hold those up.
 simd fn Scheduler.continue_turn(edit self) -> Decision {
-  proved require @running is none
+  proved require @running is none and @waiting is none and @awaited is none
 
   turn = @turn else panic("there's a turn to continue")
   room = turn.room(@now, @settings)
@@ -435,7 +510,16 @@ simd fn Scheduler.continue_turn(edit self) -> Decision {
 
 // A turn starts with the task's oldest batch, so that a sweep can't leave one behind for ever.
 fn Scheduler.change_turn(edit self) -> Decision {
-  proved require @running is none
+  proved require @running is none and @waiting is none and @awaited is none
+  claim @stock.batches.are_as(old @stock.batches) and @keeps_pasts(old self) and @awaited is none
+  claim @turn?.finished is none
+  claim if result is :run(command) {
+    @running?.command == command
+      and @runs_whole(command)
+      and @has_changed_turn(old self, command, @now)
+  } else {
+    result is :idle and @turn is none and @has_billed(old self, @now)
+  }
 
   @end_turn()
   index = @rota.advance() else return :idle
@@ -445,6 +529,7 @@ fn Scheduler.change_turn(edit self) -> Decision {
 }
 
 fn Scheduler.end_turn(edit self) {
+  proved require @waiting is none and @awaited is none
   claim @turn is none and @has_billed(old self, @now)
 
   // A task that has more to do goes back on the rota at its new mark.
@@ -465,11 +550,14 @@ fn Scheduler.end_turn(edit self) {
 
 inline fn Scheduler.start_batch(edit self, id: BatchId) -> Command {
   require @stock.batches.all[id].is_free()
+  proved require @waiting is none and @awaited is none
 
   @start_command(id, @stock.batches.all[id].access())
 }
 
 inline fn Scheduler.start_command(edit self, batch: BatchId, access: Access) -> Command {
+  proved require @waiting is none and if @awaited is some(awaited) { awaited.access == access }
+
   edit turn = @turn else panic("a command runs within a turn")
   edit task = @tasks[turn.task]
 
@@ -493,89 +581,4 @@ inline fn Scheduler.start_command(edit self, batch: BatchId, access: Access) -> 
   @commands += 1
   @running = Running { command, batch, started: @now }
   command
-}
-
-spec fn Scheduler.may_wait(self, now: Duration, until: Duration) -> Bool {
-  @turn is some(turn)
-    and turn.task < @tasks.size
-    and @tasks[turn.task].history.past.is_sequential()
-    and turn.finished is some(last)
-    and now < until <= last.at + @settings.max_wait
-}
-
-spec fn Scheduler.keeps_pasts(self, before: Scheduler) -> Bool {
-  every index, task in before.tasks { @tasks.get(index)?.history.past == task.history.past }
-}
-
-spec fn Scheduler.keeps_accounts(self, before: Scheduler) -> Bool {
-  @turn?.task == before.turn?.task
-    and @turn?.started == before.turn?.started
-    and @turn?.sectors == before.turn?.sectors
-    and @turn?.seeks == before.turn?.seeks
-    and @head == before.head
-    and @keeps_marks(before)
-    and every index, task in before.tasks { @tasks[index].position == task.position }
-}
-
-spec fn Scheduler.keeps_marks(self, before: Scheduler) -> Bool {
-  @tasks.size == before.tasks.size
-    and @rota.current == before.rota.current
-    and every index, task in before.tasks {
-      @tasks[index].mark == task.mark and @tasks[index].totals.charged == task.totals.charged
-    }
-}
-
-// The turn's task is charged its price, which also puts its mark that far ahead of the rota's.
-// Nobody else is charged.
-spec fn Scheduler.has_billed(self, before: Scheduler, now: Duration) -> Bool {
-  @tasks.size == before.tasks.size and every index, task in before.tasks {
-    after = @tasks[index]
-    if before.turn is some(turn) and turn.task == index {
-      price = turn.price(now, @drive, @settings)
-      after.totals.charged == task.totals.charged + price
-        and after.mark == before.rota.current + price
-    } else {
-      after.totals.charged == task.totals.charged and after.mark == task.mark
-    }
-  }
-}
-
-spec fn Scheduler.has_continued(self, before: Scheduler, command: Command, now: Duration) -> Bool {
-  before.turn is some(turn)
-    and (if command.sectors > 0 {
-      turn.sectors + command.sectors <= @settings.budget
-        and now < turn.started + @settings.turn_limit
-    })
-    and @keeps_marks(before)
-    and @has_counted(before, turn, command)
-}
-
-spec fn Scheduler.has_changed_turn(
-  self,
-  before: Scheduler,
-  command: Command,
-  now: Duration,
-) -> Bool {
-  now >= 0s
-    and @has_billed(before, now)
-    and @has_counted(before, Turn { task: command.task.index, started: now }, command)
-}
-
-// The command's sectors are added to this turn, and so is a seek unless the command follows on from
-// the head or from its task's last command, or is its task's first.
-spec fn Scheduler.has_counted(self, before: Scheduler, turn: Turn, command: Command) -> Bool {
-  after = @turn else return false
-  position = before.tasks.get(turn.task)?.position else command.sector
-  follows_on = 0 <= command.sector - before.head <= @settings.max_gap
-    or 0 <= command.sector - position <= @settings.max_gap
-
-  command.task.index == turn.task
-    and after.task == turn.task
-    and after.started == turn.started
-    and after.sectors == turn.sectors + command.sectors
-    and after.seeks == turn.seeks + (if follows_on { 0 } else { 1 })
-    and @head == command.sector + command.sectors
-    and every index, task in before.tasks {
-      @tasks.get(index)?.position == if index == turn.task { @head } else { task.position }
-    }
 }

@@ -234,15 +234,17 @@ pub spec fn Batches.has_changed(self, before: Batches, id: BatchId) -> Bool {
   every other: BatchId { other == id or @content(other) == before.content(other) }
 }
 
+pub spec fn Batches.keeps_held(self, before: Batches) -> Bool {
+  every id: BatchId {
+    if before.is_held(id) { @content(id) == before.content(id) }
+  }
+}
+
 // Whether these are the earlier batches but for merges: the same requests are held, and the same
 // sectors are read and written.
 pub spec fn Batches.are_merged_from(self, before: Batches) -> Bool {
-  @ages == before.ages
-    and (every id: BatchId {
-      if @is_held(id) or before.is_held(id) { @content(id) == before.content(id) }
-    })
-    and every other: Access {
-      @are_clear(other.operation, other.start, other.end)
-        == before.are_clear(other.operation, other.start, other.end)
-    }
+  @ages == before.ages and @keeps_held(before) and before.keeps_held(self) and every other: Access {
+    @are_clear(other.operation, other.start, other.end)
+      == before.are_clear(other.operation, other.start, other.end)
+  }
 }

@@ -249,6 +249,7 @@ inline fn Grid.search_among(
     heads = @small[@place(row, operation)]
     var used = cells_in_use(heads) & wanted
     if row == last >> 3 { used &= u32(255) >> (7 - (last & 7)) }
+    proof cells_can_be_left_out(self, operation, row, wanted, used, query, search.end)
     while used != 0 {
       invariant access.end <= search.end <= end_after_large and search.blocker == no_batch
       invariant @has_passed_small(operation, row, used, query, search.end)

@@ -109,6 +109,10 @@ pub inline fn Order.append(
   proved require part.sectors == access.sectors()
   claim @is_sound(batches) and batches.has_changed(old batches, id) and not @has_locks()
   claim not (old batches).is_held(id) and not batches.is_held(id)
+  claim (old batches).access_of(id) is some(lower)
+    and lower.operation == access.operation
+    and lower.end == access.start
+    and batches.access_of(id) == Access { ..access, start: lower.start }
 
   @grid.grow(id, access.end, edit batches)
   batches.append(id, part)
@@ -335,6 +339,10 @@ pub spec fn Order.has_locks(self) -> Bool { @locks is not none }
 // Unless there are locks, the grid has just the batches that there are, and the clear spans are
 // clear.
 pub spec fn Order.is_sound(self, batches: Batches) -> Bool {
+  opaque
+
+  claim if result { batches.are_whole(@max_sectors) }
+
   batches.are_whole(@max_sectors)
     and if @has_locks() {
       @clear == [nowhere; 2]

@@ -30,6 +30,7 @@ pub fn Queue.is_empty(self) -> Bool { @oldest == no_batch }
 
 pub fn Queue.take_oldest(edit self, edit stock: Stock) -> BatchId {
   require not @is_empty()
+  claim stock.batches.are_as(old stock.batches)
 
   id = @oldest
   if not @tree.is_empty() { stock.forest.remove(edit @tree, stock.forest.find(id)) }
@@ -40,6 +41,11 @@ pub fn Queue.take_oldest(edit self, edit stock: Stock) -> BatchId {
 // Takes the next batch of an upward sweep that has reached this sector, and wraps around. Returns
 // none if there isn't one, or it has more sectors than there's room for.
 pub inline fn Queue.take_from(edit self, sector: Int, room: Int, edit stock: Stock) -> BatchId? {
+  claim stock.batches.are_as(old stock.batches)
+  claim if result is some(id) {
+    stock.batches.all.get(id) is some(batch) and batch.end - batch.start <= room
+  }
+
   var id = @oldest
   if @tree.is_empty() {
     if id == no_batch or stock.batches.all[id].sectors() > room { return none }
@@ -129,6 +135,9 @@ inline fn Stock.can_merge(self, lower_id: BatchId, upper_id: BatchId) -> Bool {
 // Takes out the upper batch of a merge. The lower takes its place in line if that's further
 // forward.
 fn Queue.make_way(edit self, lower: BatchId, upper: BatchId, edit stock: Stock) {
+  require stock.batches.all[lower].is_free()
+  claim stock.batches.are_as(old stock.batches)
+
   edit batches = stock.batches
   if batches.all[upper].age < batches.all[lower].age {
     batches.all[lower].age = batches.all[upper].age
@@ -158,6 +167,8 @@ inline fn Queue.unlink(edit self, id: BatchId, edit batches: Batches) {
 
 // Makes two batches neighbors by age. `no_batch` stands for that end of the line.
 inline fn Queue.link(edit self, older: BatchId, newer: BatchId, edit batches: Batches) {
+  claim batches.are_as(old batches)
+
   batches.all[older].newer = newer
   batches.all[newer].older = older
   @oldest = if older == no_batch { newer } else { @oldest }

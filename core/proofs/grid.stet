@@ -305,3 +305,32 @@ proof fn region_is_quiet(grid: Grid, start: Sector, region: Int) {
     }
   }
 }
+
+// A search can leave out the cells of a row that are empty, or that start after its end.
+proof fn cells_can_be_left_out(
+  grid: Grid,
+  operation: Operation,
+  row: Int,
+  wanted: u32,
+  used: u32,
+  query: Query,
+  end: Int,
+) {
+  require grid.indexes(query.batches) and grid.has_passed_small(operation, row, wanted, query, end)
+  require Int.min_value() <= row <= Int.max_value()
+  require every cell in 0..row_cells {
+    is_empty = grid.first_in(:small(grid.place_of(row, operation), cell)) == no_batch
+    is_empty
+      or (8 * row + cell) << fine_bits >= end
+      or not has_bit(wanted, cell)
+      or has_bit(used, cell)
+  }
+
+  claim grid.has_passed_small(operation, row, used, query, end)
+
+  prove every id: BatchId {
+    if grid.entry(id) is some(access) { grid.first_in(grid.list_for(access)) != no_batch }
+  } by {
+    prove grid.is_linked(query.batches.links()) and grid.has_neighbors(id, query.batches.links())
+  }
+}

@@ -1,0 +1,179 @@
+// The terms that the scheduler's claims use. Those that compare two schedulers are about one call.
+part of diskturns
+
+spec fn Scheduler.may_wait(self, now: Duration, until: Duration) -> Bool {
+  @turn is some(turn)
+    and turn.task < @tasks.size
+    and @tasks[turn.task].history.past.is_sequential()
+    and turn.finished is some(last)
+    and now < until <= last.at + @settings.max_wait
+}
+
+spec fn Scheduler.keeps_pasts(self, before: Scheduler) -> Bool {
+  every index, task in before.tasks { @tasks.get(index)?.history.past == task.history.past }
+}
+
+spec fn Scheduler.keeps_accounts(self, before: Scheduler) -> Bool {
+  @turn?.task == before.turn?.task
+    and @turn?.started == before.turn?.started
+    and @turn?.sectors == before.turn?.sectors
+    and @turn?.seeks == before.turn?.seeks
+    and @head == before.head
+    and @keeps_marks(before)
+    and every index, task in before.tasks { @tasks[index].position == task.position }
+}
+
+spec fn Scheduler.keeps_marks(self, before: Scheduler) -> Bool {
+  @tasks.size == before.tasks.size
+    and @rota.current == before.rota.current
+    and every index, task in before.tasks {
+      @tasks[index].mark == task.mark and @tasks[index].totals.charged == task.totals.charged
+    }
+}
+
+// The turn's task is charged its price, which also puts its mark that far ahead of the rota's.
+// Nobody else is charged.
+spec fn Scheduler.has_billed(self, before: Scheduler, now: Duration) -> Bool {
+  @tasks.size == before.tasks.size and every index, task in before.tasks {
+    after = @tasks[index]
+    if before.turn is some(turn) and turn.task == index {
+      price = turn.price(now, @drive, @settings)
+      after.totals.charged == task.totals.charged + price
+        and after.mark == before.rota.current + price
+    } else {
+      after.totals.charged == task.totals.charged and after.mark == task.mark
+    }
+  }
+}
+
+spec fn Scheduler.has_continued(self, before: Scheduler, command: Command, now: Duration) -> Bool {
+  before.turn is some(turn)
+    and turn.sectors + command.sectors <= @settings.budget
+    and now < turn.started + @settings.turn_limit
+    and @keeps_marks(before)
+    and @has_counted(before, turn, command)
+}
+
+spec fn Scheduler.has_changed_turn(
+  self,
+  before: Scheduler,
+  command: Command,
+  now: Duration,
+) -> Bool {
+  now >= 0s
+    and @has_billed(before, now)
+    and @has_counted(before, Turn { task: command.task.index, started: now }, command)
+}
+
+// The command's sectors are added to this turn, and so is a seek unless the command follows on from
+// the head or from its task's last command, or is its task's first.
+spec fn Scheduler.has_counted(self, before: Scheduler, turn: Turn, command: Command) -> Bool {
+  after = @turn else return false
+  position = before.tasks.get(turn.task)?.position else command.sector
+  follows_on = 0 <= command.sector - before.head <= @settings.max_gap
+    or 0 <= command.sector - position <= @settings.max_gap
+
+  command.task.index == turn.task
+    and after.task == turn.task
+    and after.started == turn.started
+    and after.sectors == turn.sectors + command.sectors
+    and after.seeks == turn.seeks + (if follows_on { 0 } else { 1 })
+    and @head == command.sector + command.sectors
+    and every index, task in before.tasks {
+      @tasks.get(index)?.position == if index == turn.task { @head } else { task.position }
+    }
+}
+
+// Whether no unfinished request would clash with one for these sectors.
+spec fn Scheduler.is_clear(self, operation: Operation, start: Int, end: Int) -> Bool {
+  @stock.batches.are_clear(operation, start, end)
+    and if @awaited is some(awaited) { not awaited.access.clashes_with(operation, start, end) }
+}
+
+// Whether the unfinished requests read and write the same sectors as they did.
+spec fn Scheduler.covers_as(self, before: Scheduler) -> Bool {
+  every other: Access {
+    Access { operation, start, end } = other
+    @is_clear(operation, start, end) == before.is_clear(operation, start, end)
+  }
+}
+
+spec fn Scheduler.holds_as(self, before: Scheduler) -> Bool {
+  @stock.batches.keeps_held(before.stock.batches)
+    and before.stock.batches.keeps_held(@stock.batches)
+    and @stock.batches.newest_age() >= before.stock.batches.newest_age()
+}
+
+spec fn Scheduler.has_freed_only(self, before: Scheduler, freed: [BatchId]) -> Bool {
+  @order.has_locks() == before.order.has_locks() and every id: BatchId {
+    if before.stock.batches.is_held(id) and not freed.has(id) {
+      @stock.batches.content(id) == before.stock.batches.content(id)
+    }
+  }
+}
+
+// The request's sectors are now taken. Unless there are locks, it's held if any of them clashed, as
+// the newest of the held requests.
+spec fn Scheduler.has_accepted(
+  self,
+  before: Scheduler,
+  operation: Operation,
+  start: Int,
+  end: Int,
+) -> Bool {
+  (now, then) = (@stock.batches, before.stock.batches)
+  is_taken = every other: Access {
+    @is_clear(other.operation, other.start, other.end)
+      == (before.is_clear(other.operation, other.start, other.end)
+        and not other.clashes_with(operation, start, end))
+  }
+
+  is_held = any id: BatchId {
+    now.content(id) is some(Content { access, held_since: some(age), .. })
+      and access.operation == operation
+      and access.start == start
+      and access.end == end
+      and age > then.newest_age()
+  }
+
+  keeps_order = if before.is_clear(operation, start, end) { then.keeps_held(now) } else { is_held }
+  is_taken and (@order.has_locks() or keeps_order)
+}
+
+// Only the command's sectors are given up. Unless there are locks, a held request stays as it was
+// while any other batch holds it back.
+spec fn Scheduler.has_released(self, before: Scheduler, command: Command) -> Bool {
+  (now, then) = (@stock.batches, before.stock.batches)
+  keeps_others = every other: Access {
+    if @is_clear(other.operation, other.start, other.end) {
+      before.is_clear(other.operation, other.start, other.end)
+        or other.clashes_with(command.operation, command.sector, command.sector + command.sectors)
+    }
+  }
+
+  keeps_order = every id: BatchId, other: BatchId {
+    if then.content(id) is some(Content { access, held_since: some(age), .. })
+        and other != before.running?.batch
+        and then.holds_back(other, access, age) {
+      now.content(id) == then.content(id)
+    }
+  }
+
+  keeps_others and (@order.has_locks() or keeps_order)
+}
+
+// Whether the command is the awaited read, or all of a free batch that keeps to the budget unless
+// it has just one request.
+spec fn Scheduler.runs_whole(self, command: Command) -> Bool {
+  running = @running else return false
+  if @awaited is some(awaited) { return is_for(command, awaited.access) }
+  @stock.batches.content(running.batch) is some(Content { access, count, held_since: none })
+    and is_for(command, access)
+    and (count == 1 or command.sectors <= @settings.budget)
+}
+
+spec fn is_for(command: Command, access: Access) -> Bool {
+  command.operation == access.operation
+    and command.sector == access.start
+    and command.sectors == access.end - access.start
+}
