@@ -9,7 +9,7 @@ pub module
 
 part proofs/scheduler
 
-import ./core/batch { BatchId, Content, Part, no_batch }
+import ./core/batch { BatchId, Content, Part, Stored, no_batch, stored }
 import ./core/history { History }
 import ./core/order { Order, Verdict }
 import ./core/queue { Queue, Stock }
@@ -135,7 +135,9 @@ pub type Scheduler {
 
   // Only `complete` lets a held request go, and only it and `submit` change what's unfinished.
   claim every pub method except [complete] { @stock.batches.keeps_held(old @stock.batches) }
-  claim every pub method except [submit, complete] { @covers_as(old self) }
+  claim every pub method except [submit, complete] {
+    @covers_as(old self) and @keeps_requests(old self)
+  }
 
   // Only starting a command or ending a turn changes what a turn or a task has to pay.
   claim every pub method except [add_task, remove_task, dispatch] { @keeps_accounts(old self) }
@@ -202,6 +204,9 @@ pub fn Scheduler.remove_task(edit self, now: Duration, task: TaskId) -> ignorabl
 // Accepts a request, which a later `complete` will return.
 pub inline fn Scheduler.submit(edit self, now: Duration, request: Request) fails Refusal {
   claim if fails { identical(self, old self) }
+
+  // It's unfinished once more than it was, and no other request is lost or copied.
+  claim if succeeds { @has_gained(old self, as_stored(request, now)) }
 
   // Unless the locks decide, a request is held just if it clashes with one that's unfinished.
   claim if succeeds {
@@ -298,6 +303,10 @@ pub fn Scheduler.complete(edit self, now: Duration, command: Command) -> List<Co
   claim if succeeds { @running is none and @turn?.task == command.task.index }
   claim if succeeds { @turn?.finished?.at == now }
 
+  // It returns only requests that were unfinished, with their true delays. Those no longer are, and
+  // all the others still are.
+  claim if succeeds { @has_returned(old self, result, now) }
+
   // Unless the locks decide, a request is only let go once nothing earlier clashes with it.
   claim if succeeds { @has_released(old self, command) }
   claim if fails { identical(self, old self) }
@@ -309,7 +318,9 @@ pub fn Scheduler.complete(edit self, now: Duration, command: Command) -> List<Co
   @running = none
   awaited = @awaited.take() else return @complete_batch(batch, command, started)
   @note_finished(awaited.access, 1, started)
-  [completion(command, awaited.access.start, awaited.part, @now, edit @tally)]
+  done = completion(command, awaited.access.start, awaited.part, @now)
+  @tally.add_request(done.delay)
+  [done]
 }
 
 // A task's share of the disk and its delays so far, and what has been learned of its reads.
@@ -332,6 +343,12 @@ fn Scheduler.advance_to(edit self, now: Duration) fails Refusal {
 
 inline fn Scheduler.accept(edit self, index: Size, access: Access, tag: Int) {
   proved require @awaited is none and access.start < access.end
+  claim @has_gained(old self, stored(index, access, Part {
+    tag,
+    sectors: access.sectors(),
+    submitted: @now,
+  }))
+
   claim @has_accepted(old self, access.operation, access.start, access.end)
   claim @stock.batches.keeps_held(old @stock.batches) and @keeps_accounts(old self)
   claim every other, task in old @tasks {
@@ -356,7 +373,7 @@ inline fn Scheduler.accept(edit self, index: Size, access: Access, tag: Int) {
     }
 
     if task.queue.tail_for(access, @stock) is some(tail) {
-      @order.append(tail, access, part, edit @stock.batches)
+      @order.append(tail, u32(index), access, part, edit @stock.batches)
       return
     }
   }
@@ -366,6 +383,8 @@ inline fn Scheduler.accept(edit self, index: Size, access: Access, tag: Int) {
 
 simd fn Scheduler.add_batch(edit self, index: Size, access: Access, part: Part, verdict: Verdict) {
   proved require @awaited is none and @order.has_admitted(access, verdict, @stock.batches)
+  proved require part.sectors == access.sectors()
+  claim @has_gained(old self, stored(index, access, part))
   claim @has_accepted(old self, access.operation, access.start, access.end)
     and @stock.batches.keeps_held(old @stock.batches)
 
@@ -380,7 +399,10 @@ inline fn can_store_quickly(access: Access, stock: Stock) -> Bool {
 
 fn Scheduler.store_awaited(edit self) {
   claim @keeps_accounts(old self) and @keeps_pasts(old self)
-  claim @awaited is none and @covers_as(old self) and @holds_as(old self)
+  claim @awaited is none
+    and @keeps_requests(old self)
+    and @covers_as(old self)
+    and @holds_as(old self)
 
   awaited = @awaited.take() else return
   turn = @turn else panic("a read is awaited within a turn")
@@ -395,11 +417,14 @@ fn Scheduler.complete_batch(
   started: Time,
 ) -> List<Completion> {
   require @stock.batches.all[id].access() == access_for_command(command)
+  require @stock.batches.all[id].task == command.task.index
   proved require @awaited is none
 
   @note_finished(@stock.batches.all[id].access(), @stock.batches.all[id].count, started)
-  completions =
-    @stock.batches.map(id, (sector, part) => completion(command, sector, part, @now, edit @tally))
+  completions = @stock.batches.map(id, (sector, part) => completion(command, sector, part, @now))
+  for done in completions { @tally.add_request(done.delay) }
+  spec requests = @stock.batches.requests_in(id)
+  prove completions.map(done => returned(done, @now)) == requests
   @order.release(id, edit @freed, edit @stock.batches)
   if not @freed.is_empty() { @enqueue_freed() }
   completions
@@ -416,16 +441,8 @@ inline fn Scheduler.note_finished(edit self, access: Access, requests: Int, star
   if access.operation is :read { task.history.note_finished_reads(requests, @now) }
 }
 
-inline fn completion(
-  command: Command,
-  sector: Int,
-  part: Part,
-  now: Time,
-  edit tally: Tally,
-) -> Completion {
-  delay = now - part.submitted
-  tally.add_request(delay)
-  Completion { request: request_in(command, sector, part), delay }
+inline fn completion(command: Command, sector: Int, part: Part, now: Time) -> Completion {
+  Completion { request: request_in(command, sector, part), delay: now - part.submitted }
 }
 
 inline fn access_for_command(command: Command) -> Access {
@@ -449,11 +466,13 @@ fn request_in(command: Command, sector: Int, part: Part) -> Request {
 // Requests that were freed together join their queues in the order that they were submitted.
 simd fn Scheduler.enqueue_freed(edit self) {
   proved require @awaited is none
-  claim @covers_as(old self) and @has_freed_only(old self, old @freed)
+  claim @keeps_requests(old self) and @covers_as(old self) and @has_freed_only(old self, old @freed)
 
   @freed.sort_with((a, b) => @stock.batches.all[a].age < @stock.batches.all[b].age)
   for at in 0..@freed.size {
-    invariant @covers_as(old self) and @has_freed_only(old self, old @freed)
+    invariant @keeps_requests(old self)
+      and @covers_as(old self)
+      and @has_freed_only(old self, old @freed)
 
     @stock.batches.all[@freed[at]].age = @stock.batches.next_age()
     @stock.batches.all[@freed[at]].is_held = false

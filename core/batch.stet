@@ -1,5 +1,7 @@
 // Stores the unfinished requests, in batches. A batch is one request, or several adjacent ones of
 // one task that will run as one command.
+part proofs/batch
+
 import ./request { Access, Operation, Sector, Time }
 
 // Both kinds of number are reused once their requests have completed.
@@ -55,6 +57,7 @@ pub type Batches {
   // These links are apart from the parts, so that following them seldom waits for memory.
   next_parts: List<PartId> = [no_part],
   vacant_part: PartId = no_part,
+  chains: ProofOnly<Chains> = proof_only(no_chains()),
 }
 
 pub fn Batch.access(self) -> Access { Access { operation: @operation, start: @start, end: @end } }
@@ -64,18 +67,33 @@ pub fn Batch.sectors(self) -> Int { @end - @start }
 // Whether it's in use, and nothing holds it back.
 pub inline fn Batch.is_free(self) -> Bool { @count > 0 and not @is_held }
 
-// Whether these sectors can be merged onto its end.
-pub inline fn Batch.can_take(self, access: Access, max_sectors: Int) -> Bool {
+// Whether a task's request can be merged onto its end.
+pub inline fn Batch.can_take(self, task: u32, access: Access, max_sectors: Int) -> Bool {
   @is_free()
+    and @task == task
     and @operation == access.operation
     and @end == access.start
     and access.end - @start <= max_sectors
 }
 
-pub fn Batches.new() -> Batches { Batches {} }
+pub fn Batches.new() -> Batches {
+  claim result.are_chained() and every id: BatchId { result.content(id) is none }
+  claim every request: Stored { result.copies(request) == 0 }
+
+  Batches {}
+}
 
 // Makes a batch of one request.
 pub inline fn Batches.add(edit self, task: u32, access: Access, part: Part) -> BatchId {
+  spec request = stored(task, access, part)
+  proved require @are_chained() and part.sectors == access.sectors()
+  claim @are_chained() and @have_gained(old self, request)
+  claim @has_changed(old self, result) and @keeps_links(old self)
+  claim result != no_batch and (old self).content(result) is none
+  claim @content(result) is some(Content { count: 1, held_since: none, .. })
+    and @access_of(result) == access
+  claim @all[result].age == @ages > old @ages
+
   first = @add_part(part)
   Access { operation, start, end } = access
   if @vacant == no_batch { @make_vacant_batch() }
@@ -83,6 +101,7 @@ pub inline fn Batches.add(edit self, task: u32, access: Access, part: Part) -> B
   if @all[id].count > 0 { panic("a vacant batch has no requests") }
   @vacant = @all[id].newer
   @all[id] = Batch { start, end, age: @next_age(), task, first, last: first, count: 1, operation }
+  @chains = proof_only(@chains.with_chain(id, [first], [request]))
   id
 }
 
@@ -96,16 +115,36 @@ pub fn Batches.next_age(edit self) -> Age {
 
 // Adds a request at the end of a batch.
 pub inline fn Batches.append(edit self, id: BatchId, part: Part) {
+  spec was = (old @all)[id]
+  spec request = Stored { task: was.task, operation: was.operation, sector: was.end, part }
+  proved require @are_chained() and @content(id) is not none
+  claim @are_chained() and @have_gained(old self, request)
+  claim @has_changed(old self, id) and @links() == (old self).links()
+  claim @has_grown(old self, id, was.end + part.sectors)
+
   last = @add_part(part)
   edit batch = @all[id]
   @next_parts[batch.last] = last
   batch.end += part.sectors
   batch.last = last
   batch.count += 1
+  @chains = proof_only(@chains.extended(id, [last], [request]))
 }
 
 // Moves the upper batch's requests to the end of the lower, and forgets the upper.
 pub fn Batches.join(edit self, lower: BatchId, upper: BatchId) {
+  proved require @are_chained() and lower != upper
+  proved require @content(lower) is some(a)
+    and @content(upper) is some(b)
+    and a.ends.task == b.ends.task
+    and a.access.operation == b.access.operation
+    and a.access.end == b.access.start
+  claim @are_chained() and @have_kept(old self) and @links() == (old self).links()
+  claim @content(upper) is none and @has_grown(old self, lower, (old @all)[upper].end)
+  claim every id: BatchId {
+    id == lower or id == upper or @content(id) == (old self).content(id)
+  }
+
   Batch { end, first, last, count, .. } = @all[upper]
   edit batch = @all[lower]
   @next_parts[batch.last] = first
@@ -113,12 +152,28 @@ pub fn Batches.join(edit self, lower: BatchId, upper: BatchId) {
   batch.last = last
   batch.count += count
   @vacate(upper)
+  spec joined = @chains.extended(lower, @chains.parts[upper], @chains.requests[upper])
+  @chains = proof_only(joined.with_chain(upper, [], []))
 }
 
 // Returns something for each request, in the order of their sectors. `make` is given its first.
 pub inline fn Batches.map<T>(self, id: BatchId, make: fn(Int, Part) -> T) -> List<T> {
+  spec requests = @requests_in(id)
+  proved require @are_chained()
+  claim result.size == requests.size == @all[id].count
+  claim every request in requests {
+    request.task == @all[id].task and request.operation == @all[id].operation
+  }
+
+  claim every at, request in requests { identical(result[at], make(request.sector, request.part)) }
+
+  prove @is_chained(id)
   var part = @all[id].first, sector = @all[id].start
-  List.filled_by(@all[id].count, _ => {
+  List.filled_by(@all[id].count, at => {
+    invariant at == requests.size
+      or (part == @chains.parts[id][at] and sector == requests[at].sector)
+
+    prove @parts.get(part) == requests[at].part
     made = make(sector, @parts[part])
     sector += @parts[part].sectors
     part = @next_parts[part]
@@ -128,9 +183,15 @@ pub inline fn Batches.map<T>(self, id: BatchId, make: fn(Int, Part) -> T) -> Lis
 
 // Forgets a batch and its requests.
 pub inline fn Batches.remove(edit self, id: BatchId) {
+  proved require @are_chained() and @content(id) is not none
+  claim @are_chained() and @have_lost(old self, id)
+  claim @content(id) is none and @has_changed(old self, id) and @links() == (old self).links()
+
   @next_parts[@all[id].last] = @vacant_part
   @vacant_part = @all[id].first
   @vacate(id)
+  spec vacant = @chains.parts[id] + @chains.parts[no_batch]
+  @chains = proof_only(@chains.with_chain(id, [], []).with_vacant(vacant))
 }
 
 inline fn Batches.vacate(edit self, id: BatchId) {
@@ -140,10 +201,16 @@ inline fn Batches.vacate(edit self, id: BatchId) {
 }
 
 inline fn Batches.add_part(edit self, part: Part) -> PartId {
+  proved require @are_chained()
+  claim @are_chained() and @chains.requests == old @chains.requests
+  claim 0 < result < @parts.size and @parts[result] == part
+  claim every chain in @chains.parts { not chain.has(result) }
+
   if @vacant_part == no_part { @make_vacant_part() }
   id = @vacant_part
   @vacant_part = @next_parts[id]
   @parts[id] = part
+  @chains = proof_only(@chains.with_vacant(@chains.parts[no_batch][1..]))
   id
 }
 
@@ -153,98 +220,11 @@ fn Batches.make_vacant_batch(edit self) {
 }
 
 fn Batches.make_vacant_part(edit self) {
+  proved require @are_chained() and @vacant_part == no_part
+  claim @are_chained() and @chains.requests == old @chains.requests and @vacant_part != no_part
+
   @vacant_part = u32.of(@parts.size) else panic("fewer than 2^32 requests are unfinished")
   @parts.push(blank_part)
   @next_parts.push(no_part)
-}
-
-// A batch's place in the grid, and what it holds. Proofs look at these apart from the other fields,
-// so that a change to a queue or a line plainly leaves them alone.
-pub spec data Links { previous: BatchId, next: BatchId }
-pub spec data Content { access: Access, count: Int, held_since: Int? }
-
-pub spec fn Batches.links(self) -> [Links] {
-  @all.map(batch => Links { previous: batch.previous_in_cell, next: batch.next_in_cell })
-}
-
-pub spec fn Batches.contents(self) -> [Content?] { @all.map(batch => content_of(batch)) }
-
-pub spec fn content_of(batch: Batch) -> Content? {
-  if batch.count == 0 { return none }
-  Content {
-    access: Access { operation: batch.operation, start: batch.start, end: batch.end },
-    count: batch.count,
-    held_since: if batch.is_held { batch.age } else { none },
-  }
-}
-
-// What a batch holds, or none if it's vacant.
-pub spec fn Batches.content(self, id: BatchId) -> Content? {
-  if id < @contents().size { @contents()[id] } else { none }
-}
-
-pub spec fn Batches.access_of(self, id: BatchId) -> Access? { @content(id)?.access }
-
-pub spec fn Batches.is_held(self, id: BatchId) -> Bool {
-  @content(id) is some(content) and content.held_since is not none
-}
-
-pub spec fn Batches.newest_age(self) -> Int { @ages }
-
-// Whether these differ from the earlier batches only in their queues and lines.
-pub spec fn Batches.are_as(self, before: Batches) -> Bool {
-  @links() == before.links() and @contents() == before.contents() and @ages == before.ages
-}
-
-// The first batch is never used, no batch is empty, and a merged one keeps to the limit.
-pub spec fn Batches.are_whole(self, max_sectors: Int) -> Bool {
-  @contents().size > 0 and @content(no_batch) is none and every id: BatchId {
-    if @content(id) is some(Content { access, count, held_since }) {
-      access.start < access.end
-        and (count == 1 or access.end - access.start <= max_sectors)
-        and (held_since else @ages) <= @ages
-    }
-  }
-}
-
-// Whether no batch would clash with a request for these sectors.
-pub spec fn Batches.are_clear(self, operation: Operation, start: Int, end: Int) -> Bool {
-  every id: BatchId {
-    if @access_of(id) is some(other) { not other.clashes_with(operation, start, end) }
-  }
-}
-
-// Whether a request of this age has to wait for this batch. A free batch must have come first, or
-// it would be waiting itself.
-pub spec fn Batches.holds_back(self, id: BatchId, access: Access, age: Int) -> Bool {
-  @content(id) is some(other)
-    and other.access.clashes_with(access.operation, access.start, access.end)
-    and if other.held_since is some(since) { since < age }
-}
-
-// Whether this is a held request that nothing holds back any more.
-pub spec fn Batches.may_free(self, id: BatchId) -> Bool {
-  @content(id) is some(content)
-    and content.held_since is some(age)
-    and every other: BatchId { not @holds_back(other, content.access, age) }
-}
-
-// Whether these differ from the earlier batches only under one id.
-pub spec fn Batches.has_changed(self, before: Batches, id: BatchId) -> Bool {
-  every other: BatchId { other == id or @content(other) == before.content(other) }
-}
-
-pub spec fn Batches.keeps_held(self, before: Batches) -> Bool {
-  every id: BatchId {
-    if before.is_held(id) { @content(id) == before.content(id) }
-  }
-}
-
-// Whether these are the earlier batches but for merges: the same requests are held, and the same
-// sectors are read and written.
-pub spec fn Batches.are_merged_from(self, before: Batches) -> Bool {
-  @ages == before.ages and @keeps_held(before) and before.keeps_held(self) and every other: Access {
-    @are_clear(other.operation, other.start, other.end)
-      == before.are_clear(other.operation, other.start, other.end)
-  }
+  @chains = proof_only(@chains.with_vacant([@vacant_part]))
 }

@@ -4,7 +4,7 @@
 // then searches again. That's quick unless many requests crowd into one place, so each request
 // earns a few steps of searching. If those run out, range locks take over for a while. They're
 // slower, but their time stays logarithmic.
-import ./batch { BatchId, Batches, Part, no_batch }
+import ./batch { BatchId, Batches, Part, no_batch, stored }
 import ./grid { Grid }
 import ./locks { Locks }
 import ./request { Access, Operation, Sector }
@@ -69,6 +69,8 @@ pub inline fn Order.add(
   edit batches: Batches,
 ) -> BatchId {
   proved require @is_sound(batches) and @has_admitted(access, verdict, batches)
+  proved require part.sectors == access.sectors()
+  claim batches.have_gained(old batches, stored(task, access, part))
   claim @is_sound(batches) and batches.has_changed(old batches, result)
   claim (old batches).content(result) is none and batches.access_of(result) == access
   claim batches.content(result)?.count == 1
@@ -100,19 +102,18 @@ pub inline fn Order.add(
 pub inline fn Order.append(
   edit self,
   id: BatchId,
+  task: u32,
   access: Access,
   part: Part,
   edit batches: Batches,
 ) {
-  require batches.all[id].can_take(access, @max_sectors)
+  require batches.all[id].can_take(task, access, @max_sectors)
   proved require @is_sound(batches) and @has_admitted(access, :free, batches)
   proved require part.sectors == access.sectors()
   claim @is_sound(batches) and batches.has_changed(old batches, id) and not @has_locks()
+  claim batches.have_gained(old batches, stored(task, access, part))
   claim not (old batches).is_held(id) and not batches.is_held(id)
-  claim (old batches).access_of(id) is some(lower)
-    and lower.operation == access.operation
-    and lower.end == access.start
-    and batches.access_of(id) == Access { ..access, start: lower.start }
+  claim batches.has_grown(old batches, id, access.end)
 
   @grid.grow(id, access.end, edit batches)
   batches.append(id, part)
@@ -121,7 +122,11 @@ pub inline fn Order.append(
 // Merges two free batches into the lower.
 pub inline fn Order.join(edit self, lower: BatchId, upper: BatchId, edit batches: Batches) {
   require batches.all[upper].is_free()
-  require batches.all[lower].can_take(batches.all[upper].access(), @max_sectors)
+  require batches.all[lower].can_take(
+    batches.all[upper].task,
+    batches.all[upper].access(),
+    @max_sectors,
+  )
   proved require @is_sound(batches)
   claim @is_sound(batches) and batches.are_merged_from(old batches)
   claim @has_locks() == (old self).has_locks()
@@ -147,6 +152,7 @@ pub inline fn Order.release(
   require batches.all[id].is_free() and freed.is_empty()
   proved require @is_sound(batches)
   claim @is_sound(batches) and batches.has_changed(old batches, id) and batches.content(id) is none
+  claim batches.have_lost(old batches, id)
   claim @has_freed(freed, batches) and @max_sectors == old @max_sectors
 
   if @locks is not none {
@@ -303,7 +309,9 @@ fn Order.change_to_locks(edit self, edit freed: List<BatchId>, batches: Batches)
 
 fn Order.release_locks(edit self, id: BatchId, edit freed: List<BatchId>, edit batches: Batches) {
   proved require @is_sound(batches) and @has_locks() and freed.is_empty()
+  proved require batches.content(id) is not none
   claim @is_sound(batches) and batches.has_changed(old batches, id) and batches.content(id) is none
+  claim batches.have_lost(old batches, id)
   claim @has_freed(freed, batches) and @max_sectors == old @max_sectors
 
   access = batches.all[id].access()

@@ -167,7 +167,7 @@ spec fn Scheduler.has_released(self, before: Scheduler, command: Command) -> Boo
 spec fn Scheduler.runs_whole(self, command: Command) -> Bool {
   running = @running else return false
   if @awaited is some(awaited) { return is_for(command, awaited.access) }
-  @stock.batches.content(running.batch) is some(Content { access, count, held_since: none })
+  @stock.batches.content(running.batch) is some(Content { access, count, held_since: none, .. })
     and is_for(command, access)
     and (count == 1 or command.sectors <= @settings.budget)
 }
@@ -176,4 +176,48 @@ spec fn is_for(command: Command, access: Access) -> Bool {
   command.operation == access.operation
     and command.sector == access.start
     and command.sectors == access.end - access.start
+}
+
+// How many unfinished requests are just like this one, wherever they are.
+spec fn Scheduler.copies(self, request: Stored) -> Int {
+  is_awaited = @awaited is some(awaited)
+    and @turn is some(turn)
+    and stored(turn.task, awaited.access, awaited.part) == request
+  @stock.batches.copies(request) + Int(is_awaited)
+}
+
+spec fn Scheduler.keeps_requests(self, before: Scheduler) -> Bool {
+  every request: Stored { @copies(request) == before.copies(request) }
+}
+
+spec fn Scheduler.has_gained(self, before: Scheduler, added: Stored) -> Bool {
+  every request: Stored {
+    @copies(request) == before.copies(request) + Int(request == added)
+  }
+}
+
+spec fn Scheduler.has_returned(
+  self,
+  before: Scheduler,
+  completions: [Completion],
+  now: Duration,
+) -> Bool {
+  requests = completions.map(done => returned(done, now))
+  not requests.is_empty() and every request: Stored {
+    @copies(request) == before.copies(request) - requests.count_of(request)
+  }
+}
+
+spec fn as_stored(request: Request, submitted: Duration) -> Stored {
+  Request { task, operation, sector, sectors, tag } = request
+  Stored {
+    task: task.index,
+    operation,
+    sector,
+    part: Part { tag, sectors, submitted: max(submitted, 0s) },
+  }
+}
+
+spec fn returned(done: Completion, now: Duration) -> Stored {
+  as_stored(done.request, now - done.delay)
 }
