@@ -119,6 +119,8 @@ pub type Scheduler {
   claim every task in @tasks {
     task.history.past.drive == @drive and task.history.past.settings == @settings
   }
+
+  // Whatever is running, waited for or awaited belongs to the open turn.
   claim if @turn is some(turn) { turn.task < @tasks.size }
   claim if @turn is some(turn) and @running is some(running) {
     running.command.task.index == turn.task
@@ -126,6 +128,8 @@ pub type Scheduler {
   claim if @waiting is some(waiting) { @turn?.task == waiting.task and @running is none }
   claim if @awaited is not none { @turn is some(turn) and @tasks[turn.task].unfinished > 0 }
   claim if @awaited is not none and @running is some(running) { @runs_whole(running.command) }
+
+  // The order knows of every batch, and the awaited read could become one at any time.
   claim @order.is_sound(@stock.batches)
   claim @order.max_sectors == @stock.max_sectors <= @settings.budget
   claim if @awaited is some(awaited) {
@@ -133,10 +137,17 @@ pub type Scheduler {
       and awaited.part.sectors == awaited.access.sectors()
   }
 
-  // Only `complete` lets a held request go, and only it and `submit` change what's unfinished.
+  // Only `submit` holds a request, only `complete` lets one go, and only they change what's
+  // unfinished.
   claim every pub method except [complete] { @stock.batches.keeps_held(old @stock.batches) }
+  claim every pub method except [submit] { (old @stock.batches).keeps_held(@stock.batches) }
   claim every pub method except [submit, complete] {
     @covers_as(old self) and @keeps_requests(old self)
+  }
+
+  // A command stays running until it completes.
+  claim every pub method except [complete] {
+    if old @running is some(running) { @running?.command == running.command }
   }
 
   // Only starting a command or ending a turn changes what a turn or a task has to pay.
@@ -151,6 +162,9 @@ pub type Scheduler {
   }
 
 pub fn Scheduler.new(drive: Drive, settings: Settings = Settings {}) -> Scheduler {
+  claim result.drive == drive and result.settings == settings and result.turn is none
+  claim every request: Stored { result.copies(request) == 0 }
+
   var stock = Stock.new(min(settings.max_merge, settings.budget))
   order = Order.new(stock.max_sectors, edit stock.batches)
   Scheduler { drive, settings, stock, order }
@@ -159,6 +173,7 @@ pub fn Scheduler.new(drive: Drive, settings: Settings = Settings {}) -> Schedule
 pub fn Scheduler.add_task(edit self) -> TaskId {
   claim @turn == old @turn and @head == old @head and @rota.current == old @rota.current
   claim result.index < @tasks.size and @tasks[result.index].mark == @rota.current + @settings.budget
+  claim result.index < old @tasks.size or @tasks[result.index].history.past.reads.is_empty()
   claim every index, task in old @tasks { index == result.index or identical(@tasks[index], task) }
 
   // It starts as if it had just had a turn, or a stream of new tasks could starve the old ones.
@@ -203,6 +218,7 @@ pub fn Scheduler.remove_task(edit self, now: Duration, task: TaskId) -> ignorabl
 
 // Accepts a request, which a later `complete` will return.
 pub inline fn Scheduler.submit(edit self, now: Duration, request: Request) fails Refusal {
+  claim succeeds == (old self).can_accept(now, request)
   claim if fails { identical(self, old self) }
 
   // It's unfinished once more than it was, and no other request is lost or copied.
@@ -242,6 +258,10 @@ pub inline fn Scheduler.submit(edit self, now: Duration, request: Request) fails
 
 // Decides what the disk should do now.
 pub fn Scheduler.dispatch(edit self, now: Duration) -> Decision fails Refusal {
+  claim fails == (now < old @now)
+  claim if fails { identical(self, old self) }
+  claim if succeeds { (result is :busy) == (old @running is not none) }
+
   // The disk waits only for a sequential reader, and only within the limit from its last command.
   claim if succeeds and result is :wait(until) { @may_wait(now, until) }
 
@@ -251,12 +271,11 @@ pub fn Scheduler.dispatch(edit self, now: Duration) -> Decision fails Refusal {
       and (@has_continued(old self, command, now) or @has_changed_turn(old self, command, now))
   }
 
-  // What runs isn't held, and if it's larger than the budget, then it's a single request.
-  claim if succeeds and result is :run(command) { @runs_whole(command) }
-
   claim if succeeds and result is :idle { @turn is none and @has_billed(old self, now) }
   claim if succeeds and result is :wait(_) | :busy { @keeps_accounts(old self) }
-  claim if fails { identical(self, old self) }
+
+  // What runs isn't held, and if it's larger than the budget, then it's a single request.
+  claim if succeeds and result is :run(command) { @runs_whole(command) }
 
   @advance_to(now)
   if @running is not none { return :busy }
@@ -342,13 +361,9 @@ fn Scheduler.advance_to(edit self, now: Duration) fails Refusal {
 }
 
 inline fn Scheduler.accept(edit self, index: Size, access: Access, tag: Int) {
+  spec added = Part { tag, sectors: access.end - access.start, submitted: old @now }
   proved require @awaited is none and access.start < access.end
-  claim @has_gained(old self, stored(index, access, Part {
-    tag,
-    sectors: access.sectors(),
-    submitted: @now,
-  }))
-
+  claim @has_gained(old self, stored(index, access, added))
   claim @has_accepted(old self, access.operation, access.start, access.end)
   claim @stock.batches.keeps_held(old @stock.batches) and @keeps_accounts(old self)
   claim every other, task in old @tasks {
@@ -532,6 +547,13 @@ fn Scheduler.change_turn(edit self) -> Decision {
   proved require @running is none and @waiting is none and @awaited is none
   claim @stock.batches.are_as(old @stock.batches) and @keeps_pasts(old self) and @awaited is none
   claim @turn?.finished is none
+
+  // The turn goes to the task whose place had the rota's current mark, which is the lowest.
+  claim if @turn is some(turn) {
+    (old @rota).waiting().any(place => place.task == turn.task and place.mark == @rota.current)
+      or (old @turn?.task == turn.task and @tasks[turn.task].mark == @rota.current)
+  }
+
   claim if result is :run(command) {
     @running?.command == command
       and @runs_whole(command)
@@ -553,7 +575,10 @@ fn Scheduler.end_turn(edit self) {
 
   // A task that has more to do goes back on the rota at its new mark.
   claim if old @turn is some(turn) and not @tasks[turn.task].queue.is_empty() {
-    @rota.has_added(old @rota, turn.task, @tasks[turn.task].mark)
+    @tasks[turn.task].mark >= @rota.current
+      and @rota.has_added(old @rota, turn.task, @tasks[turn.task].mark)
+  } else {
+    identical(@rota, old @rota)
   }
 
   turn = @turn.take() else return

@@ -1,6 +1,12 @@
 // The terms that the scheduler's claims use. Those that compare two schedulers are about one call.
 part of diskturns
 
+spec fn Scheduler.can_accept(self, now: Duration, request: Request) -> Bool {
+  @tasks.get(request.task.index)?.generation == request.task.generation
+    and 0 <= request.sector < request.sector + request.sectors <= @drive.sectors
+    and now >= @now
+}
+
 spec fn Scheduler.may_wait(self, now: Duration, until: Duration) -> Bool {
   @turn is some(turn)
     and turn.task < @tasks.size
@@ -105,11 +111,13 @@ spec fn Scheduler.holds_as(self, before: Scheduler) -> Bool {
 }
 
 spec fn Scheduler.has_freed_only(self, before: Scheduler, freed: [BatchId]) -> Bool {
-  @order.has_locks() == before.order.has_locks() and every id: BatchId {
-    if before.stock.batches.is_held(id) and not freed.has(id) {
-      @stock.batches.content(id) == before.stock.batches.content(id)
+  @order.has_locks() == before.order.has_locks()
+    and before.stock.batches.keeps_held(@stock.batches)
+    and every id: BatchId {
+      if before.stock.batches.is_held(id) and not freed.has(id) {
+        @stock.batches.content(id) == before.stock.batches.content(id)
+      }
     }
-  }
 }
 
 // The request's sectors are now taken. Unless there are locks, it's held if any of them clashed, as
@@ -134,6 +142,7 @@ spec fn Scheduler.has_accepted(
       and access.start == start
       and access.end == end
       and age > then.newest_age()
+      and every other: BatchId { other == id or now.is_held(other) == then.is_held(other) }
   }
 
   keeps_order = if before.is_clear(operation, start, end) { then.keeps_held(now) } else { is_held }
