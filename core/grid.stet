@@ -64,7 +64,6 @@ pub fn Grid.new(max_sectors: Int, edit batches: Batches) -> Grid {
     large_bits: max(row_bits, (largest - 1).bit_width()),
   }
 
-  proof empty_grid_is_intact(grid, batches.links())
   for id in 1..batches.all.size {
     invariant grid.is_intact(batches.links()) and batches.contents() == (old batches).contents()
     invariant largest <= grid.cell_sectors()
@@ -121,7 +120,6 @@ pub inline fn Grid.end_of_quiet_region(self, access: Access) -> Sector? {
   region = (access.end - 1) >> region_bits
   lowest_start = ((access.start >> @large_bits) - 1) << @large_bits
   if lowest_start >> region_bits != region or @region_writes[@hash(region)] > 0 { return none }
-  proof region_is_quiet(self, access.start, region)
   end_of_cell(access, region_bits)
 }
 

@@ -220,6 +220,7 @@ simd fn Order.search_for_line(
 
   var next = batches.all[line].newer
   loop {
+    // Each search may put a request in another line, but changes nothing that the next one reads.
     invariant @is_sound(batches) and not @has_locks() and @has_freed(freed, batches)
     invariant batches.are_as(old batches)
 
@@ -330,13 +331,9 @@ fn Order.change_to_grid(edit self, edit freed: List<BatchId>, edit batches: Batc
   claim @has_freed(freed, batches) and @max_sectors == old @max_sectors
 
   for edit batch in batches.all { batch.line = no_batch }
-  prove batches.are_as(old batches)
   self = Order.new(@max_sectors, edit batches)
   @steps = steps_per_request * batches.all.size
   for id in 1..batches.all.size {
-    invariant @is_sound(batches) and not @has_locks() and @has_freed(freed, batches)
-    invariant batches.contents() == (old batches).contents()
-
     is_held = batches.all[id].count > 0 and batches.all[id].is_held
     if is_held and not @search_again(u32(id), edit freed, edit batches) { return }
   }

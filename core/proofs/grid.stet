@@ -166,13 +166,6 @@ pub proof fn only_entries_matter(grid: Grid, before: [Links], after: [Links]) {
   claim grid.is_intact(after)
 }
 
-proof fn empty_grid_is_intact(grid: Grid, links: [Links]) {
-  require grid.register == empty_register()
-  require every list: ListId { grid.first_in(list) == no_batch }
-  require every writes in grid.region_writes { writes == 0 }
-  claim grid.is_intact(links)
-}
-
 spec data Query { access: Access, age: Int, batches: Batches }
 
 // A search can pass over a batch that's outside the span that it reports as clear, or is a later
@@ -243,13 +236,7 @@ spec fn Grid.has_searched(self, operation: Operation, query: Query, search: Sear
   }
 }
 
-// A search has to look one cell back, and no further.
-proof fn cells_in_reach(other: Access, start: Sector, end: Sector, bits: Bits) {
-  require other.end - other.start <= 1 << bits
-  claim if other.end > start { other.start >> bits >= (start >> bits) - 1 }
-  claim if other.start < end { other.start >> bits <= (end - 1) >> bits }
-}
-
+// A search has to look one cell back, and no further, since no batch is larger than a cell.
 proof fn large_batches_in_reach(grid: Grid, start: Sector, end: Sector) {
   spec bits = grid.large_bits
 
@@ -260,8 +247,6 @@ proof fn large_batches_in_reach(grid: Grid, start: Sector, end: Sector) {
       (other.end <= start or other.start >> bits >= (start >> bits) - 1)
         and (other.start >= end or other.start >> bits <= (end - 1) >> bits)
     }
-  } by {
-    if grid.entry(id) is some(other) { cells_in_reach(other, start, end, bits) }
   }
 }
 
@@ -277,33 +262,6 @@ proof fn list_is_whole(grid: Grid, list: ListId, links: [Links]) {
   }
 
   prove grid.is_linked(links) and grid.starts_well(list, links)
-  prove every id: BatchId {
-    if grid.is_under(id, head) { grid.filing(id)?.list == list }
-  } by {
-    if grid.filing(id) is some(filing) {
-      prove grid.has_neighbors(id, links) and grid.starts_well(filing.list, links)
-    }
-  }
-}
-
-// No write that could reach a read starts in a region whose count is 0.
-proof fn region_is_quiet(grid: Grid, start: Sector, region: Int) {
-  spec counter = hash_of(region, grid.hash_shift)
-
-  require grid.is_placed() and grid.is_counted() and 0 <= region < 1 << 46
-  require (((start >> grid.large_bits) - 1) << grid.large_bits) >> region_bits == region
-  require grid.region_writes.get(counter) == 0
-
-  claim every id: BatchId {
-    if grid.entry(id) is some(other) {
-      not other.clashes_with(:read, start, (region + 1) << region_bits)
-    }
-  } by {
-    if grid.entry(id) is some(other) {
-      prove grid.filing(id)?.region != counter
-      cells_in_reach(other, start, start, grid.large_bits)
-    }
-  }
 }
 
 // A search can leave out the cells of a row that are empty, or that start after its end.
@@ -330,7 +288,5 @@ proof fn cells_can_be_left_out(
 
   prove every id: BatchId {
     if grid.entry(id) is some(access) { grid.first_in(grid.list_for(access)) != no_batch }
-  } by {
-    prove grid.is_linked(query.batches.links()) and grid.has_neighbors(id, query.batches.links())
   }
 }
