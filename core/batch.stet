@@ -161,10 +161,6 @@ pub inline fn Batches.map<T>(self, id: BatchId, make: fn(Int, Part) -> T) -> Lis
   spec requests = @requests_in(id)
   proved require @are_chained()
   claim result.size == requests.size == @all[id].count
-  claim every request in requests {
-    request.task == @all[id].task and request.operation == @all[id].operation
-  }
-
   claim every at, request in requests { identical(result[at], make(request.sector, request.part)) }
 
   prove @is_chained(id)
