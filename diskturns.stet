@@ -7,17 +7,19 @@
 
 pub module
 
-part proofs/scheduler
-
-import ./core/batch { BatchId, Content, Part, Stored, no_batch, stored }
-import ./core/history { History }
-import ./core/order { Order, Verdict }
-import ./core/queue { Queue, Stock }
-import ./core/request { Access, Sector, Time }
-import ./core/results { DiskTotals, Tally }
-import ./core/rota { Mark, Rota }
+import ./core/request
+import ./core/results
+import ./core/scheduler
 import ./core/settings
-import ./core/turn { Finished, Turn }
+
+// Its methods, and the claims on them, are in core/scheduler.stet.
+pub type Scheduler = scheduler.Scheduler
+pub type TaskId = scheduler.TaskId
+pub type Request = scheduler.Request
+pub type Command = scheduler.Command
+pub type Decision = scheduler.Decision
+pub type Completion = scheduler.Completion
+pub type Refusal = scheduler.Refusal
 
 pub type Pause = settings.Pause
 pub type Period = settings.Period
@@ -27,606 +29,3 @@ pub type Settings = settings.Settings
 pub type Operation = request.Operation
 pub type Results = results.Results
 pub type Totals = results.Totals
-
-// Refers to a task. Use it only with the scheduler that it came from. A removed task's place is
-// reused, but its id never refers to another.
-pub type TaskId { index: Size, generation: Int }
-
-pub TaskId is Equal
-
-pub data Request {
-  task: TaskId,
-  operation: Operation,
-  sector: Int,   // The first sector.
-  sectors: Int,  // How many there are.
-  tag: Int = 0,  // This is the caller's own, such as a buffer's number. It comes back unchanged.
-}
-
-// One transfer for the disk, made of one or more of a task's requests. Commands are numbered
-// from 0.
-pub data Command { number: Int, task: TaskId, operation: Operation, sector: Int, sectors: Int }
-
-pub type Decision =
-  | run(Command)    // Start this on the disk, and pass it to `complete` when it's done.
-  | wait(Duration)  // Leave the disk idle, and ask again at this time or after the next `submit`.
-  | busy            // The last command hasn't completed yet.
-  | idle            // There's nothing to do.
-
-// The delay is from the request's `submit` to its `complete`.
-pub data Completion { request: Request, delay: Duration }
-
-// A call that's refused changes nothing.
-pub type Refusal =
-  | unknown_task
-  | no_sectors
-  | outside_disk
-  | time_went_back
-  | not_running
-  | unfinished_requests
-
-Refusal is Shown {
-  fn text(self) -> Text {
-    match self {
-      :unknown_task => "the scheduler has no such task"
-      :no_sectors => "a request needs at least one sector"
-      :outside_disk => "the request isn't within the disk"
-      :time_went_back => "the time is negative, or earlier than in a previous call"
-      :not_running => "that command isn't the one that's running"
-      :unfinished_requests => "the task still has unfinished requests"
-    }
-  }
-}
-
-type Task {
-  generation: Int,  // How many tasks have been removed from this place.
-  queue: Queue = Queue.new(),
-  mark: Mark = 0,
-  history: History,
-  totals: Totals = Totals {},
-  unfinished: Int = 0,
-  position: Sector? = none,  // Where its last command ended.
-}
-
-// The read that the disk was waiting for. It has usually completed before any other request comes,
-// so it's kept here, and only becomes a batch if another does come or its turn is over.
-data Awaited { access: Access, part: Part }
-
-// The batch is `no_batch` if the command is the awaited read.
-data Running { command: Command, batch: BatchId, started: Time }
-data Waiting { task: Size, since: Time, until: Time }
-
-// A request first waits in `order` for any earlier ones that it clashes with. Then it goes to its
-// task's queue. A task is on the rota whenever its queue has something and it isn't its turn.
-pub type Scheduler {
-  pub readonly drive: Drive,
-  pub readonly settings: Settings,
-  tasks: List<Task> = [],
-  vacant_tasks: List<Size> = [],
-  stock: Stock,
-  freed: List<BatchId> = [],  // Scratch space for `complete`.
-  order: Order,
-  rota: Rota = Rota.new(),
-  turn: Turn? = none,
-  running: Running? = none,
-  waiting: Waiting? = none,
-  awaited: Awaited? = none,
-  totals: DiskTotals = DiskTotals {},  // These and the tasks' totals leave out the tally.
-  tally: Tally = Tally {},
-  head: Sector = 0,  // Where the last command ended.
-  commands: Int = 0,
-  now: Time = 0s,
-}
-  claim every task in @tasks {
-    task.history.past.drive == @drive and task.history.past.settings == @settings
-  }
-
-  // Whatever is running, waited for or awaited belongs to the open turn.
-  claim if @turn is some(turn) { turn.task < @tasks.size }
-  claim if @turn is some(turn) and @running is some(running) {
-    running.command.task.index == turn.task
-  }
-  claim if @waiting is some(waiting) { @turn?.task == waiting.task and @running is none }
-  claim if @awaited is not none { @turn is some(turn) and @tasks[turn.task].unfinished > 0 }
-  claim if @awaited is not none and @running is some(running) { @runs_whole(running.command) }
-
-  // The order knows of every batch, and the awaited read could become one at any time.
-  claim @order.is_sound(@stock.batches)
-  claim @order.max_sectors == @stock.max_sectors <= @settings.budget
-  claim if @awaited is some(awaited) {
-    @order.has_admitted(awaited.access, :free, @stock.batches)
-      and awaited.part.sectors == awaited.access.sectors()
-  }
-
-  // Only `submit` holds a request, only `complete` lets one go, and only they change what's
-  // unfinished.
-  claim every pub method except [complete] { @stock.batches.keeps_held(old @stock.batches) }
-  claim every pub method except [submit] { (old @stock.batches).keeps_held(@stock.batches) }
-  claim every pub method except [submit, complete] {
-    @covers_as(old self) and @keeps_requests(old self)
-  }
-
-  // A command stays running until it completes.
-  claim every pub method except [complete] {
-    if old @running is some(running) { @running?.command == running.command }
-  }
-
-  // Only starting a command or ending a turn changes what a turn or a task has to pay.
-  claim every pub method except [add_task, remove_task, dispatch] { @keeps_accounts(old self) }
-
-  // Only a task's own reads are learned from, and only `complete` says when a command finished.
-  claim every pub method except [submit, remove_task] { @keeps_pasts(old self) }
-  claim every pub method except [complete] {
-    if @turn?.finished is some(last) {
-      @turn?.task == old @turn?.task and last == old @turn?.finished
-    }
-  }
-
-pub fn Scheduler.new(drive: Drive, settings: Settings = Settings {}) -> Scheduler {
-  claim result.drive == drive and result.settings == settings and result.turn is none
-  claim every request: Stored { result.copies(request) == 0 }
-
-  var stock = Stock.new(min(settings.max_merge, settings.budget))
-  order = Order.new(stock.max_sectors, edit stock.batches)
-  Scheduler { drive, settings, stock, order }
-}
-
-pub fn Scheduler.add_task(edit self) -> TaskId {
-  claim @turn == old @turn and @head == old @head and @rota.current == old @rota.current
-  claim result.index < @tasks.size and @tasks[result.index].mark == @rota.current + @settings.budget
-  claim result.index < old @tasks.size or @tasks[result.index].history.past.reads.is_empty()
-  claim every index, task in old @tasks { index == result.index or identical(@tasks[index], task) }
-
-  // It starts as if it had just had a turn, or a stream of new tasks could starve the old ones.
-  mark = @rota.current + @settings.budget
-  index = @vacant_tasks.pop() else {
-    @tasks.push(Task { generation: 0, history: History.new(@drive, @settings) })
-    @rota.make_room_for(@tasks.size)
-    @tasks.size - 1
-  }
-
-  @tasks[index].mark = mark
-  TaskId { index, generation: @tasks[index].generation }
-}
-
-// Forgets a task whose requests have all completed, and returns its final results. This ends any
-// wait for it, so call `dispatch` afterward.
-pub fn Scheduler.remove_task(edit self, now: Duration, task: TaskId) -> ignorable Results
-    fails Refusal {
-  claim if fails { identical(self, old self) }
-  claim if succeeds {
-    task.index < @tasks.size and @tasks[task.index].history.past.reads.is_empty()
-  }
-
-  // Any other task's turn and records are left alone.
-  claim @tasks.size == old @tasks.size and @head == old @head and @rota.current == old @rota.current
-  claim if old @turn?.task != task.index { @turn == old @turn }
-  claim every index, other in old @tasks { index == task.index or identical(@tasks[index], other) }
-
-  index = @index_of(task)
-  if @tasks[index].unfinished > 0 { fail :unfinished_requests }
-  @advance_to(now)
-  if @turn?.task == index {
-    _ = @stop_waiting()
-    @end_turn()
-  }
-
-  final = @results(task)
-  @tasks[index] = Task { generation: task.generation + 1, history: History.new(@drive, @settings) }
-  @vacant_tasks.push(index)
-  final
-}
-
-// Accepts a request, which a later `complete` will return.
-pub inline fn Scheduler.submit(edit self, now: Duration, request: Request) fails Refusal {
-  claim succeeds == (old self).can_accept(now, request)
-  claim if fails { identical(self, old self) }
-
-  // It's unfinished once more than it was, and no other request is lost or copied.
-  claim if succeeds { @has_gained(old self, as_stored(request, now)) }
-
-  // Unless the locks decide, a request is held just if it clashes with one that's unfinished.
-  claim if succeeds {
-    @has_accepted(old self, request.operation, request.sector, request.sector + request.sectors)
-  }
-
-  // A read goes into its own task's history, and nothing else goes into any.
-  claim every index, task in old @tasks {
-    reads = @tasks[index].history.past.reads
-    if succeeds and request.operation is :read and index == request.task.index {
-      reads.size == task.history.past.reads.size + 1
-        and task.history.past.reads.is_prefix_of(reads)
-        and reads[reads.size - 1].start == request.sector
-        and reads[reads.size - 1].sectors() == request.sectors
-    } else {
-      @tasks[index].history.past == task.history.past
-    }
-  }
-
-  index = @index_of(request.task)
-  if request.sectors < 1 { fail :no_sectors }
-  if not 0 <= request.sector <= @drive.sectors - request.sectors { fail :outside_disk }
-  @advance_to(now)
-  if @awaited is not none { @store_awaited() }
-
-  // Each operation gets its own copy of the code, with fewer tests in it.
-  (start, end) = (request.sector, request.sector + request.sectors)
-  match request.operation {
-    :read => @accept(index, Access { operation: :read, start, end }, request.tag)
-    :write => @accept(index, Access { operation: :write, start, end }, request.tag)
-  }
-}
-
-// Decides what the disk should do now.
-pub fn Scheduler.dispatch(edit self, now: Duration) -> Decision fails Refusal {
-  claim fails == (now < old @now)
-  claim if fails { identical(self, old self) }
-  claim if succeeds { (result is :busy) == (old @running is not none) }
-
-  // The disk waits only for a sequential reader, and only within the limit from its last command.
-  claim if succeeds and result is :wait(until) { @may_wait(now, until) }
-
-  // A command is counted in the turn that's open if that has room, and otherwise starts another.
-  claim if succeeds and result is :run(command) {
-    @running?.command == command
-      and (@has_continued(old self, command, now) or @has_changed_turn(old self, command, now))
-  }
-
-  claim if succeeds and result is :idle { @turn is none and @has_billed(old self, now) }
-  claim if succeeds and result is :wait(_) | :busy { @keeps_accounts(old self) }
-
-  // What runs isn't held, and if it's larger than the budget, then it's a single request.
-  claim if succeeds and result is :run(command) { @runs_whole(command) }
-
-  @advance_to(now)
-  if @running is not none { return :busy }
-  was_waiting = @stop_waiting()
-  if edit @turn is some(turn) {
-    task = @tasks[turn.task]
-    if @awaited is some(awaited) {
-      if awaited.part.sectors <= turn.room(@now, @settings) {
-        return :run(@start_command(no_batch, awaited.access))
-      }
-
-      @store_awaited()
-      return @change_turn()
-    }
-
-    if task.unfinished > 0 { return @continue_turn() }
-    if turn.wait_until(@now, task.history, @drive, @settings) is some(until) {
-      @tally.waits += Int(not was_waiting)
-      @waiting = Waiting { task: turn.task, since: @now, until }
-      return :wait(until)
-    }
-  }
-
-  @change_turn()
-}
-
-// Returns the requests that make up the running command, in the order of their sectors, so that a
-// driver can find their buffers.
-pub fn Scheduler.running_requests(self) -> List<Request> {
-  running = @running else return []
-  if @awaited is some(awaited) {
-    return [request_in(running.command, awaited.access.start, awaited.part)]
-  }
-
-  @stock.batches.map(running.batch, (sector, part) => request_in(running.command, sector, part))
-}
-
-// Records that the disk has finished a command, and returns its requests in the order of their
-// sectors.
-pub fn Scheduler.complete(edit self, now: Duration, command: Command) -> List<Completion>
-    fails Refusal {
-  // Only the running command can complete, and then it's no longer running.
-  claim succeeds == (old @running?.command == command and now >= old @now)
-  claim if succeeds { @running is none and @turn?.task == command.task.index }
-  claim if succeeds { @turn?.finished?.at == now }
-
-  // It returns only requests that were unfinished, with their true delays. Those no longer are, and
-  // all the others still are.
-  claim if succeeds { @has_returned(old self, result, now) }
-
-  // Unless the locks decide, a request is only let go once nothing earlier clashes with it.
-  claim if succeeds { @has_released(old self, command) }
-  claim if fails { identical(self, old self) }
-
-  running = @running else fail :not_running
-  if running.command != command { fail :not_running }
-  @advance_to(now)
-  (batch, started) = (running.batch, running.started)
-  @running = none
-  awaited = @awaited.take() else return @complete_batch(batch, command, started)
-  @note_finished(awaited.access, 1, started)
-  done = completion(command, awaited.access.start, awaited.part, @now)
-  @tally.add_request(done.delay)
-  [done]
-}
-
-// A task's share of the disk and its delays so far, and what has been learned of its reads.
-pub fn Scheduler.results(self, task: TaskId) -> Results fails Refusal {
-  found = @tasks[@index_of(task)]
-  var totals = found.totals
-  if @turn?.task == task.index { results.add_tally(edit totals, @tally) }
-  results.summarize(totals, found.history, @totals.plus(@tally))
-}
-
-fn Scheduler.index_of(self, task: TaskId) -> Size fails Refusal {
-  if @tasks.get(task.index)?.generation != task.generation { fail :unknown_task }
-  task.index
-}
-
-fn Scheduler.advance_to(edit self, now: Duration) fails Refusal {
-  if now < @now { fail :time_went_back }
-  @now = now
-}
-
-inline fn Scheduler.accept(edit self, index: Size, access: Access, tag: Int) {
-  spec added = Part { tag, sectors: access.end - access.start, submitted: old @now }
-  proved require @awaited is none and access.start < access.end
-  claim @has_gained(old self, stored(index, access, added))
-  claim @has_accepted(old self, access.operation, access.start, access.end)
-  claim @stock.batches.keeps_held(old @stock.batches) and @keeps_accounts(old self)
-  claim every other, task in old @tasks {
-    past = @tasks[other].history.past
-    if other == index and access.operation is :read {
-      past.reads == task.history.past.reads + [access]
-    } else {
-      past == task.history.past
-    }
-  }
-
-  edit task = @tasks[index]
-  task.unfinished += 1
-  if access.operation is :read { task.history.note_read(@now, access, @drive, @settings) }
-  part = Part { tag, sectors: access.sectors(), submitted: @now }
-  verdict = @order.admit(access, @stock.batches)
-  if verdict is :free {
-    is_awaited = access.operation is :read and task.unfinished == 1 and @waiting?.task == index
-    if is_awaited and can_store_quickly(access, @stock) {
-      @awaited = Awaited { access, part }
-      return
-    }
-
-    if task.queue.tail_for(access, @stock) is some(tail) {
-      @order.append(tail, u32(index), access, part, edit @stock.batches)
-      return
-    }
-  }
-
-  @add_batch(index, access, part, verdict)
-}
-
-simd fn Scheduler.add_batch(edit self, index: Size, access: Access, part: Part, verdict: Verdict) {
-  proved require @awaited is none and @order.has_admitted(access, verdict, @stock.batches)
-  proved require part.sectors == access.sectors()
-  claim @has_gained(old self, stored(index, access, part))
-  claim @has_accepted(old self, access.operation, access.start, access.end)
-    and @stock.batches.keeps_held(old @stock.batches)
-
-  id = @order.add(u32(index), access, part, verdict, edit @stock.batches)
-  if not @stock.batches.all[id].is_held { @enqueue(id) }
-}
-
-// `dispatch` may have to store an awaited read, and has no time to grow a list or remake the grid.
-inline fn can_store_quickly(access: Access, stock: Stock) -> Bool {
-  stock.batches.has_spare() and access.sectors() <= stock.max_sectors
-}
-
-fn Scheduler.store_awaited(edit self) {
-  claim @keeps_accounts(old self) and @keeps_pasts(old self)
-  claim @awaited is none
-    and @keeps_requests(old self)
-    and @covers_as(old self)
-    and @holds_as(old self)
-
-  awaited = @awaited.take() else return
-  turn = @turn else panic("a read is awaited within a turn")
-  id = @order.add(u32(turn.task), awaited.access, awaited.part, :free, edit @stock.batches)
-  if edit @running is some(running) { running.batch = id } else { @enqueue(id) }
-}
-
-fn Scheduler.complete_batch(
-  edit self,
-  id: BatchId,
-  command: Command,
-  started: Time,
-) -> List<Completion> {
-  require @stock.batches.all[id].access() == access_for_command(command)
-  require @stock.batches.all[id].task == command.task.index
-  proved require @awaited is none
-
-  @note_finished(@stock.batches.all[id].access(), @stock.batches.all[id].count, started)
-  completions = @stock.batches.map(id, (sector, part) => completion(command, sector, part, @now))
-  for done in completions { @tally.add_request(done.delay) }
-  spec requests = @stock.batches.requests_in(id)
-  prove every request in requests {
-    request.task == command.task.index and request.operation == command.operation
-  }
-
-  prove completions.map(done => returned(done, @now)) == requests
-  @order.release(id, edit @freed, edit @stock.batches)
-  if not @freed.is_empty() { @enqueue_freed() }
-  completions
-}
-
-inline fn Scheduler.note_finished(edit self, access: Access, requests: Int, started: Time) {
-  proved require @awaited is none
-
-  edit turn = @turn else panic("a command runs within a turn")
-  turn.finished = Finished { access, at: @now }
-  @tally.add_command(requests, access.sectors(), @now.micros() - started.micros())
-  edit task = @tasks[turn.task]
-  task.unfinished -= requests
-  if access.operation is :read { task.history.note_finished_reads(requests, @now) }
-}
-
-inline fn completion(command: Command, sector: Int, part: Part, now: Time) -> Completion {
-  Completion { request: request_in(command, sector, part), delay: now - part.submitted }
-}
-
-inline fn access_for_command(command: Command) -> Access {
-  Access {
-    operation: command.operation,
-    start: command.sector,
-    end: command.sector + command.sectors,
-  }
-}
-
-fn request_in(command: Command, sector: Int, part: Part) -> Request {
-  Request {
-    task: command.task,
-    operation: command.operation,
-    sector,
-    sectors: part.sectors,
-    tag: part.tag,
-  }
-}
-
-// Requests that were freed together join their queues in the order that they were submitted.
-simd fn Scheduler.enqueue_freed(edit self) {
-  proved require @awaited is none
-  claim @keeps_requests(old self) and @covers_as(old self) and @has_freed_only(old self, old @freed)
-
-  @freed.sort_with((a, b) => @stock.batches.all[a].age < @stock.batches.all[b].age)
-  for at in 0..@freed.size {
-    invariant @keeps_requests(old self)
-      and @covers_as(old self)
-      and @has_freed_only(old self, old @freed)
-
-    @stock.batches.all[@freed[at]].age = @stock.batches.next_age()
-    @stock.batches.all[@freed[at]].is_held = false
-    @enqueue(@freed[at])
-  }
-
-  @freed.clear()
-}
-
-// Passes a request that nothing holds back to its task's queue.
-inline fn Scheduler.enqueue(edit self, id: BatchId) {
-  proved require @awaited is none
-  claim @stock.batches.are_merged_from(old @stock.batches)
-  claim @order.has_locks() == (old @order).has_locks()
-
-  // A task that had nothing queued joins the rota at its mark, unless it's having its turn.
-  claim old @stock.batches.all.get(id)?.task is some(index)
-    and old @tasks.get(index) is some(task)
-    and if task.queue.is_empty() and @turn?.task != index {
-      @rota.has_added(old @rota, index, task.mark)
-    } else {
-      identical(@rota, old @rota)
-    }
-
-  index = Int(@stock.batches.all[id].task)
-  edit task = @tasks[index]
-  if task.queue.is_empty() and @turn?.task != index { @rota.join(index, task.mark) }
-  task.queue.add(
-    id,
-    edit @stock,
-    (lower, upper, edit batches) => @order.join(lower, upper, edit batches),
-  )
-}
-
-// Adds any wait to its task's totals, and returns whether there was one. Time after its end isn't
-// the task's doing, since the driver should have asked again by then.
-inline fn Scheduler.stop_waiting(edit self) -> Bool {
-  waiting = @waiting else return false
-  @tally.waited_micros += min(@now, waiting.until).micros() - waiting.since.micros()
-  @waiting = none
-  true
-}
-
-// The turn's task has unfinished requests. If they're all held behind other tasks', waiting would
-// only hold those up.
-simd fn Scheduler.continue_turn(edit self) -> Decision {
-  proved require @running is none and @waiting is none and @awaited is none
-
-  turn = @turn else panic("there's a turn to continue")
-  room = turn.room(@now, @settings)
-  id = @tasks[turn.task].queue.take_from(@head, room, edit @stock) else return @change_turn()
-  :run(@start_batch(id))
-}
-
-// A turn starts with the task's oldest batch, so that a sweep can't leave one behind for ever.
-fn Scheduler.change_turn(edit self) -> Decision {
-  proved require @running is none and @waiting is none and @awaited is none
-  claim @stock.batches.are_as(old @stock.batches) and @keeps_pasts(old self) and @awaited is none
-  claim @turn?.finished is none
-
-  // The turn goes to the task whose place had the rota's current mark, which is the lowest.
-  claim if @turn is some(turn) {
-    (old @rota).waiting().any(place => place.task == turn.task and place.mark == @rota.current)
-      or (old @turn?.task == turn.task and @tasks[turn.task].mark == @rota.current)
-  }
-
-  claim if result is :run(command) {
-    @running?.command == command
-      and @runs_whole(command)
-      and @has_changed_turn(old self, command, @now)
-  } else {
-    result is :idle and @turn is none and @has_billed(old self, @now)
-  }
-
-  @end_turn()
-  index = @rota.advance() else return :idle
-  @turn = Turn { task: index, started: @now }
-  id = @tasks[index].queue.take_oldest(edit @stock)
-  :run(@start_batch(id))
-}
-
-fn Scheduler.end_turn(edit self) {
-  proved require @waiting is none and @awaited is none
-  claim @turn is none and @has_billed(old self, @now)
-
-  // A task that has more to do goes back on the rota at its new mark.
-  claim if old @turn is some(turn) and not @tasks[turn.task].queue.is_empty() {
-    @tasks[turn.task].mark >= @rota.current
-      and @rota.has_added(old @rota, turn.task, @tasks[turn.task].mark)
-  } else {
-    identical(@rota, old @rota)
-  }
-
-  turn = @turn.take() else return
-  edit task = @tasks[turn.task]
-  charge = turn.charge(@now, @drive, @settings)
-  task.mark = @rota.current + charge
-  results.add_turn(edit task.totals, charge, turn.is_wasted(@drive))
-  results.add_tally(edit task.totals, @tally)
-  @totals = @totals.plus(@tally)
-  @tally = Tally {}
-  if not task.queue.is_empty() { @rota.join(turn.task, task.mark) }
-}
-
-inline fn Scheduler.start_batch(edit self, id: BatchId) -> Command {
-  require @stock.batches.all[id].is_free()
-  proved require @waiting is none and @awaited is none
-
-  @start_command(id, @stock.batches.all[id].access())
-}
-
-inline fn Scheduler.start_command(edit self, batch: BatchId, access: Access) -> Command {
-  proved require @waiting is none and if @awaited is some(awaited) { awaited.access == access }
-
-  edit turn = @turn else panic("a command runs within a turn")
-  edit task = @tasks[turn.task]
-
-  // Going back to where a task left off isn't its own seek, since another task moved the head.
-  is_own_seek = not @settings.is_sequential(@head, access.start)
-    and task.position is some(position)
-    and not @settings.is_sequential(position, access.start)
-  if is_own_seek { turn.seeks += 1 }
-  turn.sectors += access.sectors()
-  task.position = access.end
-  @head = access.end
-
-  command = Command {
-    number: @commands,
-    task: TaskId { index: turn.task, generation: task.generation },
-    operation: access.operation,
-    sector: access.start,
-    sectors: access.sectors(),
-  }
-
-  @commands += 1
-  @running = Running { command, batch, started: @now }
-  command
-}

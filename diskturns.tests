@@ -1,146 +1,2 @@
-// Looks inside the scheduler, for what a driver would only notice later or not at all.
-import random
-import ./core/batch { Batch, checked_batches }
-import ./core/order { checked_waiters, is_locking, outlast_locks, use_up_steps }
-import ./core/queue { checked_queue }
-import ./core/rota { tasks_on }
-import ./tests/plain { clash }
-import ./tests/traffic { Event, Scale, Trace, random_trace }
-
-pub fn uses_locks(scheduler: Scheduler) -> Bool { is_locking(scheduler.order) }
-
-// Checks that each of these requests is in exactly one place, and that there are no others. The
-// places are a queue, a line, the locks, the awaited slot and the disk.
-fn Scheduler.check(self, unfinished: [Request]) {
-  batches = @stock.batches
-  var placed = checked_waiters(@order, batches), due = List<Size>()
-  expect placed.all(id => batches.all[id].is_held)
-  for index, task in @tasks {
-    queued = checked_queue(task.queue, @stock)
-    expect queued.all(id => batches.all[id].task == index)
-    expect task.unfinished == unfinished.count(request => request.task.index == index)
-    if not queued.is_empty() and @turn?.task != index { due.push(index) }
-    placed.extend(queued)
-  }
-
-  if @running is some(running) and @awaited is none { placed.push(running.batch) }
-  expect placed.sorted() == checked_batches(batches)
-  expect tasks_on(@rota) == due
-
-  var found = placed.flat_map(id => @requests_of(id))
-  if @awaited is some(awaited) and @turn is some(turn) {
-    found.push(@request_at(turn.task, :read, awaited.access.start, awaited.part))
-  }
-
-  expect found.sorted_by(request => request.tag) == unfinished
-}
-
-fn Scheduler.requests_of(self, id: BatchId) -> List<Request> {
-  Batch { task, operation, .. } = @stock.batches.all[id]
-  @stock.batches.map(id, (sector, part) => @request_at(task, operation, sector, part))
-}
-
-fn Scheduler.request_at(
-  self,
-  index: Size,
-  operation: Operation,
-  sector: Int,
-  part: Part,
-) -> Request {
-  task = TaskId { index, generation: @tasks[index].generation }
-  Request { task, operation, sector, sectors: part.sectors, tag: part.tag }
-}
-
-// Makes a recorded call again, and expects the same answer.
-fn Scheduler.repeat(edit self, event: Event, edit unfinished: List<Request>) {
-  match event.action {
-    :added(task) => expect @add_task() == task
-    :removed(task) => _ = @remove_task(event.now, task)
-    :submitted(request) => {
-      @submit(event.now, request)
-      unfinished.push(request)
-    }
-    :decided(decision) => expect @dispatch(event.now) == decision
-    :completed(command, completions) => {
-      expect @running_requests() == completions.map(done => done.request)
-      expect @complete(event.now, command) == completions
-      unfinished.retain(request => not completions.any(done => done.request == request))
-    }
-  }
-}
-
-// Repeats a trace while the grid and the locks take over from each other, and returns how often the
-// grid came back with requests unfinished.
-fn repeat_with_changes(trace: Trace, seed: Int) -> ignorable Int {
-  var scheduler = Scheduler.new(trace.drive, trace.settings), rng = random.new(seed)
-  var unfinished = List<Request>(), returns = 0
-  (to_locks, to_grid) = ([0.0, 0.02, 0.3][rng.below(3)], [0.02, 0.3][rng.below(2)])
-  for event in trace.events {
-    if rng.chance(to_locks) { use_up_steps(edit scheduler.order) }
-    if rng.chance(to_grid) { outlast_locks(edit scheduler.order) }
-    had_locks = uses_locks(scheduler)
-    scheduler.repeat(event, edit unfinished)
-    scheduler.check(unfinished)
-    returns += Int(had_locks and not uses_locks(scheduler) and not unfinished.is_empty())
-  }
-
-  returns
-}
-
-test "each request is in exactly one place, as the grid and the locks change over" (seed: u32) {
-  set_time_limit(120s)
-  repeat_with_changes(random_trace(seed, Scale { length: 100ms }), seed)
-}
-
-test "that holds for deep queues and large requests too" (seed: u32) {
-  set_time_limit(120s)
-  unit = [7, 64, 700, 1 << 30][Int(seed % 4)]
-  repeat_with_changes(random_trace(seed, Scale { unit, depth: 5, length: 20ms }), seed)
-}
-
-test "the random traffic does come back from the locks to the grid" {
-  returns =
-    [1, 2, 3, 4].sum(seed => repeat_with_changes(random_trace(seed, Scale { length: 100ms }), seed))
-  expect returns >= 20
-}
-
-// Nothing here is forced. Reads and writes pile up on two blocks until the grid's steps run out,
-// and then a light load lasts long enough for the grid to be tried again.
-test "a crowd brings on the locks, and the grid comes back with requests still waiting" {
-  set_time_limit(120s)
-  var scheduler = Scheduler.new(Drive { sectors: 1_000 }), rng = random.new(1)
-  var unfinished = List<Request>(), changes = 0
-  tasks = List.filled_by(4, _ => scheduler.add_task())
-  for tag in 0..100_000 {
-    had_locks = uses_locks(scheduler)
-    operation: Operation = if rng.chance(0.3) { :write } else { :read }
-    (task, sector) = (tasks[rng.below(4)], 4 * rng.below(if changes == 0 { 4 } else { 30 }))
-    unfinished.push(Request { task, operation, sector, sectors: 8, tag })
-    scheduler.submit(scheduler.now, unfinished[unfinished.size - 1])
-    while unfinished.size > if changes == 0 { 300 } else { 12 } {
-      scheduler.run_one(edit unfinished)
-    }
-
-    has_changed = uses_locks(scheduler) != had_locks
-    if has_changed or tag % 500 == 0 { scheduler.check(unfinished) }
-    changes += Int(has_changed)
-    if changes == 2 { break }
-  }
-
-  expect changes == 2 and not unfinished.is_empty()
-  while not unfinished.is_empty() { scheduler.run_one(edit unfinished) }
-  scheduler.check([])
-}
-
-// Runs one command, and checks that each of its requests was unfinished and overtook no clash.
-fn Scheduler.run_one(edit self, edit unfinished: List<Request>) {
-  var decision = @dispatch(@now)
-  if decision is :wait(until) { decision = @dispatch(until) }
-  :run(command) = decision else panic("a request is ready")
-  for done in @complete(@now, command) {
-    later = done.request
-    at = unfinished.find(later) else panic("a request completes once")
-    expect not unfinished[..at].any(earlier => clash(earlier, later))
-    unfinished.remove(at)
-  }
-}
+// For the tests in bench/, which can only import this module.
+pub fn uses_locks(running: Scheduler) -> Bool { scheduler.uses_locks(running) }

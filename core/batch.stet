@@ -84,7 +84,7 @@ pub fn Batches.new() -> Batches {
 }
 
 // Makes a batch of one request.
-pub inline fn Batches.add(edit self, task: u32, access: Access, part: Part) -> BatchId {
+internal inline fn Batches.add(edit self, task: u32, access: Access, part: Part) -> BatchId {
   spec request = stored(task, access, part)
   proved require @are_chained() and part.sectors == access.sectors()
   claim @are_chained() and @have_gained(old self, request)
@@ -114,7 +114,7 @@ pub fn Batches.next_age(edit self) -> Age {
 }
 
 // Adds a request at the end of a batch.
-pub inline fn Batches.append(edit self, id: BatchId, part: Part) {
+internal inline fn Batches.append(edit self, id: BatchId, part: Part) {
   spec was = (old @all)[id]
   spec request = Stored { task: was.task, operation: was.operation, sector: was.end, part }
   proved require @are_chained() and @content(id) is not none
@@ -132,7 +132,7 @@ pub inline fn Batches.append(edit self, id: BatchId, part: Part) {
 }
 
 // Moves the upper batch's requests to the end of the lower, and forgets the upper.
-pub fn Batches.join(edit self, lower: BatchId, upper: BatchId) {
+internal fn Batches.join(edit self, lower: BatchId, upper: BatchId) {
   proved require @are_chained() and lower != upper
   proved require @content(lower) is some(a)
     and @content(upper) is some(b)
@@ -157,7 +157,7 @@ pub fn Batches.join(edit self, lower: BatchId, upper: BatchId) {
 }
 
 // Returns something for each request, in the order of their sectors. `make` is given its first.
-pub inline fn Batches.map<T>(self, id: BatchId, make: fn(Int, Part) -> T) -> List<T> {
+internal inline fn Batches.map<T>(self, id: BatchId, make: fn(Int, Part) -> T) -> List<T> {
   spec requests = @requests_in(id)
   proved require @are_chained()
   claim result.size == requests.size == @all[id].count
@@ -178,7 +178,7 @@ pub inline fn Batches.map<T>(self, id: BatchId, make: fn(Int, Part) -> T) -> Lis
 }
 
 // Forgets a batch and its requests.
-pub inline fn Batches.remove(edit self, id: BatchId) {
+internal inline fn Batches.remove(edit self, id: BatchId) {
   proved require @are_chained() and @content(id) is not none
   claim @are_chained() and @have_lost(old self, id)
   claim @content(id) is none and @has_changed(old self, id) and @links() == (old self).links()

@@ -40,7 +40,7 @@ pub type Grid {
 pub data Search { blocker: BatchId = no_batch, end: Sector, steps: Int = 0 }
 
 // Makes a grid of all the batches that there are, with room for any to grow to `max_sectors`.
-pub fn Grid.new(max_sectors: Int, edit batches: Batches) -> Grid {
+internal fn Grid.new(max_sectors: Int, edit batches: Batches) -> Grid {
   proved require batches.are_whole(max_sectors)
   claim result.indexes(batches) and batches.contents() == (old batches).contents()
   claim max_sectors <= result.cell_sectors()
@@ -84,7 +84,7 @@ pub inline fn Grid.has_room_for(self, id: BatchId, sectors: Int) -> Bool {
   (sectors - 1) >> @large_bits == 0 and id < @small.size / 2 * batches_per_row
 }
 
-pub inline fn Grid.add(edit self, id: BatchId, edit batches: Batches) {
+internal inline fn Grid.add(edit self, id: BatchId, edit batches: Batches) {
   proved require @is_intact(batches.links()) and id != no_batch and @entry(id) is none
   proved require batches.access_of(id) is some(added)
     and 0 < added.end - added.start <= @cell_sectors()
@@ -96,7 +96,7 @@ pub inline fn Grid.add(edit self, id: BatchId, edit batches: Batches) {
   if access.operation is :write { @region_writes[@hash(access.start >> region_bits)] += 1 }
 }
 
-pub inline fn Grid.remove(edit self, id: BatchId, edit batches: Batches) {
+internal inline fn Grid.remove(edit self, id: BatchId, edit batches: Batches) {
   proved require @is_intact(batches.links())
   proved require @entry(id) is not none and @entry(id) == batches.access_of(id)
   claim @is_intact(batches.links()) and batches.contents() == (old batches).contents()
@@ -109,7 +109,7 @@ pub inline fn Grid.remove(edit self, id: BatchId, edit batches: Batches) {
 
 // If it's plain that no write starts in a read's region or reaches the read from below, returns the
 // region's end.
-pub inline fn Grid.end_of_quiet_region(self, access: Access) -> Sector? {
+internal inline fn Grid.end_of_quiet_region(self, access: Access) -> Sector? {
   proved require @is_counted() and @is_placed() and access.start < access.end
   claim if result is some(end) {
     end >= access.end and every id: BatchId {
@@ -142,7 +142,7 @@ inline fn Grid.unlink(edit self, id: BatchId, edit batches: Batches) {
 }
 
 // Call this just before a batch grows to a new end.
-pub inline fn Grid.grow(edit self, id: BatchId, end: Sector, edit batches: Batches) {
+internal inline fn Grid.grow(edit self, id: BatchId, end: Sector, edit batches: Batches) {
   proved require @is_intact(batches.links()) and @entry(id) == batches.access_of(id)
   proved require @entry(id) is some(entry) and entry.end <= end <= entry.start + @cell_sectors()
   claim @is_intact(batches.links()) and batches.contents() == (old batches).contents()
@@ -185,7 +185,13 @@ inline fn end_of_cell(access: Access, bits: Bits) -> Sector {
 pub fn is_small(access: Access) -> Bool { access.sectors() <= max_small }
 
 // Looks for a batch that a request of this age has to wait for.
-pub inline fn Grid.search(self, access: Access, age: Int, end: Sector, batches: Batches) -> Search {
+internal inline fn Grid.search(
+  self,
+  access: Access,
+  age: Int,
+  end: Sector,
+  batches: Batches,
+) -> Search {
   proved require @indexes(batches) and access.start < access.end <= end
   claim access.end <= result.end <= end
 

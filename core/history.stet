@@ -62,7 +62,7 @@ pub fn History.new(_drive: Drive, _settings: Settings) -> History {
   History { past: proof_only(Past { drive: _drive, settings: _settings }) }
 }
 
-pub inline fn History.note_read(
+internal inline fn History.note_read(
   edit self,
   now: Time,
   access: Access,

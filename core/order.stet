@@ -40,7 +40,7 @@ pub type Order {
 }
 
 // No merge may make a batch of over `max_sectors`.
-pub fn Order.new(max_sectors: Int, edit batches: Batches) -> Order {
+internal fn Order.new(max_sectors: Int, edit batches: Batches) -> Order {
   proved require batches.are_whole(max_sectors)
   claim result.is_sound(batches) and not result.has_locks() and result.max_sectors == max_sectors
   claim batches.contents() == (old batches).contents()
@@ -49,7 +49,7 @@ pub fn Order.new(max_sectors: Int, edit batches: Batches) -> Order {
 }
 
 // Says whether a new request has to wait. Follow this with `add`, or with `append` if it's free.
-pub inline fn Order.admit(edit self, access: Access, batches: Batches) -> Verdict {
+internal inline fn Order.admit(edit self, access: Access, batches: Batches) -> Verdict {
   proved require @is_sound(batches) and access.start < access.end
   claim @is_sound(batches) and @has_admitted(access, result, batches)
 
@@ -60,7 +60,7 @@ pub inline fn Order.admit(edit self, access: Access, batches: Batches) -> Verdic
 }
 
 // Makes a batch of a new request. If it's held, `release` will report it once it may run.
-pub inline fn Order.add(
+internal inline fn Order.add(
   edit self,
   task: u32,
   access: Access,
@@ -99,7 +99,7 @@ pub inline fn Order.add(
 }
 
 // Adds a free request at the end of a batch.
-pub inline fn Order.append(
+internal inline fn Order.append(
   edit self,
   id: BatchId,
   task: u32,
@@ -120,7 +120,7 @@ pub inline fn Order.append(
 }
 
 // Merges two free batches into the lower.
-pub inline fn Order.join(edit self, lower: BatchId, upper: BatchId, edit batches: Batches) {
+internal inline fn Order.join(edit self, lower: BatchId, upper: BatchId, edit batches: Batches) {
   require batches.all[upper].is_free()
   require batches.all[lower].can_take(
     batches.all[upper].task,
@@ -143,7 +143,7 @@ pub inline fn Order.join(edit self, lower: BatchId, upper: BatchId, edit batches
 }
 
 // Removes a batch that has completed, and adds each request that may now run to `freed`.
-pub inline fn Order.release(
+internal inline fn Order.release(
   edit self,
   id: BatchId,
   edit freed: List<BatchId>,

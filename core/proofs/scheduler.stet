@@ -1,5 +1,5 @@
 // The terms that the scheduler's claims use. Those that compare two schedulers are about one call.
-part of diskturns
+part of scheduler
 
 spec fn Scheduler.can_accept(self, now: Duration, request: Request) -> Bool {
   @tasks.get(request.task.index)?.generation == request.task.generation
