@@ -167,6 +167,18 @@ internal inline fn Order.release(
   if line != no_batch { @search_for_line(line, edit freed, edit batches) }
 }
 
+// Marks a request that `release` reported as free, and as the newest in any queue that it joins.
+internal inline fn Order.let_go(self, id: BatchId, edit batches: Batches) {
+  proved require @is_sound(batches)
+  claim @is_sound(batches) and batches.has_changed(old batches, id) and not batches.is_held(id)
+  claim batches.access_of(id) == (old batches).access_of(id) and batches.have_kept(old batches)
+
+  batches.all[id].age = batches.next_age()
+  batches.all[id].is_held = false
+  prove batches.links() == (old batches).links()
+  prove every other: BatchId { batches.access_of(other) == (old batches).access_of(other) }
+}
+
 inline fn Span.overlaps(self, other: Span) -> Bool { (@start < other.end) & (other.start < @end) }
 
 simd fn Order.admit_slowly(edit self, access: Access, batches: Batches) -> Verdict {

@@ -61,7 +61,7 @@ fn Rig.complete(edit self, id: BatchId) {
     edit waiter = @model.first_where(each => each.id == ready) else panic("it's unfinished")
     expect not waiter.may_run
     waiter.may_run = true
-    @batches.all[ready].is_held = false
+    @order.let_go(ready, edit @batches)
   }
 }
 

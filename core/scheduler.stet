@@ -476,8 +476,7 @@ simd fn Scheduler.enqueue_freed(edit self) {
       and @covers_as(old self)
       and @has_freed_only(old self, old @freed)
 
-    @stock.batches.all[@freed[at]].age = @stock.batches.next_age()
-    @stock.batches.all[@freed[at]].is_held = false
+    @order.let_go(@freed[at], edit @stock.batches)
     @enqueue(@freed[at])
   }
 
