@@ -3,6 +3,7 @@
 ## Open questions
 - SPEC.md doesn't say when a turn counts as wasted. Here it's when the task's own seeks took longer than moving its data, by the drive's figures. The seek back to where the task left off isn't its own, since another task moved the head.
 - SPEC.md doesn't say what a slow turn that isn't wasted costs. If it cost only its sectors, a few tasks with tiny sequential reads could keep a copy off the disk for many seconds. So every turn also costs at least the part of the budget that it used of the turn's time limit.
+- SPEC.md doesn't say what a task is owed while all of its requests are held behind others'. Here it isn't busy then, so it saves up no turns, and rule 6 doesn't apply until one is free.
 - SPEC.md gives no priorities and no queue depth. So all tasks have an equal claim, and the disk runs one command at a time.
 
 ## Rules that must always hold
