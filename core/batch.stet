@@ -92,7 +92,7 @@ internal inline fn Batches.add(edit self, task: u32, access: Access, part: Part)
   claim result != no_batch and (old self).content(result) is none
   claim @content(result) is some(Content { count: 1, held_since: none, .. })
     and @access_of(result) == access
-  claim @all[result].age == @ages > old @ages
+  claim @all[result].task == task and @all[result].age == @ages > old @ages
 
   first = @add_part(part)
   Access { operation, start, end } = access

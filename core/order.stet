@@ -73,7 +73,7 @@ internal inline fn Order.add(
   claim batches.have_gained(old batches, stored(task, access, part))
   claim @is_sound(batches) and batches.has_changed(old batches, result)
   claim (old batches).content(result) is none and batches.access_of(result) == access
-  claim batches.content(result)?.count == 1
+  claim batches.content(result)?.count == 1 and batches.all[result].task == task
   claim @has_locks() == (verdict is :ask_locks)
 
   // It's held just if it has to be, and then as the newest.

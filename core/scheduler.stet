@@ -396,7 +396,7 @@ inline fn can_store_quickly(access: Access, stock: Stock) -> Bool {
 }
 
 fn Scheduler.store_awaited(edit self) {
-  claim @keeps_accounts(old self) and @keeps_pasts(old self)
+  claim @keeps_accounts(old self) and @keeps_pasts(old self) and identical(@rota, old @rota)
   claim @awaited is none
     and @keeps_requests(old self)
     and @covers_as(old self)
@@ -533,12 +533,6 @@ fn Scheduler.change_turn(edit self) -> Decision {
   proved require @running is none and @waiting is none and @awaited is none
   claim @stock.batches.are_as(old @stock.batches) and @keeps_pasts(old self) and @awaited is none
   claim @turn?.finished is none
-
-  // The turn goes to the task whose place had the rota's current mark, which is the lowest.
-  claim if @turn is some(turn) {
-    (old @rota).waiting().any(place => place.task == turn.task and place.mark == @rota.current)
-      or (old @turn?.task == turn.task and @tasks[turn.task].mark == @rota.current)
-  }
 
   claim if result is :run(command) {
     @running?.command == command

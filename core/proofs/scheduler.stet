@@ -68,7 +68,16 @@ spec fn Scheduler.has_changed_turn(
 ) -> Bool {
   now >= 0s
     and @has_billed(before, now)
+    and @has_chosen(before, command.task.index)
     and @has_counted(before, Turn { task: command.task.index, started: now }, command)
+}
+
+// The task had the place whose mark is now the rota's current one, and no place's is lower than
+// that. If its own turn has just ended, that's the place that it was given then.
+spec fn Scheduler.has_chosen(self, before: Scheduler, task: Size) -> Bool {
+  before.rota.waiting().all(place => place.mark >= @rota.current)
+    and (before.rota.waiting().any(place => place.task == task and place.mark == @rota.current)
+      or (before.turn?.task == task and @tasks.get(task)?.mark == @rota.current))
 }
 
 // The command's sectors are added to this turn, and so is a seek unless the command follows on from
