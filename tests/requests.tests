@@ -116,3 +116,18 @@ test "a removed task isn't mistaken for the one that takes its place" {
   expect rig.run().task == successor
   expect rig.results(successor).totals.requests == 1 and rig.results(successor).sector_share == 0.5
 }
+
+test "another disk's task isn't mistaken for the place that a removed one left" {
+  var rig = Rig.new(), other = Rig.new()
+  rig.scheduler.remove_task(rig.now, rig.add_task())
+  other.scheduler.remove_task(other.now, other.add_task())
+  stranger = other.add_task()
+
+  match each(0..3) {
+    0 => expect rig.read(stranger, 0) fails :unknown_task
+    1 => expect rig.scheduler.remove_task(rig.now, stranger) fails :unknown_task
+    else => expect rig.results(stranger) fails :unknown_task
+  }
+
+  expect rig.dispatch() == :idle and rig.add_task() != rig.add_task()
+}
