@@ -128,6 +128,9 @@ pub type Scheduler {
     @covers_as(old self) and @keeps_requests(old self)
   }
 
+  // Only `add_task` and `remove_task` change which ids are known.
+  claim every pub method except [add_task, remove_task] { @keeps_tasks(old self) }
+
   // A command stays running until it completes.
   claim every pub method except [complete] {
     if old @running is some(running) { @running?.command == running.command }
@@ -147,6 +150,7 @@ pub type Scheduler {
 pub fn Scheduler.new(drive: Drive, settings: Settings = Settings {}) -> Scheduler {
   claim result.drive == drive and result.settings == settings and result.turn is none
   claim every request: Stored { result.copies(request) == 0 }
+  claim every task: TaskId { not result.has_task(task) }
 
   var stock = Stock.new(min(settings.max_merge, settings.budget))
   order = Order.new(stock.max_sectors, edit stock.batches)
@@ -154,6 +158,12 @@ pub fn Scheduler.new(drive: Drive, settings: Settings = Settings {}) -> Schedule
 }
 
 pub fn Scheduler.add_task(edit self) -> TaskId {
+  // The id isn't that of any other task, and no other id becomes known or unknown.
+  claim not (old self).has_task(result)
+  claim every task: TaskId {
+    @has_task(task) == ((old self).has_task(task) or task == result)
+  }
+
   claim @turn == old @turn and @head == old @head and @rota.current == old @rota.current
   claim result.index < @tasks.size and @tasks[result.index].mark == @rota.current + @settings.budget
   claim result.index < old @tasks.size or @tasks[result.index].history.past.reads.is_empty()
@@ -175,7 +185,16 @@ pub fn Scheduler.add_task(edit self) -> TaskId {
 // wait for it, so call `dispatch` afterward.
 pub fn Scheduler.remove_task(edit self, now: Duration, task: TaskId) -> ignorable Results
     fails Refusal {
+  claim succeeds == (old self).can_remove(now, task)
   claim if fails { identical(self, old self) }
+
+  // Its id is no longer known, and no other id becomes known or unknown.
+  claim if succeeds {
+    every other: TaskId {
+      @has_task(other) == ((old self).has_task(other) and other != task)
+    }
+  }
+
   claim if succeeds {
     task.index < @tasks.size and @tasks[task.index].history.past.reads.is_empty()
   }
@@ -327,6 +346,8 @@ pub fn Scheduler.complete(edit self, now: Duration, command: Command) -> List<Co
 
 // A task's share of the disk and its delays so far, and what has been learned of its reads.
 pub fn Scheduler.results(self, task: TaskId) -> Results fails Refusal {
+  claim succeeds == @has_task(task)
+
   found = @tasks[@index_of(task)]
   var totals = found.totals
   if @turn?.task == task.index { results.add_tally(edit totals, @tally) }

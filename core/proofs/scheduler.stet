@@ -1,8 +1,21 @@
 // The terms that the scheduler's claims use. Those that compare two schedulers are about one call.
 part of scheduler
 
+// Whether calls accept this id.
+spec fn Scheduler.has_task(self, task: TaskId) -> Bool {
+  @tasks.get(task.index)?.generation == task.generation
+}
+
+spec fn Scheduler.keeps_tasks(self, before: Scheduler) -> Bool {
+  every task: TaskId { @has_task(task) == before.has_task(task) }
+}
+
+spec fn Scheduler.can_remove(self, now: Duration, task: TaskId) -> Bool {
+  @has_task(task) and @tasks[task.index].unfinished <= 0 and now >= @now
+}
+
 spec fn Scheduler.can_accept(self, now: Duration, request: Request) -> Bool {
-  @tasks.get(request.task.index)?.generation == request.task.generation
+  @has_task(request.task)
     and 0 <= request.sector < request.sector + request.sectors <= @drive.sectors
     and now >= @now
 }
