@@ -62,6 +62,7 @@ Refusal is Shown {
 
 type Task {
   generation: Int,  // How many tasks have been removed from this place.
+  is_vacant: Bool = true,
   queue: Queue = Queue.new(),
   mark: Mark = 0,
   history: History,
@@ -101,6 +102,12 @@ pub type Scheduler {
 }
   claim every task in @tasks {
     task.history.past.drive == @drive and task.history.past.settings == @settings
+  }
+
+  // A place is offered for reuse just once, and only while no task has it.
+  claim every index in @vacant_tasks { index < @tasks.size and @tasks[index].is_vacant }
+  claim every at, index in @vacant_tasks {
+    every before in 0..at { @vacant_tasks[before] != index }
   }
 
   // Whatever is running, waited for or awaited belongs to the open turn.
@@ -177,6 +184,7 @@ pub fn Scheduler.add_task(edit self) -> TaskId {
     @tasks.size - 1
   }
 
+  @tasks[index].is_vacant = false
   @tasks[index].mark = mark
   TaskId { index, generation: @tasks[index].generation }
 }
@@ -355,7 +363,8 @@ pub fn Scheduler.results(self, task: TaskId) -> Results fails Refusal {
 }
 
 fn Scheduler.index_of(self, task: TaskId) -> Size fails Refusal {
-  if @tasks.get(task.index)?.generation != task.generation { fail :unknown_task }
+  found = @tasks.get(task.index) else fail :unknown_task
+  if found.is_vacant or found.generation != task.generation { fail :unknown_task }
   task.index
 }
 

@@ -3,7 +3,9 @@ part of scheduler
 
 // Whether calls accept this id.
 spec fn Scheduler.has_task(self, task: TaskId) -> Bool {
-  @tasks.get(task.index)?.generation == task.generation
+  @tasks.get(task.index) is some(found)
+    and not found.is_vacant
+    and found.generation == task.generation
 }
 
 spec fn Scheduler.keeps_tasks(self, before: Scheduler) -> Bool {
