@@ -281,6 +281,11 @@ pub fn Scheduler.dispatch(edit self, now: Duration) -> Decision fails Refusal {
       and (@has_continued(old self, command, now) or @has_changed_turn(old self, command, now))
   }
 
+  // The disk is never idle while a task is in line for a turn.
+  claim if succeeds and result is :idle {
+    (old @rota).waiting().is_empty() and @rota.waiting().is_empty()
+  }
+
   claim if succeeds and result is :idle { @turn is none and @has_billed(old self, now) }
   claim if succeeds and result is :wait(_) | :busy { @keeps_accounts(old self) }
 
@@ -570,6 +575,10 @@ fn Scheduler.change_turn(edit self) -> Decision {
       and @has_changed_turn(old self, command, @now)
   } else {
     result is :idle and @turn is none and @has_billed(old self, @now)
+  }
+
+  claim if result is :idle {
+    (old @rota).waiting().is_empty() and @rota.waiting().is_empty()
   }
 
   @end_turn()
