@@ -120,7 +120,7 @@ fn Run.submit(edit self, at: Int) {
   @record(:submitted(request))
 }
 
-// Lets a millisecond pass, in which the disk may finish its command.
+// Lets at least a millisecond pass, in which the disk may finish its command.
 fn Run.drive_disk(edit self) -> Decision {
   if @running is some(command) and @rng.chance(0.6) {
     completions = @scheduler.complete(@now, command)
@@ -130,8 +130,12 @@ fn Run.drive_disk(edit self) -> Decision {
 
     @running = none
     @record(:completed(command, completions))
+
+    // A task may answer a completion before the driver has asked what's next.
+    if @now < @scale.length and @rng.chance(0.2) { @submit_some() }
   }
 
+  if @rng.chance(0.03) { @now += @rng.below(10) * 1ms }  // The driver asks late.
   decision = @scheduler.dispatch(@now)
   if decision is :run(command) { @running = command }
   @record(:decided(decision))
