@@ -1,5 +1,6 @@
-import diskturns { Settings }
+import diskturns { Settings, TaskId }
 import ./rig { Rig }
+import ./traffic { Event, random_trace }
 
 test "results show each task's share and delays" {
   var rig = Rig.new()
@@ -52,4 +53,78 @@ test "a task isn't blamed for a seek that another task caused or saved it" {
   }
 
   expect rig.results(task).totals.wasted_turns == 0 and rig.results(other).totals.wasted_turns == 1
+}
+
+// What a driver has seen a task get. `waits` has the length of each.
+data Usage {
+  delays: List<Int> = [],
+  commands: Int = 0,
+  sectors: Int = 0,
+  running: Duration = 0s,
+  waits: List<Duration> = [],
+}
+
+fn Usage.waited(self) -> Duration { @waits.sum(wait => wait.micros()) * 1us }
+fn Usage.micros(self) -> Int { (@running + @waited()).micros() }
+
+// `since` is when the last command started, or when the wait after it began.
+type Meter {
+  usage: Map<TaskId, Usage> = Map(),
+  last_served: TaskId? = none,
+  since: Duration = 0s,
+  waiting_until: Duration? = none,
+}
+
+fn Meter.of(self, task: TaskId?) -> edit Usage {
+  @usage.get(task else panic("a command has run")) else panic("the task was added")
+}
+
+fn Meter.see(edit self, event: Event) {
+  match event.action {
+    :added(task) => @usage[task] = Usage {}
+    :removed(task) => if task == @last_served { @end_wait(event.now) }
+    :decided(:wait(until)) => if @waiting_until is none {
+      (@since, @waiting_until) = (event.now, until)
+    }
+    :decided(:idle) => @end_wait(event.now)
+    :decided(:run(command)) => {
+      @end_wait(event.now)
+      (@since, @last_served) = (event.now, command.task)
+    }
+    :completed(command, completions) => {
+      running = event.now - @since
+      edit usage = @of(command.task)
+      usage.delays.extend(completions.map(done => done.delay.micros()))
+      usage.commands += 1
+      usage.sectors += command.sectors
+      usage.running += running
+    }
+    :submitted(_) | :decided(:busy) => {}
+  }
+}
+
+fn Meter.end_wait(edit self, now: Duration) {
+  until = @waiting_until.take() else return
+  length = min(now, until) - @since
+  @of(@last_served).waits.push(length)
+}
+
+test "shares, delays and waits are those that the driver saw" (seed: u32) {
+  trace = random_trace(seed)
+  var meter = Meter {}
+  for event in trace.events { meter.see(event) }
+
+  // The wholes include the tasks that were removed.
+  sectors = meter.usage.values().sum(usage => usage.sectors)
+  micros = meter.usage.values().sum(usage => usage.micros())
+  for task, results in trace.results {
+    (usage, totals) = (meter.of(task), results.totals)
+    expect totals.requests == usage.delays.size and totals.commands == usage.commands
+    expect totals.sectors == usage.sectors and totals.disk_time.micros() == usage.micros()
+    expect totals.waits == usage.waits.size and totals.time_waited == usage.waited()
+    expect results.sector_share == F64(usage.sectors) / F64(sectors)
+    expect results.time_share == F64(usage.micros()) / F64(micros)
+    expect totals.max_delay.micros() == (usage.delays.max() else 0)
+    expect results.mean_delay?.micros() == usage.delays.sum().checked_div(usage.delays.size)
+  }
 }

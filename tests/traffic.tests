@@ -1,7 +1,7 @@
 // Drives a scheduler with random traffic, and records all that happens. The disk is small, so that
 // requests often touch and overlap, and times are whole milliseconds, so that they often tie.
 import diskturns {
-  Command, Completion, Decision, Drive, Request, Scheduler, Settings, TaskId, Totals,
+  Command, Completion, Decision, Drive, Request, Results, Scheduler, Settings, TaskId, Totals,
 }
 import random { Rng }
 
@@ -14,7 +14,14 @@ pub type Action =
 
 // The totals are those of every task that's left after the action.
 pub data Event { now: Duration, action: Action, totals: Map<TaskId, Totals> }
-pub data Trace { drive: Drive, settings: Settings, events: List<Event> }
+
+// The results are those of every task that's left at the end.
+pub data Trace {
+  drive: Drive,
+  settings: Settings,
+  events: List<Event>,
+  results: Map<TaskId, Results>,
+}
 
 data Client {
   task: TaskId,
@@ -64,7 +71,8 @@ pub fn random_trace(seed: Int, scale: Scale = Scale {}) -> Trace {
   }
 
   while run.drive_disk() is not :idle {}
-  Trace { drive, settings, events: run.events }
+  results = Map.of(run.clients, client => (client.task, run.scheduler.results(client.task)))
+  Trace { drive, settings, events: run.events, results }
 }
 
 fn Run.record(edit self, take action: Action) {
