@@ -2,8 +2,8 @@
 //
 // Usually a search of the grid finds one such batch, and the request waits in line behind it and
 // then searches again. That's quick unless many requests crowd into one place, so each request
-// earns a few steps of searching. If those run out, range locks take over for a while. They're
-// slower, but their time stays logarithmic.
+// earns a few steps of searching. If those run out, range locks take over for a while. They
+// take logarithmic time for each piece that the overlaps cut a request into.
 import ./batch { BatchId, Batches, Part, no_batch, stored }
 import ./grid { Grid }
 import ./locks { Locks }
