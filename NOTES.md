@@ -3,22 +3,16 @@
 ## Open questions
 The times and shares here are on the demo's disk, with the default settings.
 - Should a request that holds up another task's be hurried? Here it waits for its own task's turns, so one task's backlog can stall another. A player's read took 10 s when it overlapped the last of a writer's 10,000 scattered writes, and 0.15 s when it didn't. Running the blocker in the player's turn would mend that, but would let the writer's requests jump the line. Meanwhile a task whose requests are all held isn't busy, and saves up no turns.
-- Should a sequential reader count as busy between its reads? Here one that asks for a read at a time is quiet whenever its turn ends, so another task can go again without paying off a request that was larger than the budget. Against a task that makes 64 MiB requests it got 11% of the sectors, and 50% if it kept two reads going or the other's requests fit the budget. Evening that out means keeping the disk idle between turns too, or splitting requests.
 - Should an idle disk clear a task's debt? Here only other tasks' turns pay off a request that was larger than the budget. A task read 1 GiB from an idle disk, and an hour later its next small read waited 16 s behind a task that seeks. Clearing debts would let a task with huge requests gain from any moment of idleness.
-- Do `submit` and `complete` have to be logarithmic too? SPEC.md only asks it of dispatch. Here their time and memory are quadratic if many large requests each overlap many small ones. 10,000 small writes in a 1 GiB file and 10,000 reads of all of it took 7 s and 900 MB. Avoiding that means replacing the range locks, or limiting a request's size.
-- Should a scheduler refuse every id from another scheduler? Here it can't tell one from its own task that has the same number, so a driver that mixes up two disks' ids charges the wrong task. To tell them apart, each scheduler would need a name from its caller.
-- SPEC.md doesn't say when a turn counts as wasted. Here it's when the task's own seeks took longer than moving its data, by the drive's figures. The seek back to where the task left off isn't its own, since another task moved the head.
-- SPEC.md doesn't say what a slow turn that isn't wasted costs. If it cost only its sectors, a few tasks with tiny sequential reads could keep a copy off the disk for many seconds. So every turn also costs at least the part of the budget that it used of the turn's time limit.
-- SPEC.md gives no priorities and no queue depth. So all tasks have an equal claim, and the disk runs one command at a time.
 
 ## Rules that must always hold
 1. Every request that I submit completes exactly once, even if it was merged.
 2. If two requests overlap and either one writes, the earlier finishes before the later starts, whichever tasks they came from.
 3. The disk is kept idle only for a task whose reads have been sequential, and never for longer than the limit that I set.
-4. A task that wastes its turn seeking is charged its whole budget.
+4. A task that wastes its turn seeking is charged its whole budget. A turn is wasted if the task's own seeks took longer than moving its data, by the drive's figures. The seek back to where the task left off isn't its own, since another task moved the head.
 5. A turn never moves more than its budget, unless it's a single request that's larger.
-6. No task can keep mine off the disk, except by requests that mine have to follow under rule 2. Tasks that stay busy are charged equally, to within two budgets, or two requests if those are larger. A task is busy while it has the turn, or a request that isn't held.
-7. Dispatch takes logarithmic time, however many tasks and requests are waiting.
+6. No task can keep mine off the disk, except by requests that mine have to follow under rule 2. Tasks that stay busy are charged equally, to within two budgets, or two requests if those are larger. A task is busy while it has the turn, or a request that isn't held. So a reader is quiet between its reads, and so is a task whose requests are all held.
+7. Dispatch takes logarithmic time, however many tasks and requests are waiting. No other call has to, but the only quadratic load is the one that README.md names.
 
 ## Other rules
 - Only requests of the same task and the same operation are merged, and never past the budget. A request is never split. A read may miss a merge if another read of that task overlaps its neighbor.
