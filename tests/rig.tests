@@ -1,7 +1,7 @@
 // A scheduler with a clock, for tests that drive one by hand.
 import diskturns { Command, Completion, Decision, Drive, Request, Scheduler, Settings, TaskId }
 
-pub const drive = Drive { sectors: 1_000_000_000 }
+pub const drive = Drive { sectors: 2_000_000_000 }
 
 pub data Rig { scheduler: Scheduler, now: Duration = 0s }
 
