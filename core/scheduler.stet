@@ -286,6 +286,11 @@ pub fn Scheduler.dispatch(edit self, now: Duration) -> Decision fails Refusal {
     (old @rota).waiting().is_empty() and @rota.waiting().is_empty()
   }
 
+  // Once it's idle, no task is further back than one that has just had a full turn.
+  claim if succeeds and result is :idle {
+    every task in @tasks { task.mark <= @rota.current + @settings.budget }
+  }
+
   claim if succeeds and result is :idle { @turn is none and @has_billed(old self, now) }
   claim if succeeds and result is :wait(_) | :busy { @keeps_accounts(old self) }
 

@@ -1,5 +1,6 @@
 // A request that's larger than the budget leaves its task with a debt.
-import diskturns { TaskId }
+import diskturns { Settings, TaskId }
+import random
 import ./rig { Rig }
 
 const gibibyte = 2_097_152
@@ -41,4 +42,24 @@ test "a debt is paid off in full if the disk is never idle" {
   rig.read(debtor, 0)
   expect rig.next_delay(debtor) == 16_896ms
   expect rig.results(seeker).totals.turns == 128
+}
+
+// Some tasks run up debts, the disk goes idle, and then all of them are busy at once.
+test "after an idle disk, no task waits for more than two turns of any other" (seed: u32) {
+  var rng = random.new(seed), rig = Rig.new(Settings { budget: 8 })
+  tasks = List.filled_by(2 + rng.below(3), _ => rig.add_task())
+  for _ in 0..3 {
+    for task in tasks { rig.read(task, 0, 1 + rng.below(200)) }
+    while rig.dispatch() is :run(command) { _ = rig.finish(command) }
+
+    for at, task in tasks {
+      for n in 0..20 { rig.write(task, 1_000 * at + 16 * n) }
+    }
+
+    order = List.filled_by(20 * tasks.size, _ => rig.run().task)
+    for task in tasks {
+      before = order[..order.find(task) else panic("every task ran")]
+      expect tasks.all(other => before.count(each => each == other) <= 2)
+    }
+  }
 }

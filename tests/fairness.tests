@@ -3,7 +3,7 @@
 // takes only the moment that a turn ends from the scheduler.
 import diskturns { Command, Request, TaskId }
 import ./plain { clash }
-import ./traffic { Event, Scale, Trace, random_trace }
+import ./traffic { Event, Scale, Trace, random_trace, with_debts }
 
 data Turn { task: TaskId, started: Duration, sectors: Int = 0, seeks: Int = 0 }
 data Bill { task: TaskId, price: Int, is_wasted: Bool }
@@ -113,13 +113,19 @@ fn check_leads(trace: Trace) {
 // Each new task could otherwise take its two budgets, and so keep an old one waiting for ever.
 test "a task that's added while another waits doesn't go before it" (seed: u32) {
   set_time_limit(120s)
-  trace = random_trace(seed)
+  check_newcomers(random_trace(seed))
+  check_newcomers(random_trace(seed, with_debts))
+}
+
+fn check_newcomers(trace: Trace) {
   var watcher = Watcher { trace }, prices = Map<TaskId, Int>()
   var ahead_of = Map<TaskId, List<TaskId>>()
   for event in trace.events {
     if watcher.see(event) is some(bill) { prices[bill.task] = bill.price }
+    if event.action is :decided(:idle) { prices.clear() }
     if event.action is :added(newcomer) {
-      // One that has just moved more than a budget in a single request has that to pay off.
+      // One that has just moved more than a budget in a single request has that to pay off, unless
+      // the disk has been idle since.
       ahead_of[newcomer] = event.totals.keys().filter(task => {
         is_waiting = watcher.is_busy(task) and watcher.turn?.task != task
         is_waiting and (prices.get(task) else 0) <= trace.settings.budget

@@ -1,7 +1,7 @@
 // A plain version of the scheduler, which keeps everything in lists and searches them from the
 // start. The real one has to make the same decisions, and charge the same amounts.
 import diskturns { Command, Decision, Drive, Request, Settings, TaskId }
-import ./traffic { Scale, Trace, random_trace }
+import ./traffic { Scale, Trace, random_trace, with_debts }
 
 data Batch { requests: List<Request>, arrival: Int }
 
@@ -116,7 +116,12 @@ fn Plain.dispatch(edit self, now: Duration) -> Decision {
   }
 
   @end_turn(now)
-  task = @rota.remove(@rota.find_min_by(id => @task(id).mark) else return :idle)
+  first = @rota.find_min_by(id => @task(id).mark) else {
+    for _, edit task in @tasks { task.mark = min(task.mark, @current_mark + @settings.budget) }
+    return :idle
+  }
+
+  task = @rota.remove(first)
   @current_mark = @task(task).mark
   @turn = Turn { task, started: now }
   @run(@task(task).batches.find_min_by(batch => batch.arrival) else panic("it has a batch"))
@@ -193,6 +198,11 @@ test "it agrees on deep queues and large requests too" (seed: u32) {
   set_time_limit(120s)
   unit = [7, 64, 700, 1 << 30][Int(seed % 4)]
   compare(random_trace(seed, Scale { unit, depth: 5, length: 80ms }))
+}
+
+test "it agrees on debts too, as the disk goes idle and wakes" (seed: u32) {
+  set_time_limit(120s)
+  compare(random_trace(seed, with_debts))
 }
 
 fn compare(trace: Trace) {

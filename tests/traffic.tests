@@ -34,7 +34,16 @@ data Client {
 }
 
 // Makes the traffic heavier: sizes are multiplied by `unit`, and deep queues by `depth`.
-pub data Scale { unit: Int = 1, depth: Int = 1, length: Duration = 300ms }
+pub data Scale {
+  unit: Int = 1,
+  depth: Int = 1,
+  max_budget: Int = 80,  // In units. A request has up to 8.
+  bursts: Int = 1,
+  length: Duration = 300ms,  // How long each burst lasts.
+}
+
+// Many requests are larger than the budget, and the disk is often idle.
+pub const with_debts = Scale { max_budget: 5, bursts: 20, length: 5ms }
 
 type Run {
   rng: Rng,
@@ -44,9 +53,11 @@ type Run {
   events: List<Event> = [],
   running: Command? = none,
   now: Duration = 0s,
+  burst_end: Duration = 0s,
 }
 
-// Tasks submit requests for a while, and the run goes on until the scheduler is idle.
+// In each burst, tasks submit requests for a while, and the run goes on until the scheduler is
+// idle.
 pub fn random_trace(seed: Int, scale: Scale = Scale {}) -> Trace {
   var rng = random.new(seed)
   drive = Drive {
@@ -56,7 +67,7 @@ pub fn random_trace(seed: Int, scale: Scale = Scale {}) -> Trace {
   }
 
   settings = Settings {
-    budget: 1 + rng.below(80 * scale.unit),
+    budget: 1 + rng.below(scale.max_budget * scale.unit),
     turn_limit: (1 + rng.below(40)) * 1ms,
     max_wait: rng.below(7) * 1ms,
     max_merge: 1 + rng.below(40 * scale.unit),
@@ -65,12 +76,16 @@ pub fn random_trace(seed: Int, scale: Scale = Scale {}) -> Trace {
 
   var run = Run { rng, scale, scheduler: Scheduler.new(drive, settings) }
   for _ in 0..=run.rng.below(4) { run.add_client() }
-  while run.now < scale.length {
-    run.submit_some()
-    _ = run.drive_disk()
+  for _ in 0..scale.bursts {
+    run.burst_end = run.now + scale.length
+    while run.now < run.burst_end {
+      run.submit_some()
+      _ = run.drive_disk()
+    }
+
+    while run.drive_disk() is not :idle {}
   }
 
-  while run.drive_disk() is not :idle {}
   results = Map.of(run.clients, client => (client.task, run.scheduler.results(client.task)))
   Trace { drive, settings, events: run.events, results }
 }
@@ -140,7 +155,7 @@ fn Run.drive_disk(edit self) -> Decision {
     @record(:completed(command, completions))
 
     // A task may answer a completion before the driver has asked what's next.
-    if @now < @scale.length and @rng.chance(0.2) { @submit_some() }
+    if @now < @burst_end and @rng.chance(0.2) { @submit_some() }
   }
 
   if @rng.chance(0.03) { @now += @rng.below(10) * 1ms }  // The driver asks late.
