@@ -3,7 +3,6 @@
 ## Open questions
 The times and shares here are on the demo's disk, with the default settings.
 - Should a request that holds up another task's be hurried? Here it waits for its own task's turns, so one task's backlog can stall another. A player's read took 10 s when it overlapped the last of a writer's 10,000 scattered writes, and 0.15 s when it didn't. Running the blocker in the player's turn would mend that, but would let the writer's requests jump the line. Meanwhile a task whose requests are all held isn't busy, and saves up no turns.
-- Should an idle disk clear a task's debt? Here only other tasks' turns pay off a request that was larger than the budget. A task read 1 GiB from an idle disk, and an hour later its next small read waited 16 s behind a task that seeks. Clearing debts would let a task with huge requests gain from any moment of idleness.
 
 ## Rules that must always hold
 1. Every request that I submit completes exactly once, even if it was merged.
@@ -12,7 +11,8 @@ The times and shares here are on the demo's disk, with the default settings.
 4. A task that wastes its turn seeking is charged its whole budget. A turn is wasted if the task's own seeks took longer than moving its data, by the drive's figures. The seek back to where the task left off isn't its own, since another task moved the head.
 5. A turn never moves more than its budget, unless it's a single request that's larger.
 6. No task can keep mine off the disk, except by requests that mine have to follow under rule 2. Tasks that stay busy are charged equally, to within two budgets, or two requests if those are larger. A task is busy while it has the turn, or a request that isn't held. So a reader is quiet between its reads, and so is a task whose requests are all held.
-7. Dispatch takes logarithmic time, however many tasks and requests are waiting. No other call has to, but the only quadratic load is the one that README.md names.
+7. Once `dispatch` has answered idle, no task is further back than one that has just had a full turn.
+8. Dispatch takes logarithmic time, however many tasks and requests are waiting. No other call has to, but the only quadratic load is the one that README.md names.
 
 ## Other rules
 - Only requests of the same task and the same operation are merged, and never past the budget. A request is never split. A read may miss a merge if another read of that task overlaps its neighbor.

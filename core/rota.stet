@@ -13,7 +13,7 @@ pub type Rota {
   pub readonly current: Mark,  // The mark of the task that had the latest turn.
 }
   claim is_heap(@places.items(), is_ahead)
-  claim every place in @places.items() { place.mark >= @current }
+  claim @current >= 0 and every place in @places.items() { place.mark >= @current }
 
 pub spec fn Rota.waiting(self) -> [Place] { @places.items() }
 

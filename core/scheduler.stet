@@ -65,6 +65,7 @@ type Task {
   is_vacant: Bool = true,
   queue: Queue = Queue.new(),
   mark: Mark = 0,
+  is_debtor: Bool = false,  // Whether this place is in the scheduler's `debtors`.
   history: History,
   totals: Totals = Totals {},
   unfinished: Int = 0,
@@ -90,6 +91,8 @@ pub type Scheduler {
   freed: List<BatchId> = [],  // Scratch space for `complete`.
   order: Order,
   rota: Rota = Rota.new(),
+  debtors: List<Size> = [],  // Those with a turn that cost over a budget, since the disk was idle.
+  is_idle: Bool = false,     // Whether `dispatch` has answered idle since the last `submit`.
   turn: Turn? = none,
   running: Running? = none,
   waiting: Waiting? = none,
@@ -108,6 +111,15 @@ pub type Scheduler {
   claim every index in @vacant_tasks { index < @tasks.size and @tasks[index].is_vacant }
   claim every at, index in @vacant_tasks {
     every before in 0..at { @vacant_tasks[before] != index }
+  }
+
+  // Only a debtor is further back than a task that has just had a full turn.
+  claim every task in @tasks {
+    task.is_debtor or task.mark <= @rota.current + @settings.budget
+  }
+  claim every index, task in @tasks { not task.is_debtor or @debtors.has(index) }
+  claim if @is_idle {
+    @turn is none and @running is none and @rota.waiting().is_empty()
   }
 
   // Whatever is running, waited for or awaited belongs to the open turn.
@@ -143,8 +155,9 @@ pub type Scheduler {
     if old @running is some(running) { @running?.command == running.command }
   }
 
-  // Only starting a command or ending a turn changes what a turn or a task has to pay.
+  // Only starting a command, ending a turn or going idle changes what a turn or a task has to pay.
   claim every pub method except [add_task, remove_task, dispatch] { @keeps_accounts(old self) }
+  claim every pub method except [submit, dispatch] { @is_idle == old @is_idle }
 
   // Only a task's own reads are learned from, and only `complete` says when a command finished.
   claim every pub method except [submit, remove_task] { @keeps_pasts(old self) }
@@ -181,6 +194,7 @@ pub fn Scheduler.add_task(edit self) -> TaskId {
   index = @vacant_tasks.pop() else {
     @tasks.push(Task { generation: 0, history: History.new(@drive, @settings) })
     @rota.make_room_for(@tasks.size)
+    @debtors.reserve(@tasks.size - @debtors.size)
     @tasks.size - 1
   }
 
@@ -221,7 +235,12 @@ pub fn Scheduler.remove_task(edit self, now: Duration, task: TaskId) -> ignorabl
   }
 
   final = @results(task)
-  @tasks[index] = Task { generation: task.generation + 1, history: History.new(@drive, @settings) }
+  @tasks[index] = Task {
+    generation: task.generation + 1,
+    is_debtor: @tasks[index].is_debtor,
+    history: History.new(@drive, @settings),
+  }
+
   @vacant_tasks.push(index)
   final
 }
@@ -256,6 +275,7 @@ pub inline fn Scheduler.submit(edit self, now: Duration, request: Request) fails
   if request.sectors < 1 { fail :no_sectors }
   if not 0 <= request.sector <= @drive.sectors - request.sectors { fail :outside_disk }
   @advance_to(now)
+  if @is_idle { @drop_debts() }
   if @awaited is not none { @store_awaited() }
 
   // Each operation gets its own copy of the code, with fewer tests in it.
@@ -288,7 +308,12 @@ pub fn Scheduler.dispatch(edit self, now: Duration) -> Decision fails Refusal {
 
   // Once it's idle, no task is further back than one that has just had a full turn.
   claim if succeeds and result is :idle {
-    every task in @tasks { task.mark <= @rota.current + @settings.budget }
+    every task in @tasks { @mark_of(task) <= @rota.current + @settings.budget }
+  }
+
+  // Until then, no debt is dropped.
+  claim if succeeds {
+    @is_idle == (result is :idle) and (@is_idle or not old @is_idle)
   }
 
   claim if succeeds and result is :idle { @turn is none and @has_billed(old self, now) }
@@ -383,9 +408,38 @@ fn Scheduler.advance_to(edit self, now: Duration) fails Refusal {
   @now = now
 }
 
+// An idle disk drops each debt beyond one budget. There may be too many for `dispatch` to visit, so
+// that's left for the next `submit`, and no mark is read before then.
+fn Scheduler.drop_debts(edit self) {
+  proved require @is_idle
+  claim not @is_idle and @keeps_accounts(old self) and @keeps_pasts(old self)
+  claim @keeps_tasks(old self)
+
+  limit = @rota.current + @settings.budget
+  for at, index in @debtors {
+    invariant @tasks.size == old @tasks.size and every other, task in old @tasks {
+      is_dropped = @debtors[..at].has(other)
+      identical(
+        @tasks[other],
+        if is_dropped {
+          Task { ..task, mark: min(task.mark, limit), is_debtor: false }
+        } else {
+          task
+        },
+      )
+    }
+
+    @tasks[index].mark = min(@tasks[index].mark, limit)
+    @tasks[index].is_debtor = false
+  }
+
+  @debtors.clear()
+  @is_idle = false
+}
+
 inline fn Scheduler.accept(edit self, index: Size, access: Access, tag: Int) {
   spec added = Part { tag, sectors: access.end - access.start, submitted: old @now }
-  proved require @awaited is none and access.start < access.end
+  proved require @awaited is none and not @is_idle and access.start < access.end
   claim @has_gained(old self, stored(index, access, added))
   claim @has_accepted(old self, access.operation, access.start, access.end)
   claim @stock.batches.keeps_held(old @stock.batches) and @keeps_accounts(old self)
@@ -421,7 +475,7 @@ inline fn Scheduler.accept(edit self, index: Size, access: Access, tag: Int) {
 
 simd fn Scheduler.add_batch(edit self, index: Size, access: Access, part: Part, verdict: Verdict) {
   proved require @awaited is none and @order.has_admitted(access, verdict, @stock.batches)
-  proved require part.sectors == access.sectors()
+  proved require part.sectors == access.sectors() and not @is_idle
   claim @has_gained(old self, stored(index, access, part))
   claim @has_accepted(old self, access.operation, access.start, access.end)
     and @stock.batches.keeps_held(old @stock.batches)
@@ -507,7 +561,7 @@ fn request_in(command: Command, sector: Int, part: Part) -> Request {
 
 // Requests that were freed together join their queues in the order that they were submitted.
 simd fn Scheduler.enqueue_freed(edit self) {
-  proved require @awaited is none
+  proved require @awaited is none and not @is_idle
   claim @keeps_requests(old self) and @covers_as(old self) and @has_freed_only(old self, old @freed)
 
   @freed.sort_with((a, b) => @stock.batches.all[a].age < @stock.batches.all[b].age)
@@ -525,7 +579,7 @@ simd fn Scheduler.enqueue_freed(edit self) {
 
 // Passes a request that nothing holds back to its task's queue.
 inline fn Scheduler.enqueue(edit self, id: BatchId) {
-  proved require @awaited is none
+  proved require @awaited is none and not @is_idle
   claim @stock.batches.are_merged_from(old @stock.batches)
   claim @order.has_locks() == (old @order).has_locks()
 
@@ -572,7 +626,7 @@ simd fn Scheduler.continue_turn(edit self) -> Decision {
 fn Scheduler.change_turn(edit self) -> Decision {
   proved require @running is none and @waiting is none and @awaited is none
   claim @stock.batches.are_as(old @stock.batches) and @keeps_pasts(old self) and @awaited is none
-  claim @turn?.finished is none
+  claim @turn?.finished is none and @is_idle == (result is :idle)
 
   claim if result is :run(command) {
     @running?.command == command
@@ -587,7 +641,11 @@ fn Scheduler.change_turn(edit self) -> Decision {
   }
 
   @end_turn()
-  index = @rota.advance() else return :idle
+  index = @rota.advance() else {
+    @is_idle = true
+    return :idle
+  }
+
   @turn = Turn { task: index, started: @now }
   id = @tasks[index].queue.take_oldest(edit @stock)
   :run(@start_batch(id))
@@ -596,6 +654,9 @@ fn Scheduler.change_turn(edit self) -> Decision {
 fn Scheduler.end_turn(edit self) {
   proved require @waiting is none and @awaited is none
   claim @turn is none and @has_billed(old self, @now)
+  claim every index, task in old @tasks {
+    old @turn?.task == index or identical(@tasks[index], task)
+  }
 
   // A task that has more to do goes back on the rota at its new mark.
   claim if old @turn is some(turn) and not @tasks[turn.task].queue.is_empty() {
@@ -609,6 +670,11 @@ fn Scheduler.end_turn(edit self) {
   edit task = @tasks[turn.task]
   charge = turn.charge(@now, @drive, @settings)
   task.mark = @rota.current + charge
+  if charge > @settings.budget and not task.is_debtor {
+    task.is_debtor = true
+    @debtors.push(turn.task)
+  }
+
   results.add_turn(edit task.totals, charge, turn.is_wasted(@drive))
   results.add_tally(edit task.totals, @tally)
   @totals = @totals.plus(@tally)

@@ -26,6 +26,7 @@ fn Scheduler.check(self, unfinished: [Request]) {
   if @running is some(running) and @awaited is none { placed.push(running.batch) }
   expect placed.sorted() == checked_batches(batches)
   expect tasks_on(@rota) == due
+  expect @debtors.size == @tasks.count(task => task.is_debtor)
 
   var found = placed.flat_map(id => @requests_of(id))
   if @awaited is some(awaited) and @turn is some(turn) {

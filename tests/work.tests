@@ -11,6 +11,7 @@ type Scene =
   | deep_start    // A turn starts at the oldest request of a deep queue.
   | awaited_full  // An awaited read doesn't fit its turn, and no batch is spare.
   | awaited_huge  // An awaited read doesn't fit its turn, or any cell of the grid.
+  | many_debtors  // The disk goes idle, after a turn of each task that left it with a debt.
 
 fn rig_before(scene: Scene, waiting: Size) -> (Rig, TaskId) {
   var rig = Rig.new(Settings { budget: if scene is :many_tasks | :deep_start { 8 } else { 48 } })
@@ -24,6 +25,10 @@ fn rig_before(scene: Scene, waiting: Size) -> (Rig, TaskId) {
     :deep_sweep | :deep_start => {
       for n in 0..waiting { rig.read(task, 16 * n) }
       _ = rig.run()
+    }
+    :many_debtors => {
+      for _ in 0..waiting { rig.read(rig.add_task(), 0, 100) }
+      _ = rig.run_many(waiting)
     }
     :awaited_full | :awaited_huge => {
       other = rig.add_task()
@@ -66,4 +71,9 @@ test outcome {
   :deep_start   => (16, true)
   :awaited_full => (far, true)
   :awaited_huge => (far, true)
+}
+
+test "the scene with many debtors goes idle" {
+  var rig = rig_before(:many_debtors, 64).0
+  expect rig.dispatch() is :idle
 }
