@@ -1,5 +1,6 @@
 // A request is hurried if it's in the way of another task's.
-import diskturns { Command, Operation, Request, TaskId }
+import diskturns { Command, Drive, Operation, Request, Scheduler, Settings, TaskId }
+import random
 import ./rig { Rig }
 
 fn scattered(n: Int) -> Int { 1_000 + 100_000 * n }
@@ -73,4 +74,61 @@ test "a request that only its own task's follow isn't hurried" {
   rig.read(task, scattered(999))
   expect rig.run_many(1_000, 12ms) == List.filled_by(1_000, n => scattered(n))
   expect rig.run().operation is :read
+}
+
+// Three tasks each queue a backlog, and then a few requests of any tasks crowd into one place. Each
+// request fills a turn, so the tasks go round.
+test "a request's wait doesn't grow with another task's backlog" (seed: u32) {
+  var rng = random.new(seed)
+  (unit, backlog) = ([1, 9, 700, 1 << 40][rng.below(4)], 100)
+  drive = Drive { sectors: 10_000 * unit }
+  var rig = Rig { scheduler: Scheduler.new(drive, Settings { budget: 4 * unit }) }
+  others = List.filled_by(3, _ => rig.add_task())
+  mine = rig.add_task()
+  for n in 0..3 * backlog { rig.write(others[n % 3], (100 + 8 * n) * unit, 4 * unit) }
+
+  crowd = 1 + rng.below(8)
+  var my_requests = 0
+  for n in 0..=crowd {
+    task = if n == crowd or rng.chance(0.2) { mine } else { others[rng.below(3)] }
+    operation: Operation = if rng.chance(0.6) { :write } else { :read }
+    request = Request { task, operation, sector: rng.below(10) * unit, sectors: 4 * unit }
+    rig.scheduler.submit(rig.now, request)
+    my_requests += Int(task == mine)
+  }
+
+  // At worst the crowd goes one at a time, and each takes two rounds of four turns.
+  _ = rig.run_many(2 * 4 * (crowd + 1))
+  expect rig.results(mine).totals.requests == my_requests
+}
+
+// The writer's newest request is always in the reader's way, and takes a whole turn.
+test "endless hurrying neither starves a task's other requests nor wins it a turn" {
+  var rig = Rig.new(Settings { budget: 8 }), sectors = List<Int>(), bystander_turns = 0
+  (writer, reader, bystander) = (rig.add_task(), rig.add_task(), rig.add_task())
+  rig.scatter(writer, :write, 10)
+  for n in 0..100 { rig.read(bystander, scattered(1_000 + n)) }
+  for n in 0..60 {
+    rig.write(writer, scattered(100 + n))
+    rig.read(reader, scattered(100 + n))
+    command = rig.run()
+    if command.task == writer { sectors.push(command.sector) }
+    bystander_turns += Int(command.task == bystander)
+    expect sectors.size <= bystander_turns + 1
+  }
+
+  expect sectors[..20]
+    == List.filled_by(20, n => scattered(if n % 2 == 0 { 100 + n / 2 } else { n / 2 }))
+}
+
+test "a hurried request goes next in an open turn, unless that has no room for it" {
+  var rig = Rig.new(Settings { budget: 32 })
+  (writer, reader) = (rig.add_task(), rig.add_task())
+  rig.scatter(writer, :write, 3)
+  sectors = each(24, 25)
+  rig.write(writer, scattered(3), sectors)
+  expect rig.run().sector == scattered(0)
+  rig.read(reader, scattered(3))
+  expect rig.run().sector == scattered(3)
+  expect rig.results(writer).totals.turns == Int(sectors == 25)
 }

@@ -17,6 +17,7 @@ data Task {
   last_read_finished: Duration? = none,
   position: Int? = none,
   charged: Int = 0,
+  has_passed_oldest: Bool = false,  // Whether its latest turn started by doing so.
 }
 
 data Turn { task: TaskId, started: Duration, batches: List<Batch> = [], seeks: Int = 0 }
@@ -105,12 +106,37 @@ fn Plain.merged(self, lower: Batch, upper: Batch) -> Batch? {
   if fits and is_alike and lower.end() == upper.start() { both } else { none }
 }
 
+// Returns the tags of the requests that another task's has to follow, directly or through others.
+fn Plain.in_the_way(self) -> Set<Int> {
+  var followers = Map<Int, Set<TaskId>>(), tags = Set<Int>()
+  for request in reverse @unfinished {
+    var tasks = Set<TaskId>()
+    for later in @held {
+      if later.tag <= request.tag or not clash(request, later) { continue }
+      tasks.add(later.task)
+      tasks.add_all(followers.get(later.tag) else panic("the later requests were done first"))
+    }
+
+    if tasks.any(task => task != request.task) { tags.add(request.tag) }
+    followers[request.tag] = tasks
+  }
+
+  tags
+}
+
+// Finds the oldest of a task's batches that has a request in the way.
+fn Plain.find_hurried(self, task: TaskId) -> Size? {
+  (tags, batches) = (@in_the_way(), @task(task).batches)
+  hurried = batches.filter(batch => batch.requests.any(request => tags.has(request.tag)))
+  batches.find(try hurried.min_by(batch => batch.arrival))
+}
+
 fn Plain.dispatch(edit self, now: Duration) -> Decision {
   if @is_running { return :busy }
   if @turn is some(turn) and now < turn.started + @settings.turn_limit {
     room = @settings.budget - turn.batches.sum(batch => batch.sectors())
     batches = @task(turn.task).batches
-    next = batches.find_where(batch => batch.start() >= @head) else 0
+    next = @find_hurried(turn.task) else batches.find_where(batch => batch.start() >= @head) else 0
     if next < batches.size and batches[next].sectors() <= room { return @run(next) }
     if @wait_until(turn, room) is some(until) and now < until { return :wait(until) }
   }
@@ -124,7 +150,10 @@ fn Plain.dispatch(edit self, now: Duration) -> Decision {
   task = @rota.remove(first)
   @current_mark = @task(task).mark
   @turn = Turn { task, started: now }
-  @run(@task(task).batches.find_min_by(batch => batch.arrival) else panic("it has a batch"))
+  oldest = @task(task).batches.find_min_by(batch => batch.arrival) else panic("it has a batch")
+  start = if @task(task).has_passed_oldest { oldest } else { @find_hurried(task) else oldest }
+  @task(task).has_passed_oldest = start != oldest
+  @run(start)
 }
 
 fn Plain.wait_until(self, turn: Turn, room: Int) -> Duration? {
