@@ -1,4 +1,4 @@
-import diskturns { uses_locks }
+import diskturns { uses_index, uses_locks }
 
 // The scheduler gave this digest before it was tuned.
 test "the busy archive gets the same answers as it always has" {
@@ -6,12 +6,12 @@ test "the busy archive gets the same answers as it always has" {
 }
 
 // They'd give the same answers, but more than double its time.
-test "the busy archive doesn't fall back on the locks" {
+test "the busy archive doesn't fall back on the locks or the index" {
   set_time_limit(120s)
   var archive = Archive { scheduler: Scheduler.new(drive), limit: 200_000 }
   archive.add_clients()
   while archive.completed < archive.limit {
     archive.drive_disk()
-    expect not uses_locks(archive.scheduler)
+    expect not uses_locks(archive.scheduler) and not uses_index(archive.scheduler)
   }
 }

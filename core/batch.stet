@@ -30,6 +30,7 @@ pub data Batch {
   line: BatchId = no_batch,  // The last of the requests that wait for it.
   operation: Operation,
   is_held: Bool = false,
+  is_in_way: Bool = false,  // Whether another task's request has to follow one of its own.
 }
 
 // What a batch has to remember of each request.
@@ -145,12 +146,13 @@ internal fn Batches.join(edit self, lower: BatchId, upper: BatchId) {
     id == lower or id == upper or @content(id) == (old self).content(id)
   }
 
-  Batch { end, first, last, count, .. } = @all[upper]
+  Batch { end, first, last, count, is_in_way, .. } = @all[upper]
   edit batch = @all[lower]
   @next_parts[batch.last] = first
   batch.end = end
   batch.last = last
   batch.count += count
+  batch.is_in_way = batch.is_in_way or is_in_way
   @vacate(upper)
   spec joined = @chains.extended(lower, @chains.parts[upper], @chains.requests[upper])
   @chains = proof_only(joined.with_chain(upper, [], []))

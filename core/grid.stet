@@ -271,6 +271,50 @@ inline fn Grid.search_among(
   }
 }
 
+// Gives each batch that clashes with this access to `visit`, perhaps more than once. Each cell and
+// each batch that it looks at takes a step, and it stops and returns false if those run out.
+pub inline fn Grid.visit_clashes(
+  self,
+  access: Access,
+  edit steps: Int,
+  batches: Batches,
+  visit: fn(BatchId),
+) -> Bool {
+  for operation in Operation.all {
+    if operation is :read and access.operation is :read { continue }
+    for cell in (access.start >> @large_bits) - 1..=(access.end - 1) >> @large_bits {
+      head = @large[@place(cell, operation)]
+      if not visit_list(head, access, edit steps, batches, visit) { return false }
+    }
+
+    for cell in (access.start - max_small + 1) >> fine_bits..=(access.end - 1) >> fine_bits {
+      head = @small[@place(cell >> 3, operation)][cell & 7]
+      if not visit_list(head, access, edit steps, batches, visit) { return false }
+    }
+  }
+
+  true
+}
+
+inline fn visit_list(
+  head: BatchId,
+  access: Access,
+  edit steps: Int,
+  batches: Batches,
+  visit: fn(BatchId),
+) -> Bool {
+  var id = head
+  while steps > 0 {
+    steps -= 1
+    if id == no_batch { return true }
+    other = batches.all[id]
+    if other.start < access.end and access.start < other.end { visit(id) }
+    id = other.next_in_cell
+  }
+
+  false
+}
+
 // Returns a bit for each of a row's lists that isn't empty.
 inline fn cells_in_use(heads: [BatchId; row_cells]) -> u32 {
   claim result < 256 and every at in 0..row_cells { has_bit(result, at) == (heads[at] != no_batch) }

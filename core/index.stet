@@ -46,7 +46,7 @@ pub fn Index.new() -> Index { Index {} }
 pub fn Index.add(edit self, batch: BatchId, access: Access, task: u32, age: Int) {
   (power, kind) = (power_for(access), Int(access.operation))
   if power >= @roots.size { @roots.grow_to(power + 1, [no_node; 2]) }
-  own = Summary { oldest: age, lowest_task: task, highest_task: task }
+  own = of_one(task, age)
   for_each_span(access, start => {
     node = @allocate(Node { start, batch, height: 1, own, whole: own })
     @roots[power][kind] = @insert(@roots[power][kind], node)
@@ -70,6 +70,12 @@ pub fn Index.search(self, access: Access, wanted: Wanted, edit found: List<Batch
       @collect(roots[Int(Operation.read)], after, access.end, wanted, edit found)
     }
   }
+}
+
+pub fn Wanted.includes(self, task: u32, age: Int) -> Bool { of_one(task, age).has(self) }
+
+fn of_one(task: u32, age: Int) -> Summary {
+  Summary { oldest: age, lowest_task: task, highest_task: task }
 }
 
 fn power_for(access: Access) -> Int { access.sectors().bit_width() - 1 }

@@ -179,6 +179,18 @@ internal inline fn Order.let_go(self, id: BatchId, edit batches: Batches) {
   prove every other: BatchId { batches.access_of(other) == (old batches).access_of(other) }
 }
 
+// Gives each batch that clashes with this access to `visit`. It returns false if the grid isn't in
+// use, or can't find them all within these steps.
+pub inline fn Order.visit_clashes(
+  self,
+  access: Access,
+  edit steps: Int,
+  batches: Batches,
+  visit: fn(BatchId),
+) -> Bool {
+  @locks is none and @grid.visit_clashes(access, edit steps, batches, visit)
+}
+
 inline fn Span.overlaps(self, other: Span) -> Bool { (@start < other.end) & (other.start < @end) }
 
 simd fn Order.admit_slowly(edit self, access: Access, batches: Batches) -> Verdict {

@@ -10,6 +10,7 @@ import ./results { DiskTotals, Results, Tally, Totals }
 import ./rota { Mark, Rota }
 import ./settings { Drive, Settings }
 import ./turn { Finished, Turn }
+import ./way { Way }
 
 // Refers to a task. Use it only with the scheduler that it came from. A removed task's place is
 // reused, but its id never refers to another.
@@ -90,6 +91,7 @@ pub type Scheduler {
   stock: Stock,
   freed: List<BatchId> = [],  // Scratch space for `complete`.
   order: Order,
+  way: Way = Way.new(),
   rota: Rota = Rota.new(),
   debtors: List<Size> = [],  // Those with a turn that cost over a budget, since the disk was idle.
   is_idle: Bool = false,     // Whether `dispatch` has answered idle since the last `submit`.
@@ -459,13 +461,15 @@ inline fn Scheduler.accept(edit self, index: Size, access: Access, tag: Int) {
   verdict = @order.admit(access, @stock.batches)
   if verdict is :free {
     is_awaited = access.operation is :read and task.unfinished == 1 and @waiting?.task == index
-    if is_awaited and can_store_quickly(access, @stock) {
+    if is_awaited and can_store_quickly(access, @stock, @way) {
       @awaited = Awaited { access, part }
       return
     }
 
     if task.queue.tail_for(access, @stock) is some(tail) {
+      @way.remove(tail, @stock.batches)
       @order.append(tail, u32(index), access, part, edit @stock.batches)
+      @way.add(tail, @stock.batches)
       return
     }
   }
@@ -481,12 +485,18 @@ simd fn Scheduler.add_batch(edit self, index: Size, access: Access, part: Part, 
     and @stock.batches.keeps_held(old @stock.batches)
 
   id = @order.add(u32(index), access, part, verdict, edit @stock.batches)
-  if not @stock.batches.all[id].is_held { @enqueue(id) }
+  @way.add(id, @stock.batches)
+  if @stock.batches.all[id].is_held {
+    @way.mark_for(id, @order, edit @stock.batches)
+  } else {
+    @enqueue(id)
+  }
 }
 
-// `dispatch` may have to store an awaited read, and has no time to grow a list or remake the grid.
-inline fn can_store_quickly(access: Access, stock: Stock) -> Bool {
-  stock.batches.has_spare() and access.sectors() <= stock.max_sectors
+// `dispatch` may have to store an awaited read, and has no time to grow a list or an index, or
+// to remake the grid.
+inline fn can_store_quickly(access: Access, stock: Stock, way: Way) -> Bool {
+  stock.batches.has_spare() and access.sectors() <= stock.max_sectors and not way.has_index()
 }
 
 fn Scheduler.store_awaited(edit self) {
@@ -521,6 +531,7 @@ fn Scheduler.complete_batch(
   }
 
   prove completions.map(done => returned(done, @now)) == requests
+  @way.release(id, @stock.batches)
   @order.release(id, edit @freed, edit @stock.batches)
   if not @freed.is_empty() { @enqueue_freed() }
   completions
@@ -595,11 +606,12 @@ inline fn Scheduler.enqueue(edit self, id: BatchId) {
   index = Int(@stock.batches.all[id].task)
   edit task = @tasks[index]
   if task.queue.is_empty() and @turn?.task != index { @rota.join(index, task.mark) }
-  task.queue.add(
-    id,
-    edit @stock,
-    (lower, upper, edit batches) => @order.join(lower, upper, edit batches),
-  )
+  task.queue.add(id, edit @stock, (lower, upper, edit batches) => {
+    @way.remove(lower, batches)
+    @way.remove(upper, batches)
+    @order.join(lower, upper, edit batches)
+    @way.add(lower, batches)
+  })
 }
 
 // Adds any wait to its task's totals, and returns whether there was one. Time after its end isn't

@@ -4,10 +4,12 @@ import ./batch { Batch, checked_batches }
 import ./order { checked_waiters, is_locking, outlast_locks, use_up_steps }
 import ./queue { checked_queue }
 import ./rota { tasks_on }
-import ../tests/plain { clash }
+import ./way { check_way, outlast_index, use_up_savings }
+import ../tests/plain { clash, in_the_way }
 import ../tests/traffic { Event, Scale, Trace, random_trace }
 
 pub fn uses_locks(scheduler: Scheduler) -> Bool { is_locking(scheduler.order) }
+pub fn uses_index(scheduler: Scheduler) -> Bool { scheduler.way.has_index() }
 
 // Checks that each of these requests is in exactly one place, and that there are no others. The
 // places are a queue, a line, the locks, the awaited slot and the disk.
@@ -34,6 +36,19 @@ fn Scheduler.check(self, unfinished: [Request]) {
   }
 
   expect found.sorted_by(request => request.tag) == unfinished
+  @check_marks(placed, unfinished)
+}
+
+// A batch is marked just if one of its requests is in the way.
+fn Scheduler.check_marks(self, ids: [BatchId], unfinished: [Request]) {
+  batches = @stock.batches
+  held = ids.filter(id => batches.all[id].is_held).flat_map(id => @requests_of(id))
+  tags = in_the_way(unfinished, held)
+  for id in ids {
+    expect batches.all[id].is_in_way == @requests_of(id).any(request => tags.has(request.tag))
+  }
+
+  check_way(@way, batches)
 }
 
 fn Scheduler.requests_of(self, id: BatchId) -> List<Request> {
@@ -70,13 +85,16 @@ fn Scheduler.repeat(edit self, event: Event, edit unfinished: List<Request>) {
   }
 }
 
-// Repeats a trace while the grid and the locks take over from each other, and returns how often the
-// grid came back with requests unfinished.
+// Repeats a trace while the locks and the index take over from the grid and give way again. Returns
+// how often the grid came back from the locks with requests unfinished.
 fn repeat_with_changes(trace: Trace, seed: Int) -> ignorable Int {
   var scheduler = Scheduler.new(trace.drive, trace.settings), rng = random.new(seed)
   var unfinished = List<Request>(), returns = 0
   (to_locks, to_grid) = ([0.0, 0.02, 0.3][rng.below(3)], [0.02, 0.3][rng.below(2)])
+  (to_index, from_index) = ([0.0, 0.02, 0.3][rng.below(3)], [0.0, 0.02, 0.3][rng.below(3)])
   for event in trace.events {
+    if rng.chance(to_index) { use_up_savings(edit scheduler.way) }
+    if rng.chance(from_index) { outlast_index(edit scheduler.way) }
     if rng.chance(to_locks) { use_up_steps(edit scheduler.order) }
     if rng.chance(to_grid) { outlast_locks(edit scheduler.order) }
     had_locks = uses_locks(scheduler)

@@ -107,11 +107,12 @@ fn Plain.merged(self, lower: Batch, upper: Batch) -> Batch? {
 }
 
 // Returns the tags of the requests that another task's has to follow, directly or through others.
-fn Plain.in_the_way(self) -> Set<Int> {
+// Only those that are held can follow another.
+pub fn in_the_way(unfinished: [Request], held: [Request]) -> Set<Int> {
   var followers = Map<Int, Set<TaskId>>(), tags = Set<Int>()
-  for request in reverse @unfinished {
+  for request in reverse unfinished {
     var tasks = Set<TaskId>()
-    for later in @held {
+    for later in held {
       if later.tag <= request.tag or not clash(request, later) { continue }
       tasks.add(later.task)
       tasks.add_all(followers.get(later.tag) else panic("the later requests were done first"))
@@ -126,7 +127,7 @@ fn Plain.in_the_way(self) -> Set<Int> {
 
 // Finds the oldest of a task's batches that has a request in the way.
 fn Plain.find_hurried(self, task: TaskId) -> Size? {
-  (tags, batches) = (@in_the_way(), @task(task).batches)
+  (tags, batches) = (in_the_way(@unfinished, @held), @task(task).batches)
   hurried = batches.filter(batch => batch.requests.any(request => tags.has(request.tag)))
   batches.find(try hurried.min_by(batch => batch.arrival))
 }
