@@ -1,8 +1,7 @@
 # Notes
 
 ## Open questions
-The times and shares here are on the demo's disk, with the default settings.
-- Should a request that holds up another task's be hurried? Here it waits for its own task's turns, so one task's backlog can stall another. A player's read took 10 s when it overlapped the last of a writer's 10,000 scattered writes, and 0.15 s when it didn't. Running the blocker in the player's turn would mend that, but would let the writer's requests jump the line. Meanwhile a task whose requests are all held isn't busy, and saves up no turns.
+There are none.
 
 ## Rules that must always hold
 1. Every request that I submit completes exactly once, even if it was merged.
@@ -10,12 +9,14 @@ The times and shares here are on the demo's disk, with the default settings.
 3. The disk is kept idle only for a task whose reads have been sequential, and never for longer than the limit that I set.
 4. A task that wastes its turn seeking is charged its whole budget. A turn is wasted if the task's own seeks took longer than moving its data, by the drive's figures. The seek back to where the task left off isn't its own, since another task moved the head.
 5. A turn never moves more than its budget, unless it's a single request that's larger.
-6. No task can keep mine off the disk, except by requests that mine have to follow under rule 2. Tasks that stay busy are charged equally, to within two budgets, or two requests if those are larger. A task is busy while it has the turn, or a request that isn't held. So a reader is quiet between its reads, and so is a task whose requests are all held.
-7. Once `dispatch` has answered idle, no task is further back than one that has just had a full turn.
-8. Dispatch takes logarithmic time, however many tasks and requests are waiting. No other call has to, but the only quadratic load is the one that README.md names.
+6. No task can keep mine off the disk. My request's wait doesn't grow with another task's backlog, except for the requests in it that are in some task's way. Tasks that stay busy are charged equally, to within two budgets, or two requests if those are larger. A task is busy while it has the turn, or a request that isn't held. So a reader is quiet between its reads, and so is a task whose requests are all held.
+7. Hurrying never wins a task an extra turn, and never keeps its other requests from completing.
+8. Once `dispatch` has answered idle, no task is further back than one that has just had a full turn.
+9. Dispatch takes logarithmic time, however many tasks and requests are waiting. No other call has to, but the only quadratic load is the one that README.md names.
 
 ## Other rules
 - Only requests of the same task and the same operation are merged, and never past the budget. A request is never split. A read may miss a merge if another read of that task overlaps its neighbor.
+- A request's age, for finding the oldest, counts from when nothing held it any more. A merged command is as old as its oldest request.
 - A request that's larger than the budget gets a turn of its own, and is charged its full size.
 - A new task starts as if it had just had a full turn. A quiet task saves up nothing.
 - A wait is also no longer than the drive's seek time, and never outlasts the turn. The disk doesn't wait if the budget has no room for another command like the last, or if the task has a request that's held behind another task's.

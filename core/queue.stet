@@ -1,5 +1,6 @@
 // One task's batches that are free to run. They're kept both by sector, for merging and sweeping,
-// and by age, so that none is passed over for ever.
+// and by age, so that none is passed over for ever. Those that are in another task's way are
+// hurried: they go before the rest, from the oldest on.
 //
 // Only requests that no earlier one holds back come here, so any order of them is safe.
 import ./batch { Batch, BatchId, Batches, no_batch }
@@ -8,7 +9,14 @@ import ./request { Access }
 
 // A batch that joins an empty queue stays out of the tree until a second one comes, so a task that
 // makes one request at a time never needs a tree.
-pub type Queue { tree: Tree, oldest: BatchId, newest: BatchId, tails: [Tail; 2] }
+pub type Queue {
+  tree: Tree,
+  hurried: Tree,  // Its keys are ages.
+  oldest: BatchId = no_batch,
+  newest: BatchId = no_batch,
+  tails: [Tail; 2] = [Tail {}; 2],
+  has_passed_oldest: Bool = false,  // Whether the task's latest turn started by doing so.
+}
 
 // The batch that the latest read, or the latest write, went into. No other batch starts between it
 // and `limit`, inclusive, so it can grow that far without a search. The limit is 0 once it has
@@ -16,34 +24,42 @@ pub type Queue { tree: Tree, oldest: BatchId, newest: BatchId, tails: [Tail; 2] 
 data Tail { batch: BatchId = no_batch, limit: Int = 0 }
 
 // What all of a scheduler's queues share. No merge makes a batch of over `max_sectors`.
-pub data Stock { batches: Batches, forest: Forest, max_sectors: Int }
+pub data Stock { batches: Batches, forest: Forest, hurried: Forest, max_sectors: Int }
 
 pub fn Stock.new(max_sectors: Int) -> Stock {
-  Stock { batches: Batches.new(), forest: Forest.new(), max_sectors }
+  Stock { batches: Batches.new(), forest: Forest.new(), hurried: Forest.new(), max_sectors }
 }
 
-pub fn Queue.new() -> Queue {
-  Queue { tree: Tree.new(), oldest: no_batch, newest: no_batch, tails: [Tail {}; 2] }
-}
+pub fn Queue.new() -> Queue { Queue { tree: Tree.new(), hurried: Tree.new() } }
 
 pub fn Queue.is_empty(self) -> Bool { @oldest == no_batch }
 
-pub fn Queue.take_oldest(edit self, edit stock: Stock) -> BatchId {
+// Takes the batch that starts a turn. Every other turn at least starts with the oldest, so that
+// neither hurrying nor a sweep can leave one behind for ever.
+pub fn Queue.take_first(edit self, edit stock: Stock) -> BatchId {
   require not @is_empty()
   claim stock.batches.are_as(old stock.batches)
+  claim @has_passed_oldest == (result != old @oldest)
+  claim not (@has_passed_oldest and old @has_passed_oldest)
 
-  id = @oldest
-  if not @tree.is_empty() { stock.forest.remove(edit @tree, stock.forest.find(id)) }
-  @leave(id, edit stock.batches)
+  id = if @has_passed_oldest { @oldest } else { @first_hurried(stock) else @oldest }
+  @has_passed_oldest = id != @oldest
+  @remove(id, edit stock)
   id
 }
 
-// Takes the next batch of an upward sweep that has reached this sector, and wraps around. Returns
-// none if there isn't one, or it has more sectors than there's room for.
-pub inline fn Queue.take_from(edit self, sector: Int, room: Int, edit stock: Stock) -> BatchId? {
+// Takes the first hurried batch, or else the next of an upward sweep that has reached this sector,
+// and wraps around. Returns none if there isn't one, or it has more sectors than there's room for.
+pub inline fn Queue.take_next(edit self, sector: Int, room: Int, edit stock: Stock) -> BatchId? {
   claim stock.batches.are_as(old stock.batches)
   claim if result is some(id) {
     stock.batches.all.get(id) is some(batch) and batch.end - batch.start <= room
+  }
+
+  if @first_hurried(stock) is some(hurried) {
+    if stock.batches.all[hurried].sectors() > room { return none }
+    @remove(hurried, edit stock)
+    return hurried
   }
 
   var id = @oldest
@@ -59,6 +75,12 @@ pub inline fn Queue.take_from(edit self, sector: Int, room: Int, edit stock: Sto
 
   @leave(id, edit stock.batches)
   id
+}
+
+// Call this when a batch that's already in the queue has been marked as in the way.
+pub fn Queue.hurry(edit self, id: BatchId, batches: Batches, edit forest: Forest) {
+  age = batches.all[id].age
+  forest.insert(edit @hurried, forest.seek(@hurried, age), age, id)
 }
 
 // Returns the batch that `add` would merge a request into, if that's quick to find and there would
@@ -79,11 +101,23 @@ pub inline fn Queue.add(
   edit stock: Stock,
   merge: fn(BatchId, BatchId, edit Batches),
 ) {
+  merged = @place(id, edit stock, merge)
+  if stock.batches.all[merged].is_in_way { @hurry(merged, stock.batches, edit stock.hurried) }
+}
+
+// Returns the batch that the request ends up in. That's left out of the hurried ones, since a merge
+// can change its age and its mark.
+inline fn Queue.place(
+  edit self,
+  id: BatchId,
+  edit stock: Stock,
+  merge: fn(BatchId, BatchId, edit Batches),
+) -> BatchId {
   Batch { start, end, operation, .. } = stock.batches.all[id]
   if @is_empty() {
     @link_newest(id, edit stock.batches)
     @tails[Int(operation)] = Tail { batch: id, limit: Int.max_value() }
-    return
+    return id
   }
 
   if @tree.is_empty() {
@@ -101,6 +135,7 @@ pub inline fn Queue.add(
       and end - below.key <= stock.max_sectors
       and stock.can_merge(below.item, id) {
     lower = below.item
+    @stop_hurrying(lower, edit stock)
     merge(lower, id, edit stock.batches)
   } else {
     // A batch goes after any that start at the same sector, so that a sweep meets the oldest first.
@@ -122,6 +157,8 @@ pub inline fn Queue.add(
     @make_way(lower, upper.item, edit stock)
     merge(lower, upper.item, edit stock.batches)
   }
+
+  lower
 }
 
 inline fn Stock.can_merge(self, lower_id: BatchId, upper_id: BatchId) -> Bool {
@@ -146,8 +183,24 @@ fn Queue.make_way(edit self, lower: BatchId, upper: BatchId, edit stock: Stock) 
     @link(lower, upper, edit batches)
   }
 
-  @leave(upper, edit batches)
-  stock.forest.remove(edit @tree, stock.forest.find(upper))
+  @remove(upper, edit stock)
+}
+
+inline fn Queue.first_hurried(self, stock: Stock) -> BatchId? {
+  if @hurried.is_empty() { return none }
+  stock.hurried.after(stock.hurried.seek(@hurried, 0))?.item
+}
+
+inline fn Queue.stop_hurrying(edit self, id: BatchId, edit stock: Stock) {
+  if stock.batches.all[id].is_in_way { stock.hurried.remove(edit @hurried, stock.hurried.find(id)) }
+}
+
+fn Queue.remove(edit self, id: BatchId, edit stock: Stock) {
+  claim stock.batches.are_as(old stock.batches)
+
+  if not @tree.is_empty() { stock.forest.remove(edit @tree, stock.forest.find(id)) }
+  @stop_hurrying(id, edit stock)
+  @leave(id, edit stock.batches)
 }
 
 inline fn Queue.link_newest(edit self, id: BatchId, edit batches: Batches) {

@@ -3,7 +3,7 @@ import ./batch { Part }
 import ./forest { checked_entries }
 import ./request { Access }
 
-// Returns the batches from the oldest on, after checking that the tree has just the same ones.
+// Returns the batches from the oldest on, after checking that the trees agree with them.
 pub fn checked_queue(queue: Queue, stock: Stock) -> List<BatchId> {
   var ids = List<BatchId>(), id = queue.oldest
   while id != no_batch {
@@ -25,6 +25,9 @@ pub fn checked_queue(queue: Queue, stock: Stock) -> List<BatchId> {
     expect entries.map(entry => entry.item).sorted() == ids.sorted()
   }
 
+  hurried = checked_entries(stock.hurried, queue.hurried)
+  expect hurried.map(entry => entry.item) == ids.filter(each => stock.batches.all[each].is_in_way)
+  expect hurried.all(entry => entry.key == stock.batches.all[entry.item].age)
   ids
 }
 
@@ -43,7 +46,7 @@ fn batches(requests: [Access], max_sectors: Int = 100) -> List<List<Int>> {
   var queue = Queue.new(), stock = Stock.new(max_sectors), found = List<List<Int>>()
   queue.add_all(requests, edit stock)
   while not queue.is_empty() {
-    id = queue.take_oldest(edit stock)
+    id = queue.take_first(edit stock)
     found.push(stock.batches.map(id, (_, part) => part.tag))
   }
 
@@ -74,7 +77,7 @@ test "a sweep goes upward, and wraps around" {
   starts = [0, 10, 11, 50, 51].map(sector => {
     var queue = Queue.new(), stock = Stock.new(8)
     queue.add_all([50, 10, 30].map(start => reading(start, start + 1)), edit stock)
-    id = queue.take_from(sector, room: 1, edit stock) else panic("it has batches")
+    id = queue.take_next(sector, room: 1, edit stock) else panic("it has batches")
     stock.batches.all[id].start
   })
 

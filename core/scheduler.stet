@@ -486,11 +486,17 @@ simd fn Scheduler.add_batch(edit self, index: Size, access: Access, part: Part, 
 
   id = @order.add(u32(index), access, part, verdict, edit @stock.batches)
   @way.add(id, @stock.batches)
-  if @stock.batches.all[id].is_held {
-    @way.mark_for(id, @order, edit @stock.batches)
-  } else {
-    @enqueue(id)
-  }
+  if @stock.batches.all[id].is_held { @hurry_for(id) } else { @enqueue(id) }
+}
+
+// Hurries whatever a new, held request puts in the way. A batch that's held itself is only marked,
+// and is hurried when it joins its queue.
+fn Scheduler.hurry_for(edit self, request: BatchId) {
+  @way.mark_for(request, @order, edit @stock.batches, (id, batches) => {
+    if id != @running?.batch {
+      @tasks[batches.all[id].task].queue.hurry(id, batches, edit @stock.hurried)
+    }
+  })
 }
 
 // `dispatch` may have to store an awaited read, and has no time to grow a list or an index, or
@@ -630,11 +636,10 @@ simd fn Scheduler.continue_turn(edit self) -> Decision {
 
   turn = @turn else panic("there's a turn to continue")
   room = turn.room(@now, @settings)
-  id = @tasks[turn.task].queue.take_from(@head, room, edit @stock) else return @change_turn()
+  id = @tasks[turn.task].queue.take_next(@head, room, edit @stock) else return @change_turn()
   :run(@start_batch(id))
 }
 
-// A turn starts with the task's oldest batch, so that a sweep can't leave one behind for ever.
 fn Scheduler.change_turn(edit self) -> Decision {
   proved require @running is none and @waiting is none and @awaited is none
   claim @stock.batches.are_as(old @stock.batches) and @keeps_pasts(old self) and @awaited is none
@@ -659,7 +664,7 @@ fn Scheduler.change_turn(edit self) -> Decision {
   }
 
   @turn = Turn { task: index, started: @now }
-  id = @tasks[index].queue.take_oldest(edit @stock)
+  id = @tasks[index].queue.take_first(edit @stock)
   :run(@start_batch(id))
 }
 

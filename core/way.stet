@@ -49,8 +49,14 @@ pub inline fn Way.release(edit self, id: BatchId, batches: Batches) {
   if @commands_with_index > commands_before_retry * max(batches.all.size, 128) { self = Way.new() }
 }
 
-// Marks all that a new, held request puts in the way.
-pub fn Way.mark_for(edit self, request: BatchId, order: Order, edit batches: Batches) {
+// Marks all that a new, held request puts in the way, and gives the free ones to `hurry`.
+pub inline fn Way.mark_for(
+  edit self,
+  request: BatchId,
+  order: Order,
+  edit batches: Batches,
+  hurry: fn(BatchId, Batches),
+) {
   claim batches.are_as(old batches)
 
   @to_search.push(request)
@@ -64,7 +70,7 @@ pub fn Way.mark_for(edit self, request: BatchId, order: Order, edit batches: Bat
       if batches.all[id].is_in_way { continue }
       @remove(id, batches)
       batches.all[id].is_in_way = true
-      if batches.all[id].is_held { @to_search.push(id) }
+      if batches.all[id].is_held { @to_search.push(id) } else { hurry(id, batches) }
     }
   }
 }
