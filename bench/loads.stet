@@ -10,15 +10,25 @@ pub table Load | title: Str {
   many_tasks   | "a task for each request"
   one_block    | "reads and writes of one block"
   overlaps     | "overlapping at random"
+  chain        | "a chain of writes in one read's way"
+  own_crowd    | "one task's writes over its own and others' reads"
 }
 
-fn make_request(load: Load, tasks: [TaskId], tag: Int, edit rng: Rng) -> Request {
-  which = tag % tasks.size
-  operation: Operation = if load is not :sequential and rng.below(4) == 0 { :write } else { :read }
+fn make_request(load: Load, tasks: [TaskId], tag: Int, depth: Int, edit rng: Rng) -> Request {
+  is_last = tag % depth == depth - 1
+  is_late = tag % depth >= depth / 2
+  (which, is_write) = match load {
+    :sequential => (tag % tasks.size, false)
+    :chain => (Int(is_last), not is_last)
+    :own_crowd => (if is_late { 0 } else { tag % tasks.size }, is_late)
+    else => (tag % tasks.size, rng.below(4) == 0)
+  }
+
+  operation: Operation = if is_write { :write } else { :read }
   (sector, sectors) = match load {
     :scattered | :many_tasks => (8 * rng.below(drive.sectors / 8), 8)
     :sequential => (which * 100_000_000 + 8 * (tag / tasks.size), 8)
-    :one_block => (0, 8)
+    :one_block | :chain | :own_crowd => (0, 8)
     :overlaps => (8 * rng.below(10_000), 8 + 8 * rng.below(16))
   }
 
@@ -35,7 +45,7 @@ pub fn time(load: Load, depth: Int, count: Int) -> Duration {
   start = Clock.monotonic()
   for first in 0..count by depth {
     for tag in first..first + depth {
-      scheduler.submit(now, make_request(load, tasks, tag, edit rng))
+      scheduler.submit(now, make_request(load, tasks, tag, depth, edit rng))
     }
 
     loop {

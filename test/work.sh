@@ -19,7 +19,8 @@ check() {
 
 # One dispatch costs the difference between a run that makes it and one that doesn't. A list is
 # full at a power of two, or one less if its first item is unused.
-for scene in many_tasks deep_sweep deep_start awaited_full awaited_huge many_debtors; do
+for scene in many_tasks deep_sweep deep_start awaited_full awaited_huge many_debtors \
+  hurried_next hurried_start; do
   for waiting in 16383 16384; do
     set -- $(printf "dispatch_at(:$scene, %s)\n" "64, 0" "64, 1" "$waiting, 0" "$waiting, 1" |
       costs tests/work.tests)
@@ -34,8 +35,8 @@ for scene in many_tasks deep_sweep deep_start awaited_full awaited_huge many_deb
 done
 
 # The same number of requests make their whole trips, a few at a time and then all at once. Then the
-# range locks may take over, which doubles the work by itself.
-for load in scattered sequential many_tasks one_block overlaps; do
+# range locks and the index may take over, which doubles the work by itself.
+for load in scattered sequential many_tasks one_block overlaps chain own_crowd; do
   set -- $(printf "time(:$load, %s, 16384)\n" 64 16384 | costs bench/loads.stet)
   check "the load $load" "$1" "$3" 8
 done

@@ -132,3 +132,23 @@ test "a hurried request goes next in an open turn, unless that has no room for i
   expect rig.run().sector == scattered(3)
   expect rig.results(writer).totals.turns == Int(sectors == 25)
 }
+
+// These crowds bring on the range locks and the index.
+test "a crowd is hurried just as far as it's in the way, however large its requests are" {
+  (crowd, sectors) = (each(3, 2_000), each(8, 500_000_000))
+  var rig = Rig.new()
+  (writer, reader) = (rig.add_task(), rig.add_task())
+  start = 1_000_000_000
+  rig.scatter(writer, :write, 5_000)
+  for _ in 0..crowd { rig.write(writer, start, sectors) }
+  rig.write(writer, start + 1, sectors)
+  rig.write(writer, start, 2)  // The read doesn't have to follow this one.
+  rig.read(reader, start + sectors, 1)
+
+  sizes = rig.run_up_to(reader).map(command => (command.sector >= start, command.sectors))
+  expect sizes.count(size => size == (true, sectors)) == crowd + 1 and not sizes.has((true, 2))
+
+  // The backlog gets the start of every other turn, and the rest of the crowd's last turn.
+  backlog_limit = if sectors == 8 { crowd / 21 + 11 } else { crowd }
+  expect sizes.count(((is_in_crowd, _)) => not is_in_crowd) <= backlog_limit
+}

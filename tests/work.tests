@@ -6,15 +6,20 @@ import ./rig { Rig }
 const far = 500_000_000
 
 type Scene =
-  | many_tasks    // A task's turn is over, and it goes back on a long rota.
-  | deep_sweep    // A turn goes on through a deep queue.
-  | deep_start    // A turn starts at the oldest request of a deep queue.
-  | awaited_full  // An awaited read doesn't fit its turn, and no batch is spare.
-  | awaited_huge  // An awaited read doesn't fit its turn, or any cell of the grid.
-  | many_debtors  // The disk goes idle, after a turn of each task that left it with a debt.
+  | many_tasks     // A task's turn is over, and it goes back on a long rota.
+  | deep_sweep     // A turn goes on through a deep queue.
+  | deep_start     // A turn starts at the oldest request of a deep queue.
+  | awaited_full   // An awaited read doesn't fit its turn, and no batch is spare.
+  | awaited_huge   // An awaited read doesn't fit its turn, or any cell of the grid.
+  | many_debtors   // The disk goes idle, after a turn of each task that left it with a debt.
+  | hurried_next   // A turn goes on with the first of many hurried requests.
+  | hurried_start  // A turn starts with the first of many hurried requests.
 
 fn rig_before(scene: Scene, waiting: Size) -> (Rig, TaskId) {
-  var rig = Rig.new(Settings { budget: if scene is :many_tasks | :deep_start { 8 } else { 48 } })
+  var rig = Rig.new(Settings {
+    budget: if scene is :many_tasks | :deep_start | :hurried_start { 8 } else { 48 },
+  })
+
   task = rig.add_task()
   match scene {
     :many_tasks => {
@@ -25,6 +30,12 @@ fn rig_before(scene: Scene, waiting: Size) -> (Rig, TaskId) {
     :deep_sweep | :deep_start => {
       for n in 0..waiting { rig.read(task, 16 * n) }
       _ = rig.run()
+    }
+    :hurried_next | :hurried_start => {
+      for n in 0..2 { rig.read(task, 16 * n) }
+      for n in 0..waiting { rig.read(task, far + 16 * n) }
+      _ = rig.run()
+      rig.write(rig.add_task(), far, 16 * waiting)
     }
     :many_debtors => {
       for _ in 0..waiting { rig.read(rig.add_task(), 0, 100) }
@@ -66,11 +77,13 @@ fn outcome(scene: Scene) -> (Int, Bool) {
 }
 
 test outcome {
-  :many_tasks   => (far, true)
-  :deep_sweep   => (16, false)
-  :deep_start   => (16, true)
-  :awaited_full => (far, true)
-  :awaited_huge => (far, true)
+  :many_tasks    => (far, true)
+  :deep_sweep    => (16, false)
+  :deep_start    => (16, true)
+  :awaited_full  => (far, true)
+  :awaited_huge  => (far, true)
+  :hurried_next  => (far, false)
+  :hurried_start => (far, true)
 }
 
 test "the scene with many debtors goes idle" {
