@@ -1,7 +1,7 @@
 # Notes
 
 ## Open questions
-There are none.
+- May the range locks stay quadratic for large requests that overlap each other at different offsets? It's the same cost as for large requests over small ones, which is allowed, so README.md names them as one load. 20,000 writes of 8 MiB, each starting 4 KiB after the last, take 1.4 s and 250 MB.
 
 ## Rules that must always hold
 1. Every request that I submit completes exactly once, even if it was merged.

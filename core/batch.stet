@@ -30,7 +30,7 @@ pub data Batch {
   line: BatchId = no_batch,  // The last of the requests that wait for it.
   operation: Operation,
   is_held: Bool = false,
-  is_in_way: Bool = false,  // Whether another task's request has to follow one of its own.
+  is_in_way: Bool = false,  // Whether another task's request has to follow it.
 }
 
 // What a batch has to remember of each request.

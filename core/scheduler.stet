@@ -82,7 +82,8 @@ data Running { command: Command, batch: BatchId, started: Time }
 data Waiting { task: Size, since: Time, until: Time }
 
 // A request first waits in `order` for any earlier ones that it clashes with. Then it goes to its
-// task's queue. A task is on the rota whenever its queue has something and it isn't its turn.
+// task's queue, where it's hurried if `way` has marked it. A task is on the rota whenever its queue
+// has something and it isn't its turn.
 pub type Scheduler {
   pub readonly drive: Drive,
   pub readonly settings: Settings,
@@ -514,6 +515,10 @@ fn Scheduler.store_awaited(edit self) {
 
   awaited = @awaited.take() else return
   turn = @turn else panic("a read is awaited within a turn")
+  if @way.has_index() {
+    panic("no read is awaited while there's an index to add it to")
+  }
+
   id = @order.add(u32(turn.task), awaited.access, awaited.part, :free, edit @stock.batches)
   if edit @running is some(running) { running.batch = id } else { @enqueue(id) }
 }
