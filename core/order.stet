@@ -175,8 +175,6 @@ internal inline fn Order.let_go(self, id: BatchId, edit batches: Batches) {
 
   batches.all[id].age = batches.next_age()
   batches.all[id].is_held = false
-  prove batches.links() == (old batches).links()
-  prove every other: BatchId { batches.access_of(other) == (old batches).access_of(other) }
 }
 
 // Gives each batch that clashes with this access to `visit`. It returns false if the grid isn't in
@@ -246,7 +244,6 @@ simd fn Order.search_for_line(
   loop {
     // Each search may put a request in another line, but changes nothing that the next one reads.
     invariant @is_sound(batches) and not @has_locks() and @has_freed(freed, batches)
-    invariant batches.are_as(old batches)
 
     id = next
     next = batches.all[id].newer

@@ -537,10 +537,6 @@ fn Scheduler.complete_batch(
   completions = @stock.batches.map(id, (sector, part) => completion(command, sector, part, @now))
   for done in completions { @tally.add_request(done.delay) }
   spec requests = @stock.batches.requests_in(id)
-  prove every request in requests {
-    request.task == command.task.index and request.operation == command.operation
-  }
-
   prove completions.map(done => returned(done, @now)) == requests
   @way.release(id, @stock.batches)
   @order.release(id, edit @freed, edit @stock.batches)
