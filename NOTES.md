@@ -1,24 +1,31 @@
 # Notes
 
 ## Open questions
-- May the range locks stay quadratic for large requests that overlap each other at different offsets? It's the same cost as for large requests over small ones, which is allowed, so README.md names them as one load. 20,000 writes of 8 MiB, each starting 4 KiB after the last, take 1.4 s and 250 MB.
+- Should an urgent task still hurry the requests that are only in ordinary tasks' way? It does, since rule 6 needs that. But they go ahead of its other requests, which rule 11 would rather they didn't. That only matters to an urgent task with a backlog, and at least every other turn still starts with its oldest request.
 
 ## Rules that must always hold
 1. Every request that I submit completes exactly once, even if it was merged.
-2. If two requests overlap and either one writes, the earlier finishes before the later starts, whichever tasks they came from.
+2. If two requests overlap and either one writes, the earlier finishes before the later starts, whichever tasks and classes they came from.
 3. The disk is kept idle only for a task whose reads have been sequential, and never for longer than the limit that I set.
 4. A task that wastes its turn seeking is charged its whole budget. A turn is wasted if the task's own seeks took longer than moving its data, by the drive's figures. The seek back to where the task left off isn't its own, since another task moved the head.
 5. A turn never moves more than its budget, unless it's a single request that's larger.
-6. No task can keep mine off the disk. My request's wait doesn't grow with another task's backlog, except for the requests in it that are in some task's way. Tasks that stay busy are charged equally, to within two budgets, or two requests if those are larger. A task is busy while it has the turn, or a request that isn't held. So a reader is quiet between its reads, and so is a task whose requests are all held.
-7. Hurrying never wins a task an extra turn, and never keeps its other requests from completing.
-8. Once `dispatch` has answered idle, no task is further back than one that has just had a full turn.
+6. No task can keep mine off the disk. My request's wait doesn't grow with another task's backlog, except for the requests in it that are in some task's way. Tasks of one class that stay busy are charged equally, leaving out borrowed turns, to within two budgets, or two requests if those are larger. A task is busy while it has the turn, or a request that isn't held. So a reader is quiet between its reads, and so is a task whose requests are all held.
+7. Hurrying wins a task no extra turn but a borrowed one, and never keeps its other requests from completing.
+8. Once `dispatch` has answered idle, no task is further back than one that has just had a full turn, in either line.
 9. Dispatch takes logarithmic time, however many tasks and requests are waiting. No other call has to, but the only quadratic load is the one that README.md names.
+10. While an ordinary task stays busy, urgent and borrowed turns together are charged at most the ratio times the sum of one budget and the ordinary turns' charges, plus one turn's charge.
+11. My urgent request's wait doesn't grow with the number of ordinary tasks or with their backlogs, except for requests in an urgent task's way. Where rule 6 has an urgent task hurry its own requests, rule 6 comes first.
+12. Nobody in the urgent line starves, whether it's an urgent task or a borrower.
 
 ## Other rules
 - Only requests of the same task and the same operation are merged, and never past the budget. A request is never split. A read may miss a merge if another read of that task overlaps its neighbor.
 - A request's age, for finding the oldest, counts from when nothing held it any more. A merged command is as old as its oldest request.
 - A request that's larger than the budget gets a turn of its own, and is charged its full size.
-- A new task starts as if it had just had a full turn. A quiet task saves up nothing.
+- A new task starts as if it had just had a full turn. A quiet task saves up nothing. Both hold in each line.
+- A task's class can't be set while it has unfinished requests, even to the class that it has. A change drops its debts, but not its place on the disk, so it can't hide a seek.
+- A borrower stands in the urgent line as an urgent task would that had only had its borrowed turns.
+- A task joins and leaves no line during its own turn. So a borrower keeps its place in the ordinary line if it has anything to run when the borrowed turn ends.
+- In an urgent task's own turn, the requests that hold up an urgent task go before those that only hold up ordinary ones.
 - A wait is also no longer than the drive's seek time, and never outlasts the turn. The disk doesn't wait if the budget has no room for another command like the last, or if the task has a request that's held behind another task's.
 - A pause runs from when all of a task's reads have completed until it submits another read. Writes play no part in a task's history.
 - A turn lasts until the `dispatch` that ends it, so a driver that asks late adds to that task's charge.
