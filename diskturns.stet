@@ -24,6 +24,8 @@ pub type Refusal = scheduler.Refusal
 pub type Pause = settings.Pause
 pub type Period = settings.Period
 pub type Sectors = settings.Sectors
+pub type Ratio = settings.Ratio
+pub type Class = settings.Class
 pub type Drive = settings.Drive
 pub type Settings = settings.Settings
 pub type Operation = request.Operation

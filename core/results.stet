@@ -1,5 +1,6 @@
 // What each task has had of the disk.
 import ./history { History }
+import ./settings { Class }
 
 // Running totals for one task. Sectors and delays can add up to more than an Int holds.
 pub data Totals {
@@ -26,6 +27,7 @@ pub data Results {
   mean_delay: Duration?,
   is_sequential: Bool,
   pause: Duration?,  // The mean of its recent pauses between reads.
+  class: Class = :ordinary,
 }
 
 // What the current turn has done so far. It has small numbers that are quick to add to, and goes
@@ -78,7 +80,7 @@ pub fn add_turn(edit totals: Totals, charge: Int, is_wasted: Bool) {
   totals.charged += charge
 }
 
-pub fn summarize(totals: Totals, history: History, disk: DiskTotals) -> Results {
+pub fn summarize(class: Class, totals: Totals, history: History, disk: DiskTotals) -> Results {
   mean_micros = if totals.requests == 0 { none } else { Int(totals.delay_micros / totals.requests) }
   Results {
     totals,
@@ -87,6 +89,7 @@ pub fn summarize(totals: Totals, history: History, disk: DiskTotals) -> Results 
     mean_delay: mean_micros.map(micros => micros * 1us),
     is_sequential: history.is_sequential(),
     pause: history.pause(),
+    class,
   }
 }
 

@@ -3,12 +3,13 @@ part proofs/scheduler
 
 import ./batch { BatchId, Content, Part, Stored, no_batch, stored }
 import ./history { History }
+import ./lead { Lead }
 import ./order { Order, Verdict }
 import ./queue { Queue, Stock }
 import ./request { Access, Operation, Sector, Time }
 import ./results { DiskTotals, Results, Tally, Totals }
 import ./rota { Mark, Rota }
-import ./settings { Drive, Settings }
+import ./settings { Class, Drive, Settings }
 import ./turn { Finished, Turn }
 import ./way { Way }
 
@@ -61,12 +62,16 @@ Refusal is Shown {
   }
 }
 
+const ordinary = Int(Class.ordinary)
+const urgent = Int(Class.urgent)
+
 type Task {
   generation: Int,  // How many tasks have been removed from this place.
   is_vacant: Bool = true,
+  class: Class = :ordinary,
   queue: Queue = Queue.new(),
-  mark: Mark = 0,
-  is_debtor: Bool = false,  // Whether this place is in the scheduler's `debtors`.
+  marks: [Mark; 2] = [0; 2],  // It has one for each line.
+  is_debtor: Bool = false,    // Whether this place is in the scheduler's `debtors`.
   history: History,
   totals: Totals = Totals {},
   unfinished: Int = 0,
@@ -82,8 +87,8 @@ data Running { command: Command, batch: BatchId, started: Time }
 data Waiting { task: Size, since: Time, until: Time }
 
 // A request first waits in `order` for any earlier ones that it clashes with. Then it goes to its
-// task's queue, where it's hurried if `way` has marked it. A task is on the rota whenever its queue
-// has something and it isn't its turn.
+// task's queue, where it's hurried if `way` has marked it. Each line is a rota. A task is in its
+// class's line whenever its queue has something and it isn't its turn.
 pub type Scheduler {
   pub readonly drive: Drive,
   pub readonly settings: Settings,
@@ -93,7 +98,8 @@ pub type Scheduler {
   freed: List<BatchId> = [],  // Scratch space for `complete`.
   order: Order,
   way: Way = Way.new(),
-  rota: Rota = Rota.new(),
+  rotas: [Rota; 2] = [Rota.new(), Rota.new()],
+  lead: Lead = 0,
   debtors: List<Size> = [],  // Those with a turn that cost over a budget, since the disk was idle.
   is_idle: Bool = false,     // Whether `dispatch` has answered idle since the last `submit`.
   turn: Turn? = none,
@@ -118,12 +124,10 @@ pub type Scheduler {
 
   // Only a debtor is further back than a task that has just had a full turn.
   claim every task in @tasks {
-    task.is_debtor or task.mark <= @rota.current + @settings.budget
+    task.is_debtor or every line in 0..2 { task.marks[line] <= @new_mark(line) }
   }
   claim every index, task in @tasks { not task.is_debtor or @debtors.has(index) }
-  claim if @is_idle {
-    @turn is none and @running is none and @rota.waiting().is_empty()
-  }
+  claim if @is_idle { @turn is none and @running is none and @are_lines_empty() }
 
   // Whatever is running, waited for or awaited belongs to the open turn.
   claim if @turn is some(turn) { turn.task < @tasks.size }
@@ -180,29 +184,27 @@ pub fn Scheduler.new(drive: Drive, settings: Settings = Settings {}) -> Schedule
   Scheduler { drive, settings, stock, order }
 }
 
-pub fn Scheduler.add_task(edit self) -> TaskId {
+pub fn Scheduler.add_task(edit self, class: Class = :ordinary) -> TaskId {
   // The id isn't that of any other task, and no other id becomes known or unknown.
   claim not (old self).has_task(result)
   claim every task: TaskId {
     @has_task(task) == ((old self).has_task(task) or task == result)
   }
 
-  claim @turn == old @turn and @head == old @head and @rota.current == old @rota.current
-  claim result.index < @tasks.size and @tasks[result.index].mark == @rota.current + @settings.budget
+  claim @turn == old @turn and @head == old @head and @keeps_lines(old self)
+  claim result.index < @tasks.size and @starts_afresh(result.index, class)
   claim result.index < old @tasks.size or @tasks[result.index].history.past.reads.is_empty()
   claim every index, task in old @tasks { index == result.index or identical(@tasks[index], task) }
 
-  // It starts as if it had just had a turn, or a stream of new tasks could starve the old ones.
-  mark = @rota.current + @settings.budget
   index = @vacant_tasks.pop() else {
     @tasks.push(Task { generation: 0, history: History.new(@drive, @settings) })
-    @rota.make_room_for(@tasks.size)
+    for edit rota in @rotas { rota.make_room_for(@tasks.size) }
     @debtors.reserve(@tasks.size - @debtors.size)
     @tasks.size - 1
   }
 
   @tasks[index].is_vacant = false
-  @tasks[index].mark = mark
+  @start_in(class, index)
   TaskId { index, generation: @tasks[index].generation }
 }
 
@@ -225,8 +227,8 @@ pub fn Scheduler.remove_task(edit self, now: Duration, task: TaskId) -> ignorabl
   }
 
   // Any other task's turn and records are left alone.
-  claim @tasks.size == old @tasks.size and @head == old @head and @rota.current == old @rota.current
-  claim if old @turn?.task != task.index { @turn == old @turn }
+  claim @tasks.size == old @tasks.size and @head == old @head and @keeps_currents(old self)
+  claim if old @turn?.task != task.index { @turn == old @turn and @keeps_lines(old self) }
   claim every index, other in old @tasks { index == task.index or identical(@tasks[index], other) }
 
   index = @index_of(task)
@@ -305,13 +307,13 @@ pub fn Scheduler.dispatch(edit self, now: Duration) -> Decision fails Refusal {
   }
 
   // The disk is never idle while a task is in line for a turn.
-  claim if succeeds and result is :idle {
-    (old @rota).waiting().is_empty() and @rota.waiting().is_empty()
-  }
+  claim if succeeds and result is :idle { (old self).are_lines_empty() and @are_lines_empty() }
 
   // Once it's idle, no task is further back than one that has just had a full turn.
   claim if succeeds and result is :idle {
-    every task in @tasks { @mark_of(task) <= @rota.current + @settings.budget }
+    every task in @tasks {
+      every line in 0..2 { @mark_of(task, line) <= @new_mark(line) }
+    }
   }
 
   // Until then, no debt is dropped.
@@ -397,7 +399,7 @@ pub fn Scheduler.results(self, task: TaskId) -> Results fails Refusal {
   found = @tasks[@index_of(task)]
   var totals = found.totals
   if @turn?.task == task.index { results.add_tally(edit totals, @tally) }
-  results.summarize(totals, found.history, @totals.plus(@tally))
+  results.summarize(found.class, totals, found.history, @totals.plus(@tally))
 }
 
 fn Scheduler.index_of(self, task: TaskId) -> Size fails Refusal {
@@ -411,6 +413,16 @@ fn Scheduler.advance_to(edit self, now: Duration) fails Refusal {
   @now = now
 }
 
+// A task starts as if it had just had a turn, or a stream of new tasks could starve the old ones.
+fn Scheduler.start_in(edit self, class: Class, index: Size) {
+  @tasks[index].class = class
+  @tasks[index].marks = @marks_after_full_turn()
+}
+
+fn Scheduler.marks_after_full_turn(self) -> [Mark; 2] {
+  [@rotas[ordinary].current + @settings.budget, @rotas[urgent].current + @settings.budget]
+}
+
 // An idle disk drops each debt beyond one budget. There may be too many for `dispatch` to visit, so
 // that's left for the next `submit`, and no mark is read before then.
 fn Scheduler.drop_debts(edit self) {
@@ -418,27 +430,29 @@ fn Scheduler.drop_debts(edit self) {
   claim not @is_idle and @keeps_accounts(old self) and @keeps_pasts(old self)
   claim @keeps_tasks(old self)
 
-  limit = @rota.current + @settings.budget
+  limits = @marks_after_full_turn()
   for at, index in @debtors {
     invariant @tasks.size == old @tasks.size and every other, task in old @tasks {
       is_dropped = @debtors[..at].has(other)
       identical(
         @tasks[other],
         if is_dropped {
-          Task { ..task, mark: min(task.mark, limit), is_debtor: false }
+          Task { ..task, marks: lowest(task.marks, limits), is_debtor: false }
         } else {
           task
         },
       )
     }
 
-    @tasks[index].mark = min(@tasks[index].mark, limit)
+    @tasks[index].marks = lowest(@tasks[index].marks, limits)
     @tasks[index].is_debtor = false
   }
 
   @debtors.clear()
   @is_idle = false
 }
+
+fn lowest(a: [Mark; 2], b: [Mark; 2]) -> [Mark; 2] { [min(a[0], b[0]), min(a[1], b[1])] }
 
 inline fn Scheduler.accept(edit self, index: Size, access: Access, tag: Int) {
   spec added = Part { tag, sectors: access.end - access.start, submitted: old @now }
@@ -507,7 +521,7 @@ inline fn can_store_quickly(access: Access, stock: Stock, way: Way) -> Bool {
 }
 
 fn Scheduler.store_awaited(edit self) {
-  claim @keeps_accounts(old self) and @keeps_pasts(old self) and identical(@rota, old @rota)
+  claim @keeps_accounts(old self) and @keeps_pasts(old self) and identical(@rotas, old @rotas)
   claim @awaited is none
     and @keeps_requests(old self)
     and @covers_as(old self)
@@ -601,18 +615,19 @@ inline fn Scheduler.enqueue(edit self, id: BatchId) {
   claim @stock.batches.are_merged_from(old @stock.batches)
   claim @order.has_locks() == (old @order).has_locks()
 
-  // A task that had nothing queued joins the rota at its mark, unless it's having its turn.
+  // A task that had nothing queued joins its class's line at its mark, unless it's having its turn.
   claim old @stock.batches.all.get(id)?.task is some(index)
     and old @tasks.get(index) is some(task)
     and if task.queue.is_empty() and @turn?.task != index {
-      @rota.has_added(old @rota, index, task.mark)
+      @has_joined(old self, index, Int(task.class))
     } else {
-      identical(@rota, old @rota)
+      identical(@rotas[Int(task.class)], (old @rotas)[Int(task.class)])
     }
 
   index = Int(@stock.batches.all[id].task)
   edit task = @tasks[index]
-  if task.queue.is_empty() and @turn?.task != index { @rota.join(index, task.mark) }
+  own = Int(task.class)
+  if task.queue.is_empty() and @turn?.task != index { @rotas[own].join(index, task.marks[own]) }
   task.queue.add(id, edit @stock, (lower, upper, edit batches) => {
     @way.remove(lower, batches)
     @way.remove(upper, batches)
@@ -654,20 +669,21 @@ fn Scheduler.change_turn(edit self) -> Decision {
     result is :idle and @turn is none and @has_billed(old self, @now)
   }
 
-  claim if result is :idle {
-    (old @rota).waiting().is_empty() and @rota.waiting().is_empty()
-  }
+  claim if result is :idle { (old self).are_lines_empty() and @are_lines_empty() }
 
   @end_turn()
-  index = @rota.advance() else {
+  line = lead.next_line(@lead, @has_tasks_in(:urgent), @has_tasks_in(:ordinary), @settings)
+  index = @rotas[Int(line)].advance() else {
     @is_idle = true
     return :idle
   }
 
-  @turn = Turn { task: index, started: @now }
+  @turn = Turn { task: index, line, started: @now }
   id = @tasks[index].queue.take_first(edit @stock)
   :run(@start_batch(id))
 }
+
+fn Scheduler.has_tasks_in(self, line: Class) -> Bool { not @rotas[Int(line)].is_empty() }
 
 fn Scheduler.end_turn(edit self) {
   proved require @waiting is none and @awaited is none
@@ -676,18 +692,19 @@ fn Scheduler.end_turn(edit self) {
     old @turn?.task == index or identical(@tasks[index], task)
   }
 
-  // A task that has more to do goes back on the rota at its new mark.
+  // A task that has more to do goes back in line at its new mark.
   claim if old @turn is some(turn) and not @tasks[turn.task].queue.is_empty() {
-    @tasks[turn.task].mark >= @rota.current
-      and @rota.has_added(old @rota, turn.task, @tasks[turn.task].mark)
+    @tasks[turn.task].marks[Int(turn.line)] >= @rotas[Int(turn.line)].current
+      and @has_joined(old self, turn.task, Int(turn.line))
   } else {
-    identical(@rota, old @rota)
+    identical(@rotas, old @rotas)
   }
 
   turn = @turn.take() else return
   edit task = @tasks[turn.task]
   charge = turn.charge(@now, @drive, @settings)
-  task.mark = @rota.current + charge
+  line = Int(turn.line)
+  task.marks[line] = @rotas[line].current + charge
   if charge > @settings.budget and not task.is_debtor {
     task.is_debtor = true
     @debtors.push(turn.task)
@@ -697,7 +714,8 @@ fn Scheduler.end_turn(edit self) {
   results.add_tally(edit task.totals, @tally)
   @totals = @totals.plus(@tally)
   @tally = Tally {}
-  if not task.queue.is_empty() { @rota.join(turn.task, task.mark) }
+  if not task.queue.is_empty() { @rotas[line].join(turn.task, task.marks[line]) }
+  @lead = lead.after_turn(@lead, turn.line, charge, @has_tasks_in(:ordinary), @settings)
 }
 
 inline fn Scheduler.start_batch(edit self, id: BatchId) -> Command {

@@ -15,19 +15,19 @@ pub fn uses_index(scheduler: Scheduler) -> Bool { scheduler.way.has_index() }
 // places are a queue, a line, the locks, the awaited slot and the disk.
 fn Scheduler.check(self, unfinished: [Request]) {
   batches = @stock.batches
-  var placed = checked_waiters(@order, batches), due = List<Size>()
+  var placed = checked_waiters(@order, batches), due = [List<Size>(), List<Size>()]
   expect placed.all(id => batches.all[id].is_held)
   for index, task in @tasks {
     queued = checked_queue(task.queue, @stock)
     expect queued.all(id => batches.all[id].task == index)
     expect task.unfinished == unfinished.count(request => request.task.index == index)
-    if not queued.is_empty() and @turn?.task != index { due.push(index) }
+    if not queued.is_empty() and @turn?.task != index { due[Int(task.class)].push(index) }
     placed.extend(queued)
   }
 
   if @running is some(running) and @awaited is none { placed.push(running.batch) }
   expect placed.sorted() == checked_batches(batches)
-  expect tasks_on(@rota) == due
+  for line, rota in @rotas { expect tasks_on(rota) == due[line] }
   expect @debtors.size == @tasks.count(task => task.is_debtor)
 
   var found = placed.flat_map(id => @requests_of(id))
@@ -70,7 +70,7 @@ fn Scheduler.request_at(
 // Makes a recorded call again, and expects the same answer.
 fn Scheduler.repeat(edit self, event: Event, edit unfinished: List<Request>) {
   match event.action {
-    :added(task) => expect @add_task() == task
+    :added(task, class) => expect @add_task(class) == task
     :removed(task) => _ = @remove_task(event.now, task)
     :submitted(request) => {
       @submit(event.now, request)

@@ -1,6 +1,10 @@
 pub type Sectors = Int where it >= 1
 pub type Period = Duration where it > 0s
 pub type Pause = Duration where it >= 0s
+pub type Ratio = Int where 1 <= it <= 100
+
+// Each class of task has its own line for the disk, which goes by the same name.
+pub type Class = ordinary | urgent
 
 // What the scheduler has to know about its disk. The defaults are for a 7,200 rpm drive.
 pub data Drive {
@@ -16,6 +20,7 @@ pub data Settings {
   max_wait: Pause = 8ms,  // The longest that the disk is kept idle for a reader. 0s means never.
   max_merge: Sectors = 2_048,  // Merging stops at this size, or at the budget if that's smaller.
   max_gap: Size = 128,  // Skipping forward this many sectors still counts as sequential.
+  ratio: Ratio = 3,  // How many times as much the urgent line gets, while both lines are busy.
 }
 
 // Whether a transfer that starts at one sector carries on from one that ended at another.

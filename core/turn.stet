@@ -1,10 +1,11 @@
 // One task's turn at the disk: what it may still do, and what it costs.
 import ./history { History }
 import ./request { Access, Time }
-import ./settings { Drive, Settings }
+import ./settings { Class, Drive, Settings }
 
 pub data Turn {
   task: Size,
+  line: Class,  // The line that it was taken from.
   started: Time,
   sectors: Int = 0,
   seeks: Size = 0,             // Only those that the task itself caused.

@@ -2,7 +2,7 @@
 const drive = Drive { sectors: 1_000_000, seek_time: 12ms, sectors_per_second: 300_000 }
 
 fn charge(sectors: Int, seeks: Size, held: Duration) -> Int {
-  turn = Turn { task: 0, started: 1s, sectors, seeks }
+  turn = Turn { task: 0, line: :ordinary, started: 1s, sectors, seeks }
   turn.charge(1s + held, drive, Settings { budget: 10_000, turn_limit: 100ms })
 }
 

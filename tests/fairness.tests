@@ -123,7 +123,7 @@ fn check_newcomers(trace: Trace) {
   for event in trace.events {
     if watcher.see(event) is some(bill) { prices[bill.task] = bill.price }
     if event.action is :decided(:idle) { prices.clear() }
-    if event.action is :added(newcomer) {
+    if event.action is :added(newcomer, _) {
       // One that has just moved more than a budget in a single request has that to pay off, unless
       // the disk has been idle since.
       ahead_of[newcomer] = event.totals.keys().filter(task => {

@@ -1,5 +1,5 @@
 // A request is hurried if it's in the way of another task's.
-import diskturns { Command, Drive, Operation, Request, Scheduler, Settings, TaskId }
+import diskturns { Drive, Operation, Request, Scheduler, Settings, TaskId }
 import random
 import ./rig { Rig }
 
@@ -9,13 +9,6 @@ fn Rig.scatter(edit self, task: TaskId, operation: Operation, count: Int, sector
   for n in 0..count {
     @scheduler.submit(@now, Request { task, operation, sector: scattered(n), sectors })
   }
-}
-
-// Runs commands of 12 ms, up to and including this task's next one.
-fn Rig.run_up_to(edit self, task: TaskId) -> List<Command> {
-  var commands = List<Command>()
-  while commands.last()?.task != task { commands.push(@run(12ms)) }
-  commands
 }
 
 test "a read doesn't wait for the backlog before the write that it follows" {

@@ -1,6 +1,6 @@
 // A plain version of the scheduler, which keeps everything in lists and searches them from the
 // start. The real one has to make the same decisions, and charge the same amounts.
-import diskturns { Command, Decision, Drive, Request, Settings, TaskId }
+import diskturns { Class, Command, Decision, Drive, Request, Settings, TaskId }
 import ./traffic { Scale, Trace, random_trace, with_debts }
 
 data Batch { requests: List<Request>, arrival: Int }
@@ -10,7 +10,7 @@ fn Batch.sectors(self) -> Int { @requests.sum(request => request.sectors) }
 fn Batch.end(self) -> Int { @start() + @sectors() }
 
 data Task {
-  mark: Int,
+  class: Class,
   batches: List<Batch> = [],  // These are sorted by their first sectors.
   reads: List<Request> = [],
   pauses: List<Duration> = [],
@@ -20,7 +20,24 @@ data Task {
   has_passed_oldest: Bool = false,  // Whether its latest turn started by doing so.
 }
 
-data Turn { task: TaskId, started: Duration, batches: List<Batch> = [], seeks: Int = 0 }
+// The tasks that are in it are in the order that they joined. Every task has a mark.
+data Line { tasks: List<TaskId> = [], marks: Map<TaskId, Int> = Map(), current_mark: Int = 0 }
+
+fn Line.mark(self, task: TaskId) -> Int { @marks.get(task) else panic("the task was added") }
+
+fn Line.join(edit self, task: TaskId) {
+  if @tasks.has(task) { return }
+  @tasks.push(task)
+  @marks[task] = max(@mark(task), @current_mark)
+}
+
+data Turn {
+  task: TaskId,
+  line: Class,
+  started: Duration,
+  batches: List<Batch> = [],
+  seeks: Int = 0,
+}
 
 type Plain {
   drive: Drive,
@@ -28,8 +45,9 @@ type Plain {
   tasks: Map<TaskId, Task> = Map(),
   unfinished: List<Request> = [],
   held: List<Request> = [],
-  rota: List<TaskId> = [],
-  current_mark: Int = 0,
+  ordinary: Line = Line {},
+  urgent: Line = Line {},
+  lead: Int = 0,
   turn: Turn? = none,
   is_running: Bool = false,
   last_finished: Duration = 0s,
@@ -39,6 +57,17 @@ type Plain {
 }
 
 fn Plain.task(self, id: TaskId) -> edit Task { @tasks.get(id) else panic("the task was added") }
+
+fn Plain.line(self, class: Class) -> edit Line {
+  if class is :urgent { @urgent } else { @ordinary }
+}
+
+fn Plain.add_task(edit self, task: TaskId, class: Class) {
+  @tasks[task] = Task { class }
+  for each in Class.all {
+    @line(each).marks[task] = @line(each).current_mark + @settings.budget
+  }
+}
 
 fn Plain.follows(self, end: Int, start: Int) -> Bool { end <= start <= end + @settings.max_gap }
 
@@ -89,10 +118,7 @@ fn Plain.enqueue(edit self, request: Request) {
   }
 
   @task(request.task).batches = batches
-  if @turn?.task != request.task and not @rota.has(request.task) {
-    @task(request.task).mark = max(@task(request.task).mark, @current_mark)
-    @rota.push(request.task)
-  }
+  if @turn?.task != request.task { @line(@task(request.task).class).join(request.task) }
 }
 
 fn Plain.merged(self, lower: Batch, upper: Batch) -> Batch? {
@@ -143,18 +169,32 @@ fn Plain.dispatch(edit self, now: Duration) -> Decision {
   }
 
   @end_turn(now)
-  first = @rota.find_min_by(id => @task(id).mark) else {
-    for _, edit task in @tasks { task.mark = min(task.mark, @current_mark + @settings.budget) }
+  class = @next_line() else {
+    for each in Class.all {
+      limit = @line(each).current_mark + @settings.budget
+      for _, edit mark in @line(each).marks { mark = min(mark, limit) }
+    }
+
     return :idle
   }
 
-  task = @rota.remove(first)
-  @current_mark = @task(task).mark
-  @turn = Turn { task, started: now }
+  edit line = @line(class)
+  task = line.tasks.remove(line.tasks.find_min_by(id => line.mark(id)) else panic("it has a task"))
+  line.current_mark = line.mark(task)
+  @turn = Turn { task, line: class, started: now }
   oldest = @task(task).batches.find_min_by(batch => batch.arrival) else panic("it has a batch")
   start = if @task(task).has_passed_oldest { oldest } else { @find_hurried(task) else oldest }
   @task(task).has_passed_oldest = start != oldest
   @run(start)
+}
+
+fn Plain.next_line(self) -> Class? {
+  match (@urgent.tasks.is_empty(), @ordinary.tasks.is_empty()) {
+    (true, true) => none
+    (true, false) => :ordinary
+    (false, true) => :urgent
+    (false, false) => if @lead < @settings.ratio * @settings.budget { :urgent } else { :ordinary }
+  }
 }
 
 fn Plain.wait_until(self, turn: Turn, room: Int) -> Duration? {
@@ -206,8 +246,11 @@ fn Plain.end_turn(edit self, now: Duration) {
     (@settings.budget * (now - turn.started).micros()).ceil_div(@settings.turn_limit.micros())
   charge = max(moved, if is_wasted { @settings.budget } else { min(for_time, @settings.budget) })
   @task(turn.task).charged += charge
-  @task(turn.task).mark += charge
-  if not @task(turn.task).batches.is_empty() { @rota.push(turn.task) }
+  @line(turn.line).marks.get_or_insert(turn.task, 0) += charge
+  if not @task(turn.task).batches.is_empty() { @line(turn.line).join(turn.task) }
+
+  @lead = if turn.line is :urgent { @lead + charge } else { @lead - charge * @settings.ratio }
+  if @lead < 0 or @ordinary.tasks.is_empty() { @lead = 0 }
 }
 
 fn Plain.complete(edit self, now: Duration) -> List<Request> {
@@ -235,11 +278,17 @@ test "it agrees on debts too, as the disk goes idle and wakes" (seed: u32) {
   compare(random_trace(seed, with_debts))
 }
 
+test "it agrees when some tasks are urgent" (seed: u32) {
+  set_time_limit(120s)
+  compare(random_trace(seed, Scale { length: 150ms }.with_classes()))
+  compare(random_trace(seed, with_debts.with_classes()))
+}
+
 fn compare(trace: Trace) {
   var plain = Plain { drive: trace.drive, settings: trace.settings }
   for event in trace.events {
     match event.action {
-      :added(task) => plain.tasks[task] = Task { mark: plain.current_mark + plain.settings.budget }
+      :added(task, class) => plain.add_task(task, class)
       :removed(task) => if plain.turn?.task == task { plain.end_turn(event.now) }
       :submitted(request) => plain.submit(event.now, request)
       :decided(decision) => expect decision == plain.dispatch(event.now)

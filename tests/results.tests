@@ -81,7 +81,7 @@ fn Meter.of(self, task: TaskId?) -> edit Usage {
 
 fn Meter.see(edit self, event: Event) {
   match event.action {
-    :added(task) => @usage[task] = Usage {}
+    :added(task, _) => @usage[task] = Usage {}
     :removed(task) => if task == @last_served { @end_wait(event.now) }
     :decided(:wait(until)) => if @waiting_until is none {
       (@since, @waiting_until) = (event.now, until)

@@ -1,7 +1,16 @@
 // A scheduler with a clock, for tests that drive one by hand.
-import diskturns { Command, Completion, Decision, Drive, Request, Scheduler, Settings, TaskId }
+import diskturns {
+  Class, Command, Completion, Decision, Drive, Request, Scheduler, Settings, TaskId,
+}
 
 pub const drive = Drive { sectors: 2_000_000_000 }
+
+// Sizes of request. A full one takes all of the default budget.
+pub const full = 16_384
+pub const small = 8
+
+// Where a request starts, if it's to be well apart from the others in its zone and in other zones.
+pub fn spot(zone: Int, n: Int) -> Int { 100_000_000 * zone + 100_000 * n }
 
 pub data Rig { scheduler: Scheduler, now: Duration = 0s }
 
@@ -9,7 +18,7 @@ pub fn Rig.new(settings: Settings = Settings {}) -> Rig {
   Rig { scheduler: Scheduler.new(drive, settings) }
 }
 
-pub fn Rig.add_task(edit self) -> TaskId { @scheduler.add_task() }
+pub fn Rig.add_task(edit self, class: Class = :ordinary) -> TaskId { @scheduler.add_task(class) }
 
 pub fn Rig.results(self, task: TaskId) -> diskturns.Results { @scheduler.results(task) }
 
@@ -19,6 +28,10 @@ pub fn Rig.read(edit self, task: TaskId, sector: Int, sectors: Int = 8, tag: Int
 
 pub fn Rig.write(edit self, task: TaskId, sector: Int, sectors: Int = 8, tag: Int = 0) {
   @scheduler.submit(@now, Request { task, operation: :write, sector, sectors, tag })
+}
+
+pub fn Rig.read_spots(edit self, task: TaskId, zone: Int, count: Int, sectors: Int) {
+  for n in 0..count { @read(task, spot(zone, n), sectors) }
 }
 
 pub fn Rig.dispatch(edit self) -> Decision { @scheduler.dispatch(@now) }
@@ -45,4 +58,22 @@ pub fn Rig.run_many(edit self, count: Size, taking: Duration = 1ms) -> List<Int>
   var sectors = List<Int>()
   for _ in 0..count { sectors.push(@run(taking).sector) }
   sectors
+}
+
+// Runs commands of 12 ms, up to and including this task's next one.
+pub fn Rig.run_up_to(edit self, task: TaskId) -> List<Command> {
+  var commands = List<Command>()
+  while commands.last()?.task != task { commands.push(@run(12ms)) }
+  commands
+}
+
+// Runs this many commands of 12 ms, and spells out whose they were, with a letter for each task.
+pub fn Rig.run_named(edit self, count: Size, tasks: [TaskId], letters: Str) -> Text {
+  var names = ""
+  for _ in 0..count {
+    at = tasks.find(@run(12ms).task) else panic("each task has a letter")
+    names.add(letters[at..at + 1])
+  }
+
+  names
 }

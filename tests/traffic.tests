@@ -1,12 +1,13 @@
 // Drives a scheduler with random traffic, and records all that happens. The disk is small, so that
 // requests often touch and overlap, and times are whole milliseconds, so that they often tie.
 import diskturns {
-  Command, Completion, Decision, Drive, Request, Results, Scheduler, Settings, TaskId, Totals,
+  Class, Command, Completion, Decision, Drive, Request, Results, Scheduler, Settings, TaskId,
+  Totals,
 }
 import random { Rng }
 
 pub type Action =
-  | added(TaskId)
+  | added(TaskId, Class)
   | removed(TaskId)
   | submitted(Request)  // Each has a higher tag than the one before.
   | decided(Decision)
@@ -38,12 +39,16 @@ pub data Scale {
   unit: Int = 1,
   depth: Int = 1,
   max_budget: Int = 80,  // In units. A request has up to 8.
+  urgency: F64 = 0.0,    // The chance that a task is urgent.
   bursts: Int = 1,
   length: Duration = 300ms,  // How long each burst lasts.
 }
 
 // Many requests are larger than the budget, and the disk is often idle.
 pub const with_debts = Scale { max_budget: 5, bursts: 20, length: 5ms }
+
+// The same traffic, but some of the tasks are urgent.
+pub fn Scale.with_classes(self) -> Scale { Scale { ..self, urgency: 0.4 } }
 
 type Run {
   rng: Rng,
@@ -72,6 +77,7 @@ pub fn random_trace(seed: Int, scale: Scale = Scale {}) -> Trace {
     max_wait: rng.below(7) * 1ms,
     max_merge: 1 + rng.below(40 * scale.unit),
     max_gap: rng.below(3) * scale.unit,
+    ratio: if scale.urgency > 0.0 { [1, 2, 3, 100][rng.below(4)] } else { 3 },
   }
 
   var run = Run { rng, scale, scheduler: Scheduler.new(drive, settings) }
@@ -95,8 +101,13 @@ fn Run.record(edit self, take action: Action) {
   @events.push(Event { now: @now, action, totals })
 }
 
+fn Run.draw_class(edit self) -> Class {
+  if @scale.urgency > 0.0 and @rng.chance(@scale.urgency) { :urgent } else { :ordinary }
+}
+
 fn Run.add_client(edit self) {
-  task = @scheduler.add_task()
+  class = @draw_class()
+  task = @scheduler.add_task(class)
   @clients.push(Client {
     task,
     jumps: [0.0, 0.0, 0.2, 1.0][@rng.below(4)],
@@ -105,7 +116,7 @@ fn Run.add_client(edit self) {
     haste: [0.2, 0.5, 0.9][@rng.below(3)],
   })
 
-  @record(:added(task))
+  @record(:added(task, class))
 }
 
 fn Run.submit_some(edit self) {

@@ -36,6 +36,7 @@ spec fn Scheduler.keeps_pasts(self, before: Scheduler) -> Bool {
 
 spec fn Scheduler.keeps_accounts(self, before: Scheduler) -> Bool {
   @turn?.task == before.turn?.task
+    and @turn?.line == before.turn?.line
     and @turn?.started == before.turn?.started
     and @turn?.sectors == before.turn?.sectors
     and @turn?.seeks == before.turn?.seeks
@@ -44,32 +45,68 @@ spec fn Scheduler.keeps_accounts(self, before: Scheduler) -> Bool {
     and every index, task in before.tasks { @tasks[index].position == task.position }
 }
 
-// The mark that a task would join the rota with. While the disk is idle, that leaves out any debt
+spec fn Scheduler.are_lines_empty(self) -> Bool {
+  @rotas[ordinary].waiting().is_empty() and @rotas[urgent].waiting().is_empty()
+}
+
+spec fn Scheduler.keeps_currents(self, before: Scheduler) -> Bool {
+  @rotas[ordinary].current == before.rotas[ordinary].current
+    and @rotas[urgent].current == before.rotas[urgent].current
+}
+
+spec fn Scheduler.keeps_lines(self, before: Scheduler) -> Bool {
+  @keeps_currents(before)
+    and @lead == before.lead
+    and @rotas[ordinary].waiting() == before.rotas[ordinary].waiting()
+    and @rotas[urgent].waiting() == before.rotas[urgent].waiting()
+}
+
+// Whether a line has one more place, for this task at its mark.
+spec fn Scheduler.has_joined(self, before: Scheduler, index: Size, line: Int) -> Bool {
+  task = @tasks.get(index) else return false
+  0 <= line < 2 and @rotas[line].has_added(before.rotas[line], index, task.marks[line])
+}
+
+// The mark in this line of a task that has just had a full turn from it.
+spec fn Scheduler.new_mark(self, line: Int) -> Int {
+  @rotas[if line == urgent { urgent } else { ordinary }].current + @settings.budget
+}
+
+spec fn Scheduler.starts_afresh(self, index: Size, class: Class) -> Bool {
+  task = @tasks.get(index) else return false
+  task.class == class and every line in 0..2 { task.marks[line] == @new_mark(line) }
+}
+
+// The mark that a task would join a line with. While the disk is idle, that leaves out any debt
 // that `drop_debts` has yet to take off.
-spec fn Scheduler.mark_of(self, task: Task) -> Int {
-  if @is_idle { min(task.mark, @rota.current + @settings.budget) } else { task.mark }
+spec fn Scheduler.mark_of(self, task: Task, line: Int) -> Int {
+  mark = task.marks[if line == urgent { urgent } else { ordinary }]
+  if @is_idle { min(mark, @new_mark(line)) } else { mark }
 }
 
 spec fn Scheduler.keeps_marks(self, before: Scheduler) -> Bool {
   @tasks.size == before.tasks.size
-    and @rota.current == before.rota.current
+    and @keeps_currents(before)
+    and @lead == before.lead
     and every index, task in before.tasks {
-      @mark_of(@tasks[index]) == before.mark_of(task)
+      @mark_of(@tasks[index], ordinary) == before.mark_of(task, ordinary)
+        and @mark_of(@tasks[index], urgent) == before.mark_of(task, urgent)
         and @tasks[index].totals.charged == task.totals.charged
     }
 }
 
-// The turn's task is charged its price, which also puts its mark that far ahead of the rota's.
-// Nobody else is charged.
+// The turn's task is charged its price, which also puts its mark that far ahead of the current one,
+// in the turn's line alone. Nobody else is charged.
 spec fn Scheduler.has_billed(self, before: Scheduler, now: Duration) -> Bool {
   @tasks.size == before.tasks.size and every index, task in before.tasks {
     after = @tasks[index]
     if before.turn is some(turn) and turn.task == index {
-      price = turn.price(now, @drive, @settings)
+      (price, line) = (turn.price(now, @drive, @settings), Int(turn.line))
       after.totals.charged == task.totals.charged + price
-        and after.mark == before.rota.current + price
+        and after.marks[line] == before.rotas[line].current + price
+        and after.marks[1 - line] == task.marks[1 - line]
     } else {
-      after.totals.charged == task.totals.charged and after.mark == task.mark
+      after.totals.charged == task.totals.charged and after.marks == task.marks
     }
   }
 }
@@ -88,18 +125,20 @@ spec fn Scheduler.has_changed_turn(
   command: Command,
   now: Duration,
 ) -> Bool {
+  line = @turn?.line else return false
   now >= 0s
     and @has_billed(before, now)
-    and @has_chosen(before, command.task.index)
-    and @has_counted(before, Turn { task: command.task.index, started: now }, command)
+    and @has_chosen(before, command.task.index, line)
+    and @has_counted(before, Turn { task: command.task.index, line, started: now }, command)
 }
 
-// The task had the place whose mark is now the rota's current one, and no place's is lower than
+// The task had the place whose mark is now its line's current one, and no place's is lower than
 // that. If its own turn has just ended, that's the place that it was given then.
-spec fn Scheduler.has_chosen(self, before: Scheduler, task: Size) -> Bool {
-  before.rota.waiting().all(place => place.mark >= @rota.current)
-    and (before.rota.waiting().any(place => place.task == task and place.mark == @rota.current)
-      or (before.turn?.task == task and @tasks.get(task)?.mark == @rota.current))
+spec fn Scheduler.has_chosen(self, before: Scheduler, task: Size, line: Class) -> Bool {
+  (waiting, current) = (before.rotas[Int(line)].waiting(), @rotas[Int(line)].current)
+  waiting.all(place => place.mark >= current)
+    and (waiting.any(place => place.task == task and place.mark == current)
+      or (before.turn?.task == task and @tasks.get(task)?.marks[Int(line)] == current))
 }
 
 // The command's sectors are added to this turn, and so is a seek unless the command follows on from
@@ -112,6 +151,7 @@ spec fn Scheduler.has_counted(self, before: Scheduler, turn: Turn, command: Comm
 
   command.task.index == turn.task
     and after.task == turn.task
+    and after.line == turn.line
     and after.started == turn.started
     and after.sectors == turn.sectors + command.sectors
     and after.seeks == turn.seeks + (if follows_on { 0 } else { 1 })

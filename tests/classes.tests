@@ -1,0 +1,59 @@
+// Urgent tasks go ahead of ordinary ones, as far as the lead allows.
+import diskturns { Class, Settings, TaskId }
+import ./rig { Rig, full, small, spot }
+
+test "an urgent read goes before sixteen busy tasks, and an ordinary one after them" {
+  class = each(Class.all)
+  var rig = Rig.new()
+  others = List.filled_by(16, _ => rig.add_task())
+  player = rig.add_task(class)
+  for n, task in others { rig.read_spots(task, 1 + n, 10, full) }
+  rig.read(player, spot(0, 0))
+  expect (rig.run_up_to(player).size, rig.results(player).totals.max_delay)
+    == if class is :urgent { (1, 12ms) } else { (17, 204ms) }
+  expect rig.results(player).class == class and rig.results(others[0]).class is :ordinary
+}
+
+test "an open turn isn't cut short for an urgent read" {
+  var rig = Rig.new()
+  (a, p) = (rig.add_task(), rig.add_task(:urgent))
+  rig.read_spots(a, 0, 1_000, small)
+  _ = rig.run(12ms)
+  rig.read(p, spot(1, 0))
+  expect 1 + rig.run_up_to(p).size == 12 and rig.results(p).totals.max_delay == 132ms
+}
+
+fn order_of_four_busy_tasks(settings: Settings, count: Size) -> Text {
+  var rig = Rig.new(settings)
+  tasks = [Class.ordinary, :ordinary, :urgent, :urgent].map(class => rig.add_task(class))
+  for n, task in tasks { rig.read_spots(task, n, 100, full) }
+  rig.run_named(count, tasks, "ABPQ")
+}
+
+test "busy lines share the disk by the ratio, and tasks share their line equally" {
+  expect order_of_four_busy_tasks(Settings {}, 12) == "PQPAQPQBPQPA"
+  expect order_of_four_busy_tasks(Settings { ratio: 1 }, 8) == "PAQBPAQB"
+}
+
+test "the lead goes by charges, and not by turns" {
+  var rig = Rig.new()
+  p = rig.add_task(:urgent)
+  others = List.filled_by(8, _ => rig.add_task())
+  rig.read_spots(p, 0, 100, full)
+  for n, task in others { rig.read(task, spot(1 + n, 0)) }
+  expect rig.run_named(16, [p] + others, "Poooooooo") == "PPPoPoooPoooPoPP"
+  expect others.all(task => rig.results(task).totals.charged == 1_573)
+}
+
+test "an ordinary task saves up nothing while only urgent ones are busy" {
+  var rig = Rig.new()
+  (a, p) = (rig.add_task(), rig.add_task(:urgent))
+  rig.read_spots(p, 0, 100, full)
+  _ = rig.run_many(10, 12ms)
+  rig.read_spots(a, 1, 10, full)
+  expect rig.run_named(7, [a, p], "AP") == "PPAPPPA"
+}
+
+test "the ratio is from 1 to 100" {
+  expect [0, 1, 100, 101].map(n => diskturns.Ratio.of(n) is not none) == [false, true, true, false]
+}
