@@ -34,6 +34,9 @@ pub fn Queue.new() -> Queue { Queue { tree: Tree.new(), hurried: Tree.new() } }
 
 pub fn Queue.is_empty(self) -> Bool { @oldest == no_batch }
 
+// Lets the next turn start as a new task's would.
+pub fn Queue.forget_turns(edit self) { @has_passed_oldest = false }
+
 // Takes the batch that starts a turn. Every other turn at least starts with the oldest, so that
 // neither hurrying nor a sweep can leave one behind for ever.
 pub fn Queue.take_first(edit self, edit stock: Stock) -> BatchId {

@@ -154,6 +154,11 @@ pub type Scheduler {
     @covers_as(old self) and @keeps_requests(old self)
   }
 
+  // A task's class is only changed by asking.
+  claim every pub method except [add_task, remove_task, set_class] {
+    every index, task in old @tasks { @tasks.get(index)?.class == task.class }
+  }
+
   // Only `add_task` and `remove_task` change which ids are known.
   claim every pub method except [add_task, remove_task] { @keeps_tasks(old self) }
 
@@ -163,7 +168,9 @@ pub type Scheduler {
   }
 
   // Only starting a command, ending a turn or going idle changes what a turn or a task has to pay.
-  claim every pub method except [add_task, remove_task, dispatch] { @keeps_accounts(old self) }
+  claim every pub method except [add_task, remove_task, set_class, dispatch] {
+    @keeps_accounts(old self)
+  }
   claim every pub method except [submit, dispatch] { @is_idle == old @is_idle }
 
   // Only a task's own reads are learned from, and only `complete` says when a command finished.
@@ -212,7 +219,7 @@ pub fn Scheduler.add_task(edit self, class: Class = :ordinary) -> TaskId {
 // wait for it, so call `dispatch` afterward.
 pub fn Scheduler.remove_task(edit self, now: Duration, task: TaskId) -> ignorable Results
     fails Refusal {
-  claim succeeds == (old self).can_remove(now, task)
+  claim succeeds == (old self).can_change(now, task)
   claim if fails { identical(self, old self) }
 
   // Its id is no longer known, and no other id becomes known or unknown.
@@ -234,10 +241,7 @@ pub fn Scheduler.remove_task(edit self, now: Duration, task: TaskId) -> ignorabl
   index = @index_of(task)
   if @tasks[index].unfinished > 0 { fail :unfinished_requests }
   @advance_to(now)
-  if @turn?.task == index {
-    _ = @stop_waiting()
-    @end_turn()
-  }
+  @end_any_turn_of(index)
 
   final = @results(task)
   @tasks[index] = Task {
@@ -248,6 +252,34 @@ pub fn Scheduler.remove_task(edit self, now: Duration, task: TaskId) -> ignorabl
 
   @vacant_tasks.push(index)
   final
+}
+
+// Moves a task whose requests have all completed to another class, where it starts as a new task
+// would. This ends any wait for it, so call `dispatch` afterward.
+pub fn Scheduler.set_class(edit self, now: Duration, task: TaskId, class: Class) fails Refusal {
+  claim succeeds == (old self).can_change(now, task)
+  claim if fails { identical(self, old self) }
+
+  // Setting the class that it already has only moves the clock.
+  claim if succeeds {
+    if (old @tasks)[task.index].class == class {
+      identical(self, Scheduler { ..old self, now: @now })
+    } else {
+      @starts_afresh(task.index, class) and @turn?.task != task.index
+    }
+  }
+
+  // Any other task's turn and records are left alone.
+  claim @tasks.size == old @tasks.size and @head == old @head and @keeps_currents(old self)
+  claim if old @turn?.task != task.index { @turn == old @turn and @keeps_lines(old self) }
+  claim every index, other in old @tasks { index == task.index or identical(@tasks[index], other) }
+
+  index = @index_of(task)
+  if @tasks[index].unfinished > 0 { fail :unfinished_requests }
+  @advance_to(now)
+  if @tasks[index].class == class { return }
+  @end_any_turn_of(index)
+  @start_in(class, index)
 }
 
 // Accepts a request, which a later `complete` will return.
@@ -416,6 +448,7 @@ fn Scheduler.advance_to(edit self, now: Duration) fails Refusal {
 // A task starts as if it had just had a turn, or a stream of new tasks could starve the old ones.
 fn Scheduler.start_in(edit self, class: Class, index: Size) {
   @tasks[index].class = class
+  @tasks[index].queue.forget_turns()
   @tasks[index].marks = @marks_after_full_turn()
 }
 
@@ -684,6 +717,14 @@ fn Scheduler.change_turn(edit self) -> Decision {
 }
 
 fn Scheduler.has_tasks_in(self, line: Class) -> Bool { not @rotas[Int(line)].is_empty() }
+
+inline fn Scheduler.end_any_turn_of(edit self, index: Size) {
+  proved require index < @tasks.size and @tasks[index].unfinished <= 0
+
+  if @turn?.task != index { return }
+  _ = @stop_waiting()
+  @end_turn()
+}
 
 fn Scheduler.end_turn(edit self) {
   proved require @waiting is none and @awaited is none

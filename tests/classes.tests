@@ -57,3 +57,59 @@ test "an ordinary task saves up nothing while only urgent ones are busy" {
 test "the ratio is from 1 to 100" {
   expect [0, 1, 100, 101].map(n => diskturns.Ratio.of(n) is not none) == [false, true, true, false]
 }
+
+test "a task can be made urgent once its requests have completed" {
+  var rig = Rig.new()
+  (a, b) = (rig.add_task(), rig.add_task())
+  rig.read(a, spot(0, 0))
+  expect rig.scheduler.set_class(1h, a, each(Class.all)) fails :unfinished_requests
+  expect rig.results(a).class is :ordinary
+  _ = rig.run(12ms)
+  expect rig.dispatch() is :idle
+
+  rig.scheduler.set_class(rig.now, a, :urgent)
+  rig.read_spots(b, 1, 10, full)
+  rig.read_spots(a, 2, 10, full)
+  expect rig.run_named(8, [a, b], "AB") == "AAABAAAB"
+  expect rig.results(a).totals.requests == 7 and rig.results(a).class is :urgent
+}
+
+test "setting a class is refused for a removed task, or at an earlier time" {
+  var rig = Rig.new()
+  (task, removed) = (rig.add_task(), rig.add_task())
+  rig.scheduler.remove_task(1s, removed)
+  expect rig.scheduler.set_class(1s, removed, :urgent) fails :unknown_task
+  expect rig.scheduler.set_class(0s, task, :urgent) fails :time_went_back
+  expect rig.results(task).class is :ordinary
+}
+
+test "a change of class ends the task's turn and any wait, and the same class doesn't" {
+  (before, after) = (each(Class.all), each(Class.all))
+  var rig = Rig.new()
+  reader = rig.add_task(before)
+  for n in 0..10 {
+    _ = rig.dispatch()
+    rig.read(reader, small * n)
+    _ = rig.run()
+  }
+
+  :wait(until) = rig.dispatch() else panic("the reader is sequential")
+  turns = rig.results(reader).totals.turns
+  rig.now += 1ms
+  rig.scheduler.set_class(rig.now, reader, after)
+  expect rig.results(reader).totals.turns == turns + Int(before != after)
+  expect rig.dispatch() == if before == after { :wait(until) } else { :idle }
+  expect rig.results(reader).is_sequential and rig.results(reader).totals.time_waited == 1ms
+}
+
+test "a task starts in its new class behind those that are waiting, and without its debt" {
+  var rig = Rig.new()
+  (a, p, q) = (rig.add_task(), rig.add_task(:urgent), rig.add_task(:urgent))
+  rig.read(a, spot(0, 0), each(small, 100 * full))
+  _ = rig.run(12ms)
+  for n, task in [p, q] { rig.read_spots(task, 1 + n, 10, full) }
+  expect rig.run_named(3, [p, q], "PQ") == "PQP"
+  rig.scheduler.set_class(rig.now, a, :urgent)
+  rig.read_spots(a, 3, 10, full)
+  expect rig.run_named(6, [a, p, q], "APQ") == "QAPQAP"
+}

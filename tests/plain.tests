@@ -64,6 +64,18 @@ fn Plain.line(self, class: Class) -> edit Line {
 
 fn Plain.add_task(edit self, task: TaskId, class: Class) {
   @tasks[task] = Task { class }
+  @start_afresh(task)
+}
+
+fn Plain.set_class(edit self, now: Duration, task: TaskId, class: Class) {
+  if @task(task).class == class { return }
+  if @turn?.task == task { @end_turn(now) }
+  @task(task).class = class
+  @start_afresh(task)
+}
+
+fn Plain.start_afresh(edit self, task: TaskId) {
+  @task(task).has_passed_oldest = false
   for each in Class.all {
     @line(each).marks[task] = @line(each).current_mark + @settings.budget
   }
@@ -289,6 +301,7 @@ fn compare(trace: Trace) {
   for event in trace.events {
     match event.action {
       :added(task, class) => plain.add_task(task, class)
+      :set_class(task, class) => plain.set_class(event.now, task, class)
       :removed(task) => if plain.turn?.task == task { plain.end_turn(event.now) }
       :submitted(request) => plain.submit(event.now, request)
       :decided(decision) => expect decision == plain.dispatch(event.now)

@@ -1,6 +1,6 @@
-import diskturns { Settings, TaskId }
+import diskturns { Class, Settings, TaskId }
 import ./rig { Rig }
-import ./traffic { Event, random_trace }
+import ./traffic { Event, Scale, Trace, random_trace }
 
 test "results show each task's share and delays" {
   var rig = Rig.new()
@@ -57,6 +57,7 @@ test "a task isn't blamed for a seek that another task caused or saved it" {
 
 // What a driver has seen a task get. `waits` has the length of each.
 data Usage {
+  class: Class,
   delays: List<Int> = [],
   commands: Int = 0,
   sectors: Int = 0,
@@ -81,7 +82,11 @@ fn Meter.of(self, task: TaskId?) -> edit Usage {
 
 fn Meter.see(edit self, event: Event) {
   match event.action {
-    :added(task, _) => @usage[task] = Usage {}
+    :added(task, class) => @usage[task] = Usage { class }
+    :set_class(task, class) => {
+      if task == @last_served and class != @of(task).class { @end_wait(event.now) }
+      @of(task).class = class
+    }
     :removed(task) => if task == @last_served { @end_wait(event.now) }
     :decided(:wait(until)) => if @waiting_until is none {
       (@since, @waiting_until) = (event.now, until)
@@ -110,7 +115,14 @@ fn Meter.end_wait(edit self, now: Duration) {
 }
 
 test "shares, delays and waits are those that the driver saw" (seed: u32) {
-  trace = random_trace(seed)
+  check_results(random_trace(seed))
+}
+
+test "a task keeps its results as it changes class" (seed: u32) {
+  check_results(random_trace(seed, Scale {}.with_classes()))
+}
+
+fn check_results(trace: Trace) {
   var meter = Meter {}
   for event in trace.events { meter.see(event) }
 
@@ -119,6 +131,7 @@ test "shares, delays and waits are those that the driver saw" (seed: u32) {
   micros = meter.usage.values().sum(usage => usage.micros())
   for task, results in trace.results {
     (usage, totals) = (meter.of(task), results.totals)
+    expect results.class == usage.class
     expect totals.requests == usage.delays.size and totals.commands == usage.commands
     expect totals.sectors == usage.sectors and totals.disk_time.micros() == usage.micros()
     expect totals.waits == usage.waits.size and totals.time_waited == usage.waited()

@@ -8,6 +8,7 @@ import random { Rng }
 
 pub type Action =
   | added(TaskId, Class)
+  | set_class(TaskId, Class)  // Sometimes it's the class that the task has.
   | removed(TaskId)
   | submitted(Request)  // Each has a higher tag than the one before.
   | decided(Decision)
@@ -47,7 +48,7 @@ pub data Scale {
 // Many requests are larger than the budget, and the disk is often idle.
 pub const with_debts = Scale { max_budget: 5, bursts: 20, length: 5ms }
 
-// The same traffic, but some of the tasks are urgent.
+// The same traffic, but some of the tasks are urgent, and they change class now and then.
 pub fn Scale.with_classes(self) -> Scale { Scale { ..self, urgency: 0.4 } }
 
 type Run {
@@ -132,6 +133,10 @@ fn Run.submit_some(edit self) {
     @scheduler.remove_task(@now, task)
     @record(:removed(task))
     @add_client()
+  } else if @scale.urgency > 0.0 and @clients[at].unfinished == 0 and @rng.chance(0.1) {
+    (task, class) = (@clients[at].task, @draw_class())
+    @scheduler.set_class(@now, task, class)
+    @record(:set_class(task, class))
   }
 }
 

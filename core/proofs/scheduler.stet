@@ -12,7 +12,7 @@ spec fn Scheduler.keeps_tasks(self, before: Scheduler) -> Bool {
   every task: TaskId { @has_task(task) == before.has_task(task) }
 }
 
-spec fn Scheduler.can_remove(self, now: Duration, task: TaskId) -> Bool {
+spec fn Scheduler.can_change(self, now: Duration, task: TaskId) -> Bool {
   @has_task(task) and @tasks[task.index].unfinished <= 0 and now >= @now
 }
 
