@@ -15,6 +15,9 @@ const no_part: PartId = 0
 // A lower number is older. The largest Int is left for a request that's newer than any batch.
 type Age = Int where it < Int.max_value()
 
+// Whose way a batch can be in. One that's in an urgent task's way is also in anyone's.
+pub type Whose = anyone | urgent
+
 pub data Batch {
   start: Sector,
   end: Sector,
@@ -30,7 +33,7 @@ pub data Batch {
   line: BatchId = no_batch,  // The last of the requests that wait for it.
   operation: Operation,
   is_held: Bool = false,
-  is_in_way: Bool = false,  // Whether another task's request has to follow it.
+  ways: [Bool; 2] = [false; 2],  // Whose way it's in.
 }
 
 // What a batch has to remember of each request.
@@ -64,6 +67,8 @@ pub type Batches {
 pub fn Batch.access(self) -> Access { Access { operation: @operation, start: @start, end: @end } }
 
 pub fn Batch.sectors(self) -> Int { @end - @start }
+
+pub inline fn Batch.is_in_way(self, whose: Whose) -> Bool { @ways[Int(whose)] }
 
 // Whether it's in use, and nothing holds it back.
 pub inline fn Batch.is_free(self) -> Bool { @count > 0 and not @is_held }
@@ -146,13 +151,13 @@ internal fn Batches.join(edit self, lower: BatchId, upper: BatchId) {
     id == lower or id == upper or @content(id) == (old self).content(id)
   }
 
-  Batch { end, first, last, count, is_in_way, .. } = @all[upper]
+  Batch { end, first, last, count, ways, .. } = @all[upper]
   edit batch = @all[lower]
   @next_parts[batch.last] = first
   batch.end = end
   batch.last = last
   batch.count += count
-  batch.is_in_way = batch.is_in_way or is_in_way
+  batch.ways = [batch.ways[0] or ways[0], batch.ways[1] or ways[1]]
   @vacate(upper)
   spec joined = @chains.extended(lower, @chains.parts[upper], @chains.requests[upper])
   @chains = proof_only(joined.with_chain(upper, [], []))

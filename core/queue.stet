@@ -3,7 +3,7 @@
 // hurried: they go before the rest, from the oldest on.
 //
 // Only requests that no earlier one holds back come here, so any order of them is safe.
-import ./batch { Batch, BatchId, Batches, no_batch }
+import ./batch { Batch, BatchId, Batches, Whose, no_batch }
 import ./forest { Forest, Tree }
 import ./request { Access }
 
@@ -11,7 +11,7 @@ import ./request { Access }
 // makes one request at a time never needs a tree.
 pub type Queue {
   tree: Tree,
-  hurried: Tree,  // Its keys are ages.
+  hurried: [Tree; 2],  // Those in anyone's way, and those in an urgent task's. The keys are ages.
   oldest: BatchId = no_batch,
   newest: BatchId = no_batch,
   tails: [Tail; 2] = [Tail {}; 2],
@@ -24,13 +24,14 @@ pub type Queue {
 data Tail { batch: BatchId = no_batch, limit: Int = 0 }
 
 // What all of a scheduler's queues share. No merge makes a batch of over `max_sectors`.
-pub data Stock { batches: Batches, forest: Forest, hurried: Forest, max_sectors: Int }
+pub data Stock { batches: Batches, forest: Forest, hurried: [Forest; 2], max_sectors: Int }
 
 pub fn Stock.new(max_sectors: Int) -> Stock {
-  Stock { batches: Batches.new(), forest: Forest.new(), hurried: Forest.new(), max_sectors }
+  hurried = [Forest.new(), Forest.new()]
+  Stock { batches: Batches.new(), forest: Forest.new(), hurried, max_sectors }
 }
 
-pub fn Queue.new() -> Queue { Queue { tree: Tree.new(), hurried: Tree.new() } }
+pub fn Queue.new() -> Queue { Queue { tree: Tree.new(), hurried: [Tree.new(); 2] } }
 
 pub fn Queue.is_empty(self) -> Bool { @oldest == no_batch }
 
@@ -45,7 +46,7 @@ pub fn Queue.take_first(edit self, edit stock: Stock) -> BatchId {
   claim @has_passed_oldest == (result != old @oldest)
   claim not (@has_passed_oldest and old @has_passed_oldest)
 
-  id = if @has_passed_oldest { @oldest } else { @first_hurried(stock) else @oldest }
+  id = if @has_passed_oldest { @oldest } else { @first_in_way(:anyone, stock) else @oldest }
   @has_passed_oldest = id != @oldest
   @remove(id, edit stock)
   id
@@ -59,7 +60,7 @@ pub inline fn Queue.take_next(edit self, sector: Int, room: Int, edit stock: Sto
     stock.batches.all.get(id) is some(batch) and batch.end - batch.start <= room
   }
 
-  if @first_hurried(stock) is some(hurried) {
+  if @first_in_way(:anyone, stock) is some(hurried) {
     if stock.batches.all[hurried].sectors() > room { return none }
     @remove(hurried, edit stock)
     return hurried
@@ -81,9 +82,15 @@ pub inline fn Queue.take_next(edit self, sector: Int, room: Int, edit stock: Sto
 }
 
 // Call this when a batch that's already in the queue has been marked as in the way.
-pub fn Queue.hurry(edit self, id: BatchId, batches: Batches, edit forest: Forest) {
-  age = batches.all[id].age
-  forest.insert(edit @hurried, forest.seek(@hurried, age), age, id)
+pub fn Queue.hurry(
+  edit self,
+  id: BatchId,
+  whose: Whose,
+  batches: Batches,
+  edit forests: [Forest; 2],
+) {
+  (way, age) = (Int(whose), batches.all[id].age)
+  forests[way].insert(edit @hurried[way], forests[way].seek(@hurried[way], age), age, id)
 }
 
 // Returns the batch that `add` would merge a request into, if that's quick to find and there would
@@ -105,11 +112,14 @@ pub inline fn Queue.add(
   merge: fn(BatchId, BatchId, edit Batches),
 ) {
   merged = @place(id, edit stock, merge)
-  if stock.batches.all[merged].is_in_way { @hurry(merged, stock.batches, edit stock.hurried) }
+  for whose in Whose.all {
+    if not stock.batches.all[merged].is_in_way(whose) { continue }
+    @hurry(merged, whose, stock.batches, edit stock.hurried)
+  }
 }
 
 // Returns the batch that the request ends up in. That's left out of the hurried ones, since a merge
-// can change its age and its mark.
+// can change its age and its marks.
 inline fn Queue.place(
   edit self,
   id: BatchId,
@@ -189,13 +199,18 @@ fn Queue.make_way(edit self, lower: BatchId, upper: BatchId, edit stock: Stock) 
   @remove(upper, edit stock)
 }
 
-inline fn Queue.first_hurried(self, stock: Stock) -> BatchId? {
-  if @hurried.is_empty() { return none }
-  stock.hurried.after(stock.hurried.seek(@hurried, 0))?.item
+inline fn Queue.first_in_way(self, whose: Whose, stock: Stock) -> BatchId? {
+  way = Int(whose)
+  if @hurried[way].is_empty() { return none }
+  stock.hurried[way].after(stock.hurried[way].seek(@hurried[way], 0))?.item
 }
 
 inline fn Queue.stop_hurrying(edit self, id: BatchId, edit stock: Stock) {
-  if stock.batches.all[id].is_in_way { stock.hurried.remove(edit @hurried, stock.hurried.find(id)) }
+  for whose in Whose.all {
+    if not stock.batches.all[id].is_in_way(whose) { continue }
+    edit forest = stock.hurried[Int(whose)]
+    forest.remove(edit @hurried[Int(whose)], forest.find(id))
+  }
 }
 
 fn Queue.remove(edit self, id: BatchId, edit stock: Stock) {

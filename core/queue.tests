@@ -25,9 +25,13 @@ pub fn checked_queue(queue: Queue, stock: Stock) -> List<BatchId> {
     expect entries.map(entry => entry.item).sorted() == ids.sorted()
   }
 
-  hurried = checked_entries(stock.hurried, queue.hurried)
-  expect hurried.map(entry => entry.item) == ids.filter(each => stock.batches.all[each].is_in_way)
-  expect hurried.all(entry => entry.key == stock.batches.all[entry.item].age)
+  for whose in Whose.all {
+    hurried = checked_entries(stock.hurried[Int(whose)], queue.hurried[Int(whose)])
+    expect hurried.map(entry => entry.item)
+      == ids.filter(each => stock.batches.all[each].is_in_way(whose))
+    expect hurried.all(entry => entry.key == stock.batches.all[entry.item].age)
+  }
+
   ids
 }
 

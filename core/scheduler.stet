@@ -1,7 +1,7 @@
 // The scheduler itself. Its `pub` methods are the package's interface.
 part proofs/scheduler
 
-import ./batch { BatchId, Content, Part, Stored, no_batch, stored }
+import ./batch { BatchId, Content, Part, Stored, Whose, no_batch, stored }
 import ./history { History }
 import ./lead { Lead }
 import ./order { Order, Verdict }
@@ -534,15 +534,17 @@ simd fn Scheduler.add_batch(edit self, index: Size, access: Access, part: Part, 
 
   id = @order.add(u32(index), access, part, verdict, edit @stock.batches)
   @way.add(id, @stock.batches)
-  if @stock.batches.all[id].is_held { @hurry_for(id) } else { @enqueue(id) }
+  if not @stock.batches.all[id].is_held { return @enqueue(id) }
+  @hurry_for(id, :anyone)
+  if @tasks[index].class is :urgent { @hurry_for(id, :urgent) }
 }
 
 // Hurries whatever a new, held request puts in the way. A batch that's held itself is only marked,
 // and is hurried when it joins its queue.
-fn Scheduler.hurry_for(edit self, request: BatchId) {
-  @way.mark_for(request, @order, edit @stock.batches, (id, batches) => {
+fn Scheduler.hurry_for(edit self, request: BatchId, whose: Whose) {
+  @way.mark_for(request, whose, @order, edit @stock.batches, (id, batches) => {
     if id != @running?.batch {
-      @tasks[batches.all[id].task].queue.hurry(id, batches, edit @stock.hurried)
+      @tasks[batches.all[id].task].queue.hurry(id, whose, batches, edit @stock.hurried)
     }
   })
 }

@@ -5,7 +5,7 @@ import ./order { checked_waiters, is_locking, outlast_locks, use_up_steps }
 import ./queue { checked_queue }
 import ./rota { tasks_on }
 import ./way { check_way, outlast_index, use_up_savings }
-import ../tests/plain { clash, in_the_way }
+import ../tests/plain { clash, in_the_way, in_urgent_way }
 import ../tests/traffic { Event, Scale, Trace, random_trace }
 
 pub fn uses_locks(scheduler: Scheduler) -> Bool { is_locking(scheduler.order) }
@@ -43,9 +43,15 @@ fn Scheduler.check(self, unfinished: [Request]) {
 fn Scheduler.check_marks(self, ids: [BatchId], unfinished: [Request]) {
   batches = @stock.batches
   held = ids.filter(id => batches.all[id].is_held).flat_map(id => @requests_of(id))
-  tags = in_the_way(unfinished, held)
+  urgent_tasks =
+    held.map(request => request.task).filter(task => @tasks[task.index].class is :urgent)
+  tags = [in_the_way(unfinished, held), in_urgent_way(unfinished, held, urgent_tasks)]
   for id in ids {
-    expect batches.all[id].is_in_way == @requests_of(id).any(request => tags.has(request.tag))
+    requests = @requests_of(id)
+    for whose in Whose.all {
+      expect batches.all[id].is_in_way(whose)
+        == requests.any(request => tags[Int(whose)].has(request.tag))
+    }
   }
 
   check_way(@way, batches)
@@ -94,8 +100,11 @@ fn repeat_with_changes(trace: Trace, seed: Int) -> ignorable Int {
   (to_locks, to_grid) = ([0.0, 0.02, 0.3][rng.below(3)], [0.02, 0.3][rng.below(2)])
   (to_index, from_index) = ([0.0, 0.02, 0.3][rng.below(3)], [0.0, 0.02, 0.3][rng.below(3)])
   for event in trace.events {
-    if rng.chance(to_index) { use_up_savings(edit scheduler.way) }
-    if rng.chance(from_index) { outlast_index(edit scheduler.way) }
+    for whose in Whose.all {
+      if rng.chance(to_index) { use_up_savings(edit scheduler.way, whose) }
+      if rng.chance(from_index) { outlast_index(edit scheduler.way, whose) }
+    }
+
     if rng.chance(to_locks) { use_up_steps(edit scheduler.order) }
     if rng.chance(to_grid) { outlast_locks(edit scheduler.order) }
     had_locks = uses_locks(scheduler)
@@ -116,6 +125,12 @@ test "that holds for deep queues and large requests too" (seed: u32) {
   set_time_limit(120s)
   unit = [7, 64, 700, 1 << 30][Int(seed % 4)]
   repeat_with_changes(random_trace(seed, Scale { unit, depth: 5, length: 20ms }), seed)
+}
+
+test "that holds with urgent tasks too, and just what's in their way is marked so" (seed: u32) {
+  set_time_limit(120s)
+  scale = [Scale { length: 80ms }, Scale { unit: 700, depth: 5, length: 20ms }][Int(seed % 2)]
+  repeat_with_changes(random_trace(seed, scale.with_classes()), seed)
 }
 
 test "the random traffic does come back from the locks to the grid" {

@@ -2,10 +2,14 @@
 // or through other held requests. A batch stays in the way until it completes, since nothing that
 // follows it can complete first. So each is marked once, when a request is submitted.
 //
-// A held request is searched from at most twice: when it's new, and when it's marked. Usually a
-// search goes through the order's grid, and earns a few steps for that. If those run out, or the
-// locks have replaced the grid, an index of the unmarked batches takes over for a while.
-import ./batch { Batch, BatchId, Batches }
+// A second mark is for those in an urgent task's way. It's made in just the same way, but starts
+// only from urgent tasks' requests. A task can't change class while its request is held.
+//
+// For each mark, a held request is searched from at most twice: when it's new, and when it's
+// marked. Usually a search goes through the order's grid, and earns a few steps for that. If those
+// run out, or the locks have replaced the grid, an index of the unmarked batches takes over for a
+// while.
+import ./batch { Batch, BatchId, Batches, Whose }
 import ./index { Index, Wanted }
 import ./order { Order }
 
@@ -16,94 +20,129 @@ const max_savings = 1 << 16
 const commands_before_retry = 32
 
 pub type Way {
-  index: Index? = none,
-  steps: Int = max_savings,
-  commands_with_index: Int = 0,
+  markers: [Marker; 2] = [Marker { whose: :anyone }, Marker { whose: :urgent }],
 
   // These are scratch space for `mark_for`.
   found: List<BatchId> = [],
   to_search: List<BatchId> = [],
 }
 
+// What's needed to find the batches that lack one of the marks.
+type Marker {
+  whose: Whose,
+  index: Index? = none,
+  steps: Int = max_savings,
+  commands_with_index: Int = 0,
+}
+
 pub fn Way.new() -> Way { Way {} }
 
-pub inline fn Way.has_index(self) -> Bool { @index is not none }
+pub inline fn Way.has_index(self) -> Bool {
+  @markers[0].index is not none or @markers[1].index is not none
+}
 
 // Call this when a batch has been made, and when one has grown.
 pub inline fn Way.add(edit self, id: BatchId, batches: Batches) {
-  if edit @index is some(index) { enter(id, batches.all[id], edit index) }
+  if not @has_index() { return }
+  for edit marker in @markers { marker.add(id, batches.all[id]) }
 }
 
 // Call this before a batch grows, or is merged into another.
 pub inline fn Way.remove(edit self, id: BatchId, batches: Batches) {
-  if edit @index is some(index) and not batches.all[id].is_in_way {
-    index.remove(id, batches.all[id].access())
-  }
+  if not @has_index() { return }
+  for edit marker in @markers { marker.remove(id, batches.all[id]) }
 }
 
 // Call this before a batch that has completed is forgotten.
 pub inline fn Way.release(edit self, id: BatchId, batches: Batches) {
-  if @index is none { return }
-  @remove(id, batches)
-  @commands_with_index += 1
-  if @commands_with_index > commands_before_retry * max(batches.all.size, 128) { self = Way.new() }
+  if not @has_index() { return }
+  for edit marker in @markers { marker.release(id, batches) }
 }
 
 // Marks all that a new, held request puts in the way, and gives the free ones to `hurry`.
 pub inline fn Way.mark_for(
   edit self,
   request: BatchId,
+  whose: Whose,
   order: Order,
   edit batches: Batches,
   hurry: fn(BatchId, Batches),
 ) {
   claim batches.are_as(old batches)
 
+  edit marker = @markers[Int(whose)]
   @to_search.push(request)
   while @to_search.pop() is some(later) {
     invariant batches.are_as(old batches)
 
-    @search(batches.all[later], order, batches)
+    marker.search(batches.all[later], order, batches, edit @found)
     while @found.pop() is some(id) {
       invariant batches.are_as(old batches)
 
-      if batches.all[id].is_in_way { continue }
-      @remove(id, batches)
-      batches.all[id].is_in_way = true
+      if batches.all[id].is_in_way(whose) { continue }
+      marker.remove(id, batches.all[id])
+      batches.all[id].ways[Int(whose)] = true
       if batches.all[id].is_held { @to_search.push(id) } else { hurry(id, batches) }
     }
   }
 }
 
+fn Marker.add(edit self, id: BatchId, batch: Batch) {
+  if edit @index is some(index) and not batch.is_in_way(@whose) {
+    index.add(id, batch.access(), batch.task, age_of(batch))
+  }
+}
+
+fn Marker.remove(edit self, id: BatchId, batch: Batch) {
+  if edit @index is some(index) and not batch.is_in_way(@whose) { index.remove(id, batch.access()) }
+}
+
+fn Marker.release(edit self, id: BatchId, batches: Batches) {
+  if @index is none { return }
+  @remove(id, batches.all[id])
+  @commands_with_index += 1
+  if @commands_with_index > commands_before_retry * max(batches.all.size, 128) {
+    self = Marker { whose: @whose }
+  }
+}
+
 // Finds the unmarked batches that a held request directly puts in the way. For a new request those
 // are other tasks', and for one that's in the way itself, they're all that it follows.
-fn Way.search(edit self, later: Batch, order: Order, batches: Batches) {
-  wanted: Wanted = if later.is_in_way { :older_than(later.age) } else { :not_of_task(later.task) }
+fn Marker.search(
+  edit self,
+  later: Batch,
+  order: Order,
+  batches: Batches,
+  edit found: List<BatchId>,
+) {
+  whose = @whose
+  wanted: Wanted = if later.is_in_way(whose) {
+    :older_than(later.age)
+  } else {
+    :not_of_task(later.task)
+  }
+
   if @index is none {
     @steps = min(@steps + steps_per_search, max_savings)
     is_done = order.visit_clashes(later.access(), edit @steps, batches, id => {
       other = batches.all[id]
-      if not other.is_in_way and wanted.includes(other.task, age_of(other)) { @found.push(id) }
+      if not other.is_in_way(whose) and wanted.includes(other.task, age_of(other)) {
+        found.push(id)
+      }
     })
 
     if is_done { return }
-    @index = index_of(batches)
+    @make_index(batches)
   }
 
-  if @index is some(index) { index.search(later.access(), wanted, edit @found) }
+  if @index is some(index) { index.search(later.access(), wanted, edit found) }
 }
 
-fn index_of(batches: Batches) -> Index {
-  var index = Index.new()
+fn Marker.make_index(edit self, batches: Batches) {
+  @index = Index.new()
   for id, batch in batches.all {
-    if batch.count > 0 { enter(u32(id), batch, edit index) }
+    if batch.count > 0 { @add(u32(id), batch) }
   }
-
-  index
-}
-
-fn enter(id: BatchId, batch: Batch, edit index: Index) {
-  if not batch.is_in_way { index.add(id, batch.access(), batch.task, age_of(batch)) }
 }
 
 // A free batch came before any held request that it clashes with, whenever it joined its queue.

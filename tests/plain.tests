@@ -163,6 +163,22 @@ pub fn in_the_way(unfinished: [Request], held: [Request]) -> Set<Int> {
   tags
 }
 
+// Returns the tags of the other tasks' requests that an urgent task's has to follow, and of all
+// that those have to follow in turn.
+pub fn in_urgent_way(unfinished: [Request], held: [Request], urgent: [TaskId]) -> Set<Int> {
+  var tags = Set<Int>()
+  for request in reverse unfinished {
+    is_in_way = held.any(later => {
+      is_urgent = urgent.has(later.task) and later.task != request.task
+      later.tag > request.tag and clash(request, later) and (is_urgent or tags.has(later.tag))
+    })
+
+    if is_in_way { tags.add(request.tag) }
+  }
+
+  tags
+}
+
 // Finds the oldest of a task's batches that has a request in the way.
 fn Plain.find_hurried(self, task: TaskId) -> Size? {
   (tags, batches) = (in_the_way(@unfinished, @held), @task(task).batches)
