@@ -23,7 +23,7 @@
 - A request that's larger than the budget gets a turn of its own, and is charged its full size.
 - A new task starts as if it had just had a full turn. A quiet task saves up nothing. Both hold in each line.
 - A task's class can't be set while it has unfinished requests, even to the class that it has. A change drops its debts, but not its place on the disk, so it can't hide a seek.
-- A borrower stands in the urgent line as an urgent task would that had only had its borrowed turns.
+- A borrower stands in the urgent line as an urgent task would that had only had its borrowed turns. Borrowers that one request brings into line join it from the one with the oldest request on.
 - A task joins and leaves no line during its own turn. So a borrower keeps its place in the ordinary line if it has anything to run when the borrowed turn ends.
 - In an urgent task's own turn, the requests that hold up an urgent task go before those that only hold up ordinary ones.
 - A wait is also no longer than the drive's seek time, and never outlasts the turn. The disk doesn't wait if the budget has no room for another command like the last, or if the task has a request that's held behind another task's.

@@ -6,6 +6,7 @@
 import ./batch { Batch, BatchId, Batches, Whose, no_batch }
 import ./forest { Forest, Tree }
 import ./request { Access }
+import ./settings { Class }
 
 // A batch that joins an empty queue stays out of the tree until a second one comes, so a task that
 // makes one request at a time never needs a tree.
@@ -35,18 +36,20 @@ pub fn Queue.new() -> Queue { Queue { tree: Tree.new(), hurried: [Tree.new(); 2]
 
 pub fn Queue.is_empty(self) -> Bool { @oldest == no_batch }
 
+pub fn Queue.is_in_urgent_way(self) -> Bool { not @hurried[Int(Whose.urgent)].is_empty() }
+
 // Lets the next turn start as a new task's would.
 pub fn Queue.forget_turns(edit self) { @has_passed_oldest = false }
 
 // Takes the batch that starts a turn. Every other turn at least starts with the oldest, so that
 // neither hurrying nor a sweep can leave one behind for ever.
-pub fn Queue.take_first(edit self, edit stock: Stock) -> BatchId {
+pub fn Queue.take_first(edit self, class: Class, edit stock: Stock) -> BatchId {
   require not @is_empty()
   claim stock.batches.are_as(old stock.batches)
   claim @has_passed_oldest == (result != old @oldest)
   claim not (@has_passed_oldest and old @has_passed_oldest)
 
-  id = if @has_passed_oldest { @oldest } else { @first_in_way(:anyone, stock) else @oldest }
+  id = if @has_passed_oldest { @oldest } else { @first_hurried(class, stock) else @oldest }
   @has_passed_oldest = id != @oldest
   @remove(id, edit stock)
   id
@@ -54,13 +57,19 @@ pub fn Queue.take_first(edit self, edit stock: Stock) -> BatchId {
 
 // Takes the first hurried batch, or else the next of an upward sweep that has reached this sector,
 // and wraps around. Returns none if there isn't one, or it has more sectors than there's room for.
-pub inline fn Queue.take_next(edit self, sector: Int, room: Int, edit stock: Stock) -> BatchId? {
+pub inline fn Queue.take_next(
+  edit self,
+  class: Class,
+  sector: Int,
+  room: Int,
+  edit stock: Stock,
+) -> BatchId? {
   claim stock.batches.are_as(old stock.batches)
   claim if result is some(id) {
     stock.batches.all.get(id) is some(batch) and batch.end - batch.start <= room
   }
 
-  if @first_in_way(:anyone, stock) is some(hurried) {
+  if @first_hurried(class, stock) is some(hurried) {
     if stock.batches.all[hurried].sectors() > room { return none }
     @remove(hurried, edit stock)
     return hurried
@@ -78,6 +87,20 @@ pub inline fn Queue.take_next(edit self, sector: Int, room: Int, edit stock: Sto
   }
 
   @leave(id, edit stock.batches)
+  id
+}
+
+// Takes the oldest batch that's in an urgent task's way, for a borrowed turn. Returns none if there
+// isn't one, or it has more sectors than there's room for.
+pub fn Queue.take_borrowed(edit self, room: Int, edit stock: Stock) -> BatchId? {
+  claim stock.batches.are_as(old stock.batches) and @has_passed_oldest == old @has_passed_oldest
+  claim if result is some(id) {
+    stock.batches.all.get(id) is some(batch) and batch.end - batch.start <= room
+  }
+
+  id = try @first_in_way(:urgent, stock)
+  if stock.batches.all[id].sectors() > room { return none }
+  @remove(id, edit stock)
   id
 }
 
@@ -197,6 +220,11 @@ fn Queue.make_way(edit self, lower: BatchId, upper: BatchId, edit stock: Stock) 
   }
 
   @remove(upper, edit stock)
+}
+
+// An urgent task serves urgent ones first, or they'd wait for all that ordinary tasks had hurried.
+inline fn Queue.first_hurried(self, class: Class, stock: Stock) -> BatchId? {
+  @first_in_way(if class is :urgent and @is_in_urgent_way() { :urgent } else { :anyone }, stock)
 }
 
 inline fn Queue.first_in_way(self, whose: Whose, stock: Stock) -> BatchId? {

@@ -50,7 +50,7 @@ fn batches(requests: [Access], max_sectors: Int = 100) -> List<List<Int>> {
   var queue = Queue.new(), stock = Stock.new(max_sectors), found = List<List<Int>>()
   queue.add_all(requests, edit stock)
   while not queue.is_empty() {
-    id = queue.take_first(edit stock)
+    id = queue.take_first(:ordinary, edit stock)
     found.push(stock.batches.map(id, (_, part) => part.tag))
   }
 
@@ -81,7 +81,7 @@ test "a sweep goes upward, and wraps around" {
   starts = [0, 10, 11, 50, 51].map(sector => {
     var queue = Queue.new(), stock = Stock.new(8)
     queue.add_all([50, 10, 30].map(start => reading(start, start + 1)), edit stock)
-    id = queue.take_next(sector, room: 1, edit stock) else panic("it has batches")
+    id = queue.take_next(:ordinary, sector, room: 1, edit stock) else panic("it has batches")
     stock.batches.all[id].start
   })
 

@@ -15,6 +15,8 @@ pub data Totals {
   disk_time: Duration = 0s,  // The time that its commands took, and the time waited.
   delay_micros: i128 = 0,
   max_delay: Duration = 0s,
+  borrowed_turns: Int = 0,    // The turns that it had from the urgent line while it was ordinary.
+  borrowed_charge: i128 = 0,  // What those cost. The other totals include them too.
 }
 
 // The totals of all tasks, including those that have been removed.
@@ -74,10 +76,14 @@ pub fn add_tally(edit totals: Totals, tally: Tally) {
   totals.max_delay = max(totals.max_delay, tally.max_delay)
 }
 
-pub fn add_turn(edit totals: Totals, charge: Int, is_wasted: Bool) {
+pub fn add_turn(edit totals: Totals, charge: Int, is_wasted: Bool, is_borrowed: Bool) {
   totals.turns += 1
   totals.wasted_turns += Int(is_wasted)
   totals.charged += charge
+  if is_borrowed {
+    totals.borrowed_turns += 1
+    totals.borrowed_charge += charge
+  }
 }
 
 pub fn summarize(class: Class, totals: Totals, history: History, disk: DiskTotals) -> Results {

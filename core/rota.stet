@@ -44,7 +44,9 @@ pub fn Rota.make_room_for(edit self, tasks: Size) {
 
 pub fn Rota.is_empty(self) -> Bool { @places.is_empty() }
 
-pub fn Rota.has(self, task: Size) -> Bool { @places.get(@slots[task])?.task == task }
+pub fn Rota.has(self, task: Size) -> Bool {
+  @slots.get(task) is some(slot) and @places.get(slot)?.task == task
+}
 
 // A task that has been quiet starts from the current mark, so it can't save up turns.
 pub fn Rota.join(edit self, task: Size, mark: Mark) {

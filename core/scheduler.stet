@@ -78,6 +78,17 @@ type Task {
   position: Sector? = none,  // Where its last command ended.
 }
 
+// Whether its turns from this line are borrowed.
+fn Task.borrows_from(self, line: Class) -> Bool { line is :urgent and @class is :ordinary }
+
+fn Task.can_run_from(self, line: Class) -> Bool {
+  if @borrows_from(line) {
+    @queue.is_in_urgent_way()
+  } else {
+    line == @class and not @queue.is_empty()
+  }
+}
+
 // The read that the disk was waiting for. It has usually completed before any other request comes,
 // so it's kept here, and only becomes a batch if another does come or its turn is over.
 data Awaited { access: Access, part: Part }
@@ -87,15 +98,17 @@ data Running { command: Command, batch: BatchId, started: Time }
 data Waiting { task: Size, since: Time, until: Time }
 
 // A request first waits in `order` for any earlier ones that it clashes with. Then it goes to its
-// task's queue, where it's hurried if `way` has marked it. Each line is a rota. A task is in its
-// class's line whenever its queue has something and it isn't its turn.
+// task's queue, where it's hurried if `way` has marked it. Each line is a rota. A task is in a
+// line whenever it can run something from there, except that its own turn takes it out of one line,
+// and leaves the other as it was until that turn ends.
 pub type Scheduler {
   pub readonly drive: Drive,
   pub readonly settings: Settings,
   tasks: List<Task> = [],
   vacant_tasks: List<Size> = [],
   stock: Stock,
-  freed: List<BatchId> = [],  // Scratch space for `complete`.
+  freed: List<BatchId> = [],     // Scratch space for `complete`.
+  pressing: List<BatchId> = [],  // Scratch space for `submit`.
   order: Order,
   way: Way = Way.new(),
   rotas: [Rota; 2] = [Rota.new(), Rota.new()],
@@ -373,7 +386,7 @@ pub fn Scheduler.dispatch(edit self, now: Duration) -> Decision fails Refusal {
       return @change_turn()
     }
 
-    if task.unfinished > 0 { return @continue_turn() }
+    if task.unfinished > 0 or task.borrows_from(turn.line) { return @continue_turn() }
     if turn.wait_until(@now, task.history, @drive, @settings) is some(until) {
       @tally.waits += Int(not was_waiting)
       @waiting = Waiting { task: turn.task, since: @now, until }
@@ -536,7 +549,10 @@ simd fn Scheduler.add_batch(edit self, index: Size, access: Access, part: Part, 
   @way.add(id, @stock.batches)
   if not @stock.batches.all[id].is_held { return @enqueue(id) }
   @hurry_for(id, :anyone)
-  if @tasks[index].class is :urgent { @hurry_for(id, :urgent) }
+  if @tasks[index].class is :urgent {
+    @hurry_for(id, :urgent)
+    @line_up_borrowers()
+  }
 }
 
 // Hurries whatever a new, held request puts in the way. A batch that's held itself is only marked,
@@ -545,8 +561,30 @@ fn Scheduler.hurry_for(edit self, request: BatchId, whose: Whose) {
   @way.mark_for(request, whose, @order, edit @stock.batches, (id, batches) => {
     if id != @running?.batch {
       @tasks[batches.all[id].task].queue.hurry(id, whose, batches, edit @stock.hurried)
+      if whose is :urgent { @pressing.push(id) }
     }
   })
+}
+
+// Borrowers that join together go by the age of their batches, since the order in which those were
+// found depends on whether the grid or an index found them.
+fn Scheduler.line_up_borrowers(edit self) {
+  proved require not @is_idle
+
+  @pressing.sort_by_int(id => @stock.batches.all[id].age)
+  for id in @pressing {
+    index = Int(@stock.batches.all[id].task)
+    if @turn?.task != index { start_borrowing(index, @tasks[index], edit @rotas[urgent]) }
+  }
+
+  @pressing.clear()
+}
+
+// Puts an ordinary task in the urgent line too, if it now has something to run from there.
+inline fn start_borrowing(index: Size, task: Task, edit rota: Rota) {
+  if task.queue.is_in_urgent_way() and task.class is :ordinary and not rota.has(index) {
+    rota.join(index, task.marks[urgent])
+  }
 }
 
 // `dispatch` may have to store an awaited read, and has no time to grow a list or an index, or
@@ -669,6 +707,8 @@ inline fn Scheduler.enqueue(edit self, id: BatchId) {
     @order.join(lower, upper, edit batches)
     @way.add(lower, batches)
   })
+
+  if @turn?.task != index { start_borrowing(index, task, edit @rotas[urgent]) }
 }
 
 // Adds any wait to its task's totals, and returns whether there was one. Time after its end isn't
@@ -680,14 +720,21 @@ inline fn Scheduler.stop_waiting(edit self) -> Bool {
   true
 }
 
-// The turn's task has unfinished requests. If they're all held behind other tasks', waiting would
-// only hold those up.
+// The turn is borrowed, or its task has unfinished requests. If they're all held behind other
+// tasks', waiting would only hold those up.
 simd fn Scheduler.continue_turn(edit self) -> Decision {
   proved require @running is none and @waiting is none and @awaited is none
 
   turn = @turn else panic("there's a turn to continue")
   room = turn.room(@now, @settings)
-  id = @tasks[turn.task].queue.take_next(@head, room, edit @stock) else return @change_turn()
+  edit task = @tasks[turn.task]
+  next = if task.borrows_from(turn.line) {
+    task.queue.take_borrowed(room, edit @stock)
+  } else {
+    task.queue.take_next(task.class, @head, room, edit @stock)
+  }
+
+  id = next else return @change_turn()
   :run(@start_batch(id))
 }
 
@@ -714,7 +761,14 @@ fn Scheduler.change_turn(edit self) -> Decision {
   }
 
   @turn = Turn { task: index, line, started: @now }
-  id = @tasks[index].queue.take_first(edit @stock)
+  edit task = @tasks[index]
+  id = if task.borrows_from(line) {
+    task.queue.take_borrowed(Int.max_value(), edit @stock)
+      else panic("a borrower has a batch to run")
+  } else {
+    task.queue.take_first(task.class, edit @stock)
+  }
+
   :run(@start_batch(id))
 }
 
@@ -735,10 +789,8 @@ fn Scheduler.end_turn(edit self) {
     old @turn?.task == index or identical(@tasks[index], task)
   }
 
-  // A task that has more to do goes back in line at its new mark.
-  claim if old @turn is some(turn) and not @tasks[turn.task].queue.is_empty() {
-    @tasks[turn.task].marks[Int(turn.line)] >= @rotas[Int(turn.line)].current
-      and @has_joined(old self, turn.task, Int(turn.line))
+  claim if old @turn is some(turn) {
+    @has_lined_up(old self, turn, :ordinary) and @has_lined_up(old self, turn, :urgent)
   } else {
     identical(@rotas, old @rotas)
   }
@@ -753,12 +805,20 @@ fn Scheduler.end_turn(edit self) {
     @debtors.push(turn.task)
   }
 
-  results.add_turn(edit task.totals, charge, turn.is_wasted(@drive))
+  results.add_turn(edit task.totals, charge, turn.is_wasted(@drive), task.borrows_from(turn.line))
   results.add_tally(edit task.totals, @tally)
   @totals = @totals.plus(@tally)
   @tally = Tally {}
-  if not task.queue.is_empty() { @rotas[line].join(turn.task, task.marks[line]) }
+  line_up(turn, :ordinary, task, edit @rotas[ordinary])
+  line_up(turn, :urgent, task, edit @rotas[urgent])
   @lead = lead.after_turn(@lead, turn.line, charge, @has_tasks_in(:ordinary), @settings)
+}
+
+// Has a task whose turn has ended join a line, keep its place there, or leave it.
+inline fn line_up(turn: Turn, line: Class, task: Task, edit rota: Rota) {
+  is_in_line = line != turn.line and rota.has(turn.task)
+  if task.can_run_from(line) == is_in_line { return }
+  if is_in_line { rota.leave(turn.task) } else { rota.join(turn.task, task.marks[Int(line)]) }
 }
 
 inline fn Scheduler.start_batch(edit self, id: BatchId) -> Command {

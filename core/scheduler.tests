@@ -21,7 +21,22 @@ fn Scheduler.check(self, unfinished: [Request]) {
     queued = checked_queue(task.queue, @stock)
     expect queued.all(id => batches.all[id].task == index)
     expect task.unfinished == unfinished.count(request => request.task.index == index)
-    if not queued.is_empty() and @turn?.task != index { due[Int(task.class)].push(index) }
+    is_borrower = task.class is :ordinary and queued.any(id => batches.all[id].is_in_way(:urgent))
+    for line in Class.all {
+      is_due = if @turn is some(turn) and turn.task == index {
+        // It was in the ordinary line when it borrowed a turn, and may be in the urgent one.
+        line != turn.line
+          and task.class is :ordinary
+          and (line is :ordinary or @rotas[urgent].has(index))
+      } else if line == task.class {
+        not queued.is_empty()
+      } else {
+        is_borrower
+      }
+
+      if is_due { due[Int(line)].push(index) }
+    }
+
     placed.extend(queued)
   }
 

@@ -17,6 +17,7 @@ data Task {
   last_read_finished: Duration? = none,
   position: Int? = none,
   charged: Int = 0,
+  borrowed: List<Int> = [],         // What each borrowed turn was charged.
   has_passed_oldest: Bool = false,  // Whether its latest turn started by doing so.
 }
 
@@ -29,6 +30,10 @@ fn Line.join(edit self, task: TaskId) {
   if @tasks.has(task) { return }
   @tasks.push(task)
   @marks[task] = max(@mark(task), @current_mark)
+}
+
+fn Line.set_presence(edit self, task: TaskId, is_present: Bool) {
+  if is_present { @join(task) } else { @tasks.retain(each => each != task) }
 }
 
 data Turn {
@@ -99,6 +104,17 @@ fn Plain.submit(edit self, now: Duration, request: Request) {
   @unfinished.push(request)
   @held.push(request)
   @free_held_requests()
+
+  // Any new borrowers join from the one with the oldest batch on.
+  pressing = @tasks.filter_map((id, task) => {
+    if id != @turn?.task and @can_borrow(id) {
+      task.batches[try @find_in_urgent_way(id)]
+    } else {
+      none
+    }
+  })
+
+  for batch in pressing.sorted_by(each => each.arrival) { @urgent.join(batch.requests[0].task) }
 }
 
 fn Plain.free_held_requests(edit self) {
@@ -130,7 +146,9 @@ fn Plain.enqueue(edit self, request: Request) {
   }
 
   @task(request.task).batches = batches
-  if @turn?.task != request.task { @line(@task(request.task).class).join(request.task) }
+  if @turn?.task == request.task { return }
+  @line(@task(request.task).class).join(request.task)
+  if @can_borrow(request.task) { @urgent.join(request.task) }
 }
 
 fn Plain.merged(self, lower: Batch, upper: Batch) -> Batch? {
@@ -179,9 +197,26 @@ pub fn in_urgent_way(unfinished: [Request], held: [Request], urgent: [TaskId]) -
   tags
 }
 
-// Finds the oldest of a task's batches that has a request in the way.
 fn Plain.find_hurried(self, task: TaskId) -> Size? {
-  (tags, batches) = (in_the_way(@unfinished, @held), @task(task).batches)
+  if @task(task).class is :urgent and @find_in_urgent_way(task) is some(at) { return at }
+  @find_oldest_of(task, in_the_way(@unfinished, @held))
+}
+
+fn Plain.find_in_urgent_way(self, task: TaskId) -> Size? {
+  urgent = @tasks.keys().filter(id => @task(id).class is :urgent)
+  if urgent.is_empty() { return none }
+  @find_oldest_of(task, in_urgent_way(@unfinished, @held, urgent))
+}
+
+fn Plain.can_borrow(self, task: TaskId) -> Bool {
+  @task(task).class is :ordinary and @find_in_urgent_way(task) is not none
+}
+
+fn Plain.is_borrowed(self, turn: Turn) -> Bool { turn.line != @task(turn.task).class }
+
+// Finds the oldest of a task's batches that has one of these requests.
+fn Plain.find_oldest_of(self, task: TaskId, tags: Set<Int>) -> Size? {
+  batches = @task(task).batches
   hurried = batches.filter(batch => batch.requests.any(request => tags.has(request.tag)))
   batches.find(try hurried.min_by(batch => batch.arrival))
 }
@@ -191,9 +226,15 @@ fn Plain.dispatch(edit self, now: Duration) -> Decision {
   if @turn is some(turn) and now < turn.started + @settings.turn_limit {
     room = @settings.budget - turn.batches.sum(batch => batch.sectors())
     batches = @task(turn.task).batches
-    next = @find_hurried(turn.task) else batches.find_where(batch => batch.start() >= @head) else 0
-    if next < batches.size and batches[next].sectors() <= room { return @run(next) }
-    if @wait_until(turn, room) is some(until) and now < until { return :wait(until) }
+    if @is_borrowed(turn) {
+      if @find_in_urgent_way(turn.task) is some(next) and batches[next].sectors() <= room {
+        return @run(next)
+      }
+    } else {
+      next = @find_hurried(turn.task) else batches.find_where(each => each.start() >= @head) else 0
+      if next < batches.size and batches[next].sectors() <= room { return @run(next) }
+      if @wait_until(turn, room) is some(until) and now < until { return :wait(until) }
+    }
   }
 
   @end_turn(now)
@@ -210,6 +251,10 @@ fn Plain.dispatch(edit self, now: Duration) -> Decision {
   task = line.tasks.remove(line.tasks.find_min_by(id => line.mark(id)) else panic("it has a task"))
   line.current_mark = line.mark(task)
   @turn = Turn { task, line: class, started: now }
+  if class != @task(task).class {
+    return @run(@find_in_urgent_way(task) else panic("it borrowed"))
+  }
+
   oldest = @task(task).batches.find_min_by(batch => batch.arrival) else panic("it has a batch")
   start = if @task(task).has_passed_oldest { oldest } else { @find_hurried(task) else oldest }
   @task(task).has_passed_oldest = start != oldest
@@ -275,7 +320,12 @@ fn Plain.end_turn(edit self, now: Duration) {
   charge = max(moved, if is_wasted { @settings.budget } else { min(for_time, @settings.budget) })
   @task(turn.task).charged += charge
   @line(turn.line).marks.get_or_insert(turn.task, 0) += charge
-  if not @task(turn.task).batches.is_empty() { @line(turn.line).join(turn.task) }
+  if @is_borrowed(turn) { @task(turn.task).borrowed.push(charge) }
+
+  class = @task(turn.task).class
+  is_busy = not @task(turn.task).batches.is_empty()
+  @line(class).set_presence(turn.task, is_busy)
+  if class is :ordinary { @urgent.set_presence(turn.task, @can_borrow(turn.task)) }
 
   @lead = if turn.line is :urgent { @lead + charge } else { @lead - charge * @settings.ratio }
   if @lead < 0 or @ordinary.tasks.is_empty() { @lead = 0 }
@@ -324,6 +374,10 @@ fn compare(trace: Trace) {
       :completed(_, done) => expect done.map(each => each.request) == plain.complete(event.now)
     }
 
-    for task, totals in event.totals { expect totals.charged == plain.task(task).charged }
+    for id, totals in event.totals {
+      task = plain.task(id)
+      expect totals.charged == task.charged and totals.borrowed_charge == task.borrowed.sum()
+      expect totals.borrowed_turns == task.borrowed.size
+    }
   }
 }

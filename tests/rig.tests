@@ -34,6 +34,10 @@ pub fn Rig.read_spots(edit self, task: TaskId, zone: Int, count: Int, sectors: I
   for n in 0..count { @read(task, spot(zone, n), sectors) }
 }
 
+pub fn Rig.write_spots(edit self, task: TaskId, zone: Int, count: Int, sectors: Int) {
+  for n in 0..count { @write(task, spot(zone, n), sectors) }
+}
+
 pub fn Rig.dispatch(edit self) -> Decision { @scheduler.dispatch(@now) }
 
 pub fn Rig.start(edit self) -> Command {

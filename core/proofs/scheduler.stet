@@ -67,6 +67,21 @@ spec fn Scheduler.has_joined(self, before: Scheduler, index: Size, line: Int) ->
   0 <= line < 2 and @rotas[line].has_added(before.rotas[line], index, task.marks[line])
 }
 
+// A task that has more to run from its turn's line goes back in it at its new mark. It keeps any
+// place that it has in the other line, unless it has nothing left to run from there.
+spec fn Scheduler.has_lined_up(self, before: Scheduler, turn: Turn, line: Class) -> Bool {
+  task = @tasks.get(turn.task) else return false
+  (now, then) = (@rotas[Int(line)], before.rotas[Int(line)])
+  was_in_line = line != turn.line and then.has(turn.task)
+  if task.can_run_from(line) == was_in_line {
+    identical(now, then)
+  } else if was_in_line {
+    now.has_dropped(then, turn.task)
+  } else {
+    @has_joined(before, turn.task, Int(line))
+  }
+}
+
 // The mark in this line of a task that has just had a full turn from it.
 spec fn Scheduler.new_mark(self, line: Int) -> Int {
   @rotas[if line == urgent { urgent } else { ordinary }].current + @settings.budget

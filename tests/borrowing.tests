@@ -1,0 +1,119 @@
+// An ordinary task borrows turns from the urgent line, for its requests in an urgent task's way.
+import diskturns { Settings, Totals }
+import ./rig { Rig, full, small, spot }
+
+// Adds tasks that each have ten turns' worth of reads, in zones from 2 up.
+fn Rig.add_busy_tasks(edit self, count: Size) {
+  for n in 0..count { @read_spots(@add_task(), 2 + n, 10, full) }
+}
+
+test "a viewer doesn't wait for sixteen tasks, and the recorder keeps its place behind them" {
+  var rig = Rig.new()
+  rig.add_busy_tasks(16)
+  (a, p) = (rig.add_task(), rig.add_task(:urgent))
+  rig.write_spots(a, 0, 1_000, small)
+  rig.read(p, spot(0, 999))
+  expect rig.run_up_to(p).map(command => (command.task, command.sector))
+    == [(a, spot(0, 999)), (p, spot(0, 999))]
+  expect rig.results(p).totals.max_delay == 24ms
+  expect rig.results(a).totals
+    is Totals { turns: 1, borrowed_turns: 1, charged: 1_573, borrowed_charge: 1_573, .. }
+
+  commands = rig.run_up_to(a)
+  expect 2 + commands.size == 19 and commands.last()?.sector == spot(0, 0)
+}
+
+test "a request is in an urgent task's way through another task's held one" {
+  var rig = Rig.new()
+  (a, b, p) = (rig.add_task(), rig.add_task(), rig.add_task(:urgent))
+  rig.write_spots(a, 0, 1_000, small)
+  last = spot(0, 999)
+  rig.write(b, last, 16)
+  rig.read(p, last + 8)
+  expect rig.run_up_to(p).map(command => (command.task, command.sector))
+    == [(a, last), (b, last), (p, last + 8)]
+  expect rig.results(p).totals.max_delay == 36ms
+}
+
+test "a borrowed turn runs just what's in an urgent way, oldest first, with what it's merged with" {
+  var rig = Rig.new()
+  (a, b, p) = (rig.add_task(), rig.add_task(), rig.add_task(:urgent))
+  for n in [0, 1, 4, 3, 2] { rig.write(a, spot(0, n)) }
+  rig.write(a, spot(0, 2) + small)
+  rig.read(b, spot(0, 1))
+  for n in [2, 4] { rig.read(p, spot(0, n)) }
+  commands = rig.run_up_to(p)
+  expect commands[..commands.size - 1].map(command => (command.sector, command.sectors))
+    == [(spot(0, 4), 8), (spot(0, 2), 16)]
+}
+
+test "a borrowed turn ends when it has no room, and counts as urgent for the lead" {
+  var rig = Rig.new()
+  (b, a, p) = (rig.add_task(), rig.add_task(), rig.add_task(:urgent))
+  rig.read_spots(b, 1, 10, full)
+  rig.write_spots(a, 0, 20, full)
+  rig.read(p, spot(0, 10), 1_000_000)
+  expect rig.run_named(8, [a, b], "AB") == "AAABAAAA"
+  _ = rig.run(12ms)
+
+  // The eighth of those was A's own turn.
+  expect rig.results(a).totals is Totals { turns: 7, borrowed_turns: 6, .. }
+}
+
+test "a borrowed turn isn't one of two in a row that pass over the oldest request" {
+  var rig = Rig.new()
+  (a, b, p) = (rig.add_task(), rig.add_task(), rig.add_task(:urgent))
+  rig.write_spots(a, 0, 10, full)
+  for n in [7, 8] { rig.read(b, spot(0, n)) }
+
+  var sectors = List<Int>()
+  for n in [9, 6, 5] {
+    rig.read(p, spot(0, n))
+    for _ in 0..2 {
+      sectors.push(rig.run_up_to(a).last()?.sector else panic("it ran"))
+    }
+  }
+
+  expect sectors == [9, 7, 6, 0, 5, 8].map(n => spot(0, n))
+}
+
+test "the disk doesn't wait in a borrowed turn" {
+  var rig = Rig.new()
+  (reader, p) = (rig.add_task(), rig.add_task(:urgent))
+  for n in 0..10 {
+    _ = rig.dispatch()
+    rig.read(reader, small * n)
+    _ = rig.run()
+  }
+
+  :wait(until) = rig.dispatch() else panic("the disk waits in an ordinary turn")
+  expect rig.scheduler.dispatch(until) is :idle
+  rig.now = until
+  rig.read(reader, small * 10)
+  rig.write(p, small * 10)
+  expect rig.run_named(2, [reader, p], "AP") == "AP"
+  expect rig.results(reader).totals.borrowed_turns == 1
+}
+
+test "a task leaves a line when a turn from the other has run all that it had" {
+  is_borrowed = each(false, true)
+  var rig = Rig.new(Settings { ratio: 1 })
+  (a, p) = (rig.add_task(), rig.add_task(:urgent))
+  if not is_borrowed { rig.read(p, spot(1, 0), full) }
+  rig.write(a, 0)
+  rig.read(p, 0)
+  if not is_borrowed { expect rig.run(12ms).task == p }
+  expect rig.run_named(2, [a, p], "AP") == "AP" and rig.dispatch() is :idle
+  expect rig.results(a).totals.turns == 1
+  expect rig.results(a).totals.borrowed_turns == Int(is_borrowed)
+}
+
+test "an urgent recorder serves an urgent viewer before an ordinary copier's backlog" {
+  var rig = Rig.new()
+  (copier, p, q) = (rig.add_task(), rig.add_task(:urgent), rig.add_task(:urgent))
+  rig.write_spots(q, 0, 1_000, small)
+  rig.read_spots(copier, 0, each(0, 10, 999), small)
+  rig.read(p, spot(0, 999))
+  commands = rig.run_up_to(p)
+  expect commands.size == 12 and commands[0].sector == spot(0, 999)
+}
