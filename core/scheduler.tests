@@ -93,7 +93,7 @@ fn Scheduler.repeat(edit self, event: Event, edit unfinished: List<Request>) {
   match event.action {
     :added(task, class) => expect @add_task(class) == task
     :set_class(task, class) => @set_class(event.now, task, class)
-    :removed(task) => _ = @remove_task(event.now, task)
+    :removed(task, _) => _ = @remove_task(event.now, task)
     :submitted(request) => {
       @submit(event.now, request)
       unfinished.push(request)

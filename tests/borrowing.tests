@@ -1,5 +1,6 @@
 // An ordinary task borrows turns from the urgent line, for its requests in an urgent task's way.
-import diskturns { Settings, Totals }
+import diskturns { Drive, Operation, Request, Scheduler, Settings, Totals }
+import random
 import ./rig { Rig, full, small, spot }
 
 // Adds tasks that each have ten turns' worth of reads, in zones from 2 up.
@@ -116,4 +117,49 @@ test "an urgent recorder serves an urgent viewer before an ordinary copier's bac
   rig.read(p, spot(0, 999))
   commands = rig.run_up_to(p)
   expect commands.size == 12 and commands[0].sector == spot(0, 999)
+}
+
+// Ordinary tasks queue backlogs, many of them in each other's way, and the disk runs for a while.
+// Then a few requests of any tasks crowd into one place. Each request fills a turn.
+test "an urgent request's wait doesn't grow with the ordinary tasks or their backlogs" (seed: u32) {
+  var rng = random.new(seed)
+  (unit, ratio) = ([1, 9, 700, 1 << 40][rng.below(4)], [1, 3, 100][rng.below(3)])
+  drive = Drive { sectors: 10_000 * unit }
+  var rig = Rig { scheduler: Scheduler.new(drive, Settings { budget: 4 * unit, ratio }) }
+  others = List.filled_by([2, 10, 200][rng.below(3)], _ => rig.add_task())
+  mine = rig.add_task(:urgent)
+  for n in 0..600 {
+    rig.write(others[n % others.size], (100 + 8 * rng.below(400)) * unit, 4 * unit)
+  }
+
+  _ = rig.run_many(rng.below(20))
+
+  crowd = 1 + rng.below(8)
+  var my_requests = 0
+  for n in 0..=crowd {
+    is_mine = n == crowd or rng.chance(0.2)
+    task = if is_mine { mine } else { others[rng.below(others.size)] }
+    operation: Operation = if rng.chance(0.6) { :write } else { :read }
+    request = Request { task, operation, sector: rng.below(10) * unit, sectors: 4 * unit }
+    rig.scheduler.submit(rig.now, request)
+    my_requests += Int(is_mine)
+  }
+
+  // At worst all of the crowd goes first, and the ordinary line has the turns that it's due.
+  _ = rig.run_many(crowd + 1 + crowd / ratio)
+  expect rig.results(mine).totals.requests == my_requests
+}
+
+// Each new borrower could otherwise go first, and keep the player waiting for ever.
+test "a stream of new borrowers doesn't starve an urgent task" {
+  var rig = Rig.new(Settings { ratio: 100 })
+  (player, viewer) = (rig.add_task(:urgent), rig.add_task(:urgent))
+  rig.read_spots(player, 0, 100, full)
+  for n in 0..60 {
+    rig.write(rig.add_task(), spot(1, n), full)
+    rig.read(viewer, spot(1, n))
+    _ = rig.run(12ms)
+  }
+
+  expect rig.results(player).totals.requests >= 4
 }

@@ -1,18 +1,20 @@
 // Checks the charges and their effect on random traffic, with writes, held requests, waits, and
 // tasks that come and go. It works out each turn's price from the commands that the driver saw, and
-// takes only the moment that a turn ends from the scheduler.
-import diskturns { Command, Request, TaskId }
-import ./plain { clash }
+// takes from the scheduler only the moment that a turn ends, and whether it was borrowed.
+import diskturns { Class, Command, Request, TaskId }
+import ./plain { clash, in_urgent_way }
 import ./traffic { Event, Scale, Trace, random_trace, with_debts }
 
 data Turn { task: TaskId, started: Duration, sectors: Int = 0, seeks: Int = 0 }
-data Bill { task: TaskId, price: Int, is_wasted: Bool }
+data Bill { task: TaskId, line: Class, price: Int, is_wasted: Bool }
 
 // What a driver can tell from its own calls.
 type Watcher {
   trace: Trace,
   turn: Turn? = none,
+  classes: Map<TaskId, Class> = Map(),
   turns: Map<TaskId, Int> = Map(),
+  borrowed_turns: Map<TaskId, Int> = Map(),
   positions: Map<TaskId, Int> = Map(),
   head: Int = 0,
   unfinished: List<Request> = [],
@@ -22,6 +24,7 @@ type Watcher {
 fn Watcher.see(edit self, event: Event) -> Bill? {
   bill = @end_turn(event)
   match event.action {
+    :added(task, class) | :set_class(task, class) => @classes[task] = class
     :submitted(request) => @unfinished.push(request)
     :decided(:run(command)) => @start(command, event.now)
     :completed(_, done) => @unfinished.retain(each => not done.any(one => one.request == each))
@@ -47,14 +50,24 @@ fn Watcher.start(edit self, command: Command, now: Duration) {
 
 fn Watcher.end_turn(edit self, event: Event) -> Bill? {
   Turn { task, started, sectors, seeks } = try @turn
-  if event.totals.get(task)?.turns == (@turns.get(task) else 0) { return none }
+  totals = if event.action is :removed(removed, final) and removed == task {
+    final
+  } else {
+    event.totals.get(task) else panic("the task is still there")
+  }
+
+  if totals.turns == (@turns.get(task) else 0) { return none }
+  is_borrowed = totals.borrowed_turns > (@borrowed_turns.get(task) else 0)
+  line: Class = if is_borrowed or @classes.get(task) == :urgent { :urgent } else { :ordinary }
   @turns.increment(task)
+  @borrowed_turns[task] = totals.borrowed_turns
   @turn = none
 
   (drive, budget, limit) = (@trace.drive, @trace.settings.budget, @trace.settings.turn_limit)
   is_wasted = drive.seek_time * seeks > 1s * sectors / drive.sectors_per_second
   held = if is_wasted { limit } else { min(event.now - started, limit) }
-  Bill { task, price: max(sectors, (budget * held.micros()).ceil_div(limit.micros())), is_wasted }
+  price = max(sectors, (budget * held.micros()).ceil_div(limit.micros()))
+  Bill { task, line, price, is_wasted }
 }
 
 // A task is busy if it has the turn, or a request that no earlier one holds back.
@@ -64,8 +77,31 @@ fn Watcher.is_busy(self, task: TaskId) -> Bool {
   }
 }
 
+// Returns the busy tasks of this class. The urgent line also has any task with a request that's in
+// an urgent task's way, and isn't held.
+fn Watcher.busy_in(self, line: Class) -> Set<TaskId> {
+  var busy = Set.of(@classes.keys().filter(task => @classes.get(task) == line and @is_busy(task)))
+  if line is :ordinary { return busy }
+  urgent = @classes.keys().filter(task => @classes.get(task) == :urgent)
+  tags = in_urgent_way(@unfinished, @unfinished, urgent)
+  for at, request in @unfinished {
+    if tags.has(request.tag) and not @unfinished[..at].any(earlier => clash(earlier, request)) {
+      busy.add(request.task)
+    }
+  }
+
+  busy
+}
+
 test "a turn that's seen to be wasted is counted, and charged the whole budget" (seed: u32) {
-  trace = random_trace(seed)
+  check_charges(random_trace(seed))
+}
+
+test "urgent and borrowed turns have the usual charges" (seed: u32) {
+  check_charges(random_trace(seed, Scale {}.with_classes()))
+}
+
+fn check_charges(trace: Trace) {
   var watcher = Watcher { trace }
   for at, event in trace.events {
     bill = watcher.see(event) else continue
@@ -81,17 +117,24 @@ test "a turn that's seen to be wasted is counted, and charged the whole budget" 
 
 test "while a task is busy, no other gets two budgets ahead of it" (seed: u32) {
   set_time_limit(120s)
-  check_leads(random_trace(seed, Scale { depth: 1 + Int(seed % 2) }))
+  check_leads(random_trace(seed, Scale { depth: 1 + Int(seed % 2) }), :ordinary)
 }
 
-fn check_leads(trace: Trace) {
+test "that holds in each line, so neither an urgent task nor a borrower starves" (seed: u32) {
+  set_time_limit(120s)
+  trace = random_trace(seed, Scale { length: 150ms }.with_classes())
+  for line in Class.all { check_leads(trace, line) }
+}
+
+fn check_leads(trace: Trace, line: Class) {
   var watcher = Watcher { trace }, largest = trace.settings.budget
 
   // For each busy task, the most that each other has gained on it over any time that ends now.
   var leads = Map<TaskId, Map<TaskId, Int>>()
   for event in trace.events {
     if event.action is :submitted(request) { largest = max(largest, request.sectors) }
-    if watcher.see(event) is some(bill) {
+    is_change = event.action is :set_class(task, class) and watcher.classes.get(task) != class
+    if watcher.see(event) is some(bill) and bill.line == line {
       for task, edit others in leads {
         if task != bill.task {
           others.get_or_insert(bill.task, 0) += bill.price
@@ -103,10 +146,44 @@ fn check_leads(trace: Trace) {
       }
     }
 
-    leads.retain((task, _) => watcher.is_busy(task))
-    for task, _ in event.totals {
-      if not leads.has(task) and watcher.is_busy(task) { leads[task] = Map() }
+    // A task that has changed class starts as a new one.
+    if is_change and event.action is :set_class(task, _) {
+      for _, edit others in leads { others[task] = 0 }
     }
+
+    busy = watcher.busy_in(line)
+    leads.retain((task, _) => busy.has(task))
+    for task in busy {
+      if not leads.has(task) { leads[task] = Map() }
+    }
+  }
+}
+
+test "while an ordinary task is busy, the urgent line gets no more than its ratio" (seed: u32) {
+  set_time_limit(120s)
+  check_ratio(random_trace(seed, Scale {}.with_classes()))
+  check_ratio(random_trace(seed, with_debts.with_classes()))
+}
+
+fn check_ratio(trace: Trace) {
+  (ratio, budget) = (trace.settings.ratio, trace.settings.budget)
+
+  // For each busy ordinary task, the most by which the urgent line's charges have exceeded the
+  // ratio times the ordinary line's, over any time that ends now.
+  var watcher = Watcher { trace }, excesses = Map<TaskId, Int>()
+  for event in trace.events {
+    if watcher.see(event) is some(bill) {
+      for _, edit excess in excesses {
+        if bill.line is :urgent {
+          excess += bill.price
+          expect excess <= ratio * budget + bill.price
+        } else {
+          excess = max(0, excess - ratio * bill.price)
+        }
+      }
+    }
+
+    excesses = Map.of(watcher.busy_in(:ordinary).keys(), task => (task, excesses.get(task) else 0))
   }
 }
 

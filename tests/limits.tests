@@ -1,6 +1,6 @@
 // Makes calls in any order, with drives, settings, requests and times at the ends of their ranges.
 // The claims are about calls that return, so this looks above all for one that doesn't.
-import diskturns { Command, Drive, Operation, Request, Scheduler, Settings, TaskId }
+import diskturns { Class, Command, Drive, Operation, Request, Scheduler, Settings, TaskId }
 import random { Rng }
 import ./plain { clash }
 
@@ -25,7 +25,7 @@ type Driver {
   running: Command? = none,
 }
 
-fn Driver.new(seed: Int) -> Driver {
+fn Driver.new(seed: Int, has_classes: Bool) -> Driver {
   var rng = random.new(seed)
   drive = Drive {
     sectors: if rng.chance(0.5) { most } else { pick(sizes, edit rng) },
@@ -39,6 +39,7 @@ fn Driver.new(seed: Int) -> Driver {
     max_wait: pick(periods, edit rng),
     max_merge: pick(sizes, edit rng),
     max_gap: pick([0, 128, 1 << 56], edit rng),
+    ratio: if has_classes { pick([1, 3, 100], edit rng) } else { 3 },
   }
 
   var scheduler = Scheduler.new(drive, settings)
@@ -64,6 +65,15 @@ fn Driver.submit(edit self, tag: Int) {
   @unfinished.push(request)
 }
 
+fn Driver.set_class(edit self) {
+  (task, class) = (pick(@tasks, edit @rng), pick(Class.all, edit @rng))
+  if @unfinished.any(request => request.task == task) {
+    expect @scheduler.set_class(@now, task, class) fails :unfinished_requests
+  } else {
+    @scheduler.set_class(@now, task, class)
+  }
+}
+
 fn Driver.dispatch(edit self) {
   match @scheduler.dispatch(@now) {
     :run(command) => @running = command
@@ -87,8 +97,18 @@ fn Driver.complete(edit self) {
 
 test "at the limits, every request still completes once and in order" (seed: u32) {
   set_time_limit(120s)
-  var driver = Driver.new(seed)
+  drive_at_limits(seed, has_classes: false)
+}
+
+test "that holds as tasks change class too" (seed: u32) {
+  set_time_limit(120s)
+  drive_at_limits(seed, has_classes: true)
+}
+
+fn drive_at_limits(seed: Int, has_classes: Bool) {
+  var driver = Driver.new(seed, has_classes)
   for step in 0..400 {
+    if has_classes and (step < 5 or driver.rng.chance(0.1)) { driver.set_class() }
     match driver.rng.below(4) {
       0 => if driver.unfinished.size < driver.depth { driver.submit(step) }
       1 => driver.dispatch()

@@ -362,13 +362,22 @@ test "it agrees when some tasks are urgent" (seed: u32) {
   compare(random_trace(seed, with_debts.with_classes()))
 }
 
+test "the random traffic does borrow turns" {
+  borrowed = List.filled_by(20, seed => {
+    results = random_trace(seed, Scale {}.with_classes()).results
+    results.values().sum(each => each.totals.borrowed_turns)
+  })
+
+  expect borrowed.sum() >= 100 and borrowed.count(turns => turns > 0) >= 10
+}
+
 fn compare(trace: Trace) {
   var plain = Plain { drive: trace.drive, settings: trace.settings }
   for event in trace.events {
     match event.action {
       :added(task, class) => plain.add_task(task, class)
       :set_class(task, class) => plain.set_class(event.now, task, class)
-      :removed(task) => if plain.turn?.task == task { plain.end_turn(event.now) }
+      :removed(task, _) => if plain.turn?.task == task { plain.end_turn(event.now) }
       :submitted(request) => plain.submit(event.now, request)
       :decided(decision) => expect decision == plain.dispatch(event.now)
       :completed(_, done) => expect done.map(each => each.request) == plain.complete(event.now)

@@ -87,7 +87,7 @@ fn Meter.see(edit self, event: Event) {
       if task == @last_served and class != @of(task).class { @end_wait(event.now) }
       @of(task).class = class
     }
-    :removed(task) => if task == @last_served { @end_wait(event.now) }
+    :removed(task, _) => if task == @last_served { @end_wait(event.now) }
     :decided(:wait(until)) => if @waiting_until is none {
       (@since, @waiting_until) = (event.now, until)
     }

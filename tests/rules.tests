@@ -2,11 +2,15 @@
 import diskturns { Command, Request, Settings, TaskId }
 import random
 import ./rig { Rig }
-import ./traffic { random_trace }
+import ./traffic { Scale, Trace, random_trace }
 
 test "every request completes exactly once, in a command that covers it" (seed: u32) {
+  check_completions(random_trace(seed))
+}
+
+fn check_completions(trace: Trace) {
   var unfinished = Map<Int, (Request, Duration)>()
-  for event in random_trace(seed).events {
+  for event in trace.events {
     match event.action {
       :submitted(request) => unfinished[request.tag] = (request, event.now)
       :completed(command, completions) => {
@@ -30,9 +34,13 @@ test "every request completes exactly once, in a command that covers it" (seed: 
 }
 
 test "the disk reads and ends up as if the requests had run in order" (seed: u32) {
+  check_order(random_trace(seed))
+}
+
+fn check_order(trace: Trace) {
   // Each disk maps a sector to the tag of the last write there.
   var in_order = Map<Int, Int>(), actual = Map<Int, Int>(), found = Map<Int, List<Int?>>()
-  for event in random_trace(seed).events {
+  for event in trace.events {
     if event.action is :submitted(request) { found[request.tag] = apply(edit in_order, request) }
     if event.action is :completed(_, completions) {
       for done in completions {
@@ -56,7 +64,10 @@ fn apply(edit disk: Map<Int, Int>, request: Request) -> List<Int?> {
 }
 
 test "the disk waits only for a sequential reader, and never beyond the limit" (seed: u32) {
-  trace = random_trace(seed)
+  check_waits(random_trace(seed))
+}
+
+fn check_waits(trace: Trace) {
   var reads = List<Request>(), last: (Command, Duration)? = none
   for event in trace.events {
     if event.action is :submitted(request) and request.operation is :read { reads.push(request) }
@@ -78,7 +89,10 @@ test "the disk waits only for a sequential reader, and never beyond the limit" (
 }
 
 test "a turn keeps to its budget, and a wasted one is charged all of it" (seed: u32) {
-  trace = random_trace(seed)
+  check_budgets(random_trace(seed))
+}
+
+fn check_budgets(trace: Trace) {
   budget = trace.settings.budget
   var moved = 0, requests = 0
   for at in 1..trace.events.size {
@@ -109,6 +123,15 @@ fn is_last_to_run(events: [traffic.Event], task: TaskId) -> Bool {
   events.last_where(event => event.action is :decided(:run(_)))?.action
       is some(:decided(:run(command)))
     and command.task == task
+}
+
+test "all of those hold whatever the tasks' classes" (seed: u32) {
+  set_time_limit(120s)
+  trace = random_trace(seed, Scale {}.with_classes())
+  check_completions(trace)
+  check_order(trace)
+  check_waits(trace)
+  check_budgets(trace)
 }
 
 test "busy tasks are charged equally, and none is kept off the disk" (seed: u32) {

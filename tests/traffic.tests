@@ -9,7 +9,7 @@ import random { Rng }
 pub type Action =
   | added(TaskId, Class)
   | set_class(TaskId, Class)  // Sometimes it's the class that the task has.
-  | removed(TaskId)
+  | removed(TaskId, Totals)
   | submitted(Request)  // Each has a higher tag than the one before.
   | decided(Decision)
   | completed(Command, List<Completion>)
@@ -27,10 +27,11 @@ pub data Trace {
 
 data Client {
   task: TaskId,
-  jumps: F64,   // The chance that a request doesn't follow on from the one before.
-  writes: F64,  // The chance that it's a write.
-  depth: Int,   // How many requests it keeps unfinished.
-  haste: F64,   // The chance that it submits in a given millisecond, if it has room to.
+  jumps: F64,         // The chance that a request doesn't follow on from the one before.
+  writes: F64,        // The chance that it's a write.
+  depth: Int,         // How many requests it keeps unfinished.
+  haste: F64,         // The chance that it submits in a given millisecond, if it has room to.
+  is_follower: Bool,  // Whether its requests often go where the latest one of any task did.
   next: Int = 0,
   unfinished: Int = 0,
 }
@@ -41,6 +42,7 @@ pub data Scale {
   depth: Int = 1,
   max_budget: Int = 80,  // In units. A request has up to 8.
   urgency: F64 = 0.0,    // The chance that a task is urgent.
+  min_tasks: Int = 1,
   bursts: Int = 1,
   length: Duration = 300ms,  // How long each burst lasts.
 }
@@ -48,8 +50,9 @@ pub data Scale {
 // Many requests are larger than the budget, and the disk is often idle.
 pub const with_debts = Scale { max_budget: 5, bursts: 20, length: 5ms }
 
-// The same traffic, but some of the tasks are urgent, and they change class now and then.
-pub fn Scale.with_classes(self) -> Scale { Scale { ..self, urgency: 0.4 } }
+// Some of the tasks are urgent, and they change class now and then. There are more of them, and
+// some follow the others about, or few turns would be borrowed.
+pub fn Scale.with_classes(self) -> Scale { Scale { ..self, urgency: 0.4, min_tasks: 3 } }
 
 type Run {
   rng: Rng,
@@ -60,6 +63,7 @@ type Run {
   running: Command? = none,
   now: Duration = 0s,
   burst_end: Duration = 0s,
+  latest_sector: Int = 0,
 }
 
 // In each burst, tasks submit requests for a while, and the run goes on until the scheduler is
@@ -82,7 +86,7 @@ pub fn random_trace(seed: Int, scale: Scale = Scale {}) -> Trace {
   }
 
   var run = Run { rng, scale, scheduler: Scheduler.new(drive, settings) }
-  for _ in 0..=run.rng.below(4) { run.add_client() }
+  for _ in 0..scale.min_tasks + run.rng.below(4) { run.add_client() }
   for _ in 0..scale.bursts {
     run.burst_end = run.now + scale.length
     while run.now < run.burst_end {
@@ -115,6 +119,7 @@ fn Run.add_client(edit self) {
     writes: [0.0, 0.0, 0.3, 1.0][@rng.below(4)],
     depth: [1, 1, 3 * @scale.depth, 10 * @scale.depth][@rng.below(4)],
     haste: [0.2, 0.5, 0.9][@rng.below(3)],
+    is_follower: @scale.urgency > 0.0 and @rng.chance(0.5),
   })
 
   @record(:added(task, class))
@@ -130,8 +135,8 @@ fn Run.submit_some(edit self) {
   at = @rng.below(@clients.size)
   if @clients[at].unfinished == 0 and @rng.chance(0.03) {
     task = @clients.remove(at).task
-    @scheduler.remove_task(@now, task)
-    @record(:removed(task))
+    final = @scheduler.remove_task(@now, task)
+    @record(:removed(task, final.totals))
     @add_client()
   } else if @scale.urgency > 0.0 and @clients[at].unfinished == 0 and @rng.chance(0.1) {
     (task, class) = (@clients[at].task, @draw_class())
@@ -145,7 +150,9 @@ fn Run.submit(edit self, at: Int) {
   sectors = (1 + @rng.below(8)) * @scale.unit
   last_start = @scheduler.drive.sectors - sectors
   is_jump = @rng.chance(client.jumps) or client.next > last_start
-  sector = if is_jump {
+  sector = if client.is_follower and @rng.chance(0.7) {
+    min(@latest_sector, last_start)
+  } else if is_jump {
     @rng.below(last_start / @scale.unit + 1) * @scale.unit
   } else {
     client.next
@@ -153,6 +160,7 @@ fn Run.submit(edit self, at: Int) {
 
   client.next = sector + sectors + Int(@rng.chance(0.1)) * @scale.unit
   client.unfinished += 1
+  @latest_sector = sector
   operation: diskturns.Operation = if @rng.chance(client.writes) { :write } else { :read }
   request = Request { task: client.task, operation, sector, sectors, tag: @events.size }
   @scheduler.submit(@now, request)
