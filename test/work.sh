@@ -20,7 +20,7 @@ check() {
 # One dispatch costs the difference between a run that makes it and one that doesn't. A list is
 # full at a power of two, or one less if its first item is unused.
 for scene in many_tasks deep_sweep deep_start awaited_full awaited_huge many_debtors \
-  hurried_next hurried_start; do
+  hurried_next hurried_start borrowed_next borrowed_start leaves_ordinary leaves_urgent; do
   for waiting in 16383 16384; do
     set -- $(printf "dispatch_at(:$scene, %s)\n" "64, 0" "64, 1" "$waiting, 0" "$waiting, 1" |
       costs tests/work.tests)
@@ -36,7 +36,13 @@ done
 
 # The same number of requests make their whole trips, a few at a time and then all at once. Then the
 # range locks and the index may take over, which doubles the work by itself.
-for load in scattered sequential many_tasks one_block overlaps chain own_crowd; do
+for load in scattered sequential many_tasks one_block overlaps chain own_crowd \
+  urgent_chain urgent_crowd borrowers; do
   set -- $(printf "time(:$load, %s, 16384)\n" 64 16384 | costs bench/loads.stet)
   check "the load $load" "$1" "$3" 8
 done
+
+# This one brings on the locks and both indexes by 2^12 requests, which is a step and not growth. So
+# it's measured from there, and four times as many mustn't double the work.
+set -- $(printf "time(:urgent_overlaps, %s, 16384)\n" 4096 16384 | costs bench/loads.stet)
+check "the load urgent_overlaps" "$1" "$3" 2
