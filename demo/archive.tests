@@ -19,3 +19,12 @@ test "the scheduler learns which tasks are sequential, and the searcher pays for
   expect searcher.totals.charged == searcher.totals.turns * Settings {}.budget
   expect 0.2 < searcher.time_share < 0.35
 }
+
+test "beside sixteen indexers, only an urgent player keeps up, and they all still get on" {
+  ordinary = simulate(Settings {}, 10s, player_and_indexers(:ordinary, 16))
+  expect ordinary.late_frames > 100
+
+  urgent = simulate(Settings {}, 10s, player_and_indexers(:urgent, 16))
+  expect urgent.late_frames == 0 and urgent.of(:player).totals.requests >= 245
+  expect urgent.results[1..].all(((_, results)) => results.sector_share > 0.03)
+}

@@ -1,14 +1,21 @@
 // Runs the video archive for a simulated minute, with waiting and without, and prints the results.
-import diskturns { Results, Settings }
+// Then it does the same for a player beside many indexers, as an ordinary task and as an urgent
+// one.
+import diskturns { Class, Results, Settings }
 import unicode
 import ./archive { Job, Outcome }
 
 const length = 60s
 const sector_bytes = 512
+const indexers = 16
 
 fn main() {
   print("Waiting for sequential readers", archive.simulate(Settings {}, length))
   print("Never waiting", archive.simulate(Settings { max_wait: 0s }, length))
+  for class in Class.all {
+    outcome = archive.simulate(Settings {}, length, archive.player_and_indexers(class, indexers))
+    print("An {class.name} player beside {indexers} indexers", outcome)
+  }
 }
 
 fn print(title: Str, outcome: Outcome) {
