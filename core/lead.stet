@@ -19,6 +19,15 @@ pub fn after_turn(
   has_ordinary: Bool,
   settings: Settings,
 ) -> Lead {
+  claim result
+    == if not has_ordinary {
+      0
+    } else if line is :urgent {
+      lead + charge
+    } else {
+      max(lead - settings.ratio * charge, 0)
+    }
+
   if not has_ordinary { return 0 }
   match line {
     :urgent => lead + charge

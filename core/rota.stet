@@ -81,6 +81,7 @@ pub fn Rota.advance(edit self) -> Size? {
   }
 
   place = copy try @places.first()
+  proof heap_root_is_minimum(@places, is_ahead)
   remove(0, edit @places, edit @slots)
   @current = place.mark
   place.task
@@ -90,8 +91,16 @@ fn is_ahead(a: Place, b: Place) -> Bool { (a.mark, a.arrival) < (b.mark, b.arriv
 
 // The gap sinks to the bottom of the heap, where the last place fills it.
 fn remove(slot: Size, edit places: List<Place>, edit slots: List<u32>) {
+  proved require slot < places.size and is_heap(places, is_ahead)
+  claim is_heap(places, is_ahead)
+  claim is_permutation(places + [(old places)[slot]], old places)
+
+  spec gone = places[slot]
   var gap = slot
   while 2 * gap + 1 < places.size {
+    invariant gap < places.size and is_heap(places, is_ahead)
+    invariant is_permutation(places.with_item_at(gap, gone), old places)
+
     left = 2 * gap + 1
     child = left + Int(left + 1 < places.size and is_ahead(places[left + 1], places[left]))
     put(places[child], gap, edit places, edit slots)
@@ -106,13 +115,27 @@ fn remove(slot: Size, edit places: List<Place>, edit slots: List<u32>) {
 
 // Moves a place up the heap, past any that it's ahead of.
 inline fn raise(slot: Size, edit places: List<Place>, edit slots: List<u32>) {
+  proved require is_heap_once_raised(places, slot)
+  claim is_heap(places, is_ahead) and is_permutation(places, old places)
+
   var at = slot
   while at > 0 and is_ahead(places[at], places[(at - 1) / 2]) {
+    invariant is_heap_once_raised(places, at) and is_permutation(places, old places)
+
     parent = (at - 1) / 2
     (upper, lower) = (places[at], places[parent])
     put(upper, parent, edit places, edit slots)
     put(lower, at, edit places, edit slots)
     at = parent
+  }
+}
+
+// Whether this is a heap, except that one place may be ahead of those above it.
+spec fn is_heap_once_raised(places: [Place], slot: Int) -> Bool {
+  0 <= slot < places.size and every at in 1..places.size {
+    parent = (at - 1) / 2
+    (at == slot or not is_ahead(places[at], places[parent]))
+      and if parent == slot and slot > 0 { not is_ahead(places[at], places[(slot - 1) / 2]) }
   }
 }
 

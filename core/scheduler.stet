@@ -142,6 +142,11 @@ pub type Scheduler {
   claim every index, task in @tasks { not task.is_debtor or @debtors.has(index) }
   claim if @is_idle { @turn is none and @running is none and @are_lines_empty() }
 
+  // No urgent or borrowed turn starts once the lead has reached the ratio times the budget. It's
+  // back at 0 whenever there's no ordinary task to make way for.
+  claim @lead >= 0 and if @turn?.line == :urgent { @is_urgent_due() }
+  claim if @turn is none and @rotas[ordinary].waiting().is_empty() { @lead == 0 }
+
   // Whatever is running, waited for or awaited belongs to the open turn.
   claim if @turn is some(turn) { turn.task < @tasks.size }
   claim if @turn is some(turn) and @running is some(running) {
@@ -168,9 +173,7 @@ pub type Scheduler {
   }
 
   // A task's class is only changed by asking.
-  claim every pub method except [add_task, remove_task, set_class] {
-    every index, task in old @tasks { @tasks.get(index)?.class == task.class }
-  }
+  claim every pub method except [add_task, remove_task, set_class] { @keeps_classes(old self) }
 
   // Only `add_task` and `remove_task` change which ids are known.
   claim every pub method except [add_task, remove_task] { @keeps_tasks(old self) }
@@ -342,7 +345,8 @@ pub fn Scheduler.dispatch(edit self, now: Duration) -> Decision fails Refusal {
   claim if fails { identical(self, old self) }
   claim if succeeds { (result is :busy) == (old @running is not none) }
 
-  // The disk waits only for a sequential reader, and only within the limit from its last command.
+  // The disk waits only for a sequential reader, in a turn that isn't borrowed, and only within the
+  // limit from its last command.
   claim if succeeds and result is :wait(until) { @may_wait(now, until) }
 
   // A command is counted in the turn that's open if that has room, and otherwise starts another.
@@ -352,7 +356,7 @@ pub fn Scheduler.dispatch(edit self, now: Duration) -> Decision fails Refusal {
   }
 
   // The disk is never idle while a task is in line for a turn.
-  claim if succeeds and result is :idle { (old self).are_lines_empty() and @are_lines_empty() }
+  claim if succeeds and result is :idle { (old self).has_nobody_waiting() and @are_lines_empty() }
 
   // Once it's idle, no task is further back than one that has just had a full turn.
   claim if succeeds and result is :idle {
@@ -558,6 +562,8 @@ simd fn Scheduler.add_batch(edit self, index: Size, access: Access, part: Part, 
 // Hurries whatever a new, held request puts in the way. A batch that's held itself is only marked,
 // and is hurried when it joins its queue.
 fn Scheduler.hurry_for(edit self, request: BatchId, whose: Whose) {
+  claim @stock.batches.are_as(old @stock.batches)
+
   @way.mark_for(request, whose, @order, edit @stock.batches, (id, batches) => {
     if id != @running?.batch {
       @tasks[batches.all[id].task].queue.hurry(id, whose, batches, edit @stock.hurried)
@@ -595,6 +601,7 @@ inline fn can_store_quickly(access: Access, stock: Stock, way: Way) -> Bool {
 
 fn Scheduler.store_awaited(edit self) {
   claim @keeps_accounts(old self) and @keeps_pasts(old self) and identical(@rotas, old @rotas)
+  claim @keeps_classes(old self)
   claim @awaited is none
     and @keeps_requests(old self)
     and @covers_as(old self)
@@ -751,10 +758,11 @@ fn Scheduler.change_turn(edit self) -> Decision {
     result is :idle and @turn is none and @has_billed(old self, @now)
   }
 
-  claim if result is :idle { (old self).are_lines_empty() and @are_lines_empty() }
+  claim if result is :idle { (old self).has_nobody_waiting() and @are_lines_empty() }
 
   @end_turn()
-  line = lead.next_line(@lead, @has_tasks_in(:urgent), @has_tasks_in(:ordinary), @settings)
+  (has_urgent, has_ordinary) = (not @rotas[urgent].is_empty(), not @rotas[ordinary].is_empty())
+  line = lead.next_line(@lead, has_urgent, has_ordinary, @settings)
   index = @rotas[Int(line)].advance() else {
     @is_idle = true
     return :idle
@@ -771,8 +779,6 @@ fn Scheduler.change_turn(edit self) -> Decision {
 
   :run(@start_batch(id))
 }
-
-fn Scheduler.has_tasks_in(self, line: Class) -> Bool { not @rotas[Int(line)].is_empty() }
 
 inline fn Scheduler.end_any_turn_of(edit self, index: Size) {
   proved require index < @tasks.size and @tasks[index].unfinished <= 0
@@ -811,7 +817,7 @@ fn Scheduler.end_turn(edit self) {
   @tally = Tally {}
   line_up(turn, :ordinary, task, edit @rotas[ordinary])
   line_up(turn, :urgent, task, edit @rotas[urgent])
-  @lead = lead.after_turn(@lead, turn.line, charge, @has_tasks_in(:ordinary), @settings)
+  @lead = lead.after_turn(@lead, turn.line, charge, not @rotas[ordinary].is_empty(), @settings)
 }
 
 // Has a task whose turn has ended join a line, keep its place there, or leave it.

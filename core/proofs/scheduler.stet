@@ -12,6 +12,10 @@ spec fn Scheduler.keeps_tasks(self, before: Scheduler) -> Bool {
   every task: TaskId { @has_task(task) == before.has_task(task) }
 }
 
+spec fn Scheduler.keeps_classes(self, before: Scheduler) -> Bool {
+  every index, task in before.tasks { @tasks.get(index)?.class == task.class }
+}
+
 spec fn Scheduler.can_change(self, now: Duration, task: TaskId) -> Bool {
   @has_task(task) and @tasks[task.index].unfinished <= 0 and now >= @now
 }
@@ -25,6 +29,7 @@ spec fn Scheduler.can_accept(self, now: Duration, request: Request) -> Bool {
 spec fn Scheduler.may_wait(self, now: Duration, until: Duration) -> Bool {
   @turn is some(turn)
     and turn.task < @tasks.size
+    and (turn.line is :ordinary or @tasks[turn.task].class is :urgent)
     and @tasks[turn.task].history.past.is_sequential()
     and turn.finished is some(last)
     and now < until <= last.at + @settings.max_wait
@@ -47,6 +52,16 @@ spec fn Scheduler.keeps_accounts(self, before: Scheduler) -> Bool {
 
 spec fn Scheduler.are_lines_empty(self) -> Bool {
   @rotas[ordinary].waiting().is_empty() and @rotas[urgent].waiting().is_empty()
+}
+
+// Whether the lines are empty, but for any place that the turn's task still has in the other line.
+// `has_lined_up` says that it only loses that if it has nothing to run from there.
+spec fn Scheduler.has_nobody_waiting(self) -> Bool {
+  @has_nobody_in(:ordinary) and @has_nobody_in(:urgent)
+}
+
+spec fn Scheduler.has_nobody_in(self, line: Class) -> Bool {
+  every place in @rotas[Int(line)].waiting() { @turn?.task == place.task and @turn?.line != line }
 }
 
 spec fn Scheduler.keeps_currents(self, before: Scheduler) -> Bool {
@@ -113,18 +128,35 @@ spec fn Scheduler.keeps_marks(self, before: Scheduler) -> Bool {
 // The turn's task is charged its price, which also puts its mark that far ahead of the current one,
 // in the turn's line alone. Nobody else is charged.
 spec fn Scheduler.has_billed(self, before: Scheduler, now: Duration) -> Bool {
-  @tasks.size == before.tasks.size and every index, task in before.tasks {
-    after = @tasks[index]
-    if before.turn is some(turn) and turn.task == index {
-      (price, line) = (turn.price(now, @drive, @settings), Int(turn.line))
-      after.totals.charged == task.totals.charged + price
-        and after.marks[line] == before.rotas[line].current + price
-        and after.marks[1 - line] == task.marks[1 - line]
-    } else {
-      after.totals.charged == task.totals.charged and after.marks == task.marks
+  @tasks.size == before.tasks.size
+    and @has_moved_lead(before, now)
+    and every index, task in before.tasks {
+      after = @tasks[index]
+      if before.turn is some(turn) and turn.task == index {
+        (price, line) = (turn.price(now, @drive, @settings), Int(turn.line))
+        after.totals.charged == task.totals.charged + price
+          and after.marks[line] == before.rotas[line].current + price
+          and after.marks[1 - line] == task.marks[1 - line]
+      } else {
+        after.totals.charged == task.totals.charged and after.marks == task.marks
+      }
     }
+}
+
+// The ordinary line counts as it was once the turn had ended, and before any other began.
+spec fn Scheduler.has_moved_lead(self, before: Scheduler, now: Duration) -> Bool {
+  turn = before.turn else return @lead == before.lead
+  price = turn.price(now, @drive, @settings)
+  if @rotas[ordinary].waiting().is_empty() and @turn?.line != :ordinary {
+    @lead == 0
+  } else if turn.line is :urgent {
+    @lead == before.lead + price
+  } else {
+    @lead == max(before.lead - @settings.ratio * price, 0)
   }
 }
+
+spec fn Scheduler.is_urgent_due(self) -> Bool { @lead < @settings.ratio * @settings.budget }
 
 spec fn Scheduler.has_continued(self, before: Scheduler, command: Command, now: Duration) -> Bool {
   before.turn is some(turn)
@@ -143,17 +175,21 @@ spec fn Scheduler.has_changed_turn(
   line = @turn?.line else return false
   now >= 0s
     and @has_billed(before, now)
+    and (line is :urgent or @rotas[urgent].waiting().is_empty() or not @is_urgent_due())
     and @has_chosen(before, command.task.index, line)
     and @has_counted(before, Turn { task: command.task.index, line, started: now }, command)
 }
 
 // The task had the place whose mark is now its line's current one, and no place's is lower than
-// that. If its own turn has just ended, that's the place that it was given then.
+// that. If its own turn has just ended, that's the place that it was given then. A task whose turn
+// from the other line has just ended may have left this one.
 spec fn Scheduler.has_chosen(self, before: Scheduler, task: Size, line: Class) -> Bool {
   (waiting, current) = (before.rotas[Int(line)].waiting(), @rotas[Int(line)].current)
-  waiting.all(place => place.mark >= current)
+  may_have_left = if before.turn?.line != line { before.turn?.task } else { none }
+  mark = @tasks.get(task)?.marks[Int(line)] else return false
+  waiting.all(place => place.mark >= current or place.task == may_have_left)
     and (waiting.any(place => place.task == task and place.mark == current)
-      or (before.turn?.task == task and @tasks.get(task)?.marks[Int(line)] == current))
+      or (before.turn?.task == task and max(mark, before.rotas[Int(line)].current) == current))
 }
 
 // The command's sectors are added to this turn, and so is a seek unless the command follows on from
