@@ -81,7 +81,6 @@ pub fn Rota.advance(edit self) -> Size? {
   }
 
   place = copy try @places.first()
-  proof heap_root_is_minimum(@places, is_ahead)
   remove(0, edit @places, edit @slots)
   @current = place.mark
   place.task
@@ -120,6 +119,7 @@ inline fn raise(slot: Size, edit places: List<Place>, edit slots: List<u32>) {
 
   var at = slot
   while at > 0 and is_ahead(places[at], places[(at - 1) / 2]) {
+    // Only the place that's being raised is ever out of order.
     invariant is_heap_once_raised(places, at) and is_permutation(places, old places)
 
     parent = (at - 1) / 2

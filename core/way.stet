@@ -73,12 +73,8 @@ pub inline fn Way.mark_for(
   edit marker = @markers[Int(whose)]
   @to_search.push(request)
   while @to_search.pop() is some(later) {
-    invariant batches.are_as(old batches)
-
     marker.search(batches.all[later], order, batches, edit @found)
     while @found.pop() is some(id) {
-      invariant batches.are_as(old batches)
-
       if batches.all[id].is_in_way(whose) { continue }
       marker.remove(id, batches.all[id])
       batches.all[id].ways[Int(whose)] = true
