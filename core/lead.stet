@@ -4,7 +4,7 @@ import ./settings { Class, Settings }
 // How far the urgent line's charges are ahead of the ordinary line's times the ratio, in sectors.
 pub type Lead = i128
 
-// Returns the line that the next turn is from, if either has a task.
+// Returns the line that the next turn is from. It's the ordinary one if both are empty.
 pub fn next_line(lead: Lead, has_urgent: Bool, has_ordinary: Bool, settings: Settings) -> Class {
   is_due = lead < i128(settings.ratio) * settings.budget
   if has_urgent and (is_due or not has_ordinary) { :urgent } else { :ordinary }

@@ -1,6 +1,7 @@
 // One task's batches that are free to run. They're kept both by sector, for merging and sweeping,
 // and by age, so that none is passed over for ever. Those that are in another task's way are
-// hurried: they go before the rest, from the oldest on.
+// hurried: they go before the rest, from the oldest on. A borrowed turn takes only those that are
+// in an urgent task's way.
 //
 // Only requests that no earlier one holds back come here, so any order of them is safe.
 import ./batch { Batch, BatchId, Batches, Whose, no_batch }
