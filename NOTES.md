@@ -1,11 +1,11 @@
 # Notes
 
 ## Open questions
-- Should an urgent task still hurry the requests that are only in ordinary tasks' way? It does, since rule 6 needs that. But they go ahead of its other requests, which rule 11 would rather they didn't. That only matters to an urgent task with a backlog, and at least every other turn still starts with its oldest request.
+None.
 
 ## Rules that must always hold
-1. Every request that I submit completes exactly once, even if it was merged.
-2. If two requests overlap and either one writes, the earlier finishes before the later starts, whichever tasks and classes they came from.
+1. Every request that I submit completes exactly once, even if it was merged, unless it's a read that I cancel.
+2. If two requests overlap and either one writes, the earlier finishes before the later starts, whichever tasks and classes they came from. A canceled read is finished, so nothing waits for it.
 3. The disk is kept idle only for a task whose reads have been sequential, and never for longer than the limit that I set.
 4. A task that wastes its turn seeking is charged its whole budget. A turn is wasted if the task's own seeks took longer than moving its data, by the drive's figures. The seek back to where the task left off isn't its own, since another task moved the head.
 5. A turn never moves more than its budget, unless it's a single request that's larger.
@@ -14,8 +14,10 @@
 8. Once `dispatch` has answered idle, no task is further back than one that has just had a full turn, in either line.
 9. Dispatch takes logarithmic time, however many tasks and requests are waiting. No other call has to, but the only quadratic load is the one that README.md names.
 10. While an ordinary task stays busy, urgent and borrowed turns together are charged at most the ratio times the sum of one budget and the ordinary turns' charges, plus one turn's charge.
-11. My urgent request's wait doesn't grow with the number of ordinary tasks or with their backlogs, except for requests in an urgent task's way. Where rule 6 has an urgent task hurry its own requests, rule 6 comes first.
+11. My urgent request's wait doesn't grow with the number of ordinary tasks or with their backlogs, except for requests in an urgent task's way. An urgent task still hurries its own requests that are only in ordinary tasks' way, since rule 6 comes first.
 12. Nobody in the urgent line starves, whether it's an urgent task or a borrower.
+13. A canceled read never reaches the disk, and comes back to me just once.
+14. A cancel never takes away a write, or another task's request.
 
 ## Other rules
 - Only requests of the same task and the same operation are merged, and never past the budget. A request is never split. A read may miss a merge if another read of that task overlaps its neighbor.
@@ -28,6 +30,11 @@
 - In an urgent task's own turn, the requests that hold up an urgent task go before those that only hold up ordinary ones.
 - A wait is also no longer than the drive's seek time, and never outlasts the turn. The disk doesn't wait if the budget has no room for another command like the last, or if the task has a request that's held behind another task's.
 - A pause runs from when all of a task's reads have completed until it submits another read. Writes play no part in a task's history.
+- A request that's in the way, or in an urgent task's way, stays so until it's finished, even if a cancel removes the reason.
+- A cancel ends no turn and no wait, and drops no debt. So the disk may wait for a sequential reader that has just canceled, as it would for any with nothing unfinished.
+- A task keeps its place in a line if a cancel leaves it anything to run from there, even a write that only its canceled reads were holding. Writes that one cancel frees join their queues in the order that they were submitted.
+- If a cancel empties the ordinary line while no turn is open, the lead goes back to 0 at once. Otherwise that's decided when the turn ends.
+- Canceled reads stay in their task's history, but a cancel starts no pause. If one of the task's reads is running, a pause starts as usual when that completes.
 - A turn lasts until the `dispatch` that ends it, so a driver that asks late adds to that task's charge.
 - A task's shares are of all the work since the scheduler was made, including that of removed tasks. Its disk time includes the waits for it.
 - Time starts at 0s and can't go back. A call with an earlier time is refused.
