@@ -13,12 +13,13 @@ pub fn checked_lock_waiters(locks: Locks, batches: Batches) -> List<BatchId> {
 
     covering =
       batches.all.filter(each => each.count > 0 and each.start < end and entry.key < each.end)
-    holding = covering.size - piece.line.size
+    line = piece.line.filter(waiter => not waiter.is_stale(locks.applicants))
+    holding = covering.size - line.size
     expect holding > 0 and piece.holders == holding
-    for waiter in piece.line { lines.increment(waiter.id) }
+    for waiter in line { lines.increment(waiter.id) }
   }
 
-  expect lines.all((id, count) => locks.missing[id] == count)
+  expect lines.all((id, count) => locks.applicants[id].missing == count)
   lines.keys()
 }
 
@@ -29,26 +30,41 @@ fn clash(a: Access, b: Access) -> Bool {
 data Unfinished { id: BatchId, access: Access, may_run: Bool }
 
 test "a request may run exactly when no earlier one clashes with it" (seed: u32) {
+  check_against_model(seed, cancels: 0.0)
+}
+
+test "that holds as held reads are withdrawn, and their ids are reused" (seed: u32) {
+  check_against_model(seed, cancels: 0.3)
+}
+
+fn check_against_model(seed: Int, cancels: F64) {
   var rng = random.new(seed), locks = Locks.new(), model = List<Unfinished>()
   var vacant = List.filled_by(60, n => u32(n))
   span = 1 + rng.below(60)
   writes = rng.float()
   for step in 0..160 {
-    if step < 100 and rng.chance(0.6) and vacant.pop() is some(id) {
+    var freed = List<BatchId>()
+    held_reads = model.filter(each => not each.may_run and each.access.operation is :read)
+    if cancels > 0.0 and rng.chance(cancels) and rng.choice(held_reads) is some(gone) {
+      at = model.find(gone) else panic("it's unfinished")
+      locks.withdraw(gone.id, gone.access, edit freed, id => model[at..].any(each => each.id == id))
+      model.remove(at)
+      vacant.push(gone.id)
+    } else if step < 100 and rng.chance(0.6) and vacant.pop() is some(id) {
       start = rng.below(span)
       operation: Operation = if rng.chance(writes) { :write } else { :read }
       access = Access { operation, start, end: start + 1 + rng.below(12) }
       model.push(Unfinished { id, access, may_run: locks.acquire(id, access) })
     } else if rng.choice(model.filter(each => each.may_run)) is some(done) {
-      var freed = List<BatchId>()
       locks.release(done.access, edit freed)
       model.retain(each => each.id != done.id)
       vacant.push(done.id)
-      for id in freed {
-        edit waiter = model.first_where(each => each.id == id) else panic("it's unfinished")
-        expect not waiter.may_run
-        waiter.may_run = true
-      }
+    }
+
+    for id in freed {
+      edit waiter = model.first_where(each => each.id == id) else panic("it's unfinished")
+      expect not waiter.may_run
+      waiter.may_run = true
     }
 
     for at, later in model {
@@ -70,4 +86,20 @@ test "a read can't pass a write that's waiting for another read" {
   expect freed == [1]
   locks.release(writing, edit freed)
   expect freed == [1, 2]
+}
+
+test "a withdrawn read gives up what it holds, and its place doesn't pass to its id's next owner" {
+  var locks = Locks.new(), freed = List<BatchId>()
+  (lower, upper) = (
+    Access { operation: :write, start: 0, end: 8 },
+    Access { operation: :write, start: 8, end: 16 },
+  )
+  reading = Access { operation: :read, start: 0, end: 16 }
+  expect locks.acquire(0, lower) and not locks.acquire(1, reading)
+  expect not locks.acquire(2, lower) and not locks.acquire(3, upper)
+
+  locks.withdraw(1, reading, edit freed, id => id > 1)
+  expect freed == [3] and not locks.acquire(1, lower)
+  locks.release(lower, edit freed)
+  expect freed == [3, 2]
 }
