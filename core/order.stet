@@ -4,7 +4,7 @@
 // then searches again. That's quick unless many requests crowd into one place, so each request
 // earns a few steps of searching. If those run out, range locks take over for a while. They
 // take logarithmic time for each piece that the overlaps cut a request into.
-import ./batch { BatchId, Batches, Part, no_batch, stored }
+import ./batch { Batch, BatchId, Batches, Part, no_batch, stored }
 import ./grid { Grid }
 import ./locks { Locks }
 import ./request { Access, Operation, Sector }
@@ -14,7 +14,8 @@ const steps_per_request = 12
 // Saved steps are limited, so that a crowd is noticed soon: this many, and one for every 4 batches.
 const base_savings = 1 << 17
 
-// The grid is tried again after this many commands for each batch, which pays for changing over.
+// The grid is tried again after this many commands for each batch, which pays for changing over. A
+// batch that's canceled counts as a command.
 const commands_before_retry = 32
 
 pub type Verdict = free | behind(BatchId) | ask_locks
@@ -167,7 +168,63 @@ internal inline fn Order.release(
   if line != no_batch { @search_for_line(line, edit freed, edit batches) }
 }
 
-// Marks a request that `release` reported as free, and as the newest in any queue that it joins.
+// Removes a batch of reads that has been canceled, whether or not it's held. Call `settle` after
+// the last, with the same `freed`, so that no write is moved from one of them to the next.
+internal fn Order.withdraw(
+  edit self,
+  id: BatchId,
+  edit freed: List<BatchId>,
+  edit batches: Batches,
+) {
+  require batches.all[id].count > 0 and batches.all[id].operation is :read
+  proved require @is_sound(batches) and (@has_locks() or freed.is_empty())
+  claim @is_sound(batches) and batches.has_changed(old batches, id) and batches.content(id) is none
+  claim batches.have_lost(old batches, id)
+  claim (@has_locks() or freed.is_empty()) and @max_sectors == old @max_sectors
+
+  Batch { age, count, line, is_held, .. } = batches.all[id]
+  if edit @locks is some(locks) {
+    @commands_with_locks += 1
+    if is_held {
+      locks.withdraw(
+        id,
+        batches.all[id].access(),
+        edit freed,
+        other => batches.all[other].age > age,
+      )
+    } else {
+      locks.release(batches.all[id].access(), edit freed)
+    }
+  } else {
+    @steps += steps_per_request * count
+    if is_held { leave_line(id, edit batches) }
+
+    // Until `settle`, those that waited for it are kept in the unused first batch's line.
+    if line != no_batch { extend_line(no_batch, line, edit batches) }
+    @grid.remove(id, edit batches)
+  }
+
+  batches.remove(id)
+}
+
+// Leaves each request in `freed` that may run now that some reads have been withdrawn.
+internal fn Order.settle(edit self, edit freed: List<BatchId>, edit batches: Batches) {
+  proved require @is_sound(batches) and (@has_locks() or freed.is_empty())
+  claim @is_sound(batches) and batches.contents() == (old batches).contents()
+  claim batches.have_kept(old batches)
+  claim @has_freed(freed, batches) and @max_sectors == old @max_sectors
+
+  if @locks is none {
+    line = replace(edit batches.all[no_batch].line, no_batch)
+    if line != no_batch { @search_for_line(line, edit freed, edit batches) }
+  } else if @is_retry_due(batches) {
+    freed.clear()
+    @change_to_grid(edit freed, edit batches)
+  }
+}
+
+// Marks a request that `release` or `settle` reported as free, and as the newest in any queue that
+// it joins.
 internal inline fn Order.let_go(self, id: BatchId, edit batches: Batches) {
   proved require @is_sound(batches)
   claim @is_sound(batches) and batches.has_changed(old batches, id) and not batches.is_held(id)
@@ -287,14 +344,31 @@ inline fn wait_behind(blocker: BatchId, id: BatchId, edit batches: Batches) {
   extend_line(blocker, id, edit batches)
 }
 
-// A line is a ring, and is known by its last request, so joining two is one swap.
+// A line is a ring, and is known by its last request, so joining two is one swap. Each request
+// also links back to the one ahead of it, and the first to the batch that they're waiting for.
 inline fn extend_line(blocker: BatchId, line: BatchId, edit batches: Batches) {
   claim batches.are_as(old batches)
 
   last = replace(edit batches.all[blocker].line, line)
+  batches.all[batches.all[line].newer].older = if last == no_batch { blocker } else { last }
   if last == no_batch { return }
   first = batches.all[last].newer
   batches.all[last].newer = replace(edit batches.all[line].newer, first)
+}
+
+fn leave_line(id: BatchId, edit batches: Batches) {
+  claim batches.are_as(old batches)
+
+  (ahead, next) = (batches.all[id].older, batches.all[id].newer)
+  line_of_ahead = batches.all[ahead].line
+  is_first = line_of_ahead != no_batch and batches.all[line_of_ahead].newer == id
+  batches.all[if is_first { line_of_ahead } else { ahead }].newer = next
+  if batches.all[next].older == id {
+    batches.all[next].older = ahead
+  } else {
+    // It was the last, so the next in the ring is the first.
+    batches.all[batches.all[next].older].line = if is_first { no_batch } else { ahead }
+  }
 }
 
 fn Order.acquire(edit self, id: BatchId, edit batches: Batches) {
@@ -339,11 +413,15 @@ fn Order.release_locks(edit self, id: BatchId, edit freed: List<BatchId>, edit b
   access = batches.all[id].access()
   batches.remove(id)
   @commands_with_locks += 1
-  if @commands_with_locks > commands_before_retry * max(batches.all.size, 128) {
+  if @is_retry_due(batches) {
     @change_to_grid(edit freed, edit batches)
   } else if edit @locks is some(locks) {
     locks.release(access, edit freed)
   }
+}
+
+fn Order.is_retry_due(self, batches: Batches) -> Bool {
+  @commands_with_locks > commands_before_retry * max(batches.all.size, 128)
 }
 
 fn Order.change_to_grid(edit self, edit freed: List<BatchId>, edit batches: Batches) {

@@ -13,11 +13,13 @@ pub fn checked_waiters(order: Order, batches: Batches) -> List<BatchId> {
   if order.locks is some(held) { return checked_lock_waiters(held, batches) }
   check_grid(order.grid, batches)
   var waiters = List<BatchId>()
-  for blocker in batches.all {
+  expect batches.all[no_batch].line == no_batch
+  for at, blocker in batches.all {
     if blocker.count == 0 or blocker.line == no_batch { continue }
-    var id = blocker.line
+    var id = blocker.line, ahead = u32(at)
     loop {
       id = batches.all[id].newer
+      expect batches.all[id].older == replace(edit ahead, id)
       expect clash(blocker.access(), batches.all[id].access()) and waiters.size < batches.all.size
       expect not blocker.is_held or blocker.age < batches.all[id].age
       waiters.push(id)
@@ -57,6 +59,28 @@ fn Rig.complete(edit self, id: BatchId) {
   var freed = List<BatchId>()
   @order.release(id, edit freed, edit @batches)
   @model.retain(each => each.id != id)
+  @let_go(freed)
+}
+
+fn Rig.cancel(edit self, ids: [BatchId]) {
+  var freed = List<BatchId>()
+  for id in ids { @order.withdraw(id, edit freed, edit @batches) }
+  @order.settle(edit freed, edit @batches)
+  @model.retain(each => not ids.has(each.id))
+  @let_go(freed)
+  expect checked_waiters(@order, @batches).sorted()
+    == @model.filter(each => not each.may_run).map(each => each.id).sorted()
+}
+
+// Cancels about a third of the batches of reads, in any order.
+fn Rig.cancel_some(edit self, edit rng: Rng) {
+  reads = Set.of(@model.filter(each => each.access.operation is :read).map(each => each.id))
+  var ids = reads.keys().filter(_ => rng.chance(0.3))
+  rng.shuffle(edit ids)
+  @cancel(ids)
+}
+
+fn Rig.let_go(edit self, freed: [BatchId]) {
   for ready in freed {
     edit waiter = @model.first_where(each => each.id == ready) else panic("it's unfinished")
     expect not waiter.may_run
@@ -90,6 +114,14 @@ fn Rig.check(self) {
 }
 
 test "a request may run exactly when no earlier one clashes with it" (seed: u32) {
+  check_against_model(seed, cancels: 0.0)
+}
+
+test "that holds as reads are canceled, whether they're held, free or merged" (seed: u32) {
+  check_against_model(seed, cancels: 0.1)
+}
+
+fn check_against_model(seed: Int, cancels: F64) {
   var rng = random.new(seed)
   unit = [1, 5, 64, 333, 1 << 55][rng.below(5)]
   var rig = Rig.new(max_sectors: unit * (1 + rng.below(40))), next = 0
@@ -106,6 +138,7 @@ test "a request may run exactly when no earlier one clashes with it" (seed: u32)
     }
 
     if rig.any_free(edit rng) is some(id) { rig.merge_upward(id) }
+    if cancels > 0.0 and rng.chance(cancels) { rig.cancel_some(edit rng) }
 
     if rng.chance(0.02) { use_up_steps(edit rig.order) }
     if rng.chance(0.1) { outlast_locks(edit rig.order) }
@@ -166,5 +199,28 @@ test "locks take over from a crowded grid, and give way when it's quiet again" {
 
   while rig.model.first() is some(oldest) { rig.complete(oldest.id) }
   for _ in 0..15_000 { rig.complete(rig.submit(:write, 8, 8)) }
+  expect rig.order.locks is none
+}
+
+test "a read can leave a line from any place in it" {
+  var rig = Rig.new()
+  write = rig.submit(:write, 0, 8)
+  reads = List.filled_by(3, _ => rig.submit(:read, 0, 8))
+  rig.submit(:write, 4, 8)
+  for id in reads {
+    if each(false, true) { rig.cancel([id]) }
+  }
+
+  rig.complete(write)
+  rig.check()
+}
+
+// The locks keep a canceled read's places in line, so they mustn't last for ever on a stalled disk.
+test "the locks give way after enough cancels, even if nothing completes" {
+  var rig = Rig.new()
+  use_up_steps(edit rig.order)
+  rig.submit(:write, 0, 8)
+  expect rig.order.locks is not none
+  for _ in 0..5_000 { rig.cancel([rig.submit(:read, 0, 8)]) }
   expect rig.order.locks is none
 }
