@@ -105,6 +105,27 @@ pub fn Queue.take_borrowed(edit self, room: Int, edit stock: Stock) -> BatchId? 
   id
 }
 
+// Takes all the batches of reads, which have this many requests between them. It looks back only as
+// far as the oldest, which came after any earlier call, so no write is passed over twice.
+pub fn Queue.take_reads(edit self, count: Int, edit stock: Stock) -> List<BatchId> {
+  claim stock.batches.are_as(old stock.batches)
+
+  var ids = List<BatchId>(), id = @newest, left = count
+  while left > 0 {
+    if id == no_batch { panic("the queue has that many reads") }
+    Batch { older, operation, .. } = stock.batches.all[id]
+    if operation is :read {
+      left -= stock.batches.all[id].count
+      ids.push(id)
+      @remove(id, edit stock)
+    }
+
+    id = older
+  }
+
+  ids
+}
+
 // Call this when a batch that's already in the queue has been marked as in the way.
 pub fn Queue.hurry(
   edit self,

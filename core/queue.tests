@@ -95,3 +95,15 @@ test "a run of blocks becomes one batch, whatever order they come in" (seed: u32
   expect merged.size == 1
   expect merged[0].map(tag => blocks[tag].start) == List.filled_by(12, n => 8 * n)
 }
+
+test "taking the reads leaves the writes in order, and a later read doesn't merge with those taken" {
+  var queue = Queue.new(), stock = Stock.new(100)
+  writes = [100, 300, 200].map(start => Access { operation: :write, start, end: start + 8 })
+  requests = [writes[0], reading(0, 8), writes[1], reading(50, 58), reading(8, 16), writes[2]]
+  queue.add_all(requests, edit stock)
+  taken = queue.take_reads(3, edit stock).map(id => stock.batches.map(id, (_, part) => part.tag))
+  expect taken == [[3], [1, 4]]
+
+  expect queue.tail_for(reading(16, 24), stock) is none
+  expect checked_queue(queue, stock).map(id => stock.batches.all[id].access()) == writes
+}

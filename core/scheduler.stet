@@ -2,6 +2,7 @@
 part proofs/scheduler
 
 import ./batch { BatchId, Content, Part, Stored, Whose, no_batch, stored }
+import ./held { HeldReads }
 import ./history { History }
 import ./lead { Lead }
 import ./order { Order, Verdict }
@@ -110,6 +111,7 @@ pub type Scheduler {
   freed: List<BatchId> = [],     // Scratch space for `complete`.
   pressing: List<BatchId> = [],  // Scratch space for `submit`.
   order: Order,
+  held_reads: HeldReads = HeldReads.new(),
   way: Way = Way.new(),
   rotas: [Rota; 2] = [Rota.new(), Rota.new()],
   lead: Lead = 0,
@@ -552,6 +554,7 @@ simd fn Scheduler.add_batch(edit self, index: Size, access: Access, part: Part, 
   id = @order.add(u32(index), access, part, verdict, edit @stock.batches)
   @way.add(id, @stock.batches)
   if not @stock.batches.all[id].is_held { return @enqueue(id) }
+  if access.operation is :read { @held_reads.add(index, id) }
   @hurry_for(id, :anyone)
   if @tasks[index].class is :urgent {
     @hurry_for(id, :urgent)
@@ -682,8 +685,13 @@ simd fn Scheduler.enqueue_freed(edit self) {
       and @covers_as(old self)
       and @has_freed_only(old self, old @freed)
 
-    @order.let_go(@freed[at], edit @stock.batches)
-    @enqueue(@freed[at])
+    id = @freed[at]
+    if @stock.batches.all[id].operation is :read {
+      @held_reads.remove(@stock.batches.all[id].task, id)
+    }
+
+    @order.let_go(id, edit @stock.batches)
+    @enqueue(id)
   }
 
   @freed.clear()

@@ -17,7 +17,10 @@ fn Scheduler.check(self, unfinished: [Request]) {
   batches = @stock.batches
   var placed = checked_waiters(@order, batches), due = [List<Size>(), List<Size>()]
   expect placed.all(id => batches.all[id].is_held)
+  var held_reads = copy @held_reads
+  reads = placed.filter(id => batches.all[id].operation is :read).sorted()
   for index, task in @tasks {
+    expect held_reads.take_all(index).sorted() == reads.filter(id => batches.all[id].task == index)
     queued = checked_queue(task.queue, @stock)
     expect queued.all(id => batches.all[id].task == index)
     expect task.unfinished == unfinished.count(request => request.task.index == index)
