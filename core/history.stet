@@ -14,7 +14,7 @@ const is_enough = List.filled_by(256, bits => u8(bits).count_ones() >= sequentia
 
 pub type History {
   read_end: Sector? = none,
-  unfinished: Int = 0,
+  pub readonly unfinished: Int = 0,
   paused_at: Time? = none,  // This is set while the task has all that it asked to read.
   pauses: [Pause; remembered] = [0s; remembered],  // Each takes the place of the oldest.
   pause_count: u64 = 0,
@@ -110,6 +110,14 @@ pub inline fn History.note_finished_reads(edit self, count: Int, now: Time) {
 
   @unfinished -= count
   if @unfinished == 0 { @paused_at = now }
+}
+
+// They stay in the history, but start no pause, since the task never got their data.
+pub fn History.note_canceled_reads(edit self, count: Int) {
+  claim @past == old @past and @unfinished == old @unfinished - count
+  claim @paused_at == old @paused_at
+
+  @unfinished -= count
 }
 
 // Whether six of the last eight reads followed on from the one before.

@@ -17,6 +17,7 @@ pub data Totals {
   max_delay: Duration = 0s,
   borrowed_turns: Int = 0,    // The turns that it had from the urgent line while it was ordinary.
   borrowed_charge: i128 = 0,  // What those cost. The other totals include them too.
+  canceled_reads: Int = 0,    // These add nothing to the other totals.
 }
 
 // The totals of all tasks, including those that have been removed.

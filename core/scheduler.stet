@@ -108,7 +108,7 @@ pub type Scheduler {
   tasks: List<Task> = [],
   vacant_tasks: List<Size> = [],
   stock: Stock,
-  freed: List<BatchId> = [],     // Scratch space for `complete`.
+  freed: List<BatchId> = [],     // Scratch space for `complete` and `cancel_reads`.
   pressing: List<BatchId> = [],  // Scratch space for `submit`.
   order: Order,
   held_reads: HeldReads = HeldReads.new(),
@@ -166,11 +166,13 @@ pub type Scheduler {
       and awaited.part.sectors == awaited.access.sectors()
   }
 
-  // Only `submit` holds a request, only `complete` lets one go, and only they change what's
-  // unfinished.
-  claim every pub method except [complete] { @stock.batches.keeps_held(old @stock.batches) }
+  // Only `submit` holds a request, only `complete` and `cancel_reads` let one go, and only those
+  // three change what's unfinished.
+  claim every pub method except [complete, cancel_reads] {
+    @stock.batches.keeps_held(old @stock.batches)
+  }
   claim every pub method except [submit] { (old @stock.batches).keeps_held(@stock.batches) }
-  claim every pub method except [submit, complete] {
+  claim every pub method except [submit, complete, cancel_reads] {
     @covers_as(old self) and @keeps_requests(old self)
   }
 
@@ -186,7 +188,8 @@ pub type Scheduler {
   }
 
   // Only starting a command, ending a turn or going idle changes what a turn or a task has to pay.
-  claim every pub method except [add_task, remove_task, set_class, dispatch] {
+  // `cancel_reads` has a claim of its own, since it may also clear the lead.
+  claim every pub method except [add_task, remove_task, set_class, dispatch, cancel_reads] {
     @keeps_accounts(old self)
   }
   claim every pub method except [submit, dispatch] { @is_idle == old @is_idle }
@@ -233,7 +236,7 @@ pub fn Scheduler.add_task(edit self, class: Class = :ordinary) -> TaskId {
   TaskId { index, generation: @tasks[index].generation }
 }
 
-// Forgets a task whose requests have all completed, and returns its final results. This ends any
+// Forgets a task whose requests are all finished, and returns its final results. This ends any
 // wait for it, so call `dispatch` afterward.
 pub fn Scheduler.remove_task(edit self, now: Duration, task: TaskId) -> ignorable Results
     fails Refusal {
@@ -272,7 +275,7 @@ pub fn Scheduler.remove_task(edit self, now: Duration, task: TaskId) -> ignorabl
   final
 }
 
-// Moves a task whose requests have all completed to another class, where it starts as a new task
+// Moves a task whose requests are all finished to another class, where it starts as a new task
 // would. This ends any wait for it, so call `dispatch` afterward.
 pub fn Scheduler.set_class(edit self, now: Duration, task: TaskId, class: Class) fails Refusal {
   claim succeeds == (old self).can_change(now, task)
@@ -300,7 +303,7 @@ pub fn Scheduler.set_class(edit self, now: Duration, task: TaskId, class: Class)
   @start_in(class, index)
 }
 
-// Accepts a request, which a later `complete` will return.
+// Accepts a request, which a later `complete` or `cancel_reads` will return.
 pub inline fn Scheduler.submit(edit self, now: Duration, request: Request) fails Refusal {
   claim succeeds == (old self).can_accept(now, request)
   claim if fails { identical(self, old self) }
@@ -339,6 +342,28 @@ pub inline fn Scheduler.submit(edit self, now: Duration, request: Request) fails
     :read => @accept(index, Access { operation: :read, start, end }, request.tag)
     :write => @accept(index, Access { operation: :write, start, end }, request.tag)
   }
+}
+
+// Cancels all of a task's reads that haven't started, and returns them in no set order. They're
+// then finished, and never reach the disk. This may free writes, so call `dispatch` afterward.
+pub fn Scheduler.cancel_reads(edit self, now: Duration, task: TaskId) -> List<Request>
+    fails Refusal {
+  index = @index_of(task)
+  @advance_to(now)
+  count = @tasks[index].history.unfinished - @running_reads(task)
+  if count == 0 { return [] }
+  if @awaited is not none { @store_awaited() }
+
+  var ids = @held_reads.take_all(index)
+  ids.append(@tasks[index].queue.take_reads(count - ids.size, edit @stock))
+  reads = @withdraw(task, ids)
+  if reads.size != count {
+    panic("a task's unfinished reads are running, held or queued")
+  }
+
+  @note_canceled(index, count)
+  if @turn?.task != index { @leave_lines_if_quiet(index) }
+  reads
 }
 
 // Decides what the disk should do now.
@@ -620,6 +645,58 @@ fn Scheduler.store_awaited(edit self) {
   if edit @running is some(running) { running.batch = id } else { @enqueue(id) }
 }
 
+// How many of this task's reads are in the running command.
+fn Scheduler.running_reads(self, task: TaskId) -> Int {
+  running = @running else return 0
+  if running.command.task != task or running.command.operation is :write { return 0 }
+  if @awaited is none { @stock.batches.all[running.batch].count } else { 1 }
+}
+
+// Forgets some batches of a task's reads and returns their requests. The writes that were only
+// waiting for those then join their queues together.
+fn Scheduler.withdraw(edit self, task: TaskId, ids: [BatchId]) -> List<Request> {
+  require not @is_idle and @freed.is_empty()
+  proved require @awaited is none
+
+  var reads = List<Request>()
+  for id in ids {
+    if @stock.batches.all[id].task != task.index or id == @running?.batch {
+      panic("a canceled read is the task's own, and hasn't started")
+    }
+
+    reads.append(@stock.batches.map(id, (sector, part) => {
+      Request { task, operation: :read, sector, sectors: part.sectors, tag: part.tag }
+    }))
+
+    @way.release(id, @stock.batches)
+    @order.withdraw(id, edit @freed, edit @stock.batches)
+  }
+
+  @order.settle(edit @freed, edit @stock.batches)
+  @enqueue_freed()
+  reads
+}
+
+fn Scheduler.note_canceled(edit self, index: Size, count: Int) {
+  proved require @awaited is none
+
+  edit task = @tasks[index]
+  task.unfinished -= count
+  task.history.note_canceled_reads(count)
+  task.totals.canceled_reads += count
+}
+
+// Takes a task out of any line that it has nothing to run from. Its marks stay, and so any debt.
+fn Scheduler.leave_lines_if_quiet(edit self, index: Size) {
+  for line in Class.all {
+    edit rota = @rotas[Int(line)]
+    if rota.has(index) and not @tasks[index].can_run_from(line) { rota.leave(index) }
+  }
+
+  // An open turn sees to this when it ends.
+  if @turn is none and @rotas[ordinary].is_empty() { @lead = 0 }
+}
+
 fn Scheduler.complete_batch(
   edit self,
   id: BatchId,
@@ -703,19 +780,25 @@ inline fn Scheduler.enqueue(edit self, id: BatchId) {
   claim @stock.batches.are_merged_from(old @stock.batches)
   claim @order.has_locks() == (old @order).has_locks()
 
-  // A task that had nothing queued joins its class's line at its mark, unless it's having its turn.
+  // A task that had nothing queued joins its class's line at its mark, unless it's having its turn,
+  // or a cancel has just emptied its queue and it still has its place.
   claim old @stock.batches.all.get(id)?.task is some(index)
     and old @tasks.get(index) is some(task)
-    and if task.queue.is_empty() and @turn?.task != index {
-      @has_joined(old self, index, Int(task.class))
-    } else {
-      identical(@rotas[Int(task.class)], (old @rotas)[Int(task.class)])
-    }
+    and if task.queue.is_empty()
+        and @turn?.task != index
+        and not (old @rotas)[Int(task.class)].has(index) {
+          @has_joined(old self, index, Int(task.class))
+        } else {
+          identical(@rotas[Int(task.class)], (old @rotas)[Int(task.class)])
+        }
 
   index = Int(@stock.batches.all[id].task)
   edit task = @tasks[index]
   own = Int(task.class)
-  if task.queue.is_empty() and @turn?.task != index { @rotas[own].join(index, task.marks[own]) }
+  if task.queue.is_empty() and @turn?.task != index and not @rotas[own].has(index) {
+    @rotas[own].join(index, task.marks[own])
+  }
+
   task.queue.add(id, edit @stock, (lower, upper, edit batches) => {
     @way.remove(lower, batches)
     @way.remove(upper, batches)

@@ -1,6 +1,6 @@
 // Marks the batches that are in the way: those that another task's request has to follow, directly
-// or through other held requests. A batch stays in the way until it completes, since nothing that
-// follows it can complete first. So each is marked once, when a request is submitted.
+// or through other held requests. A batch stays in the way until it's finished, even if the read
+// that followed it is canceled. So each is marked once, when a request is submitted.
 //
 // A second mark is for those in an urgent task's way. It's made in just the same way, but starts
 // only from urgent tasks' requests. A task can't change class while its request is held.
@@ -53,7 +53,7 @@ pub inline fn Way.remove(edit self, id: BatchId, batches: Batches) {
   for edit marker in @markers { marker.remove(id, batches.all[id]) }
 }
 
-// Call this before a batch that has completed is forgotten.
+// Call this before a batch that has completed or been canceled is forgotten.
 pub inline fn Way.release(edit self, id: BatchId, batches: Batches) {
   if not @has_index() { return }
   for edit marker in @markers { marker.release(id, batches) }

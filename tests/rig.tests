@@ -38,6 +38,8 @@ pub fn Rig.write_spots(edit self, task: TaskId, zone: Int, count: Int, sectors: 
   for n in 0..count { @write(task, spot(zone, n), sectors) }
 }
 
+pub fn Rig.cancel(edit self, task: TaskId) -> List<Request> { @scheduler.cancel_reads(@now, task) }
+
 pub fn Rig.dispatch(edit self) -> Decision { @scheduler.dispatch(@now) }
 
 pub fn Rig.start(edit self) -> Command {

@@ -156,3 +156,34 @@ test "a read that the disk was waiting for still merges, and still keeps to the 
   other.read(reader, 80, 17)
   expect other.run().sector == 80 and other.results(reader).totals.turns == turns + 1
 }
+
+test "the read that the disk waited for can be canceled until it starts, and the wait goes on" {
+  has_started = each(false, true)
+  var rig = Rig.new()
+  reader = rig.train_reader()
+  until = rig.now + 8ms
+  expect rig.dispatch() == :wait(until)
+  rig.now += 2ms
+  rig.read(reader, 80)
+  if has_started {
+    command = rig.start()
+    expect rig.cancel(reader).is_empty() and rig.finish(command).size == 1
+  } else {
+    expect rig.cancel(reader).map(request => request.sector) == [80]
+    expect rig.dispatch() == :wait(until)
+    rig.now = until
+    expect rig.run().sector == far
+  }
+}
+
+test "another task's cancel leaves alone the read that the disk waited for" {
+  var rig = Rig.new()
+  reader = rig.train_reader()
+  other = rig.add_task()
+  rig.read(other, 2 * far)
+  expect rig.dispatch() is :wait(_)
+  rig.read(reader, 80)
+  running = if each(false, true) { rig.start() } else { none }
+  expect rig.cancel(other).map(request => request.sector) == [2 * far]
+  expect rig.finish(running else rig.start()).map(done => done.request.sector) == [80]
+}
