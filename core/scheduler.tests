@@ -11,9 +11,14 @@ import ../tests/traffic { Event, Scale, Trace, random_trace }
 pub fn uses_locks(scheduler: Scheduler) -> Bool { is_locking(scheduler.order) }
 pub fn uses_index(scheduler: Scheduler) -> Bool { scheduler.way.has_index() }
 
+// The tags of the requests that were in each kind of way at some cancel, and so stay there.
+type Staying = [Set<Int>; 2]
+
+const none_staying: Staying = [Set(), Set()]
+
 // Checks that each of these requests is in exactly one place, and that there are no others. The
 // places are a queue, a line, the locks, the awaited slot and the disk.
-fn Scheduler.check(self, unfinished: [Request]) {
+fn Scheduler.check(self, unfinished: [Request], staying: Staying = none_staying) {
   batches = @stock.batches
   var placed = checked_waiters(@order, batches), due = [List<Size>(), List<Size>()]
   expect placed.all(id => batches.all[id].is_held)
@@ -54,16 +59,24 @@ fn Scheduler.check(self, unfinished: [Request]) {
   }
 
   expect found.sorted_by(request => request.tag) == unfinished
-  @check_marks(placed, unfinished)
+  @check_marks(placed, @tags_in_way(unfinished, staying))
+}
+
+fn Scheduler.tags_in_way(self, unfinished: [Request], staying: Staying) -> [Set<Int>; 2] {
+  batches = @stock.batches
+  held =
+    checked_batches(batches).filter(id => batches.all[id].is_held).flat_map(id => @requests_of(id))
+  urgent_tasks =
+    held.map(request => request.task).filter(task => @tasks[task.index].class is :urgent)
+  [
+    in_the_way(unfinished, held).union(staying[0]),
+    in_urgent_way(unfinished, held, urgent_tasks).union(staying[1]),
+  ]
 }
 
 // A batch is marked just if one of its requests is in the way.
-fn Scheduler.check_marks(self, ids: [BatchId], unfinished: [Request]) {
+fn Scheduler.check_marks(self, ids: [BatchId], tags: [Set<Int>; 2]) {
   batches = @stock.batches
-  held = ids.filter(id => batches.all[id].is_held).flat_map(id => @requests_of(id))
-  urgent_tasks =
-    held.map(request => request.task).filter(task => @tasks[task.index].class is :urgent)
-  tags = [in_the_way(unfinished, held), in_urgent_way(unfinished, held, urgent_tasks)]
   for id in ids {
     requests = @requests_of(id)
     for whose in Whose.all {
@@ -101,6 +114,10 @@ fn Scheduler.repeat(edit self, event: Event, edit unfinished: List<Request>) {
       @submit(event.now, request)
       unfinished.push(request)
     }
+    :canceled(task, reads) => {
+      expect @cancel_reads(event.now, task) == reads
+      unfinished.retain(request => not reads.has(request))
+    }
     :decided(decision) => expect @dispatch(event.now) == decision
     :completed(command, completions) => {
       expect @running_requests() == completions.map(done => done.request)
@@ -114,7 +131,7 @@ fn Scheduler.repeat(edit self, event: Event, edit unfinished: List<Request>) {
 // how often the grid came back from the locks with requests unfinished.
 fn repeat_with_changes(trace: Trace, seed: Int) -> ignorable Int {
   var scheduler = Scheduler.new(trace.drive, trace.settings), rng = random.new(seed)
-  var unfinished = List<Request>(), returns = 0
+  var unfinished = List<Request>(), staying = none_staying, returns = 0
   (to_locks, to_grid) = ([0.0, 0.02, 0.3][rng.below(3)], [0.02, 0.3][rng.below(2)])
   (to_index, from_index) = ([0.0, 0.02, 0.3][rng.below(3)], [0.0, 0.02, 0.3][rng.below(3)])
   for event in trace.events {
@@ -126,8 +143,9 @@ fn repeat_with_changes(trace: Trace, seed: Int) -> ignorable Int {
     if rng.chance(to_locks) { use_up_steps(edit scheduler.order) }
     if rng.chance(to_grid) { outlast_locks(edit scheduler.order) }
     had_locks = uses_locks(scheduler)
+    if event.action is :canceled(_, _) { staying = scheduler.tags_in_way(unfinished, staying) }
     scheduler.repeat(event, edit unfinished)
-    scheduler.check(unfinished)
+    scheduler.check(unfinished, staying)
     returns += Int(had_locks and not uses_locks(scheduler) and not unfinished.is_empty())
   }
 
@@ -149,6 +167,12 @@ test "that holds with urgent tasks too, and just what's in their way is marked s
   set_time_limit(120s)
   scale = [Scale { length: 80ms }, Scale { unit: 700, depth: 5, length: 20ms }][Int(seed % 2)]
   repeat_with_changes(random_trace(seed, scale.with_classes()), seed)
+}
+
+test "that holds as tasks cancel, and what was in the way stays marked" (seed: u32) {
+  set_time_limit(120s)
+  scale = [Scale { length: 60ms }, Scale { unit: 700, depth: 5, length: 20ms }][Int(seed % 2)]
+  repeat_with_changes(random_trace(seed, scale.with_cancels(seed)), seed)
 }
 
 test "the random traffic does come back from the locks to the grid" {

@@ -18,6 +18,7 @@ type Watcher {
   positions: Map<TaskId, Int> = Map(),
   head: Int = 0,
   unfinished: List<Request> = [],
+  stay_in_urgent_way: Set<Int> = Set(),  // The tags of those that were in it at some cancel.
 }
 
 // Returns the bill for any turn that this event ended.
@@ -26,6 +27,10 @@ fn Watcher.see(edit self, event: Event) -> Bill? {
   match event.action {
     :added(task, class) | :set_class(task, class) => @classes[task] = class
     :submitted(request) => @unfinished.push(request)
+    :canceled(_, reads) => {
+      @stay_in_urgent_way = @tags_in_urgent_way()
+      @unfinished.retain(each => not reads.has(each))
+    }
     :decided(:run(command)) => @start(command, event.now)
     :completed(_, done) => @unfinished.retain(each => not done.any(one => one.request == each))
     else => {}
@@ -77,13 +82,17 @@ fn Watcher.is_busy(self, task: TaskId) -> Bool {
   }
 }
 
+fn Watcher.tags_in_urgent_way(self) -> Set<Int> {
+  urgent = @classes.keys().filter(task => @classes.get(task) == :urgent)
+  in_urgent_way(@unfinished, @unfinished, urgent).union(@stay_in_urgent_way)
+}
+
 // Returns the busy tasks of this class. The urgent line also has any task with a request that's in
 // an urgent task's way, and isn't held.
 fn Watcher.busy_in(self, line: Class) -> Set<TaskId> {
   var busy = Set.of(@classes.keys().filter(task => @classes.get(task) == line and @is_busy(task)))
   if line is :ordinary { return busy }
-  urgent = @classes.keys().filter(task => @classes.get(task) == :urgent)
-  tags = in_urgent_way(@unfinished, @unfinished, urgent)
+  tags = @tags_in_urgent_way()
   for at, request in @unfinished {
     if tags.has(request.tag) and not @unfinished[..at].any(earlier => clash(earlier, request)) {
       busy.add(request.task)
@@ -185,6 +194,14 @@ fn check_ratio(trace: Trace) {
 
     excesses = Map.of(watcher.busy_in(:ordinary).keys(), task => (task, excesses.get(task) else 0))
   }
+}
+
+test "canceling gets a task no cheaper turn, and no more than its share" (seed: u32) {
+  set_time_limit(120s)
+  trace = random_trace(seed, Scale { length: 150ms }.with_cancels(seed))
+  check_charges(trace)
+  check_ratio(trace)
+  for line in Class.all { check_leads(trace, line) }
 }
 
 // Each new task could otherwise take its two budgets, and so keep an old one waiting for ever.

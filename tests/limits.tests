@@ -74,6 +74,15 @@ fn Driver.set_class(edit self) {
   }
 }
 
+fn Driver.cancel(edit self) {
+  (task, started) = (pick(@tasks, edit @rng), @scheduler.running_requests())
+  reads = @unfinished.filter(
+    each => each.task == task and each.operation is :read and not started.has(each)
+  )
+  expect @scheduler.cancel_reads(@now, task).sorted_by(request => request.tag) == reads
+  @unfinished.retain(request => not reads.has(request))
+}
+
 fn Driver.dispatch(edit self) {
   match @scheduler.dispatch(@now) {
     :run(command) => @running = command
@@ -105,10 +114,16 @@ test "that holds as tasks change class too" (seed: u32) {
   drive_at_limits(seed, has_classes: true)
 }
 
-fn drive_at_limits(seed: Int, has_classes: Bool) {
+test "and a cancel returns just its task's reads that haven't started" (seed: u32) {
+  set_time_limit(120s)
+  drive_at_limits(seed, has_classes: true, has_cancels: true)
+}
+
+fn drive_at_limits(seed: Int, has_classes: Bool, has_cancels: Bool = false) {
   var driver = Driver.new(seed, has_classes)
   for step in 0..400 {
     if has_classes and (step < 5 or driver.rng.chance(0.1)) { driver.set_class() }
+    if has_cancels and driver.rng.chance(0.05) { driver.cancel() }
     match driver.rng.below(4) {
       0 => if driver.unfinished.size < driver.depth { driver.submit(step) }
       1 => driver.dispatch()

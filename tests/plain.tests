@@ -50,6 +50,8 @@ type Plain {
   tasks: Map<TaskId, Task> = Map(),
   unfinished: List<Request> = [],
   held: List<Request> = [],
+  stay_in_way: Set<Int> = Set(),  // The tags of those that were in the way at some cancel.
+  stay_in_urgent_way: Set<Int> = Set(),
   ordinary: Line = Line {},
   urgent: Line = Line {},
   lead: Int = 0,
@@ -116,6 +118,29 @@ fn Plain.submit(edit self, now: Duration, request: Request) {
 
   for batch in pressing.sorted_by(each => each.arrival) { @urgent.join(batch.requests[0].task) }
 }
+
+// Returns the reads in the order that they were submitted.
+fn Plain.cancel_reads(edit self, task: TaskId) -> List<Request> {
+  started = if @is_running { @last_batch().requests } else { [] }
+  reads = @unfinished.filter(
+    each => each.task == task and each.operation is :read and not started.has(each)
+  )
+  if reads.is_empty() { return [] }
+
+  unfinished = Set.of(@unfinished.map(request => request.tag))
+  @stay_in_way = @tags_in_way().intersection(unfinished)
+  @stay_in_urgent_way = @tags_in_urgent_way().intersection(unfinished)
+  @unfinished.retain(request => not reads.has(request))
+  @held.retain(request => not reads.has(request))
+  @task(task).batches.retain(batch => batch.requests[0].operation is :write)
+  @task(task).last_read_finished = none
+  @free_held_requests()
+  if @turn?.task != task { @line_up(task) }
+  if @turn is none and @ordinary.tasks.is_empty() { @lead = 0 }
+  reads
+}
+
+fn Plain.last_batch(self) -> Batch { @turn?.batches.last() else panic("a turn has a command") }
 
 fn Plain.free_held_requests(edit self) {
   for request in copy @held {
@@ -197,15 +222,21 @@ pub fn in_urgent_way(unfinished: [Request], held: [Request], urgent: [TaskId]) -
   tags
 }
 
+fn Plain.tags_in_way(self) -> Set<Int> { in_the_way(@unfinished, @held).union(@stay_in_way) }
+
+fn Plain.tags_in_urgent_way(self) -> Set<Int> {
+  urgent = @tasks.keys().filter(id => @task(id).class is :urgent)
+  if urgent.is_empty() { return @stay_in_urgent_way }
+  in_urgent_way(@unfinished, @held, urgent).union(@stay_in_urgent_way)
+}
+
 fn Plain.find_hurried(self, task: TaskId) -> Size? {
   if @task(task).class is :urgent and @find_in_urgent_way(task) is some(at) { return at }
-  @find_oldest_of(task, in_the_way(@unfinished, @held))
+  @find_oldest_of(task, @tags_in_way())
 }
 
 fn Plain.find_in_urgent_way(self, task: TaskId) -> Size? {
-  urgent = @tasks.keys().filter(id => @task(id).class is :urgent)
-  if urgent.is_empty() { return none }
-  @find_oldest_of(task, in_urgent_way(@unfinished, @held, urgent))
+  @find_oldest_of(task, @tags_in_urgent_way())
 }
 
 fn Plain.can_borrow(self, task: TaskId) -> Bool {
@@ -322,13 +353,16 @@ fn Plain.end_turn(edit self, now: Duration) {
   @line(turn.line).marks.get_or_insert(turn.task, 0) += charge
   if @is_borrowed(turn) { @task(turn.task).borrowed.push(charge) }
 
-  class = @task(turn.task).class
-  is_busy = not @task(turn.task).batches.is_empty()
-  @line(class).set_presence(turn.task, is_busy)
-  if class is :ordinary { @urgent.set_presence(turn.task, @can_borrow(turn.task)) }
-
+  @line_up(turn.task)
   @lead = if turn.line is :urgent { @lead + charge } else { @lead - charge * @settings.ratio }
   if @lead < 0 or @ordinary.tasks.is_empty() { @lead = 0 }
+}
+
+fn Plain.line_up(edit self, task: TaskId) {
+  class = @task(task).class
+  is_busy = not @task(task).batches.is_empty()
+  @line(class).set_presence(task, is_busy)
+  if class is :ordinary { @urgent.set_presence(task, @can_borrow(task)) }
 }
 
 fn Plain.complete(edit self, now: Duration) -> List<Request> {
@@ -362,6 +396,21 @@ test "it agrees when some tasks are urgent" (seed: u32) {
   compare(random_trace(seed, with_debts.with_classes()))
 }
 
+test "it agrees when tasks cancel their reads" (seed: u32) {
+  set_time_limit(120s)
+  compare(random_trace(seed, Scale { length: 150ms }.with_cancels(seed)))
+  compare(random_trace(seed, Scale { ..with_debts, bursts: 10 }.with_cancels(seed)))
+}
+
+test "the random traffic does cancel reads" {
+  canceled = List.filled_by(20, seed => {
+    results = random_trace(seed, Scale {}.with_cancels(seed)).results
+    results.values().sum(each => each.totals.canceled_reads)
+  })
+
+  expect canceled.sum() >= 500 and canceled.count(reads => reads > 0) >= 15
+}
+
 test "the random traffic does borrow turns" {
   borrowed = List.filled_by(20, seed => {
     results = random_trace(seed, Scale {}.with_classes()).results
@@ -379,6 +428,7 @@ fn compare(trace: Trace) {
       :set_class(task, class) => plain.set_class(event.now, task, class)
       :removed(task, _) => if plain.turn?.task == task { plain.end_turn(event.now) }
       :submitted(request) => plain.submit(event.now, request)
+      :canceled(task, reads) => expect reads.sorted_by(each => each.tag) == plain.cancel_reads(task)
       :decided(decision) => expect decision == plain.dispatch(event.now)
       :completed(_, done) => expect done.map(each => each.request) == plain.complete(event.now)
     }

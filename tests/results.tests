@@ -59,6 +59,7 @@ test "a task isn't blamed for a seek that another task caused or saved it" {
 data Usage {
   class: Class,
   delays: List<Int> = [],
+  canceled_reads: Int = 0,
   commands: Int = 0,
   sectors: Int = 0,
   running: Duration = 0s,
@@ -104,6 +105,7 @@ fn Meter.see(edit self, event: Event) {
       usage.sectors += command.sectors
       usage.running += running
     }
+    :canceled(task, reads) => @of(task).canceled_reads += reads.size
     :submitted(_) | :decided(:busy) => {}
   }
 }
@@ -122,6 +124,10 @@ test "a task keeps its results as it changes class" (seed: u32) {
   check_results(random_trace(seed, Scale {}.with_classes()))
 }
 
+test "canceled reads are counted, and add nothing to the rest" (seed: u32) {
+  check_results(random_trace(seed, Scale {}.with_cancels(seed)))
+}
+
 fn check_results(trace: Trace) {
   var meter = Meter {}
   for event in trace.events { meter.see(event) }
@@ -131,7 +137,7 @@ fn check_results(trace: Trace) {
   micros = meter.usage.values().sum(usage => usage.micros())
   for task, results in trace.results {
     (usage, totals) = (meter.of(task), results.totals)
-    expect results.class == usage.class
+    expect results.class == usage.class and totals.canceled_reads == usage.canceled_reads
     expect totals.requests == usage.delays.size and totals.commands == usage.commands
     expect totals.sectors == usage.sectors and totals.disk_time.micros() == usage.micros()
     expect totals.waits == usage.waits.size and totals.time_waited == usage.waited()

@@ -25,6 +25,10 @@ fn check_completions(trace: Trace) {
 
         expect sector == command.sector + command.sectors
       }
+      :canceled(task, reads) => for request in reads {
+        expect request.task == task and request.operation is :read
+        expect unfinished.swap_remove(request.tag)?.0 == request
+      }
       :decided(:idle) => expect unfinished.is_empty()
       else => {}
     }
@@ -128,6 +132,16 @@ fn is_last_to_run(events: [traffic.Event], task: TaskId) -> Bool {
 test "all of those hold whatever the tasks' classes" (seed: u32) {
   set_time_limit(120s)
   trace = random_trace(seed, Scale {}.with_classes())
+  check_completions(trace)
+  check_order(trace)
+  check_waits(trace)
+  check_budgets(trace)
+}
+
+// A canceled read that still ran would complete, or come back twice, and either is noticed.
+test "they hold as tasks cancel, and each request comes back just once" (seed: u32) {
+  set_time_limit(120s)
+  trace = random_trace(seed, Scale {}.with_cancels(seed))
   check_completions(trace)
   check_order(trace)
   check_waits(trace)

@@ -11,6 +11,7 @@ pub type Action =
   | set_class(TaskId, Class)  // Sometimes it's the class that the task has.
   | removed(TaskId, Totals)
   | submitted(Request)  // Each has a higher tag than the one before.
+  | canceled(TaskId, List<Request>)
   | decided(Decision)
   | completed(Command, List<Completion>)
 
@@ -42,6 +43,7 @@ pub data Scale {
   depth: Int = 1,
   max_budget: Int = 80,  // In units. A request has up to 8.
   urgency: F64 = 0.0,    // The chance that a task is urgent.
+  cancels: F64 = 0.0,    // The chance that some task cancels its reads in a given millisecond.
   min_tasks: Int = 1,
   bursts: Int = 1,
   length: Duration = 300ms,  // How long each burst lasts.
@@ -53,6 +55,12 @@ pub const with_debts = Scale { max_budget: 5, bursts: 20, length: 5ms }
 // Some of the tasks are urgent, and they change class now and then. There are more of them, and
 // some follow the others about, or few turns would be borrowed.
 pub fn Scale.with_classes(self) -> Scale { Scale { ..self, urgency: 0.4, min_tasks: 3 } }
+
+// Tasks cancel their reads, either seldom or often, and most of the time some are urgent.
+pub fn Scale.with_cancels(self, seed: Int) -> Scale {
+  scale = if seed % 3 == 0 { self } else { @with_classes() }
+  Scale { ..scale, cancels: if seed % 5 < 2 { 0.1 } else { 0.5 } }
+}
 
 type Run {
   rng: Rng,
@@ -132,6 +140,7 @@ fn Run.submit_some(edit self) {
     }
   }
 
+  @maybe_cancel()
   at = @rng.below(@clients.size)
   if @clients[at].unfinished == 0 and @rng.chance(0.03) {
     task = @clients.remove(at).task
@@ -143,6 +152,16 @@ fn Run.submit_some(edit self) {
     @scheduler.set_class(@now, task, class)
     @record(:set_class(task, class))
   }
+
+  @maybe_cancel()
+}
+
+fn Run.maybe_cancel(edit self) {
+  if @scale.cancels == 0.0 or not @rng.chance(@scale.cancels / 2.0) { return }
+  at = @rng.below(@clients.size)
+  reads = @scheduler.cancel_reads(@now, @clients[at].task)
+  @clients[at].unfinished -= reads.size
+  @record(:canceled(@clients[at].task, reads))
 }
 
 fn Run.submit(edit self, at: Int) {
