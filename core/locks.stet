@@ -9,16 +9,14 @@ import ./batch { BatchId }
 import ./forest { Forest, Item, Tree }
 import ./request { Access, Operation, Sector }
 
-// A canceled read's places are left in their lines, since finding them would take too long. Its id
-// may be reused by then, so they're known to be stale by their generation.
-type Waiter { id: BatchId, generation: u32 }
+// A request stands in line under its id's ticket. A canceled read's places are left where they are,
+// since finding them would take too long. So its ticket is void, and its id gets a new one.
+type TicketId = u32
 
-// What's known of the latest request to have an id.
-type Applicant {
-  operation: Operation = :read,
-  missing: u32 = 0,     // How many lines it's still in.
-  generation: u32 = 0,  // How many held reads with this id have been canceled.
-}
+// `missing` is how many lines it still has to get through.
+type Ticket { id: BatchId, missing: u32 = 0 }
+
+type Waiter { ticket: TicketId, operation: Operation }
 
 // A piece's key in the tree is its first sector. It's removed as soon as nobody holds it.
 type Piece { end: Sector, held_for: Operation, holders: u32, line: Deque<Waiter> }
@@ -28,15 +26,16 @@ pub type Locks {
   tree: Tree,
   pieces: List<Piece> = [],
   vacant_pieces: List<Item> = [],
-  applicants: List<Applicant> = [],
+  tickets: List<Ticket> = [],
+  ticket_of: List<TicketId> = [],  // For each id.
 }
 
 pub fn Locks.new() -> Locks { Locks { forest: Forest.new(), tree: Tree.new() } }
 
 // Returns true if the request may run now. Otherwise a later `release` will report it.
 pub simd fn Locks.acquire(edit self, id: BatchId, access: Access) -> Bool {
-  if id >= @applicants.size { @applicants.grow_to(Int(id) + 1, Applicant {}) }
-  waiter = Waiter { id, generation: @applicants[id].generation }
+  while id >= @ticket_of.size { @ticket_of.push(@new_ticket(u32(@ticket_of.size))) }
+  ticket = @ticket_of[id]
   var at = access.start, cursor = @forest.seek(@tree, at), missing = u32(0)
   if @forest.before(cursor) is some(below) and @pieces[below.item].end > at {
     @split(below.item, at)
@@ -47,7 +46,7 @@ pub simd fn Locks.acquire(edit self, id: BatchId, access: Access) -> Bool {
     next = @forest.after(cursor)
     if next is some(entry) and entry.key == at {
       if @pieces[entry.item].end > access.end { @split(entry.item, access.end) }
-      if not @pieces[entry.item].join(waiter, access.operation) { missing += 1 }
+      if not @pieces[entry.item].join(ticket, access.operation) { missing += 1 }
       at = @pieces[entry.item].end
       if at == access.end { break }
       cursor = @forest.step(cursor)
@@ -60,19 +59,14 @@ pub simd fn Locks.acquire(edit self, id: BatchId, access: Access) -> Bool {
     }
   }
 
-  @applicants[id] = Applicant {
-    operation: access.operation,
-    missing,
-    generation: waiter.generation,
-  }
-
+  @tickets[ticket].missing = missing
   missing == 0
 }
 
 // Gives up a finished batch's locks, and adds each request that may now run to `freed`. The batch
 // may have been merged from several that took their locks separately.
 pub simd fn Locks.release(edit self, access: Access, edit freed: List<BatchId>) {
-  @give_up(access, edit freed, _ => true)
+  @give_up(access, edit freed, (_, _) => true)
 }
 
 // Gives up a held read's locks and its places in line, and adds each request that may now run to
@@ -86,11 +80,14 @@ pub inline fn Locks.withdraw(
 ) {
   require access.operation is :read
 
-  @applicants[id].generation += 1
+  @tickets[@ticket_of[id]].missing = 0
+  @ticket_of[id] = @new_ticket(id)
 
   // If reads share a piece, its line starts with a write, and they're those that came before that.
-  @give_up(access, edit freed, piece => {
-    piece.held_for is :read and (piece.line.first().map(write => is_later(write.id)) else true)
+  @give_up(access, edit freed, (piece, tickets) => {
+    if piece.held_for is :write { return false }
+    write = piece.line.first() else return true
+    is_later(tickets[write.ticket].id)
   })
 }
 
@@ -99,16 +96,22 @@ inline fn Locks.give_up(
   edit self,
   access: Access,
   edit freed: List<BatchId>,
-  holds: fn(Piece) -> Bool,
+  holds: fn(Piece, [Ticket]) -> Bool,
 ) {
   var cursor = @forest.seek(@tree, access.start)
   loop {
     item = @forest.after(cursor)?.item else panic("a request's pieces stay until it's released")
     edit piece = @pieces[item]
-    if holds(piece) { piece.holders -= 1 }
-    while piece.admit_next(@applicants) is some(admitted) {
-      @applicants[admitted].missing -= 1
-      if @applicants[admitted].missing == 0 { freed.push(admitted) }
+    if holds(piece, @tickets) { piece.holders -= 1 }
+    while piece.admit_next() is some(admitted) {
+      edit ticket = @tickets[admitted]
+      if ticket.is_void() {
+        piece.holders -= 1
+        continue
+      }
+
+      ticket.missing -= 1
+      if ticket.missing == 0 { freed.push(ticket.id) }
     }
 
     if piece.holders == 0 { @vacant_pieces.push(@forest.remove(edit @tree, cursor)) }
@@ -119,11 +122,26 @@ inline fn Locks.give_up(
 
 // Cuts a piece in two at a sector. Everyone in its line is now in both.
 fn Locks.split(edit self, item: Item, sector: Sector) {
-  @pieces[item].line.retain(waiter => not waiter.is_stale(@applicants))
-  upper = copy @pieces[item]
-  @pieces[item].end = sector
-  for waiter in upper.line { @applicants[waiter.id].missing += 1 }
+  edit lower = @pieces[item]
+
+  // A copy of the line would take as much room as it did at its longest, void tickets and all.
+  var line = Deque<Waiter>()
+  for waiter in lower.line {
+    edit ticket = @tickets[waiter.ticket]
+    if ticket.is_void() { continue }
+    ticket.missing += 1
+    line.push_back(waiter)
+  }
+
+  lower.line = line
+  upper = copy lower
+  lower.end = sector
   @insert(sector, upper)
+}
+
+fn Locks.new_ticket(edit self, id: BatchId) -> TicketId {
+  @tickets.push(Ticket { id })
+  u32.of(@tickets.size - 1) else panic("there are fewer than 2^32 tickets")
 }
 
 simd fn Locks.insert(edit self, start: Sector, take piece: Piece) {
@@ -138,32 +156,29 @@ simd fn Locks.insert(edit self, start: Sector, take piece: Piece) {
   @forest.insert(edit @tree, @forest.seek(@tree, start), start, item)
 }
 
-fn Waiter.is_stale(self, applicants: [Applicant]) -> Bool {
-  @generation != applicants[@id].generation
-}
+// Only ask this of a ticket that's in a line.
+fn Ticket.is_void(self) -> Bool { @missing == 0 }
 
 fn Piece.has_room_for(self, operation: Operation) -> Bool {
   @holders == 0 or (@held_for is :read and operation is :read)
 }
 
 // Returns true if the request now holds the piece, and false if it's in line.
-fn Piece.join(edit self, waiter: Waiter, operation: Operation) -> Bool {
+fn Piece.join(edit self, ticket: TicketId, operation: Operation) -> Bool {
   if @line.is_empty() and @has_room_for(operation) {
     @holders += 1
     return true
   }
 
-  @line.push_back(waiter)
+  @line.push_back(Waiter { ticket, operation })
   false
 }
 
-fn Piece.admit_next(edit self, applicants: [Applicant]) -> BatchId? {
-  while (try @line.first()).is_stale(applicants) { @line.pop_front() }
-  waiter = copy @line[0]
-  operation = applicants[waiter.id].operation
-  if not @has_room_for(operation) { return none }
+fn Piece.admit_next(edit self) -> TicketId? {
+  waiter = copy try @line.first()
+  if not @has_room_for(waiter.operation) { return none }
   @line.pop_front()
-  @held_for = operation
+  @held_for = waiter.operation
   @holders += 1
-  waiter.id
+  waiter.ticket
 }

@@ -13,13 +13,13 @@ pub fn checked_lock_waiters(locks: Locks, batches: Batches) -> List<BatchId> {
 
     covering =
       batches.all.filter(each => each.count > 0 and each.start < end and entry.key < each.end)
-    line = piece.line.filter(waiter => not waiter.is_stale(locks.applicants))
+    line = piece.line.filter(waiter => not locks.tickets[waiter.ticket].is_void())
     holding = covering.size - line.size
     expect holding > 0 and piece.holders == holding
-    for waiter in line { lines.increment(waiter.id) }
+    for waiter in line { lines.increment(locks.tickets[waiter.ticket].id) }
   }
 
-  expect lines.all((id, count) => locks.applicants[id].missing == count)
+  expect lines.all((id, count) => locks.tickets[locks.ticket_of[id]].missing == count)
   lines.keys()
 }
 

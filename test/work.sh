@@ -46,3 +46,9 @@ done
 # it's measured from there, and four times as many mustn't double the work.
 set -- $(printf "time(:urgent_overlaps, %s, 16384)\n" 4096 16384 | costs bench/loads.stet)
 check "the load urgent_overlaps" "$1" "$3" 2
+
+# The same again for loads whose reads are canceled.
+for load in read_ahead over_writes one_line one_block void_line; do
+  set -- $(printf "time(:$load, %s, 16384)\n" 64 16384 | costs bench/cancels.stet)
+  check "the load $load" "$1" "$3" 4
+done
