@@ -15,7 +15,8 @@ const is_enough = List.filled_by(256, bits => u8(bits).count_ones() >= sequentia
 pub type History {
   read_end: Sector? = none,
   pub readonly unfinished: Int = 0,
-  paused_at: Time? = none,  // This is set while the task has all that it asked to read.
+  // This is set while the task has all that it asked to read.
+  pub readonly paused_at: Time? = none,
   pauses: [Pause; remembered] = [0s; remembered],  // Each takes the place of the oldest.
   pause_count: u64 = 0,
   lost_micros: Int = 0,  // What waiting at those pauses would have cost, less what it would save.

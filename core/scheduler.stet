@@ -348,21 +348,57 @@ pub inline fn Scheduler.submit(edit self, now: Duration, request: Request) fails
 // then finished, and never reach the disk. This may free writes, so call `dispatch` afterward.
 pub fn Scheduler.cancel_reads(edit self, now: Duration, task: TaskId) -> List<Request>
     fails Refusal {
+  claim succeeds == ((old self).has_task(task) and now >= old @now)
+  claim if fails { identical(self, old self) }
+
+  // It returns only the task's own reads that were unfinished, as they were submitted. Those no
+  // longer are, and all other requests still are.
+  claim if succeeds { @has_canceled(old self, task, result) }
+
+  // No write is ever taken away, and nor is another task's request.
+  claim every request: Stored {
+    if request.operation is :write or request.task != task.index {
+      @copies(request) == (old self).copies(request)
+    }
+  }
+
+  // Unless the locks decide, a request is only let go once nothing that's left holds it back. If a
+  // read is awaited, `store_awaited` and `withdraw` claim that between them.
+  claim old @awaited is not none or @order.has_locks() or @keeps_order(old self, task)
+
+  // With nothing to cancel, it only moves the clock.
+  claim if succeeds and result.is_empty() { identical(self, Scheduler { ..old self, now }) }
+
+  // It ends no turn and drops no debt. The lead is only cleared, and only between turns.
+  claim @keeps_accounts(Scheduler { ..old self, lead: @lead })
+  claim @lead == old @lead
+    or (@lead == 0 and @turn is none and @rotas[ordinary].waiting().is_empty())
+
+  // The reads are counted, and change no other total and start no pause.
+  claim if succeeds { @has_counted_canceled(old self, task.index, result.size) }
+
   index = @index_of(task)
   @advance_to(now)
   count = @tasks[index].history.unfinished - @running_reads(task)
-  if count == 0 { return [] }
+  if count == 0 {
+    prove @has_canceled_just(old self, task, [], Gone { requests: [] })
+    return []
+  }
+
   if @awaited is not none { @store_awaited() }
 
   var ids = @held_reads.take_all(index)
   ids.append(@tasks[index].queue.take_reads(count - ids.size, edit @stock))
+  spec before = self
   reads = @withdraw(task, ids)
+  spec after = self
   if reads.size != count {
     panic("a task's unfinished reads are running, held or queued")
   }
 
   @note_canceled(index, count)
   if @turn?.task != index { @leave_lines_if_quiet(index) }
+  proof only_requests_matter(old self, before, after, self, task, reads)
   reads
 }
 
@@ -629,7 +665,7 @@ inline fn can_store_quickly(access: Access, stock: Stock, way: Way) -> Bool {
 
 fn Scheduler.store_awaited(edit self) {
   claim @keeps_accounts(old self) and @keeps_pasts(old self) and identical(@rotas, old @rotas)
-  claim @keeps_classes(old self)
+  claim @keeps_classes(old self) and @keeps_totals(old self)
   claim @awaited is none
     and @keeps_requests(old self)
     and @covers_as(old self)
@@ -657,17 +693,28 @@ fn Scheduler.running_reads(self, task: TaskId) -> Int {
 fn Scheduler.withdraw(edit self, task: TaskId, ids: [BatchId]) -> List<Request> {
   require not @is_idle and @freed.is_empty()
   proved require @awaited is none
+  claim @has_canceled(old self, task, result) and @keeps_accounts(old self)
+  claim @keeps_totals(old self)
+  claim (old @stock.batches).keeps_held(@stock.batches)
+  claim @order.has_locks() or @keeps_order(old self, task)
 
   var reads = List<Request>()
+  spec var gone = List<Stored>()
   for id in ids {
+    invariant @order.has_locks() or @freed.is_empty()
+    invariant @has_lost(old self, gone) and are_reads_of(task, reads, gone)
+    invariant every other: BatchId {
+      content = @stock.batches.content(other)
+      content == (old @stock.batches).content(other)
+        or (content is none and (old self).can_cancel(task, other))
+    }
+
     if @stock.batches.all[id].task != task.index or id == @running?.batch {
       panic("a canceled read is the task's own, and hasn't started")
     }
 
-    reads.append(@stock.batches.map(id, (sector, part) => {
-      Request { task, operation: :read, sector, sectors: part.sectors, tag: part.tag }
-    }))
-
+    reads.append(@stock.batches.map(id, (sector, part) => read_of(task, sector, part)))
+    spec gone = gone + @stock.batches.requests_in(id)
     @way.release(id, @stock.batches)
     @order.withdraw(id, edit @freed, edit @stock.batches)
   }
@@ -675,6 +722,10 @@ fn Scheduler.withdraw(edit self, task: TaskId, ids: [BatchId]) -> List<Request> 
   @order.settle(edit @freed, edit @stock.batches)
   @enqueue_freed()
   reads
+}
+
+fn read_of(task: TaskId, sector: Int, part: Part) -> Request {
+  Request { task, operation: :read, sector, sectors: part.sectors, tag: part.tag }
 }
 
 fn Scheduler.note_canceled(edit self, index: Size, count: Int) {
@@ -688,6 +739,10 @@ fn Scheduler.note_canceled(edit self, index: Size, count: Int) {
 
 // Takes a task out of any line that it has nothing to run from. Its marks stay, and so any debt.
 fn Scheduler.leave_lines_if_quiet(edit self, index: Size) {
+  claim @keeps_currents(old self)
+  claim @lead == old @lead
+    or (@lead == 0 and @turn is none and @rotas[ordinary].waiting().is_empty())
+
   for line in Class.all {
     edit rota = @rotas[Int(line)]
     if rota.has(index) and not @tasks[index].can_run_from(line) { rota.leave(index) }

@@ -339,6 +339,88 @@ spec fn Scheduler.has_returned(
   }
 }
 
+spec fn Scheduler.has_lost(self, before: Scheduler, gone: [Stored]) -> Bool {
+  every request: Stored {
+    @copies(request) == before.copies(request) - gone.count_of(request)
+  }
+}
+
+// Whether these are reads of the task's, and just the stored ones without their times.
+spec fn are_reads_of(task: TaskId, reads: [Request], gone: [Stored]) -> Bool {
+  reads.size == gone.size and every at, request in reads {
+    request.task == task
+      and request.operation is :read
+      and gone[at] == as_stored(request, gone[at].part.submitted)
+  }
+}
+
+// An `any` covers lists of every size only if they're in a type such as this.
+spec data Gone { requests: List<Stored> }
+
+spec fn Scheduler.has_canceled(self, before: Scheduler, task: TaskId, reads: [Request]) -> Bool {
+  any gone: Gone { @has_canceled_just(before, task, reads, gone) }
+}
+
+spec fn Scheduler.has_canceled_just(
+  self,
+  before: Scheduler,
+  task: TaskId,
+  reads: [Request],
+  gone: Gone,
+) -> Bool {
+  are_reads_of(task, reads, gone.requests) and @has_lost(before, gone.requests)
+}
+
+// Steps that keep the same requests can be added on either side of a cancel.
+proof fn only_requests_matter(
+  first: Scheduler,
+  before: Scheduler,
+  after: Scheduler,
+  last: Scheduler,
+  task: TaskId,
+  reads: [Request],
+) {
+  require before.keeps_requests(first) and last.keeps_requests(after)
+  require after.has_canceled(before, task, reads)
+  claim last.has_canceled(first, task, reads)
+}
+
+// Whether the totals are as they were, and no pause has started or ended.
+spec fn Scheduler.keeps_totals(self, before: Scheduler) -> Bool {
+  @has_counted_canceled(before, 0, 0)
+}
+
+spec fn Scheduler.has_counted_canceled(self, before: Scheduler, index: Size, count: Int) -> Bool {
+  @tally == before.tally and @totals == before.totals and every other, task in before.tasks {
+    @tasks.get(other) is some(after)
+      and after.totals.canceled_reads
+        == task.totals.canceled_reads + (if other == index { count } else { 0 })
+      and after.totals == Totals { ..task.totals, canceled_reads: after.totals.canceled_reads }
+      and after.history.paused_at == task.history.paused_at
+  }
+}
+
+// Whether this is a batch of the task's reads that hasn't started.
+spec fn Scheduler.can_cancel(self, task: TaskId, id: BatchId) -> Bool {
+  @stock.batches.content(id) is some(content)
+    and content.ends.task == task.index
+    and content.access.operation is :read
+    and id != @running?.batch
+}
+
+// A held request stays as it was while any batch holds it back, unless the task can cancel either.
+spec fn Scheduler.keeps_order(self, before: Scheduler, task: TaskId) -> Bool {
+  (now, then) = (@stock.batches, before.stock.batches)
+  every id: BatchId, other: BatchId {
+    if then.content(id) is some(Content { access, held_since: some(age), .. })
+        and not before.can_cancel(task, id)
+        and not before.can_cancel(task, other)
+        and then.holds_back(other, access, age) {
+      now.content(id) == then.content(id)
+    }
+  }
+}
+
 spec fn as_stored(request: Request, submitted: Duration) -> Stored {
   Request { task, operation, sector, sectors, tag } = request
   Stored {
