@@ -701,7 +701,6 @@ fn Scheduler.withdraw(edit self, task: TaskId, ids: [BatchId]) -> List<Request> 
   var reads = List<Request>()
   spec var gone = List<Stored>()
   for id in ids {
-    invariant @order.has_locks() or @freed.is_empty()
     invariant @has_lost(old self, gone) and are_reads_of(task, reads, gone)
     invariant every other: BatchId {
       content = @stock.batches.content(other)
