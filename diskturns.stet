@@ -3,7 +3,8 @@
 //
 // It does no input or output, and reads no clock. A driver calls `submit` for each request, and
 // `complete` when the disk finishes a command. After either, it calls `dispatch` and does what that
-// says. Each of those takes `now`, the time since any fixed moment, such as boot.
+// says. Each of those takes `now`, the time since any fixed moment, such as boot. A task that no
+// longer wants its reads can get them back with `cancel_reads`.
 
 pub module
 

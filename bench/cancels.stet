@@ -8,7 +8,7 @@ pub table Load | title: Str {
   read_ahead   | "one cancel of scattered reads"
   over_writes  | "a cancel after each read, over the task's own writes"
   one_line     | "a task for each read, canceled from behind one write"
-  one_block    | "a task for each read or write of one block"
+  one_block    | "a task for each read or write of one block, with the reads canceled"
   void_line    | "reads canceled from behind a write that small ones then cut up"
 }
 
