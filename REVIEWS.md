@@ -34,3 +34,22 @@ These are all as README.md or NOTES.md says, so they aren't counted as bugs.
 - 400 more traces with cancels and debts, compared with the plain version.
 - Nine loads meant to be slow, at 20,000 and ten times that. They included canceling from behind a chain of writes, from under a whole-disk write and ahead of many writes, and a new task for each cancel. None took over half a second.
 - README.md's example runs, and the demo prints the figures that it shows.
+
+## 2027-01-07, of 99c48eb
+Found no new bug. The code hasn't changed, so the one above is still open.
+
+### For the owner to decide
+README.md, NOTES.md or a ticket allows each of these, so they aren't counted as bugs. Settings are the defaults. A command takes its time at 300,000 sectors a second, plus 12 ms unless it starts where the last one ended.
+- **A cancel doesn't help a viewer that skips through footage that's still queued.** A recorder queued 256 MiB in contiguous writes of 512 sectors. An urgent viewer submitted a read of each, canceled, and then read only the last. That took 1.76 s, which is the stall that the ticket set out to remove, against 33 ms if it had never read ahead. Behind 2.5 GiB it took 17.5 s. The ticket says that those writes stay in the way.
+- **One viewer can make another wait for a recorder's whole backlog.** A recorder queued 320 contiguous full writes (2.5 GiB), and B read 8 sectors of the last. C read 8 sectors of every second write, from the start, with two reads unfinished at a time. B waited 23 s, or 15 s with B and C urgent, against 79 ms without C. Ten times the backlog took ten times as long. Hurried requests go from the oldest on, so each of C's later reads gets ahead of B's.
+- **An urgent task's debt can outlast an hour of quiet.** Urgent P read 1 GiB, and an ordinary task then kept the disk busy for an hour. Urgent Q submitted 2,000 scattered small reads, and P's next small read waited 19.7 s. It waited 132 ms if its first read was only a full one.
+- **A task can wait out another's debt.** A read 1 GiB and had a small read queued, beside a task with 2,000 scattered reads. C's write to the sectors of that small read waited 17 s, and one to the next 8 sectors waited 144 ms.
+- **Being urgent can be slower.** Beside a busy ordinary task, a viewer read 8 sectors of a recorder's 1 GiB write. Once that had completed, an urgent viewer waited 2.3 s more, and an ordinary one 79 ms. README.md's limit only warns of large *urgent* requests.
+- **A reader whose reads overlap by a sector is treated as seeking.** That happens when frames don't end on sector boundaries. Beside a busy task, an urgent player read 256 sectors at a time, with pauses of 0.5 ms, and got 50% of the sectors. If each read began in the last sector of the one before, it got 1.5%, was never waited for, and had 755 of its 756 turns charged as wasted.
+- **The quadratic load needs no writes and no deep queue.** One task first queued and drained 10,000 scattered reads. Then it read two 1 GiB files whole, by turns and four deep, with one new small read in the first file for each. Fewer than ten requests were ever unfinished, yet 10,000 rounds took 0.3 s of processor time, 30,000 took 3.4 s and 100,000 took 40 s. The 100,000 took 0.7 s without the earlier burst, and 22 ms with the small reads elsewhere. README.md doesn't say that requests that have long finished still count.
+
+### What else was tried, and found nothing
+- 10,000 random runs of 100,000 steps from an outside caller, with drives, settings and requests of 1 to 2^63 - 1 sectors. They had backward readers, cancels, changes of class, removals, removed tasks' ids, repeated completions and copies of the scheduler. After every step, each task's counts, delays, waits, shares and learned history matched the caller's own books. `running_requests` always covered its command exactly, overlaps kept their order, and all 2 million waits kept rule 3.
+- Five loads of one to four million requests, which included identical reads, a stride chosen to collide in the hash, and backward and interleaved merges with `max_merge` at 2^30. The slowest took 3 µs a request.
+- Ten million cancels, with and without a new task for each, took no more than 13 MB.
+- A program that imports the package passes `stet release`.
