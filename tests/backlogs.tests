@@ -1,6 +1,7 @@
 // A reader that follows a recorder doesn't wait for its backlog, whoever else is following it.
-import diskturns { Command, TaskId }
-import ./rig { Rig, full, spot }
+import diskturns { Class, Command, Settings, TaskId }
+import random { Rng }
+import ./rig { Rig, full, small, spot }
 
 // Runs commands of 12 ms until this task's next one has completed, and returns its delay. `react`
 // is given each command before that one, once it has completed.
@@ -38,10 +39,65 @@ test "an urgent viewer doesn't wait for the backlog that an ordinary reader foll
     var rig = Rig.new()
     (p, q, a) = (rig.add_task(:urgent), rig.add_task(:urgent), rig.add_task())
     rig.write_spots(p, 0, backlog, full)
-    rig.read_spots(a, 0, backlog, 8)
+    rig.read_spots(a, 0, backlog, small)
     rig.watch_live(p, q, spot(11, 0))
     rig.delay_of(q, (edit _, _) => {})
   })
 
   expect delays[0] < 200ms and delays[1] == delays[0]
+}
+
+// A task that keeps a few reads of the recorder's writes unfinished, for as long as the test runs.
+data Follower { task: TaskId, sectors: Int }
+
+fn draw_class(edit rng: Rng) -> Class { Class.all[rng.below(2)] }
+
+fn draw_size(edit rng: Rng) -> Int { [small, full / 3, full - small, full][rng.below(4)] }
+
+// Returns the delay of a read of the recorder's last queued write. All but the length of the
+// backlog is drawn from the seed.
+fn delay_behind(backlog: Int, seed: Int) -> Duration {
+  var rng = random.new(seed), live = 0
+  var rig = Rig.new(Settings { ratio: 1 + rng.below(3), turn_limit: 30ms })
+  (recorder, my_class) = (rig.add_task(draw_class(edit rng)), draw_class(edit rng))
+  mine = rig.add_task(my_class)
+  sizes = List.filled_by(3, _ => draw_size(edit rng))
+  for n in 0..backlog { rig.write(recorder, spot(0, n), sizes[n % 3]) }
+  rig.write(recorder, spot(0, backlog), draw_size(edit rng))
+
+  // An urgent reader doesn't even wait for what an ordinary one asked for first.
+  if my_class is :urgent and rng.chance(0.5) { rig.read_spots(rig.add_task(), 0, backlog, small) }
+
+  followers = List.filled_by(1 + rng.below(3), _ => Follower {
+    task: rig.add_task(draw_class(edit rng)),
+    sectors: draw_size(edit rng),
+  })
+
+  for follower in followers {
+    for _ in 0..1 + rng.below(3) { rig.follow(recorder, follower, edit live) }
+  }
+
+  for _ in 0..rng.below(10) {
+    task = rig.run(12ms).task
+    if followers.first_where(each => each.task == task) is some(follower) {
+      rig.follow(recorder, follower, edit live)
+    }
+  }
+
+  rig.read(mine, spot(0, backlog))
+  rig.delay_of(mine, (edit later, command) => {
+    if followers.first_where(each => each.task == command.task) is some(follower) {
+      later.follow(recorder, follower, edit live)
+    }
+  })
+}
+
+fn Rig.follow(edit self, recorder: TaskId, follower: Follower, edit live: Int) {
+  @watch_live(recorder, follower.task, spot(11, live), follower.sectors)
+  live += 1
+}
+
+test "a wait is the same behind twice the backlog, whoever else follows the recorder" (seed: u32) {
+  set_time_limit(120s)
+  expect delay_behind(600, seed) == delay_behind(300, seed)
 }
