@@ -14,7 +14,7 @@ None.
 8. Once `dispatch` has answered idle, no task is further back than one that has just had a full turn, in either line.
 9. Dispatch takes logarithmic time, however many tasks and requests are waiting. No other call has to, but the only quadratic load is the one that README.md names.
 10. While an ordinary task stays busy, urgent and borrowed turns together are charged at most the ratio times the sum of one budget and the ordinary turns' charges, plus one turn's charge.
-11. My urgent request's wait doesn't grow with the number of ordinary tasks or with their backlogs, except for requests in an urgent task's way. An urgent task still hurries its own requests that are only in ordinary tasks' way, since rule 6 comes first.
+11. My urgent request's wait doesn't grow with the number of ordinary tasks or with their backlogs, except for requests in an urgent task's way. An urgent task still gives some of its turns to its requests that are only in ordinary tasks' way, since rule 6 comes first.
 12. Nobody in the urgent line starves, whether it's an urgent task or a borrower.
 13. A canceled read never reaches the disk, and comes back to me just once.
 14. A cancel never takes away a write, or another task's request.
@@ -27,7 +27,6 @@ None.
 - A task's class can't be set while it has unfinished requests, even to the class that it has. A change drops its debts, but not its place on the disk, so it can't hide a seek.
 - A borrower stands in the urgent line as an urgent task would that had only had its borrowed turns. Borrowers that one request brings into line join it from the one with the oldest request on.
 - A task joins and leaves no line during its own turn. So a borrower keeps its place in the ordinary line if it has anything to run when the borrowed turn ends.
-- In an urgent task's own turn, the requests that hold up an urgent task go before those that only hold up ordinary ones.
 - A wait is also no longer than the drive's seek time, and never outlasts the turn. The disk doesn't wait if the budget has no room for another command like the last, or if the task has a request that's held behind another task's.
 - A pause runs from when all of a task's reads have completed until it submits another read. Writes play no part in a task's history.
 - A request that's in the way, or in an urgent task's way, stays so until it's finished, even if a cancel removes the reason.

@@ -18,6 +18,11 @@ pub type Queue {
   newest: BatchId = no_batch,
   tails: [Tail; 2] = [Tail {}; 2],
   has_passed_oldest: Bool = false,  // Whether the task's latest turn started by doing so.
+
+  // An urgent task's turn serves urgent tasks first, unless the last hurried batch that it ran did
+  // so by passing over the first in anyone's way. That way neither waits for all of the other's.
+  has_passed_hurried: Bool = false,
+  serves: Whose = :anyone,
 }
 
 // The batch that the latest read, or the latest write, went into. No other batch starts between it
@@ -40,7 +45,10 @@ pub fn Queue.is_empty(self) -> Bool { @oldest == no_batch }
 pub fn Queue.is_in_urgent_way(self) -> Bool { not @hurried[Int(Whose.urgent)].is_empty() }
 
 // Lets the next turn start as a new task's would.
-pub fn Queue.forget_turns(edit self) { @has_passed_oldest = false }
+pub fn Queue.forget_turns(edit self) {
+  @has_passed_oldest = false
+  @has_passed_hurried = false
+}
 
 // Takes the batch that starts a turn. Every other turn at least starts with the oldest, so that
 // neither hurrying nor a sweep can leave one behind for ever.
@@ -50,8 +58,10 @@ pub fn Queue.take_first(edit self, class: Class, edit stock: Stock) -> BatchId {
   claim @has_passed_oldest == (result != old @oldest)
   claim not (@has_passed_oldest and old @has_passed_oldest)
 
-  id = if @has_passed_oldest { @oldest } else { @first_hurried(class, stock) else @oldest }
+  @serves = if class is :urgent and not @has_passed_hurried { :urgent } else { :anyone }
+  id = if @has_passed_oldest { @oldest } else { @first_hurried(stock) else @oldest }
   @has_passed_oldest = id != @oldest
+  if class is :urgent { @note_served(id, stock) }
   @remove(id, edit stock)
   id
 }
@@ -70,8 +80,9 @@ pub inline fn Queue.take_next(
     stock.batches.all.get(id) is some(batch) and batch.end - batch.start <= room
   }
 
-  if @first_hurried(class, stock) is some(hurried) {
+  if @first_hurried(stock) is some(hurried) {
     if stock.batches.all[hurried].sectors() > room { return none }
+    if class is :urgent { @note_served(hurried, stock) }
     @remove(hurried, edit stock)
     return hurried
   }
@@ -244,9 +255,18 @@ fn Queue.make_way(edit self, lower: BatchId, upper: BatchId, edit stock: Stock) 
   @remove(upper, edit stock)
 }
 
-// An urgent task serves urgent ones first, or they'd wait for all that ordinary tasks had hurried.
-inline fn Queue.first_hurried(self, class: Class, stock: Stock) -> BatchId? {
-  @first_in_way(if class is :urgent and @is_in_urgent_way() { :urgent } else { :anyone }, stock)
+inline fn Queue.first_hurried(self, stock: Stock) -> BatchId? {
+  @first_in_way(if @is_in_urgent_way() { @serves } else { :anyone }, stock)
+}
+
+// Only running the first in one way passes the next turn to the other. Otherwise turns that start
+// with the oldest, and have room for nothing else, could use up all that one of them gets.
+fn Queue.note_served(edit self, id: BatchId, stock: Stock) {
+  if id == @first_in_way(:anyone, stock) {
+    @has_passed_hurried = false
+  } else if id == @first_in_way(:urgent, stock) {
+    @has_passed_hurried = true
+  }
 }
 
 inline fn Queue.first_in_way(self, whose: Whose, stock: Stock) -> BatchId? {

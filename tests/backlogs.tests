@@ -47,6 +47,18 @@ test "an urgent viewer doesn't wait for the backlog that an ordinary reader foll
   expect delays[0] < 200ms and delays[1] == delays[0]
 }
 
+test "an urgent recorder serves urgent and ordinary readers by turns" {
+  var rig = Rig.new(Settings { budget: 3 * small })
+  (p, q, a) = (rig.add_task(:urgent), rig.add_task(:urgent), rig.add_task())
+  rig.write_spots(p, 0, 20, small)
+  for n in 5..10 { rig.read(a, spot(0, n)) }
+  for n in 10..20 { rig.read(q, spot(0, n)) }
+
+  // Every other turn still starts with the oldest write.
+  sectors = List.filled_by(12, _ => rig.run_up_to(p).last()?.sector else panic("it ran"))
+  expect sectors == [10, 11, 12, 0, 5, 6, 13, 14, 15, 1, 7, 8].map(n => spot(0, n))
+}
+
 // A task that keeps a few reads of the recorder's writes unfinished, for as long as the test runs.
 data Follower { task: TaskId, sectors: Int }
 

@@ -19,6 +19,8 @@ data Task {
   charged: Int = 0,
   borrowed: List<Int> = [],         // What each borrowed turn was charged.
   has_passed_oldest: Bool = false,  // Whether its latest turn started by doing so.
+  owes_turn: Bool = false,          // Whether its next turn doesn't put urgent tasks first.
+  puts_urgent_first: Bool = false,  // Whether its latest one did.
 }
 
 // The tasks that are in it are in the order that they joined. Every task has a mark.
@@ -83,6 +85,7 @@ fn Plain.set_class(edit self, now: Duration, task: TaskId, class: Class) {
 
 fn Plain.start_afresh(edit self, task: TaskId) {
   @task(task).has_passed_oldest = false
+  @task(task).owes_turn = false
   for each in Class.all {
     @line(each).marks[task] = @line(each).current_mark + @settings.budget
   }
@@ -231,7 +234,7 @@ fn Plain.tags_in_urgent_way(self) -> Set<Int> {
 }
 
 fn Plain.find_hurried(self, task: TaskId) -> Size? {
-  if @task(task).class is :urgent and @find_in_urgent_way(task) is some(at) { return at }
+  if @task(task).puts_urgent_first and @find_in_urgent_way(task) is some(at) { return at }
   @find_oldest_of(task, @tags_in_way())
 }
 
@@ -286,6 +289,7 @@ fn Plain.dispatch(edit self, now: Duration) -> Decision {
     return @run(@find_in_urgent_way(task) else panic("it borrowed"))
   }
 
+  @task(task).puts_urgent_first = class is :urgent and not @task(task).owes_turn
   oldest = @task(task).batches.find_min_by(batch => batch.arrival) else panic("it has a batch")
   start = if @task(task).has_passed_oldest { oldest } else { @find_hurried(task) else oldest }
   @task(task).has_passed_oldest = start != oldest
@@ -322,6 +326,8 @@ fn Plain.wait_until(self, turn: Turn, room: Int) -> Duration? {
 
 fn Plain.run(edit self, at: Int) -> Decision {
   var turn = @turn.take() else panic("there's a turn")
+  if at == @find_in_urgent_way(turn.task) { @task(turn.task).owes_turn = true }
+  if at == @find_oldest_of(turn.task, @tags_in_way()) { @task(turn.task).owes_turn = false }
   batch = @task(turn.task).batches.remove(at)
   if @task(turn.task).position is some(position) {
     turn.seeks += Int(not (@follows(position, batch.start()) or @follows(@head, batch.start())))
