@@ -59,6 +59,25 @@ test "an urgent recorder serves urgent and ordinary readers by turns" {
   expect sectors == [10, 11, 12, 0, 5, 6, 13, 14, 15, 1, 7, 8].map(n => spot(0, n))
 }
 
+test "a viewer doesn't wait for the backlog that another is going through" {
+  class = each(Class.all)
+  var rig = Rig.new()
+  (a, b, c) = (rig.add_task(), rig.add_task(class), rig.add_task(class))
+  rig.write_spots(a, 0, 1_000, full)
+  rig.read(b, spot(0, 999))
+  for n in [0, 2] { rig.read(c, spot(0, n)) }
+
+  var next = 4
+  delay = rig.delay_of(b, (edit later, command) => {
+    if command.task == c and next < 1_000 {
+      later.read(c, spot(0, next))
+      next += 2
+    }
+  })
+
+  expect delay == 24ms and rig.results(a).totals.requests == 1
+}
+
 // A task that keeps a few reads of the recorder's writes unfinished, for as long as the test runs.
 data Follower { task: TaskId, sectors: Int }
 
