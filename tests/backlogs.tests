@@ -79,7 +79,8 @@ test "a viewer doesn't wait for the backlog that another is going through" {
 }
 
 // A task that keeps a few reads of the recorder's writes unfinished, for as long as the test runs.
-data Follower { task: TaskId, sectors: Int }
+// It either watches live writes of this size, or goes through the backlog from the start.
+data Follower { task: TaskId, live_sectors: Int? }
 
 fn draw_class(edit rng: Rng) -> Class { Class.all[rng.below(2)] }
 
@@ -88,7 +89,7 @@ fn draw_size(edit rng: Rng) -> Int { [small, full / 3, full - small, full][rng.b
 // Returns the delay of a read of the recorder's last queued write. All but the length of the
 // backlog is drawn from the seed.
 fn delay_behind(backlog: Int, seed: Int) -> Duration {
-  var rng = random.new(seed), live = 0
+  var rng = random.new(seed), reads = 0
   var rig = Rig.new(Settings { ratio: 1 + rng.below(3), turn_limit: 30ms })
   (recorder, my_class) = (rig.add_task(draw_class(edit rng)), draw_class(edit rng))
   mine = rig.add_task(my_class)
@@ -101,31 +102,42 @@ fn delay_behind(backlog: Int, seed: Int) -> Duration {
 
   followers = List.filled_by(1 + rng.below(3), _ => Follower {
     task: rig.add_task(draw_class(edit rng)),
-    sectors: draw_size(edit rng),
+    live_sectors: if rng.chance(0.5) { draw_size(edit rng) } else { none },
   })
 
   for follower in followers {
-    for _ in 0..1 + rng.below(3) { rig.follow(recorder, follower, edit live) }
+    for _ in 0..1 + rng.below(3) { rig.follow(recorder, follower, edit reads) }
   }
 
   for _ in 0..rng.below(10) {
     task = rig.run(12ms).task
     if followers.first_where(each => each.task == task) is some(follower) {
-      rig.follow(recorder, follower, edit live)
+      rig.follow(recorder, follower, edit reads)
     }
   }
 
   rig.read(mine, spot(0, backlog))
+
+  // No reader waits for what another asks for after it.
+  if rng.chance(0.3) {
+    rig.read_spots(rig.add_task(draw_class(edit rng)), 0, backlog, small)
+  }
+
   rig.delay_of(mine, (edit later, command) => {
     if followers.first_where(each => each.task == command.task) is some(follower) {
-      later.follow(recorder, follower, edit live)
+      later.follow(recorder, follower, edit reads)
     }
   })
 }
 
-fn Rig.follow(edit self, recorder: TaskId, follower: Follower, edit live: Int) {
-  @watch_live(recorder, follower.task, spot(11, live), follower.sectors)
-  live += 1
+fn Rig.follow(edit self, recorder: TaskId, follower: Follower, edit reads: Int) {
+  if follower.live_sectors is some(sectors) {
+    @watch_live(recorder, follower.task, spot(11, reads), sectors)
+  } else {
+    @read(follower.task, spot(0, 2 * reads))
+  }
+
+  reads += 1
 }
 
 test "a wait is the same behind twice the backlog, whoever else follows the recorder" (seed: u32) {
