@@ -9,7 +9,7 @@ None.
 3. The disk is kept idle only for a task whose reads have been sequential, and never for longer than the limit that I set.
 4. A task that wastes its turn seeking is charged its whole budget. A turn is wasted if the task's own seeks took longer than moving its data, by the drive's figures. The seek back to where the task left off isn't its own, since another task moved the head.
 5. A turn never moves more than its budget, unless it's a single request that's larger.
-6. No task can keep mine off the disk. My request's wait doesn't grow with another task's backlog, except for the requests in it that are in some task's way. Tasks of one class that stay busy are charged equally, leaving out borrowed turns, to within two budgets, or two requests if those are larger. A task is busy while it has the turn, or a request that isn't held. So a reader is quiet between its reads, and so is a task whose requests are all held.
+6. No task can keep mine off the disk. My request's wait doesn't grow with another task's backlog, except for the requests in it that were in the way once mine had been submitted. Tasks of one class that stay busy are charged equally, leaving out borrowed turns, to within two budgets, or two requests if those are larger. A task is busy while it has the turn, or a request that isn't held. So a reader is quiet between its reads, and so is a task whose requests are all held.
 7. Hurrying wins a task no extra turn but a borrowed one, and never keeps its other requests from completing.
 8. Once `dispatch` has answered idle, no task is further back than one that has just had a full turn, in either line.
 9. Dispatch takes logarithmic time, however many tasks and requests are waiting. No other call has to, but the only quadratic load is the one that README.md names.

@@ -56,6 +56,10 @@ pub type Batches {
   pub all: List<Batch> = [blank_batch],
   vacant: BatchId = no_batch,  // Vacant batches are linked by `newer`.
   ages: Age = 0,
+
+  // For each way that a batch is in, a number that's lower for those that came into it earlier. A
+  // batch has no room for these in its cache line.
+  ranks: List<[Int; 2]> = [],
   parts: List<Part> = [blank_part],
 
   // These links are apart from the parts, so that following them seldom waits for memory.
@@ -119,6 +123,14 @@ pub fn Batches.next_age(edit self) -> Age {
   @ages
 }
 
+// Only ask this of a batch that's in that way.
+pub inline fn Batches.rank(self, id: BatchId, whose: Whose) -> Int { @ranks[id][Int(whose)] }
+
+pub inline fn Batches.set_rank(edit self, id: BatchId, whose: Whose, rank: Int) {
+  if id >= @ranks.size { @ranks.grow_to(Int(id) + 1, [0; 2]) }
+  @ranks[id][Int(whose)] = rank
+}
+
 // Adds a request at the end of a batch.
 internal inline fn Batches.append(edit self, id: BatchId, part: Part) {
   spec was = (old @all)[id]
@@ -151,13 +163,16 @@ internal fn Batches.join(edit self, lower: BatchId, upper: BatchId) {
     id == lower or id == upper or @content(id) == (old self).content(id)
   }
 
-  Batch { end, first, last, count, ways, .. } = @all[upper]
+  for whose in Whose.all {
+    if @all[upper].is_in_way(whose) { @share_way(lower, @rank(upper, whose), whose) }
+  }
+
+  Batch { end, first, last, count, .. } = @all[upper]
   edit batch = @all[lower]
   @next_parts[batch.last] = first
   batch.end = end
   batch.last = last
   batch.count += count
-  batch.ways = [batch.ways[0] or ways[0], batch.ways[1] or ways[1]]
   @vacate(upper)
   spec joined = @chains.extended(lower, @chains.parts[upper], @chains.requests[upper])
   @chains = proof_only(joined.with_chain(upper, [], []))
@@ -195,6 +210,15 @@ internal inline fn Batches.remove(edit self, id: BatchId) {
   @vacate(id)
   spec vacant = @chains.parts[id] + @chains.parts[no_batch]
   @chains = proof_only(@chains.with_chain(id, [], []).with_vacant(vacant))
+}
+
+// A merged batch is in each way that any of its requests is, and ranks with the earliest.
+fn Batches.share_way(edit self, id: BatchId, rank: Int, whose: Whose) {
+  claim @are_as(old self)
+
+  if @all[id].is_in_way(whose) and @rank(id, whose) < rank { return }
+  @all[id].ways[Int(whose)] = true
+  @set_rank(id, whose, rank)
 }
 
 inline fn Batches.vacate(edit self, id: BatchId) {

@@ -1,7 +1,7 @@
 // One task's batches that are free to run. They're kept both by sector, for merging and sweeping,
 // and by age, so that none is passed over for ever. Those that are in another task's way are
-// hurried: they go before the rest, from the oldest on. A borrowed turn takes only those that are
-// in an urgent task's way.
+// hurried: they go before the rest, in the order that they came into it. A borrowed turn takes only
+// those that are in an urgent task's way.
 //
 // Only requests that no earlier one holds back come here, so any order of them is safe.
 import ./batch { Batch, BatchId, Batches, Whose, no_batch }
@@ -13,7 +13,7 @@ import ./settings { Class }
 // makes one request at a time never needs a tree.
 pub type Queue {
   tree: Tree,
-  hurried: [Tree; 2],  // Those in anyone's way, and those in an urgent task's. The keys are ages.
+  hurried: [Tree; 2],  // Those in anyone's way, and those in an urgent task's. The keys are ranks.
   oldest: BatchId = no_batch,
   newest: BatchId = no_batch,
   tails: [Tail; 2] = [Tail {}; 2],
@@ -102,7 +102,7 @@ pub inline fn Queue.take_next(
   id
 }
 
-// Takes the oldest batch that's in an urgent task's way, for a borrowed turn. Returns none if there
+// Takes the first batch that's in an urgent task's way, for a borrowed turn. Returns none if there
 // isn't one, or it has more sectors than there's room for.
 pub fn Queue.take_borrowed(edit self, room: Int, edit stock: Stock) -> BatchId? {
   claim stock.batches.are_as(old stock.batches) and @has_passed_oldest == old @has_passed_oldest
@@ -145,8 +145,8 @@ pub fn Queue.hurry(
   batches: Batches,
   edit forests: [Forest; 2],
 ) {
-  (way, age) = (Int(whose), batches.all[id].age)
-  forests[way].insert(edit @hurried[way], forests[way].seek(@hurried[way], age), age, id)
+  (way, rank) = (Int(whose), batches.rank(id, whose))
+  forests[way].insert(edit @hurried[way], forests[way].seek(@hurried[way], rank), rank, id)
 }
 
 // Returns the batch that `add` would merge a request into, if that's quick to find and there would
@@ -175,7 +175,7 @@ pub inline fn Queue.add(
 }
 
 // Returns the batch that the request ends up in. That's left out of the hurried ones, since a merge
-// can change its age and its marks.
+// can change its marks and its ranks.
 inline fn Queue.place(
   edit self,
   id: BatchId,

@@ -28,8 +28,10 @@ pub fn checked_queue(queue: Queue, stock: Stock) -> List<BatchId> {
   for whose in Whose.all {
     hurried = checked_entries(stock.hurried[Int(whose)], queue.hurried[Int(whose)])
     expect hurried.map(entry => entry.item)
-      == ids.filter(each => stock.batches.all[each].is_in_way(whose))
-    expect hurried.all(entry => entry.key == stock.batches.all[entry.item].age)
+      == ids
+        .filter(each => stock.batches.all[each].is_in_way(whose))
+        .sorted_by(each => stock.batches.rank(each, whose))
+    expect hurried.all(entry => entry.key == stock.batches.rank(entry.item, whose))
   }
 
   ids

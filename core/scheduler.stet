@@ -108,8 +108,7 @@ pub type Scheduler {
   tasks: List<Task> = [],
   vacant_tasks: List<Size> = [],
   stock: Stock,
-  freed: List<BatchId> = [],     // Scratch space for `complete` and `cancel_reads`.
-  pressing: List<BatchId> = [],  // Scratch space for `submit`.
+  freed: List<BatchId> = [],  // Scratch space for `complete` and `cancel_reads`.
   order: Order,
   held_reads: HeldReads = HeldReads.new(),
   way: Way = Way.new(),
@@ -617,37 +616,22 @@ simd fn Scheduler.add_batch(edit self, index: Size, access: Access, part: Part, 
   if not @stock.batches.all[id].is_held { return @enqueue(id) }
   if access.operation is :read { @held_reads.add(index, id) }
   @hurry_for(id, :anyone)
-  if @tasks[index].class is :urgent {
-    @hurry_for(id, :urgent)
-    @line_up_borrowers()
-  }
+  if @tasks[index].class is :urgent { @hurry_for(id, :urgent) }
 }
 
 // Hurries whatever a new, held request puts in the way. A batch that's held itself is only marked,
 // and is hurried when it joins its queue.
 fn Scheduler.hurry_for(edit self, request: BatchId, whose: Whose) {
+  proved require not @is_idle
   claim @stock.batches.are_as(old @stock.batches)
 
   @way.mark_for(request, whose, @order, edit @stock.batches, (id, batches) => {
     if id != @running?.batch {
-      @tasks[batches.all[id].task].queue.hurry(id, whose, batches, edit @stock.hurried)
-      if whose is :urgent { @pressing.push(id) }
+      index = Int(batches.all[id].task)
+      @tasks[index].queue.hurry(id, whose, batches, edit @stock.hurried)
+      if @turn?.task != index { start_borrowing(index, @tasks[index], edit @rotas[urgent]) }
     }
   })
-}
-
-// Borrowers that join together go by the age of their batches, since the order in which those were
-// found depends on whether the grid or an index found them.
-fn Scheduler.line_up_borrowers(edit self) {
-  proved require not @is_idle
-
-  @pressing.sort_by_int(id => @stock.batches.all[id].age)
-  for id in @pressing {
-    index = Int(@stock.batches.all[id].task)
-    if @turn?.task != index { start_borrowing(index, @tasks[index], edit @rotas[urgent]) }
-  }
-
-  @pressing.clear()
 }
 
 // Puts an ordinary task in the urgent line too, if it now has something to run from there.

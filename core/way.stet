@@ -21,10 +21,12 @@ const commands_before_retry = 32
 
 pub type Way {
   markers: [Marker; 2] = [Marker { whose: :anyone }, Marker { whose: :urgent }],
+  ranks: Int = 0,
 
   // These are scratch space for `mark_for`.
   found: List<BatchId> = [],
   to_search: List<BatchId> = [],
+  marked: List<BatchId> = [],
 }
 
 // What's needed to find the batches that lack one of the marks.
@@ -59,7 +61,8 @@ pub inline fn Way.release(edit self, id: BatchId, batches: Batches) {
   for edit marker in @markers { marker.release(id, batches) }
 }
 
-// Marks all that a new, held request puts in the way, and gives the free ones to `hurry`.
+// Marks and ranks all that a new, held request puts in the way, and gives the free ones to `hurry`,
+// from the oldest on.
 pub inline fn Way.mark_for(
   edit self,
   request: BatchId,
@@ -78,9 +81,23 @@ pub inline fn Way.mark_for(
       if batches.all[id].is_in_way(whose) { continue }
       marker.remove(id, batches.all[id])
       batches.all[id].ways[Int(whose)] = true
-      if batches.all[id].is_held { @to_search.push(id) } else { hurry(id, batches) }
+      @marked.push(id)
+      if batches.all[id].is_held { @to_search.push(id) }
     }
   }
+
+  // The order in which they were found depends on whether the grid or an index found them.
+  if @marked.size > 1 {
+    @marked.sort_by(id => (batches.all[id].is_held, batches.all[id].age))
+  }
+
+  for id in @marked {
+    @ranks += 1
+    batches.set_rank(id, whose, @ranks)
+    if not batches.all[id].is_held { hurry(id, batches) }
+  }
+
+  @marked.clear()
 }
 
 fn Marker.add(edit self, id: BatchId, batch: Batch) {

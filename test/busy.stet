@@ -3,5 +3,5 @@
 import ../bench/archive
 
 fn main() {
-  if archive.run(20_000_000) != -8_141_152_816_459_957_740 { panic("the answers have changed") }
+  if archive.run(20_000_000) != 7_960_454_027_513_277_159 { panic("the answers have changed") }
 }

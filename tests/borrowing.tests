@@ -36,16 +36,16 @@ test "a request is in an urgent task's way through another task's held one" {
   expect rig.results(p).totals.max_delay == 36ms
 }
 
-test "a borrowed turn runs just what's in an urgent way, oldest first, with what it's merged with" {
+test "a borrowed turn runs just what's in an urgent way, as it came in, with what it's merged with" {
   var rig = Rig.new()
   (a, b, p) = (rig.add_task(), rig.add_task(), rig.add_task(:urgent))
   for n in [0, 1, 4, 3, 2] { rig.write(a, spot(0, n)) }
   rig.write(a, spot(0, 2) + small)
-  rig.read(b, spot(0, 1))
+  for n in [1, 4] { rig.read(b, spot(0, n)) }
   for n in [2, 4] { rig.read(p, spot(0, n)) }
   commands = rig.run_up_to(p)
   expect commands[..commands.size - 1].map(command => (command.sector, command.sectors))
-    == [(spot(0, 4), 8), (spot(0, 2), 16)]
+    == [(spot(0, 2), 16), (spot(0, 4), 8)]
 }
 
 test "a borrowed turn ends when it has no room, and counts as urgent for the lead" {

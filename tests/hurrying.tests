@@ -1,5 +1,5 @@
 // A request is hurried if it's in the way of another task's.
-import diskturns { Drive, Operation, Request, Scheduler, Settings, TaskId }
+import diskturns { Class, Drive, Operation, Request, Scheduler, Settings, TaskId }
 import random
 import ./rig { Rig }
 
@@ -57,7 +57,30 @@ test "two turns in a row don't both pass over the oldest request" {
     sectors.push(command.sector)
   }
 
-  expect sectors == [97, 0, 98, 1, 99, 2].map(n => scattered(n))
+  expect sectors == [99, 0, 98, 1, 97, 2].map(n => scattered(n))
+}
+
+test "a merged command goes by the first of its requests to come into the way" {
+  var rig = Rig.new()
+  (writer, reader) = (rig.add_task(), rig.add_task(each(Class.all)))
+  rig.scatter(writer, :write, 3)
+  (early, late) = each((0, 16), (16, 0))
+  for offset in [0, 16] { rig.write(writer, scattered(3) + offset) }
+  for sector in [scattered(2), scattered(3) + early, scattered(1), scattered(3) + late] {
+    rig.read(reader, sector)
+  }
+
+  rig.write(writer, scattered(3) + 8)
+  expect rig.run_many(3) == [2, 3, 1].map(n => scattered(n))
+}
+
+test "a held request keeps its place in the way, and a tie goes to the oldest that isn't held" {
+  var rig = Rig.new()
+  (writer, reader) = (rig.add_task(), rig.add_task(each(Class.all)))
+  for n in [0, 2, 2, 3, 1] { rig.write(writer, scattered(n)) }
+  rig.read(reader, scattered(1), 200_001)
+  rig.read(reader, scattered(0))
+  expect rig.run_many(5) == [2, 3, 1, 2, 0].map(n => scattered(n))
 }
 
 test "a request that only its own task's follow isn't hurried" {

@@ -46,14 +46,18 @@ data Turn {
   seeks: Int = 0,
 }
 
+// When a request came into a way: the tag of the request that put it there, and then, for ties,
+// whether it was held and how old it was.
+type Entry = (Int, Bool, Int)
+
 type Plain {
   drive: Drive,
   settings: Settings,
   tasks: Map<TaskId, Task> = Map(),
   unfinished: List<Request> = [],
   held: List<Request> = [],
-  stay_in_way: Set<Int> = Set(),  // The tags of those that were in the way at some cancel.
-  stay_in_urgent_way: Set<Int> = Set(),
+  way: Map<Int, Entry> = Map(),  // The keys are tags.
+  urgent_way: Map<Int, Entry> = Map(),
   ordinary: Line = Line {},
   urgent: Line = Line {},
   lead: Int = 0,
@@ -109,6 +113,9 @@ fn Plain.submit(edit self, now: Duration, request: Request) {
   @unfinished.push(request)
   @held.push(request)
   @free_held_requests()
+  urgent = @tasks.keys().filter(id => @task(id).class is :urgent)
+  @way = @with_entries(@way, in_the_way(@unfinished, @held), request)
+  @urgent_way = @with_entries(@urgent_way, in_urgent_way(@unfinished, @held, urgent), request)
 
   // Any new borrowers join from the one with the oldest batch on.
   pressing = @tasks.filter_map((id, task) => {
@@ -122,6 +129,22 @@ fn Plain.submit(edit self, now: Duration, request: Request) {
   for batch in pressing.sorted_by(each => each.arrival) { @urgent.join(batch.requests[0].task) }
 }
 
+// Returns a way with an entry for each of these tags. Those that it lacked came in for this
+// request.
+fn Plain.with_entries(
+  self,
+  way: Map<Int, Entry>,
+  tags: Set<Int>,
+  cause: Request,
+) -> Map<Int, Entry> {
+  Map.of_pairs(@unfinished.filter_map(request => {
+    if way.get(request.tag) is some(entry) { return (request.tag, entry) }
+    if not tags.has(request.tag) { return none }
+    batch = @task(request.task).batches.first_where(each => each.requests.has(request))
+    (request.tag, (cause.tag, batch is none, batch?.arrival else request.tag))
+  }))
+}
+
 // Returns the reads in the order that they were submitted.
 fn Plain.cancel_reads(edit self, task: TaskId) -> List<Request> {
   started = if @is_running { @last_batch().requests } else { [] }
@@ -130,9 +153,6 @@ fn Plain.cancel_reads(edit self, task: TaskId) -> List<Request> {
   )
   if reads.is_empty() { return [] }
 
-  unfinished = Set.of(@unfinished.map(request => request.tag))
-  @stay_in_way = @tags_in_way().intersection(unfinished)
-  @stay_in_urgent_way = @tags_in_urgent_way().intersection(unfinished)
   @unfinished.retain(request => not reads.has(request))
   @held.retain(request => not reads.has(request))
   @task(task).batches.retain(batch => batch.requests[0].operation is :write)
@@ -225,22 +245,12 @@ pub fn in_urgent_way(unfinished: [Request], held: [Request], urgent: [TaskId]) -
   tags
 }
 
-fn Plain.tags_in_way(self) -> Set<Int> { in_the_way(@unfinished, @held).union(@stay_in_way) }
-
-fn Plain.tags_in_urgent_way(self) -> Set<Int> {
-  urgent = @tasks.keys().filter(id => @task(id).class is :urgent)
-  if urgent.is_empty() { return @stay_in_urgent_way }
-  in_urgent_way(@unfinished, @held, urgent).union(@stay_in_urgent_way)
-}
-
 fn Plain.find_hurried(self, task: TaskId) -> Size? {
   if @task(task).puts_urgent_first and @find_in_urgent_way(task) is some(at) { return at }
-  @find_oldest_of(task, @tags_in_way())
+  @find_first_in(@way, task)
 }
 
-fn Plain.find_in_urgent_way(self, task: TaskId) -> Size? {
-  @find_oldest_of(task, @tags_in_urgent_way())
-}
+fn Plain.find_in_urgent_way(self, task: TaskId) -> Size? { @find_first_in(@urgent_way, task) }
 
 fn Plain.can_borrow(self, task: TaskId) -> Bool {
   @task(task).class is :ordinary and @find_in_urgent_way(task) is not none
@@ -248,11 +258,12 @@ fn Plain.can_borrow(self, task: TaskId) -> Bool {
 
 fn Plain.is_borrowed(self, turn: Turn) -> Bool { turn.line != @task(turn.task).class }
 
-// Finds the oldest of a task's batches that has one of these requests.
-fn Plain.find_oldest_of(self, task: TaskId, tags: Set<Int>) -> Size? {
+// Finds the batch that has the earliest of a task's requests in this way.
+fn Plain.find_first_in(self, way: Map<Int, Entry>, task: TaskId) -> Size? {
   batches = @task(task).batches
-  hurried = batches.filter(batch => batch.requests.any(request => tags.has(request.tag)))
-  batches.find(try hurried.min_by(batch => batch.arrival))
+  hurried = batches.flat_map(batch => batch.requests.filter(request => way.has(request.tag)))
+  first = try hurried.min_by(request => way.get(request.tag) else panic("it's in the way"))
+  batches.find_where(batch => batch.requests.has(first))
 }
 
 fn Plain.dispatch(edit self, now: Duration) -> Decision {
@@ -327,7 +338,7 @@ fn Plain.wait_until(self, turn: Turn, room: Int) -> Duration? {
 fn Plain.run(edit self, at: Int) -> Decision {
   var turn = @turn.take() else panic("there's a turn")
   if at == @find_in_urgent_way(turn.task) { @task(turn.task).owes_turn = true }
-  if at == @find_oldest_of(turn.task, @tags_in_way()) { @task(turn.task).owes_turn = false }
+  if at == @find_first_in(@way, turn.task) { @task(turn.task).owes_turn = false }
   batch = @task(turn.task).batches.remove(at)
   if @task(turn.task).position is some(position) {
     turn.seeks += Int(not (@follows(position, batch.start()) or @follows(@head, batch.start())))
