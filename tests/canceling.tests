@@ -1,5 +1,5 @@
 // A task cancels the reads that haven't started.
-import diskturns { Request, Totals }
+import diskturns { Class, Command, Request, Totals }
 import ./rig { Rig, full, small, spot }
 
 fn tags(requests: [Request]) -> List<Int> { requests.map(request => request.tag).sorted() }
@@ -87,6 +87,21 @@ test "a write stays in an urgent task's way once the read behind it is canceled"
   commands = rig.run_up_to(a)
   expect commands.map(command => command.task) == others + [a] and commands[16].sector == spot(0, 0)
   expect rig.results(a).totals is Totals { turns: 1, borrowed_turns: 1, .. }
+}
+
+test "a viewer that skips through queued footage only waits for the write that it now reads" {
+  class = each(Class.all)
+  var rig = Rig.new()
+  (a, p) = (rig.add_task(), rig.add_task(class))
+  for n in 0..1_024 { rig.write(a, 512 * n, 512) }
+  for n in 0..1_024 { rig.read(p, 512 * n, 512) }
+  expect rig.cancel(p).size == 1_024
+  rig.read(p, 512 * 1_023, 512)
+
+  commands = rig.run_up_to(p)
+  expect (commands.size, rig.results(p).totals.max_delay)
+    == if class is :urgent { (2, 24ms) } else { (9, 108ms) }
+  expect commands[0] is Command { operation: :write, sector: 522_240, sectors: 2_048, .. }
 }
 
 test "a cancel drops no debt" {
