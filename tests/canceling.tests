@@ -1,5 +1,6 @@
 // A task cancels the reads that haven't started.
-import diskturns { Class, Command, Request, Totals }
+import diskturns { Class, Command, Request, Settings, Totals }
+import random
 import ./rig { Rig, full, small, spot }
 
 fn tags(requests: [Request]) -> List<Int> { requests.map(request => request.tag).sorted() }
@@ -102,6 +103,46 @@ test "a viewer that skips through queued footage only waits for the write that i
   expect (commands.size, rig.results(p).totals.max_delay)
     == if class is :urgent { (2, 24ms) } else { (9, 108ms) }
   expect commands[0] is Command { operation: :write, sector: 522_240, sectors: 2_048, .. }
+}
+
+// Recorders queue footage, none of it held, and a copier follows some. A viewer may read ahead and
+// cancel, a few times over, and then it reads in earnest. Returns the commands.
+fn commands_after_skipping(seed: Int, reads_ahead: Bool) -> List<Command> {
+  var rng = random.new(seed), end = 0
+  unit = [1, 9, 700, 1 << 20][rng.below(4)]
+  var rig = Rig.new(Settings { budget: 20 * unit, max_merge: (1 + rng.below(12)) * unit })
+  recorders = List.filled_by(1 + rng.below(3), _ => rig.add_task(Class.all[rng.below(2)]))
+  class = Class.all[rng.below(2)]
+  (copier, viewer) = (rig.add_task(class), rig.add_task(class))
+  for _ in 0..60 {
+    (start, sectors) = (end + Int(rng.chance(0.3)) * unit, (1 + rng.below(4)) * unit)
+    rig.write(recorders[rng.below(recorders.size)], start, sectors)
+    end = start + sectors
+  }
+
+  for _ in 0..rng.below(4) { rig.read(copier, rng.below(end), 1 + rng.below(10 * unit)) }
+  for _ in 0..3 {
+    for _ in 0..rng.below(30) {
+      (start, sectors) = (rng.below(end), 1 + rng.below(20 * unit))
+      if reads_ahead { rig.read(viewer, start, sectors) }
+    }
+
+    _ = rig.cancel(viewer)
+  }
+
+  rig.read(viewer, rng.below(end))
+  var commands = List<Command>()
+  while rig.dispatch() is :run(command) {
+    commands.push(command)
+    _ = rig.finish(command, 12ms)
+  }
+
+  commands
+}
+
+test "a canceled read-ahead over queued writes might as well never have been made" (seed: u32) {
+  expect commands_after_skipping(seed, reads_ahead: true)
+    == commands_after_skipping(seed, reads_ahead: false)
 }
 
 test "a cancel drops no debt" {
