@@ -1,32 +1,10 @@
 import random
+import ./avl { checked_items }
 
-// Returns a tree's places in order, after checking that it's balanced and its summaries are right.
-fn Index.checked_places(self, root: NodeId) -> List<Place> {
-  if root == no_node { return [] }
-  node = @nodes[root]
-  (lower, upper) = (@nodes[node.children[0]], @nodes[node.children[1]])
-  expect @lean(root).abs() <= 1 and node.height == max(lower.height, upper.height) + 1
-  expect node.whole == node.own.plus(lower.whole).plus(upper.whole)
-  @checked_places(node.children[0]) + [node.place()] + @checked_places(node.children[1])
-}
-
-// Returns the batches that an index has, after checking its trees, and that no node is lost.
+// Returns the batches that an index has, after checking its trees.
 pub fn checked_index(index: Index) -> List<BatchId> {
-  var batches = Set<BatchId>(), nodes = 1, vacant = index.vacant
-  for root in index.roots.flat_map(roots => copy roots[..]) {
-    places = index.checked_places(root)
-    expect places.is_sorted()
-    for (_, batch) in places { batches.add(batch) }
-    nodes += places.size
-  }
-
-  while vacant != no_node {
-    vacant = index.nodes[vacant].children[0]
-    nodes += 1
-  }
-
-  expect nodes == index.nodes.size
-  batches.keys().sorted()
+  spans = checked_items(index.spans, index.roots.flat_map(roots => copy roots[..]))
+  Set.of(spans.map(span => span.batch)).keys().sorted()
 }
 
 data Entry { batch: BatchId, access: Access, task: u32, age: Int }
