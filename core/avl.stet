@@ -25,6 +25,17 @@ pub type Avl<Item: Plain + Summarized> { pub readonly nodes: List<Node<Item>>, v
 // The blank item has the summary of an empty tree.
 pub fn Avl.new(blank: Item) -> Avl<Item> { Avl { nodes: [Node { item: blank }], vacant: no_node } }
 
+// Returns the item that this one ties with.
+pub fn Avl.get(self, root: NodeId, item: Item) -> Item? {
+  var id = root
+  while id != no_node {
+    side = @side_for(item, id) else return @nodes[id].item
+    id = @nodes[id].children[side]
+  }
+
+  none
+}
+
 // The functions from here on each edit a tree, and return its new root.
 
 // Adds an item, in place of any that it ties with.
