@@ -18,6 +18,7 @@ None.
 12. Nobody in the urgent line starves, whether it's an urgent task or a borrower.
 13. A canceled read never reaches the disk, and comes back to me just once.
 14. A cancel never takes away a write, or another task's request.
+15. A cancel never stops a request being hurried while another task's request still has to follow it.
 
 ## Other rules
 - Only requests of the same task and the same operation are merged, and never past the budget. A request is never split. A read may miss a merge if another read of that task overlaps its neighbor.
@@ -29,9 +30,9 @@ None.
 - A task joins and leaves no line during its own turn. So a borrower keeps its place in the ordinary line if it has anything to run when the borrowed turn ends.
 - A wait is also no longer than the drive's seek time, and never outlasts the turn. The disk doesn't wait if the budget has no room for another command like the last, or if the task has a request that's held behind another task's.
 - A pause runs from when all of a task's reads have completed until it submits another read. Writes play no part in a task's history.
-- A request that's in the way, or in an urgent task's way, stays so until it's finished, even if a cancel removes the reason.
+- Whether a write is held, and what it's merged with, is judged as a cancel finds it. So one that the same cancel frees stays in the way.
 - A cancel ends no turn and no wait, and drops no debt. So the disk may wait for a sequential reader that has just canceled, as it would for any with nothing unfinished.
-- A task keeps its place in a line if a cancel leaves it anything to run from there, even a write that only its canceled reads were holding. Writes that one cancel frees join their queues in the order that they were submitted.
+- A task keeps its place in a line if a cancel leaves it anything to run from there, even a write that only the canceled reads were holding. Writes that one cancel frees join their queues in the order that they were submitted.
 - If a cancel empties the ordinary line while no turn is open, the lead goes back to 0 at once. Otherwise that's decided when the turn ends.
 - Canceled reads stay in their task's history, but a cancel starts no pause. If one of the task's reads is running, a pause starts as usual when that completes.
 - A turn lasts until the `dispatch` that ends it, so a driver that asks late adds to that task's charge.

@@ -149,6 +149,20 @@ pub fn Queue.hurry(
   forests[way].insert(edit @hurried[way], forests[way].seek(@hurried[way], rank), rank, id)
 }
 
+// Call this before a batch in the queue loses its marks.
+pub inline fn Queue.stop_hurrying(
+  edit self,
+  id: BatchId,
+  batches: Batches,
+  edit forests: [Forest; 2],
+) {
+  for whose in Whose.all {
+    if not batches.all[id].is_in_way(whose) { continue }
+    edit forest = forests[Int(whose)]
+    forest.remove(edit @hurried[Int(whose)], forest.find(id))
+  }
+}
+
 // Returns the batch that `add` would merge a request into, if that's quick to find and there would
 // be no other merge. The caller may then append the request to it instead.
 pub inline fn Queue.tail_for(self, access: Access, stock: Stock) -> BatchId? {
@@ -204,7 +218,7 @@ inline fn Queue.place(
       and end - below.key <= stock.max_sectors
       and stock.can_merge(below.item, id) {
     lower = below.item
-    @stop_hurrying(lower, edit stock)
+    @stop_hurrying(lower, stock.batches, edit stock.hurried)
     merge(lower, id, edit stock.batches)
   } else {
     // A batch goes after any that start at the same sector, so that a sweep meets the oldest first.
@@ -275,19 +289,11 @@ inline fn Queue.first_in_way(self, whose: Whose, stock: Stock) -> BatchId? {
   stock.hurried[way].after(stock.hurried[way].seek(@hurried[way], 0))?.item
 }
 
-inline fn Queue.stop_hurrying(edit self, id: BatchId, edit stock: Stock) {
-  for whose in Whose.all {
-    if not stock.batches.all[id].is_in_way(whose) { continue }
-    edit forest = stock.hurried[Int(whose)]
-    forest.remove(edit @hurried[Int(whose)], forest.find(id))
-  }
-}
-
 fn Queue.remove(edit self, id: BatchId, edit stock: Stock) {
   claim stock.batches.are_as(old stock.batches)
 
   if not @tree.is_empty() { stock.forest.remove(edit @tree, stock.forest.find(id)) }
-  @stop_hurrying(id, edit stock)
+  @stop_hurrying(id, stock.batches, edit stock.hurried)
   @leave(id, edit stock.batches)
 }
 

@@ -682,7 +682,7 @@ fn Scheduler.withdraw(edit self, task: TaskId, ids: [BatchId]) -> List<Request> 
   claim (old @stock.batches).keeps_held(@stock.batches)
   claim @order.has_locks() or @keeps_order(old self, task)
 
-  var reads = List<Request>()
+  var reads = List<Request>(), held = List<Access>()
   spec var gone = List<Stored>()
   for id in ids {
     invariant @has_lost(old self, gone) and are_reads_of(task, reads, gone)
@@ -698,13 +698,39 @@ fn Scheduler.withdraw(edit self, task: TaskId, ids: [BatchId]) -> List<Request> 
 
     reads.append(@stock.batches.map(id, (sector, part) => read_of(task, sector, part)))
     spec gone = gone + @stock.batches.requests_in(id)
+    if @stock.batches.all[id].is_held { held.push(@stock.batches.all[id].access()) }
     @way.release(id, @stock.batches)
     @order.withdraw(id, edit @freed, edit @stock.batches)
   }
 
+  writers = @stop_hurrying_for(held)
   @order.settle(edit @freed, edit @stock.batches)
   @enqueue_freed()
+
+  // This comes last, since a borrower keeps its place for a write that the cancel has freed.
+  for index in writers {
+    if @turn?.task != index {
+      leave_if_quiet(index, :urgent, @tasks[index], edit @rotas[urgent])
+    }
+  }
+
   reads
+}
+
+// Stops hurrying the writes that only these canceled reads had to follow, and returns their tasks.
+fn Scheduler.stop_hurrying_for(edit self, canceled: [Access]) -> List<Size> {
+  claim @stock.batches.are_as(old @stock.batches)
+
+  var writers = List<Size>()
+  @way.unmark_after(canceled, edit @stock.batches, (id, batches) => {
+    if id != @running?.batch {
+      index = Int(batches.all[id].task)
+      @tasks[index].queue.stop_hurrying(id, batches, edit @stock.hurried)
+      writers.push(index)
+    }
+  })
+
+  writers
 }
 
 fn read_of(task: TaskId, sector: Int, part: Part) -> Request {
@@ -727,12 +753,15 @@ fn Scheduler.leave_lines_if_quiet(edit self, index: Size) {
     or (@lead == 0 and @turn is none and @rotas[ordinary].waiting().is_empty())
 
   for line in Class.all {
-    edit rota = @rotas[Int(line)]
-    if rota.has(index) and not @tasks[index].can_run_from(line) { rota.leave(index) }
+    leave_if_quiet(index, line, @tasks[index], edit @rotas[Int(line)])
   }
 
   // An open turn sees to this when it ends.
   if @turn is none and @rotas[ordinary].is_empty() { @lead = 0 }
+}
+
+inline fn leave_if_quiet(index: Size, line: Class, task: Task, edit rota: Rota) {
+  if rota.has(index) and not task.can_run_from(line) { rota.leave(index) }
 }
 
 fn Scheduler.complete_batch(
@@ -805,6 +834,7 @@ simd fn Scheduler.enqueue_freed(edit self) {
       @held_reads.remove(@stock.batches.all[id].task, id)
     }
 
+    @way.let_go(id, @stock.batches)
     @order.let_go(id, edit @stock.batches)
     @enqueue(id)
   }

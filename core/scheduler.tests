@@ -4,14 +4,14 @@ import ./batch { Batch, checked_batches }
 import ./order { checked_waiters, is_locking, outlast_locks, use_up_steps }
 import ./queue { checked_queue }
 import ./rota { tasks_on }
-import ./way { check_way, outlast_index, use_up_savings }
-import ../tests/plain { clash, in_the_way, in_urgent_way }
+import ./way { check_way, outlast_cover, outlast_index, use_up_savings }
+import ../tests/plain { clash, in_the_way, in_urgent_way, was_last_followed_by }
 import ../tests/traffic { Event, Scale, Trace, random_trace }
 
 pub fn uses_locks(scheduler: Scheduler) -> Bool { is_locking(scheduler.order) }
 pub fn uses_index(scheduler: Scheduler) -> Bool { scheduler.way.has_index() }
 
-// The tags of the requests that were in each kind of way at some cancel, and so stay there.
+// The tags of the requests that were in each kind of way at some cancel, and stayed there.
 type Staying = [Set<Int>; 2]
 
 const none_staying: Staying = [Set(), Set()]
@@ -72,6 +72,22 @@ fn Scheduler.tags_in_way(self, unfinished: [Request], staying: Staying) -> [Set<
     in_the_way(unfinished, held).union(staying[0]),
     in_urgent_way(unfinished, held, urgent_tasks).union(staying[1]),
   ]
+}
+
+// Returns the tags that stay in each way once these reads have been canceled.
+fn Scheduler.staying_after(
+  self,
+  reads: [Request],
+  unfinished: [Request],
+  staying: Staying,
+) -> Staying {
+  batches = @stock.batches
+  unheld =
+    checked_batches(batches).filter(id => not batches.all[id].is_held).map(id => @requests_of(id))
+  leaving = unheld.filter(requests => was_last_followed_by(requests, reads, unfinished))
+  tags = Set.of(leaving.flat_map(requests => requests.map(request => request.tag)))
+  ways = @tags_in_way(unfinished, staying)
+  [ways[0].difference(tags), ways[1].difference(tags)]
 }
 
 // A batch is marked just if one of its requests is in the way.
@@ -140,10 +156,14 @@ fn repeat_with_changes(trace: Trace, seed: Int) -> ignorable Int {
       if rng.chance(from_index) { outlast_index(edit scheduler.way, whose) }
     }
 
+    if rng.chance(from_index) { outlast_cover(edit scheduler.way) }
     if rng.chance(to_locks) { use_up_steps(edit scheduler.order) }
     if rng.chance(to_grid) { outlast_locks(edit scheduler.order) }
     had_locks = uses_locks(scheduler)
-    if event.action is :canceled(_, _) { staying = scheduler.tags_in_way(unfinished, staying) }
+    if event.action is :canceled(_, reads) {
+      staying = scheduler.staying_after(reads, unfinished, staying)
+    }
+
     scheduler.repeat(event, edit unfinished)
     scheduler.check(unfinished, staying)
     returns += Int(had_locks and not uses_locks(scheduler) and not unfinished.is_empty())
@@ -169,7 +189,9 @@ test "that holds with urgent tasks too, and just what's in their way is marked s
   repeat_with_changes(random_trace(seed, scale.with_classes()), seed)
 }
 
-test "that holds as tasks cancel, and what was in the way stays marked" (seed: u32) {
+test "that holds as tasks cancel, and only the writes that nothing follows any more lose their marks" (
+  seed: u32,
+) {
   set_time_limit(120s)
   scale = [Scale { length: 60ms }, Scale { unit: 700, depth: 5, length: 20ms }][Int(seed % 2)]
   repeat_with_changes(random_trace(seed, scale.with_cancels(seed)), seed)

@@ -1,6 +1,7 @@
 // Marks the batches that are in the way: those that another task's request has to follow, directly
-// or through other held requests. A batch stays in the way until it's finished, even if the read
-// that followed it is canceled. So each is marked once, when a request is submitted.
+// or through other held requests. They're marked when a request is submitted. A batch stays in the
+// way until it's finished, unless it's an unheld write and a cancel takes the last that followed
+// it.
 //
 // A second mark is for those in an urgent task's way. It's made in just the same way, but starts
 // only from urgent tasks' requests. A task can't change class while its request is held.
@@ -10,8 +11,10 @@
 // run out, or the locks have replaced the grid, an index of the unmarked batches takes over for a
 // while.
 import ./batch { Batch, BatchId, Batches, Whose }
+import ./cover { Cover }
 import ./index { Index, Wanted }
 import ./order { Order }
+import ./request { Access }
 
 const steps_per_search = 64
 const max_savings = 1 << 16
@@ -22,6 +25,10 @@ const commands_before_retry = 32
 pub type Way {
   markers: [Marker; 2] = [Marker { whose: :anyone }, Marker { whose: :urgent }],
   ranks: Int = 0,
+
+  // Only a cancel of held reads needs this, so it's only kept up for a while after one.
+  cover: Cover? = none,
+  commands_since_cancel: Int = 0,
 
   // These are scratch space for `mark_for`.
   found: List<BatchId> = [],
@@ -45,18 +52,28 @@ pub inline fn Way.has_index(self) -> Bool {
 
 // Call this when a batch has been made, and when one has grown.
 pub inline fn Way.add(edit self, id: BatchId, batches: Batches) {
+  if edit @cover is some(cover) { cover.add(id, batches.all[id]) }
   if not @has_index() { return }
   for edit marker in @markers { marker.add(id, batches.all[id]) }
 }
 
 // Call this before a batch grows, or is merged into another.
 pub inline fn Way.remove(edit self, id: BatchId, batches: Batches) {
+  if edit @cover is some(cover) { cover.remove(id, batches.all[id]) }
   if not @has_index() { return }
   for edit marker in @markers { marker.remove(id, batches.all[id]) }
 }
 
+// Call this before a held request is let go.
+pub inline fn Way.let_go(edit self, id: BatchId, batches: Batches) {
+  edit cover = @cover else return
+  cover.remove(id, batches.all[id])
+  cover.add(id, Batch { ..batches.all[id], is_held: false })
+}
+
 // Call this before a batch that has completed or been canceled is forgotten.
 pub inline fn Way.release(edit self, id: BatchId, batches: Batches) {
+  if @cover is not none { @release_from_cover(id, batches) }
   if not @has_index() { return }
   for edit marker in @markers { marker.release(id, batches) }
 }
@@ -94,10 +111,46 @@ pub inline fn Way.mark_for(
   for id in @marked {
     @ranks += 1
     batches.set_rank(id, whose, @ranks)
-    if not batches.all[id].is_held { hurry(id, batches) }
+    if batches.all[id].is_held { continue }
+    if whose is :anyone and edit @cover is some(cover) { cover.add(id, batches.all[id]) }
+    hurry(id, batches)
   }
 
   @marked.clear()
+}
+
+// Takes both marks off each unheld write that these canceled reads were the last to follow, and
+// first gives it to `stop_hurrying`. The reads were held, and have all been released.
+pub inline fn Way.unmark_after(
+  edit self,
+  canceled: [Access],
+  edit batches: Batches,
+  stop_hurrying: fn(BatchId, Batches),
+) {
+  claim batches.are_as(old batches)
+
+  if canceled.is_empty() { return }
+  var cover = @cover.take() else Cover.new(batches)
+  for read in canceled {
+    while cover.take_unfollowed(read, batches) is some(id) {
+      stop_hurrying(id, batches)
+      for edit marker in @markers { marker.unmark(id, edit batches.all[id]) }
+    }
+  }
+
+  @cover = cover
+  @commands_since_cancel = 0
+}
+
+// The cover is dropped after a command for each batch, which pays for making it again.
+fn Way.release_from_cover(edit self, id: BatchId, batches: Batches) {
+  @commands_since_cancel += 1
+  if @commands_since_cancel > max(batches.all.size, 128) { @cover = none }
+  if edit @cover is some(cover) { cover.remove(id, batches.all[id]) }
+}
+
+inline fn Marker.unmark(edit self, id: BatchId, edit batch: Batch) {
+  if replace(edit batch.ways[Int(@whose)], false) { @add(id, batch) }
 }
 
 fn Marker.add(edit self, id: BatchId, batch: Batch) {

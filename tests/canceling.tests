@@ -1,5 +1,5 @@
 // A task cancels the reads that haven't started.
-import diskturns { Class, Command, Request, Settings, Totals }
+import diskturns { Class, Command, Request, Settings, TaskId, Totals }
 import random
 import ./rig { Rig, full, small, spot }
 
@@ -75,7 +75,7 @@ test "a write no longer waits for a read that has been canceled" {
   expect rig.results(b).totals.max_delay == 12ms
 }
 
-test "a write stays in an urgent task's way once the read behind it is canceled" {
+test "a write is no reason to borrow once the read behind it is canceled" {
   var rig = Rig.new()
   others = List.filled_by(16, _ => rig.add_task())
   (a, p) = (rig.add_task(), rig.add_task(:urgent))
@@ -84,10 +84,63 @@ test "a write stays in an urgent task's way once the read behind it is canceled"
   rig.read(p, spot(0, 999), tag: 7)
   expect tags(rig.cancel(p)) == [7]
 
-  expect rig.run(12ms).sector == spot(0, 999)
   commands = rig.run_up_to(a)
   expect commands.map(command => command.task) == others + [a] and commands[16].sector == spot(0, 0)
-  expect rig.results(a).totals is Totals { turns: 1, borrowed_turns: 1, .. }
+  expect rig.results(a).totals is Totals { turns: 0, borrowed_turns: 0, .. }
+}
+
+// Runs the writer's turn, and returns its first sector and whether it was borrowed.
+fn Rig.first_turn_of(edit self, writer: TaskId) -> (Int, Bool) {
+  sector = @run_up_to(writer).last()?.sector else panic("it ran")
+  while @results(writer).totals.turns == 0 { _ = @run(12ms) }
+  (sector, @results(writer).totals.borrowed_turns == 1)
+}
+
+test "a write stays in both ways until the last read that follows it is canceled" {
+  var rig = Rig.new()
+  (a, b, p) = (rig.add_task(), rig.add_task(), rig.add_task(:urgent))
+  rig.write_spots(a, 0, 1_000, small)
+  for task in [p, b] { rig.read(task, spot(0, 999)) }
+  cancelers = [[p].list(), [b], [p, b], [b, p]][each(0..4)]
+  for task in cancelers { _ = rig.cancel(task) }
+  expect rig.first_turn_of(a)
+    == if cancelers.size == 1 { (spot(0, 999), true) } else { (spot(0, 0), false) }
+}
+
+test "it stays for its own task's request, or for one that follows what it's merged with" {
+  var rig = Rig.new()
+  (a, b, p) = (rig.add_task(), rig.add_task(), rig.add_task(:urgent))
+  rig.write_spots(a, 0, 100, small)
+  rig.write(a, spot(0, 99) + small)
+  rig.read(p, spot(0, 99))
+  follower = each(a, b)
+  rig.read(follower, spot(0, 99) + each(0, small))
+  _ = rig.cancel(p)
+  is_last_canceled = each(false, true)
+  if is_last_canceled { _ = rig.cancel(follower) }
+  expect rig.first_turn_of(a) == if is_last_canceled { (0, false) } else { (spot(0, 99), true) }
+}
+
+test "a write that was held stays in the way, even if the same cancel frees it" {
+  var rig = Rig.new()
+  (a, p) = (rig.add_task(), rig.add_task(:urgent))
+  rig.write_spots(a, 0, 100, small)
+  rig.read(p, spot(1, 0))
+  rig.write(a, spot(1, 0))
+  rig.read(p, spot(1, 0))
+  expect rig.cancel(p).size == 2
+  expect rig.first_turn_of(a) == (spot(1, 0), true)
+}
+
+test "a write that a new request puts back in the way goes behind those that are there" {
+  var rig = Rig.new()
+  (a, b, c) = (rig.add_task(), rig.add_task(), rig.add_task())
+  rig.write_spots(a, 0, 100, small)
+  rig.read(b, spot(0, 50))
+  rig.read(c, spot(0, 70))
+  _ = rig.cancel(b)
+  rig.read(b, spot(0, 50))
+  expect rig.run_many(3) == [70, 50, 51].map(n => spot(0, n))
 }
 
 test "a viewer that skips through queued footage only waits for the write that it now reads" {

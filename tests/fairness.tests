@@ -2,7 +2,7 @@
 // tasks that come and go. It works out each turn's price from the commands that the driver saw, and
 // takes from the scheduler only the moment that a turn ends, and whether it was borrowed.
 import diskturns { Class, Command, Request, TaskId }
-import ./plain { clash, in_urgent_way }
+import ./plain { clash, in_urgent_way, was_last_followed_by }
 import ./traffic { Event, Scale, Trace, random_trace, with_debts }
 
 data Turn { task: TaskId, started: Duration, sectors: Int = 0, seeks: Int = 0 }
@@ -18,7 +18,7 @@ type Watcher {
   positions: Map<TaskId, Int> = Map(),
   head: Int = 0,
   unfinished: List<Request> = [],
-  stay_in_urgent_way: Set<Int> = Set(),  // The tags of those that were in it at some cancel.
+  stay_in_urgent_way: Set<Int> = Set(),  // The tags of those that stayed in it at some cancel.
 }
 
 // Returns the bill for any turn that this event ended.
@@ -28,7 +28,7 @@ fn Watcher.see(edit self, event: Event) -> Bill? {
     :added(task, class) | :set_class(task, class) => @classes[task] = class
     :submitted(request) => @unfinished.push(request)
     :canceled(_, reads) => {
-      @stay_in_urgent_way = @tags_in_urgent_way()
+      @stay_in_urgent_way = @tags_in_urgent_way().difference(@tags_leaving_way(reads))
       @unfinished.retain(each => not reads.has(each))
     }
     :decided(:run(command)) => @start(command, event.now)
@@ -85,6 +85,22 @@ fn Watcher.is_busy(self, task: TaskId) -> Bool {
 fn Watcher.tags_in_urgent_way(self) -> Set<Int> {
   urgent = @classes.keys().filter(task => @classes.get(task) == :urgent)
   in_urgent_way(@unfinished, @unfinished, urgent).union(@stay_in_urgent_way)
+}
+
+// The unheld writes that these reads were the last to follow. A driver can't see what those are
+// merged with, so this also has the same task's that are near enough.
+fn Watcher.tags_leaving_way(self, reads: [Request]) -> Set<Int> {
+  unheld = @unfinished.filter(write => {
+    is_held = @unfinished.any(earlier => earlier.tag < write.tag and clash(earlier, write))
+    write.operation is :write and not is_held
+  })
+
+  leaving = unheld.filter(write => was_last_followed_by([write], reads, @unfinished))
+  near = unheld.filter(write => leaving.any(other => {
+    other.task == write.task and (other.sector - write.sector).abs() < @trace.settings.max_merge
+  }))
+
+  Set.of(near.map(write => write.tag))
 }
 
 // Returns the busy tasks of this class. The urgent line also has any task with a request that's in

@@ -153,14 +153,32 @@ fn Plain.cancel_reads(edit self, task: TaskId) -> List<Request> {
   )
   if reads.is_empty() { return [] }
 
+  for batch in @tasks.values().flat_map(each => each.batches) {
+    if not was_last_followed_by(batch.requests, reads, @unfinished) { continue }
+    for write in batch.requests {
+      @way.swap_remove(write.tag)
+      @urgent_way.swap_remove(write.tag)
+    }
+  }
+
   @unfinished.retain(request => not reads.has(request))
   @held.retain(request => not reads.has(request))
   @task(task).batches.retain(batch => batch.requests[0].operation is :write)
   @task(task).last_read_finished = none
   @free_held_requests()
-  if @turn?.task != task { @line_up(task) }
+  for id in @tasks.keys() {
+    if @turn?.task != id { @line_up(id) }
+  }
+
   if @turn is none and @ordinary.tasks.is_empty() { @lead = 0 }
   reads
+}
+
+// Whether these reads are the last that have to follow any of some unheld requests.
+pub fn was_last_followed_by(unheld: [Request], reads: [Request], unfinished: [Request]) -> Bool {
+  followers =
+    unfinished.filter(later => unheld.any(each => each.tag < later.tag and clash(each, later)))
+  not followers.is_empty() and followers.all(follower => reads.has(follower))
 }
 
 fn Plain.last_batch(self) -> Batch { @turn?.batches.last() else panic("a turn has a command") }
