@@ -1,7 +1,7 @@
 # Notes
 
 ## Open questions
-None.
+- Is it acceptable that a read pays for each write that it puts in the way, and its cancel for each that it takes out? Reading thousands of small queued writes in one request and canceling, thousands of times over, is then quadratic. That's the load that README.md names, but it used to be quick while the reads were too small to bring on the range locks. Each round now changes which writes are hurried and who borrows, and a logarithmic `dispatch` can't catch up on that.
 
 ## Rules that must always hold
 1. Every request that I submit completes exactly once, even if it was merged, unless it's a read that I cancel.

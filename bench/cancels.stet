@@ -10,7 +10,13 @@ pub table Load | title: Str {
   one_line     | "a task for each read, canceled from behind one write"
   one_block    | "a task for each read or write of one block, with the reads canceled"
   void_line    | "reads canceled from behind a write that small ones then cut up"
+  skipping     | "a read-ahead over queued writes, canceled"
+  relay        | "two readers of many writes, which cancel by turns"
+  one_by_one   | "a task for each read of a piece of one write, canceled"
 }
+
+// Much larger reads would bring on the range locks, which pay for each write under each read.
+const relay_writes = 2_048
 
 type Driver {
   scheduler: Scheduler,
@@ -24,7 +30,7 @@ type Driver {
 pub fn time(load: Load, depth: Int, count: Int) -> Duration {
   var driver = Driver { scheduler: Scheduler.new(drive), is_finished: List.filled(count, false) }
   var rng = random.new(1)
-  task_count = if load is :one_line | :one_block { depth } else { 2 }
+  task_count = if load is :one_line | :one_block | :one_by_one { depth } else { 3 }
   tasks = List.filled_by(task_count, _ => driver.scheduler.add_task())
   var shuffled = copy tasks
   rng.shuffle(edit shuffled)
@@ -51,6 +57,25 @@ pub fn time(load: Load, depth: Int, count: Int) -> Duration {
             driver.cancel(tasks[0])
             driver.submit(tasks[1], :write, 16 * (depth - n))
           }
+        }
+        :skipping => {
+          is_write = n < depth / 2
+          driver.submit(
+            tasks[Int(is_write)],
+            if is_write { :write } else { :read },
+            16 * (n % (depth / 2)),
+          )
+        }
+        :relay => if n < min(depth / 2, relay_writes) {
+          driver.submit(tasks[2], :write, 16 * n)
+        } else {
+          driver.submit(tasks[n % 2], :read, 0, 16 * relay_writes)
+          driver.cancel(tasks[1 - n % 2])
+        }
+        :one_by_one => if n == 0 {
+          driver.submit(tasks[0], :write, 0, 16 * depth)
+        } else {
+          driver.submit(tasks[n], :read, 16 * n)
         }
       }
     }
