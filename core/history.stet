@@ -1,6 +1,6 @@
 // What the scheduler has learned of one task's reads: whether they're sequential, and how long the
 // task pauses between getting its data and asking for more.
-import ./request { Access, Sector, Time }
+import ./request { Access, Sector, Time, follows_on }
 import ./settings { Drive, Pause, Settings }
 
 // A history covers this many reads, and this many pauses.
@@ -42,8 +42,9 @@ pub spec data Past {
 // 1 if the read that's this many before the latest followed on from the one before it, or else 0.
 pub spec fn Past.followed(self, ago: Int) -> Int {
   at = @reads.size - 1 - ago
-  follows = 0 < at < @reads.size and 0 <= @reads[at].start - @reads[at - 1].end <= @settings.max_gap
-  if follows { 1 } else { 0 }
+  if not 0 < at < @reads.size { return 0 }
+  Access { operation, start, end } = @reads[at]
+  if follows_on(operation, start, end, @reads[at - 1].end, @settings.max_gap) { 1 } else { 0 }
 }
 
 pub spec fn Past.is_sequential(self) -> Bool { range_list(0, 8).sum(ago => @followed(ago)) >= 6 }
@@ -76,8 +77,8 @@ internal inline fn History.note_read(
     == old @past.pauses + if old @paused_at is some(start) { [now - start] } else { [] }
   claim @paused_at is none and @unfinished == old @unfinished + 1
 
-  follows_on = @read_end is some(end) and settings.is_sequential(end, access.start)
-  @sequential = (@sequential <<% 1) | u8(Int(follows_on))
+  is_in_sequence = @read_end is some(end) and settings.is_sequential(end, access.start)
+  @sequential = (@sequential <<% 1) | u8(Int(is_in_sequence))
   @read_end = access.end
   @past = proof_only(Past { ..@past, reads: @past.reads + [access] })
   @unfinished += 1

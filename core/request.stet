@@ -16,3 +16,16 @@ pub spec fn Access.meets(self, start: Int, end: Int) -> Bool { max(@start, start
 pub spec fn Access.clashes_with(self, operation: Operation, start: Int, end: Int) -> Bool {
   @meets(start, end) and (@operation is :write or operation is :write)
 }
+
+// A transfer follows on from where another ended if it skips forward a little. So does a read that
+// goes back as little, and ends further on.
+pub spec fn follows_on(
+  operation: Operation,
+  start: Int,
+  end: Int,
+  from: Int,
+  max_gap: Int,
+) -> Bool {
+  0 <= start - from <= max_gap
+    or (operation is :read and 0 < from - start <= max_gap and end > from)
+}

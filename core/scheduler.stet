@@ -7,7 +7,7 @@ import ./history { History }
 import ./lead { Lead }
 import ./order { Order, Verdict }
 import ./queue { Queue, Stock }
-import ./request { Access, Operation, Sector, Time }
+import ./request { Access, Operation, Sector, Time, follows_on }
 import ./results { DiskTotals, Results, Tally, Totals }
 import ./rota { Mark, Rota }
 import ./settings { Class, Drive, Settings }

@@ -1,6 +1,7 @@
 // Frames don't end on sector boundaries, so a player's reads may each start inside the one before.
 import diskturns { Operation, Request, Totals }
-import ./rig { Rig }
+import random
+import ./rig { Rig, full }
 
 // A lone task submits ten requests that start this far apart. Returns the commands' first sectors,
 // once its turn has ended.
@@ -45,4 +46,26 @@ test "the disk waits for a player whose reads overlap by a sector" {
     expect rig.dispatch() == if n < 6 { :idle } else { :wait(rig.now + 8ms) }
     rig.now += 500us
   }
+}
+
+// The frames have any number of bytes, and each is read in whole blocks of the file system's.
+test "a player that reads frame after frame runs in order, and never wastes a turn" (seed: u32) {
+  var rng = random.new(seed), rig = Rig.new(), byte = 0
+  (player, rival) = (rig.add_task(), rig.add_task())
+  (block, longest) = ([1, 8, 128][rng.below(3)], [1_000, 100_000, 3_000_000][rng.below(3)])
+  rig.read_spots(rival, 1, rng.below(10), full)
+  for tag in 0..50 {
+    start = byte / (512 * block) * block
+    byte += 2 * 512 * block + rng.below(longest)
+    rig.read(player, start, byte.ceil_div(512 * block) * block - start, tag)
+  }
+
+  var tags = List<Int>()
+  while rig.dispatch() is :run(command) {
+    done = rig.finish(command)
+    if command.task == player { tags.append(done.map(each => each.request.tag)) }
+  }
+
+  expect tags == List.filled_by(50, tag => tag)
+  expect rig.results(player).is_sequential and rig.results(player).totals.wasted_turns == 0
 }

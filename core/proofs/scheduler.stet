@@ -197,15 +197,16 @@ spec fn Scheduler.has_chosen(self, before: Scheduler, task: Size, line: Class) -
 spec fn Scheduler.has_counted(self, before: Scheduler, turn: Turn, command: Command) -> Bool {
   after = @turn else return false
   position = before.tasks.get(turn.task)?.position else command.sector
-  follows_on = 0 <= command.sector - before.head <= @settings.max_gap
-    or 0 <= command.sector - position <= @settings.max_gap
+  (start, end) = (command.sector, command.sector + command.sectors)
+  is_in_sequence = follows_on(command.operation, start, end, before.head, @settings.max_gap)
+    or follows_on(command.operation, start, end, position, @settings.max_gap)
 
   command.task.index == turn.task
     and after.task == turn.task
     and after.line == turn.line
     and after.started == turn.started
     and after.sectors == turn.sectors + command.sectors
-    and after.seeks == turn.seeks + (if follows_on { 0 } else { 1 })
+    and after.seeks == turn.seeks + (if is_in_sequence { 0 } else { 1 })
     and @head == command.sector + command.sectors
     and every index, task in before.tasks {
       @tasks.get(index)?.position == if index == turn.task { @head } else { task.position }
