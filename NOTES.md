@@ -23,6 +23,7 @@
 ## Other rules
 - Only requests of the same task and the same operation are merged, and never past the budget. A request is never split. A read may miss a merge if another read of that task overlaps its neighbor.
 - A request's age, for finding the oldest, counts from when nothing held it any more. A merged command is as old as its oldest request.
+- If several of a task's reads start at the nearest sector below a sweep, only the one that was queued there first can be taken for following on.
 - A request that's larger than the budget gets a turn of its own, and is charged its full size.
 - A new task starts as if it had just had a full turn. A quiet task saves up nothing. Both hold in each line.
 - A task's class can't be set while it has unfinished requests, even to the class that it has. A change drops its debts, but not its place on the disk, so it can't hide a seek.

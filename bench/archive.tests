@@ -2,7 +2,7 @@ import diskturns { uses_index, uses_locks }
 
 // Only a change of policy or of the load may change this digest.
 test "the busy archive gets the answers that were recorded" {
-  expect run(30_000) == -4221535704600147240
+  expect run(30_000) == -88682636179005579
 }
 
 // They'd give the same answers, but more than double its time.

@@ -77,7 +77,7 @@ internal inline fn History.note_read(
     == old @past.pauses + if old @paused_at is some(start) { [now - start] } else { [] }
   claim @paused_at is none and @unfinished == old @unfinished + 1
 
-  is_in_sequence = @read_end is some(end) and settings.is_sequential(end, access.start)
+  is_in_sequence = @read_end is some(end) and access.carries_on(end, settings)
   @sequential = (@sequential <<% 1) | u8(Int(is_in_sequence))
   @read_end = access.end
   @past = proof_only(Past { ..@past, reads: @past.reads + [access] })

@@ -21,7 +21,9 @@ test is_sequential_with {
   [0, 0, 0, 0, 0, 0]                      => true
   [128, 128, 128, 128, 128, 128]          => true
   [129, 129, 129, 129, 129, 129]          => false
-  [-1, -1, -1, -1, -1, -1]                => false
+  [-1, -1, -1, -1, -1, -1]                => true
+  [-7, -7, -7, -7, -7, -7]                => true
+  [-8, -8, -8, -8, -8, -8]                => false
   [0, 0, 0, 0, 0, 0, 0, 0, 999, 999]      => true
   [0, 0, 0, 0, 0, 0, 0, 0, 999, 999, 999] => false
   [999, 999, 999, 999, 0, 0, 0, 0, 0, 0]  => true

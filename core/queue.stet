@@ -5,9 +5,9 @@
 //
 // Only requests that no earlier one holds back come here, so any order of them is safe.
 import ./batch { Batch, BatchId, Batches, Whose, no_batch }
-import ./forest { Forest, Tree }
+import ./forest { Cursor, Forest, Tree }
 import ./request { Access }
-import ./settings { Class }
+import ./settings { Class, Settings }
 
 // A batch that joins an empty queue stays out of the tree until a second one comes, so a task that
 // makes one request at a time never needs a tree.
@@ -66,13 +66,14 @@ pub fn Queue.take_first(edit self, class: Class, edit stock: Stock) -> BatchId {
   id
 }
 
-// Takes the first hurried batch, or else the next of an upward sweep that has reached this sector,
-// and wraps around. Returns none if there isn't one, or it has more sectors than there's room for.
+// Takes the first hurried batch, or else the next of a sweep that has reached this sector.
+// Returns none if there isn't one, or it has more sectors than there's room for.
 pub inline fn Queue.take_next(
   edit self,
   class: Class,
   sector: Int,
   room: Int,
+  settings: Settings,
   edit stock: Stock,
 ) -> BatchId? {
   claim stock.batches.are_as(old stock.batches)
@@ -91,8 +92,7 @@ pub inline fn Queue.take_next(
   if @tree.is_empty() {
     if id == no_batch or stock.batches.all[id].sectors() > room { return none }
   } else {
-    var at = stock.forest.seek(@tree, sector)
-    if stock.forest.after(at) is none { at = stock.forest.seek(@tree, 0) }
+    at = @next_in_sweep(sector, settings, stock)
     id = stock.forest.after(at)?.item else panic("the tree isn't empty")
     if stock.batches.all[id].sectors() > room { return none }
     stock.forest.remove(edit @tree, at)
@@ -267,6 +267,18 @@ fn Queue.make_way(edit self, lower: BatchId, upper: BatchId, edit stock: Stock) 
   }
 
   @remove(upper, edit stock)
+}
+
+// A sweep goes upward and wraps around, but first takes the nearest batch below if that carries on.
+inline fn Queue.next_in_sweep(self, sector: Int, settings: Settings, stock: Stock) -> Cursor {
+  at = stock.forest.seek(@tree, sector)
+  if stock.forest.before(at) is some(below) and settings.is_sequential(below.key, sector) {
+    nearest = stock.forest.seek(@tree, below.key)
+    id = stock.forest.after(nearest)?.item else panic("a batch starts there")
+    if stock.batches.all[id].access().carries_on(sector, settings) { return nearest }
+  }
+
+  if stock.forest.after(at) is none { stock.forest.seek(@tree, 0) } else { at }
 }
 
 inline fn Queue.first_hurried(self, stock: Stock) -> BatchId? {

@@ -83,11 +83,30 @@ test "a sweep goes upward, and wraps around" {
   starts = [0, 10, 11, 50, 51].map(sector => {
     var queue = Queue.new(), stock = Stock.new(8)
     queue.add_all([50, 10, 30].map(start => reading(start, start + 1)), edit stock)
-    id = queue.take_next(:ordinary, sector, room: 1, edit stock) else panic("it has batches")
+    id = queue.take_next(:ordinary, sector, room: 1, Settings {}, edit stock)
+      else panic("it has batches")
     stock.batches.all[id].start
   })
 
   expect starts == [10, 10, 30, 50, 10]
+}
+
+// Returns the place in the list of the request that a sweep takes once it has reached sector 1,000.
+fn swept_first(requests: [Access]) -> Int {
+  var queue = Queue.new(), stock = Stock.new(8)
+  queue.add_all(requests + [reading(1_000, 1_100)], edit stock)
+  id = queue.take_next(:ordinary, 1_000, room: 999, Settings {}, edit stock) else panic("it fits")
+  stock.batches.map(id, (_, part) => part.tag)[0]
+}
+
+test "a sweep goes back for the nearest read below, if that carries on" {
+  expect swept_first([reading(872, 1_001)]) == 0
+  expect swept_first([reading(871, 1_001)]) == 1
+  expect swept_first([reading(900, 1_000)]) == 1
+  expect swept_first([Access { operation: :write, start: 900, end: 1_001 }]) == 1
+  expect swept_first([reading(900, 1_001), reading(950, 1_001)]) == 1
+  expect swept_first([reading(900, 1_001), reading(950, 960)]) == 2
+  expect swept_first([reading(900, 1_001), reading(900, 1_001)]) == 0
 }
 
 test "a run of blocks becomes one batch, whatever order they come in" (seed: u32) {

@@ -1,3 +1,5 @@
+import ./settings { Settings }
+
 pub type Operation = read | write
 
 // With these ranges, a difference of two sectors or two times needs no test for overflow.
@@ -8,6 +10,14 @@ pub type Time = Duration where it >= 0s
 pub data Access { operation: Operation, start: Sector, end: Sector }
 
 pub fn Access.sectors(self) -> Int { @end - @start }
+
+// Whether it carries on from a transfer that ended at this sector, so that it isn't a seek.
+pub inline fn Access.carries_on(self, from: Int, settings: Settings) -> Bool {
+  claim result == follows_on(@operation, @start, @end, from, settings.max_gap)
+
+  settings.is_sequential(from, @start)
+    or (@operation is :read and @end > from and settings.is_sequential(@start, from))
+}
 
 // Whether it has any of the sectors from `start` up to `end`.
 pub spec fn Access.meets(self, start: Int, end: Int) -> Bool { max(@start, start) < min(@end, end) }

@@ -897,7 +897,7 @@ simd fn Scheduler.continue_turn(edit self) -> Decision {
   next = if task.borrows_from(turn.line) {
     task.queue.take_borrowed(room, edit @stock)
   } else {
-    task.queue.take_next(task.class, @head, room, edit @stock)
+    task.queue.take_next(task.class, @head, room, @settings, edit @stock)
   }
 
   id = next else return @change_turn()
@@ -1000,9 +1000,9 @@ inline fn Scheduler.start_command(edit self, batch: BatchId, access: Access) -> 
   edit task = @tasks[turn.task]
 
   // Going back to where a task left off isn't its own seek, since another task moved the head.
-  is_own_seek = not @settings.is_sequential(@head, access.start)
+  is_own_seek = not access.carries_on(@head, @settings)
     and task.position is some(position)
-    and not @settings.is_sequential(position, access.start)
+    and not access.carries_on(position, @settings)
   if is_own_seek { turn.seeks += 1 }
   turn.sectors += access.sectors()
   task.position = access.end

@@ -23,7 +23,7 @@ pub data Settings {
   ratio: Ratio = 3,  // How many times as much the urgent line gets, while both lines are busy.
 }
 
-// Whether a transfer that starts at one sector carries on from one that ended at another.
+// Whether going from one sector to another is at most a short skip forward.
 pub fn Settings.is_sequential(self, end: Int, start: Int) -> Bool {
   claim result == (0 <= start - end <= @max_gap)
 

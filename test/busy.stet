@@ -3,5 +3,5 @@
 import ../bench/archive
 
 fn main() {
-  if archive.run(20_000_000) != 7_960_454_027_513_277_159 { panic("the answers have changed") }
+  if archive.run(20_000_000) != -6_649_360_850_002_090_981 { panic("the answers have changed") }
 }

@@ -2,7 +2,7 @@
 // tasks that come and go. It works out each turn's price from the commands that the driver saw, and
 // takes from the scheduler only the moment that a turn ends, and whether it was borrowed.
 import diskturns { Class, Command, Request, TaskId }
-import ./plain { clash, in_urgent_way, was_last_followed_by }
+import ./plain { clash, follows, in_urgent_way, was_last_followed_by }
 import ./traffic { Event, Scale, Trace, random_trace, with_debts }
 
 data Turn { task: TaskId, started: Duration, sectors: Int = 0, seeks: Int = 0 }
@@ -44,8 +44,11 @@ fn Watcher.start(edit self, command: Command, now: Duration) {
   expect turn.task == command.task
   turn.sectors += command.sectors
   if @positions.get(command.task) is some(position) {
-    gaps = [command.sector - @head, command.sector - position]
-    turn.seeks += Int(not gaps.any(gap => 0 <= gap <= @trace.settings.max_gap))
+    Command { operation, sector, sectors, .. } = command
+    ends = [@head, position]
+    turn.seeks += Int(
+      not ends.any(end => follows(end, operation, sector, sectors, @trace.settings))
+    )
   }
 
   @turn = turn

@@ -1,6 +1,6 @@
 // A plain version of the scheduler, which keeps everything in lists and searches them from the
 // start. The real one has to make the same decisions, and charge the same amounts.
-import diskturns { Class, Command, Decision, Drive, Request, Settings, TaskId }
+import diskturns { Class, Command, Decision, Drive, Operation, Request, Settings, TaskId }
 import ./traffic { Scale, Trace, random_trace, with_debts }
 
 data Batch { requests: List<Request>, arrival: Int }
@@ -95,7 +95,33 @@ fn Plain.start_afresh(edit self, task: TaskId) {
   }
 }
 
-fn Plain.follows(self, end: Int, start: Int) -> Bool { end <= start <= end + @settings.max_gap }
+// Whether a request or a command follows on from one that ended at this sector.
+pub fn follows(
+  end: Int,
+  operation: Operation,
+  sector: Int,
+  sectors: Int,
+  settings: Settings,
+) -> Bool {
+  if sector >= end { return sector <= end + settings.max_gap }
+  operation is :read and sector >= end - settings.max_gap and sector + sectors > end
+}
+
+// How many of the last eight reads followed on from the one before.
+pub fn count_in_sequence(reads: [Request], settings: Settings) -> Int {
+  recent = reads.last_items(9)
+  var count = 0
+  for at in 1..recent.size {
+    end = recent[at - 1].sector + recent[at - 1].sectors
+    count += Int(follows(end, :read, recent[at].sector, recent[at].sectors, settings))
+  }
+
+  count
+}
+
+fn Plain.follows(self, end: Int, batch: Batch) -> Bool {
+  follows(end, batch.requests[0].operation, batch.start(), batch.sectors(), @settings)
+}
 
 pub fn clash(a: Request, b: Request) -> Bool {
   overlap = a.sector < b.sector + b.sectors and b.sector < a.sector + a.sectors
@@ -294,7 +320,7 @@ fn Plain.dispatch(edit self, now: Duration) -> Decision {
         return @run(next)
       }
     } else {
-      next = @find_hurried(turn.task) else batches.find_where(each => each.start() >= @head) else 0
+      next = @find_hurried(turn.task) else @find_in_sweep(batches)
       if next < batches.size and batches[next].sectors() <= room { return @run(next) }
       if @wait_until(turn, room) is some(until) and now < until { return :wait(until) }
     }
@@ -325,6 +351,13 @@ fn Plain.dispatch(edit self, now: Duration) -> Decision {
   @run(start)
 }
 
+fn Plain.find_in_sweep(self, batches: [Batch]) -> Size {
+  nearest = batches.last_where(each => each.start() < @head)?.start()
+  below = batches.find_where(each => each.start() == nearest)
+  if below is some(at) and @follows(@head, batches[at]) { return at }
+  batches.find_where(each => each.start() >= @head) else 0
+}
+
 fn Plain.next_line(self) -> Class? {
   match (@urgent.tasks.is_empty(), @ordinary.tasks.is_empty()) {
     (true, true) => none
@@ -339,12 +372,7 @@ fn Plain.wait_until(self, turn: Turn, room: Int) -> Duration? {
   if last.requests[0].operation is :write or last.sectors() > room { return none }
   if @unfinished.any(request => request.task == turn.task) { return none }
 
-  reads = @task(turn.task).reads.last_items(9)
-  var in_sequence = 0
-  for at in 1..reads.size {
-    in_sequence += Int(@follows(reads[at - 1].sector + reads[at - 1].sectors, reads[at].sector))
-  }
-
+  in_sequence = count_in_sequence(@task(turn.task).reads, @settings)
   window = min(@settings.max_wait, @drive.seek_time)
   pauses = @task(turn.task).pauses.last_items(8)
   time_idle = pauses.sum(pause => min(pause, window).micros())
@@ -359,7 +387,7 @@ fn Plain.run(edit self, at: Int) -> Decision {
   if at == @find_first_in(@way, turn.task) { @task(turn.task).owes_turn = false }
   batch = @task(turn.task).batches.remove(at)
   if @task(turn.task).position is some(position) {
-    turn.seeks += Int(not (@follows(position, batch.start()) or @follows(@head, batch.start())))
+    turn.seeks += Int(not (@follows(position, batch) or @follows(@head, batch)))
   }
 
   @task(turn.task).position = batch.end()

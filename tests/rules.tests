@@ -1,6 +1,7 @@
 // Checks the rules in NOTES.md on random traffic, from what a driver can see.
 import diskturns { Command, Request, Settings, TaskId }
 import random
+import ./plain { count_in_sequence }
 import ./rig { Rig }
 import ./traffic { Scale, Trace, random_trace }
 
@@ -80,14 +81,7 @@ fn check_waits(trace: Trace) {
       (command, finished) = last else panic("a wait follows a command")
       expect event.now < until <= finished + trace.settings.max_wait
 
-      recent = copy reads.filter(each => each.task == command.task).last_items(9)
-      var in_sequence = 0
-      for at in 1..recent.size {
-        gap = recent[at].sector - recent[at - 1].sector - recent[at - 1].sectors
-        in_sequence += Int(0 <= gap <= trace.settings.max_gap)
-      }
-
-      expect in_sequence >= 6
+      expect count_in_sequence(reads.filter(each => each.task == command.task), trace.settings) >= 6
     }
   }
 }

@@ -177,7 +177,8 @@ fn Run.submit(edit self, at: Int) {
     client.next
   }
 
-  client.next = sector + sectors + Int(@rng.chance(0.1)) * @scale.unit
+  skip = if @rng.chance(0.2) { [1, -1][@rng.below(2)] } else { 0 }
+  client.next = sector + sectors + skip * @scale.unit
   client.unfinished += 1
   @latest_sector = sector
   operation: diskturns.Operation = if @rng.chance(client.writes) { :write } else { :read }
