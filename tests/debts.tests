@@ -1,7 +1,7 @@
 // A request that's larger than the budget leaves its task with a debt.
-import diskturns { Settings, TaskId }
+import diskturns { Class, Settings, TaskId }
 import random
-import ./rig { Rig }
+import ./rig { Rig, full, small, spot }
 
 const gibibyte = 2_097_152
 
@@ -31,6 +31,19 @@ test "an idle disk drops a debt, and the results still show the charge" {
   rig.read(debtor, 0)
   expect rig.next_delay(debtor) == 132ms
   expect rig.results(debtor).totals.charged == gibibyte
+}
+
+test "a debt is dropped once a turn starts from the other line while its own is empty" {
+  (class, other) = each((Class.urgent, Class.ordinary), (Class.ordinary, Class.urgent))
+  var rig = Rig.new()
+  (p, q, a) = (rig.add_task(class), rig.add_task(class), rig.add_task(other))
+  rig.read(p, spot(0, 0), gibibyte)
+  rig.read_spots(a, 1, 3_000, full)
+  _ = rig.run_many(100, 12ms)
+  rig.read_spots(q, 5, 2_000, small)
+  rig.read(p, spot(10, 0))
+  expect rig.next_delay(p) == if class is :urgent { 144ms } else { 204ms }
+  expect rig.results(p).totals.charged == gibibyte
 }
 
 test "a debt is paid off in full if the disk is never idle" {
