@@ -427,6 +427,15 @@ pub fn Scheduler.dispatch(edit self, now: Duration) -> Decision fails Refusal {
     }
   }
 
+  // The same holds in a line that's empty when a turn starts from the other.
+  claim if succeeds and result is :run(command) and not @has_continued(old self, command, now) {
+    every line in 0..2 {
+      if Int(@turn?.line else :ordinary) != line and @rotas[line].waiting().is_empty() {
+        every task in @tasks { @mark_of(task, line) <= @new_mark(line) }
+      }
+    }
+  }
+
   // Until then, no debt is dropped.
   claim if succeeds {
     @is_idle == (result is :idle) and (@is_idle or not old @is_idle)

@@ -57,6 +57,49 @@ test "a debt is paid off in full if the disk is never idle" {
   expect rig.results(seeker).totals.turns == 128
 }
 
+// Some tasks run up debts in one line, in their own turns or in borrowed ones. The line is then
+// empty for a turn or more, while the disk stays busy, and then all of them are in it at once.
+test "after an empty line, no task waits for more than two turns of any other in it" (seed: u32) {
+  var rng = random.new(seed), rig = Rig.new(Settings { budget: 8 })
+  (class, borrows) =
+    [(Class.ordinary, false), (Class.urgent, false), (Class.ordinary, true)][rng.below(3)]
+  tasks = List.filled_by(2 + rng.below(3), _ => rig.add_task(class))
+  busy = rig.add_task(if class is :ordinary and not borrows { :urgent } else { :ordinary })
+  viewer = rig.add_task(:urgent)
+  rig.read_spots(busy, 1, 1_000, small)
+  for _ in 0..3 {
+    for at, task in tasks { rig.write(task, 1_000 * at, 1 + rng.below(40)) }
+    if borrows { rig.read(viewer, 0, 1_000 * tasks.size) }
+    _ = rig.run_all(tasks.size + Int(borrows), except: busy)
+    _ = rig.run_many(1 + rng.below(3))
+
+    for at, task in tasks {
+      for n in 0..3 { rig.write(task, 1_000 * at + 16 * n) }
+    }
+
+    if borrows { rig.read(viewer, 0, 1_000 * tasks.size) }
+    expect_no_long_wait(tasks, rig.run_all(3 * tasks.size + Int(borrows), except: busy))
+  }
+}
+
+// Runs this many commands besides one task's, and returns whose they were.
+fn Rig.run_all(edit self, count: Int, except: TaskId) -> List<TaskId> {
+  var order = List<TaskId>()
+  while order.size < count {
+    task = @run(0s).task
+    if task != except { order.push(task) }
+  }
+
+  order
+}
+
+fn expect_no_long_wait(tasks: [TaskId], order: [TaskId]) {
+  for task in tasks {
+    before = order[..order.find(task) else panic("every task ran")]
+    expect tasks.all(other => before.count(each => each == other) <= 2)
+  }
+}
+
 // Some tasks run up debts, the disk goes idle, and then all of them are busy at once.
 test "after an idle disk, no task waits for more than two turns of any other" (seed: u32) {
   var rng = random.new(seed), rig = Rig.new(Settings { budget: 8 })
@@ -69,10 +112,6 @@ test "after an idle disk, no task waits for more than two turns of any other" (s
       for n in 0..20 { rig.write(task, 1_000 * at + 16 * n) }
     }
 
-    order = List.filled_by(20 * tasks.size, _ => rig.run().task)
-    for task in tasks {
-      before = order[..order.find(task) else panic("every task ran")]
-      expect tasks.all(other => before.count(each => each == other) <= 2)
-    }
+    expect_no_long_wait(tasks, List.filled_by(20 * tasks.size, _ => rig.run().task))
   }
 }
