@@ -11,7 +11,7 @@
 5. A turn never moves more than its budget, unless it's a single request that's larger.
 6. No task can keep mine off the disk. My request's wait doesn't grow with another task's backlog, except for the requests in it that were in the way once mine had been submitted. Tasks of one class that stay busy are charged equally, leaving out borrowed turns, to within two budgets, or two requests if those are larger. A task is busy while it has the turn, or a request that isn't held. So a reader is quiet between its reads, and so is a task whose requests are all held.
 7. Hurrying wins a task no extra turn but a borrowed one, and never keeps its other requests from completing.
-8. Once `dispatch` has answered idle, no task is further back than one that has just had a full turn, in either line.
+8. Once `dispatch` has answered idle, no task is further back than one that has just had a full turn, in either line. The same holds in a line that's empty when a turn starts from the other.
 9. Dispatch takes logarithmic time, however many tasks and requests are waiting. No other call has to, but the only quadratic load is the one that README.md names.
 10. While an ordinary task stays busy, urgent and borrowed turns together are charged at most the ratio times the sum of one budget and the ordinary turns' charges, plus one turn's charge.
 11. My urgent request's wait doesn't grow with the number of ordinary tasks or with their backlogs, except for requests in an urgent task's way. An urgent task still gives some of its turns to its requests that are only in ordinary tasks' way, since rule 6 comes first.

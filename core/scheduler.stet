@@ -71,8 +71,8 @@ type Task {
   is_vacant: Bool = true,
   class: Class = :ordinary,
   queue: Queue = Queue.new(),
-  marks: [Mark; 2] = [0; 2],  // It has one for each line.
-  is_debtor: Bool = false,    // Whether this place is in the scheduler's `debtors`.
+  marks: [Mark; 2] = [0; 2],          // It has one for each line.
+  is_debtor: [Bool; 2] = [false; 2],  // Whether this place is among that line's `debtors`.
   history: History,
   totals: Totals = Totals {},
   unfinished: Int = 0,
@@ -114,8 +114,8 @@ pub type Scheduler {
   way: Way = Way.new(),
   rotas: [Rota; 2] = [Rota.new(), Rota.new()],
   lead: Lead = 0,
-  debtors: List<Size> = [],  // Those with a turn that cost over a budget, since the disk was idle.
-  is_idle: Bool = false,     // Whether `dispatch` has answered idle since the last `submit`.
+  debtors: [List<Size>; 2] = [[], []],  // For each line, those with a turn that cost over a budget.
+  is_forgiven: [Bool; 2] = [false; 2],  // Whether `drop_debts` has yet to see to that line's.
   turn: Turn? = none,
   running: Running? = none,
   waiting: Waiting? = none,
@@ -138,10 +138,14 @@ pub type Scheduler {
 
   // Only a debtor is further back than a task that has just had a full turn.
   claim every task in @tasks {
-    task.is_debtor or every line in 0..2 { task.marks[line] <= @new_mark(line) }
+    every line in 0..2 { task.is_debtor[line] or task.marks[line] <= @new_mark(line) }
   }
-  claim every index, task in @tasks { not task.is_debtor or @debtors.has(index) }
-  claim if @is_idle { @turn is none and @running is none and @are_lines_empty() }
+  claim every index, task in @tasks {
+    every line in 0..2 { not task.is_debtor[line] or @debtors[line].has(index) }
+  }
+
+  // No turn can end or start while there are debts to drop.
+  claim if @has_debts_to_drop() and @running is none { @turn is none and @are_lines_empty() }
 
   // No urgent or borrowed turn starts once the lead has reached the ratio times the budget. It's
   // back at 0 whenever there's no ordinary task to make way for.
@@ -191,7 +195,9 @@ pub type Scheduler {
   claim every pub method except [add_task, remove_task, set_class, dispatch, cancel_reads] {
     @keeps_accounts(old self)
   }
-  claim every pub method except [submit, dispatch] { @is_idle == old @is_idle }
+  claim every pub method except [dispatch] {
+    @is_forgiven == old @is_forgiven or not @has_debts_to_drop()
+  }
 
   // Only a task's own reads are learned from, and only `complete` says when a command finished.
   claim every pub method except [submit, remove_task] { @keeps_pasts(old self) }
@@ -226,7 +232,7 @@ pub fn Scheduler.add_task(edit self, class: Class = :ordinary) -> TaskId {
   index = @vacant_tasks.pop() else {
     @tasks.push(Task { generation: 0, history: History.new(@drive, @settings) })
     for edit rota in @rotas { rota.make_room_for(@tasks.size) }
-    @debtors.reserve(@tasks.size - @debtors.size)
+    for edit debtors in @debtors { debtors.reserve(@tasks.size - debtors.size) }
     @tasks.size - 1
   }
 
@@ -332,7 +338,7 @@ pub inline fn Scheduler.submit(edit self, now: Duration, request: Request) fails
   if request.sectors < 1 { fail :no_sectors }
   if not 0 <= request.sector <= @drive.sectors - request.sectors { fail :outside_disk }
   @advance_to(now)
-  if @is_idle { @drop_debts() }
+  if @has_debts_to_drop() { @drop_debts() }
   if @awaited is not none { @store_awaited() }
 
   // Each operation gets its own copy of the code, with fewer tests in it.
@@ -384,6 +390,7 @@ pub fn Scheduler.cancel_reads(edit self, now: Duration, task: TaskId) -> List<Re
     return []
   }
 
+  if @has_debts_to_drop() { @drop_debts() }
   if @awaited is not none { @store_awaited() }
 
   var ids = @held_reads.take_all(index)
@@ -427,18 +434,11 @@ pub fn Scheduler.dispatch(edit self, now: Duration) -> Decision fails Refusal {
     }
   }
 
-  // The same holds in a line that's empty when a turn starts from the other.
-  claim if succeeds and result is :run(command) and not @has_continued(old self, command, now) {
-    every line in 0..2 {
-      if Int(@turn?.line else :ordinary) != line and @rotas[line].waiting().is_empty() {
-        every task in @tasks { @mark_of(task, line) <= @new_mark(line) }
-      }
-    }
-  }
-
-  // Until then, no debt is dropped.
-  claim if succeeds {
-    @is_idle == (result is :idle) and (@is_idle or not old @is_idle)
+  // The same holds in a line that's empty when a turn starts from the other. No other debt is
+  // dropped, and none comes back.
+  claim if succeeds and result is :run(command) {
+    @has_continued(old self, command, now)
+      or (@has_forgiven_empty_line() and not (old self).has_debts_to_drop())
   }
 
   claim if succeeds and result is :idle { @turn is none and @has_billed(old self, now) }
@@ -503,6 +503,7 @@ pub fn Scheduler.complete(edit self, now: Duration, command: Command) -> List<Co
   running = @running else fail :not_running
   if running.command != command { fail :not_running }
   @advance_to(now)
+  if @has_debts_to_drop() { @drop_debts() }
   (batch, started) = (running.batch, running.started)
   @running = none
   awaited = @awaited.take() else return @complete_batch(batch, command, started)
@@ -544,40 +545,47 @@ fn Scheduler.marks_after_full_turn(self) -> [Mark; 2] {
   [@rotas[ordinary].current + @settings.budget, @rotas[urgent].current + @settings.budget]
 }
 
-// An idle disk drops each debt beyond one budget. There may be too many for `dispatch` to visit, so
-// that's left for the next `submit`, and no mark is read before then.
-fn Scheduler.drop_debts(edit self) {
-  proved require @is_idle
-  claim not @is_idle and @keeps_accounts(old self) and @keeps_pasts(old self)
-  claim @keeps_tasks(old self)
-
-  limits = @marks_after_full_turn()
-  for at, index in @debtors {
-    invariant @tasks.size == old @tasks.size and every other, task in old @tasks {
-      is_dropped = @debtors[..at].has(other)
-      identical(
-        @tasks[other],
-        if is_dropped {
-          Task { ..task, marks: lowest(task.marks, limits), is_debtor: false }
-        } else {
-          task
-        },
-      )
-    }
-
-    @tasks[index].marks = lowest(@tasks[index].marks, limits)
-    @tasks[index].is_debtor = false
-  }
-
-  @debtors.clear()
-  @is_idle = false
+inline fn Scheduler.has_debts_to_drop(self) -> Bool {
+  @is_forgiven[ordinary] | @is_forgiven[urgent]
 }
 
-fn lowest(a: [Mark; 2], b: [Mark; 2]) -> [Mark; 2] { [min(a[0], b[0]), min(a[1], b[1])] }
+// A line that `dispatch` finds empty loses each debt beyond one budget. There may be too many for
+// it to visit, so that's left for the next call that could put a task in a line or lead to another
+// turn.
+fn Scheduler.drop_debts(edit self) {
+  claim not @has_debts_to_drop() and @keeps_accounts(old self) and @keeps_pasts(old self)
+  claim @keeps_tasks(old self) and @keeps_classes(old self) and @keeps_totals(old self)
+  claim every index, task in old @tasks { @tasks[index].unfinished == task.unfinished }
+
+  limits = @marks_after_full_turn()
+  if @is_forgiven[ordinary] {
+    drop_debts_in(ordinary, limits[ordinary], edit @debtors[ordinary], edit @tasks)
+  }
+
+  if @is_forgiven[urgent] {
+    drop_debts_in(urgent, limits[urgent], edit @debtors[urgent], edit @tasks)
+  }
+
+  @is_forgiven = [false; 2]
+}
+
+fn drop_debts_in(line: Int, limit: Mark, edit debtors: List<Size>, edit tasks: List<Task>) {
+  proved require 0 <= line < 2
+  claim debtors.is_empty() and have_dropped(tasks, old tasks, old debtors, line, limit)
+
+  for at, index in debtors {
+    invariant have_dropped(tasks, old tasks, debtors[..at], line, limit)
+
+    tasks[index].marks[line] = min(tasks[index].marks[line], limit)
+    tasks[index].is_debtor[line] = false
+  }
+
+  debtors.clear()
+}
 
 inline fn Scheduler.accept(edit self, index: Size, access: Access, tag: Int) {
   spec added = Part { tag, sectors: access.end - access.start, submitted: old @now }
-  proved require @awaited is none and not @is_idle and access.start < access.end
+  proved require @awaited is none and not @has_debts_to_drop() and access.start < access.end
   claim @has_gained(old self, stored(index, access, added))
   claim @has_accepted(old self, access.operation, access.start, access.end)
   claim @stock.batches.keeps_held(old @stock.batches) and @keeps_accounts(old self)
@@ -615,7 +623,7 @@ inline fn Scheduler.accept(edit self, index: Size, access: Access, tag: Int) {
 
 simd fn Scheduler.add_batch(edit self, index: Size, access: Access, part: Part, verdict: Verdict) {
   proved require @awaited is none and @order.has_admitted(access, verdict, @stock.batches)
-  proved require part.sectors == access.sectors() and not @is_idle
+  proved require part.sectors == access.sectors() and not @has_debts_to_drop()
   claim @has_gained(old self, stored(index, access, part))
   claim @has_accepted(old self, access.operation, access.start, access.end)
     and @stock.batches.keeps_held(old @stock.batches)
@@ -631,7 +639,7 @@ simd fn Scheduler.add_batch(edit self, index: Size, access: Access, part: Part, 
 // Hurries whatever a new, held request puts in the way. A batch that's held itself is only marked,
 // and is hurried when it joins its queue.
 fn Scheduler.hurry_for(edit self, request: BatchId, whose: Whose) {
-  proved require not @is_idle
+  proved require not @has_debts_to_drop()
   claim @stock.batches.are_as(old @stock.batches)
 
   @way.mark_for(request, whose, @order, edit @stock.batches, (id, batches) => {
@@ -684,7 +692,7 @@ fn Scheduler.running_reads(self, task: TaskId) -> Int {
 // Forgets some batches of a task's reads and returns their requests. The writes that were only
 // waiting for those then join their queues together.
 fn Scheduler.withdraw(edit self, task: TaskId, ids: [BatchId]) -> List<Request> {
-  require not @is_idle and @freed.is_empty()
+  require not @has_debts_to_drop() and @freed.is_empty()
   proved require @awaited is none
   claim @has_canceled(old self, task, result) and @keeps_accounts(old self)
   claim @keeps_totals(old self)
@@ -781,7 +789,7 @@ fn Scheduler.complete_batch(
 ) -> List<Completion> {
   require @stock.batches.all[id].access() == access_for_command(command)
   require @stock.batches.all[id].task == command.task.index
-  proved require @awaited is none
+  proved require @awaited is none and not @has_debts_to_drop()
 
   @note_finished(@stock.batches.all[id].access(), @stock.batches.all[id].count, started)
   completions = @stock.batches.map(id, (sector, part) => completion(command, sector, part, @now))
@@ -829,7 +837,7 @@ fn request_in(command: Command, sector: Int, part: Part) -> Request {
 
 // Requests that were freed together join their queues in the order that they were submitted.
 simd fn Scheduler.enqueue_freed(edit self) {
-  proved require @awaited is none and not @is_idle
+  proved require @awaited is none and not @has_debts_to_drop()
   claim @keeps_requests(old self) and @covers_as(old self) and @has_freed_only(old self, old @freed)
 
   @freed.sort_with((a, b) => @stock.batches.all[a].age < @stock.batches.all[b].age)
@@ -853,7 +861,7 @@ simd fn Scheduler.enqueue_freed(edit self) {
 
 // Passes a request that nothing holds back to its task's queue.
 inline fn Scheduler.enqueue(edit self, id: BatchId) {
-  proved require @awaited is none and not @is_idle
+  proved require @awaited is none and not @has_debts_to_drop()
   claim @stock.batches.are_merged_from(old @stock.batches)
   claim @order.has_locks() == (old @order).has_locks()
 
@@ -916,7 +924,8 @@ simd fn Scheduler.continue_turn(edit self) -> Decision {
 fn Scheduler.change_turn(edit self) -> Decision {
   proved require @running is none and @waiting is none and @awaited is none
   claim @stock.batches.are_as(old @stock.batches) and @keeps_pasts(old self) and @awaited is none
-  claim @turn?.finished is none and @is_idle == (result is :idle)
+  claim @turn?.finished is none and @has_forgiven_empty_line()
+  claim result is :idle or not (old self).has_debts_to_drop()
 
   claim if result is :run(command) {
     @running?.command == command
@@ -932,7 +941,7 @@ fn Scheduler.change_turn(edit self) -> Decision {
   (has_urgent, has_ordinary) = (not @rotas[urgent].is_empty(), not @rotas[ordinary].is_empty())
   line = lead.next_line(@lead, has_urgent, has_ordinary, @settings)
   index = @rotas[Int(line)].advance() else {
-    @is_idle = true
+    @is_forgiven = [true; 2]
     return :idle
   }
 
@@ -945,19 +954,25 @@ fn Scheduler.change_turn(edit self) -> Decision {
     task.queue.take_first(task.class, edit @stock)
   }
 
-  :run(@start_batch(id))
+  command = @start_batch(id)
+  @is_forgiven = [not has_ordinary, not has_urgent]
+  :run(command)
 }
 
 inline fn Scheduler.end_any_turn_of(edit self, index: Size) {
   proved require index < @tasks.size and @tasks[index].unfinished <= 0
 
   if @turn?.task != index { return }
+  if @running is not none {
+    panic("a task with nothing unfinished has no command running")
+  }
+
   _ = @stop_waiting()
   @end_turn()
 }
 
 fn Scheduler.end_turn(edit self) {
-  proved require @waiting is none and @awaited is none
+  proved require @waiting is none and @awaited is none and @running is none
   claim @turn is none and @has_billed(old self, @now)
   claim every index, task in old @tasks {
     old @turn?.task == index or identical(@tasks[index], task)
@@ -974,9 +989,9 @@ fn Scheduler.end_turn(edit self) {
   charge = turn.charge(@now, @drive, @settings)
   line = Int(turn.line)
   task.marks[line] = @rotas[line].current + charge
-  if charge > @settings.budget and not task.is_debtor {
-    task.is_debtor = true
-    @debtors.push(turn.task)
+  if charge > @settings.budget and not task.is_debtor[line] {
+    task.is_debtor[line] = true
+    @debtors[line].push(turn.task)
   }
 
   results.add_turn(edit task.totals, charge, turn.is_wasted(@drive), task.borrows_from(turn.line))

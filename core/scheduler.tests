@@ -51,7 +51,9 @@ fn Scheduler.check(self, unfinished: [Request], staying: Staying = none_staying)
   if @running is some(running) and @awaited is none { placed.push(running.batch) }
   expect placed.sorted() == checked_batches(batches)
   for line, rota in @rotas { expect tasks_on(rota) == due[line] }
-  expect @debtors.size == @tasks.count(task => task.is_debtor)
+  for line, debtors in @debtors {
+    expect debtors.size == @tasks.count(task => task.is_debtor[line])
+  }
 
   var found = placed.flat_map(id => @requests_of(id))
   if @awaited is some(awaited) and @turn is some(turn) {

@@ -20,7 +20,8 @@ check() {
 # One dispatch costs the difference between a run that makes it and one that doesn't. A list is
 # full at a power of two, or one less if its first item is unused.
 for scene in many_tasks deep_sweep deep_start awaited_full awaited_huge many_debtors \
-  hurried_next hurried_start borrowed_next borrowed_start leaves_ordinary leaves_urgent; do
+  hurried_next hurried_start borrowed_next borrowed_start leaves_ordinary leaves_urgent \
+  empty_line overlapping_sweep shared_start; do
   for waiting in 16383 16384; do
     set -- $(printf "dispatch_at(:$scene, %s)\n" "64, 0" "64, 1" "$waiting, 0" "$waiting, 1" |
       costs tests/work.tests)

@@ -60,25 +60,34 @@ test "a debt is paid off in full if the disk is never idle" {
 // Some tasks run up debts in one line, in their own turns or in borrowed ones. The line is then
 // empty for a turn or more, while the disk stays busy, and then all of them are in it at once.
 test "after an empty line, no task waits for more than two turns of any other in it" (seed: u32) {
-  var rng = random.new(seed), rig = Rig.new(Settings { budget: 8 })
-  (class, borrows) =
-    [(Class.ordinary, false), (Class.urgent, false), (Class.ordinary, true)][rng.below(3)]
-  tasks = List.filled_by(2 + rng.below(3), _ => rig.add_task(class))
-  busy = rig.add_task(if class is :ordinary and not borrows { :urgent } else { :ordinary })
+  var rng = random.new(seed)
+  (line, borrows) =
+    [(Class.ordinary, false), (Class.urgent, false), (Class.urgent, true)][rng.below(3)]
+
+  // With the highest ratio, the borrowers never get as far as a turn of their own.
+  var rig = Rig.new(Settings { budget: 8, ratio: if borrows { 100 } else { 3 } })
+  tasks =
+    List.filled_by(2 + rng.below(3), _ => rig.add_task(if borrows { :ordinary } else { line }))
+  busy = rig.add_task(if line is :ordinary { :urgent } else { :ordinary })
   viewer = rig.add_task(:urgent)
   rig.read_spots(busy, 1, 1_000, small)
   for _ in 0..3 {
-    for at, task in tasks { rig.write(task, 1_000 * at, 1 + rng.below(40)) }
-    if borrows { rig.read(viewer, 0, 1_000 * tasks.size) }
-    _ = rig.run_all(tasks.size + Int(borrows), except: busy)
+    for at, task in tasks {
+      rig.write(task, 1_000 * at, 1 + rng.below(40))
+      if borrows { rig.read(viewer, 1_000 * at, 1) }
+    }
+
+    _ = rig.run_all(tasks.size * (1 + Int(borrows)), except: busy)
     _ = rig.run_many(1 + rng.below(3))
 
     for at, task in tasks {
-      for n in 0..3 { rig.write(task, 1_000 * at + 16 * n) }
+      for n in 0..3 {
+        rig.write(task, 1_000 * at + 16 * n)
+        if borrows { rig.read(viewer, 1_000 * at + 16 * n, 1) }
+      }
     }
 
-    if borrows { rig.read(viewer, 0, 1_000 * tasks.size) }
-    expect_no_long_wait(tasks, rig.run_all(3 * tasks.size + Int(borrows), except: busy))
+    expect_no_long_wait(tasks, rig.run_all(3 * tasks.size * (1 + Int(borrows)), except: busy))
   }
 }
 

@@ -327,15 +327,13 @@ fn Plain.dispatch(edit self, now: Duration) -> Decision {
   }
 
   @end_turn(now)
-  class = @next_line() else {
-    for each in Class.all {
-      limit = @line(each).current_mark + @settings.budget
-      for _, edit mark in @line(each).marks { mark = min(mark, limit) }
-    }
-
-    return :idle
+  for each in Class.all {
+    if not @line(each).tasks.is_empty() { continue }
+    limit = @line(each).current_mark + @settings.budget
+    for _, edit mark in @line(each).marks { mark = min(mark, limit) }
   }
 
+  class = @next_line() else return :idle
   edit line = @line(class)
   task = line.tasks.remove(line.tasks.find_min_by(id => line.mark(id)) else panic("it has a task"))
   line.current_mark = line.mark(task)

@@ -6,23 +6,26 @@ import ./rig { Rig }
 const far = 500_000_000
 
 type Scene =
-  | many_tasks       // A task's turn is over, and it goes back on a long rota.
-  | deep_sweep       // A turn goes on through a deep queue.
-  | deep_start       // A turn starts at the oldest request of a deep queue.
-  | awaited_full     // An awaited read doesn't fit its turn, and no batch is spare.
-  | awaited_huge     // An awaited read doesn't fit its turn, or any cell of the grid.
-  | many_debtors     // The disk goes idle, after a turn of each task that left it with a debt.
-  | hurried_next     // A turn goes on with the first of many hurried requests.
-  | hurried_start    // A turn starts with the first of many hurried requests.
-  | borrowed_next    // A borrowed turn goes on with the first of many requests.
-  | borrowed_start   // A borrowed turn starts with the first of many requests.
+  | many_tasks  // A task's turn is over, and it goes back on a long rota.
+  | deep_sweep  // A turn goes on through a deep queue.
+  | deep_start  // A turn starts at the oldest request of a deep queue.
+  | awaited_full  // An awaited read doesn't fit its turn, and no batch is spare.
+  | awaited_huge  // An awaited read doesn't fit its turn, or any cell of the grid.
+  | many_debtors  // The disk goes idle, after a turn of each task that left it with a debt.
+  | empty_line  // A turn starts from the other line, after those same turns.
+  | overlapping_sweep  // A turn goes on through a deep queue of reads that overlap.
+  | shared_start  // An urgent task's turn starts with the first of many in an ordinary task's way.
+  | hurried_next  // A turn goes on with the first of many hurried requests.
+  | hurried_start  // A turn starts with the first of many hurried requests.
+  | borrowed_next  // A borrowed turn goes on with the first of many requests.
+  | borrowed_start  // A borrowed turn starts with the first of many requests.
   | leaves_ordinary  // A borrowed turn is over, and its task leaves a long ordinary line.
-  | leaves_urgent    // An ordinary turn is over, and its task leaves a long urgent line.
+  | leaves_urgent  // An ordinary turn is over, and its task leaves a long urgent line.
 
 fn rig_before(scene: Scene, waiting: Size) -> (Rig, TaskId) {
   var rig = Rig.new(Settings {
     budget: if scene is :many_tasks | :deep_start | :hurried_start | :borrowed_start
-        | :leaves_urgent {
+        | :leaves_urgent | :shared_start {
       8
     } else {
       48
@@ -74,6 +77,24 @@ fn rig_before(scene: Scene, waiting: Size) -> (Rig, TaskId) {
       for _ in 0..waiting { rig.read(rig.add_task(), 0, 100) }
       _ = rig.run_many(waiting)
     }
+    :empty_line => {
+      for _ in 0..waiting { rig.read(rig.add_task(), 0, 100) }
+      _ = rig.run_many(waiting)
+      rig.scheduler.set_class(rig.now, task, :urgent)
+      rig.read(task, far)
+    }
+    :overlapping_sweep => {
+      for n in 0..waiting { rig.read(task, 7 * n) }
+      _ = rig.run()
+    }
+    :shared_start => {
+      rig.scheduler.set_class(rig.now, task, :urgent)
+      for n in 0..waiting { rig.read(task, 16 * n) }
+      for n in 0..waiting { rig.read(task, far + 16 * n) }
+      rig.write(rig.add_task(), 16, 16 * waiting)
+      rig.write(rig.add_task(:urgent), far, 16 * waiting)
+      _ = rig.run_many(2)
+    }
     :awaited_full | :awaited_huge => {
       other = rig.add_task()
       if scene is :awaited_huge {
@@ -110,17 +131,20 @@ fn outcome(scene: Scene) -> (Int, Bool) {
 }
 
 test outcome {
-  :many_tasks      => (far, true)
-  :deep_sweep      => (16, false)
-  :deep_start      => (16, true)
-  :awaited_full    => (far, true)
-  :awaited_huge    => (far, true)
-  :hurried_next    => (far, false)
-  :hurried_start   => (far, true)
-  :borrowed_next   => (far + 16, false)
-  :borrowed_start  => (far + 16, true)
-  :leaves_ordinary => (0, true)
-  :leaves_urgent   => (far + 64, true)
+  :many_tasks        => (far, true)
+  :deep_sweep        => (16, false)
+  :deep_start        => (16, true)
+  :awaited_full      => (far, true)
+  :awaited_huge      => (far, true)
+  :empty_line        => (far, false)
+  :overlapping_sweep => (7, false)
+  :shared_start      => (16, true)
+  :hurried_next      => (far, false)
+  :hurried_start     => (far, true)
+  :borrowed_next     => (far + 16, false)
+  :borrowed_start    => (far + 16, true)
+  :leaves_ordinary   => (0, true)
+  :leaves_urgent     => (far + 64, true)
 }
 
 test "the scene with many debtors goes idle" {

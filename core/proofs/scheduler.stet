@@ -107,11 +107,46 @@ spec fn Scheduler.starts_afresh(self, index: Size, class: Class) -> Bool {
   task.class == class and every line in 0..2 { task.marks[line] == @new_mark(line) }
 }
 
-// The mark that a task would join a line with. While the disk is idle, that leaves out any debt
-// that `drop_debts` has yet to take off.
+// The mark that a task would join a line with. That leaves out any debt that `drop_debts` has yet
+// to take off.
 spec fn Scheduler.mark_of(self, task: Task, line: Int) -> Int {
-  mark = task.marks[if line == urgent { urgent } else { ordinary }]
-  if @is_idle { min(mark, @new_mark(line)) } else { mark }
+  at = if line == urgent { urgent } else { ordinary }
+  if @is_forgiven[at] { min(task.marks[at], @new_mark(at)) } else { task.marks[at] }
+}
+
+// Whether just the lines that have no task, and didn't have the open turn's, lose their debts.
+spec fn Scheduler.has_forgiven_empty_line(self) -> Bool {
+  claim if result {
+    every line: Class {
+      not @is_unused(line) or @tasks.all(task => @mark_of(task, Int(line)) <= @new_mark(Int(line)))
+    }
+  }
+
+  @is_forgiven[ordinary] == @is_unused(:ordinary) and @is_forgiven[urgent] == @is_unused(:urgent)
+}
+
+spec fn Scheduler.is_unused(self, line: Class) -> Bool {
+  @turn?.line != line and @rotas[Int(line)].waiting().is_empty()
+}
+
+// Whether these are the earlier tasks, but for the debts of those listed in this line.
+spec fn have_dropped(
+  tasks: [Task],
+  before: [Task],
+  debtors: [Size],
+  line: Int,
+  limit: Mark,
+) -> Bool {
+  0 <= line < 2 and tasks.size == before.size and every index, task in before {
+    after = tasks[index]
+    is_dropped = debtors.has(index)
+    identical(after, Task { ..task, marks: after.marks, is_debtor: after.is_debtor })
+      and after.marks[1 - line] == task.marks[1 - line]
+      and after.is_debtor[1 - line] == task.is_debtor[1 - line]
+      and after.marks[line]
+        == (if is_dropped { min(task.marks[line], limit) } else { task.marks[line] })
+      and after.is_debtor[line] == (task.is_debtor[line] and not is_dropped)
+  }
 }
 
 spec fn Scheduler.keeps_marks(self, before: Scheduler) -> Bool {
