@@ -36,6 +36,8 @@ pub spec fn follows_on(
   from: Int,
   max_gap: Int,
 ) -> Bool {
+  opaque
+
   0 <= start - from <= max_gap
     or (operation is :read and 0 < from - start <= max_gap and end > from)
 }

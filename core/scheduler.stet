@@ -907,6 +907,11 @@ inline fn Scheduler.stop_waiting(edit self) -> Bool {
 // tasks', waiting would only hold those up.
 simd fn Scheduler.continue_turn(edit self) -> Decision {
   proved require @running is none and @waiting is none and @awaited is none
+  claim if result is :run(command) {
+    @running?.command == command
+      and (@has_continued(old self, command, @now) or @has_changed_turn(old self, command, @now))
+      and (@has_continued(old self, command, @now) or @has_forgiven_empty_line())
+  }
 
   turn = @turn else panic("there's a turn to continue")
   room = turn.room(@now, @settings)
