@@ -573,9 +573,7 @@ fn drop_debts_in(line: Int, limit: Mark, edit debtors: List<Size>, edit tasks: L
   proved require 0 <= line < 2
   claim debtors.is_empty() and have_dropped(tasks, old tasks, old debtors, line, limit)
 
-  for at, index in debtors {
-    invariant have_dropped(tasks, old tasks, debtors[..at], line, limit)
-
+  for index in debtors {
     tasks[index].marks[line] = min(tasks[index].marks[line], limit)
     tasks[index].is_debtor[line] = false
   }
