@@ -184,13 +184,7 @@ fn commands_after_skipping(seed: Int, reads_ahead: Bool) -> List<Command> {
   }
 
   rig.read(viewer, rng.below(end))
-  var commands = List<Command>()
-  while rig.dispatch() is :run(command) {
-    commands.push(command)
-    _ = rig.finish(command, 12ms)
-  }
-
-  commands
+  rig.drain()
 }
 
 test "a canceled read-ahead over queued writes might as well never have been made" (seed: u32) {
@@ -252,6 +246,17 @@ test "a task keeps its place in line for a write that only its canceled read was
   rig.read(b, spot(1, 0))
   expect rig.cancel(a).size == 1
   expect rig.run_named(2, [a, b], "AB") == "AB" and rig.dispatch() is :idle
+}
+
+test "a borrower keeps its place for a write that a cancel frees, even if it frees another first" {
+  var rig = Rig.new()
+  (a, b, p) = (rig.add_task(), rig.add_task(), rig.add_task(:urgent))
+  rig.read_spots(a, 0, 2, small)
+  rig.write_spots(a, 0, 2, small)
+  rig.write(b, spot(1, 0))
+  for sector in [spot(0, 1), spot(1, 0)] { rig.read(p, sector) }
+  expect rig.cancel(a).size == 2
+  expect rig.run_many(2, 12ms) == [spot(0, 1), spot(1, 0)]
 }
 
 test "the lead goes back to 0 if a cancel empties the ordinary line between turns" {

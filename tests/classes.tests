@@ -113,3 +113,31 @@ test "a task starts in its new class behind those that are waiting, and without 
   rig.read_spots(a, 3, 10, full)
   expect rig.run_named(6, [a, p, q], "APQ") == "QAPQAP"
 }
+
+test "a change of class forgets a turn that passed over the oldest, and an idle disk doesn't" {
+  changes_class = each(false, true)
+  var rig = Rig.new()
+  (a, b) = (rig.add_task(), rig.add_task())
+  for first in [100_000, if changes_class { 100_000 } else { 0 }] {
+    rig.write_spots(a, 0, 2, small)
+    rig.read(b, 100_000)
+    expect rig.drain()[0].sector == first and rig.dispatch() is :idle
+    if changes_class { rig.change_class_and_back(a) }
+  }
+}
+
+test "a change of class forgets a turn that's owed to ordinary readers, and an idle disk doesn't" {
+  changes_class = each(false, true)
+  var rig = Rig.new()
+  (p, a, q) = (rig.add_task(:urgent), rig.add_task(), rig.add_task(:urgent))
+  for first in [0, if changes_class { 0 } else { 100_000 }] {
+    rig.write_spots(p, 0, 2, small)
+    rig.read(a, 100_000)
+    rig.read(q, 0)
+    expect rig.run(12ms).sector == first
+    _ = rig.cancel(a)
+    _ = rig.drain()
+    expect rig.dispatch() is :idle
+    if changes_class { rig.change_class_and_back(p) }
+  }
+}

@@ -57,6 +57,41 @@ test "a debt is paid off in full if the disk is never idle" {
   expect rig.results(seeker).totals.turns == 128
 }
 
+test "a change of class and back wipes out a debt, and the results still show the charge" {
+  changes_class = each(false, true)
+  var rig = Rig.new()
+  (a, b) = (rig.add_task(), rig.add_task())
+  rig.read(a, 1_000_000_000, gibibyte)
+  rig.read_spots(b, 0, 200, full)
+  _ = rig.run(12ms)
+  if changes_class { rig.change_class_and_back(a) }
+  rig.read(a, 1_500_000_000)
+  expect 1 + rig.run_up_to(a).size == if changes_class { 3 } else { 130 }
+  expect rig.results(a).totals.charged == gibibyte
+}
+
+test "a task that follows a debtor's request waits out the debt" {
+  (sector, place) = each((1_500_000_000, 132), (1_500_000_008, 3))
+  var rig = Rig.new()
+  (a, b, c) = (rig.add_task(), rig.add_task(), rig.add_task())
+  rig.read(a, 1_000_000_000, gibibyte)
+  rig.read(a, 1_500_000_000)
+  rig.read_spots(b, 0, 200, full)
+  _ = rig.run_many(2, 12ms)
+  rig.write(c, sector)
+  expect 2 + rig.run_up_to(c).size == place
+}
+
+test "an urgent read waits longer than an ordinary one behind a write far over the budget" {
+  class = each(Class.all)
+  var rig = Rig.new()
+  (a, b, p) = (rig.add_task(), rig.add_task(), rig.add_task(class))
+  rig.write(a, 1_000_000_000, gibibyte)
+  rig.read_spots(b, 0, 200, full)
+  rig.read(p, 1_000_000_000)
+  expect rig.run_up_to(p).size == if class is :urgent { 44 } else { 3 }
+}
+
 // Some tasks run up debts in one line, in their own turns or in borrowed ones. The line is then
 // empty for a turn or more, while the disk stays busy, and then all of them are in it at once.
 test "after an empty line, no task waits for more than two turns of any other in it" (seed: u32) {

@@ -33,6 +33,18 @@ test "reads that overlap by more, or end no further on, aren't sequential" {
   expect not run_ten(:read, 0, sectors: 8).1.is_sequential
 }
 
+test "of two reads that start just below a sweep, only the first one queued can follow on" {
+  (first, second) = each((200, 50), (50, 200))
+  var rig = Rig.new()
+  task = rig.add_task()
+  for (sector, sectors) in [(0, 1_000), (900, first), (900, second), (5_000, 8)] {
+    rig.read(task, sector, sectors)
+  }
+
+  expect rig.drain().map(command => command.sectors)
+    == if first == 200 { [1_000, 200, 8, 50] } else { [1_000, 8, 50, 200] }
+}
+
 test "writes that overlap still waste their turn" {
   expect run_ten(:write, 255).1.totals is Totals { turns: 1, wasted_turns: 1, charged: 16_384, .. }
 }

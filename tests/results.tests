@@ -42,6 +42,18 @@ test "a task that wastes its turn seeking is charged its whole budget" {
   expect rig.results(steady).totals is diskturns.Totals { wasted_turns: 0, charged: 24, .. }
 }
 
+test "a driver that asks late adds to the task's charge, and not to its disk time" {
+  (asked, charged) = each((12ms, 1_573), (100ms, 13_108), (1s, 16_384))
+  var rig = Rig.new()
+  task = rig.add_task()
+  rig.read(task, 0)
+  _ = rig.run(12ms)
+  rig.now = asked
+  expect rig.dispatch() is :idle
+  totals = rig.results(task).totals
+  expect totals.charged == charged and totals.wasted_turns == 0 and totals.disk_time == 12ms
+}
+
 test "a task isn't blamed for a seek that another task caused or saved it" {
   var rig = Rig.new()
   task = rig.add_task()

@@ -20,6 +20,12 @@ pub fn Rig.new(settings: Settings = Settings {}) -> Rig {
 
 pub fn Rig.add_task(edit self, class: Class = :ordinary) -> TaskId { @scheduler.add_task(class) }
 
+pub fn Rig.change_class_and_back(edit self, task: TaskId) {
+  class = @results(task).class
+  @scheduler.set_class(@now, task, if class is :urgent { :ordinary } else { :urgent })
+  @scheduler.set_class(@now, task, class)
+}
+
 pub fn Rig.results(self, task: TaskId) -> diskturns.Results { @scheduler.results(task) }
 
 pub fn Rig.read(edit self, task: TaskId, sector: Int, sectors: Int = 8, tag: Int = 0) {
@@ -70,6 +76,17 @@ pub fn Rig.run_many(edit self, count: Size, taking: Duration = 1ms) -> List<Int>
 pub fn Rig.run_up_to(edit self, task: TaskId) -> List<Command> {
   var commands = List<Command>()
   while commands.last()?.task != task { commands.push(@run(12ms)) }
+  commands
+}
+
+// Runs commands of 12 ms for as long as `dispatch` has one.
+pub fn Rig.drain(edit self) -> List<Command> {
+  var commands = List<Command>()
+  while @dispatch() is :run(command) {
+    commands.push(command)
+    _ = @finish(command, 12ms)
+  }
+
   commands
 }
 
