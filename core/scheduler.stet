@@ -5,11 +5,12 @@ import ./batch { BatchId, Content, Part, Stored, Whose, no_batch, stored }
 import ./held { HeldReads }
 import ./history { History }
 import ./lead { Lead }
+import ./line { Line }
+import ./lines { Lines }
 import ./order { Order, Verdict }
 import ./queue { Queue, Stock }
 import ./request { Access, Operation, Sector, Time, follows_on }
 import ./results { DiskTotals, Results, Tally, Totals }
-import ./rota { Mark, Rota }
 import ./settings { Class, Drive, Settings }
 import ./turn { Finished, Turn }
 import ./way { Way }
@@ -63,16 +64,11 @@ Refusal is Shown {
   }
 }
 
-const ordinary = Int(Class.ordinary)
-const urgent = Int(Class.urgent)
-
 type Task {
   generation: Int,  // How many tasks have been removed from this place.
   is_vacant: Bool = true,
   class: Class = :ordinary,
   queue: Queue = Queue.new(),
-  marks: [Mark; 2] = [0; 2],          // It has one for each line.
-  is_debtor: [Bool; 2] = [false; 2],  // Whether this place is among that line's `debtors`.
   history: History,
   totals: Totals = Totals {},
   unfinished: Int = 0,
@@ -112,10 +108,8 @@ pub type Scheduler {
   order: Order,
   held_reads: HeldReads = HeldReads.new(),
   way: Way = Way.new(),
-  rotas: [Rota; 2] = [Rota.new(), Rota.new()],
+  lines: Lines,
   lead: Lead = 0,
-  debtors: [List<Size>; 2] = [[], []],  // For each line, those with a turn that cost over a budget.
-  is_forgiven: [Bool; 2] = [false; 2],  // Whether `drop_debts` has yet to see to that line's.
   turn: Turn? = none,
   running: Running? = none,
   waiting: Waiting? = none,
@@ -136,21 +130,17 @@ pub type Scheduler {
     every before in 0..at { @vacant_tasks[before] != index }
   }
 
-  // Only a debtor is further back than a task that has just had a full turn.
-  claim every task in @tasks {
-    every line in 0..2 { task.is_debtor[line] or task.marks[line] <= @new_mark(line) }
-  }
-  claim every index, task in @tasks {
-    every line in 0..2 { not task.is_debtor[line] or @debtors[line].has(index) }
-  }
+  // Each line goes by the budget, and has a mark for every task.
+  claim @lines.ordinary.budget == @lines.urgent.budget == @settings.budget
+  claim @lines.ordinary.marks.size == @lines.urgent.marks.size == @tasks.size
 
   // No turn can end or start while there are debts to drop.
-  claim if @has_debts_to_drop() and @running is none { @turn is none and @are_lines_empty() }
+  claim if @lines.has_debts_to_drop() and @running is none { @turn is none and @are_lines_empty() }
 
   // No urgent or borrowed turn starts once the lead has reached the ratio times the budget. It's
   // back at 0 whenever there's no ordinary task to make way for.
   claim @lead >= 0 and if @turn?.line == :urgent { @is_urgent_due() }
-  claim if @turn is none and @rotas[ordinary].waiting().is_empty() { @lead == 0 }
+  claim if @turn is none and @lines.ordinary.rota.waiting().is_empty() { @lead == 0 }
 
   // Whatever is running, waited for or awaited belongs to the open turn.
   claim if @turn is some(turn) { turn.task < @tasks.size }
@@ -196,7 +186,7 @@ pub type Scheduler {
     @keeps_accounts(old self)
   }
   claim every pub method except [dispatch] {
-    @is_forgiven == old @is_forgiven or not @has_debts_to_drop()
+    @keeps_forgiven(old self) or not @lines.has_debts_to_drop()
   }
 
   // Only a task's own reads are learned from, and only `complete` says when a command finished.
@@ -214,7 +204,7 @@ pub fn Scheduler.new(drive: Drive, settings: Settings = Settings {}) -> Schedule
 
   var stock = Stock.new(min(settings.max_merge, settings.budget))
   order = Order.new(stock.max_sectors, edit stock.batches)
-  Scheduler { drive, settings, stock, order }
+  Scheduler { drive, settings, stock, order, lines: Lines.new(settings.budget) }
 }
 
 pub fn Scheduler.add_task(edit self, class: Class = :ordinary) -> TaskId {
@@ -227,12 +217,11 @@ pub fn Scheduler.add_task(edit self, class: Class = :ordinary) -> TaskId {
   claim @turn == old @turn and @head == old @head and @keeps_lines(old self)
   claim result.index < @tasks.size and @starts_afresh(result.index, class)
   claim result.index < old @tasks.size or @tasks[result.index].history.past.reads.is_empty()
-  claim every index, task in old @tasks { index == result.index or identical(@tasks[index], task) }
+  claim @keeps_others(old self, result.index)
 
   index = @vacant_tasks.pop() else {
     @tasks.push(Task { generation: 0, history: History.new(@drive, @settings) })
-    for edit rota in @rotas { rota.make_room_for(@tasks.size) }
-    for edit debtors in @debtors { debtors.reserve(@tasks.size - debtors.size) }
+    @lines.make_room()
     @tasks.size - 1
   }
 
@@ -262,7 +251,7 @@ pub fn Scheduler.remove_task(edit self, now: Duration, task: TaskId) -> ignorabl
   // Any other task's turn and records are left alone.
   claim @tasks.size == old @tasks.size and @head == old @head and @keeps_currents(old self)
   claim if old @turn?.task != task.index { @turn == old @turn and @keeps_lines(old self) }
-  claim every index, other in old @tasks { index == task.index or identical(@tasks[index], other) }
+  claim @keeps_others(old self, task.index)
 
   index = @index_of(task)
   if @tasks[index].unfinished > 0 { fail :unfinished_requests }
@@ -270,12 +259,7 @@ pub fn Scheduler.remove_task(edit self, now: Duration, task: TaskId) -> ignorabl
   @end_any_turn_of(index)
 
   final = @results(task)
-  @tasks[index] = Task {
-    generation: task.generation + 1,
-    is_debtor: @tasks[index].is_debtor,
-    history: History.new(@drive, @settings),
-  }
-
+  @tasks[index] = Task { generation: task.generation + 1, history: History.new(@drive, @settings) }
   @vacant_tasks.push(index)
   final
 }
@@ -298,7 +282,7 @@ pub fn Scheduler.set_class(edit self, now: Duration, task: TaskId, class: Class)
   // Any other task's turn and records are left alone.
   claim @tasks.size == old @tasks.size and @head == old @head and @keeps_currents(old self)
   claim if old @turn?.task != task.index { @turn == old @turn and @keeps_lines(old self) }
-  claim every index, other in old @tasks { index == task.index or identical(@tasks[index], other) }
+  claim @keeps_others(old self, task.index)
 
   index = @index_of(task)
   if @tasks[index].unfinished > 0 { fail :unfinished_requests }
@@ -338,7 +322,7 @@ pub inline fn Scheduler.submit(edit self, now: Duration, request: Request) fails
   if request.sectors < 1 { fail :no_sectors }
   if not 0 <= request.sector <= @drive.sectors - request.sectors { fail :outside_disk }
   @advance_to(now)
-  if @has_debts_to_drop() { @drop_debts() }
+  @lines.drop_debts()
   if @awaited is not none { @store_awaited() }
 
   // Each operation gets its own copy of the code, with fewer tests in it.
@@ -377,7 +361,7 @@ pub fn Scheduler.cancel_reads(edit self, now: Duration, task: TaskId) -> List<Re
   // It ends no turn and drops no debt. The lead is only cleared, and only between turns.
   claim @keeps_accounts(Scheduler { ..old self, lead: @lead })
   claim @lead == old @lead
-    or (@lead == 0 and @turn is none and @rotas[ordinary].waiting().is_empty())
+    or (@lead == 0 and @turn is none and @lines.ordinary.rota.waiting().is_empty())
 
   // The reads are counted, and change no other total and start no pause.
   claim if succeeds { @has_counted_canceled(old self, task.index, result.size) }
@@ -390,7 +374,7 @@ pub fn Scheduler.cancel_reads(edit self, now: Duration, task: TaskId) -> List<Re
     return []
   }
 
-  if @has_debts_to_drop() { @drop_debts() }
+  @lines.drop_debts()
   if @awaited is not none { @store_awaited() }
 
   var ids = @held_reads.take_all(index)
@@ -429,16 +413,14 @@ pub fn Scheduler.dispatch(edit self, now: Duration) -> Decision fails Refusal {
 
   // Once it's idle, no task is further back than one that has just had a full turn.
   claim if succeeds and result is :idle {
-    every task in @tasks {
-      every line in 0..2 { @mark_of(task, line) <= @new_mark(line) }
-    }
+    every line: Class { @has_no_debts_in(line) }
   }
 
   // The same holds in a line that's empty when a turn starts from the other. No other debt is
   // dropped, and none comes back.
   claim if succeeds and result is :run(command) {
     @has_continued(old self, command, now)
-      or (@has_forgiven_empty_line() and not (old self).has_debts_to_drop())
+      or (@has_forgiven_empty_line() and not (old self).lines.has_debts_to_drop())
   }
 
   claim if succeeds and result is :idle { @turn is none and @has_billed(old self, now) }
@@ -503,7 +485,7 @@ pub fn Scheduler.complete(edit self, now: Duration, command: Command) -> List<Co
   running = @running else fail :not_running
   if running.command != command { fail :not_running }
   @advance_to(now)
-  if @has_debts_to_drop() { @drop_debts() }
+  @lines.drop_debts()
   (batch, started) = (running.batch, running.started)
   @running = none
   awaited = @awaited.take() else return @complete_batch(batch, command, started)
@@ -534,56 +516,15 @@ fn Scheduler.advance_to(edit self, now: Duration) fails Refusal {
   @now = now
 }
 
-// A task starts as if it had just had a turn, or a stream of new tasks could starve the old ones.
 fn Scheduler.start_in(edit self, class: Class, index: Size) {
   @tasks[index].class = class
   @tasks[index].queue.forget_turns()
-  @tasks[index].marks = @marks_after_full_turn()
-}
-
-fn Scheduler.marks_after_full_turn(self) -> [Mark; 2] {
-  [@rotas[ordinary].current + @settings.budget, @rotas[urgent].current + @settings.budget]
-}
-
-inline fn Scheduler.has_debts_to_drop(self) -> Bool {
-  @is_forgiven[ordinary] | @is_forgiven[urgent]
-}
-
-// A line that `dispatch` finds empty loses each debt beyond one budget. There may be too many for
-// it to visit, so that's left for the next call that could put a task in a line or lead to another
-// turn.
-fn Scheduler.drop_debts(edit self) {
-  claim not @has_debts_to_drop() and @keeps_accounts(old self) and @keeps_pasts(old self)
-  claim @keeps_tasks(old self) and @keeps_classes(old self) and @keeps_totals(old self)
-  claim every index, task in old @tasks { @tasks[index].unfinished == task.unfinished }
-
-  limits = @marks_after_full_turn()
-  if @is_forgiven[ordinary] {
-    drop_debts_in(ordinary, limits[ordinary], edit @debtors[ordinary], edit @tasks)
-  }
-
-  if @is_forgiven[urgent] {
-    drop_debts_in(urgent, limits[urgent], edit @debtors[urgent], edit @tasks)
-  }
-
-  @is_forgiven = [false; 2]
-}
-
-fn drop_debts_in(line: Int, limit: Mark, edit debtors: List<Size>, edit tasks: List<Task>) {
-  proved require 0 <= line < 2
-  claim debtors.is_empty() and have_dropped(tasks, old tasks, old debtors, line, limit)
-
-  for index in debtors {
-    tasks[index].marks[line] = min(tasks[index].marks[line], limit)
-    tasks[index].is_debtor[line] = false
-  }
-
-  debtors.clear()
+  @lines.start_afresh(index)
 }
 
 inline fn Scheduler.accept(edit self, index: Size, access: Access, tag: Int) {
   spec added = Part { tag, sectors: access.end - access.start, submitted: old @now }
-  proved require @awaited is none and not @has_debts_to_drop() and access.start < access.end
+  proved require @awaited is none and not @lines.has_debts_to_drop() and access.start < access.end
   claim @has_gained(old self, stored(index, access, added))
   claim @has_accepted(old self, access.operation, access.start, access.end)
   claim @stock.batches.keeps_held(old @stock.batches) and @keeps_accounts(old self)
@@ -621,7 +562,7 @@ inline fn Scheduler.accept(edit self, index: Size, access: Access, tag: Int) {
 
 simd fn Scheduler.add_batch(edit self, index: Size, access: Access, part: Part, verdict: Verdict) {
   proved require @awaited is none and @order.has_admitted(access, verdict, @stock.batches)
-  proved require part.sectors == access.sectors() and not @has_debts_to_drop()
+  proved require part.sectors == access.sectors() and not @lines.has_debts_to_drop()
   claim @has_gained(old self, stored(index, access, part))
   claim @has_accepted(old self, access.operation, access.start, access.end)
     and @stock.batches.keeps_held(old @stock.batches)
@@ -637,23 +578,23 @@ simd fn Scheduler.add_batch(edit self, index: Size, access: Access, part: Part, 
 // Hurries whatever a new, held request puts in the way. A batch that's held itself is only marked,
 // and is hurried when it joins its queue.
 fn Scheduler.hurry_for(edit self, request: BatchId, whose: Whose) {
-  proved require not @has_debts_to_drop()
+  proved require not @lines.has_debts_to_drop()
   claim @stock.batches.are_as(old @stock.batches)
 
   @way.mark_for(request, whose, @order, edit @stock.batches, (id, batches) => {
     if id != @running?.batch {
       index = Int(batches.all[id].task)
       @tasks[index].queue.hurry(id, whose, batches, edit @stock.hurried)
-      if @turn?.task != index { start_borrowing(index, @tasks[index], edit @rotas[urgent]) }
+      if @turn?.task != index {
+        start_borrowing(index, @tasks[index], edit @lines.of(:urgent))
+      }
     }
   })
 }
 
 // Puts an ordinary task in the urgent line too, if it now has something to run from there.
-inline fn start_borrowing(index: Size, task: Task, edit rota: Rota) {
-  if task.queue.is_in_urgent_way() and task.class is :ordinary and not rota.has(index) {
-    rota.join(index, task.marks[urgent])
-  }
+inline fn start_borrowing(index: Size, task: Task, edit line: Line) {
+  if task.queue.is_in_urgent_way() and task.class is :ordinary { line.join(index) }
 }
 
 // `dispatch` may have to store an awaited read, and has no time to grow a list or an index, or
@@ -663,7 +604,7 @@ inline fn can_store_quickly(access: Access, stock: Stock, way: Way) -> Bool {
 }
 
 fn Scheduler.store_awaited(edit self) {
-  claim @keeps_accounts(old self) and @keeps_pasts(old self) and identical(@rotas, old @rotas)
+  claim @keeps_accounts(old self) and @keeps_pasts(old self) and @keeps_rotas(old self)
   claim @keeps_classes(old self) and @keeps_totals(old self)
   claim @awaited is none
     and @keeps_requests(old self)
@@ -690,7 +631,7 @@ fn Scheduler.running_reads(self, task: TaskId) -> Int {
 // Forgets some batches of a task's reads and returns their requests. The writes that were only
 // waiting for those then join their queues together.
 fn Scheduler.withdraw(edit self, task: TaskId, ids: [BatchId]) -> List<Request> {
-  require not @has_debts_to_drop() and @freed.is_empty()
+  require not @lines.has_debts_to_drop() and @freed.is_empty()
   proved require @awaited is none
   claim @has_canceled(old self, task, result) and @keeps_accounts(old self)
   claim @keeps_totals(old self)
@@ -725,7 +666,7 @@ fn Scheduler.withdraw(edit self, task: TaskId, ids: [BatchId]) -> List<Request> 
   // This comes last, since a borrower keeps its place for a write that the cancel has freed.
   for index in writers {
     if @turn?.task != index {
-      leave_if_quiet(index, :urgent, @tasks[index], edit @rotas[urgent])
+      leave_if_quiet(index, :urgent, @tasks[index], edit @lines.of(:urgent))
     }
   }
 
@@ -765,18 +706,18 @@ fn Scheduler.note_canceled(edit self, index: Size, count: Int) {
 fn Scheduler.leave_lines_if_quiet(edit self, index: Size) {
   claim @keeps_currents(old self)
   claim @lead == old @lead
-    or (@lead == 0 and @turn is none and @rotas[ordinary].waiting().is_empty())
+    or (@lead == 0 and @turn is none and @lines.ordinary.rota.waiting().is_empty())
 
   for line in Class.all {
-    leave_if_quiet(index, line, @tasks[index], edit @rotas[Int(line)])
+    leave_if_quiet(index, line, @tasks[index], edit @lines.of(line))
   }
 
   // An open turn sees to this when it ends.
-  if @turn is none and @rotas[ordinary].is_empty() { @lead = 0 }
+  if @turn is none and @lines.ordinary.rota.is_empty() { @lead = 0 }
 }
 
-inline fn leave_if_quiet(index: Size, line: Class, task: Task, edit rota: Rota) {
-  if rota.has(index) and not task.can_run_from(line) { rota.leave(index) }
+inline fn leave_if_quiet(index: Size, class: Class, task: Task, edit line: Line) {
+  if not task.can_run_from(class) { line.leave(index) }
 }
 
 fn Scheduler.complete_batch(
@@ -787,7 +728,7 @@ fn Scheduler.complete_batch(
 ) -> List<Completion> {
   require @stock.batches.all[id].access() == access_for_command(command)
   require @stock.batches.all[id].task == command.task.index
-  proved require @awaited is none and not @has_debts_to_drop()
+  proved require @awaited is none and not @lines.has_debts_to_drop()
 
   @note_finished(@stock.batches.all[id].access(), @stock.batches.all[id].count, started)
   completions = @stock.batches.map(id, (sector, part) => completion(command, sector, part, @now))
@@ -835,7 +776,7 @@ fn request_in(command: Command, sector: Int, part: Part) -> Request {
 
 // Requests that were freed together join their queues in the order that they were submitted.
 simd fn Scheduler.enqueue_freed(edit self) {
-  proved require @awaited is none and not @has_debts_to_drop()
+  proved require @awaited is none and not @lines.has_debts_to_drop()
   claim @keeps_requests(old self) and @covers_as(old self) and @has_freed_only(old self, old @freed)
 
   @freed.sort_with((a, b) => @stock.batches.all[a].age < @stock.batches.all[b].age)
@@ -859,7 +800,7 @@ simd fn Scheduler.enqueue_freed(edit self) {
 
 // Passes a request that nothing holds back to its task's queue.
 inline fn Scheduler.enqueue(edit self, id: BatchId) {
-  proved require @awaited is none and not @has_debts_to_drop()
+  proved require @awaited is none and not @lines.has_debts_to_drop()
   claim @stock.batches.are_merged_from(old @stock.batches)
   claim @order.has_locks() == (old @order).has_locks()
 
@@ -869,18 +810,15 @@ inline fn Scheduler.enqueue(edit self, id: BatchId) {
     and old @tasks.get(index) is some(task)
     and if task.queue.is_empty()
         and @turn?.task != index
-        and not (old @rotas)[Int(task.class)].has(index) {
-          @has_joined(old self, index, Int(task.class))
+        and not (old @lines).of(task.class).rota.has(index) {
+          @has_joined(old self, index, task.class)
         } else {
-          identical(@rotas[Int(task.class)], (old @rotas)[Int(task.class)])
+          identical(@lines.of(task.class).rota, (old @lines).of(task.class).rota)
         }
 
   index = Int(@stock.batches.all[id].task)
   edit task = @tasks[index]
-  own = Int(task.class)
-  if task.queue.is_empty() and @turn?.task != index and not @rotas[own].has(index) {
-    @rotas[own].join(index, task.marks[own])
-  }
+  if task.queue.is_empty() and @turn?.task != index { @lines.of(task.class).join(index) }
 
   task.queue.add(id, edit @stock, (lower, upper, edit batches) => {
     @way.remove(lower, batches)
@@ -889,7 +827,7 @@ inline fn Scheduler.enqueue(edit self, id: BatchId) {
     @way.add(lower, batches)
   })
 
-  if @turn?.task != index { start_borrowing(index, task, edit @rotas[urgent]) }
+  if @turn?.task != index { start_borrowing(index, task, edit @lines.of(:urgent)) }
 }
 
 // Adds any wait to its task's totals, and returns whether there was one. Time after its end isn't
@@ -928,7 +866,7 @@ fn Scheduler.change_turn(edit self) -> Decision {
   proved require @running is none and @waiting is none and @awaited is none
   claim @stock.batches.are_as(old @stock.batches) and @keeps_pasts(old self) and @awaited is none
   claim @turn?.finished is none and @has_forgiven_empty_line()
-  claim result is :idle or not (old self).has_debts_to_drop()
+  claim result is :idle or not (old self).lines.has_debts_to_drop()
 
   claim if result is :run(command) {
     @running?.command == command
@@ -941,10 +879,11 @@ fn Scheduler.change_turn(edit self) -> Decision {
   claim if result is :idle { (old self).has_nobody_waiting() and @are_lines_empty() }
 
   @end_turn()
-  (has_urgent, has_ordinary) = (not @rotas[urgent].is_empty(), not @rotas[ordinary].is_empty())
+  (has_urgent, has_ordinary) =
+    (not @lines.urgent.rota.is_empty(), not @lines.ordinary.rota.is_empty())
   line = lead.next_line(@lead, has_urgent, has_ordinary, @settings)
-  index = @rotas[Int(line)].advance() else {
-    @is_forgiven = [true; 2]
+  index = @lines.of(line).advance() else {
+    @lines.forgive_unused(@turn)
     return :idle
   }
 
@@ -958,7 +897,7 @@ fn Scheduler.change_turn(edit self) -> Decision {
   }
 
   command = @start_batch(id)
-  @is_forgiven = [not has_ordinary, not has_urgent]
+  @lines.forgive_unused(@turn)
   :run(command)
 }
 
@@ -977,40 +916,32 @@ inline fn Scheduler.end_any_turn_of(edit self, index: Size) {
 fn Scheduler.end_turn(edit self) {
   proved require @waiting is none and @awaited is none and @running is none
   claim @turn is none and @has_billed(old self, @now)
-  claim every index, task in old @tasks {
-    old @turn?.task == index or identical(@tasks[index], task)
-  }
+  claim @keeps_others(old self, old @turn?.task)
 
   claim if old @turn is some(turn) {
     @has_lined_up(old self, turn, :ordinary) and @has_lined_up(old self, turn, :urgent)
   } else {
-    identical(@rotas, old @rotas)
+    @keeps_rotas(old self)
   }
 
   turn = @turn.take() else return
   edit task = @tasks[turn.task]
   charge = turn.charge(@now, @drive, @settings)
-  line = Int(turn.line)
-  task.marks[line] = @rotas[line].current + charge
-  if charge > @settings.budget and not task.is_debtor[line] {
-    task.is_debtor[line] = true
-    @debtors[line].push(turn.task)
-  }
-
+  @lines.of(turn.line).charge(turn.task, charge)
   results.add_turn(edit task.totals, charge, turn.is_wasted(@drive), task.borrows_from(turn.line))
   results.add_tally(edit task.totals, @tally)
   @totals = @totals.plus(@tally)
   @tally = Tally {}
-  line_up(turn, :ordinary, task, edit @rotas[ordinary])
-  line_up(turn, :urgent, task, edit @rotas[urgent])
-  @lead = lead.after_turn(@lead, turn.line, charge, not @rotas[ordinary].is_empty(), @settings)
+  line_up(turn, :ordinary, task, edit @lines.of(:ordinary))
+  line_up(turn, :urgent, task, edit @lines.of(:urgent))
+  @lead = lead.after_turn(@lead, turn.line, charge, not @lines.ordinary.rota.is_empty(), @settings)
 }
 
 // Has a task whose turn has ended join a line, keep its place there, or leave it.
-inline fn line_up(turn: Turn, line: Class, task: Task, edit rota: Rota) {
-  is_in_line = line != turn.line and rota.has(turn.task)
-  if task.can_run_from(line) == is_in_line { return }
-  if is_in_line { rota.leave(turn.task) } else { rota.join(turn.task, task.marks[Int(line)]) }
+inline fn line_up(turn: Turn, class: Class, task: Task, edit line: Line) {
+  require class != turn.line or not line.rota.has(turn.task)
+
+  if task.can_run_from(class) { line.join(turn.task) } else { line.leave(turn.task) }
 }
 
 inline fn Scheduler.start_batch(edit self, id: BatchId) -> Command {

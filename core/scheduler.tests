@@ -1,9 +1,9 @@
 // Looks inside the scheduler, for what a driver would only notice later or not at all.
 import random
 import ./batch { Batch, checked_batches }
+import ./line { checked_line }
 import ./order { checked_waiters, is_locking, outlast_locks, use_up_steps }
 import ./queue { checked_queue }
-import ./rota { tasks_on }
 import ./way { check_way, outlast_cover, outlast_index, use_up_savings }
 import ../tests/plain { clash, in_the_way, in_urgent_way, was_last_followed_by }
 import ../tests/traffic { Event, Scale, Trace, random_trace }
@@ -35,7 +35,7 @@ fn Scheduler.check(self, unfinished: [Request], staying: Staying = none_staying)
         // It was in the ordinary line when it borrowed a turn, and may be in the urgent one.
         line != turn.line
           and task.class is :ordinary
-          and (line is :ordinary or @rotas[urgent].has(index))
+          and (line is :ordinary or @lines.urgent.rota.has(index))
       } else if line == task.class {
         not queued.is_empty()
       } else {
@@ -50,10 +50,7 @@ fn Scheduler.check(self, unfinished: [Request], staying: Staying = none_staying)
 
   if @running is some(running) and @awaited is none { placed.push(running.batch) }
   expect placed.sorted() == checked_batches(batches)
-  for line, rota in @rotas { expect tasks_on(rota) == due[line] }
-  for line, debtors in @debtors {
-    expect debtors.size == @tasks.count(task => task.is_debtor[line])
-  }
+  for line in Class.all { expect checked_line(@lines.of(line)) == due[Int(line)] }
 
   var found = placed.flat_map(id => @requests_of(id))
   if @awaited is some(awaited) and @turn is some(turn) {

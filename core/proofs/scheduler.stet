@@ -51,7 +51,7 @@ spec fn Scheduler.keeps_accounts(self, before: Scheduler) -> Bool {
 }
 
 spec fn Scheduler.are_lines_empty(self) -> Bool {
-  @rotas[ordinary].waiting().is_empty() and @rotas[urgent].waiting().is_empty()
+  @lines.ordinary.rota.waiting().is_empty() and @lines.urgent.rota.waiting().is_empty()
 }
 
 // Whether the lines are empty, but for any place that the turn's task still has in the other line.
@@ -61,92 +61,91 @@ spec fn Scheduler.has_nobody_waiting(self) -> Bool {
 }
 
 spec fn Scheduler.has_nobody_in(self, line: Class) -> Bool {
-  every place in @rotas[Int(line)].waiting() { @turn?.task == place.task and @turn?.line != line }
+  every place in @lines.of(line).rota.waiting() {
+    @turn?.task == place.task and @turn?.line != line
+  }
 }
 
 spec fn Scheduler.keeps_currents(self, before: Scheduler) -> Bool {
-  @rotas[ordinary].current == before.rotas[ordinary].current
-    and @rotas[urgent].current == before.rotas[urgent].current
+  @lines.ordinary.rota.current == before.lines.ordinary.rota.current
+    and @lines.urgent.rota.current == before.lines.urgent.rota.current
 }
 
 spec fn Scheduler.keeps_lines(self, before: Scheduler) -> Bool {
   @keeps_currents(before)
     and @lead == before.lead
-    and @rotas[ordinary].waiting() == before.rotas[ordinary].waiting()
-    and @rotas[urgent].waiting() == before.rotas[urgent].waiting()
+    and @lines.ordinary.rota.waiting() == before.lines.ordinary.rota.waiting()
+    and @lines.urgent.rota.waiting() == before.lines.urgent.rota.waiting()
+}
+
+spec fn Scheduler.keeps_rotas(self, before: Scheduler) -> Bool {
+  identical(@lines.ordinary.rota, before.lines.ordinary.rota)
+    and identical(@lines.urgent.rota, before.lines.urgent.rota)
 }
 
 // Whether a line has one more place, for this task at its mark.
-spec fn Scheduler.has_joined(self, before: Scheduler, index: Size, line: Int) -> Bool {
-  task = @tasks.get(index) else return false
-  0 <= line < 2 and @rotas[line].has_added(before.rotas[line], index, task.marks[line])
+spec fn Scheduler.has_joined(self, before: Scheduler, index: Size, line: Class) -> Bool {
+  mark = @lines.of(line).marks.get(index) else return false
+  @lines.of(line).rota.has_added(before.lines.of(line).rota, index, mark)
 }
 
 // A task that has more to run from its turn's line goes back in it at its new mark. It keeps any
 // place that it has in the other line, unless it has nothing left to run from there.
 spec fn Scheduler.has_lined_up(self, before: Scheduler, turn: Turn, line: Class) -> Bool {
   task = @tasks.get(turn.task) else return false
-  (now, then) = (@rotas[Int(line)], before.rotas[Int(line)])
+  (now, then) = (@lines.of(line).rota, before.lines.of(line).rota)
   was_in_line = line != turn.line and then.has(turn.task)
   if task.can_run_from(line) == was_in_line {
     identical(now, then)
   } else if was_in_line {
     now.has_dropped(then, turn.task)
   } else {
-    @has_joined(before, turn.task, Int(line))
+    @has_joined(before, turn.task, line)
   }
 }
 
-// The mark in this line of a task that has just had a full turn from it.
-spec fn Scheduler.new_mark(self, line: Int) -> Int {
-  @rotas[if line == urgent { urgent } else { ordinary }].current + @settings.budget
-}
-
 spec fn Scheduler.starts_afresh(self, index: Size, class: Class) -> Bool {
-  task = @tasks.get(index) else return false
-  task.class == class and every line in 0..2 { task.marks[line] == @new_mark(line) }
+  @tasks.get(index)?.class == class and every line: Class {
+    @lines.of(line).marks.get(index) == @lines.of(line).new_mark()
+  }
 }
 
-// The mark that a task would join a line with. That leaves out any debt that `drop_debts` has yet
-// to take off.
-spec fn Scheduler.mark_of(self, task: Task, line: Int) -> Int {
-  at = if line == urgent { urgent } else { ordinary }
-  if @is_forgiven[at] { min(task.marks[at], @new_mark(at)) } else { task.marks[at] }
+// Whether no task is further back in this line than one that has just had a full turn from it.
+spec fn Scheduler.has_no_debts_in(self, line: Class) -> Bool {
+  every index in 0..@tasks.size { @lines.of(line).mark_of(index) <= @lines.of(line).new_mark() }
+}
+
+spec fn Scheduler.keeps_forgiven(self, before: Scheduler) -> Bool {
+  @lines.ordinary.is_forgiven == before.lines.ordinary.is_forgiven
+    and @lines.urgent.is_forgiven == before.lines.urgent.is_forgiven
 }
 
 // Whether just the lines that have no task, and didn't have the open turn's, lose their debts.
 spec fn Scheduler.has_forgiven_empty_line(self) -> Bool {
   claim if result {
-    every line: Class {
-      not @is_unused(line) or @tasks.all(task => @mark_of(task, Int(line)) <= @new_mark(Int(line)))
-    }
+    every line: Class { not @is_unused(line) or @has_no_debts_in(line) }
   }
 
-  @is_forgiven[ordinary] == @is_unused(:ordinary) and @is_forgiven[urgent] == @is_unused(:urgent)
+  @lines.ordinary.is_forgiven == @is_unused(:ordinary)
+    and @lines.urgent.is_forgiven == @is_unused(:urgent)
 }
 
 spec fn Scheduler.is_unused(self, line: Class) -> Bool {
-  @turn?.line != line and @rotas[Int(line)].waiting().is_empty()
+  @turn?.line != line and @lines.of(line).rota.waiting().is_empty()
 }
 
-// Whether these are the earlier tasks, but for the debts of those listed in this line.
-spec fn have_dropped(
-  tasks: [Task],
-  before: [Task],
-  debtors: [Size],
-  line: Int,
-  limit: Mark,
-) -> Bool {
-  0 <= line < 2 and tasks.size == before.size and every index, task in before {
-    after = tasks[index]
-    is_dropped = debtors.has(index)
-    identical(after, Task { ..task, marks: after.marks, is_debtor: after.is_debtor })
-      and after.marks[1 - line] == task.marks[1 - line]
-      and after.is_debtor[1 - line] == task.is_debtor[1 - line]
-      and after.marks[line]
-        == (if is_dropped { min(task.marks[line], limit) } else { task.marks[line] })
-      and after.is_debtor[line] == (task.is_debtor[line] and not is_dropped)
+// Whether every task but this one has the same records, and the same marks.
+spec fn Scheduler.keeps_others(self, before: Scheduler, changed: Size?) -> Bool {
+  @tasks.size >= before.tasks.size and every index, task in before.tasks {
+    index == changed
+      or (identical(@tasks[index], task)
+        and @keeps_mark(before, index, :ordinary)
+        and @keeps_mark(before, index, :urgent))
   }
+}
+
+spec fn Scheduler.keeps_mark(self, before: Scheduler, index: Int, line: Class) -> Bool {
+  @lines.of(line).marks.get(index) == before.lines.of(line).marks.get(index)
 }
 
 spec fn Scheduler.keeps_marks(self, before: Scheduler) -> Bool {
@@ -154,8 +153,8 @@ spec fn Scheduler.keeps_marks(self, before: Scheduler) -> Bool {
     and @keeps_currents(before)
     and @lead == before.lead
     and every index, task in before.tasks {
-      @mark_of(@tasks[index], ordinary) == before.mark_of(task, ordinary)
-        and @mark_of(@tasks[index], urgent) == before.mark_of(task, urgent)
+      @lines.ordinary.mark_of(index) == before.lines.ordinary.mark_of(index)
+        and @lines.urgent.mark_of(index) == before.lines.urgent.mark_of(index)
         and @tasks[index].totals.charged == task.totals.charged
     }
 }
@@ -168,12 +167,15 @@ spec fn Scheduler.has_billed(self, before: Scheduler, now: Duration) -> Bool {
     and every index, task in before.tasks {
       after = @tasks[index]
       if before.turn is some(turn) and turn.task == index {
-        (price, line) = (turn.price(now, @drive, @settings), Int(turn.line))
+        price = turn.price(now, @drive, @settings)
         after.totals.charged == task.totals.charged + price
-          and after.marks[line] == before.rotas[line].current + price
-          and after.marks[1 - line] == task.marks[1 - line]
+          and @lines.of(turn.line).marks.get(index)
+            == before.lines.of(turn.line).rota.current + price
+          and @keeps_mark(before, index, if turn.line is :urgent { :ordinary } else { :urgent })
       } else {
-        after.totals.charged == task.totals.charged and after.marks == task.marks
+        after.totals.charged == task.totals.charged
+          and @keeps_mark(before, index, :ordinary)
+          and @keeps_mark(before, index, :urgent)
       }
     }
 }
@@ -182,7 +184,7 @@ spec fn Scheduler.has_billed(self, before: Scheduler, now: Duration) -> Bool {
 spec fn Scheduler.has_moved_lead(self, before: Scheduler, now: Duration) -> Bool {
   turn = before.turn else return @lead == before.lead
   price = turn.price(now, @drive, @settings)
-  if @rotas[ordinary].waiting().is_empty() and @turn?.line != :ordinary {
+  if @lines.ordinary.rota.waiting().is_empty() and @turn?.line != :ordinary {
     @lead == 0
   } else if turn.line is :urgent {
     @lead == before.lead + price
@@ -210,7 +212,7 @@ spec fn Scheduler.has_changed_turn(
   line = @turn?.line else return false
   now >= 0s
     and @has_billed(before, now)
-    and (line is :urgent or @rotas[urgent].waiting().is_empty() or not @is_urgent_due())
+    and (line is :urgent or @lines.urgent.rota.waiting().is_empty() or not @is_urgent_due())
     and @has_chosen(before, command.task.index, line)
     and @has_counted(before, Turn { task: command.task.index, line, started: now }, command)
 }
@@ -219,12 +221,12 @@ spec fn Scheduler.has_changed_turn(
 // that. If its own turn has just ended, that's the place that it was given then. A task whose turn
 // from the other line has just ended may have left this one.
 spec fn Scheduler.has_chosen(self, before: Scheduler, task: Size, line: Class) -> Bool {
-  (waiting, current) = (before.rotas[Int(line)].waiting(), @rotas[Int(line)].current)
+  (waiting, current) = (before.lines.of(line).rota.waiting(), @lines.of(line).rota.current)
   may_have_left = if before.turn?.line != line { before.turn?.task } else { none }
-  mark = @tasks.get(task)?.marks[Int(line)] else return false
+  mark = @lines.of(line).marks.get(task) else return false
   waiting.all(place => place.mark >= current or place.task == may_have_left)
     and (waiting.any(place => place.task == task and place.mark == current)
-      or (before.turn?.task == task and max(mark, before.rotas[Int(line)].current) == current))
+      or (before.turn?.task == task and max(mark, before.lines.of(line).rota.current) == current))
 }
 
 // The command's sectors are added to this turn, and so is a seek unless the command follows on from
