@@ -40,14 +40,13 @@ pub fn Line.make_room(edit self) {
 // A task starts as if it had just had a turn, or a stream of new tasks could starve the old ones.
 pub fn Line.start_afresh(edit self, task: Size) { @marks[task] = @mark_after(@budget) }
 
-// A task that's already waiting keeps its place.
-pub inline fn Line.join(edit self, task: Size) {
-  if not @rota.has(task) { @rota.join(task, @marks[task]) }
-}
-
-// The task's mark stays, and so does any debt.
-pub inline fn Line.leave(edit self, task: Size) {
-  if @rota.has(task) { @rota.leave(task) }
+// Has a task join at its mark, keep its place, or leave. Its mark stays, and so does any debt.
+pub inline fn Line.line_up(edit self, task: Size, belongs: Bool, may_leave: Bool) {
+  if belongs {
+    if not @rota.has(task) { @rota.join(task, @marks[task]) }
+  } else if may_leave and @rota.has(task) {
+    @rota.leave(task)
+  }
 }
 
 // Takes out the task whose turn is next.

@@ -1,17 +1,29 @@
-// The two lines for the disk. Every task has a mark in both, since an ordinary one can borrow
-// turns.
+// The two lines for the disk: who is in them, which one gives the next turn, and when their debts
+// are dropped. Every task has a mark in both, since an ordinary one can borrow turns.
+//
+// A task is in a line whenever it can run something from there, except that its own turn takes it
+// out of one line, and leaves the other as it was until that turn ends.
+import ./lead { Lead }
 import ./line { Line }
-import ./settings { Class, Sectors }
+import ./settings { Class, Sectors, Settings }
+import ./task { Task }
 import ./turn { Turn }
 
-pub type Lines { pub readonly ordinary: Line, pub readonly urgent: Line }
+pub type Lines {
+  pub readonly ordinary: Line,
+  pub readonly urgent: Line,
+  pub readonly lead: Lead = 0,
+}
+
+pub spec fn Lines.of(self, class: Class) -> Line {
+  match class {
+    :ordinary => @ordinary
+    :urgent => @urgent
+  }
+}
 
 pub fn Lines.new(budget: Sectors) -> Lines {
   Lines { ordinary: Line.new(budget), urgent: Line.new(budget) }
-}
-
-pub inline fn Lines.of(self, class: Class) -> edit Line {
-  if class is :urgent { @urgent } else { @ordinary }
 }
 
 // Makes room for one more task.
@@ -24,6 +36,40 @@ pub fn Lines.make_room(edit self) {
 pub fn Lines.start_afresh(edit self, index: Size) {
   @ordinary.start_afresh(index)
   @urgent.start_afresh(index)
+}
+
+// Call this when a task may have more to run. `turn` is whichever one is open.
+pub inline fn Lines.note_more_work(edit self, index: Size, task: Task, turn: Turn?) {
+  // A cancel frees writes one at a time, so the task may be about to need a place that it can't use
+  // just now.
+  @line_up(index, task, turn, may_leave: false)
+}
+
+// Call this at the end of a cancel, for each task that it may have left with less to run.
+pub inline fn Lines.note_less_work(edit self, index: Size, task: Task, turn: Turn?) {
+  claim every class: Class { @of(class).rota.current == (old self).of(class).rota.current }
+  claim @lead == old @lead or (@lead == 0 and turn is none and @ordinary.rota.waiting().is_empty())
+
+  @line_up(index, task, turn, may_leave: true)
+
+  // An open turn sees to this when it ends.
+  if turn is none and @ordinary.rota.is_empty() { @lead = 0 }
+}
+
+// Takes out the task whose turn is next, and returns it with its line.
+pub inline fn Lines.advance(edit self, settings: Settings) -> (Size, Class)? {
+  (has_urgent, has_ordinary) = (not @urgent.rota.is_empty(), not @ordinary.rota.is_empty())
+  class = lead.next_line(@lead, has_urgent, has_ordinary, settings)
+  (try @line(class).advance(), class)
+}
+
+// Charges a turn that has just ended to its task's mark, and to the lead.
+pub inline fn Lines.end_turn(edit self, ended: Turn, task: Task, charge: Int, settings: Settings) {
+  require not @line(ended.line).rota.has(ended.task)
+
+  @line(ended.line).charge(ended.task, charge)
+  @line_up(ended.task, task, turn: none, may_leave: true)
+  @lead = lead.after_turn(@lead, ended.line, charge, not @ordinary.rota.is_empty(), settings)
 }
 
 // Forgives the debts of each line that's empty, and didn't give the turn that has just started.
@@ -40,4 +86,15 @@ pub inline fn Lines.drop_debts(edit self) {
   if not @has_debts_to_drop() { return }
   @ordinary.drop_debts()
   @urgent.drop_debts()
+}
+
+// Only this puts a task in a line, or takes it out without giving it a turn.
+inline fn Lines.line_up(edit self, index: Size, task: Task, turn: Turn?, may_leave: Bool) {
+  if turn?.task == index { return }
+  @ordinary.line_up(index, task.can_run_from(:ordinary), may_leave)
+  @urgent.line_up(index, task.can_run_from(:urgent), may_leave)
+}
+
+inline fn Lines.line(self, class: Class) -> edit Line {
+  if class is :urgent { @urgent } else { @ordinary }
 }

@@ -4,14 +4,13 @@ part proofs/scheduler
 import ./batch { BatchId, Content, Part, Stored, Whose, no_batch, stored }
 import ./held { HeldReads }
 import ./history { History }
-import ./lead { Lead }
-import ./line { Line }
 import ./lines { Lines }
 import ./order { Order, Verdict }
-import ./queue { Queue, Stock }
+import ./queue { Stock }
 import ./request { Access, Operation, Sector, Time, follows_on }
 import ./results { DiskTotals, Results, Tally, Totals }
 import ./settings { Class, Drive, Settings }
+import ./task { Task }
 import ./turn { Finished, Turn }
 import ./way { Way }
 
@@ -64,28 +63,6 @@ Refusal is Shown {
   }
 }
 
-type Task {
-  generation: Int,  // How many tasks have been removed from this place.
-  is_vacant: Bool = true,
-  class: Class = :ordinary,
-  queue: Queue = Queue.new(),
-  history: History,
-  totals: Totals = Totals {},
-  unfinished: Int = 0,
-  position: Sector? = none,  // Where its last command ended.
-}
-
-// Whether its turns from this line are borrowed.
-fn Task.borrows_from(self, line: Class) -> Bool { line is :urgent and @class is :ordinary }
-
-fn Task.can_run_from(self, line: Class) -> Bool {
-  if @borrows_from(line) {
-    @queue.is_in_urgent_way()
-  } else {
-    line == @class and not @queue.is_empty()
-  }
-}
-
 // The read that the disk was waiting for. It has usually completed before any other request comes,
 // so it's kept here, and only becomes a batch if another does come or its turn is over.
 data Awaited { access: Access, part: Part }
@@ -95,9 +72,8 @@ data Running { command: Command, batch: BatchId, started: Time }
 data Waiting { task: Size, since: Time, until: Time }
 
 // A request first waits in `order` for any earlier ones that it clashes with. Then it goes to its
-// task's queue, where it's hurried if `way` has marked it. Each line is a rota. A task is in a
-// line whenever it can run something from there, except that its own turn takes it out of one line,
-// and leaves the other as it was until that turn ends.
+// task's queue, where it's hurried if `way` has marked it. The task then waits in `lines` for a
+// turn.
 pub type Scheduler {
   pub readonly drive: Drive,
   pub readonly settings: Settings,
@@ -109,7 +85,6 @@ pub type Scheduler {
   held_reads: HeldReads = HeldReads.new(),
   way: Way = Way.new(),
   lines: Lines,
-  lead: Lead = 0,
   turn: Turn? = none,
   running: Running? = none,
   waiting: Waiting? = none,
@@ -139,8 +114,8 @@ pub type Scheduler {
 
   // No urgent or borrowed turn starts once the lead has reached the ratio times the budget. It's
   // back at 0 whenever there's no ordinary task to make way for.
-  claim @lead >= 0 and if @turn?.line == :urgent { @is_urgent_due() }
-  claim if @turn is none and @lines.ordinary.rota.waiting().is_empty() { @lead == 0 }
+  claim @lines.lead >= 0 and if @turn?.line == :urgent { @is_urgent_due() }
+  claim if @turn is none and @lines.ordinary.rota.waiting().is_empty() { @lines.lead == 0 }
 
   // Whatever is running, waited for or awaited belongs to the open turn.
   claim if @turn is some(turn) { turn.task < @tasks.size }
@@ -359,9 +334,9 @@ pub fn Scheduler.cancel_reads(edit self, now: Duration, task: TaskId) -> List<Re
   claim if succeeds and result.is_empty() { identical(self, Scheduler { ..old self, now }) }
 
   // It ends no turn and drops no debt. The lead is only cleared, and only between turns.
-  claim @keeps_accounts(Scheduler { ..old self, lead: @lead })
-  claim @lead == old @lead
-    or (@lead == 0 and @turn is none and @lines.ordinary.rota.waiting().is_empty())
+  claim @keeps_accounts_but_lead(old self)
+  claim @lines.lead == old @lines.lead
+    or (@lines.lead == 0 and @turn is none and @lines.ordinary.rota.waiting().is_empty())
 
   // The reads are counted, and change no other total and start no pause.
   claim if succeeds { @has_counted_canceled(old self, task.index, result.size) }
@@ -387,7 +362,7 @@ pub fn Scheduler.cancel_reads(edit self, now: Duration, task: TaskId) -> List<Re
   }
 
   @note_canceled(index, count)
-  if @turn?.task != index { @leave_lines_if_quiet(index) }
+  @lines.note_less_work(index, @tasks[index], @turn)
   proof only_requests_matter(old self, before, after, self, task, reads)
   reads
 }
@@ -585,16 +560,9 @@ fn Scheduler.hurry_for(edit self, request: BatchId, whose: Whose) {
     if id != @running?.batch {
       index = Int(batches.all[id].task)
       @tasks[index].queue.hurry(id, whose, batches, edit @stock.hurried)
-      if @turn?.task != index {
-        start_borrowing(index, @tasks[index], edit @lines.of(:urgent))
-      }
+      @lines.note_more_work(index, @tasks[index], @turn)
     }
   })
-}
-
-// Puts an ordinary task in the urgent line too, if it now has something to run from there.
-inline fn start_borrowing(index: Size, task: Task, edit line: Line) {
-  if task.queue.is_in_urgent_way() and task.class is :ordinary { line.join(index) }
 }
 
 // `dispatch` may have to store an awaited read, and has no time to grow a list or an index, or
@@ -664,11 +632,7 @@ fn Scheduler.withdraw(edit self, task: TaskId, ids: [BatchId]) -> List<Request> 
   @enqueue_freed()
 
   // This comes last, since a borrower keeps its place for a write that the cancel has freed.
-  for index in writers {
-    if @turn?.task != index {
-      leave_if_quiet(index, :urgent, @tasks[index], edit @lines.of(:urgent))
-    }
-  }
+  for index in writers { @lines.note_less_work(index, @tasks[index], @turn) }
 
   reads
 }
@@ -700,24 +664,6 @@ fn Scheduler.note_canceled(edit self, index: Size, count: Int) {
   task.unfinished -= count
   task.history.note_canceled_reads(count)
   task.totals.canceled_reads += count
-}
-
-// Takes a task out of any line that it has nothing to run from. Its marks stay, and so any debt.
-fn Scheduler.leave_lines_if_quiet(edit self, index: Size) {
-  claim @keeps_currents(old self)
-  claim @lead == old @lead
-    or (@lead == 0 and @turn is none and @lines.ordinary.rota.waiting().is_empty())
-
-  for line in Class.all {
-    leave_if_quiet(index, line, @tasks[index], edit @lines.of(line))
-  }
-
-  // An open turn sees to this when it ends.
-  if @turn is none and @lines.ordinary.rota.is_empty() { @lead = 0 }
-}
-
-inline fn leave_if_quiet(index: Size, class: Class, task: Task, edit line: Line) {
-  if not task.can_run_from(class) { line.leave(index) }
 }
 
 fn Scheduler.complete_batch(
@@ -804,22 +750,18 @@ inline fn Scheduler.enqueue(edit self, id: BatchId) {
   claim @stock.batches.are_merged_from(old @stock.batches)
   claim @order.has_locks() == (old @order).has_locks()
 
-  // A task that had nothing queued joins its class's line at its mark, unless it's having its turn,
-  // or a cancel has just emptied its queue and it still has its place.
+  // The task joins its class's line at its mark, unless it's having its turn or already has a
+  // place.
   claim old @stock.batches.all.get(id)?.task is some(index)
     and old @tasks.get(index) is some(task)
-    and if task.queue.is_empty()
-        and @turn?.task != index
-        and not (old @lines).of(task.class).rota.has(index) {
-          @has_joined(old self, index, task.class)
-        } else {
-          identical(@lines.of(task.class).rota, (old @lines).of(task.class).rota)
-        }
+    and if @turn?.task != index and not (old @lines).of(task.class).rota.has(index) {
+      @has_joined(old self, index, task.class)
+    } else {
+      identical(@lines.of(task.class).rota, (old @lines).of(task.class).rota)
+    }
 
   index = Int(@stock.batches.all[id].task)
   edit task = @tasks[index]
-  if task.queue.is_empty() and @turn?.task != index { @lines.of(task.class).join(index) }
-
   task.queue.add(id, edit @stock, (lower, upper, edit batches) => {
     @way.remove(lower, batches)
     @way.remove(upper, batches)
@@ -827,7 +769,7 @@ inline fn Scheduler.enqueue(edit self, id: BatchId) {
     @way.add(lower, batches)
   })
 
-  if @turn?.task != index { start_borrowing(index, task, edit @lines.of(:urgent)) }
+  @lines.note_more_work(index, task, @turn)
 }
 
 // Adds any wait to its task's totals, and returns whether there was one. Time after its end isn't
@@ -879,10 +821,7 @@ fn Scheduler.change_turn(edit self) -> Decision {
   claim if result is :idle { (old self).has_nobody_waiting() and @are_lines_empty() }
 
   @end_turn()
-  (has_urgent, has_ordinary) =
-    (not @lines.urgent.rota.is_empty(), not @lines.ordinary.rota.is_empty())
-  line = lead.next_line(@lead, has_urgent, has_ordinary, @settings)
-  index = @lines.of(line).advance() else {
+  (index, line) = @lines.advance(@settings) else {
     @lines.forgive_unused(@turn)
     return :idle
   }
@@ -927,21 +866,11 @@ fn Scheduler.end_turn(edit self) {
   turn = @turn.take() else return
   edit task = @tasks[turn.task]
   charge = turn.charge(@now, @drive, @settings)
-  @lines.of(turn.line).charge(turn.task, charge)
+  @lines.end_turn(turn, task, charge, @settings)
   results.add_turn(edit task.totals, charge, turn.is_wasted(@drive), task.borrows_from(turn.line))
   results.add_tally(edit task.totals, @tally)
   @totals = @totals.plus(@tally)
   @tally = Tally {}
-  line_up(turn, :ordinary, task, edit @lines.of(:ordinary))
-  line_up(turn, :urgent, task, edit @lines.of(:urgent))
-  @lead = lead.after_turn(@lead, turn.line, charge, not @lines.ordinary.rota.is_empty(), @settings)
-}
-
-// Has a task whose turn has ended join a line, keep its place there, or leave it.
-inline fn line_up(turn: Turn, class: Class, task: Task, edit line: Line) {
-  require class != turn.line or not line.rota.has(turn.task)
-
-  if task.can_run_from(class) { line.join(turn.task) } else { line.leave(turn.task) }
 }
 
 inline fn Scheduler.start_batch(edit self, id: BatchId) -> Command {

@@ -50,7 +50,7 @@ fn Scheduler.check(self, unfinished: [Request], staying: Staying = none_staying)
 
   if @running is some(running) and @awaited is none { placed.push(running.batch) }
   expect placed.sorted() == checked_batches(batches)
-  for line in Class.all { expect checked_line(@lines.of(line)) == due[Int(line)] }
+  expect [checked_line(@lines.ordinary), checked_line(@lines.urgent)] == due
 
   var found = placed.flat_map(id => @requests_of(id))
   if @awaited is some(awaited) and @turn is some(turn) {

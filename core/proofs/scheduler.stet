@@ -40,6 +40,10 @@ spec fn Scheduler.keeps_pasts(self, before: Scheduler) -> Bool {
 }
 
 spec fn Scheduler.keeps_accounts(self, before: Scheduler) -> Bool {
+  @lines.lead == before.lines.lead and @keeps_accounts_but_lead(before)
+}
+
+spec fn Scheduler.keeps_accounts_but_lead(self, before: Scheduler) -> Bool {
   @turn?.task == before.turn?.task
     and @turn?.line == before.turn?.line
     and @turn?.started == before.turn?.started
@@ -73,7 +77,7 @@ spec fn Scheduler.keeps_currents(self, before: Scheduler) -> Bool {
 
 spec fn Scheduler.keeps_lines(self, before: Scheduler) -> Bool {
   @keeps_currents(before)
-    and @lead == before.lead
+    and @lines.lead == before.lines.lead
     and @lines.ordinary.rota.waiting() == before.lines.ordinary.rota.waiting()
     and @lines.urgent.rota.waiting() == before.lines.urgent.rota.waiting()
 }
@@ -151,7 +155,6 @@ spec fn Scheduler.keeps_mark(self, before: Scheduler, index: Int, line: Class) -
 spec fn Scheduler.keeps_marks(self, before: Scheduler) -> Bool {
   @tasks.size == before.tasks.size
     and @keeps_currents(before)
-    and @lead == before.lead
     and every index, task in before.tasks {
       @lines.ordinary.mark_of(index) == before.lines.ordinary.mark_of(index)
         and @lines.urgent.mark_of(index) == before.lines.urgent.mark_of(index)
@@ -182,24 +185,25 @@ spec fn Scheduler.has_billed(self, before: Scheduler, now: Duration) -> Bool {
 
 // The ordinary line counts as it was once the turn had ended, and before any other began.
 spec fn Scheduler.has_moved_lead(self, before: Scheduler, now: Duration) -> Bool {
-  turn = before.turn else return @lead == before.lead
+  turn = before.turn else return @lines.lead == before.lines.lead
   price = turn.price(now, @drive, @settings)
   if @lines.ordinary.rota.waiting().is_empty() and @turn?.line != :ordinary {
-    @lead == 0
+    @lines.lead == 0
   } else if turn.line is :urgent {
-    @lead == before.lead + price
+    @lines.lead == before.lines.lead + price
   } else {
-    @lead == max(before.lead - @settings.ratio * price, 0)
+    @lines.lead == max(before.lines.lead - @settings.ratio * price, 0)
   }
 }
 
-spec fn Scheduler.is_urgent_due(self) -> Bool { @lead < @settings.ratio * @settings.budget }
+spec fn Scheduler.is_urgent_due(self) -> Bool { @lines.lead < @settings.ratio * @settings.budget }
 
 spec fn Scheduler.has_continued(self, before: Scheduler, command: Command, now: Duration) -> Bool {
   before.turn is some(turn)
     and turn.sectors + command.sectors <= @settings.budget
     and now < turn.started + @settings.turn_limit
     and @keeps_marks(before)
+    and @lines.lead == before.lines.lead
     and @has_counted(before, turn, command)
 }
 
