@@ -2,17 +2,16 @@
 part proofs/scheduler
 
 import ./batch { BatchId, Content, Part, Stored, Whose, no_batch, stored }
-import ./held { HeldReads }
 import ./history { History }
 import ./lines { Lines }
-import ./order { Order, Verdict }
+import ./order { Verdict }
+import ./overlaps { Overlaps }
 import ./queue { Stock }
 import ./request { Access, Operation, Sector, Time, follows_on }
 import ./results { DiskTotals, Results, Tally, Totals }
 import ./settings { Class, Drive, Settings }
 import ./task { Task }
 import ./turn { Finished, Turn }
-import ./way { Way }
 
 // Refers to a task. Use it only with the scheduler that it came from. A removed task's place is
 // reused, but its id never refers to another.
@@ -71,8 +70,8 @@ data Awaited { access: Access, part: Part }
 data Running { command: Command, batch: BatchId, started: Time }
 data Waiting { task: Size, since: Time, until: Time }
 
-// A request first waits in `order` for any earlier ones that it clashes with. Then it goes to its
-// task's queue, where it's hurried if `way` has marked it. The task then waits in `lines` for a
+// A request first waits in `overlaps` for any earlier ones that it clashes with. Then it goes to
+// its task's queue, where it's hurried if it's in the way, and the task waits in `lines` for a
 // turn.
 pub type Scheduler {
   pub readonly drive: Drive,
@@ -81,9 +80,7 @@ pub type Scheduler {
   vacant_tasks: List<Size> = [],
   stock: Stock,
   freed: List<BatchId> = [],  // Scratch space for `complete` and `cancel_reads`.
-  order: Order,
-  held_reads: HeldReads = HeldReads.new(),
-  way: Way = Way.new(),
+  overlaps: Overlaps,
   lines: Lines,
   turn: Turn? = none,
   running: Running? = none,
@@ -127,10 +124,10 @@ pub type Scheduler {
   claim if @awaited is not none and @running is some(running) { @runs_whole(running.command) }
 
   // The order knows of every batch, and the awaited read could become one at any time.
-  claim @order.is_sound(@stock.batches)
-  claim @order.max_sectors == @stock.max_sectors <= @settings.budget
+  claim @overlaps.order.is_sound(@stock.batches)
+  claim @overlaps.order.max_sectors == @stock.max_sectors <= @settings.budget
   claim if @awaited is some(awaited) {
-    @order.has_admitted(awaited.access, :free, @stock.batches)
+    @overlaps.order.has_admitted(awaited.access, :free, @stock.batches)
       and awaited.part.sectors == awaited.access.sectors()
   }
 
@@ -178,8 +175,8 @@ pub fn Scheduler.new(drive: Drive, settings: Settings = Settings {}) -> Schedule
   claim every task: TaskId { not result.has_task(task) }
 
   var stock = Stock.new(min(settings.max_merge, settings.budget))
-  order = Order.new(stock.max_sectors, edit stock.batches)
-  Scheduler { drive, settings, stock, order, lines: Lines.new(settings.budget) }
+  overlaps = Overlaps.new(stock.max_sectors, edit stock.batches)
+  Scheduler { drive, settings, stock, overlaps, lines: Lines.new(settings.budget) }
 }
 
 pub fn Scheduler.add_task(edit self, class: Class = :ordinary) -> TaskId {
@@ -328,7 +325,7 @@ pub fn Scheduler.cancel_reads(edit self, now: Duration, task: TaskId) -> List<Re
 
   // Unless the locks decide, a request is only let go once nothing that's left holds it back. If a
   // read is awaited, `store_awaited` and `withdraw` claim that between them.
-  claim old @awaited is not none or @order.has_locks() or @keeps_order(old self, task)
+  claim old @awaited is not none or @overlaps.order.has_locks() or @keeps_order(old self, task)
 
   // With nothing to cancel, it only moves the clock.
   claim if succeeds and result.is_empty() { identical(self, Scheduler { ..old self, now }) }
@@ -352,7 +349,7 @@ pub fn Scheduler.cancel_reads(edit self, now: Duration, task: TaskId) -> List<Re
   @lines.drop_debts()
   if @awaited is not none { @store_awaited() }
 
-  var ids = @held_reads.take_all(index)
+  var ids = @overlaps.take_held_reads(index)
   ids.append(@tasks[index].queue.take_reads(count - ids.size, edit @stock))
   spec before = self
   reads = @withdraw(task, ids)
@@ -516,18 +513,16 @@ inline fn Scheduler.accept(edit self, index: Size, access: Access, tag: Int) {
   task.unfinished += 1
   if access.operation is :read { task.history.note_read(@now, access, @drive, @settings) }
   part = Part { tag, sectors: access.sectors(), submitted: @now }
-  verdict = @order.admit(access, @stock.batches)
+  verdict = @overlaps.admit(access, @stock.batches)
   if verdict is :free {
     is_awaited = access.operation is :read and task.unfinished == 1 and @waiting?.task == index
-    if is_awaited and can_store_quickly(access, @stock, @way) {
+    if is_awaited and can_store_quickly(access, @stock, @overlaps) {
       @awaited = Awaited { access, part }
       return
     }
 
     if task.queue.tail_for(access, @stock) is some(tail) {
-      @way.remove(tail, @stock.batches)
-      @order.append(tail, u32(index), access, part, edit @stock.batches)
-      @way.add(tail, @stock.batches)
+      @overlaps.append(tail, index, access, part, edit @stock.batches)
       return
     }
   }
@@ -536,16 +531,14 @@ inline fn Scheduler.accept(edit self, index: Size, access: Access, tag: Int) {
 }
 
 simd fn Scheduler.add_batch(edit self, index: Size, access: Access, part: Part, verdict: Verdict) {
-  proved require @awaited is none and @order.has_admitted(access, verdict, @stock.batches)
+  proved require @awaited is none and @overlaps.order.has_admitted(access, verdict, @stock.batches)
   proved require part.sectors == access.sectors() and not @lines.has_debts_to_drop()
   claim @has_gained(old self, stored(index, access, part))
   claim @has_accepted(old self, access.operation, access.start, access.end)
     and @stock.batches.keeps_held(old @stock.batches)
 
-  id = @order.add(u32(index), access, part, verdict, edit @stock.batches)
-  @way.add(id, @stock.batches)
+  id = @overlaps.add(index, access, part, verdict, edit @stock.batches)
   if not @stock.batches.all[id].is_held { return @enqueue(id) }
-  if access.operation is :read { @held_reads.add(index, id) }
   @hurry_for(id, :anyone)
   if @tasks[index].class is :urgent { @hurry_for(id, :urgent) }
 }
@@ -556,7 +549,7 @@ fn Scheduler.hurry_for(edit self, request: BatchId, whose: Whose) {
   proved require not @lines.has_debts_to_drop()
   claim @stock.batches.are_as(old @stock.batches)
 
-  @way.mark_for(request, whose, @order, edit @stock.batches, (id, batches) => {
+  @overlaps.put_in_way(request, whose, edit @stock.batches, (id, batches) => {
     if id != @running?.batch {
       index = Int(batches.all[id].task)
       @tasks[index].queue.hurry(id, whose, batches, edit @stock.hurried)
@@ -567,10 +560,12 @@ fn Scheduler.hurry_for(edit self, request: BatchId, whose: Whose) {
 
 // `dispatch` may have to store an awaited read, and has no time to grow a list or an index, or
 // to remake the grid.
-inline fn can_store_quickly(access: Access, stock: Stock, way: Way) -> Bool {
-  stock.batches.has_spare() and access.sectors() <= stock.max_sectors and not way.has_index()
+inline fn can_store_quickly(access: Access, stock: Stock, overlaps: Overlaps) -> Bool {
+  stock.batches.has_spare() and access.sectors() <= stock.max_sectors and not overlaps.has_index()
 }
 
+// Makes a batch of the awaited read, as of any other request. That's quick even while there's a
+// cover, which only has held requests and writes.
 fn Scheduler.store_awaited(edit self) {
   claim @keeps_accounts(old self) and @keeps_pasts(old self) and @keeps_rotas(old self)
   claim @keeps_classes(old self) and @keeps_totals(old self)
@@ -581,11 +576,11 @@ fn Scheduler.store_awaited(edit self) {
 
   awaited = @awaited.take() else return
   turn = @turn else panic("a read is awaited within a turn")
-  if @way.has_index() {
+  if @overlaps.has_index() {
     panic("no read is awaited while there's an index to add it to")
   }
 
-  id = @order.add(u32(turn.task), awaited.access, awaited.part, :free, edit @stock.batches)
+  id = @overlaps.add(turn.task, awaited.access, awaited.part, :free, edit @stock.batches)
   if edit @running is some(running) { running.batch = id } else { @enqueue(id) }
 }
 
@@ -596,17 +591,18 @@ fn Scheduler.running_reads(self, task: TaskId) -> Int {
   if @awaited is none { @stock.batches.all[running.batch].count } else { 1 }
 }
 
-// Forgets some batches of a task's reads and returns their requests. The writes that were only
-// waiting for those then join their queues together.
+// Forgets some batches of a task's reads and returns their requests. That has three effects on the
+// writes: those that only these reads followed stop being hurried, those that only these were
+// holding join their queues, and a borrower that's left with nothing to run leaves the urgent line.
 fn Scheduler.withdraw(edit self, task: TaskId, ids: [BatchId]) -> List<Request> {
   require not @lines.has_debts_to_drop() and @freed.is_empty()
   proved require @awaited is none
   claim @has_canceled(old self, task, result) and @keeps_accounts(old self)
   claim @keeps_totals(old self)
   claim (old @stock.batches).keeps_held(@stock.batches)
-  claim @order.has_locks() or @keeps_order(old self, task)
+  claim @overlaps.order.has_locks() or @keeps_order(old self, task)
 
-  var reads = List<Request>(), held = List<Access>()
+  var reads = List<Request>()
   spec var gone = List<Stored>()
   for id in ids {
     invariant @has_lost(old self, gone) and are_reads_of(task, reads, gone)
@@ -622,13 +618,10 @@ fn Scheduler.withdraw(edit self, task: TaskId, ids: [BatchId]) -> List<Request> 
 
     reads.append(@stock.batches.map(id, (sector, part) => read_of(task, sector, part)))
     spec gone = gone + @stock.batches.requests_in(id)
-    if @stock.batches.all[id].is_held { held.push(@stock.batches.all[id].access()) }
-    @way.release(id, @stock.batches)
-    @order.withdraw(id, edit @freed, edit @stock.batches)
+    @overlaps.withdraw(id, edit @freed, edit @stock.batches)
   }
 
-  writers = @stop_hurrying_for(held)
-  @order.settle(edit @freed, edit @stock.batches)
+  writers = @settle()
   @enqueue_freed()
 
   // This comes last, since a borrower keeps its place for a write that the cancel has freed.
@@ -637,12 +630,13 @@ fn Scheduler.withdraw(edit self, task: TaskId, ids: [BatchId]) -> List<Request> 
   reads
 }
 
-// Stops hurrying the writes that only these canceled reads had to follow, and returns their tasks.
-fn Scheduler.stop_hurrying_for(edit self, canceled: [Access]) -> List<Size> {
-  claim @stock.batches.are_as(old @stock.batches)
+// Finds the writes that the withdrawn reads have freed, and stops hurrying those that only they had
+// to follow. Returns the tasks of the latter.
+inline fn Scheduler.settle(edit self) -> List<Size> {
+  proved require @awaited is none and (@overlaps.order.has_locks() or @freed.is_empty())
 
   var writers = List<Size>()
-  @way.unmark_after(canceled, edit @stock.batches, (id, batches) => {
+  @overlaps.settle(edit @freed, edit @stock.batches, (id, batches) => {
     if id != @running?.batch {
       index = Int(batches.all[id].task)
       @tasks[index].queue.stop_hurrying(id, batches, edit @stock.hurried)
@@ -681,8 +675,7 @@ fn Scheduler.complete_batch(
   for done in completions { @tally.add_request(done.delay) }
   spec requests = @stock.batches.requests_in(id)
   prove completions.map(done => returned(done, @now)) == requests
-  @way.release(id, @stock.batches)
-  @order.release(id, edit @freed, edit @stock.batches)
+  @overlaps.release(id, edit @freed, edit @stock.batches)
   if not @freed.is_empty() { @enqueue_freed() }
   completions
 }
@@ -732,12 +725,7 @@ simd fn Scheduler.enqueue_freed(edit self) {
       and @has_freed_only(old self, old @freed)
 
     id = @freed[at]
-    if @stock.batches.all[id].operation is :read {
-      @held_reads.remove(@stock.batches.all[id].task, id)
-    }
-
-    @way.let_go(id, @stock.batches)
-    @order.let_go(id, edit @stock.batches)
+    @overlaps.let_go(id, edit @stock.batches)
     @enqueue(id)
   }
 
@@ -748,7 +736,7 @@ simd fn Scheduler.enqueue_freed(edit self) {
 inline fn Scheduler.enqueue(edit self, id: BatchId) {
   proved require @awaited is none and not @lines.has_debts_to_drop()
   claim @stock.batches.are_merged_from(old @stock.batches)
-  claim @order.has_locks() == (old @order).has_locks()
+  claim @overlaps.order.has_locks() == (old @overlaps.order).has_locks()
 
   // The task joins its class's line at its mark, unless it's having its turn or already has a
   // place.
@@ -763,10 +751,7 @@ inline fn Scheduler.enqueue(edit self, id: BatchId) {
   index = Int(@stock.batches.all[id].task)
   edit task = @tasks[index]
   task.queue.add(id, edit @stock, (lower, upper, edit batches) => {
-    @way.remove(lower, batches)
-    @way.remove(upper, batches)
-    @order.join(lower, upper, edit batches)
-    @way.add(lower, batches)
+    @overlaps.join(lower, upper, edit batches)
   })
 
   @lines.note_more_work(index, task, @turn)

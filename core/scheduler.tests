@@ -2,14 +2,14 @@
 import random
 import ./batch { Batch, checked_batches }
 import ./line { checked_line }
-import ./order { checked_waiters, is_locking, outlast_locks, use_up_steps }
+import ./order { is_locking }
+import ./overlaps { Changeovers, checked_held, force_changeovers }
 import ./queue { checked_queue }
-import ./way { check_way, outlast_cover, outlast_index, use_up_savings }
 import ../tests/plain { clash, in_the_way, in_urgent_way, was_last_followed_by }
 import ../tests/traffic { Event, Scale, Trace, random_trace }
 
-pub fn uses_locks(scheduler: Scheduler) -> Bool { is_locking(scheduler.order) }
-pub fn uses_index(scheduler: Scheduler) -> Bool { scheduler.way.has_index() }
+pub fn uses_locks(scheduler: Scheduler) -> Bool { is_locking(scheduler.overlaps.order) }
+pub fn uses_index(scheduler: Scheduler) -> Bool { scheduler.overlaps.has_index() }
 
 // The tags of the requests that were in each kind of way at some cancel, and stayed there.
 type Staying = [Set<Int>; 2]
@@ -20,12 +20,8 @@ const none_staying: Staying = [Set(), Set()]
 // places are a queue, a line, the locks, the awaited slot and the disk.
 fn Scheduler.check(self, unfinished: [Request], staying: Staying = none_staying) {
   batches = @stock.batches
-  var placed = checked_waiters(@order, batches), due = [List<Size>(), List<Size>()]
-  expect placed.all(id => batches.all[id].is_held)
-  var held_reads = copy @held_reads
-  reads = placed.filter(id => batches.all[id].operation is :read).sorted()
+  var placed = checked_held(@overlaps, @tasks.size, batches), due = [List<Size>(), List<Size>()]
   for index, task in @tasks {
-    expect held_reads.take_all(index).sorted() == reads.filter(id => batches.all[id].task == index)
     queued = checked_queue(task.queue, @stock)
     expect queued.all(id => batches.all[id].task == index)
     expect task.unfinished == unfinished.count(request => request.task.index == index)
@@ -99,8 +95,6 @@ fn Scheduler.check_marks(self, ids: [BatchId], tags: [Set<Int>; 2]) {
         == requests.any(request => tags[Int(whose)].has(request.tag))
     }
   }
-
-  check_way(@way, batches)
 }
 
 fn Scheduler.requests_of(self, id: BatchId) -> List<Request> {
@@ -147,17 +141,15 @@ fn Scheduler.repeat(edit self, event: Event, edit unfinished: List<Request>) {
 fn repeat_with_changes(trace: Trace, seed: Int) -> ignorable Int {
   var scheduler = Scheduler.new(trace.drive, trace.settings), rng = random.new(seed)
   var unfinished = List<Request>(), staying = none_staying, returns = 0
-  (to_locks, to_grid) = ([0.0, 0.02, 0.3][rng.below(3)], [0.02, 0.3][rng.below(2)])
-  (to_index, from_index) = ([0.0, 0.02, 0.3][rng.below(3)], [0.0, 0.02, 0.3][rng.below(3)])
-  for event in trace.events {
-    for whose in Whose.all {
-      if rng.chance(to_index) { use_up_savings(edit scheduler.way, whose) }
-      if rng.chance(from_index) { outlast_index(edit scheduler.way, whose) }
-    }
+  chances = Changeovers {
+    to_locks: [0.0, 0.02, 0.3][rng.below(3)],
+    to_grid: [0.02, 0.3][rng.below(2)],
+    to_index: [0.0, 0.02, 0.3][rng.below(3)],
+    from_index: [0.0, 0.02, 0.3][rng.below(3)],
+  }
 
-    if rng.chance(from_index) { outlast_cover(edit scheduler.way) }
-    if rng.chance(to_locks) { use_up_steps(edit scheduler.order) }
-    if rng.chance(to_grid) { outlast_locks(edit scheduler.order) }
+  for event in trace.events {
+    force_changeovers(edit scheduler.overlaps, chances, edit rng)
     had_locks = uses_locks(scheduler)
     if event.action is :canceled(_, reads) {
       staying = scheduler.staying_after(reads, unfinished, staying)

@@ -275,7 +275,7 @@ spec fn Scheduler.holds_as(self, before: Scheduler) -> Bool {
 }
 
 spec fn Scheduler.has_freed_only(self, before: Scheduler, freed: [BatchId]) -> Bool {
-  @order.has_locks() == before.order.has_locks()
+  @overlaps.order.has_locks() == before.overlaps.order.has_locks()
     and before.stock.batches.keeps_held(@stock.batches)
     and every id: BatchId {
       if before.stock.batches.is_held(id) and not freed.has(id) {
@@ -310,7 +310,7 @@ spec fn Scheduler.has_accepted(
   }
 
   keeps_order = if before.is_clear(operation, start, end) { then.keeps_held(now) } else { is_held }
-  is_taken and (@order.has_locks() or keeps_order)
+  is_taken and (@overlaps.order.has_locks() or keeps_order)
 }
 
 // Only the command's sectors are given up. Unless there are locks, a held request stays as it was
@@ -332,7 +332,7 @@ spec fn Scheduler.has_released(self, before: Scheduler, command: Command) -> Boo
     }
   }
 
-  keeps_others and (@order.has_locks() or keeps_order)
+  keeps_others and (@overlaps.order.has_locks() or keeps_order)
 }
 
 // Whether the command is the awaited read, or all of a free batch that keeps to the budget unless
