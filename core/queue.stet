@@ -1,11 +1,12 @@
 // One task's batches that are free to run. They're kept both by sector, for merging and sweeping,
 // and by age, so that none is passed over for ever. Those that are in another task's way are
-// hurried: they go before the rest, in the order that they came into it. A borrowed turn takes only
+// hurried: they go before the rest, in the order that `Hurried` chooses. A borrowed turn takes only
 // those that are in an urgent task's way.
 //
 // Only requests that no earlier one holds back come here, so any order of them is safe.
 import ./batch { Batch, BatchId, Batches, Whose, no_batch }
 import ./forest { Cursor, Forest, Tree }
+import ./hurried { Forests, Hurried }
 import ./request { Access }
 import ./settings { Class, Settings }
 
@@ -13,16 +14,11 @@ import ./settings { Class, Settings }
 // makes one request at a time never needs a tree.
 pub type Queue {
   tree: Tree,
-  hurried: [Tree; 2],  // Those in anyone's way, and those in an urgent task's. The keys are ranks.
+  hurried: Hurried,
   oldest: BatchId = no_batch,
   newest: BatchId = no_batch,
   tails: [Tail; 2] = [Tail {}; 2],
   has_passed_oldest: Bool = false,  // Whether the task's latest turn started by doing so.
-
-  // An urgent task's turn serves urgent tasks first, unless the last hurried batch that it ran did
-  // so by passing over the first in anyone's way. That way neither waits for all of the other's.
-  has_passed_hurried: Bool = false,
-  serves: Whose = :anyone,
 }
 
 // The batch that the latest read, or the latest write, went into. No other batch starts between it
@@ -31,37 +27,37 @@ pub type Queue {
 data Tail { batch: BatchId = no_batch, limit: Int = 0 }
 
 // What all of a scheduler's queues share. No merge makes a batch of over `max_sectors`.
-pub data Stock { batches: Batches, forest: Forest, hurried: [Forest; 2], max_sectors: Int }
+pub data Stock { batches: Batches, forest: Forest, hurried: Forests, max_sectors: Int }
 
 pub fn Stock.new(max_sectors: Int) -> Stock {
   hurried = [Forest.new(), Forest.new()]
   Stock { batches: Batches.new(), forest: Forest.new(), hurried, max_sectors }
 }
 
-pub fn Queue.new() -> Queue { Queue { tree: Tree.new(), hurried: [Tree.new(); 2] } }
+pub fn Queue.new() -> Queue { Queue { tree: Tree.new(), hurried: Hurried.new() } }
 
 pub fn Queue.is_empty(self) -> Bool { @oldest == no_batch }
 
-pub fn Queue.is_in_urgent_way(self) -> Bool { not @hurried[Int(Whose.urgent)].is_empty() }
+pub fn Queue.is_in_urgent_way(self) -> Bool { @hurried.has_any_in(:urgent) }
 
-// Lets the next turn start as a new task's would.
-pub fn Queue.forget_turns(edit self) {
+// Lets the next turn start as that of a new task of this class would.
+pub fn Queue.start_afresh(edit self, class: Class) {
   @has_passed_oldest = false
-  @has_passed_hurried = false
+  @hurried.start_afresh(class)
 }
 
 // Takes the batch that starts a turn. Every other turn at least starts with the oldest, so that
 // neither hurrying nor a sweep can leave one behind for ever.
-pub fn Queue.take_first(edit self, class: Class, edit stock: Stock) -> BatchId {
+pub fn Queue.take_first(edit self, edit stock: Stock) -> BatchId {
   require not @is_empty()
   claim stock.batches.are_as(old stock.batches)
   claim @has_passed_oldest == (result != old @oldest)
   claim not (@has_passed_oldest and old @has_passed_oldest)
 
-  @serves = if class is :urgent and not @has_passed_hurried { :urgent } else { :anyone }
-  id = if @has_passed_oldest { @oldest } else { @first_hurried(stock) else @oldest }
+  @hurried.start_turn()
+  id = if @has_passed_oldest { @oldest } else { @hurried.choose(stock.hurried) else @oldest }
   @has_passed_oldest = id != @oldest
-  if class is :urgent { @note_served(id, stock) }
+  @hurried.note_run(id, stock.hurried)
   @remove(id, edit stock)
   id
 }
@@ -70,7 +66,6 @@ pub fn Queue.take_first(edit self, class: Class, edit stock: Stock) -> BatchId {
 // Returns none if there isn't one, or it has more sectors than there's room for.
 pub inline fn Queue.take_next(
   edit self,
-  class: Class,
   sector: Int,
   room: Int,
   settings: Settings,
@@ -81,9 +76,9 @@ pub inline fn Queue.take_next(
     stock.batches.all.get(id) is some(batch) and batch.end - batch.start <= room
   }
 
-  if @first_hurried(stock) is some(hurried) {
+  if @hurried.choose(stock.hurried) is some(hurried) {
     if stock.batches.all[hurried].sectors() > room { return none }
-    if class is :urgent { @note_served(hurried, stock) }
+    @hurried.note_run(hurried, stock.hurried)
     @remove(hurried, edit stock)
     return hurried
   }
@@ -110,7 +105,7 @@ pub fn Queue.take_borrowed(edit self, room: Int, edit stock: Stock) -> BatchId? 
     stock.batches.all.get(id) is some(batch) and batch.end - batch.start <= room
   }
 
-  id = try @first_in_way(:urgent, stock)
+  id = try @hurried.first_in(:urgent, stock.hurried)
   if stock.batches.all[id].sectors() > room { return none }
   @remove(id, edit stock)
   id
@@ -138,29 +133,19 @@ pub fn Queue.take_reads(edit self, count: Int, edit stock: Stock) -> List<BatchI
 }
 
 // Call this when a batch that's already in the queue has been marked as in the way.
-pub fn Queue.hurry(
+pub inline fn Queue.hurry(
   edit self,
   id: BatchId,
   whose: Whose,
   batches: Batches,
-  edit forests: [Forest; 2],
+  edit forests: Forests,
 ) {
-  (way, rank) = (Int(whose), batches.rank(id, whose))
-  forests[way].insert(edit @hurried[way], forests[way].seek(@hurried[way], rank), rank, id)
+  @hurried.add(id, whose, batches, edit forests)
 }
 
 // Call this before a batch in the queue loses its marks.
-pub inline fn Queue.stop_hurrying(
-  edit self,
-  id: BatchId,
-  batches: Batches,
-  edit forests: [Forest; 2],
-) {
-  for whose in Whose.all {
-    if not batches.all[id].is_in_way(whose) { continue }
-    edit forest = forests[Int(whose)]
-    forest.remove(edit @hurried[Int(whose)], forest.find(id))
-  }
+pub inline fn Queue.stop_hurrying(edit self, id: BatchId, batches: Batches, edit forests: Forests) {
+  @hurried.remove(id, batches, edit forests)
 }
 
 // Returns the batch that `add` would merge a request into, if that's quick to find and there would
@@ -279,26 +264,6 @@ inline fn Queue.next_in_sweep(self, sector: Int, settings: Settings, stock: Stoc
   }
 
   if stock.forest.after(at) is none { stock.forest.seek(@tree, 0) } else { at }
-}
-
-inline fn Queue.first_hurried(self, stock: Stock) -> BatchId? {
-  @first_in_way(if @is_in_urgent_way() { @serves } else { :anyone }, stock)
-}
-
-// Only running the first in one way passes the next turn to the other. Otherwise turns that start
-// with the oldest, and have room for nothing else, could use up all that one of them gets.
-fn Queue.note_served(edit self, id: BatchId, stock: Stock) {
-  if id == @first_in_way(:anyone, stock) {
-    @has_passed_hurried = false
-  } else if id == @first_in_way(:urgent, stock) {
-    @has_passed_hurried = true
-  }
-}
-
-inline fn Queue.first_in_way(self, whose: Whose, stock: Stock) -> BatchId? {
-  way = Int(whose)
-  if @hurried[way].is_empty() { return none }
-  stock.hurried[way].after(stock.hurried[way].seek(@hurried[way], 0))?.item
 }
 
 fn Queue.remove(edit self, id: BatchId, edit stock: Stock) {

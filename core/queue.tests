@@ -1,6 +1,7 @@
 import random
 import ./batch { Part }
 import ./forest { checked_entries }
+import ./hurried { check_hurried }
 import ./request { Access }
 
 // Returns the batches from the oldest on, after checking that the trees agree with them.
@@ -25,15 +26,7 @@ pub fn checked_queue(queue: Queue, stock: Stock) -> List<BatchId> {
     expect entries.map(entry => entry.item).sorted() == ids.sorted()
   }
 
-  for whose in Whose.all {
-    hurried = checked_entries(stock.hurried[Int(whose)], queue.hurried[Int(whose)])
-    expect hurried.map(entry => entry.item)
-      == ids
-        .filter(each => stock.batches.all[each].is_in_way(whose))
-        .sorted_by(each => stock.batches.rank(each, whose))
-    expect hurried.all(entry => entry.key == stock.batches.rank(entry.item, whose))
-  }
-
+  check_hurried(queue.hurried, ids, stock.batches, stock.hurried)
   ids
 }
 
@@ -52,7 +45,7 @@ fn batches(requests: [Access], max_sectors: Int = 100) -> List<List<Int>> {
   var queue = Queue.new(), stock = Stock.new(max_sectors), found = List<List<Int>>()
   queue.add_all(requests, edit stock)
   while not queue.is_empty() {
-    id = queue.take_first(:ordinary, edit stock)
+    id = queue.take_first(edit stock)
     found.push(stock.batches.map(id, (_, part) => part.tag))
   }
 
@@ -83,8 +76,7 @@ test "a sweep goes upward, and wraps around" {
   starts = [0, 10, 11, 50, 51].map(sector => {
     var queue = Queue.new(), stock = Stock.new(8)
     queue.add_all([50, 10, 30].map(start => reading(start, start + 1)), edit stock)
-    id = queue.take_next(:ordinary, sector, room: 1, Settings {}, edit stock)
-      else panic("it has batches")
+    id = queue.take_next(sector, room: 1, Settings {}, edit stock) else panic("it has batches")
     stock.batches.all[id].start
   })
 
@@ -95,7 +87,7 @@ test "a sweep goes upward, and wraps around" {
 fn swept_first(requests: [Access]) -> Int {
   var queue = Queue.new(), stock = Stock.new(8)
   queue.add_all(requests + [reading(1_000, 1_100)], edit stock)
-  id = queue.take_next(:ordinary, 1_000, room: 999, Settings {}, edit stock) else panic("it fits")
+  id = queue.take_next(1_000, room: 999, Settings {}, edit stock) else panic("it fits")
   stock.batches.map(id, (_, part) => part.tag)[0]
 }
 

@@ -490,7 +490,7 @@ fn Scheduler.advance_to(edit self, now: Duration) fails Refusal {
 
 fn Scheduler.start_in(edit self, class: Class, index: Size) {
   @tasks[index].class = class
-  @tasks[index].queue.forget_turns()
+  @tasks[index].queue.start_afresh(class)
   @lines.start_afresh(index)
 }
 
@@ -782,7 +782,7 @@ simd fn Scheduler.continue_turn(edit self) -> Decision {
   next = if task.borrows_from(turn.line) {
     task.queue.take_borrowed(room, edit @stock)
   } else {
-    task.queue.take_next(task.class, @head, room, @settings, edit @stock)
+    task.queue.take_next(@head, room, @settings, edit @stock)
   }
 
   id = next else return @change_turn()
@@ -817,7 +817,7 @@ fn Scheduler.change_turn(edit self) -> Decision {
     task.queue.take_borrowed(Int.max_value(), edit @stock)
       else panic("a borrower has a batch to run")
   } else {
-    task.queue.take_first(task.class, edit @stock)
+    task.queue.take_first(edit @stock)
   }
 
   command = @start_batch(id)
