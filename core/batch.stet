@@ -27,10 +27,10 @@ pub data Batch {
   last: PartId,
   count: u32,                 // This is 0 in a vacant batch.
   older: BatchId = no_batch,  // These are its neighbors in its task's queue.
-  newer: BatchId = no_batch,  // While it's held, they're those in the line that it waits in.
+  newer: BatchId = no_batch,  // While it's held, they're those in the ring that it waits in.
   previous_in_cell: BatchId = no_batch,
   next_in_cell: BatchId = no_batch,
-  line: BatchId = no_batch,  // The last of the requests that wait for it.
+  ring: BatchId = no_batch,  // The last of the requests that wait for it.
   operation: Operation,
   is_held: Bool = false,
   ways: [Bool; 2] = [false; 2],  // Whose way it's in.

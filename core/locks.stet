@@ -2,24 +2,24 @@
 // Reads share a range, and a write has it alone.
 //
 // The sectors that are in use are cut into pieces, so that each request covers whole pieces, and
-// each piece has its own line. A request joins all of its lines at once, so the oldest request is
-// always at the front of all of its own, and there can't be a deadlock. A thousand writes to one
-// block make one line, and not half a million pairs.
+// each piece has its own waitlist. A request joins all of its waitlists at once, so the oldest
+// request is always at the front of all of its own, and there can't be a deadlock. A thousand
+// writes to one block make one waitlist, and not half a million pairs.
 import ./batch { BatchId }
 import ./forest { Forest, Item, Tree }
 import ./request { Access, Operation, Sector }
 
-// A request stands in line under its id's ticket. A canceled read's places are left where they are,
+// A request waits under its id's ticket. A canceled read's places are left where they are,
 // since finding them would take too long. So its ticket is void, and its id gets a new one.
 type TicketId = u32
 
-// `missing` is how many lines it still has to get through.
+// `missing` is how many waitlists it still has to get through.
 type Ticket { id: BatchId, missing: u32 = 0 }
 
 type Waiter { ticket: TicketId, operation: Operation }
 
 // A piece's key in the tree is its first sector. It's removed as soon as nobody holds it.
-type Piece { end: Sector, held_for: Operation, holders: u32, line: Deque<Waiter> }
+type Piece { end: Sector, held_for: Operation, holders: u32, waitlist: Deque<Waiter> }
 
 pub type Locks {
   forest: Forest,
@@ -52,7 +52,7 @@ pub simd fn Locks.acquire(edit self, id: BatchId, access: Access) -> Bool {
       cursor = @forest.step(cursor)
     } else {
       end = min(next?.key else access.end, access.end)
-      @insert(at, Piece { end, held_for: access.operation, holders: 1, line: Deque() })
+      @insert(at, Piece { end, held_for: access.operation, holders: 1, waitlist: Deque() })
       at = end
       if at == access.end { break }
       cursor = @forest.seek(@tree, at)
@@ -69,8 +69,8 @@ pub simd fn Locks.release(edit self, access: Access, edit freed: List<BatchId>) 
   @give_up(access, edit freed, (_, _) => true)
 }
 
-// Gives up a held read's locks and its places in line, and adds each request that may now run to
-// `freed`. `is_later` says whether another held request came after it.
+// Gives up a held read's locks and its places on the waitlists, and adds each request that may now
+// run to `freed`. `is_later` says whether another held request came after it.
 pub inline fn Locks.withdraw(
   edit self,
   id: BatchId,
@@ -83,10 +83,11 @@ pub inline fn Locks.withdraw(
   @tickets[@ticket_of[id]].missing = 0
   @ticket_of[id] = @new_ticket(id)
 
-  // If reads share a piece, its line starts with a write, and they're those that came before that.
+  // If reads share a piece, its waitlist starts with a write, and they're those that came before
+  // that.
   @give_up(access, edit freed, (piece, tickets) => {
     if piece.held_for is :write { return false }
-    write = piece.line.first() else return true
+    write = piece.waitlist.first() else return true
     is_later(tickets[write.ticket].id)
   })
 }
@@ -120,20 +121,20 @@ inline fn Locks.give_up(
   }
 }
 
-// Cuts a piece in two at a sector. Everyone in its line is now in both.
+// Cuts a piece in two at a sector. Everyone on its waitlist is now on both.
 fn Locks.split(edit self, item: Item, sector: Sector) {
   edit lower = @pieces[item]
 
-  // A copy of the line would take as much room as it did at its longest, void tickets and all.
-  var line = Deque<Waiter>()
-  for waiter in lower.line {
+  // A copy of the waitlist would take as much room as it did at its longest, void tickets and all.
+  var waitlist = Deque<Waiter>()
+  for waiter in lower.waitlist {
     edit ticket = @tickets[waiter.ticket]
     if ticket.is_void() { continue }
     ticket.missing += 1
-    line.push_back(waiter)
+    waitlist.push_back(waiter)
   }
 
-  lower.line = line
+  lower.waitlist = waitlist
   upper = copy lower
   lower.end = sector
   @insert(sector, upper)
@@ -156,28 +157,28 @@ simd fn Locks.insert(edit self, start: Sector, take piece: Piece) {
   @forest.insert(edit @tree, @forest.seek(@tree, start), start, item)
 }
 
-// Only ask this of a ticket that's in a line.
+// Only ask this of a ticket that's on a waitlist.
 fn Ticket.is_void(self) -> Bool { @missing == 0 }
 
 fn Piece.has_room_for(self, operation: Operation) -> Bool {
   @holders == 0 or (@held_for is :read and operation is :read)
 }
 
-// Returns true if the request now holds the piece, and false if it's in line.
+// Returns true if the request now holds the piece, and false if it has to wait.
 fn Piece.join(edit self, ticket: TicketId, operation: Operation) -> Bool {
-  if @line.is_empty() and @has_room_for(operation) {
+  if @waitlist.is_empty() and @has_room_for(operation) {
     @holders += 1
     return true
   }
 
-  @line.push_back(Waiter { ticket, operation })
+  @waitlist.push_back(Waiter { ticket, operation })
   false
 }
 
 fn Piece.admit_next(edit self) -> TicketId? {
-  waiter = copy try @line.first()
+  waiter = copy try @waitlist.first()
   if not @has_room_for(waiter.operation) { return none }
-  @line.pop_front()
+  @waitlist.pop_front()
   @held_for = waiter.operation
   @holders += 1
   waiter.ticket

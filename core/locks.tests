@@ -2,10 +2,10 @@ import random
 import ./batch { Batches }
 import ./forest { checked_entries }
 
-// Returns the requests that are in line, after checking that each piece is held by just the free
-// batches that cover it, and that each request is counted as missing from all of its lines.
+// Returns the requests that are waiting, after checking that each piece is held by just the free
+// batches that cover it, and that each request is counted as missing from all of its waitlists.
 pub fn checked_lock_waiters(locks: Locks, batches: Batches) -> List<BatchId> {
-  var lines = Map<BatchId, Int>(), end = 0
+  var waitlists = Map<BatchId, Int>(), end = 0
   for entry in checked_entries(locks.forest, locks.tree) {
     piece = locks.pieces[entry.item]
     expect end <= entry.key < piece.end
@@ -13,14 +13,14 @@ pub fn checked_lock_waiters(locks: Locks, batches: Batches) -> List<BatchId> {
 
     covering =
       batches.all.filter(each => each.count > 0 and each.start < end and entry.key < each.end)
-    line = piece.line.filter(waiter => not locks.tickets[waiter.ticket].is_void())
-    holding = covering.size - line.size
+    waitlist = piece.waitlist.filter(waiter => not locks.tickets[waiter.ticket].is_void())
+    holding = covering.size - waitlist.size
     expect holding > 0 and piece.holders == holding
-    for waiter in line { lines.increment(locks.tickets[waiter.ticket].id) }
+    for waiter in waitlist { waitlists.increment(locks.tickets[waiter.ticket].id) }
   }
 
-  expect lines.all((id, count) => locks.tickets[locks.ticket_of[id]].missing == count)
-  lines.keys()
+  expect waitlists.all((id, count) => locks.tickets[locks.ticket_of[id]].missing == count)
+  waitlists.keys()
 }
 
 fn clash(a: Access, b: Access) -> Bool {

@@ -1,6 +1,6 @@
 // Holds each request back until every earlier one that clashes with it has completed.
 //
-// Usually a search of the grid finds one such batch, and the request waits in line behind it and
+// Usually a search of the grid finds one such batch, and the request waits in a ring behind it and
 // then searches again. That's quick unless many requests crowd into one place, so each request
 // earns a few steps of searching. If those run out, range locks take over for a while. They
 // take logarithmic time for each piece that the overlaps cut a request into.
@@ -29,7 +29,7 @@ const writes = Int(Operation.write)
 pub type Order {
   pub readonly max_sectors: Int,
   grid: Grid,
-  locks: Locks? = none,  // While there are locks, the grid and the lines aren't kept up.
+  locks: Locks? = none,  // While there are locks, the grid and the rings aren't kept up.
   steps: Int = base_savings,
   commands_with_locks: Int = 0,
 
@@ -135,8 +135,8 @@ internal inline fn Order.join(edit self, lower: BatchId, upper: BatchId, edit ba
   if @locks is none {
     @grid.remove(upper, edit batches)
     @grid.grow(lower, batches.all[upper].end, edit batches)
-    if batches.all[upper].line != no_batch {
-      extend_line(lower, batches.all[upper].line, edit batches)
+    if batches.all[upper].ring != no_batch {
+      extend_ring(lower, batches.all[upper].ring, edit batches)
     }
   }
 
@@ -161,11 +161,11 @@ internal inline fn Order.release(
     return
   }
 
-  line = batches.all[id].line
+  ring = batches.all[id].ring
   @steps += steps_per_request * batches.all[id].count
   @grid.remove(id, edit batches)
   batches.remove(id)
-  if line != no_batch { @search_for_line(line, edit freed, edit batches) }
+  if ring != no_batch { @search_for_ring(ring, edit freed, edit batches) }
 }
 
 // Removes a batch of reads that has been canceled, whether or not it's held. Call `settle` after
@@ -182,7 +182,7 @@ internal fn Order.withdraw(
   claim batches.have_lost(old batches, id)
   claim (@has_locks() or freed.is_empty()) and @max_sectors == old @max_sectors
 
-  Batch { age, count, line, is_held, .. } = batches.all[id]
+  Batch { age, count, ring, is_held, .. } = batches.all[id]
   if edit @locks is some(locks) {
     @commands_with_locks += 1
     if is_held {
@@ -197,10 +197,10 @@ internal fn Order.withdraw(
     }
   } else {
     @steps += steps_per_request * count
-    if is_held { leave_line(id, edit batches) }
+    if is_held { leave_ring(id, edit batches) }
 
-    // Until `settle`, those that waited for it are kept in the unused first batch's line.
-    if line != no_batch { extend_line(no_batch, line, edit batches) }
+    // Until `settle`, those that waited for it are kept in the unused first batch's ring.
+    if ring != no_batch { extend_ring(no_batch, ring, edit batches) }
     @grid.remove(id, edit batches)
   }
 
@@ -215,16 +215,16 @@ internal fn Order.settle(edit self, edit freed: List<BatchId>, edit batches: Bat
   claim @has_freed(freed, batches) and @max_sectors == old @max_sectors
 
   if @locks is none {
-    line = replace(edit batches.all[no_batch].line, no_batch)
-    if line != no_batch { @search_for_line(line, edit freed, edit batches) }
+    ring = replace(edit batches.all[no_batch].ring, no_batch)
+    if ring != no_batch { @search_for_ring(ring, edit freed, edit batches) }
   } else if @is_retry_due(batches) {
     freed.clear()
     @change_to_grid(edit freed, edit batches)
   }
 }
 
-// Marks a request that `release` or `settle` reported as free, and as the newest in any queue that
-// it joins.
+// Records a request that `release` or `settle` reported as free, and as the newest in any queue
+// that it joins.
 internal inline fn Order.let_go(self, id: BatchId, edit batches: Batches) {
   proved require @is_sound(batches)
   claim @is_sound(batches) and batches.has_changed(old batches, id) and not batches.is_held(id)
@@ -287,24 +287,24 @@ inline fn Order.search_for_new(edit self, access: Access, batches: Batches) -> V
   if search.blocker == no_batch { :free } else { :behind(search.blocker) }
 }
 
-// Each request in a line is now either free, or behind something else.
-simd fn Order.search_for_line(
+// Each request in a ring is now either free, or behind something else.
+simd fn Order.search_for_ring(
   edit self,
-  line: BatchId,
+  ring: BatchId,
   edit freed: List<BatchId>,
   edit batches: Batches,
 ) {
   proved require @is_sound(batches) and not @has_locks() and @has_freed(freed, batches)
   claim @is_sound(batches) and batches.are_as(old batches) and @has_freed(freed, batches)
 
-  var next = batches.all[line].newer
+  var next = batches.all[ring].newer
   loop {
-    // Each search may put a request in another line, but changes nothing that the next one reads.
+    // Each search may put a request in another ring, but changes nothing that the next one reads.
     invariant @is_sound(batches) and not @has_locks() and @has_freed(freed, batches)
 
     id = next
     next = batches.all[id].newer
-    if not @search_again(id, edit freed, edit batches) or id == line { return }
+    if not @search_again(id, edit freed, edit batches) or id == ring { return }
   }
 }
 
@@ -341,33 +341,33 @@ inline fn Order.search_again(
 inline fn wait_behind(blocker: BatchId, id: BatchId, edit batches: Batches) {
   batches.all[id].is_held = true
   batches.all[id].newer = id
-  extend_line(blocker, id, edit batches)
+  extend_ring(blocker, id, edit batches)
 }
 
-// A line is a ring, and is known by its last request, so joining two is one swap. Each request
+// A ring is known by its last request, so joining two is one swap. Each request
 // also links back to the one ahead of it, and the first to the batch that they're waiting for.
-inline fn extend_line(blocker: BatchId, line: BatchId, edit batches: Batches) {
+inline fn extend_ring(blocker: BatchId, ring: BatchId, edit batches: Batches) {
   claim batches.are_as(old batches)
 
-  last = replace(edit batches.all[blocker].line, line)
-  batches.all[batches.all[line].newer].older = if last == no_batch { blocker } else { last }
+  last = replace(edit batches.all[blocker].ring, ring)
+  batches.all[batches.all[ring].newer].older = if last == no_batch { blocker } else { last }
   if last == no_batch { return }
   first = batches.all[last].newer
-  batches.all[last].newer = replace(edit batches.all[line].newer, first)
+  batches.all[last].newer = replace(edit batches.all[ring].newer, first)
 }
 
-fn leave_line(id: BatchId, edit batches: Batches) {
+fn leave_ring(id: BatchId, edit batches: Batches) {
   claim batches.are_as(old batches)
 
   (ahead, next) = (batches.all[id].older, batches.all[id].newer)
-  line_of_ahead = batches.all[ahead].line
-  is_first = line_of_ahead != no_batch and batches.all[line_of_ahead].newer == id
-  batches.all[if is_first { line_of_ahead } else { ahead }].newer = next
+  ring_of_ahead = batches.all[ahead].ring
+  is_first = ring_of_ahead != no_batch and batches.all[ring_of_ahead].newer == id
+  batches.all[if is_first { ring_of_ahead } else { ahead }].newer = next
   if batches.all[next].older == id {
     batches.all[next].older = ahead
   } else {
     // It was the last, so the next in the ring is the first.
-    batches.all[batches.all[next].older].line = if is_first { no_batch } else { ahead }
+    batches.all[batches.all[next].older].ring = if is_first { no_batch } else { ahead }
   }
 }
 
@@ -429,7 +429,7 @@ fn Order.change_to_grid(edit self, edit freed: List<BatchId>, edit batches: Batc
   claim @is_sound(batches) and batches.contents() == (old batches).contents()
   claim @has_freed(freed, batches) and @max_sectors == old @max_sectors
 
-  for edit batch in batches.all { batch.line = no_batch }
+  for edit batch in batches.all { batch.ring = no_batch }
   self = Order.new(@max_sectors, edit batches)
   @steps = steps_per_request * batches.all.size
   for id in 1..batches.all.size {

@@ -8,22 +8,22 @@ fn clash(a: Access, b: Access) -> Bool {
   a.start < b.end and b.start < a.end and (a.operation is :write or b.operation is :write)
 }
 
-// Returns the requests that wait in a line or for a lock, once for each place that they wait in.
+// Returns the requests that wait in a ring or for a lock, once for each place that they wait in.
 pub fn checked_waiters(order: Order, batches: Batches) -> List<BatchId> {
   if order.locks is some(held) { return checked_lock_waiters(held, batches) }
   check_grid(order.grid, batches)
   var waiters = List<BatchId>()
-  expect batches.all[no_batch].line == no_batch
+  expect batches.all[no_batch].ring == no_batch
   for at, blocker in batches.all {
-    if blocker.count == 0 or blocker.line == no_batch { continue }
-    var id = blocker.line, ahead = u32(at)
+    if blocker.count == 0 or blocker.ring == no_batch { continue }
+    var id = blocker.ring, ahead = u32(at)
     loop {
       id = batches.all[id].newer
       expect batches.all[id].older == replace(edit ahead, id)
       expect clash(blocker.access(), batches.all[id].access()) and waiters.size < batches.all.size
       expect not blocker.is_held or blocker.age < batches.all[id].age
       waiters.push(id)
-      if id == blocker.line { break }
+      if id == blocker.ring { break }
     }
   }
 
@@ -202,7 +202,7 @@ test "locks take over from a crowded grid, and give way when it's quiet again" {
   expect rig.order.locks is none
 }
 
-test "a read can leave a line from any place in it" {
+test "a read can leave a ring from any place in it" {
   var rig = Rig.new()
   write = rig.submit(:write, 0, 8)
   reads = List.filled_by(3, _ => rig.submit(:read, 0, 8))
@@ -215,7 +215,8 @@ test "a read can leave a line from any place in it" {
   rig.check()
 }
 
-// The locks keep a canceled read's places in line, so they mustn't last for ever on a stalled disk.
+// The locks keep a canceled read's places on the waitlists, so they mustn't last for ever on a
+// stalled disk.
 test "the locks give way after enough cancels, even if nothing completes" {
   var rig = Rig.new()
   use_up_steps(edit rig.order)

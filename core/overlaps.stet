@@ -52,7 +52,7 @@ internal inline fn Overlaps.add(
   id
 }
 
-// Marks all that a new, held request puts in the way, and gives the free ones to `hurry`.
+// Flags all that a new, held request puts in the way, and gives the free ones to `hurry`.
 pub inline fn Overlaps.put_in_way(
   edit self,
   request: BatchId,
@@ -60,7 +60,7 @@ pub inline fn Overlaps.put_in_way(
   edit batches: Batches,
   hurry: fn(BatchId, Batches),
 ) {
-  @way.mark_for(request, whose, @order, edit batches, hurry)
+  @way.flag_for(request, whose, @order, edit batches, hurry)
 }
 
 // Adds a free request at the end of a batch.
@@ -142,7 +142,7 @@ internal inline fn Overlaps.settle(
 ) {
   proved require @order.is_sound(batches) and (@order.has_locks() or freed.is_empty())
 
-  @way.unmark_after(@withdrawn, edit batches, stop_hurrying)
+  @way.unflag_after(@withdrawn, edit batches, stop_hurrying)
   @withdrawn.clear()
   @order.settle(edit freed, edit batches)
 }

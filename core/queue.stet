@@ -132,7 +132,7 @@ pub fn Queue.take_reads(edit self, count: Int, edit stock: Stock) -> List<BatchI
   ids
 }
 
-// Call this when a batch that's already in the queue has been marked as in the way.
+// Call this when a batch that's already in the queue has been flagged as in the way.
 pub inline fn Queue.hurry(
   edit self,
   id: BatchId,
@@ -143,7 +143,7 @@ pub inline fn Queue.hurry(
   @hurried.add(id, whose, batches, edit forests)
 }
 
-// Call this before a batch in the queue loses its marks.
+// Call this before a batch in the queue loses its flags.
 pub inline fn Queue.stop_hurrying(edit self, id: BatchId, batches: Batches, edit forests: Forests) {
   @hurried.remove(id, batches, edit forests)
 }
@@ -174,7 +174,7 @@ pub inline fn Queue.add(
 }
 
 // Returns the batch that the request ends up in. That's left out of the hurried ones, since a merge
-// can change its marks and its ranks.
+// can change its flags and its ranks.
 inline fn Queue.place(
   edit self,
   id: BatchId,
@@ -222,7 +222,7 @@ inline fn Queue.place(
   }
 
   if above is some(upper) and upper.key == end and stock.can_merge(lower, upper.item) {
-    @make_way(lower, upper.item, edit stock)
+    @remove_upper(lower, upper.item, edit stock)
     merge(lower, upper.item, edit stock.batches)
   }
 
@@ -237,9 +237,8 @@ inline fn Stock.can_merge(self, lower_id: BatchId, upper_id: BatchId) -> Bool {
     and upper.end - lower.start <= @max_sectors
 }
 
-// Takes out the upper batch of a merge. The lower takes its place in line if that's further
-// forward.
-fn Queue.make_way(edit self, lower: BatchId, upper: BatchId, edit stock: Stock) {
+// Takes out the upper batch of a merge. If that's the older, the lower takes its age and place.
+fn Queue.remove_upper(edit self, lower: BatchId, upper: BatchId, edit stock: Stock) {
   require stock.batches.all[lower].is_free()
   claim stock.batches.are_as(old stock.batches)
 
@@ -289,7 +288,7 @@ inline fn Queue.unlink(edit self, id: BatchId, edit batches: Batches) {
   @link(batches.all[id].older, batches.all[id].newer, edit batches)
 }
 
-// Makes two batches neighbors by age. `no_batch` stands for that end of the line.
+// Makes two batches neighbors by age. `no_batch` stands for that end of the queue.
 inline fn Queue.link(edit self, older: BatchId, newer: BatchId, edit batches: Batches) {
   claim batches.are_as(old batches)
 

@@ -110,7 +110,7 @@ pub type Scheduler {
   claim if @lines.has_debts_to_drop() and @running is none { @turn is none and @are_lines_empty() }
 
   // No urgent or borrowed turn starts once the lead has reached the ratio times the budget. It's
-  // back at 0 whenever there's no ordinary task to make way for.
+  // back at 0 whenever there's no ordinary task waiting.
   claim @lines.lead >= 0 and if @turn?.line == :urgent { @is_urgent_due() }
   claim if @turn is none and @lines.ordinary.rota.waiting().is_empty() { @lines.lead == 0 }
 
@@ -543,7 +543,7 @@ simd fn Scheduler.add_batch(edit self, index: Size, access: Access, part: Part, 
   if @tasks[index].class is :urgent { @hurry_for(id, :urgent) }
 }
 
-// Hurries whatever a new, held request puts in the way. A batch that's held itself is only marked,
+// Hurries whatever a new, held request puts in the way. A batch that's held itself is only flagged,
 // and is hurried when it joins its queue.
 fn Scheduler.hurry_for(edit self, request: BatchId, whose: Whose) {
   proved require not @lines.has_debts_to_drop()

@@ -17,7 +17,7 @@ type Staying = [Set<Int>; 2]
 const none_staying: Staying = [Set(), Set()]
 
 // Checks that each of these requests is in exactly one place, and that there are no others. The
-// places are a queue, a line, the locks, the awaited slot and the disk.
+// places are a queue, a ring, the locks, the awaited slot and the disk.
 fn Scheduler.check(self, unfinished: [Request], staying: Staying = none_staying) {
   batches = @stock.batches
   var placed = checked_held(@overlaps, @tasks.size, batches), due = [List<Size>(), List<Size>()]
@@ -54,7 +54,7 @@ fn Scheduler.check(self, unfinished: [Request], staying: Staying = none_staying)
   }
 
   expect found.sorted_by(request => request.tag) == unfinished
-  @check_marks(placed, @tags_in_way(unfinished, staying))
+  @check_flags(placed, @tags_in_way(unfinished, staying))
 }
 
 fn Scheduler.tags_in_way(self, unfinished: [Request], staying: Staying) -> [Set<Int>; 2] {
@@ -85,8 +85,8 @@ fn Scheduler.staying_after(
   [ways[0].difference(tags), ways[1].difference(tags)]
 }
 
-// A batch is marked just if one of its requests is in the way.
-fn Scheduler.check_marks(self, ids: [BatchId], tags: [Set<Int>; 2]) {
+// A batch is flagged just if one of its requests is in the way.
+fn Scheduler.check_flags(self, ids: [BatchId], tags: [Set<Int>; 2]) {
   batches = @stock.batches
   for id in ids {
     requests = @requests_of(id)
@@ -174,13 +174,13 @@ test "that holds for deep queues and large requests too" (seed: u32) {
   repeat_with_changes(random_trace(seed, Scale { unit, depth: 5, length: 20ms }), seed)
 }
 
-test "that holds with urgent tasks too, and just what's in their way is marked so" (seed: u32) {
+test "that holds with urgent tasks too, and just what's in their way is flagged so" (seed: u32) {
   set_time_limit(120s)
   scale = [Scale { length: 80ms }, Scale { unit: 700, depth: 5, length: 20ms }][Int(seed % 2)]
   repeat_with_changes(random_trace(seed, scale.with_classes()), seed)
 }
 
-test "that holds as tasks cancel, and only the writes that nothing follows any more lose their marks" (
+test "that holds as tasks cancel, and only the writes that nothing follows any more lose their flags" (
   seed: u32,
 ) {
   set_time_limit(120s)

@@ -1,14 +1,14 @@
-// Marks the batches that are in the way: those that another task's request has to follow, directly
-// or through other held requests. They're marked when a request is submitted. A batch stays in the
+// Flags the batches that are in the way: those that another task's request has to follow, directly
+// or through other held requests. They're flagged when a request is submitted. A batch stays in the
 // way until it's finished, unless it's an unheld write and a cancel takes the last that followed
 // it.
 //
-// A second mark is for those in an urgent task's way. It's made in just the same way, but starts
+// A second flag is for those in an urgent task's way. It's made in just the same way, but starts
 // only from urgent tasks' requests. A task can't change class while its request is held.
 //
-// For each mark, a held request is searched from at most twice: when it's new, and when it's
-// marked. Usually a search goes through the order's grid, and earns a few steps for that. If those
-// run out, or the locks have replaced the grid, an index of the unmarked batches takes over for a
+// For each flag, a held request is searched from at most twice: when it's new, and when it's
+// flagged. Usually a search goes through the order's grid, and earns a few steps for that. If those
+// run out, or the locks have replaced the grid, an index of the unflagged batches takes over for a
 // while.
 import ./batch { Batch, BatchId, Batches, Whose }
 import ./cover { Cover }
@@ -23,21 +23,21 @@ const max_savings = 1 << 16
 const commands_before_retry = 32
 
 pub type Way {
-  markers: [Marker; 2] = [Marker { whose: :anyone }, Marker { whose: :urgent }],
+  finders: [Finder; 2] = [Finder { whose: :anyone }, Finder { whose: :urgent }],
   ranks: Int = 0,
 
   // Only a cancel of held reads needs this, so it's only kept up for a while after one.
   cover: Cover? = none,
   commands_since_cancel: Int = 0,
 
-  // These are scratch space for `mark_for`.
+  // These are scratch space for `flag_for`.
   found: List<BatchId> = [],
   to_search: List<BatchId> = [],
-  marked: List<BatchId> = [],
+  flagged: List<BatchId> = [],
 }
 
-// What's needed to find the batches that lack one of the marks.
-type Marker {
+// What's needed to find the batches that lack one of the flags.
+type Finder {
   whose: Whose,
   index: Index? = none,
   steps: Int = max_savings,
@@ -47,21 +47,21 @@ type Marker {
 pub fn Way.new() -> Way { Way {} }
 
 pub inline fn Way.has_index(self) -> Bool {
-  @markers[0].index is not none or @markers[1].index is not none
+  @finders[0].index is not none or @finders[1].index is not none
 }
 
 // Call this when a batch has been made, and when one has grown.
 pub inline fn Way.add(edit self, id: BatchId, batches: Batches) {
   if edit @cover is some(cover) { cover.add(id, batches.all[id]) }
   if not @has_index() { return }
-  for edit marker in @markers { marker.add(id, batches.all[id]) }
+  for edit finder in @finders { finder.add(id, batches.all[id]) }
 }
 
 // Call this before a batch grows, or is merged into another.
 pub inline fn Way.remove(edit self, id: BatchId, batches: Batches) {
   if edit @cover is some(cover) { cover.remove(id, batches.all[id]) }
   if not @has_index() { return }
-  for edit marker in @markers { marker.remove(id, batches.all[id]) }
+  for edit finder in @finders { finder.remove(id, batches.all[id]) }
 }
 
 // Call this before a held request is let go.
@@ -75,12 +75,12 @@ pub inline fn Way.let_go(edit self, id: BatchId, batches: Batches) {
 pub inline fn Way.release(edit self, id: BatchId, batches: Batches) {
   if @cover is not none { @release_from_cover(id, batches) }
   if not @has_index() { return }
-  for edit marker in @markers { marker.release(id, batches) }
+  for edit finder in @finders { finder.release(id, batches) }
 }
 
-// Marks and ranks all that a new, held request puts in the way, and gives the free ones to `hurry`,
+// Flags and ranks all that a new, held request puts in the way, and gives the free ones to `hurry`,
 // from the oldest on.
-pub inline fn Way.mark_for(
+pub inline fn Way.flag_for(
   edit self,
   request: BatchId,
   whose: Whose,
@@ -90,25 +90,25 @@ pub inline fn Way.mark_for(
 ) {
   claim batches.are_as(old batches)
 
-  edit marker = @markers[Int(whose)]
+  edit finder = @finders[Int(whose)]
   @to_search.push(request)
   while @to_search.pop() is some(later) {
-    marker.search(batches.all[later], order, batches, edit @found)
+    finder.search(batches.all[later], order, batches, edit @found)
     while @found.pop() is some(id) {
       if batches.all[id].is_in_way(whose) { continue }
-      marker.remove(id, batches.all[id])
+      finder.remove(id, batches.all[id])
       batches.all[id].ways[Int(whose)] = true
-      @marked.push(id)
+      @flagged.push(id)
       if batches.all[id].is_held { @to_search.push(id) }
     }
   }
 
   // The order in which they were found depends on whether the grid or an index found them.
-  if @marked.size > 1 {
-    @marked.sort_by(id => (batches.all[id].is_held, batches.all[id].age))
+  if @flagged.size > 1 {
+    @flagged.sort_by(id => (batches.all[id].is_held, batches.all[id].age))
   }
 
-  for id in @marked {
+  for id in @flagged {
     @ranks += 1
     batches.set_rank(id, whose, @ranks)
     if batches.all[id].is_held { continue }
@@ -116,12 +116,12 @@ pub inline fn Way.mark_for(
     hurry(id, batches)
   }
 
-  @marked.clear()
+  @flagged.clear()
 }
 
-// Takes both marks off each unheld write that these canceled reads were the last to follow, and
+// Takes both flags off each unheld write that these canceled reads were the last to follow, and
 // first gives it to `stop_hurrying`. The reads were held, and have all been released.
-pub inline fn Way.unmark_after(
+pub inline fn Way.unflag_after(
   edit self,
   canceled: [Access],
   edit batches: Batches,
@@ -134,7 +134,7 @@ pub inline fn Way.unmark_after(
   for read in canceled {
     while cover.take_unfollowed(read, batches) is some(id) {
       stop_hurrying(id, batches)
-      for edit marker in @markers { marker.unmark(id, edit batches.all[id]) }
+      for edit finder in @finders { finder.unflag(id, edit batches.all[id]) }
     }
   }
 
@@ -149,32 +149,32 @@ fn Way.release_from_cover(edit self, id: BatchId, batches: Batches) {
   if edit @cover is some(cover) { cover.remove(id, batches.all[id]) }
 }
 
-inline fn Marker.unmark(edit self, id: BatchId, edit batch: Batch) {
+inline fn Finder.unflag(edit self, id: BatchId, edit batch: Batch) {
   if replace(edit batch.ways[Int(@whose)], false) { @add(id, batch) }
 }
 
-fn Marker.add(edit self, id: BatchId, batch: Batch) {
+fn Finder.add(edit self, id: BatchId, batch: Batch) {
   if edit @index is some(index) and not batch.is_in_way(@whose) {
     index.add(id, batch.access(), batch.task, age_of(batch))
   }
 }
 
-fn Marker.remove(edit self, id: BatchId, batch: Batch) {
+fn Finder.remove(edit self, id: BatchId, batch: Batch) {
   if edit @index is some(index) and not batch.is_in_way(@whose) { index.remove(id, batch.access()) }
 }
 
-fn Marker.release(edit self, id: BatchId, batches: Batches) {
+fn Finder.release(edit self, id: BatchId, batches: Batches) {
   if @index is none { return }
   @remove(id, batches.all[id])
   @commands_with_index += 1
   if @commands_with_index > commands_before_retry * max(batches.all.size, 128) {
-    self = Marker { whose: @whose }
+    self = Finder { whose: @whose }
   }
 }
 
-// Finds the unmarked batches that a held request directly puts in the way. For a new request those
+// Finds the unflagged batches that a held request directly puts in the way. For a new request those
 // are other tasks', and for one that's in the way itself, they're all that it follows.
-fn Marker.search(
+fn Finder.search(
   edit self,
   later: Batch,
   order: Order,
@@ -204,7 +204,7 @@ fn Marker.search(
   if @index is some(index) { index.search(later.access(), wanted, edit found) }
 }
 
-fn Marker.make_index(edit self, batches: Batches) {
+fn Finder.make_index(edit self, batches: Batches) {
   @index = Index.new()
   for id, batch in batches.all {
     if batch.count > 0 { @add(u32(id), batch) }

@@ -145,44 +145,44 @@ fn check_charges(trace: Trace) {
 
 test "while a task is busy, no other gets two budgets ahead of it" (seed: u32) {
   set_time_limit(120s)
-  check_leads(random_trace(seed, Scale { depth: 1 + Int(seed % 2) }), :ordinary)
+  check_gains(random_trace(seed, Scale { depth: 1 + Int(seed % 2) }), :ordinary)
 }
 
 test "that holds in each line, so neither an urgent task nor a borrower starves" (seed: u32) {
   set_time_limit(120s)
   trace = random_trace(seed, Scale { length: 150ms }.with_classes())
-  for line in Class.all { check_leads(trace, line) }
+  for line in Class.all { check_gains(trace, line) }
 }
 
-fn check_leads(trace: Trace, line: Class) {
+fn check_gains(trace: Trace, line: Class) {
   var watcher = Watcher { trace }, largest = trace.settings.budget
 
   // For each busy task, the most that each other has gained on it over any time that ends now.
-  var leads = Map<TaskId, Map<TaskId, Int>>()
+  var gains = Map<TaskId, Map<TaskId, Int>>()
   for event in trace.events {
     if event.action is :submitted(request) { largest = max(largest, request.sectors) }
     is_change = event.action is :set_class(task, class) and watcher.classes.get(task) != class
     if watcher.see(event) is some(bill) and bill.line == line {
-      for task, edit others in leads {
+      for task, edit others in gains {
         if task != bill.task {
           others.get_or_insert(bill.task, 0) += bill.price
         } else {
-          for _, edit lead in others { lead = max(0, lead - bill.price) }
+          for _, edit gain in others { gain = max(0, gain - bill.price) }
         }
 
-        expect others.all((_, lead) => lead <= 2 * largest)
+        expect others.all((_, gain) => gain <= 2 * largest)
       }
     }
 
     // A task that has changed class starts as a new one.
     if is_change and event.action is :set_class(task, _) {
-      for _, edit others in leads { others[task] = 0 }
+      for _, edit others in gains { others[task] = 0 }
     }
 
     busy = watcher.busy_in(line)
-    leads.retain((task, _) => busy.has(task))
+    gains.retain((task, _) => busy.has(task))
     for task in busy {
-      if not leads.has(task) { leads[task] = Map() }
+      if not gains.has(task) { gains[task] = Map() }
     }
   }
 }
@@ -220,7 +220,7 @@ test "canceling gets a task no cheaper turn, and no more than its share" (seed: 
   trace = random_trace(seed, Scale { length: 150ms }.with_cancels(seed))
   check_charges(trace)
   check_ratio(trace)
-  for line in Class.all { check_leads(trace, line) }
+  for line in Class.all { check_gains(trace, line) }
 }
 
 // Each new task could otherwise take its two budgets, and so keep an old one waiting for ever.

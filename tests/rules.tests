@@ -156,7 +156,7 @@ test "busy tasks are charged equally, and none is kept off the disk" (seed: u32)
     last_served[task] = 0s
   }
 
-  // Each of the others may use up its lead, and then start one more turn.
+  // Each of the others may catch up on its charges, and then start one more turn.
   longest_gap = (last_served.size - 1) * 2 * (settings.turn_limit + longest_command)
   while last_served.all((task, _) => rig.results(task).totals.requests < 100) {
     command = rig.run(taking: rng.below(10) * 1ms)

@@ -2,7 +2,7 @@
 part of batch
 
 // A batch's place in the grid, and what it holds. Proofs look at these apart from the other fields,
-// so that a change to a queue or a line plainly leaves them alone.
+// so that a change to a queue or a ring plainly leaves them alone.
 pub spec data Links { previous: BatchId, next: BatchId }
 pub spec data Content { access: Access, count: Int, held_since: Int?, ends: Ends }
 pub spec data Ends { task: Int, first: PartId, last: PartId }
@@ -36,7 +36,7 @@ pub spec fn Batches.is_held(self, id: BatchId) -> Bool {
 
 pub spec fn Batches.newest_age(self) -> Int { @ages }
 
-// Whether these differ from the earlier batches only in their queues and lines.
+// Whether these differ from the earlier batches only in their queues and rings.
 pub spec fn Batches.are_as(self, before: Batches) -> Bool {
   @links() == before.links()
     and @contents() == before.contents()
