@@ -12,6 +12,9 @@ type PartId = u32
 pub const no_batch: BatchId = 0
 const no_part: PartId = 0
 
+// With fewer batches than this, the fixed cost of making a record of them is what matters.
+const min_rebuild_cost = 128
+
 // A lower number is older. The largest Int is left for a request that's newer than any batch.
 type Age = Int where it < Int.max_value()
 
@@ -117,6 +120,9 @@ internal inline fn Batches.add(edit self, task: u32, access: Access, part: Part)
 
 // Whether `add` can reuse a batch and a part, so that no list has to grow.
 pub fn Batches.has_spare(self) -> Bool { @vacant != no_batch and @vacant_part != no_part }
+
+// Roughly what it costs to make a grid, the locks, an index or a cover, counted in batches.
+pub fn Batches.rebuild_cost(self) -> Size { max(@all.size, min_rebuild_cost) }
 
 pub fn Batches.next_age(edit self) -> Age {
   @ages += 1

@@ -421,7 +421,7 @@ fn Order.release_locks(edit self, id: BatchId, edit freed: List<BatchId>, edit b
 }
 
 fn Order.is_retry_due(self, batches: Batches) -> Bool {
-  @commands_with_locks > commands_before_retry * max(batches.all.size, 128)
+  @commands_with_locks > commands_before_retry * batches.rebuild_cost()
 }
 
 fn Order.change_to_grid(edit self, edit freed: List<BatchId>, edit batches: Batches) {

@@ -8,7 +8,7 @@ import ./batch { Batch, BatchId, Batches, Whose, no_batch }
 import ./forest { Cursor, Forest, Tree }
 import ./hurried { Forests, Hurried }
 import ./request { Access }
-import ./settings { Class, Settings }
+import ./settings { Class, Settings, is_short_step_back }
 
 // A batch that joins an empty queue stays out of the tree until a second one comes, so a task that
 // makes one request at a time never needs a tree.
@@ -256,7 +256,7 @@ fn Queue.remove_upper(edit self, lower: BatchId, upper: BatchId, edit stock: Sto
 // A sweep goes upward and wraps around, but first takes the nearest batch below if that carries on.
 inline fn Queue.next_in_sweep(self, sector: Int, settings: Settings, stock: Stock) -> Cursor {
   at = stock.forest.seek(@tree, sector)
-  if stock.forest.before(at) is some(below) and settings.is_sequential(below.key, sector) {
+  if stock.forest.before(at) is some(below) and is_short_step_back(sector, below.key, settings) {
     nearest = stock.forest.seek(@tree, below.key)
     id = stock.forest.after(nearest)?.item else panic("a batch starts there")
     if stock.batches.all[id].access().carries_on(sector, settings) { return nearest }

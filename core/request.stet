@@ -1,4 +1,4 @@
-import ./settings { Settings }
+import ./settings { Settings, is_short_step_back }
 
 pub type Operation = read | write
 
@@ -16,7 +16,7 @@ pub inline fn Access.carries_on(self, from: Int, settings: Settings) -> Bool {
   claim result == follows_on(@operation, @start, @end, from, settings.max_gap)
 
   settings.is_sequential(from, @start)
-    or (@operation is :read and @end > from and settings.is_sequential(@start, from))
+    or (@operation is :read and @end > from and is_short_step_back(from, @start, settings))
 }
 
 // Whether it has any of the sectors from `start` up to `end`.

@@ -19,7 +19,7 @@ pub data Settings {
   turn_limit: Period = 125ms,  // A turn starts no command once it has lasted this long.
   max_wait: Pause = 8ms,  // The longest that the disk is kept idle for a reader. 0s means never.
   max_merge: Sectors = 2_048,  // Merging stops at this size, or at the budget if that's smaller.
-  max_gap: Size = 128,  // Skipping forward this many sectors still counts as sequential.
+  max_gap: Size = 128,  // The longest skip forward, or step back by a read, that isn't a seek.
   ratio: Ratio = 3,  // How many times as much the urgent line gets, while both lines are busy.
 }
 
@@ -27,6 +27,17 @@ pub data Settings {
 pub fn Settings.is_sequential(self, end: Int, start: Int) -> Bool {
   claim result == (0 <= start - end <= @max_gap)
 
+  is_within_gap(lower: end, upper: start, settings: self)
+}
+
+// Whether going from one sector to another is at most a short step back.
+pub fn is_short_step_back(end: Int, start: Int, settings: Settings) -> Bool {
+  claim result == (0 <= end - start <= settings.max_gap)
+
+  is_within_gap(lower: start, upper: end, settings)
+}
+
+inline fn is_within_gap(lower: Int, upper: Int, settings: Settings) -> Bool {
   // The gap between any two Ints fits a u64.
-  end <= start and u64.wrap(start) -% u64.wrap(end) <= u64(@max_gap)
+  lower <= upper and u64.wrap(upper) -% u64.wrap(lower) <= u64(settings.max_gap)
 }

@@ -145,7 +145,7 @@ pub inline fn Way.unflag_after(
 // The cover is dropped after a command for each batch, which pays for making it again.
 fn Way.release_from_cover(edit self, id: BatchId, batches: Batches) {
   @commands_since_cancel += 1
-  if @commands_since_cancel > max(batches.all.size, 128) { @cover = none }
+  if @commands_since_cancel > batches.rebuild_cost() { @cover = none }
   if edit @cover is some(cover) { cover.remove(id, batches.all[id]) }
 }
 
@@ -167,7 +167,7 @@ fn Finder.release(edit self, id: BatchId, batches: Batches) {
   if @index is none { return }
   @remove(id, batches.all[id])
   @commands_with_index += 1
-  if @commands_with_index > commands_before_retry * max(batches.all.size, 128) {
+  if @commands_with_index > commands_before_retry * batches.rebuild_cost() {
     self = Finder { whose: @whose }
   }
 }
