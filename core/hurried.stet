@@ -27,19 +27,35 @@ pub fn Hurried.start_afresh(edit self, class: Class) {
 
 pub inline fn Hurried.has_any_in(self, whose: Whose) -> Bool { not @trees[Int(whose)].is_empty() }
 
-// Adds a batch that has come into this way.
-pub fn Hurried.add(edit self, id: BatchId, whose: Whose, batches: Batches, edit forests: Forests) {
-  (way, rank) = (Int(whose), batches.rank(id, whose))
-  forests[way].insert(edit @trees[way], forests[way].seek(@trees[way], rank), rank, id)
+// Adds a batch to the tree of each way that it's in. Most are in nobody's, and so in no urgent one.
+pub inline fn Hurried.add(edit self, id: BatchId, batches: Batches, edit forests: Forests) {
+  if not batches.all[id].is_in_way(:anyone) { return }
+  @add_to(id, :anyone, batches, edit forests)
+  if batches.all[id].is_in_way(:urgent) { @add_to(id, :urgent, batches, edit forests) }
 }
 
 // Takes a batch out of the tree of each way that it's in.
 pub inline fn Hurried.remove(edit self, id: BatchId, batches: Batches, edit forests: Forests) {
-  for whose in Whose.all {
-    if not batches.all[id].is_in_way(whose) { continue }
-    edit forest = forests[Int(whose)]
-    forest.remove(edit @trees[Int(whose)], forest.find(id))
-  }
+  if not batches.all[id].is_in_way(:anyone) { return }
+  @remove_from(id, :anyone, edit forests)
+  if batches.all[id].is_in_way(:urgent) { @remove_from(id, :urgent, edit forests) }
+}
+
+pub fn Hurried.add_to(
+  edit self,
+  id: BatchId,
+  whose: Whose,
+  batches: Batches,
+  edit forests: Forests,
+) {
+  (way, rank) = (Int(whose), batches.rank(id, whose))
+  edit forest = forests[way]
+  forest.insert(edit @trees[way], forest.seek(@trees[way], rank), rank, id)
+}
+
+inline fn Hurried.remove_from(edit self, id: BatchId, whose: Whose, edit forests: Forests) {
+  edit forest = forests[Int(whose)]
+  forest.remove(edit @trees[Int(whose)], forest.find(id))
 }
 
 // Returns the batch that came into this way first.

@@ -140,7 +140,7 @@ pub inline fn Queue.hurry(
   batches: Batches,
   edit forests: Forests,
 ) {
-  @hurried.add(id, whose, batches, edit forests)
+  @hurried.add_to(id, whose, batches, edit forests)
 }
 
 // Call this before a batch in the queue loses its flags.
@@ -167,10 +167,7 @@ pub inline fn Queue.add(
   merge: fn(BatchId, BatchId, edit Batches),
 ) {
   merged = @place(id, edit stock, merge)
-  for whose in Whose.all {
-    if not stock.batches.all[merged].is_in_way(whose) { continue }
-    @hurry(merged, whose, stock.batches, edit stock.hurried)
-  }
+  @hurried.add(merged, stock.batches, edit stock.hurried)
 }
 
 // Returns the batch that the request ends up in. That's left out of the hurried ones, since a merge

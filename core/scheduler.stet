@@ -553,7 +553,7 @@ fn Scheduler.hurry_for(edit self, request: BatchId, whose: Whose) {
     if id != @running?.batch {
       index = Int(batches.all[id].task)
       @tasks[index].queue.hurry(id, whose, batches, edit @stock.hurried)
-      @lines.note_more_work(index, @tasks[index], @turn)
+      if whose is :urgent { @lines.note_more_work(index, @tasks[index], @turn) }
     }
   })
 }
@@ -660,7 +660,7 @@ fn Scheduler.note_canceled(edit self, index: Size, count: Int) {
   task.totals.canceled_reads += count
 }
 
-fn Scheduler.complete_batch(
+inline fn Scheduler.complete_batch(
   edit self,
   id: BatchId,
   command: Command,
@@ -738,23 +738,28 @@ inline fn Scheduler.enqueue(edit self, id: BatchId) {
   claim @stock.batches.are_merged_from(old @stock.batches)
   claim @overlaps.order.has_locks() == (old @overlaps.order).has_locks()
 
-  // The task joins its class's line at its mark, unless it's having its turn or already has a
-  // place.
+  // A task that had nothing queued, or gets something in an urgent way, joins its class's line at
+  // its mark, unless it's having its turn or still has a place.
   claim old @stock.batches.all.get(id)?.task is some(index)
     and old @tasks.get(index) is some(task)
-    and if @turn?.task != index and not (old @lines).of(task.class).rota.has(index) {
-      @has_joined(old self, index, task.class)
-    } else {
-      identical(@lines.of(task.class).rota, (old @lines).of(task.class).rota)
-    }
+    and if (task.queue.is_empty() or (old @stock).batches.all[id].is_in_way(:urgent))
+        and @turn?.task != index
+        and not (old @lines).of(task.class).rota.has(index) {
+          @has_joined(old self, index, task.class)
+        } else {
+          identical(@lines.of(task.class).rota, (old @lines).of(task.class).rota)
+        }
 
   index = Int(@stock.batches.all[id].task)
   edit task = @tasks[index]
+
+  // Most requests only lengthen a queue, and it's quicker not to tell the lines of those.
+  is_news = task.queue.is_empty() or @stock.batches.all[id].is_in_way(:urgent)
   task.queue.add(id, edit @stock, (lower, upper, edit batches) => {
     @overlaps.join(lower, upper, edit batches)
   })
 
-  @lines.note_more_work(index, task, @turn)
+  if is_news { @lines.note_more_work(index, task, @turn) }
 }
 
 // Adds any wait to its task's totals, and returns whether there was one. Time after its end isn't
