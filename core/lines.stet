@@ -45,12 +45,15 @@ pub inline fn Lines.note_more_work(edit self, index: Size, task: Task, turn: Tur
   @line_up(index, task, turn, may_leave: false)
 }
 
-// Call this at the end of a cancel, for each task that it may have left with less to run.
-pub inline fn Lines.note_less_work(edit self, index: Size, task: Task, turn: Turn?) {
-  claim every class: Class { @of(class).rota.current == (old self).of(class).rota.current }
-  claim @lead == old @lead or (@lead == 0 and turn is none and @ordinary.rota.waiting().is_empty())
+// Takes a task that has canceled, and those whose writes it has stopped hurrying, out of any line
+// that they have nothing to run from. The writes that it freed have to be in their queues by now.
+pub fn Lines.end_cancel(edit self, canceler: Size, writers: [Size], tasks: [Task], turn: Turn?) {
+  claim @ordinary.rota.current == old @ordinary.rota.current
+  claim @urgent.rota.current == old @urgent.rota.current
+  claim @lead == if turn is none and @ordinary.rota.waiting().is_empty() { 0 } else { old @lead }
 
-  @line_up(index, task, turn, may_leave: true)
+  for index in writers { @line_up(index, tasks[index], turn, may_leave: true) }
+  @line_up(canceler, tasks[canceler], turn, may_leave: true)
 
   // An open turn sees to this when it ends.
   if turn is none and @ordinary.rota.is_empty() { @lead = 0 }

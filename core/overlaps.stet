@@ -83,6 +83,8 @@ internal inline fn Overlaps.append(
 // Merges two free batches into the lower.
 internal inline fn Overlaps.join(edit self, lower: BatchId, upper: BatchId, edit batches: Batches) {
   proved require @order.is_sound(batches)
+  claim @order.is_sound(batches) and batches.are_merged_from(old batches)
+  claim @order.has_locks() == (old @order).has_locks()
 
   @way.remove(lower, batches)
   @way.remove(upper, batches)
@@ -93,6 +95,10 @@ internal inline fn Overlaps.join(edit self, lower: BatchId, upper: BatchId, edit
 // Stops holding a request that `release` or `settle` reported as free.
 internal inline fn Overlaps.let_go(edit self, id: BatchId, edit batches: Batches) {
   proved require @order.is_sound(batches)
+  claim @order.is_sound(batches)
+    and batches.has_changed(old batches, id)
+    and not batches.is_held(id)
+  claim batches.access_of(id) == (old batches).access_of(id) and batches.have_kept(old batches)
 
   if batches.all[id].operation is :read { @held_reads.remove(batches.all[id].task, id) }
   @way.let_go(id, batches)
@@ -141,6 +147,9 @@ internal inline fn Overlaps.settle(
   stop_hurrying: fn(BatchId, Batches),
 ) {
   proved require @order.is_sound(batches) and (@order.has_locks() or freed.is_empty())
+  claim @order.is_sound(batches) and batches.contents() == (old batches).contents()
+  claim batches.have_kept(old batches)
+  claim @order.has_freed(freed, batches) and @order.max_sectors == old @order.max_sectors
 
   @way.unflag_after(@withdrawn, edit batches, stop_hurrying)
   @withdrawn.clear()

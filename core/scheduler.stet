@@ -349,17 +349,17 @@ pub fn Scheduler.cancel_reads(edit self, now: Duration, task: TaskId) -> List<Re
   @lines.drop_debts()
   if @awaited is not none { @store_awaited() }
 
-  var ids = @overlaps.take_held_reads(index)
+  var ids = @overlaps.take_held_reads(index), writers = List<Size>()
   ids.append(@tasks[index].queue.take_reads(count - ids.size, edit @stock))
   spec before = self
-  reads = @withdraw(task, ids)
+  reads = @withdraw(task, ids, edit writers)
   spec after = self
   if reads.size != count {
     panic("a task's unfinished reads are running, held or queued")
   }
 
   @note_canceled(index, count)
-  @lines.note_less_work(index, @tasks[index], @turn)
+  @lines.end_cancel(index, writers, @tasks, @turn)
   proof only_requests_matter(old self, before, after, self, task, reads)
   reads
 }
@@ -591,10 +591,15 @@ fn Scheduler.running_reads(self, task: TaskId) -> Int {
   if @awaited is none { @stock.batches.all[running.batch].count } else { 1 }
 }
 
-// Forgets some batches of a task's reads and returns their requests. That has three effects on the
-// writes: those that only these reads followed stop being hurried, those that only these were
-// holding join their queues, and a borrower that's left with nothing to run leaves the urgent line.
-fn Scheduler.withdraw(edit self, task: TaskId, ids: [BatchId]) -> List<Request> {
+// Forgets some batches of a task's reads and returns their requests. The writes that only those
+// were holding join their queues. Any that only those had to follow stop being hurried, and their
+// tasks are added to `writers`.
+fn Scheduler.withdraw(
+  edit self,
+  task: TaskId,
+  ids: [BatchId],
+  edit writers: List<Size>,
+) -> List<Request> {
   require not @lines.has_debts_to_drop() and @freed.is_empty()
   proved require @awaited is none
   claim @has_canceled(old self, task, result) and @keeps_accounts(old self)
@@ -621,21 +626,6 @@ fn Scheduler.withdraw(edit self, task: TaskId, ids: [BatchId]) -> List<Request> 
     @overlaps.withdraw(id, edit @freed, edit @stock.batches)
   }
 
-  writers = @settle()
-  @enqueue_freed()
-
-  // This comes last, since a borrower keeps its place for a write that the cancel has freed.
-  for index in writers { @lines.note_less_work(index, @tasks[index], @turn) }
-
-  reads
-}
-
-// Finds the writes that the withdrawn reads have freed, and stops hurrying those that only they had
-// to follow. Returns the tasks of the latter.
-inline fn Scheduler.settle(edit self) -> List<Size> {
-  proved require @awaited is none and (@overlaps.order.has_locks() or @freed.is_empty())
-
-  var writers = List<Size>()
   @overlaps.settle(edit @freed, edit @stock.batches, (id, batches) => {
     if id != @running?.batch {
       index = Int(batches.all[id].task)
@@ -644,7 +634,8 @@ inline fn Scheduler.settle(edit self) -> List<Size> {
     }
   })
 
-  writers
+  @enqueue_freed()
+  reads
 }
 
 fn read_of(task: TaskId, sector: Int, part: Part) -> Request {
@@ -756,10 +747,15 @@ inline fn Scheduler.enqueue(edit self, id: BatchId) {
   // Most requests only lengthen a queue, and it's quicker not to tell the lines of those.
   is_news = task.queue.is_empty() or @stock.batches.all[id].is_in_way(:urgent)
   task.queue.add(id, edit @stock, (lower, upper, edit batches) => {
+    // The proof takes the merges one at a time.
+    prove batches.are_merged_from(old @stock.batches)
     @overlaps.join(lower, upper, edit batches)
+    prove batches.are_merged_from(old @stock.batches)
   })
 
-  if is_news { @lines.note_more_work(index, task, @turn) }
+  if not is_news { return }
+  if task.queue.is_empty() { panic("a queue keeps what it's given") }
+  @lines.note_more_work(index, task, @turn)
 }
 
 // Adds any wait to its task's totals, and returns whether there was one. Time after its end isn't
