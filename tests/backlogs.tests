@@ -1,18 +1,7 @@
 // A reader that follows a recorder doesn't wait for its backlog, whoever else is following it.
-import diskturns { Class, Command, Settings, TaskId }
+import diskturns { Class, Settings, TaskId }
 import random { Rng }
 import ./rig { Rig, full, small, spot }
-
-// Runs commands of 12 ms until this task's next one has completed, and returns its delay. `react`
-// is given each command before that one, once it has completed.
-fn Rig.delay_of(edit self, task: TaskId, react: fn(edit Rig, Command)) -> Duration {
-  loop {
-    command = @start()
-    done = @finish(command, 12ms)
-    if command.task == task { return done[0].delay }
-    react(edit self, command)
-  }
-}
 
 fn Rig.watch_live(edit self, recorder: TaskId, viewer: TaskId, sector: Int, sectors: Int = full) {
   @write(recorder, sector, sectors)
@@ -26,7 +15,7 @@ test "an ordinary reader doesn't wait for an urgent recorder's backlog while a v
     rig.write_spots(p, 0, backlog, full)
     rig.read(a, spot(0, backlog - 1))
     rig.watch_live(p, q, spot(11, 0))
-    rig.delay_of(a, (edit later, command) => {
+    rig.delay_with(a, (edit later, command) => {
       if command.task == q { later.watch_live(p, q, command.sector + 20_000) }
     })
   })
@@ -41,7 +30,7 @@ test "an urgent viewer doesn't wait for the backlog that an ordinary reader foll
     rig.write_spots(p, 0, backlog, full)
     rig.read_spots(a, 0, backlog, small)
     rig.watch_live(p, q, spot(11, 0))
-    rig.delay_of(q, (edit _, _) => {})
+    rig.delay_of(q)
   })
 
   expect delays[0] < 200ms and delays[1] == delays[0]
@@ -68,7 +57,7 @@ test "a viewer doesn't wait for the backlog that another is going through" {
   for n in [0, 2] { rig.read(c, spot(0, n)) }
 
   var next = 4
-  delay = rig.delay_of(b, (edit later, command) => {
+  delay = rig.delay_with(b, (edit later, command) => {
     if command.task == c and next < 1_000 {
       later.read(c, spot(0, next))
       next += 2
@@ -123,7 +112,7 @@ fn delay_behind(backlog: Int, seed: Int) -> Duration {
     rig.read_spots(rig.add_task(draw_class(edit rng)), 0, backlog, small)
   }
 
-  rig.delay_of(mine, (edit later, command) => {
+  rig.delay_with(mine, (edit later, command) => {
     if followers.first_where(each => each.task == command.task) is some(follower) {
       later.follow(recorder, follower, edit reads)
     }

@@ -3,11 +3,6 @@ import diskturns { Drive, Operation, Request, Scheduler, Settings, Totals }
 import random
 import ./rig { Rig, full, small, spot }
 
-// Adds tasks that each have ten turns' worth of reads, in zones from 2 up.
-fn Rig.add_busy_tasks(edit self, count: Size) {
-  for n in 0..count { @read_spots(@add_task(), 2 + n, 10, full) }
-}
-
 test "a viewer doesn't wait for sixteen tasks, and the recorder keeps its place behind them" {
   var rig = Rig.new()
   rig.add_busy_tasks(16)
@@ -81,12 +76,7 @@ test "a borrowed turn isn't one of two in a row that pass over the oldest reques
 test "the disk doesn't wait in a borrowed turn" {
   var rig = Rig.new()
   (reader, p) = (rig.add_task(), rig.add_task(:urgent))
-  for n in 0..10 {
-    _ = rig.dispatch()
-    rig.read(reader, small * n)
-    _ = rig.run()
-  }
-
+  rig.train(reader)
   :wait(until) = rig.dispatch() else panic("the disk waits in an ordinary turn")
   expect rig.scheduler.dispatch(until) is :idle
   rig.now = until

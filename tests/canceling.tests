@@ -77,9 +77,8 @@ test "a write no longer waits for a read that has been canceled" {
 
 test "a write is no reason to borrow once the read behind it is canceled" {
   var rig = Rig.new()
-  others = List.filled_by(16, _ => rig.add_task())
+  others = rig.add_busy_tasks(16)
   (a, p) = (rig.add_task(), rig.add_task(:urgent))
-  for n, task in others { rig.read_spots(task, 2 + n, 10, full) }
   rig.write_spots(a, 0, 1_000, small)
   rig.read(p, spot(0, 999), tag: 7)
   expect tags(rig.cancel(p)) == [7]

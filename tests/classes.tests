@@ -5,9 +5,8 @@ import ./rig { Rig, full, small, spot }
 test "an urgent read goes before sixteen busy tasks, and an ordinary one after them" {
   class = each(Class.all)
   var rig = Rig.new()
-  others = List.filled_by(16, _ => rig.add_task())
+  others = rig.add_busy_tasks(16)
   player = rig.add_task(class)
-  for n, task in others { rig.read_spots(task, 1 + n, 10, full) }
   rig.read(player, spot(0, 0))
   expect (rig.run_up_to(player).size, rig.results(player).totals.max_delay)
     == if class is :urgent { (1, 12ms) } else { (17, 204ms) }
@@ -87,12 +86,7 @@ test "a change of class ends the task's turn and any wait, and the same class do
   (before, after) = (each(Class.all), each(Class.all))
   var rig = Rig.new()
   reader = rig.add_task(before)
-  for n in 0..10 {
-    _ = rig.dispatch()
-    rig.read(reader, small * n)
-    _ = rig.run()
-  }
-
+  rig.train(reader)
   :wait(until) = rig.dispatch() else panic("the reader is sequential")
   turns = rig.results(reader).totals.turns
   rig.now += 1ms

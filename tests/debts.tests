@@ -5,19 +5,6 @@ import ./rig { Rig, full, small, spot }
 
 const gibibyte = 2_097_152
 
-fn Rig.read_scattered(edit self, task: TaskId) {
-  for n in 0..2_000 { @read(task, 1_000 + 100_000 * n) }
-}
-
-// Runs commands up to this task's next one, and returns its delay.
-fn Rig.next_delay(edit self, task: TaskId) -> Duration {
-  loop {
-    command = @start()
-    done = @finish(command, 12ms)
-    if command.task == task { return done[0].delay }
-  }
-}
-
 test "an idle disk drops a debt, and the results still show the charge" {
   var rig = Rig.new()
   (debtor, seeker) = (rig.add_task(), rig.add_task())
@@ -26,10 +13,10 @@ test "an idle disk drops a debt, and the results still show the charge" {
   expect rig.dispatch() is :idle
 
   rig.now = 1h
-  rig.read_scattered(seeker)
+  rig.read_spots(seeker, 0, 2_000, small)
   _ = rig.run(12ms)
   rig.read(debtor, 0)
-  expect rig.next_delay(debtor) == 132ms
+  expect rig.delay_of(debtor) == 132ms
   expect rig.results(debtor).totals.charged == gibibyte
 }
 
@@ -42,7 +29,7 @@ test "a debt is dropped once a turn starts from the other line while its own is 
   _ = rig.run_many(100, 12ms)
   rig.read_spots(q, 5, 2_000, small)
   rig.read(p, spot(10, 0))
-  expect rig.next_delay(p) == if class is :urgent { 144ms } else { 204ms }
+  expect rig.delay_of(p) == if class is :urgent { 144ms } else { 204ms }
   expect rig.results(p).totals.charged == gibibyte
 }
 
@@ -50,10 +37,10 @@ test "a debt is paid off in full if the disk is never idle" {
   var rig = Rig.new()
   (debtor, seeker) = (rig.add_task(), rig.add_task())
   rig.read(debtor, 1_000_000_000, gibibyte)
-  rig.read_scattered(seeker)
-  expect rig.run_many(2, 12ms) == [1_000_000_000, 1_000]
+  rig.read_spots(seeker, 0, 2_000, small)
+  expect rig.run_many(2, 12ms) == [1_000_000_000, spot(0, 0)]
   rig.read(debtor, 0)
-  expect rig.next_delay(debtor) == 16_896ms
+  expect rig.delay_of(debtor) == 16_896ms
   expect rig.results(seeker).totals.turns == 128
 }
 

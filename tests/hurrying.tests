@@ -1,53 +1,45 @@
 // A request is hurried if it's in the way of another task's.
-import diskturns { Class, Drive, Operation, Request, Scheduler, Settings, TaskId }
+import diskturns { Class, Drive, Operation, Request, Scheduler, Settings }
 import random
-import ./rig { Rig }
-
-fn scattered(n: Int) -> Int { 1_000 + 100_000 * n }
-
-fn Rig.scatter(edit self, task: TaskId, operation: Operation, count: Int, sectors: Int = 8) {
-  for n in 0..count {
-    @scheduler.submit(@now, Request { task, operation, sector: scattered(n), sectors })
-  }
-}
+import ./rig { Rig, full, small, spot }
 
 test "a read doesn't wait for the backlog before the write that it follows" {
   var rig = Rig.new()
   (writer, reader) = (rig.add_task(), rig.add_task())
-  rig.scatter(writer, :write, 10_000)
-  rig.read(reader, scattered(9_999))
+  rig.write_spots(writer, 0, 10_000, small)
+  rig.read(reader, spot(0, 9_999))
   commands = rig.run_up_to(reader)
-  expect commands.size == 12 and commands[0].sector == scattered(9_999)
+  expect commands.size == 12 and commands[0].sector == spot(0, 9_999)
   expect rig.results(reader).totals.max_delay == 144ms
 }
 
 test "a write doesn't wait for the backlog before the read that it follows" {
   var rig = Rig.new()
   (reader, writer) = (rig.add_task(), rig.add_task())
-  rig.scatter(reader, :read, 1_000)
-  rig.write(writer, scattered(999))
+  rig.read_spots(reader, 0, 1_000, small)
+  rig.write(writer, spot(0, 999))
   commands = rig.run_up_to(writer)
-  expect commands.size == 12 and commands[0].sector == scattered(999)
+  expect commands.size == 12 and commands[0].sector == spot(0, 999)
   expect rig.results(writer).totals.max_delay == 144ms
 }
 
 test "a request is in the way through its own task's held requests" {
   var rig = Rig.new()
   (writer, reader) = (rig.add_task(), rig.add_task())
-  rig.scatter(writer, :write, 1_000)
-  rig.write(writer, 99_901_000, 16)
-  rig.read(reader, 99_901_008)
+  rig.write_spots(writer, 0, 1_000, small)
+  rig.write(writer, spot(0, 999), 16)
+  rig.read(reader, spot(0, 999) + 8)
   commands = rig.run_up_to(reader)
   expect commands.size == 12
   expect commands[..2].map(each => (each.sector, each.sectors))
-    == [(99_901_000, 8), (99_901_000, 16)]
+    == [(spot(0, 999), 8), (spot(0, 999), 16)]
 }
 
 test "two turns in a row don't both pass over the oldest request" {
   var rig = Rig.new()
   (writer, reader) = (rig.add_task(), rig.add_task())
-  rig.scatter(writer, :write, 100, sectors: 16_384)
-  for n in [99, 98, 97] { rig.read(reader, scattered(n)) }
+  rig.write_spots(writer, 0, 100, full)
+  for n in [99, 98, 97] { rig.read(reader, spot(0, n)) }
 
   var sectors = List<Int>()
   while sectors.size < 6 {
@@ -57,38 +49,38 @@ test "two turns in a row don't both pass over the oldest request" {
     sectors.push(command.sector)
   }
 
-  expect sectors == [99, 0, 98, 1, 97, 2].map(n => scattered(n))
+  expect sectors == [99, 0, 98, 1, 97, 2].map(n => spot(0, n))
 }
 
 test "a merged command goes by the first of its requests to come into the way" {
   var rig = Rig.new()
   (writer, reader) = (rig.add_task(), rig.add_task(each(Class.all)))
-  rig.scatter(writer, :write, 3)
+  rig.write_spots(writer, 0, 3, small)
   (early, late) = each((0, 16), (16, 0))
-  for offset in [0, 16] { rig.write(writer, scattered(3) + offset) }
-  for sector in [scattered(2), scattered(3) + early, scattered(1), scattered(3) + late] {
+  for offset in [0, 16] { rig.write(writer, spot(0, 3) + offset) }
+  for sector in [spot(0, 2), spot(0, 3) + early, spot(0, 1), spot(0, 3) + late] {
     rig.read(reader, sector)
   }
 
-  rig.write(writer, scattered(3) + 8)
-  expect rig.run_many(3) == [2, 3, 1].map(n => scattered(n))
+  rig.write(writer, spot(0, 3) + 8)
+  expect rig.run_many(3) == [2, 3, 1].map(n => spot(0, n))
 }
 
 test "a held request keeps its place in the way, and a tie goes to the oldest that isn't held" {
   var rig = Rig.new()
   (writer, reader) = (rig.add_task(), rig.add_task(each(Class.all)))
-  for n in [0, 2, 2, 3, 1] { rig.write(writer, scattered(n)) }
-  rig.read(reader, scattered(1), 200_001)
-  rig.read(reader, scattered(0))
-  expect rig.run_many(5) == [2, 3, 1, 2, 0].map(n => scattered(n))
+  for n in [0, 2, 2, 3, 1] { rig.write(writer, spot(0, n)) }
+  rig.read(reader, spot(0, 1), 200_001)
+  rig.read(reader, spot(0, 0))
+  expect rig.run_many(5) == [2, 3, 1, 2, 0].map(n => spot(0, n))
 }
 
 test "a request that only its own task's follow isn't hurried" {
   var rig = Rig.new()
   (task, _) = (rig.add_task(), rig.add_task())
-  rig.scatter(task, :write, 1_000)
-  rig.read(task, scattered(999))
-  expect rig.run_many(1_000, 12ms) == List.filled_by(1_000, n => scattered(n))
+  rig.write_spots(task, 0, 1_000, small)
+  rig.read(task, spot(0, 999))
+  expect rig.run_many(1_000, 12ms) == List.filled_by(1_000, n => spot(0, n))
   expect rig.run().operation is :read
 }
 
@@ -122,11 +114,11 @@ test "a request's wait doesn't grow with another task's backlog" (seed: u32) {
 test "endless hurrying neither starves a task's other requests nor wins it a turn" {
   var rig = Rig.new(Settings { budget: 8 }), sectors = List<Int>(), bystander_turns = 0
   (writer, reader, bystander) = (rig.add_task(), rig.add_task(), rig.add_task())
-  rig.scatter(writer, :write, 10)
-  for n in 0..100 { rig.read(bystander, scattered(1_000 + n)) }
+  rig.write_spots(writer, 0, 10, small)
+  for n in 0..100 { rig.read(bystander, spot(0, 1_000 + n)) }
   for n in 0..60 {
-    rig.write(writer, scattered(100 + n))
-    rig.read(reader, scattered(100 + n))
+    rig.write(writer, spot(0, 100 + n))
+    rig.read(reader, spot(0, 100 + n))
     command = rig.run()
     if command.task == writer { sectors.push(command.sector) }
     bystander_turns += Int(command.task == bystander)
@@ -134,18 +126,18 @@ test "endless hurrying neither starves a task's other requests nor wins it a tur
   }
 
   expect sectors[..20]
-    == List.filled_by(20, n => scattered(if n % 2 == 0 { 100 + n / 2 } else { n / 2 }))
+    == List.filled_by(20, n => spot(0, if n % 2 == 0 { 100 + n / 2 } else { n / 2 }))
 }
 
 test "a hurried request goes next in an open turn, unless that has no room for it" {
   var rig = Rig.new(Settings { budget: 32 })
   (writer, reader) = (rig.add_task(), rig.add_task())
-  rig.scatter(writer, :write, 3)
+  rig.write_spots(writer, 0, 3, small)
   sectors = each(24, 25)
-  rig.write(writer, scattered(3), sectors)
-  expect rig.run().sector == scattered(0)
-  rig.read(reader, scattered(3))
-  expect rig.run().sector == scattered(3)
+  rig.write(writer, spot(0, 3), sectors)
+  expect rig.run().sector == spot(0, 0)
+  rig.read(reader, spot(0, 3))
+  expect rig.run().sector == spot(0, 3)
   expect rig.results(writer).totals.turns == Int(sectors == 25)
 }
 
@@ -155,7 +147,7 @@ test "a crowd is hurried just as far as it's in the way, however large its reque
   var rig = Rig.new()
   (writer, reader) = (rig.add_task(), rig.add_task())
   start = 1_000_000_000
-  rig.scatter(writer, :write, 5_000)
+  rig.write_spots(writer, 0, 5_000, small)
   for _ in 0..crowd { rig.write(writer, start, sectors) }
   rig.write(writer, start + 1, sectors)
   rig.write(writer, start, 2)  // The read doesn't have to follow this one.

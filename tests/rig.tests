@@ -44,6 +44,24 @@ pub fn Rig.write_spots(edit self, task: TaskId, zone: Int, count: Int, sectors: 
   for n in 0..count { @write(task, spot(zone, n), sectors) }
 }
 
+// Adds tasks that each have ten turns' worth of reads, in zones from 2 up.
+pub fn Rig.add_busy_tasks(edit self, count: Size) -> ignorable List<TaskId> {
+  tasks = List.filled_by(count, _ => @add_task())
+  for n, task in tasks { @read_spots(task, 2 + n, 10, full) }
+  tasks
+}
+
+// Has a task make ten small reads from sector 0, one at a time, with this pause before each. If
+// they're sequential, the disk first waits after the seventh, so the last four share the open turn.
+pub fn Rig.train(edit self, reader: TaskId, stride: Int = small, pause: Duration = 0s) {
+  for n in 0..10 {
+    _ = @dispatch()
+    @now += pause
+    @read(reader, n * stride)
+    _ = @run()
+  }
+}
+
 pub fn Rig.cancel(edit self, task: TaskId) -> List<Request> { @scheduler.cancel_reads(@now, task) }
 
 pub fn Rig.dispatch(edit self) -> Decision { @scheduler.dispatch(@now) }
@@ -77,6 +95,21 @@ pub fn Rig.run_up_to(edit self, task: TaskId) -> List<Command> {
   var commands = List<Command>()
   while commands.last()?.task != task { commands.push(@run(12ms)) }
   commands
+}
+
+// Runs commands of 12 ms until this task's next one has completed, and returns its delay.
+pub fn Rig.delay_of(edit self, task: TaskId) -> Duration {
+  @delay_with(task, (edit _, _) => {})
+}
+
+// Does as `delay_of` does, and gives each earlier command to `react` once it has completed.
+pub fn Rig.delay_with(edit self, task: TaskId, react: fn(edit Rig, Command)) -> Duration {
+  loop {
+    command = @start()
+    done = @finish(command, 12ms)
+    if command.task == task { return done[0].delay }
+    react(edit self, command)
+  }
 }
 
 // Runs commands of 12 ms for as long as `dispatch` has one.

@@ -3,25 +3,18 @@ import ./rig { Rig, drive }
 
 const far = 500_000_000
 
-// Has a new task make ten reads, with this pause before each. The last one has just completed, and
-// a rival has a write ready. With a stride of 8, the reader's next sector is 80.
-// The disk first waits after the seventh read, so the last four share the turn that's still open.
-fn Rig.train_reader(edit self, stride: Int = 8, pause: Duration = 1ms) -> TaskId {
+// Adds a reader whose tenth read has just completed, and a rival that has a write ready. With a
+// stride of 8, the reader's next sector is 80.
+fn Rig.add_reader(edit self, stride: Int = 8, pause: Duration = 1ms) -> TaskId {
   reader = @add_task()
-  for n in 0..10 {
-    _ = @dispatch()
-    @now += pause
-    @read(reader, n * stride)
-    _ = @run()
-  }
-
+  @train(reader, stride, pause)
   @write(@add_task(), far)
   reader
 }
 
 test "the disk waits for a sequential reader, and its turn goes on" {
   var rig = Rig.new()
-  reader = rig.train_reader()
+  reader = rig.add_reader()
   expect rig.dispatch() == :wait(rig.now + 8ms)
   rig.now += 2ms
   rig.read(reader, 80)
@@ -31,7 +24,7 @@ test "the disk waits for a sequential reader, and its turn goes on" {
 
 test "a wait ends at the limit, however often the driver asks" {
   var rig = Rig.new(Settings { max_wait: 3ms })
-  reader = rig.train_reader()
+  reader = rig.add_reader()
   before = rig.results(reader).totals
   until = rig.now + 3ms
   while rig.now < until {
@@ -48,58 +41,58 @@ test "a wait ends at the limit, however often the driver asks" {
 
 test "the disk doesn't wait for a reader that jumps about" {
   var rig = Rig.new()
-  _ = rig.train_reader(stride: each(10_000, 0))
+  _ = rig.add_reader(stride: each(10_000, 0))
   expect rig.run().sector == far
 }
 
 test "the disk doesn't wait for a reader that pauses for longer than the limit" {
   var rig = Rig.new(Settings { max_wait: 3ms })
-  _ = rig.train_reader(pause: 3_001us)
+  _ = rig.add_reader(pause: 3_001us)
   expect rig.run().sector == far
 }
 
 test "a limit of zero turns waiting off" {
   var rig = Rig.new(Settings { max_wait: 0s })
-  _ = rig.train_reader(pause: 0s)
+  _ = rig.add_reader(pause: 0s)
   expect rig.run().sector == far
 }
 
 test "the disk waits only if that beats a seek" {
   quick = Scheduler.new(Drive { ..drive, seek_time: 2ms })
   var rig = Rig { scheduler: quick }
-  _ = rig.train_reader(pause: 1_999us)
+  _ = rig.add_reader(pause: 1_999us)
   expect rig.dispatch() == :wait(rig.now + 2ms)
 
   rig = Rig { scheduler: quick }
-  _ = rig.train_reader(pause: 2ms)
+  _ = rig.add_reader(pause: 2ms)
   expect rig.run().sector == far
 }
 
 test "the disk doesn't wait after a write" {
   var rig = Rig.new()
-  rig.write(rig.train_reader(), 80)
+  rig.write(rig.add_reader(), 80)
   expect rig.run_many(2) == [80, far]
 }
 
 test "the disk doesn't wait for a reader that's held behind another task's write" {
   var rig = Rig.new()
-  rig.read(rig.train_reader(), far)
+  rig.read(rig.add_reader(), far)
   expect rig.run().operation == :write and rig.run().operation == :read
 }
 
 test "the disk doesn't wait for a read that the budget has no room for" {
   var rig = Rig.new(Settings { budget: 39 })
-  _ = rig.train_reader()
+  _ = rig.add_reader()
   expect rig.run().sector == far
 
   rig = Rig.new(Settings { budget: 40 })
-  _ = rig.train_reader()
+  _ = rig.add_reader()
   expect rig.dispatch() is :wait(_)
 }
 
 test "a wait doesn't outlast the turn" {
   var rig = Rig.new(Settings { turn_limit: 100ms })
-  rig.read(rig.train_reader(pause: 0s), 80)
+  rig.read(rig.add_reader(pause: 0s), 80)
 
   started = rig.now - 4ms
   _ = rig.run(taking: 95ms)
@@ -108,7 +101,7 @@ test "a wait doesn't outlast the turn" {
 
 test "a wait ends when its task is removed" {
   var rig = Rig.new()
-  reader = rig.train_reader()
+  reader = rig.add_reader()
   waited = rig.results(reader).totals.time_waited
   expect rig.dispatch() is :wait(_)
   rig.now += 2ms
@@ -122,7 +115,7 @@ fn Rig.await_reader(edit self) -> TaskId {
   writer = @add_task()
   for n in 1..=2 { @write(writer, far + 1000 * n) }
   _ = @run_many(2)
-  reader = @train_reader()
+  reader = @add_reader()
   expect @dispatch() is :wait(_)
   reader
 }
@@ -160,7 +153,7 @@ test "a read that the disk was waiting for still merges, and still keeps to the 
 test "the read that the disk waited for can be canceled until it starts, and the wait goes on" {
   has_started = each(false, true)
   var rig = Rig.new()
-  reader = rig.train_reader()
+  reader = rig.add_reader()
   until = rig.now + 8ms
   expect rig.dispatch() == :wait(until)
   rig.now += 2ms
@@ -178,7 +171,7 @@ test "the read that the disk waited for can be canceled until it starts, and the
 
 test "another task's cancel leaves alone the read that the disk waited for" {
   var rig = Rig.new()
-  reader = rig.train_reader()
+  reader = rig.add_reader()
   other = rig.add_task()
   rig.read(other, 2 * far)
   expect rig.dispatch() is :wait(_)

@@ -102,12 +102,7 @@ fn rig_before(scene: Scene, waiting: Size) -> (Rig, TaskId) {
         _ = rig.run_many(waiting + 1)
       }
 
-      for n in 0..10 {
-        _ = rig.dispatch()
-        rig.read(task, 8 * n)
-        _ = rig.run()
-      }
-
+      rig.train(task)
       for n in 0..waiting { rig.write(other, far + 16 * n) }
       expect rig.dispatch() is :wait(_)
       rig.read(task, 80, if scene is :awaited_huge { 100_000 } else { 24 })
