@@ -1,5 +1,6 @@
 import random
 import ./batch { Batches }
+import ./clashes { Unfinished, check_may_run, note_freed }
 import ./forest { checked_entries }
 
 // Returns the requests that are waiting, after checking that each piece is held by just the free
@@ -22,12 +23,6 @@ pub fn checked_lock_waiters(locks: Locks, batches: Batches) -> List<BatchId> {
   expect waitlists.all((id, count) => locks.tickets[locks.ticket_of[id]].missing == count)
   waitlists.keys()
 }
-
-fn clash(a: Access, b: Access) -> Bool {
-  a.start < b.end and b.start < a.end and (a.operation is :write or b.operation is :write)
-}
-
-data Unfinished { id: BatchId, access: Access, may_run: Bool }
 
 test "a request may run exactly when no earlier one clashes with it" (seed: u32) {
   check_against_model(seed, cancels: 0.0)
@@ -61,15 +56,8 @@ fn check_against_model(seed: Int, cancels: F64) {
       vacant.push(done.id)
     }
 
-    for id in freed {
-      edit waiter = model.first_where(each => each.id == id) else panic("it's unfinished")
-      expect not waiter.may_run
-      waiter.may_run = true
-    }
-
-    for at, later in model {
-      expect later.may_run != model[..at].any(earlier => clash(earlier.access, later.access))
-    }
+    note_freed(edit model, freed)
+    check_may_run(model)
   }
 
   expect model.is_empty() and locks.tree.is_empty()

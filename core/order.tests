@@ -1,12 +1,9 @@
 import random { Rng }
 import ./batch { Part }
+import ./clashes { Unfinished, check_may_run, clash, note_freed }
 import ./grid { check_grid }
 import ./locks { checked_lock_waiters }
 import ./request { Operation }
-
-fn clash(a: Access, b: Access) -> Bool {
-  a.start < b.end and b.start < a.end and (a.operation is :write or b.operation is :write)
-}
 
 // Returns the requests that wait in a ring or for a lock, once for each place that they wait in.
 pub fn checked_waiters(order: Order, batches: Batches) -> List<BatchId> {
@@ -35,8 +32,6 @@ pub fn is_locking(order: Order) -> Bool { order.locks is not none }
 // These bring on the change to locks at the next search, and the change back at the next release.
 pub fn use_up_steps(edit order: Order) { order.steps = -steps_per_request - 1 }
 pub fn outlast_locks(edit order: Order) { order.commands_with_locks = 1 << 40 }
-
-data Unfinished { id: BatchId, access: Access, may_run: Bool }
 
 // An order, and a list of its requests from the oldest on. Merged requests have the same id.
 type Rig { order: Order, batches: Batches, model: List<Unfinished> = [] }
@@ -81,12 +76,8 @@ fn Rig.cancel_some(edit self, edit rng: Rng) {
 }
 
 fn Rig.let_go(edit self, freed: [BatchId]) {
-  for ready in freed {
-    edit waiter = @model.first_where(each => each.id == ready) else panic("it's unfinished")
-    expect not waiter.may_run
-    waiter.may_run = true
-    @order.let_go(ready, edit @batches)
-  }
+  note_freed(edit @model, freed)
+  for id in freed { @order.let_go(id, edit @batches) }
 }
 
 fn Rig.merge_upward(edit self, lower: BatchId) {
@@ -105,12 +96,6 @@ fn Rig.merge_upward(edit self, lower: BatchId) {
 
 fn Rig.any_free(self, edit rng: Rng) -> BatchId? {
   rng.choice(@model.filter(each => each.may_run))?.id
-}
-
-fn Rig.check(self) {
-  for at, later in @model {
-    expect later.may_run != @model[..at].any(earlier => clash(earlier.access, later.access))
-  }
 }
 
 test "a request may run exactly when no earlier one clashes with it" (seed: u32) {
@@ -142,7 +127,7 @@ fn check_against_model(seed: Int, cancels: F64) {
 
     if rng.chance(0.02) { use_up_steps(edit rig.order) }
     if rng.chance(0.1) { outlast_locks(edit rig.order) }
-    rig.check()
+    check_may_run(rig.model)
   }
 
   while rig.any_free(edit rng) is some(id) { rig.complete(id) }
@@ -157,7 +142,7 @@ test "a request that reaches one sector into another cell still clashes" {
   rig.submit(:write, edge + 1, 1)
   expect rig.model.map(each => each.may_run) == [true, false, true]
   rig.complete(first)
-  rig.check()
+  check_may_run(rig.model)
 }
 
 // A batch has to be found from its last sector, even if it starts on the last sector of a fine
@@ -172,7 +157,7 @@ test "a batch is found from either end, wherever it lies on a seam of the grid" 
           var rig = Rig.new()
           rig.submit(first, start, sectors)
           rig.submit(second, sector, 1)
-          rig.check()
+          check_may_run(rig.model)
         }
       }
     }
@@ -188,7 +173,7 @@ test "a stream that looked ahead still waits for what has come into its path" {
     rig.submit(streaming, seam + (n - 4) * sectors, sectors)
   }
 
-  rig.check()
+  check_may_run(rig.model)
 }
 
 test "locks take over from a crowded grid, and give way when it's quiet again" {
@@ -212,7 +197,7 @@ test "a read can leave a ring from any place in it" {
   }
 
   rig.complete(write)
-  rig.check()
+  check_may_run(rig.model)
 }
 
 // The locks keep a canceled read's places on the waitlists, so they mustn't last for ever on a
