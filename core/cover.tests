@@ -34,7 +34,7 @@ fn Batches.make(edit self, access: Access) -> BatchId {
 }
 
 // Writes also come back with nothing to follow them, as one may that was held at a cancel.
-test "it finds just the writes that canceled reads were the last to follow" (seed: u32) {
+test "the cover finds just the writes that canceled reads were the last to follow" (seed: u32) {
   set_time_limit(120s)
   var rng = random.new(seed), batches = Batches.new(), reads = List<BatchId>()
   (base, longest) = ([0, Int.max_value() - 140][rng.below(2)], [2, 6, 40][rng.below(3)])

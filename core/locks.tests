@@ -24,11 +24,11 @@ pub fn checked_lock_waiters(locks: Locks, batches: Batches) -> List<BatchId> {
   waitlists.keys()
 }
 
-test "a request may run exactly when no earlier one clashes with it" (seed: u32) {
+test "the locks let a request run just when no earlier one clashes with it" (seed: u32) {
   check_against_model(seed, cancels: 0.0)
 }
 
-test "that holds as held reads are withdrawn, and their ids are reused" (seed: u32) {
+test "the locks hold just what clashes, as held reads are withdrawn and ids reused" (seed: u32) {
   check_against_model(seed, cancels: 0.3)
 }
 

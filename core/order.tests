@@ -98,11 +98,11 @@ fn Rig.any_free(self, edit rng: Rng) -> BatchId? {
   rng.choice(@model.filter(each => each.may_run))?.id
 }
 
-test "a request may run exactly when no earlier one clashes with it" (seed: u32) {
+test "the order lets a request run just when no earlier one clashes with it" (seed: u32) {
   check_against_model(seed, cancels: 0.0)
 }
 
-test "that holds as reads are canceled, whether they're held, free or merged" (seed: u32) {
+test "the order holds just what clashes, as held, free and merged reads are canceled" (seed: u32) {
   check_against_model(seed, cancels: 0.1)
 }
 

@@ -168,21 +168,19 @@ test "each request is in exactly one place, as the grid and the locks change ove
   repeat_with_changes(random_trace(seed, Scale { length: 100ms }), seed)
 }
 
-test "that holds for deep queues and large requests too" (seed: u32) {
+test "each request is in exactly one place, with deep queues and large requests" (seed: u32) {
   set_time_limit(120s)
   unit = [7, 64, 700, 1 << 30][Int(seed % 4)]
   repeat_with_changes(random_trace(seed, Scale { unit, depth: 5, length: 20ms }), seed)
 }
 
-test "that holds with urgent tasks too, and just what's in their way is flagged so" (seed: u32) {
+test "each request has one place and the right flags, when some tasks are urgent" (seed: u32) {
   set_time_limit(120s)
   scale = [Scale { length: 80ms }, Scale { unit: 700, depth: 5, length: 20ms }][Int(seed % 2)]
   repeat_with_changes(random_trace(seed, scale.with_classes()), seed)
 }
 
-test "that holds as tasks cancel, and only the writes that nothing follows any more lose their flags" (
-  seed: u32,
-) {
+test "each request has one place and the right flags, as tasks cancel their reads" (seed: u32) {
   set_time_limit(120s)
   scale = [Scale { length: 60ms }, Scale { unit: 700, depth: 5, length: 20ms }][Int(seed % 2)]
   repeat_with_changes(random_trace(seed, scale.with_cancels(seed)), seed)

@@ -106,7 +106,7 @@ test "a write stays in both ways until the last read that follows it is canceled
     == if cancelers.size == 1 { (spot(0, 999), true) } else { (spot(0, 0), false) }
 }
 
-test "it stays for its own task's request, or for one that follows what it's merged with" {
+test "a write stays in the way for its own task's read, or one that follows what it's merged with" {
   var rig = Rig.new()
   (a, b, p) = (rig.add_task(), rig.add_task(), rig.add_task(:urgent))
   rig.write_spots(a, 0, 100, small)
@@ -214,7 +214,7 @@ test "a cancel is refused for an unknown task, or a time that goes back" {
   expect rig.run(12ms).task == a
 }
 
-test "with nothing to cancel, it still moves the clock" {
+test "a cancel that finds nothing still moves the clock" {
   var rig = Rig.new()
   expect rig.scheduler.cancel_reads(1s, rig.add_task()).is_empty()
   expect rig.dispatch() fails :time_went_back

@@ -148,7 +148,7 @@ test "while a task is busy, no other gets two budgets ahead of it" (seed: u32) {
   check_gains(random_trace(seed, Scale { depth: 1 + Int(seed % 2) }), :ordinary)
 }
 
-test "that holds in each line, so neither an urgent task nor a borrower starves" (seed: u32) {
+test "in either line, no task gets two budgets ahead of a busy task or borrower" (seed: u32) {
   set_time_limit(120s)
   trace = random_trace(seed, Scale { length: 150ms }.with_classes())
   for line in Class.all { check_gains(trace, line) }

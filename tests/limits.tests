@@ -109,12 +109,12 @@ test "at the limits, every request still completes once and in order" (seed: u32
   drive_at_limits(seed, has_classes: false)
 }
 
-test "that holds as tasks change class too" (seed: u32) {
+test "at the limits, requests complete once and in order as tasks change class" (seed: u32) {
   set_time_limit(120s)
   drive_at_limits(seed, has_classes: true)
 }
 
-test "and a cancel returns just its task's reads that haven't started" (seed: u32) {
+test "at the limits, a cancel returns just its task's reads that haven't started" (seed: u32) {
   set_time_limit(120s)
   drive_at_limits(seed, has_classes: true, has_cancels: true)
 }

@@ -440,24 +440,24 @@ fn Plain.complete(edit self, now: Duration) -> List<Request> {
 test "the scheduler agrees with the plain version" (seed: u32) { compare(random_trace(seed)) }
 
 // These fill several nodes of a queue's tree, and span the grid's cells and regions.
-test "it agrees on deep queues and large requests too" (seed: u32) {
+test "the scheduler agrees with the plain version on deep queues and large requests" (seed: u32) {
   set_time_limit(120s)
   unit = [7, 64, 700, 1 << 30][Int(seed % 4)]
   compare(random_trace(seed, Scale { unit, depth: 5, length: 80ms }))
 }
 
-test "it agrees on debts too, as the disk goes idle and wakes" (seed: u32) {
+test "the scheduler agrees with the plain version on debts, as the disk goes idle" (seed: u32) {
   set_time_limit(120s)
   compare(random_trace(seed, with_debts))
 }
 
-test "it agrees when some tasks are urgent" (seed: u32) {
+test "the scheduler agrees with the plain version when some tasks are urgent" (seed: u32) {
   set_time_limit(120s)
   compare(random_trace(seed, Scale { length: 150ms }.with_classes()))
   compare(random_trace(seed, with_debts.with_classes()))
 }
 
-test "it agrees when tasks cancel their reads" (seed: u32) {
+test "the scheduler agrees with the plain version when tasks cancel their reads" (seed: u32) {
   set_time_limit(120s)
   compare(random_trace(seed, Scale { length: 150ms }.with_cancels(seed)))
   compare(random_trace(seed, Scale { ..with_debts, bursts: 10 }.with_cancels(seed)))

@@ -123,7 +123,7 @@ fn is_last_to_run(events: [traffic.Event], task: TaskId) -> Bool {
     and command.task == task
 }
 
-test "all of those hold whatever the tasks' classes" (seed: u32) {
+test "completions, order, waits and budgets keep their rules in both classes" (seed: u32) {
   set_time_limit(120s)
   trace = random_trace(seed, Scale {}.with_classes())
   check_completions(trace)
@@ -133,7 +133,7 @@ test "all of those hold whatever the tasks' classes" (seed: u32) {
 }
 
 // A canceled read that still ran would complete, or come back twice, and either is noticed.
-test "they hold as tasks cancel, and each request comes back just once" (seed: u32) {
+test "completions, order, waits and budgets keep their rules as tasks cancel" (seed: u32) {
   set_time_limit(120s)
   trace = random_trace(seed, Scale {}.with_cancels(seed))
   check_completions(trace)

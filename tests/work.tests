@@ -147,7 +147,7 @@ test "the scene with many debtors goes idle" {
   expect rig.dispatch() is :idle
 }
 
-test "the task's only turn is from the line that it doesn't leave" {
+test "in a scene where a task leaves one line, its only turn was from the other" {
   scene = each(Scene.leaves_ordinary, :leaves_urgent)
   var (rig, task) = rig_before(scene, 64)
   _ = rig.dispatch()
