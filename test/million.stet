@@ -1,6 +1,6 @@
-// Queues a million requests at once under each load, and drains them. That takes seconds, and
-// would take hours if dispatch took linear time. A million cost up to 8 times as much each as a
-// hundred do, mostly in cache misses, and the limit leaves room for a busy machine.
+// Queues a million requests at once under each load, and drains or cancels them. That takes
+// seconds, and would take hours if a dispatch or a cancel looked through the other requests. The
+// limit leaves room for cache misses, for the range locks and for a busy machine.
 import ../bench/loads { Load }
 
 const million = 1_000_000

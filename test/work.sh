@@ -49,7 +49,7 @@ set -- $(printf "time(:urgent_overlaps, %s, 16384)\n" 4096 16384 | costs bench/l
 check "the load urgent_overlaps" "$1" "$3" 2
 
 # The same again for loads whose reads are canceled.
-for load in read_ahead over_writes one_line one_block void_line skipping relay one_by_one; do
-  set -- $(printf "time(:$load, %s, 16384)\n" 64 16384 | costs bench/cancels.stet)
+for load in read_ahead over_writes one_ring shared_block void_tickets skipping relay one_by_one; do
+  set -- $(printf "time(:$load, %s, 16384)\n" 64 16384 | costs bench/loads.stet)
   check "the load $load" "$1" "$3" 4
 done
