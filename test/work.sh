@@ -9,7 +9,16 @@ costs() {
   stet eval "$1" --cost | awk '/ cost: / { print $2, $7 }'
 }
 
-# Takes a title, the work at 2^6 and at 2^14, and how many times it may grow.
+# Takes a file and a list of its cases, and prints their names. It fails if there are none.
+names() {
+  stet eval "$1" "$2.map(case => case.name).join(\" \")" | sed -n 's/.* => "\(.*\)"$/\1/p' | grep .
+}
+
+scenes=$(names tests/work.tests 'Scene.all')
+draining=$(names bench/loads.stet 'Load.all.filter(load => not load.cancels)')
+canceling=$(names bench/loads.stet 'Load.all.filter(load => load.cancels)')
+
+# Takes a title, the work with few requests waiting and with many, and how many times it may grow.
 check() {
   if [ "$2" -le 0 ] || [ "$3" -gt $(($4 * $2)) ]; then
     echo "$1: the work grew from $2 to $3" >&2
@@ -19,9 +28,7 @@ check() {
 
 # One dispatch costs the difference between a run that makes it and one that doesn't. A list is
 # full at a power of two, or one less if its first item is unused.
-for scene in many_tasks deep_sweep deep_start awaited_full awaited_huge many_debtors \
-  hurried_next hurried_start borrowed_next borrowed_start leaves_ordinary leaves_urgent \
-  empty_line overlapping_sweep shared_start; do
+for scene in $scenes; do
   for waiting in 16383 16384; do
     set -- $(printf "dispatch_at(:$scene, %s)\n" "64, 0" "64, 1" "$waiting, 0" "$waiting, 1" |
       costs tests/work.tests)
@@ -35,21 +42,24 @@ for scene in many_tasks deep_sweep deep_start awaited_full awaited_huge many_deb
   done
 done
 
-# The same number of requests make their whole trips, a few at a time and then all at once. Then the
-# range locks and the index may take over, which doubles the work by itself.
-for load in scattered sequential many_tasks one_block overlaps chain own_crowd \
-  urgent_chain urgent_crowd borrowers; do
-  set -- $(printf "time(:$load, %s, 16384)\n" 64 16384 | costs bench/loads.stet)
-  check "the load $load" "$1" "$3" 8
+# The same number of requests make their whole trips, a few at a time and then all at once. This
+# takes a load, how many a few is, and how many times the work may grow.
+check_load() {
+  set -- "$1" "$3" $(printf "time(:$1, %s, 16384)\n" "$2" 16384 | costs bench/loads.stet)
+  check "the load $1" "$3" "$5" "$2"
+}
+
+for load in $draining; do
+  if [ "$load" = urgent_overlaps ]; then
+    # This one brings on the locks and both indexes by 2^12 requests, which is a step and not
+    # growth. So it's measured from there, and four times as many mustn't double the work.
+    check_load "$load" 4096 2
+  else
+    # The range locks and the index may take over, which doubles the work by itself.
+    check_load "$load" 64 8
+  fi
 done
 
-# This one brings on the locks and both indexes by 2^12 requests, which is a step and not growth. So
-# it's measured from there, and four times as many mustn't double the work.
-set -- $(printf "time(:urgent_overlaps, %s, 16384)\n" 4096 16384 | costs bench/loads.stet)
-check "the load urgent_overlaps" "$1" "$3" 2
-
-# The same again for loads whose reads are canceled.
-for load in read_ahead over_writes one_ring shared_block void_tickets skipping relay one_by_one; do
-  set -- $(printf "time(:$load, %s, 16384)\n" 64 16384 | costs bench/loads.stet)
-  check "the load $load" "$1" "$3" 4
+for load in $canceling; do
+  check_load "$load" 64 4
 done
